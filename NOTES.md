@@ -1,0 +1,15 @@
+# Notes
+
+## Open questions about the spec
+- **What does a request for no bytes get?** It would round up to no granules, which the bitmaps can't record, and one granule would break the rule on sizes. So it's refused, and so is shrinking a block to nothing.
+- **Aligned to what?** Callers only see offsets, so it's the offset from the region's first byte that is aligned, and not the machine address.
+- **May `extend` move a block?** The spec doesn't say. It never does, so an offset stays good until it's freed, and `extend` is refused if the granules after the block aren't free.
+
+## Rules that must always hold
+1. No byte is in two of my blocks at once, and no block reaches into the bitmaps or past the region's end.
+2. I get the lowest aligned run that fits, even if it crosses a word, and I'm told that there's no room only if none fits.
+3. Freeing or resizing an offset that isn't a live block's start is refused.
+4. A block's size is always what I last asked for, rounded up to whole granules, whatever happens to its neighbors.
+5. A call that's refused leaves every block as it was.
+6. The heap never writes in my blocks, and nothing that I write in them can upset it.
+7. All that I free can be used again: a block costs nothing but its granules.
