@@ -1,0 +1,55 @@
+// A bitmap is a slice of bytes that's read and written as little-endian words of 64 bits.
+
+import ./words { bits_from, bits_through }
+
+// The bytes that a bitmap of this many bits takes.
+pub fn size_for(bits: Size) -> Size { (bits + 63) / 64 * 8 }
+
+pub inline fn word(map: [u8], index: Size) -> u64 { map.load_le64(index * 8) }
+
+pub inline fn get(map: [u8], bit: Size) -> Bool { ((word(map, bit / 64) >> (bit % 64)) & 1) == 1 }
+
+pub inline fn put(edit map: [u8], bit: Size, value: Bool) {
+  put_masked(edit map, bit / 64, u64(1) << (bit % 64), value)
+}
+
+// Gives the bits `start..end` one value.
+pub inline fn fill(edit map: [u8], start: Size, end: Size, value: Bool) {
+  require start < end
+
+  first = start / 64
+  last = (end - 1) / 64
+  head = bits_from(start % 64)
+  tail = bits_through((end - 1) % 64)
+  if first == last {
+    put_masked(edit map, first, head & tail, value)
+  } else {
+    put_masked(edit map, first, head, value)
+    map[(first + 1) * 8..last * 8].fill(if value { 0xff } else { 0 })
+    put_masked(edit map, last, tail, value)
+  }
+}
+
+// Returns the first set bit in `start..end`, or `end` if there's none.
+pub inline fn next_set(map: [u8], start: Size, end: Size) -> Size {
+  next_set_by(start, end, index => word(map, index))
+}
+
+// The same, for a bitmap whose words are worked out as they're needed.
+pub inline fn next_set_by(start: Size, end: Size, word_at: fn(Size) -> u64) -> Size {
+  if start >= end { return end }
+  var index = start / 64
+  var bits = word_at(index) & bits_from(start % 64)
+  while bits == 0 {
+    index += 1
+    if index * 64 >= end { return end }
+    bits = word_at(index)
+  }
+
+  min(index * 64 + bits.trailing_zeros(), end)
+}
+
+inline fn put_masked(edit map: [u8], index: Size, mask: u64, value: Bool) {
+  before = word(map, index)
+  map.store_le64(index * 8, if value { before | mask } else { before & ~mask })
+}

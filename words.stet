@@ -1,0 +1,43 @@
+// Arithmetic on one word of a bitmap. Bit 0 stands for the first of the word's 64 granules.
+
+pub const all_ones: u64 = 0xffff_ffff_ffff_ffff
+
+pub type Bit = Int where 0 <= it < 64
+
+pub spec fn has(word: u64, bit: Int) -> Bool { 0 <= bit < 64 and ((word >> bit) & 1) == 1 }
+
+// The bits from `first` upward.
+pub fn bits_from(first: Bit) -> u64 {
+  claim every bit in 0..64 { has(result, bit) == (bit >= first) }
+
+  all_ones <<% first
+}
+
+// The bits up to and including `last`.
+pub fn bits_through(last: Bit) -> u64 {
+  claim every bit in 0..64 { has(result, bit) == (bit <= last) }
+
+  all_ones >> (63 - last)
+}
+
+// Whether `length` ones in a row begin at `bit`, without leaving the word.
+pub spec fn has_run(word: u64, bit: Int, length: Int) -> Bool {
+  every other in 0..64 { other < bit or other >= bit + length or has(word, other) }
+    and bit + length <= 64
+}
+
+// Marks each bit at which a run of `length` ones begins.
+pub inline fn run_starts(word: u64, length: Int) -> u64 {
+  require 1 <= length <= 64
+  claim every bit in 0..64 { has(result, bit) == has_run(word, bit, length) } by bits
+
+  // Two runs of `covered` ones that touch or overlap make a longer one, so each pass can double
+  // it. A fixed number of passes costs less than a branch that depends on the length.
+  var starts = word
+  for pass in 0..6 {
+    covered = 1 << pass
+    starts &= starts >> (length - covered).clamp(0, covered)
+  }
+
+  starts
+}
