@@ -1,0 +1,82 @@
+// The region starts out dirty, since a heap mustn't rely on what it held.
+fn heap_of(size: Size, granule: Int) -> BitmapHeap {
+  BitmapHeap(List.filled(size, u8(0xa5)), granule)
+}
+
+// Fills a heap with blocks of one granule, and then frees those that `is_free` picks by number.
+fn heap_with_holes(granules: Size, granule: Int, is_free: fn(Int) -> Bool) -> BitmapHeap {
+  var heap = heap_of(granules * granule, granule)
+  while heap.free_bytes() > 0 { _ = heap.allocate(1) }
+  for index in heap.layout.first_usable()..granules {
+    if is_free(index) { heap.free(index * granule) }
+  }
+
+  heap
+}
+
+test "a region that can't hold a block is refused" {
+  expect heap_of(1024, each(0, -8, Int.min_value())) fails :bad_granule
+  expect heap_of(each(0, 7, 8, 16), 8) fails :too_small
+  expect heap_of(1024, each(1024, Int.max_value())) fails :too_small
+}
+
+test "blocks follow each other with nothing between them" {
+  var heap = heap_of(1024, 8)
+  first = heap.allocate(1)
+  expect first == 1024 - heap.capacity()
+  expect heap.allocate(9) == first + 8
+  expect heap.allocate(8) == first + 24
+  expect heap.free_bytes() == heap.capacity() - 32
+}
+
+test "a block's size is its request rounded up to whole granules" {
+  granule = each(1, 8, 12)
+  var heap = heap_of(20_000, granule)
+  offsets = List.filled_by(100, i => heap.allocate(i + 1))
+  for i, offset in offsets { expect heap.size_of(offset) == (i + 1).round_up(granule) }
+}
+
+test "one block can take the whole capacity, and give it back" {
+  var heap = heap_of(each(511, 512, 513, 520, 5000), 8)
+  expect heap.allocate(heap.capacity() + 1) fails :no_room
+  whole = heap.allocate(heap.capacity())
+  expect heap.size_of(whole) == heap.capacity()
+  expect heap.allocate(1) fails :no_room
+  heap.free(whole)
+  expect heap.allocate(heap.capacity()) == whole
+}
+
+test "a request of no size or a huge size is refused" {
+  var heap = heap_of(1024, each(1, 8, 12))
+  expect heap.allocate(each(0, -1, Int.min_value())) fails :bad_size
+  expect heap.allocate(Int.max_value()) fails :no_room
+}
+
+test "the lowest run is chosen, and not the tightest" {
+  var heap = heap_with_holes(256, 8, index => index is 70 | 80..=84 | 90..=91)
+  expect heap.allocate(16) == 80 * 8
+  expect heap.allocate(8) == 70 * 8
+}
+
+test "a run that crosses words is found before a later one inside a word" {
+  var heap = heap_with_holes(512, 8, index => index is 62..=65 | 70..=79 | 127..=256)
+  expect heap.allocate(131 * 8) fails :no_room
+  expect heap.allocate(130 * 8) == 127 * 8
+  expect heap.allocate(4 * 8) == 62 * 8
+}
+
+test "only a live block's start can be freed" {
+  var heap = heap_of(1024, 8)
+  live = heap.allocate(24)
+  freed = heap.allocate(8)
+  heap.free(freed)
+
+  before = copy heap.region
+  for offset in List.filled_by(1200, i => i - 64) + [Int.min_value(), Int.max_value()] {
+    if offset == live { continue }
+    expect heap.free(offset) fails :not_a_block
+    expect heap.size_of(offset) is none
+  }
+
+  expect heap.region == before
+}
