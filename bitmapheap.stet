@@ -7,7 +7,7 @@ pub module
 
 import ./bitmap
 import ./layout { Layout }
-import ./search
+import ./search { Request }
 
 // Why a heap couldn't be made.
 pub type BadRegion = bad_granule | too_small
@@ -22,7 +22,7 @@ BadRegion is Shown {
 }
 
 // Why a call was refused. A refusal leaves every block as it was.
-pub type Refusal = no_room | not_a_block | bad_size
+pub type Refusal = no_room | not_a_block | bad_size | bad_alignment
 
 Refusal is Shown {
   fn text(self) -> Text {
@@ -30,6 +30,7 @@ Refusal is Shown {
       :no_room => "there isn't a free run that fits"
       :not_a_block => "no live block starts at that offset"
       :bad_size => "a block has to be at least one byte"
+      :bad_alignment => "an alignment has to be a power of two"
     }
   }
 }
@@ -50,14 +51,16 @@ pub fn BitmapHeap.new(take region: List<u8>, granule: Int) -> BitmapHeap fails B
   heap
 }
 
-// Returns the offset of a new block of at least `size` bytes, in the lowest run that fits. The
-// block's bytes aren't cleared.
-pub fn BitmapHeap.allocate(edit self, size: Int) -> Size fails Refusal {
+// Makes a block of at least `size` bytes, and returns its offset. That's the lowest multiple of
+// both the granule and `alignment` at which it fits. The block's bytes aren't cleared.
+pub fn BitmapHeap.allocate(edit self, size: Int, alignment: Int = 1) -> Size fails Refusal {
   if size < 1 { fail :bad_size }
+  if not alignment.is_power_of_two() { fail :bad_alignment }
   count = @layout.granules_for(size)
   if count > @free_granules { fail :no_room }
 
-  start = search.scan(@occupied(), 0, @layout.bitmap_size / 8, count) else fail :no_room
+  request = Request { count, order: @layout.order_for(alignment) }
+  start = search.scan(@occupied(), 0, @layout.bitmap_size / 8, request) else fail :no_room
   bitmap.put(edit @starts(), start, true)
   @occupy(start, start + count)
   start * @layout.granule

@@ -65,6 +65,26 @@ test "a run that crosses words is found before a later one inside a word" {
   expect heap.allocate(4 * 8) == 62 * 8
 }
 
+test "a run that's long enough is passed over if it's too short once aligned" {
+  var heap = heap_with_holes(512, 8, index => index is 65..=70 | 125..=135)
+  expect heap.allocate(32, alignment: 32) == 128 * 8
+  expect heap.allocate(24, alignment: 32) == 68 * 8
+}
+
+test "an alignment applies to the offset, whatever the granule" {
+  var heap = heap_with_holes(512, 12, index => index >= 65)
+  expect heap.allocate(1, alignment: 16) == 68 * 12
+  expect heap.allocate(1, alignment: 1024) == 256 * 12
+  expect heap.allocate(1, alignment: 4) == 65 * 12
+}
+
+test "an alignment that isn't a power of two is refused, and a huge one finds no room" {
+  var heap = heap_of(1024, each(1, 8))
+  bad = each(0, -8, 24, Int.min_value(), Int.max_value())
+  expect heap.allocate(8, alignment: bad) fails :bad_alignment
+  expect heap.allocate(8, alignment: each(1024, 1 << 62)) fails :no_room
+}
+
 test "only a live block's start can be freed" {
   var heap = heap_of(1024, 8)
   live = heap.allocate(24)

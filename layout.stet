@@ -47,6 +47,14 @@ pub inline fn Layout.granule_at(self, offset: Int) -> Size? {
   if index < @granules and index * @granule == offset { index } else { none }
 }
 
+// A granule's offset is a multiple of `alignment` just when its number is a multiple of 2^result.
+// The granule's own size provides some of the factors of two, and its number has to have the rest.
+pub inline fn Layout.order_for(self, alignment: Int) -> Int {
+  require alignment.is_power_of_two()
+
+  max(u64(alignment).trailing_zeros() - u64(@granule).trailing_zeros(), 0)
+}
+
 inline fn Layout.whole_granules(self, size: Int) -> Int {
   require size >= 0
   claim result == size / @granule

@@ -20,6 +20,23 @@ pub fn bits_through(last: Bit) -> u64 {
   all_ones >> (63 - last)
 }
 
+const multiples: [u64; 6] = [
+  all_ones,
+  0x5555_5555_5555_5555,
+  0x1111_1111_1111_1111,
+  0x0101_0101_0101_0101,
+  0x0001_0001_0001_0001,
+  0x0000_0001_0000_0001,
+]
+
+// The bits whose numbers are multiples of 2^`order`.
+pub inline fn multiples_of(order: Int) -> u64 {
+  require 0 <= order < 6
+  claim every bit in 0..64 { has(result, bit) == (bit % (1 << order) == 0) }
+
+  multiples[order]
+}
+
 // Whether `length` ones in a row begin at `bit`, without leaving the word.
 pub spec fn has_run(word: u64, bit: Int, length: Int) -> Bool {
   every other in 0..64 { other < bit or other >= bit + length or has(word, other) }
