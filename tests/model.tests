@@ -1,0 +1,91 @@
+// Makes the same calls on a BitmapHeap and a PlainHeap, and expects the same answers.
+
+import bitmapheap { BitmapHeap }
+import random
+import ./plain { PlainHeap }
+
+type Pair { heap: BitmapHeap, plain: PlainHeap }
+
+fn Pair.new(region_size: Size, granule: Int) -> Pair {
+  heap = BitmapHeap(List.filled(region_size, u8(0xa5)), granule)
+  end = region_size / granule * granule
+  Pair { plain: PlainHeap { granule, first: end - heap.capacity(), end }, heap }
+}
+
+fn Pair.allocate(edit self, size: Int, alignment: Int) {
+  match @plain.allocate(size, alignment) {
+    some(offset) => expect @heap.allocate(size, alignment) == offset
+    none => expect @heap.allocate(size, alignment) fails :no_room
+  }
+}
+
+fn Pair.free(edit self, offset: Int) {
+  if @plain.free(offset) {
+    expect @heap.free(offset) succeeds
+  } else {
+    expect @heap.free(offset) fails :not_a_block
+  }
+}
+
+// One of the live blocks' offsets, or 0 if there are none.
+fn Pair.pick(self, number: Int) -> Int {
+  if @plain.blocks.is_empty() { 0 } else { @plain.blocks[number % @plain.blocks.size].offset }
+}
+
+fn Pair.compare(self) {
+  expect @heap.free_bytes() == @plain.free_bytes()
+  for block in @plain.blocks { expect @heap.size_of(block.offset) == block.size }
+}
+
+// Frees everything, and expects the heap to be in one piece again.
+fn Pair.finish(edit self) {
+  @compare()
+  while not @plain.blocks.is_empty() { @free(@pick(@plain.blocks.size / 2)) }
+  expect @heap.allocate(@heap.capacity()) == @plain.first
+}
+
+type Granule = Int where 1 <= it <= 24
+type Bytes = Int where 1 <= it <= 1500
+type Order = Int where 0 <= it <= 11
+type Step = allocate(Bytes, Order) | free(u8) | free_near(u8, i8)
+
+test "a small heap agrees with the plain one" (granule: Granule, extra: u16, steps: List<Step>) {
+  var pair = Pair(200 + Int(extra), granule)
+  for step in steps {
+    match step {
+      :allocate(size, order) => pair.allocate(size, 1 << order)
+      :free(number) => pair.free(pair.pick(number))
+      :free_near(number, distance) => pair.free(pair.pick(number) + distance)
+    }
+
+    pair.compare()
+  }
+
+  pair.finish()
+}
+
+// Generated lists are too short to crowd a heap, so this fills and drains one in long waves.
+test "a crowded heap agrees with the plain one" (seed: u32) {
+  var rng = random.new(seed)
+  granule = [1, 8, 12, 16][rng.below(4)]
+  granules = [500, 512, 4096, 4097, 40_000, 300_000][rng.below(6)]
+  var pair = Pair(granules * granule, granule)
+
+  // Each run has its own limits, so that some have only tiny blocks or only slight alignments.
+  size_bits = 1 + rng.below(u64(granules).bit_width() - 2)
+  orders = 1 + rng.below(17)
+  for step in 0..1500 {
+    percent_allocating = if step / 300 % 2 == 0 { 75 } else { 35 }
+    size = 1 + rng.below(granule << rng.below(size_bits + 1))
+    offset = pair.pick(rng.below(1 << 20))
+    if rng.below(100) < percent_allocating {
+      pair.allocate(size, 1 << rng.below(orders))
+    } else {
+      pair.free(offset)
+    }
+
+    if step % 100 == 0 { pair.compare() }
+  }
+
+  pair.finish()
+}

@@ -1,0 +1,43 @@
+// A slow and obvious heap, written from the spec's words. It keeps a list of its blocks, counts in
+// bytes, and shares no code with the package.
+
+pub data Block { offset: Int, size: Int }
+
+// It gives out the bytes `first..end`. Its blocks are in order of their offsets.
+pub data PlainHeap { granule: Int, first: Int, end: Int, blocks: List<Block> = [] }
+
+pub fn PlainHeap.allocate(edit self, size: Int, alignment: Int) -> Int? {
+  rounded = size.round_up(@granule)
+  step = @granule * alignment / @granule.gcd(alignment)
+  for place in 0..=@blocks.size {
+    gap = @gap_before(place)
+    offset = gap.offset.round_up(step)
+    if offset + rounded <= gap.offset + gap.size {
+      @blocks.insert(place, Block { offset, size: rounded })
+      return offset
+    }
+  }
+
+  none
+}
+
+pub fn PlainHeap.free(edit self, offset: Int) -> Bool {
+  place = @place_of(offset) else return false
+  _ = @blocks.remove(place)
+  true
+}
+
+pub fn PlainHeap.size_of(self, offset: Int) -> Int? { @blocks[try @place_of(offset)].size }
+
+pub fn PlainHeap.free_bytes(self) -> Int { @end - @first - @blocks.sum(block => block.size) }
+
+fn PlainHeap.place_of(self, offset: Int) -> Int? {
+  @blocks.find_where(block => block.offset == offset)
+}
+
+// The free bytes before the block at `place` in the list, or after the last block.
+fn PlainHeap.gap_before(self, place: Int) -> Block {
+  offset = if place == 0 { @first } else { @blocks[place - 1].offset + @blocks[place - 1].size }
+  end = if place == @blocks.size { @end } else { @blocks[place].offset }
+  Block { offset, size: end - offset }
+}
