@@ -29,7 +29,7 @@ Refusal is Shown {
     match self {
       :no_room => "there isn't a free run that fits"
       :not_a_block => "no live block starts at that offset"
-      :bad_size => "a block has to be at least one byte"
+      :bad_size => "the size is under one byte, or resizes the block the wrong way"
       :bad_alignment => "an alignment has to be a power of two"
     }
   }
@@ -72,6 +72,32 @@ pub fn BitmapHeap.free(edit self, offset: Int) fails Refusal {
   end = @block_end(start)
   bitmap.put(edit @starts(), start, false)
   @release(start, end)
+}
+
+// Cuts a block down to `size` bytes, rounded up to whole granules, and frees the rest of it.
+pub fn BitmapHeap.shrink(edit self, offset: Int, size: Int) fails Refusal {
+  start = @block_at(offset) else fail :not_a_block
+  if size < 1 { fail :bad_size }
+  count = @layout.granules_for(size)
+  end = @block_end(start)
+  if count > end - start { fail :bad_size }
+
+  if start + count < end { @release(start + count, end) }
+}
+
+// Grows a block to `size` bytes in all, rounded up to whole granules. The block never moves, so the
+// granules after it have to be free.
+pub fn BitmapHeap.extend(edit self, offset: Int, size: Int) fails Refusal {
+  start = @block_at(offset) else fail :not_a_block
+  if size < 1 { fail :bad_size }
+  count = @layout.granules_for(size)
+  end = @block_end(start)
+  if count < end - start { fail :bad_size }
+  if count > @layout.granules - start { fail :no_room }
+  new_end = start + count
+  if bitmap.next_set(@occupied(), end, new_end) < new_end { fail :no_room }
+
+  if end < new_end { @occupy(end, new_end) }
 }
 
 // The size in bytes of the block that starts at `offset`, or none if no live block does.

@@ -85,7 +85,7 @@ test "an alignment that isn't a power of two is refused, and a huge one finds no
   expect heap.allocate(8, alignment: each(1024, 1 << 62)) fails :no_room
 }
 
-test "only a live block's start can be freed" {
+test "only a live block's start can be freed or resized" {
   var heap = heap_of(1024, 8)
   live = heap.allocate(24)
   freed = heap.allocate(8)
@@ -95,8 +95,45 @@ test "only a live block's start can be freed" {
   for offset in List.filled_by(1200, i => i - 64) + [Int.min_value(), Int.max_value()] {
     if offset == live { continue }
     expect heap.free(offset) fails :not_a_block
+    expect heap.shrink(offset, 8) fails :not_a_block
+    expect heap.extend(offset, 32) fails :not_a_block
     expect heap.size_of(offset) is none
   }
 
   expect heap.region == before
+}
+
+test "what a block gives up by shrinking can be allocated" {
+  var heap = heap_of(4096, 8)
+  block = heap.allocate(1000)
+  heap.shrink(block, 17)
+  expect heap.size_of(block) == 24
+  expect heap.allocate(8) == block + 24
+  expect heap.size_of(block) == 24
+}
+
+test "a block extends up to its neighbor or the region's end, and no further" {
+  var heap = heap_of(each(4096, 4100, 4104), 8)
+  block = heap.allocate(8)
+  neighbor = heap.allocate(8, alignment: 2048)
+  expect heap.extend(block, neighbor - block + 1) fails :no_room
+  expect heap.size_of(block) == 8
+  heap.extend(block, neighbor - block)
+  expect heap.size_of(block) == neighbor - block and heap.size_of(neighbor) == 8
+
+  rest = heap.free_bytes() + 8
+  expect heap.extend(neighbor, rest + 1) fails :no_room
+  expect heap.extend(neighbor, Int.max_value()) fails :no_room
+  heap.extend(neighbor, rest)
+  expect heap.free_bytes() == 0
+}
+
+test "resizing the wrong way is refused, unless the granules stay the same" {
+  var heap = heap_of(1024, 8)
+  block = heap.allocate(20)
+  expect heap.shrink(block, each(25, 0, -1, Int.max_value())) fails :bad_size
+  expect heap.extend(block, each(16, 0, Int.min_value())) fails :bad_size
+  heap.shrink(block, 24)
+  heap.extend(block, 17)
+  expect heap.size_of(block) == 24
 }

@@ -27,6 +27,32 @@ fn Pair.free(edit self, offset: Int) {
   }
 }
 
+fn Pair.shrink(edit self, offset: Int, size: Int) {
+  match @plain.size_of(offset) {
+    none => expect @heap.shrink(offset, size) fails :not_a_block
+    some(held) if size > held => expect @heap.shrink(offset, size) fails :bad_size
+    some(_) => {
+      expect @plain.resize(offset, size)
+      expect @heap.shrink(offset, size) succeeds
+    }
+  }
+}
+
+fn Pair.extend(edit self, offset: Int, size: Int) {
+  held = @plain.size_of(offset) else {
+    expect @heap.extend(offset, size) fails :not_a_block
+    return
+  }
+
+  if size.round_up(@plain.granule) < held {
+    expect @heap.extend(offset, size) fails :bad_size
+  } else if @plain.resize(offset, size) {
+    expect @heap.extend(offset, size) succeeds
+  } else {
+    expect @heap.extend(offset, size) fails :no_room
+  }
+}
+
 // One of the live blocks' offsets, or 0 if there are none.
 fn Pair.pick(self, number: Int) -> Int {
   if @plain.blocks.is_empty() { 0 } else { @plain.blocks[number % @plain.blocks.size].offset }
@@ -47,7 +73,13 @@ fn Pair.finish(edit self) {
 type Granule = Int where 1 <= it <= 24
 type Bytes = Int where 1 <= it <= 1500
 type Order = Int where 0 <= it <= 11
-type Step = allocate(Bytes, Order) | free(u8) | free_near(u8, i8)
+
+type Step =
+  | allocate(Bytes, Order)
+  | free(u8)
+  | free_near(u8, i8)
+  | shrink(u8, Bytes)
+  | extend(u8, Bytes)
 
 test "a small heap agrees with the plain one" (granule: Granule, extra: u16, steps: List<Step>) {
   var pair = Pair(200 + Int(extra), granule)
@@ -56,6 +88,8 @@ test "a small heap agrees with the plain one" (granule: Granule, extra: u16, ste
       :allocate(size, order) => pair.allocate(size, 1 << order)
       :free(number) => pair.free(pair.pick(number))
       :free_near(number, distance) => pair.free(pair.pick(number) + distance)
+      :shrink(number, size) => pair.shrink(pair.pick(number), size)
+      :extend(number, size) => pair.extend(pair.pick(number), size)
     }
 
     pair.compare()
@@ -78,7 +112,12 @@ test "a crowded heap agrees with the plain one" (seed: u32) {
     percent_allocating = if step / 300 % 2 == 0 { 75 } else { 35 }
     size = 1 + rng.below(granule << rng.below(size_bits + 1))
     offset = pair.pick(rng.below(1 << 20))
-    if rng.below(100) < percent_allocating {
+    held = pair.plain.size_of(offset) else 1
+    if step % 10 == 3 {
+      pair.shrink(offset, 1 + rng.below(held))
+    } else if step % 10 == 7 {
+      pair.extend(offset, held + size)
+    } else if rng.below(100) < percent_allocating {
       pair.allocate(size, 1 << rng.below(orders))
     } else {
       pair.free(offset)

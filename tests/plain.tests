@@ -27,6 +27,15 @@ pub fn PlainHeap.free(edit self, offset: Int) -> Bool {
   true
 }
 
+// Gives a live block a new size, if there's room for that where it is.
+pub fn PlainHeap.resize(edit self, offset: Int, size: Int) -> Bool {
+  place = @place_of(offset) else panic("the block isn't live")
+  rounded = size.round_up(@granule)
+  if rounded > @blocks[place].size + @gap_before(place + 1).size { return false }
+  @blocks[place].size = rounded
+  true
+}
+
 pub fn PlainHeap.size_of(self, offset: Int) -> Int? { @blocks[try @place_of(offset)].size }
 
 pub fn PlainHeap.free_bytes(self) -> Int { @end - @first - @blocks.sum(block => block.size) }
