@@ -106,6 +106,13 @@ pub fn BitmapHeap.size_of(self, offset: Int) -> Size? {
   (@block_end(start) - start) * @layout.granule
 }
 
+// The bytes of the block that starts at `offset`, or none if no live block does. They aren't a
+// copy, so "if edit heap.bytes(offset) is some(block)" can write to them.
+pub fn BitmapHeap.bytes(self, offset: Int) -> edit [u8]? {
+  size = try @size_of(offset)
+  @region[offset..offset + size]
+}
+
 // The bytes that blocks can have in all: the region's whole granules, less those at its front.
 pub fn BitmapHeap.capacity(self) -> Size {
   (@layout.granules - @layout.first_usable()) * @layout.granule

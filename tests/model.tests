@@ -14,7 +14,10 @@ fn Pair.new(region_size: Size, granule: Int) -> Pair {
 
 fn Pair.allocate(edit self, size: Int, alignment: Int) {
   match @plain.allocate(size, alignment) {
-    some(offset) => expect @heap.allocate(size, alignment) == offset
+    some(offset) => {
+      expect @heap.allocate(size, alignment) == offset
+      @paint(offset, 0)
+    }
     none => expect @heap.allocate(size, alignment) fails :no_room
   }
 }
@@ -48,9 +51,18 @@ fn Pair.extend(edit self, offset: Int, size: Int) {
     expect @heap.extend(offset, size) fails :bad_size
   } else if @plain.resize(offset, size) {
     expect @heap.extend(offset, size) succeeds
+    @paint(offset, held)
   } else {
     expect @heap.extend(offset, size) fails :no_room
   }
+}
+
+// Each block is filled with a byte of its own, which shows if anything else writes in it.
+fn color(offset: Int) -> u8 { u8(offset % 251) }
+
+fn Pair.paint(edit self, offset: Int, from: Int) {
+  edit block = @heap.bytes(offset) else panic("the block isn't live")
+  block[from..].fill(color(offset))
 }
 
 // One of the live blocks' offsets, or 0 if there are none.
@@ -60,7 +72,10 @@ fn Pair.pick(self, number: Int) -> Int {
 
 fn Pair.compare(self) {
   expect @heap.free_bytes() == @plain.free_bytes()
-  for block in @plain.blocks { expect @heap.size_of(block.offset) == block.size }
+  for block in @plain.blocks {
+    expect @heap.size_of(block.offset) == block.size
+    expect @heap.bytes(block.offset) == List.filled(block.size, color(block.offset))[..]
+  }
 }
 
 // Frees everything, and expects the heap to be in one piece again.
