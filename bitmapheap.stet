@@ -8,6 +8,7 @@ pub module
 import ./bitmap
 import ./layout { Layout }
 import ./search { Request }
+import ./summaries
 
 // Why a heap couldn't be made.
 pub type BadRegion = bad_granule | too_small
@@ -46,7 +47,7 @@ pub fn BitmapHeap.new(take region: List<u8>, granule: Int) -> BitmapHeap fails B
 
   var heap = BitmapHeap { region, layout, free_granules: 0 }
   heap.occupied().fill(0xff)
-  heap.starts().fill(0)
+  heap.front()[layout.bitmap_size..].fill(0)
   heap.release(first, layout.granules)
   heap
 }
@@ -121,6 +122,14 @@ pub fn BitmapHeap.capacity(self) -> Size {
 // How much of the capacity is in no block.
 pub fn BitmapHeap.free_bytes(self) -> Size { @free_granules * @layout.granule }
 
+// The size of the largest block that could be allocated now, with no alignment.
+pub fn BitmapHeap.longest_free(self) -> Size {
+  summaries.load(@front(), @layout, @layout.root_level, 0).longest * @layout.granule
+}
+
+// All of the heap's own records. The code that keeps them is given only this part of the region.
+inline fn BitmapHeap.front(self) -> edit [u8] { @region[..@layout.front_size] }
+
 inline fn BitmapHeap.occupied(self) -> edit [u8] { @region[..@layout.bitmap_size] }
 
 inline fn BitmapHeap.starts(self) -> edit [u8] {
@@ -143,11 +152,13 @@ inline fn BitmapHeap.block_end(self, start: Size) -> Size {
 // Marks the free granules `start..end` as occupied.
 inline fn BitmapHeap.occupy(edit self, start: Size, end: Size) {
   bitmap.fill(edit @occupied(), start, end, true)
+  summaries.refresh(edit @region[..@layout.front_size], @layout, start, end)
   @free_granules -= end - start
 }
 
 // Marks the occupied granules `start..end` as free.
 inline fn BitmapHeap.release(edit self, start: Size, end: Size) {
   bitmap.fill(edit @occupied(), start, end, false)
+  summaries.refresh(edit @region[..@layout.front_size], @layout, start, end)
   @free_granules += end - start
 }

@@ -20,6 +20,13 @@ test "a region that can't hold a block is refused" {
   expect heap_of(1024, each(1024, Int.max_value())) fails :too_small
 }
 
+test "a large heap spends two bits on each granule, and under a quarter more on summaries" {
+  granules = 1 << 20
+  granule = each(1, 8)
+  bits_spent = 8 * (granules * granule - heap_of(granules * granule, granule).capacity())
+  expect 2 * granules <= bits_spent < 2 * granules + granules / 4
+}
+
 test "blocks follow each other with nothing between them" {
   var heap = heap_of(1024, 8)
   first = heap.allocate(1)

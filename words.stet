@@ -58,3 +58,32 @@ pub inline fn run_starts(word: u64, length: Int) -> u64 {
 
   starts
 }
+
+// The length of the longest run of ones that lies within any one of the words.
+pub inline fn longest_run<n>(words: [u64; n]) -> Int {
+  // `starts` marks where `length` ones begin. The length doubles while it can, and then grows by
+  // halves, so a run of any length takes a few passes, and each pass does all the words at once.
+  var starts = words, length = 1
+  if not lengthen(edit starts, 0) { return 0 }
+  while length < 64 and lengthen(edit starts, length) { length *= 2 }
+
+  var more = length / 2
+  while more > 0 {
+    if lengthen(edit starts, more) { length += more }
+    more /= 2
+  }
+
+  length
+}
+
+// Keeps only the marks that have another `distance` bits further on, unless that would leave none.
+inline fn lengthen<n>(edit starts: [u64; n], distance: Bit) -> Bool {
+  var longer = starts, any_left: u64 = 0
+  for i in 0..n {
+    longer[i] &= starts[i] >> distance
+    any_left |= longer[i]
+  }
+
+  if any_left != 0 { starts = longer }
+  any_left != 0
+}

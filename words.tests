@@ -6,3 +6,25 @@ test run_starts {
   all_ones, 63   => 0b11
   all_ones, 64   => 1
 }
+
+fn longest_run_by_bits(word: u64) -> Int {
+  var longest = 0, run = 0
+  for bit in 0..64 {
+    run = if ((word >> bit) & 1) == 1 { run + 1 } else { 0 }
+    longest = max(longest, run)
+  }
+
+  longest
+}
+
+test "longest_run measures a run of every length, wherever it is" {
+  for first in 0..64 {
+    for last in first..64 {
+      expect longest_run([u64(1), bits_from(first) & bits_through(last)]) == last - first + 1
+    }
+  }
+}
+
+test "longest_run agrees with counting bit by bit" (a: u64, b: u64) {
+  expect longest_run([a, b]) == max(longest_run_by_bits(a), longest_run_by_bits(b))
+}

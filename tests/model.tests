@@ -72,6 +72,7 @@ fn Pair.pick(self, number: Int) -> Int {
 
 fn Pair.compare(self) {
   expect @heap.free_bytes() == @plain.free_bytes()
+  expect @heap.longest_free() == @plain.longest_free()
   for block in @plain.blocks {
     expect @heap.size_of(block.offset) == block.size
     expect @heap.bytes(block.offset) == List.filled(block.size, color(block.offset))[..]

@@ -40,6 +40,12 @@ pub fn PlainHeap.size_of(self, offset: Int) -> Int? { @blocks[try @place_of(offs
 
 pub fn PlainHeap.free_bytes(self) -> Int { @end - @first - @blocks.sum(block => block.size) }
 
+pub fn PlainHeap.longest_free(self) -> Int {
+  var longest = 0
+  for place in 0..=@blocks.size { longest = max(longest, @gap_before(place).size) }
+  longest
+}
+
 fn PlainHeap.place_of(self, offset: Int) -> Int? {
   @blocks.find_where(block => block.offset == offset)
 }

@@ -1,0 +1,34 @@
+import random
+
+fn summary_by_bits(front: [u8], layout: Layout, level: Level, node: Size) -> Summary {
+  var summary = Summary {}
+  for i in 0..span(level) {
+    granule = node * span(level) + i
+    is_free = granule < layout.granules and not bitmap.get(front, granule)
+    summary.trailing = if is_free { summary.trailing + 1 } else { 0 }
+    summary.longest = max(summary.longest, summary.trailing)
+    if summary.trailing == i + 1 { summary.leading = i + 1 }
+  }
+
+  summary
+}
+
+test "each node's summary is what counting its bits gives" (seed: u32) {
+  var rng = random.new(seed)
+  layout = Layout([100, 512, 1000, 4096, 4608, 9000][rng.below(6)], 1)
+  var front = List.filled(layout.front_size, u8(0))
+  front[..layout.bitmap_size].fill(0xff)
+
+  for _ in 0..20 {
+    start = rng.below(layout.granules).round_down([1, 64, 512][rng.below(3)])
+    end = min(start + 1 + rng.below(1 << rng.below(14)), layout.granules)
+    bitmap.fill(edit front, start, end, rng.below(2) == 0)
+    refresh(edit front, layout, start, end)
+
+    for level in 0..=layout.root_level {
+      for node in 0..layout.rows[level].nodes {
+        expect load(front, layout, level, node) == summary_by_bits(front, layout, level, node)
+      }
+    }
+  }
+}
