@@ -61,7 +61,7 @@ pub fn BitmapHeap.allocate(edit self, size: Int, alignment: Int = 1) -> Size fai
   if count > @free_granules { fail :no_room }
 
   request = Request { count, order: @layout.order_for(alignment) }
-  start = search.scan(@occupied(), 0, @layout.bitmap_size / 8, request) else fail :no_room
+  start = search.find(@front(), @layout, request) else fail :no_room
   bitmap.put(edit @starts(), start, true)
   @occupy(start, start + count)
   start * @layout.granule

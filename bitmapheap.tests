@@ -72,6 +72,29 @@ test "a run that crosses words is found before a later one inside a word" {
   expect heap.allocate(4 * 8) == 62 * 8
 }
 
+test "a run is found wherever it lies across a word, a group or a higher node" {
+  boundary = each(448, 512, 4096, 32_768)
+  count = each(2, 63, 64, 65, 130, 1100)
+  var heap = heap_of(35_000 * 64, 64)
+  first = heap.allocate(heap.capacity()) / 64
+  for before in [0, 1, count / 2, count - 1, count] {
+    start = boundary - before
+    if start <= first { continue }
+
+    // The hole is the exact size, and everything around it is occupied.
+    heap.shrink(first * 64, (start - first) * 64)
+    hole = heap.allocate(count * 64)
+    rest = heap.allocate(heap.free_bytes())
+    heap.free(hole)
+    expect heap.longest_free() == count * 64
+    expect heap.allocate(count * 64) == start * 64
+
+    heap.free(hole)
+    heap.free(rest)
+    heap.extend(first * 64, heap.capacity())
+  }
+}
+
 test "a run that's long enough is passed over if it's too short once aligned" {
   var heap = heap_with_holes(512, 8, index => index is 65..=70 | 125..=135)
   expect heap.allocate(32, alignment: 32) == 128 * 8
