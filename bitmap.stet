@@ -30,6 +30,14 @@ pub inline fn fill(edit map: [u8], start: Size, end: Size, value: Bool) {
   }
 }
 
+// Reads `n` words, from word `first` on.
+pub inline fn load_words<n>(map: [u8], first: Size) -> [u64; n] {
+  bytes = map[first * 8..first * 8 + n * 8]
+  var loaded = [u64(0); n]
+  for i in 0..n { loaded[i] = bytes.load_le64(i * 8) }
+  loaded
+}
+
 // Returns the first set bit in `start..end`, or `end` if there's none.
 pub inline fn next_set(map: [u8], start: Size, end: Size) -> Size {
   next_set_by(start, end, index => word(map, index))

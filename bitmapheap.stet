@@ -47,7 +47,7 @@ pub fn BitmapHeap.new(take region: List<u8>, granule: Int) -> BitmapHeap fails B
 
   var heap = BitmapHeap { region, layout, free_granules: 0 }
   heap.occupied().fill(0xff)
-  heap.front()[layout.bitmap_size..].fill(0)
+  heap.front()[layout.starts_offset..].fill(0)
   heap.release(first, layout.granules)
   heap
 }
@@ -124,16 +124,16 @@ pub fn BitmapHeap.free_bytes(self) -> Size { @free_granules * @layout.granule }
 
 // The size of the largest block that could be allocated now, with no alignment.
 pub fn BitmapHeap.longest_free(self) -> Size {
-  summaries.load(@front(), @layout, @layout.root_level, 0).longest * @layout.granule
+  summaries.longest_free(@front(), @layout) * @layout.granule
 }
 
 // All of the heap's own records. The code that keeps them is given only this part of the region.
 inline fn BitmapHeap.front(self) -> edit [u8] { @region[..@layout.front_size] }
 
-inline fn BitmapHeap.occupied(self) -> edit [u8] { @region[..@layout.bitmap_size] }
+inline fn BitmapHeap.occupied(self) -> edit [u8] { @region[..@layout.starts_offset] }
 
 inline fn BitmapHeap.starts(self) -> edit [u8] {
-  @region[@layout.bitmap_size..2 * @layout.bitmap_size]
+  @region[@layout.starts_offset..@layout.tree_offset]
 }
 
 // The first granule of the live block that starts at `offset`.

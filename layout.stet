@@ -2,12 +2,17 @@
 //
 //   occupied   a bit for each granule, set if the granule can't be given out
 //   starts     a bit for each granule, set if a live block begins there
-//   summaries  a tree of nodes, a level at a time. Level 0 has a node for each group of 512
-//              granules, each level above has one for every 8 below, and the last has only the root
+//   leading    for each node of the tree, how many granules are free at its start
+//   longest    the same, for its longest free run
+//   trailing   the same, for those that are free at its end
 //
 // Granules are counted from the region's first byte, so that aligning a granule's number aligns
 // its offset. Those under the front are occupied and belong to no block, and so are the spare bits
-// in the last word.
+// in the last group.
+//
+// Level 0 of the tree has a node for each group of 512 granules, and each level above has one for
+// each family of 8 below. A level is padded to whole families with nodes that have nothing free.
+// A length is a u32, so that a family's lengths fill one vector.
 
 import ./bitmap
 
@@ -15,58 +20,61 @@ pub const group_words = 8
 pub const group_granules = group_words * 64
 pub const fan_out = 8
 
-// The root of a tree this high covers more granules than a Size can count.
-const max_levels = 17
+// A node of the highest level covers 2^30 granules, so that two lengths can be added in a u32. A
+// larger heap just has more than one family at that level.
+const max_levels = 8
 
 pub type Granule = Int where it >= 1
 pub type Level = Int where 0 <= it < max_levels
 
-// A level's nodes: how many there are, and the offset of the first.
-pub data Row { nodes: Size, offset: Size }
+// A number of granules, words or nodes, or of bytes at the front. A List holds at most 2^48 bytes.
+pub type Count = Int where 0 <= it <= 1 << 48
 
 pub type Layout {
   pub readonly granule: Granule,
-  pub readonly granules: Size,
-  pub readonly bitmap_size: Size,
-  pub readonly rows: [Row; max_levels],
-  pub readonly root_level: Level,
-  pub readonly front_size: Size,
+  pub readonly granules: Count,
+  pub readonly starts_offset: Count,
+  pub readonly tree_offset: Count,
+  pub readonly front_size: Count,
+  pub readonly top_level: Level,
+  // How many nodes there are below each level, and in all.
+  nodes_below: [Count; max_levels],
+  nodes: Count,
 }
 
-pub fn Layout.new(region_size: Size, granule: Granule) -> Layout {
+pub fn Layout.new(region_size: Count, granule: Granule) -> Layout {
   granules = region_size / granule
-  bitmap_size = bitmap.size_for(granules)
+  starts_offset = bitmap.size_for(granules.round_up(group_granules))
+  tree_offset = starts_offset + bitmap.size_for(granules)
 
-  var rows = [Row { nodes: 0, offset: 0 }; max_levels], level: Level = 0
-  var offset = 2 * bitmap_size
+  var nodes_below = [Count(0); max_levels], nodes = 0, level: Level = 0
   loop {
-    nodes = granules.ceil_div(span(level))
-    rows[level] = Row { nodes, offset }
-    offset += nodes * node_size(level)
-    if nodes <= 1 { break }
+    families = granules.ceil_div(span(level) * fan_out)
+    nodes_below[level] = nodes
+    nodes += families * fan_out
+    if families <= 1 or level == max_levels - 1 { break }
     level += 1
   }
 
-  Layout { granule, granules, bitmap_size, rows, root_level: level, front_size: offset }
+  Layout {
+    granule,
+    granules,
+    starts_offset,
+    tree_offset,
+    front_size: tree_offset + 3 * 4 * nodes,
+    top_level: level,
+    nodes_below,
+    nodes,
+  }
 }
 
-// A node of this level covers 2^result granules.
-pub inline fn span_order(level: Level) -> Int { 9 + 3 * level }
+// How many granules a node of this level covers.
+pub inline fn span(level: Level) -> Int { group_granules << (3 * level) }
 
-pub inline fn span(level: Level) -> Int { 1 << span_order(level) }
+pub type Length = leading | longest | trailing
 
-// A node has three lengths. Most nodes are groups, whose lengths fit in 16 bits.
-inline fn node_size(level: Level) -> Size {
-  if level == 0 { 3 * 2 } else { 3 * 8 }
-}
-
-pub inline fn Layout.node_offset(self, level: Level, node: Size) -> Size {
-  @rows[level].offset + node * node_size(level)
-}
-
-// The node after the last child of a node of `level`. The last node of a level may have fewer.
-pub inline fn Layout.children_end(self, level: Level, node: Size) -> Size {
-  min((node + 1) * fan_out, @rows[level - 1].nodes)
+pub inline fn Layout.length_offset(self, length: Length, level: Level, node: Count) -> Int {
+  @tree_offset + 4 * (Int(length) * @nodes + @nodes_below[level] + node)
 }
 
 // The number of the first granule that a block can have.

@@ -1,12 +1,12 @@
 // Finds the lowest run of free granules that fits a request.
 
 import ./bitmap
-import ./layout { Layout, fan_out, group_words, span }
-import ./summaries
-import ./words { multiples_of, run_starts }
+import ./layout { Count, Layout, Level, fan_out, group_words, span }
+import ./summaries { family_lengths, length_of }
+import ./words { all_ones, multiples_of, run_starts }
 
 // A request for `count` granules, the first of which has a number that's a multiple of 2^`order`.
-pub data Request { count: Size, order: Order } where count >= 1
+pub data Request { count: Count, order: Order } where count >= 1
 
 pub type Order = Int where 0 <= it <= 62
 
@@ -16,64 +16,132 @@ inline fn Request.aligned(self, start: Size) -> Int {
   (start + step - 1) & ~(step - 1)
 }
 
-// Returns the first granule of the lowest run that fits. It goes through the tree from left to
-// right, and only enters a node that has a run that's long enough.
-pub fn find(front: [u8], layout: Layout, request: Request) -> Size? {
-  var level = layout.root_level, node: Size = 0
-
-  // Where the free run that reaches the current node begins.
-  var run_start: Size = 0
-  while node < layout.rows[level].nodes {
-    summary = summaries.load(front, layout, level, node)
-    base = node * span(level)
-    start = request.aligned(run_start)
-    if start + request.count <= base + summary.leading { return start }
-
-    if summary.leading < span(level) {
-      if summary.longest >= request.count {
-        if level > 0 {
-          level -= 1
-          node *= fan_out
-          continue
-        }
-
-        if scan_group(front[..layout.bitmap_size], node, request) is some(found) { return found }
-      }
-
-      run_start = base + span(level) - summary.trailing
-    }
-
-    // After a node's last child comes that node's next sibling. Only an alignment can lead here,
-    // since otherwise a run that's long enough always fits.
-    node += 1
-    while node % fan_out == 0 {
-      level += 1
-      node /= fan_out
-    }
+// Returns the first granule of the lowest run that fits.
+pub inline fn find(front: [u8], layout: Layout, request: Request) -> Count? {
+  var first: Count = 0
+  while first * span(layout.top_level) < layout.granules {
+    found = find_in_family(front, layout, request, layout.top_level, first)
+    if found is not none { return found }
+    first += fan_out
   }
 
   none
 }
 
-// Searches one group's words of the occupied bitmap.
-inline fn scan_group(occupied: [u8], group: Size, request: Request) -> Size? {
-  first = group * group_words
-  var run_start = first * 64
-  for index in first..min(first + group_words, occupied.size / 8) {
-    word = bitmap.word(occupied, index)
-    base = index * 64
-    start = request.aligned(run_start)
-    if start + request.count <= base + word.trailing_zeros() { return start }
-    if word == 0 { continue }
+// Searches the family of nodes that begins with `first`, for a fit that starts in one of them.
+simd fn find_in_family(
+  front: [u8],
+  layout: Layout,
+  request: Request,
+  level: Level,
+  first: Count,
+) -> Count? {
+  decreases level
 
-    // A longer or more aligned request could only begin at bit 0, which has just been tried.
-    if request.count < 64 and request.order < 6 {
-      fits = run_starts(~word, request.count) & multiples_of(request.order)
-      if fits != 0 { return base + fits.trailing_zeros() }
+  var candidates = promising_nodes(front, layout, request, level, first)
+  while candidates != 0 {
+    node = first + candidates.trailing_zeros()
+    candidates &= candidates - 1
+
+    // A fit that's all inside a node is lower than one that crosses its end.
+    if length_of(front, layout, :longest, level, node) >= request.count {
+      inside = if level == 0 {
+        find_in_group(front, layout, request, node)
+      } else {
+        find_in_family(front, layout, request, level - 1, node * fan_out)
+      }
+
+      if inside is not none { return inside }
     }
 
-    run_start = base + 64 - word.leading_zeros()
+    crossing = find_across_end(front, layout, request, level, node)
+    if crossing is not none { return crossing }
   }
 
   none
+}
+
+// Returns a bit for each node of a family in which a fit may start. It ignores the alignment.
+inline fn promising_nodes(
+  front: [u8],
+  layout: Layout,
+  request: Request,
+  level: Level,
+  first: Count,
+) -> u32 {
+  longest = family_lengths(front, layout, :longest, level, first)
+  joined = summaries.joined_lengths(front, layout, level, first)
+
+  // A run that covers a whole node may go on through any number of others.
+  needed = u32(min(request.count, span(level)))
+  var bits: u32 = 0
+  for i in 0..fan_out {
+    bits |= if max(longest[i], joined[i]) >= needed { u32(1) << i } else { 0 }
+  }
+
+  bits
+}
+
+// Tries the free run at the end of a node, with as much of the next nodes as it covers.
+inline fn find_across_end(
+  front: [u8],
+  layout: Layout,
+  request: Request,
+  level: Level,
+  node: Count,
+) -> Count? {
+  var next = node + 1
+  node_end = next * span(level)
+  start = request.aligned(node_end - length_of(front, layout, :trailing, level, node))
+  if start >= node_end or start + request.count > layout.granules { return none }
+
+  while next * span(level) < start + request.count {
+    needed = min(start + request.count - next * span(level), span(level))
+    if length_of(front, layout, :leading, level, next) < needed { return none }
+    next += 1
+  }
+
+  start
+}
+
+// Searches the bits of one group for a fit that starts in it.
+inline fn find_in_group(front: [u8], layout: Layout, request: Request, group: Count) -> Count? {
+  occupied = bitmap.load_words<group_words>(front, group * group_words)
+  var not_full: u64 = 0
+  for i in 0..group_words {
+    not_full |= if occupied[i] != all_ones { u64(1) << i } else { 0 }
+  }
+
+  while not_full != 0 {
+    found = find_in_word(front, layout, request, group * group_words + not_full.trailing_zeros())
+    if found is not none { return found }
+    not_full &= not_full - 1
+  }
+
+  none
+}
+
+// Returns the lowest fit that starts in one word, even if it ends in another.
+inline fn find_in_word(front: [u8], layout: Layout, request: Request, index: Count) -> Count? {
+  word = bitmap.word(front, index)
+  base = index * 64
+  if request.count <= 64 {
+    allowed = if request.order < 6 {
+      multiples_of(request.order)
+    } else {
+      u64(request.aligned(base) == base)
+    }
+
+    fits = run_starts(~word, request.count) & allowed
+    if fits != 0 { return base + fits.trailing_zeros() }
+  }
+
+  start = request.aligned(base + 64 - word.leading_zeros())
+  if start >= base + 64 { return none }
+  end = start + request.count
+  if end <= layout.granules and bitmap.next_set(front, base + 64, end) == end {
+    start
+  } else {
+    none
+  }
 }

@@ -1,89 +1,160 @@
 // Keeps a summary of the free runs under each node of the tree, so that a search can pass over a
 // crowded stretch without reading its bits. Granules past the region's end count as occupied.
 
+import arrays
 import ./bitmap
-import ./layout { Layout, Level, fan_out, group_granules, group_words, span }
-import ./words { all_ones, longest_run }
+import ./layout { Count, Layout, Length, Level, fan_out, group_granules, group_words, span }
+import ./words { longest_run }
+
+// A mask for each node of a family, which is 0 for the last.
+const has_next_sibling: [u32; fan_out] =
+  arrays.filled_by(i => if i < fan_out - 1 { u32.max_value() } else { 0 })
 
 // Lengths of free runs, in granules. A node that's all free has its span for all three.
-pub data Summary { leading: Size = 0, longest: Size = 0, trailing: Size = 0 }
+data Summary { leading: Int = 0, longest: Int = 0, trailing: Int = 0 }
 
-pub inline fn load(front: [u8], layout: Layout, level: Level, node: Size) -> Summary {
-  at = layout.node_offset(level, node)
-  if level == 0 {
-    cell = front[at..at + 6]
-    Summary { leading: cell.load_le16(0), longest: cell.load_le16(2), trailing: cell.load_le16(4) }
-  } else {
-    cell = front[at..at + 24]
-    Summary {
-      leading: Size(cell.load_le64(0)),
-      longest: Size(cell.load_le64(8)),
-      trailing: Size(cell.load_le64(16)),
-    }
-  }
+pub inline fn length_of(
+  front: [u8],
+  layout: Layout,
+  length: Length,
+  level: Level,
+  node: Count,
+) -> Int {
+  front.load_le32(layout.length_offset(length, level, node))
 }
 
-inline fn store(edit front: [u8], layout: Layout, level: Level, node: Size, summary: Summary) {
-  at = layout.node_offset(level, node)
-  if level == 0 {
-    front.store_le16(at, u16(summary.leading))
-    front.store_le16(at + 2, u16(summary.longest))
-    front.store_le16(at + 4, u16(summary.trailing))
-  } else {
-    front.store_le64(at, u64(summary.leading))
-    front.store_le64(at + 8, u64(summary.longest))
-    front.store_le64(at + 16, u64(summary.trailing))
-  }
+// One of the lengths, for each node of the family that begins with `first`.
+pub inline fn family_lengths(
+  front: [u8],
+  layout: Layout,
+  length: Length,
+  level: Level,
+  first: Count,
+) -> [u32; fan_out] {
+  at = layout.length_offset(length, level, first)
+  bytes = front[at..at + 4 * fan_out]
+  var lengths = [u32(0); fan_out]
+  for i in 0..fan_out { lengths[i] = bytes.load_le32(4 * i) }
+  lengths
+}
+
+// For each node of a family, its trailing length plus the next node's leading one. What comes after
+// a level's last node is some other length, so that one may be too large.
+pub inline fn joined_lengths(
+  front: [u8],
+  layout: Layout,
+  level: Level,
+  first: Count,
+) -> [u32; fan_out] {
+  var joined = family_lengths(front, layout, :trailing, level, first)
+  next_leading = family_lengths(front, layout, :leading, level, first + 1)
+
+  // No length is over 2^30, so this never wraps. A guard would keep it from being one instruction.
+  for i in 0..fan_out { joined[i] = joined[i] +% next_leading[i] }
+  joined
+}
+
+// The longest free run in the whole heap.
+pub fn longest_free(front: [u8], layout: Layout) -> Int {
+  level = layout.top_level
+  summarize_nodes(front, layout, level, 0, layout.granules.ceil_div(span(level))).longest
 }
 
 // Brings the tree up to date after the occupied bits `start..end` have changed.
-pub fn refresh(edit front: [u8], layout: Layout, start: Size, end: Size) {
-  var first = start / group_granules, last = (end - 1) / group_granules
-  for level in 0..=layout.root_level {
-    var has_changed = false
-    for node in first..=last {
-      summary = if level == 0 {
-        summarize_group(front[..layout.bitmap_size], node)
-      } else {
-        summarize_children(front, layout, level, node)
-      }
+pub simd fn refresh(edit front: [u8], layout: Layout, start: Count, end: Count) {
+  var first: Count = start / group_granules, last: Count = (end - 1) / group_granules
+  var has_changed = false
+  for group in first..=last {
+    summary = summarize_group(front, group)
+    has_changed |= update(edit front, layout, 0, group, summary)
+  }
 
-      if summary != load(front, layout, level, node) {
-        store(edit front, layout, level, node, summary)
-        has_changed = true
-      }
-    }
-
+  for level in 1..=layout.top_level {
     if not has_changed { return }
+    has_changed = false
     first /= fan_out
     last /= fan_out
+    for node in first..=last {
+      summary = summarize_family(front, layout, level - 1, node * fan_out)
+      has_changed |= update(edit front, layout, level, node, summary)
+    }
   }
 }
 
-inline fn summarize_group(occupied: [u8], group: Size) -> Summary {
-  var summary = Summary {}, free = [u64(0); group_words]
+inline fn load(front: [u8], layout: Layout, level: Level, node: Count) -> Summary {
+  Summary {
+    leading: length_of(front, layout, :leading, level, node),
+    longest: length_of(front, layout, :longest, level, node),
+    trailing: length_of(front, layout, :trailing, level, node),
+  }
+}
+
+// Stores a node's summary, and returns whether that changed it.
+inline fn update(
+  edit front: [u8],
+  layout: Layout,
+  level: Level,
+  node: Count,
+  summary: Summary,
+) -> Bool {
+  if summary == load(front, layout, level, node) { return false }
+  front.store_le32(layout.length_offset(:leading, level, node), u32(summary.leading))
+  front.store_le32(layout.length_offset(:longest, level, node), u32(summary.longest))
+  front.store_le32(layout.length_offset(:trailing, level, node), u32(summary.trailing))
+  true
+}
+
+inline fn summarize_group(front: [u8], group: Count) -> Summary {
+  var free = bitmap.load_words<group_words>(front, group * group_words)
+  for i in 0..group_words { free[i] = ~free[i] }
+
+  var summary = Summary {}
   for i in 0..group_words {
-    index = group * group_words + i
-    word = if index * 8 < occupied.size { bitmap.word(occupied, index) } else { all_ones }
-    edges = Summary { leading: word.trailing_zeros(), trailing: word.leading_zeros() }
-    summary.append(i * 64, edges, 64)
-    free[i] = ~word
+    word = bitmap.word(front, group * group_words + i)
+    summary.append(
+      i * 64,
+      Summary { leading: word.trailing_zeros(), trailing: word.leading_zeros() },
+      64,
+    )
   }
 
-  summary.longest = max(summary.longest, longest_run(free))
+  // A run that touches neither end of its word has at most 62 granules.
+  summary.longest = max(summary.longest, summary.trailing)
+  if summary.longest < 62 { summary.longest = max(summary.longest, longest_run(free)) }
   summary
 }
 
-inline fn summarize_children(front: [u8], layout: Layout, level: Level, node: Size) -> Summary {
-  child_span = span(level - 1)
-  first = node * fan_out
-  end = layout.children_end(level, node)
-  var summary = Summary {}
-  for child in first..end {
-    summary.append((child - first) * child_span, load(front, layout, level - 1, child), child_span)
+inline fn summarize_family(front: [u8], layout: Layout, level: Level, first: Count) -> Summary {
+  var runs = family_lengths(front, layout, :longest, level, first)
+  joined = joined_lengths(front, layout, level, first)
+  for i in 0..fan_out { runs[i] = max(runs[i], joined[i] & has_next_sibling[i]) }
+  var longest: u32 = 0
+  for i in 0..fan_out { longest = max(longest, runs[i]) }
+
+  // That's the answer unless a node is all free, when a run can cross more than one boundary.
+  if longest >= span(level) {
+    return summarize_nodes(front, layout, level, first, first + fan_out)
   }
 
-  if end - first < fan_out { summary.trailing = 0 }
+  Summary {
+    leading: length_of(front, layout, :leading, level, first),
+    longest,
+    trailing: length_of(front, layout, :trailing, level, first + fan_out - 1),
+  }
+}
+
+inline fn summarize_nodes(
+  front: [u8],
+  layout: Layout,
+  level: Level,
+  first: Count,
+  end: Count,
+) -> Summary {
+  var summary = Summary {}
+  for node in first..end {
+    summary.append((node - first) * span(level), load(front, layout, level, node), span(level))
+  }
+
   summary
 }
 

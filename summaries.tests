@@ -17,7 +17,7 @@ test "each node's summary is what counting its bits gives" (seed: u32) {
   var rng = random.new(seed)
   layout = Layout([100, 512, 1000, 4096, 4608, 9000][rng.below(6)], 1)
   var front = List.filled(layout.front_size, u8(0))
-  front[..layout.bitmap_size].fill(0xff)
+  front[..layout.starts_offset].fill(0xff)
 
   for _ in 0..20 {
     start = rng.below(layout.granules).round_down([1, 64, 512][rng.below(3)])
@@ -25,10 +25,20 @@ test "each node's summary is what counting its bits gives" (seed: u32) {
     bitmap.fill(edit front, start, end, rng.below(2) == 0)
     refresh(edit front, layout, start, end)
 
-    for level in 0..=layout.root_level {
-      for node in 0..layout.rows[level].nodes {
+    for level in 0..=layout.top_level {
+      for node in 0..layout.granules.ceil_div(span(level)) {
         expect load(front, layout, level, node) == summary_by_bits(front, layout, level, node)
       }
     }
   }
+}
+
+test "a run of 63 at a group's end is its longest, beside a run of 62" {
+  layout = Layout(1024, 1)
+  var front = List.filled(layout.front_size, u8(0))
+  front[..layout.starts_offset].fill(0xff)
+  bitmap.fill(edit front, 64, 64 + 62, false)
+  bitmap.fill(edit front, 512 - 63, 512, false)
+  refresh(edit front, layout, 0, 512)
+  expect load(front, layout, 0, 0) == Summary { leading: 0, longest: 63, trailing: 63 }
 }

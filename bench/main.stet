@@ -30,13 +30,13 @@ fn time_per_call(work: fn() -> Int fails Refusal) -> Text {
   (F64((Clock.monotonic() - start).micros()) * 1000.0 / F64(calls)).to_fixed(0).pad_start(8)
 }
 
-// Fills three quarters of a heap, replaces blocks at random, and then frees them all.
+// Fills half of a heap, replaces blocks at random, and then frees them all.
 fn run(name: Str, region_size: Size, requests: [Shape]) {
   var heap = BitmapHeap(List.filled(region_size, u8(1)), granule)
   var live = List.filled(region_size / granule, 0), count = 0, rng = random.new(2)
 
   fill = time_per_call(() => {
-    while count == 0 or live[count - 1] < region_size / 4 * 3 {
+    while count == 0 or live[count - 1] < region_size / 2 {
       live[count] = allocate_nth(edit heap, requests, count)
       count += 1
     }

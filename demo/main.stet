@@ -20,8 +20,8 @@ fn show(heap: BitmapHeap, event: Str, offset: Int) {
 }
 
 fn main() {
-  var heap = BitmapHeap(List.filled(1024, u8(0)), granule: 4)
-  Console.print("{heap.capacity()} of 1024 bytes can be allocated")
+  var heap = BitmapHeap(List.filled(4096, u8(0)), granule: 4)
+  Console.print("{heap.capacity()} of 4096 bytes can be allocated")
 
   gull = store(edit heap, "kittiwake")
   show(heap, "stored", gull)

@@ -98,7 +98,7 @@ type Step =
   | extend(u8, Bytes)
 
 test "a small heap agrees with the plain one" (granule: Granule, extra: u16, steps: List<Step>) {
-  var pair = Pair(200 + Int(extra), granule)
+  var pair = Pair(256 + Int(extra), granule)
   for step in steps {
     match step {
       :allocate(size, order) => pair.allocate(size, 1 << order)
