@@ -7,7 +7,7 @@ pub module
 
 import ./bitmap
 import ./layout { Layout }
-import ./search { Request }
+import ./search { Bookmark, Request }
 import ./summaries
 
 // Why a heap couldn't be made.
@@ -36,7 +36,7 @@ Refusal is Shown {
   }
 }
 
-pub type BitmapHeap { region: List<u8>, layout: Layout, free_granules: Size }
+pub type BitmapHeap { region: List<u8>, layout: Layout, free_granules: Size, bookmark: Bookmark }
 
 // Takes over a region, whatever it holds, and divides it into granules of `granule` bytes.
 pub fn BitmapHeap.new(take region: List<u8>, granule: Int) -> BitmapHeap fails BadRegion {
@@ -45,7 +45,13 @@ pub fn BitmapHeap.new(take region: List<u8>, granule: Int) -> BitmapHeap fails B
   first = layout.first_usable()
   if first >= layout.granules { fail :too_small }
 
-  var heap = BitmapHeap { region, layout, free_granules: 0 }
+  var heap = BitmapHeap {
+    region,
+    layout,
+    free_granules: 0,
+    bookmark: Bookmark(Request { count: 1, order: 0 }, first),
+  }
+
   heap.occupied().fill(0xff)
   heap.front()[layout.starts_offset..].fill(0)
   heap.release(first, layout.granules)
@@ -61,7 +67,7 @@ pub fn BitmapHeap.allocate(edit self, size: Int, alignment: Int = 1) -> Size fai
   if count > @free_granules { fail :no_room }
 
   request = Request { count, order: @layout.order_for(alignment) }
-  start = search.find(@front(), @layout, request) else fail :no_room
+  start = @lowest_fit(request) else fail :no_room
   bitmap.put(edit @starts(), start, true)
   @occupy(start, start + count)
   start * @layout.granule
@@ -149,6 +155,14 @@ inline fn BitmapHeap.block_end(self, start: Size) -> Size {
   })
 }
 
+inline fn BitmapHeap.lowest_fit(edit self, request: Request) -> Size? {
+  if @bookmark.find(@front(), @layout, request) is some(start) { return start }
+
+  start = try search.find(@front(), @layout, request)
+  @bookmark = Bookmark(request, start)
+  start
+}
+
 // Marks the free granules `start..end` as occupied.
 inline fn BitmapHeap.occupy(edit self, start: Size, end: Size) {
   bitmap.fill(edit @occupied(), start, end, true)
@@ -160,5 +174,6 @@ inline fn BitmapHeap.occupy(edit self, start: Size, end: Size) {
 inline fn BitmapHeap.release(edit self, start: Size, end: Size) {
   bitmap.fill(edit @occupied(), start, end, false)
   summaries.refresh(edit @region[..@layout.front_size], @layout, start, end)
+  @bookmark.note_release(start)
   @free_granules += end - start
 }

@@ -101,6 +101,21 @@ test "a run that's long enough is passed over if it's too short once aligned" {
   expect heap.allocate(24, alignment: 32) == 68 * 8
 }
 
+test "a hole that one request passed over is still found by a smaller or less aligned one" {
+  var heap = heap_with_holes(2048, 8, index => index is 101 | 201..=202 | 1500..=1600)
+  expect heap.allocate(16, alignment: 16) == 1500 * 8
+  expect heap.allocate(16) == 201 * 8
+  expect heap.allocate(16) == 1502 * 8
+  expect heap.allocate(8) == 101 * 8
+}
+
+test "freeing a group's first granule makes a fit that starts in the group before" {
+  var heap = heap_with_holes(2048, 8, index => index is 510..=511 | 600..=700)
+  expect heap.allocate(24) == 600 * 8
+  heap.free(512 * 8)
+  expect heap.allocate(24) == 510 * 8
+}
+
 test "an alignment applies to the offset, whatever the granule" {
   var heap = heap_with_holes(512, 12, index => index >= 65)
   expect heap.allocate(1, alignment: 16) == 68 * 12

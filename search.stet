@@ -1,7 +1,7 @@
 // Finds the lowest run of free granules that fits a request.
 
 import ./bitmap
-import ./layout { Count, Layout, Level, fan_out, group_words, span }
+import ./layout { Count, Layout, Level, fan_out, group_granules, group_words, span }
 import ./summaries { family_lengths, length_of }
 import ./words { all_ones, multiples_of, run_starts }
 
@@ -14,6 +14,27 @@ pub type Order = Int where 0 <= it <= 62
 inline fn Request.aligned(self, start: Size) -> Int {
   step = 1 << @order
   (start + step - 1) & ~(step - 1)
+}
+
+// What the last search learned: no fit for `request` starts below `group`. Nor then does one for a
+// request that's at least as long and as aligned, so a fit for that in `group` is its lowest.
+pub type Bookmark { request: Request, group: Count }
+
+pub inline fn Bookmark.new(request: Request, lowest_fit: Count) -> Bookmark {
+  Bookmark { request, group: lowest_fit / group_granules }
+}
+
+// Returns the lowest fit if it's known to be in the marked group. This doesn't read the tree.
+pub simd fn Bookmark.find(self, front: [u8], layout: Layout, request: Request) -> Count? {
+  // The tree rules out a long run faster than its bits do.
+  if request.count > group_granules { return none }
+  if request.count < @request.count or request.order < @request.order { return none }
+  find_in_group(front, layout, request, @group)
+}
+
+// Granules from `start` on have been freed. Any fit that this made includes one of them.
+pub inline fn Bookmark.note_release(edit self, start: Count) {
+  @group = min(@group, max(start - @request.count + 1, 0) / group_granules)
 }
 
 // Returns the first granule of the lowest run that fits.
