@@ -8,7 +8,7 @@ pub module
 import ./bitmap
 import ./layout { Layout }
 import ./search { Bookmark, Request }
-import ./summaries
+import ./summaries { Lag }
 
 // Why a heap couldn't be made.
 pub type BadRegion = bad_granule | too_small
@@ -36,7 +36,13 @@ Refusal is Shown {
   }
 }
 
-pub type BitmapHeap { region: List<u8>, layout: Layout, free_granules: Size, bookmark: Bookmark }
+pub type BitmapHeap {
+  region: List<u8>,
+  layout: Layout,
+  free_granules: Size,
+  bookmark: Bookmark,
+  lag: Lag = Lag(),
+}
 
 // Takes over a region, whatever it holds, and divides it into granules of `granule` bytes.
 pub fn BitmapHeap.new(take region: List<u8>, granule: Int) -> BitmapHeap fails BadRegion {
@@ -128,8 +134,10 @@ pub fn BitmapHeap.capacity(self) -> Size {
 // How much of the capacity is in no block.
 pub fn BitmapHeap.free_bytes(self) -> Size { @free_granules * @layout.granule }
 
-// The size of the largest block that could be allocated now, with no alignment.
-pub fn BitmapHeap.longest_free(self) -> Size {
+// The size of the largest block that could be allocated now, with no alignment. It edits the
+// heap only to bring its summaries up to date.
+pub fn BitmapHeap.longest_free(edit self) -> Size {
+  @lag.catch_up(edit @region[..@layout.front_size], @layout)
   summaries.longest_free(@front(), @layout) * @layout.granule
 }
 
@@ -158,6 +166,7 @@ inline fn BitmapHeap.block_end(self, start: Size) -> Size {
 inline fn BitmapHeap.lowest_fit(edit self, request: Request) -> Size? {
   if @bookmark.find(@front(), @layout, request) is some(start) { return start }
 
+  @lag.catch_up(edit @region[..@layout.front_size], @layout)
   start = try search.find(@front(), @layout, request)
   @bookmark = Bookmark(request, start)
   start
@@ -166,14 +175,14 @@ inline fn BitmapHeap.lowest_fit(edit self, request: Request) -> Size? {
 // Marks the free granules `start..end` as occupied.
 inline fn BitmapHeap.occupy(edit self, start: Size, end: Size) {
   bitmap.fill(edit @occupied(), start, end, true)
-  summaries.refresh(edit @region[..@layout.front_size], @layout, start, end)
+  @lag.note_change(edit @region[..@layout.front_size], @layout, start, end)
   @free_granules -= end - start
 }
 
 // Marks the occupied granules `start..end` as free.
 inline fn BitmapHeap.release(edit self, start: Size, end: Size) {
   bitmap.fill(edit @occupied(), start, end, false)
-  summaries.refresh(edit @region[..@layout.front_size], @layout, start, end)
+  @lag.note_change(edit @region[..@layout.front_size], @layout, start, end)
   @bookmark.note_release(start)
   @free_granules += end - start
 }

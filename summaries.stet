@@ -54,15 +54,43 @@ pub inline fn joined_lengths(
   joined
 }
 
+// Calls often come one after another in the same group, so the tree may lag behind the bits of
+// one group. It has to catch up before it's read.
+pub type Lag { group: Count? }
+
+pub fn Lag.new() -> Lag { Lag { group: none } }
+
+// Records that the occupied bits `start..end` have changed.
+pub inline fn Lag.note_change(
+  edit self,
+  edit front: [u8],
+  layout: Layout,
+  start: Count,
+  end: Count,
+) {
+  first = start / group_granules
+  last = (end - 1) / group_granules
+  if first < last {
+    refresh(edit front, layout, first, last)
+  } else if @group != first {
+    @catch_up(edit front, layout)
+    @group = first
+  }
+}
+
+pub inline fn Lag.catch_up(edit self, edit front: [u8], layout: Layout) {
+  if @group.take() is some(group) { refresh(edit front, layout, group, group) }
+}
+
 // The longest free run in the whole heap.
 pub fn longest_free(front: [u8], layout: Layout) -> Int {
   level = layout.top_level
   summarize_nodes(front, layout, level, 0, layout.granules.ceil_div(span(level))).longest
 }
 
-// Brings the tree up to date after the occupied bits `start..end` have changed.
-pub simd fn refresh(edit front: [u8], layout: Layout, start: Count, end: Count) {
-  var first: Count = start / group_granules, last: Count = (end - 1) / group_granules
+// Works out the summaries of the groups `first_group..=last_group` again, and those above them.
+simd fn refresh(edit front: [u8], layout: Layout, first_group: Count, last_group: Count) {
+  var first = first_group, last = last_group
   var has_changed = false
   for group in first..=last {
     summary = summarize_group(front, group)

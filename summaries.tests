@@ -19,12 +19,16 @@ test "each node's summary is what counting its bits gives" (seed: u32) {
   var front = List.filled(layout.front_size, u8(0))
   front[..layout.starts_offset].fill(0xff)
 
+  var lag = Lag()
   for _ in 0..20 {
-    start = rng.below(layout.granules).round_down([1, 64, 512][rng.below(3)])
-    end = min(start + 1 + rng.below(1 << rng.below(14)), layout.granules)
-    bitmap.fill(edit front, start, end, rng.below(2) == 0)
-    refresh(edit front, layout, start, end)
+    for _ in 0..=rng.below(3) {
+      start = rng.below(layout.granules).round_down([1, 64, 512][rng.below(3)])
+      end = min(start + 1 + rng.below(1 << rng.below(14)), layout.granules)
+      bitmap.fill(edit front, start, end, rng.below(2) == 0)
+      lag.note_change(edit front, layout, start, end)
+    }
 
+    lag.catch_up(edit front, layout)
     for level in 0..=layout.top_level {
       for node in 0..layout.granules.ceil_div(span(level)) {
         expect load(front, layout, level, node) == summary_by_bits(front, layout, level, node)
@@ -39,6 +43,6 @@ test "a run of 63 at a group's end is its longest, beside a run of 62" {
   front[..layout.starts_offset].fill(0xff)
   bitmap.fill(edit front, 64, 64 + 62, false)
   bitmap.fill(edit front, 512 - 63, 512, false)
-  refresh(edit front, layout, 0, 512)
+  refresh(edit front, layout, 0, 0)
   expect load(front, layout, 0, 0) == Summary { leading: 0, longest: 63, trailing: 63 }
 }

@@ -70,7 +70,7 @@ fn Pair.pick(self, number: Int) -> Int {
   if @plain.blocks.is_empty() { 0 } else { @plain.blocks[number % @plain.blocks.size].offset }
 }
 
-fn Pair.compare(self) {
+fn Pair.compare(edit self) {
   expect @heap.free_bytes() == @plain.free_bytes()
   expect @heap.longest_free() == @plain.longest_free()
   for block in @plain.blocks {
