@@ -79,7 +79,7 @@ pub inline fn Lag.note_change(
 }
 
 pub inline fn Lag.catch_up(edit self, edit front: [u8], layout: Layout) {
-  if @group.take() is some(group) { refresh(edit front, layout, group, group) }
+  if @group.take() is some(group) { refresh_group(edit front, layout, group) }
 }
 
 // The longest free run in the whole heap.
@@ -105,6 +105,26 @@ simd fn refresh(edit front: [u8], layout: Layout, first_group: Count, last_group
     for node in first..=last {
       summary = summarize_family(front, layout, level - 1, node * fan_out)
       has_changed |= update(edit front, layout, level, node, summary)
+    }
+  }
+}
+
+// The same for one group. While only a node's longest run has changed, its parent's new summary
+// usually follows without reading its siblings.
+simd fn refresh_group(edit front: [u8], layout: Layout, group: Count) {
+  var node = group, summary = summarize_group(front, group)
+  for level in 0..=layout.top_level {
+    before = load(front, layout, level, node)
+    if not update(edit front, layout, level, node, summary) or level == layout.top_level { return }
+    node /= fan_out
+    parent = load(front, layout, level + 1, node)
+    has_same_edges = summary.leading == before.leading and summary.trailing == before.trailing
+    if has_same_edges and summary.longest >= parent.longest {
+      summary = Summary { ..parent, longest: summary.longest }
+    } else if has_same_edges and before.longest < parent.longest {
+      return
+    } else {
+      summary = summarize_family(front, layout, level, node * fan_out)
     }
   }
 }
