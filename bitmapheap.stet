@@ -7,6 +7,7 @@ pub module
 
 import ./bitmap
 import ./layout { Layout }
+import ./misses { OrdersUsed }
 import ./search { Bookmark, Request }
 import ./summaries { Lag }
 
@@ -42,6 +43,7 @@ pub type BitmapHeap {
   free_granules: Size,
   bookmark: Bookmark,
   lag: Lag = Lag(),
+  orders_used: OrdersUsed = OrdersUsed(),
 }
 
 // Takes over a region, whatever it holds, and divides it into granules of `granule` bytes.
@@ -70,10 +72,10 @@ pub fn BitmapHeap.allocate(edit self, size: Int, alignment: Int = 1) -> Size fai
   if size < 1 { fail :bad_size }
   if not alignment.is_power_of_two() { fail :bad_alignment }
   count = @layout.granules_for(size)
-  if count > @free_granules { fail :no_room }
+  order = @layout.order_for(alignment)
+  if count > @free_granules or order > @layout.max_order { fail :no_room }
 
-  request = Request { count, order: @layout.order_for(alignment) }
-  start = @lowest_fit(request) else fail :no_room
+  start = @lowest_fit(Request { count, order }) else fail :no_room
   bitmap.put(edit @starts(), start, true)
   @occupy(start, start + count)
   start * @layout.granule
@@ -167,7 +169,8 @@ inline fn BitmapHeap.lowest_fit(edit self, request: Request) -> Size? {
   if @bookmark.find(@front(), @layout, request) is some(start) { return start }
 
   @lag.catch_up(edit @region[..@layout.front_size], @layout)
-  start = try search.find(@front(), @layout, request)
+  @orders_used.add(request.order)
+  start = try search.find(edit @region[..@layout.front_size], @layout, request)
   @bookmark = Bookmark(request, start)
   start
 }
@@ -183,6 +186,7 @@ inline fn BitmapHeap.occupy(edit self, start: Size, end: Size) {
 inline fn BitmapHeap.release(edit self, start: Size, end: Size) {
   bitmap.fill(edit @occupied(), start, end, false)
   @lag.note_change(edit @region[..@layout.front_size], @layout, start, end)
+  @orders_used.forget(edit @region[..@layout.front_size], @layout, start, end)
   @bookmark.note_release(start)
   @free_granules += end - start
 }

@@ -20,11 +20,11 @@ test "a region that can't hold a block is refused" {
   expect heap_of(1024, each(1024, Int.max_value())) fails :too_small
 }
 
-test "a large heap spends two bits on each granule, and under a quarter more on summaries" {
+test "a large heap spends two bits on each granule, and under a third of a bit on the rest" {
   granules = 1 << 20
   granule = each(1, 8)
   bits_spent = 8 * (granules * granule - heap_of(granules * granule, granule).capacity())
-  expect 2 * granules <= bits_spent < 2 * granules + granules / 4
+  expect 2 * granules <= bits_spent < 2 * granules + granules / 3
 }
 
 test "blocks follow each other with nothing between them" {
@@ -114,6 +114,16 @@ test "freeing a group's first granule makes a fit that starts in the group befor
   expect heap.allocate(24) == 600 * 8
   heap.free(512 * 8)
   expect heap.allocate(24) == 510 * 8
+}
+
+test "a stretch where an aligned request failed is searched again for a shorter one, or after a free" {
+  var heap = heap_with_holes(40_000, 8, index => index is 9001..=9004 | 20_001..=20_003)
+  expect heap.allocate(16, alignment: 32) fails :no_room
+  expect heap.allocate(8, alignment: 32) == 9004 * 8
+  expect heap.allocate(16, alignment: 32) fails :no_room
+  heap.free(20_000 * 8)
+  expect heap.allocate(16, alignment: 32) == 20_000 * 8
+  expect heap.allocate(16, alignment: 16) == 9002 * 8
 }
 
 test "an alignment applies to the offset, whatever the granule" {

@@ -5,6 +5,7 @@
 //   leading    for each node of the tree, how many granules are free at its start
 //   longest    the same, for its longest free run
 //   trailing   the same, for those that are free at its end
+//   misses     for each alignment and each node above level 0, a request that didn't fit there
 //
 // Granules are counted from the region's first byte, so that aligning a granule's number aligns
 // its offset. Those under the front are occupied and belong to no block, and so are the spare bits
@@ -27,6 +28,9 @@ const max_levels = 8
 pub type Granule = Int where it >= 1
 pub type Level = Int where 0 <= it < max_levels
 
+// An alignment of 2^order granules.
+pub type Order = Int where 0 <= it <= 62
+
 // A number of granules, words or nodes, or of bytes at the front. A List holds at most 2^48 bytes.
 pub type Count = Int where 0 <= it <= 1 << 48
 
@@ -35,11 +39,15 @@ pub type Layout {
   pub readonly granules: Count,
   pub readonly starts_offset: Count,
   pub readonly tree_offset: Count,
+  misses_offset: Count,
   pub readonly front_size: Count,
   pub readonly top_level: Level,
+  // With any higher order, only granule 0 is aligned, and the front has that.
+  pub readonly max_order: Order,
   // How many nodes there are below each level, and in all.
   nodes_below: [Count; max_levels],
   nodes: Count,
+  upper_nodes: Count,
 }
 
 pub fn Layout.new(region_size: Count, granule: Granule) -> Layout {
@@ -56,25 +64,41 @@ pub fn Layout.new(region_size: Count, granule: Granule) -> Layout {
     level += 1
   }
 
+  upper_nodes = if level == 0 { 0 } else { nodes - nodes_below[1] }
+  max_order = u64(granules / 2).bit_width()
+  misses_offset = tree_offset + 3 * 4 * nodes
   Layout {
     granule,
     granules,
     starts_offset,
     tree_offset,
-    front_size: tree_offset + 3 * 4 * nodes,
+    misses_offset,
+    front_size: misses_offset + 2 * max_order * upper_nodes,
     top_level: level,
+    max_order,
     nodes_below,
     nodes,
+    upper_nodes,
   }
 }
 
 // How many granules a node of this level covers.
 pub inline fn span(level: Level) -> Int { group_granules << (3 * level) }
 
+pub inline fn node_over(granule: Count, level: Level) -> Count {
+  (granule / group_granules) >> (3 * level)
+}
+
 pub type Length = leading | longest | trailing
 
 pub inline fn Layout.length_offset(self, length: Length, level: Level, node: Count) -> Int {
   @tree_offset + 4 * (Int(length) * @nodes + @nodes_below[level] + node)
+}
+
+pub inline fn Layout.miss_offset(self, order: Order, level: Level, node: Count) -> Int {
+  require 1 <= order <= @max_order, level >= 1
+
+  @misses_offset + 2 * ((order - 1) * @upper_nodes + @nodes_below[level] - @nodes_below[1] + node)
 }
 
 // The number of the first granule that a block can have.

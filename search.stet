@@ -1,14 +1,13 @@
 // Finds the lowest run of free granules that fits a request.
 
 import ./bitmap
-import ./layout { Count, Layout, Level, fan_out, group_granules, group_words, span }
+import ./layout { Count, Layout, Level, Order, fan_out, group_granules, group_words, span }
+import ./misses
 import ./summaries { family_lengths, length_of }
 import ./words { all_ones, multiples_of, run_starts }
 
 // A request for `count` granules, the first of which has a number that's a multiple of 2^`order`.
 pub data Request { count: Count, order: Order } where count >= 1
-
-pub type Order = Int where 0 <= it <= 62
 
 // The first granule from `start` on where the request could begin.
 inline fn Request.aligned(self, start: Size) -> Int {
@@ -37,11 +36,11 @@ pub inline fn Bookmark.note_release(edit self, start: Count) {
   @group = min(@group, max(start - @request.count + 1, 0) / group_granules)
 }
 
-// Returns the first granule of the lowest run that fits.
-pub inline fn find(front: [u8], layout: Layout, request: Request) -> Count? {
+// Returns the first granule of the lowest run that fits. It edits the front only to record misses.
+pub inline fn find(edit front: [u8], layout: Layout, request: Request) -> Count? {
   var first: Count = 0
   while first * span(layout.top_level) < layout.granules {
-    found = find_in_family(front, layout, request, layout.top_level, first)
+    found = find_in_family(edit front, layout, request, layout.top_level, first)
     if found is not none { return found }
     first += fan_out
   }
@@ -51,7 +50,7 @@ pub inline fn find(front: [u8], layout: Layout, request: Request) -> Count? {
 
 // Searches the family of nodes that begins with `first`, for a fit that starts in one of them.
 simd fn find_in_family(
-  front: [u8],
+  edit front: [u8],
   layout: Layout,
   request: Request,
   level: Level,
@@ -66,13 +65,13 @@ simd fn find_in_family(
 
     // A fit that's all inside a node is lower than one that crosses its end.
     if length_of(front, layout, :longest, level, node) >= request.count {
-      inside = if level == 0 {
-        find_in_group(front, layout, request, node)
-      } else {
-        find_in_family(front, layout, request, level - 1, node * fan_out)
+      if level == 0 {
+        if find_in_group(front, layout, request, node) is some(start) { return start }
+      } else if not misses.rules_out(front, layout, level, node, request.order, request.count) {
+        inside = find_in_family(edit front, layout, request, level - 1, node * fan_out)
+        if inside is not none { return inside }
+        misses.record(edit front, layout, level, node, request.order, request.count)
       }
-
-      if inside is not none { return inside }
     }
 
     crossing = find_across_end(front, layout, request, level, node)
