@@ -1,3 +1,5 @@
+import ./misses
+
 // The region starts out dirty, since a heap mustn't rely on what it held.
 fn heap_of(size: Size, granule: Int) -> BitmapHeap {
   BitmapHeap(List.filled(size, u8(0xa5)), granule)
@@ -124,6 +126,25 @@ test "a stretch where an aligned request failed is searched again for a shorter 
   heap.free(20_000 * 8)
   expect heap.allocate(16, alignment: 32) == 20_000 * 8
   expect heap.allocate(16, alignment: 16) == 9002 * 8
+}
+
+test "a miss that's too long to record doesn't hide a shorter fit" {
+  var heap = heap_of(300_000, 1)
+  block = heap.allocate(1)
+  heap.extend(block, 200_000 - block)
+  _ = heap.allocate(heap.free_bytes())
+  heap.shrink(block, 131_073 - block)
+  expect heap.allocate(65_537, alignment: 8192) fails :no_room
+  expect heap.allocate(1, alignment: 8192) == 131_072 + 8192
+}
+
+// Each request would otherwise read every gap that the earlier ones left.
+test "filling a heap with aligned blocks leaves a miss on each node that's used up" {
+  var heap = heap_of(20_000 * 16, 16)
+  while heap.allocate(16, alignment: 64) < 3 * 4096 * 16 {}
+  for node in 1..3 {
+    expect misses.rules_out(heap.front(), heap.layout, 1, node, 2, 1)
+  }
 }
 
 test "an alignment applies to the offset, whatever the granule" {

@@ -37,12 +37,14 @@ test "each node's summary is what counting its bits gives" (seed: u32) {
   }
 }
 
-test "a run of 63 at a group's end is its longest, beside a run of 62" {
+test "the longest run is the longer of one inside a word and one at the group's end" {
+  inside = each(60..=62)
+  at_end = each(60..=64)
   layout = Layout(1024, 1)
   var front = List.filled(layout.front_size, u8(0))
   front[..layout.starts_offset].fill(0xff)
-  bitmap.fill(edit front, 64, 64 + 62, false)
-  bitmap.fill(edit front, 512 - 63, 512, false)
+  bitmap.fill(edit front, 65, 65 + inside, false)
+  bitmap.fill(edit front, 512 - at_end, 512, false)
   refresh(edit front, layout, 0, 0)
-  expect load(front, layout, 0, 0) == Summary { leading: 0, longest: 63, trailing: 63 }
+  expect load(front, layout, 0, 0) == Summary { longest: max(inside, at_end), trailing: at_end }
 }
