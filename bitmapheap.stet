@@ -10,6 +10,7 @@ import ./layout { Layout }
 import ./misses { OrdersUsed }
 import ./search { Bookmark, Request }
 import ./summaries { Lag }
+import ./words
 
 // Why a heap couldn't be made.
 pub type BadRegion = bad_granule | too_small
@@ -69,6 +70,9 @@ pub fn BitmapHeap.new(take region: List<u8>, granule: Int) -> BitmapHeap fails B
 // Makes a block of at least `size` bytes, and returns its offset. That's the lowest multiple of
 // both the granule and `alignment` at which it fits. The block's bytes aren't cleared.
 pub fn BitmapHeap.allocate(edit self, size: Int, alignment: Int = 1) -> Size fails Refusal {
+  claim @past_front() == (old self).past_front()
+  claim never allocates
+
   if size < 1 { fail :bad_size }
   if not alignment.is_power_of_two() { fail :bad_alignment }
   count = @layout.granules_for(size)
@@ -83,6 +87,11 @@ pub fn BitmapHeap.allocate(edit self, size: Int, alignment: Int = 1) -> Size fai
 
 // Frees the block that starts at `offset`.
 pub fn BitmapHeap.free(edit self, offset: Int) fails Refusal {
+  claim fails == not (old self).starts_a_block(offset)
+  claim if fails { identical(self, old self) }
+  claim @past_front() == (old self).past_front()
+  claim never allocates
+
   start = @block_at(offset) else fail :not_a_block
   end = @block_end(start)
   bitmap.put(edit @starts(), start, false)
@@ -91,6 +100,11 @@ pub fn BitmapHeap.free(edit self, offset: Int) fails Refusal {
 
 // Cuts a block down to `size` bytes, rounded up to whole granules, and frees the rest of it.
 pub fn BitmapHeap.shrink(edit self, offset: Int, size: Int) fails Refusal {
+  claim if not (old self).starts_a_block(offset) { fails }
+  claim if fails { identical(self, old self) }
+  claim @past_front() == (old self).past_front()
+  claim never allocates
+
   start = @block_at(offset) else fail :not_a_block
   if size < 1 { fail :bad_size }
   count = @layout.granules_for(size)
@@ -103,6 +117,11 @@ pub fn BitmapHeap.shrink(edit self, offset: Int, size: Int) fails Refusal {
 // Grows a block to `size` bytes in all, rounded up to whole granules. The block never moves, so the
 // granules after it have to be free.
 pub fn BitmapHeap.extend(edit self, offset: Int, size: Int) fails Refusal {
+  claim if not (old self).starts_a_block(offset) { fails }
+  claim if fails { identical(self, old self) }
+  claim @past_front() == (old self).past_front()
+  claim never allocates
+
   start = @block_at(offset) else fail :not_a_block
   if size < 1 { fail :bad_size }
   count = @layout.granules_for(size)
@@ -117,6 +136,8 @@ pub fn BitmapHeap.extend(edit self, offset: Int, size: Int) fails Refusal {
 
 // The size in bytes of the block that starts at `offset`, or none if no live block does.
 pub fn BitmapHeap.size_of(self, offset: Int) -> Size? {
+  claim (result is not none) == @starts_a_block(offset)
+
   start = try @block_at(offset)
   (@block_end(start) - start) * @layout.granule
 }
@@ -190,3 +211,18 @@ inline fn BitmapHeap.release(edit self, start: Size, end: Size) {
   @bookmark.note_release(start)
   @free_granules += end - start
 }
+
+// The claims above are written in terms of these definitions, which are never compiled.
+
+// Whether `offset` is the first byte of a granule whose start bit is set.
+spec fn BitmapHeap.starts_a_block(self, offset: Int) -> Bool {
+  index = offset / @layout.granule
+  offset >= 0
+    and offset % @layout.granule == 0
+    and index < @layout.granules
+    and (@region.le64(@layout.starts_offset + index / 64 * 8) is some(word)
+      and words.has(word, index % 64))
+}
+
+// The part of the region that blocks are in.
+spec fn BitmapHeap.past_front(self) -> [u8] { @region[min(@layout.front_size, @region.size)..] }

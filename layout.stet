@@ -49,6 +49,7 @@ pub type Layout {
   nodes: Count,
   upper_nodes: Count,
 }
+  claim @starts_offset <= @tree_offset <= @front_size
 
 pub fn Layout.new(region_size: Count, granule: Granule) -> Layout {
   granules = region_size / granule
@@ -109,18 +110,17 @@ pub inline fn Layout.granules_for(self, size: Int) -> Int {
   require size >= 1
   claim (result - 1) * @granule < size <= result * @granule
 
-  @whole_granules(size - 1) + 1
+  (size - 1) / @granule + 1
 }
 
 // The number of the granule that begins at `offset`, if one does.
 pub inline fn Layout.granule_at(self, offset: Int) -> Size? {
-  claim if result is some(index) { index < @granules and index * @granule == offset }
-  claim if result is none {
-    offset % @granule != 0 or offset < 0 or offset / @granule >= @granules
-  }
+  claim (result is not none)
+    == (offset >= 0 and offset % @granule == 0 and offset / @granule < @granules)
+  claim if result is some(index) { index * @granule == offset }
 
   if offset < 0 { return none }
-  index = @whole_granules(offset)
+  index = offset / @granule
   if index < @granules and index * @granule == offset { index } else { none }
 }
 
@@ -130,11 +130,4 @@ pub inline fn Layout.order_for(self, alignment: Int) -> Int {
   require alignment.is_power_of_two()
 
   max(u64(alignment).trailing_zeros() - u64(@granule).trailing_zeros(), 0)
-}
-
-inline fn Layout.whole_granules(self, size: Int) -> Int {
-  require size >= 0
-  claim result == size / @granule
-
-  size / @granule
 }
