@@ -13,3 +13,9 @@
 5. A call that's refused leaves every block as it was.
 6. The heap never writes in my blocks, and nothing that I write in them can upset it.
 7. All that I free can be used again: a block costs nothing but its granules.
+
+## Other rules
+- Bytes at the region's end that don't make a whole granule are never used, and nor is the rest of the granule in which the front ends.
+- `shrink` and `extend` compare whole granules. Asking either for the granules that a block already has succeeds, and asking `shrink` for more or `extend` for fewer is `bad_size`.
+- If both the offset and the size are wrong, the refusal is `not_a_block`.
+- A size or an alignment that's too large for the region is `no_room`.
