@@ -9,7 +9,8 @@
 //
 // Granules are counted from the region's first byte, so that aligning a granule's number aligns
 // its offset. Those under the front are occupied and belong to no block, and so are the spare bits
-// in the last group.
+// in the last group. The occupied bitmap comes first, so code that has the whole front reads it as
+// that bitmap.
 //
 // Level 0 of the tree has a node for each group of 512 granules, and each level above has one for
 // each family of 8 below. A level is padded to whole families with nodes that have nothing free.

@@ -1,14 +1,14 @@
 // Keeps a summary of the free runs under each node of the tree, so that a search can pass over a
 // crowded stretch without reading its bits. Granules past the region's end count as occupied.
 
-import arrays
 import ./bitmap
 import ./layout { Count, Layout, Length, Level, fan_out, group_granules, group_words, span }
 import ./words { longest_run }
 
+const keep: u32 = 0xffff_ffff
+
 // A mask for each node of a family, which is 0 for the last.
-const has_next_sibling: [u32; fan_out] =
-  arrays.filled_by(i => if i < fan_out - 1 { u32.max_value() } else { 0 })
+const has_next_sibling: [u32; fan_out] = [keep, keep, keep, keep, keep, keep, keep, 0]
 
 // Lengths of free runs, in granules. A node that's all free has its span for all three.
 data Summary { leading: Int = 0, longest: Int = 0, trailing: Int = 0 }
