@@ -29,6 +29,22 @@ test "a large heap spends two bits on each granule, and under a third of a bit o
   expect 2 * granules <= bits_spent < 2 * granules + granules / 3
 }
 
+fn capacity_of(size: Size, granule: Int) -> Size { heap_of(size, granule).capacity() }
+
+// Every offset that a caller gets depends on where the front ends.
+test capacity_of {
+  512, 1      => 288
+  513, 1      => 217
+  4096, 1     => 2976
+  4097, 1     => 2521
+  32_768, 1   => 23_472
+  32_769, 1   => 22_633
+  262_144, 1  => 187_008
+  262_145, 1  => 185_689
+  100_000, 12 => 97_260
+  1 << 20, 16 => 1_029_600
+}
+
 test "blocks follow each other with nothing between them" {
   var heap = heap_of(1024, 8)
   first = heap.allocate(1)
