@@ -2,9 +2,6 @@
 
 import ./words { bits_from, bits_through }
 
-// The bytes that a bitmap of this many bits takes.
-pub fn size_for(bits: Size) -> Size { (bits + 63) / 64 * 8 }
-
 pub inline fn word(map: [u8], index: Size) -> u64 { map.load_le64(index * 8) }
 
 pub inline fn get(map: [u8], bit: Size) -> Bool { ((word(map, bit / 64) >> (bit % 64)) & 1) == 1 }
@@ -28,14 +25,6 @@ pub inline fn fill(edit map: [u8], start: Size, end: Size, value: Bool) {
     map[(first + 1) * 8..last * 8].fill(if value { 0xff } else { 0 })
     put_masked(edit map, last, tail, value)
   }
-}
-
-// Reads `n` words, from word `first` on.
-pub inline fn load_words<n>(map: [u8], first: Size) -> [u64; n] {
-  bytes = map[first * 8..first * 8 + n * 8]
-  var loaded = [u64(0); n]
-  for i in 0..n { loaded[i] = bytes.load_le64(i * 8) }
-  loaded
 }
 
 // Returns the first set bit in `start..end`, or `end` if there's none.

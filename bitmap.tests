@@ -1,12 +1,5 @@
 const bits = 256
 
-test size_for {
-  0  => 0
-  1  => 8
-  64 => 8
-  65 => 16
-}
-
 test "fill changes its range and nothing else" {
   start = each(0, 1, 63, 64, 65, 127)
   value = each(true, false)

@@ -7,9 +7,9 @@ pub module
 
 import ./bitmap
 import ./layout { Layout }
-import ./misses { OrdersUsed }
-import ./search { Bookmark, Request }
-import ./summaries { Lag }
+import ./occupancy
+import ./search { Request }
+import ./summaries
 import ./words
 
 // Why a heap couldn't be made.
@@ -38,39 +38,27 @@ Refusal is Shown {
   }
 }
 
-pub type BitmapHeap {
-  region: List<u8>,
-  layout: Layout,
-  free_granules: Size,
-  bookmark: Bookmark,
-  lag: Lag = Lag(),
-  orders_used: OrdersUsed = OrdersUsed(),
-}
+pub type BitmapHeap { region: List<u8>, layout: Layout, free_granules: Size }
 
 // Takes over a region, whatever it holds, and divides it into granules of `granule` bytes.
 pub fn BitmapHeap.new(take region: List<u8>, granule: Int) -> BitmapHeap fails BadRegion {
   if granule < 1 { fail :bad_granule }
+  if region.size < granule { fail :too_small }
   layout = Layout(region.size, granule)
   first = layout.first_usable()
   if first >= layout.granules { fail :too_small }
 
-  var heap = BitmapHeap {
-    region,
-    layout,
-    free_granules: 0,
-    bookmark: Bookmark(Request { count: 1, order: 0 }, first),
-  }
-
+  var heap = BitmapHeap { region, layout, free_granules: 0 }
+  heap.front().fill(0)
   heap.occupied().fill(0xff)
-  heap.front()[layout.starts_offset..].fill(0)
   heap.release(first, layout.granules)
   heap
 }
 
 // Makes a block of at least `size` bytes, and returns its offset. That's the lowest multiple of
 // both the granule and `alignment` at which it fits. The block's bytes aren't cleared.
-pub fn BitmapHeap.allocate(edit self, size: Int, alignment: Int = 1) -> Size fails Refusal {
-  claim @past_front() == (old self).past_front()
+pub simd fn BitmapHeap.allocate(edit self, size: Int, alignment: Int = 1) -> Size fails Refusal {
+  tested claim @past_front() == (old self).past_front()
   claim never allocates
 
   if size < 1 { fail :bad_size }
@@ -79,17 +67,18 @@ pub fn BitmapHeap.allocate(edit self, size: Int, alignment: Int = 1) -> Size fai
   order = @layout.order_for(alignment)
   if count > @free_granules or order > @layout.max_order { fail :no_room }
 
-  start = @lowest_fit(Request { count, order }) else fail :no_room
+  start = search.find(edit @region[..@layout.front_size], @layout, Request { count, order })
+    else fail :no_room
   bitmap.put(edit @starts(), start, true)
   @occupy(start, start + count)
   start * @layout.granule
 }
 
 // Frees the block that starts at `offset`.
-pub fn BitmapHeap.free(edit self, offset: Int) fails Refusal {
-  claim fails == not (old self).starts_a_block(offset)
-  claim if fails { identical(self, old self) }
-  claim @past_front() == (old self).past_front()
+pub simd fn BitmapHeap.free(edit self, offset: Int) fails Refusal {
+  tested claim fails == not (old self).starts_a_block(offset)
+  tested claim if fails { identical(self, old self) }
+  tested claim @past_front() == (old self).past_front()
   claim never allocates
 
   start = @block_at(offset) else fail :not_a_block
@@ -99,10 +88,10 @@ pub fn BitmapHeap.free(edit self, offset: Int) fails Refusal {
 }
 
 // Cuts a block down to `size` bytes, rounded up to whole granules, and frees the rest of it.
-pub fn BitmapHeap.shrink(edit self, offset: Int, size: Int) fails Refusal {
-  claim if not (old self).starts_a_block(offset) { fails }
-  claim if fails { identical(self, old self) }
-  claim @past_front() == (old self).past_front()
+pub simd fn BitmapHeap.shrink(edit self, offset: Int, size: Int) fails Refusal {
+  tested claim if not (old self).starts_a_block(offset) { fails }
+  tested claim if fails { identical(self, old self) }
+  tested claim @past_front() == (old self).past_front()
   claim never allocates
 
   start = @block_at(offset) else fail :not_a_block
@@ -116,10 +105,10 @@ pub fn BitmapHeap.shrink(edit self, offset: Int, size: Int) fails Refusal {
 
 // Grows a block to `size` bytes in all, rounded up to whole granules. The block never moves, so the
 // granules after it have to be free.
-pub fn BitmapHeap.extend(edit self, offset: Int, size: Int) fails Refusal {
-  claim if not (old self).starts_a_block(offset) { fails }
-  claim if fails { identical(self, old self) }
-  claim @past_front() == (old self).past_front()
+pub simd fn BitmapHeap.extend(edit self, offset: Int, size: Int) fails Refusal {
+  tested claim if not (old self).starts_a_block(offset) { fails }
+  tested claim if fails { identical(self, old self) }
+  tested claim @past_front() == (old self).past_front()
   claim never allocates
 
   start = @block_at(offset) else fail :not_a_block
@@ -136,7 +125,7 @@ pub fn BitmapHeap.extend(edit self, offset: Int, size: Int) fails Refusal {
 
 // The size in bytes of the block that starts at `offset`, or none if no live block does.
 pub fn BitmapHeap.size_of(self, offset: Int) -> Size? {
-  claim (result is not none) == @starts_a_block(offset)
+  tested claim (result is not none) == @starts_a_block(offset)
 
   start = try @block_at(offset)
   (@block_end(start) - start) * @layout.granule
@@ -160,17 +149,18 @@ pub fn BitmapHeap.free_bytes(self) -> Size { @free_granules * @layout.granule }
 // The size of the largest block that could be allocated now, with no alignment. It edits the
 // heap only to bring its summaries up to date.
 pub fn BitmapHeap.longest_free(edit self) -> Size {
-  @lag.catch_up(edit @region[..@layout.front_size], @layout)
-  summaries.longest_free(@front(), @layout) * @layout.granule
+  summaries.longest_free(edit @region[..@layout.front_size], @layout) * @layout.granule
 }
 
 // All of the heap's own records. The code that keeps them is given only this part of the region.
 inline fn BitmapHeap.front(self) -> edit [u8] { @region[..@layout.front_size] }
 
-inline fn BitmapHeap.occupied(self) -> edit [u8] { @region[..@layout.starts_offset] }
+inline fn BitmapHeap.occupied(self) -> edit [u8] {
+  @region[@layout.occupied_offset..@layout.starts_offset]
+}
 
 inline fn BitmapHeap.starts(self) -> edit [u8] {
-  @region[@layout.starts_offset..@layout.tree_offset]
+  @region[@layout.starts_offset..@layout.flags_offset]
 }
 
 // The first granule of the live block that starts at `offset`.
@@ -186,29 +176,15 @@ inline fn BitmapHeap.block_end(self, start: Size) -> Size {
   })
 }
 
-inline fn BitmapHeap.lowest_fit(edit self, request: Request) -> Size? {
-  if @bookmark.find(@front(), @layout, request) is some(start) { return start }
-
-  @lag.catch_up(edit @region[..@layout.front_size], @layout)
-  @orders_used.add(request.order)
-  start = try search.find(edit @region[..@layout.front_size], @layout, request)
-  @bookmark = Bookmark(request, start)
-  start
-}
-
 // Marks the free granules `start..end` as occupied.
 inline fn BitmapHeap.occupy(edit self, start: Size, end: Size) {
-  bitmap.fill(edit @occupied(), start, end, true)
-  @lag.note_change(edit @region[..@layout.front_size], @layout, start, end)
+  occupancy.occupy(edit @region[..@layout.front_size], @layout, start, end)
   @free_granules -= end - start
 }
 
 // Marks the occupied granules `start..end` as free.
 inline fn BitmapHeap.release(edit self, start: Size, end: Size) {
-  bitmap.fill(edit @occupied(), start, end, false)
-  @lag.note_change(edit @region[..@layout.front_size], @layout, start, end)
-  @orders_used.forget(edit @region[..@layout.front_size], @layout, start, end)
-  @bookmark.note_release(start)
+  occupancy.release(edit @region[..@layout.front_size], @layout, start, end)
   @free_granules += end - start
 }
 

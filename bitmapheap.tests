@@ -91,9 +91,9 @@ test "a run that crosses words is found before a later one inside a word" {
 }
 
 test "a run is found wherever it lies across a word, a group or a higher node" {
-  boundary = each(448, 512, 4096, 32_768)
+  boundary = each(448, 512, 4096, 32_768, 262_144)
   count = each(2, 63, 64, 65, 130, 1100)
-  var heap = heap_of(35_000 * 64, 64)
+  var heap = heap_of((max(boundary, 32_768) + 2232) * 64, 64)
   first = heap.allocate(heap.capacity()) / 64
   for before in [0, 1, count / 2, count - 1, count] {
     start = boundary - before

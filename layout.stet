@@ -1,30 +1,29 @@
 // Where things are in a region. Its front has, in order:
 //
+//   reach      for each node of the tree, a byte that says how long its short free runs are
 //   occupied   a bit for each granule, set if the granule can't be given out
 //   starts     a bit for each granule, set if a live block begins there
-//   leading    for each node of the tree, how many granules are free at its start
+//   stale      for each upper node, a bit that's set if its summary is out of date
+//   missed     for each upper node, a bit that's set if its misses are in force
+//   leading    for each upper node, how many granules are free at its start
 //   longest    the same, for its longest free run
 //   trailing   the same, for those that are free at its end
-//   misses     for each alignment and each node above level 0, a request that didn't fit there
+//   misses     for each upper node and each alignment, a request that didn't fit there
 //
 // Granules are counted from the region's first byte, so that aligning a granule's number aligns
-// its offset. Those under the front are occupied and belong to no block, and so are the spare bits
-// in the last group. The occupied bitmap comes first, so code that has the whole front reads it as
-// that bitmap.
+// its offset. Those under the front are occupied and belong to no block. So are the spare bits in
+// the last word, and a whole word after it, so that any word's next one can be read.
 //
-// Level 0 of the tree has a node for each group of 512 granules, and each level above has one for
-// each family of 8 below. A level is padded to whole families with nodes that have nothing free.
-// A length is a u32, so that a family's lengths fill one vector.
+// Level 0 of the tree has a node for each word of 64 granules, and each level above has an "upper
+// node" for each family of 64 below. The nodes of level 1 are called groups. The top level has one
+// family. In the tables of bytes and bits, a level is padded to whole families with nodes that have
+// nothing free.
 
-import ./bitmap
+pub const fan_out = 64
+pub const group_granules = 64 * fan_out
 
-pub const group_words = 8
-pub const group_granules = group_words * 64
-pub const fan_out = 8
-
-// A node of the highest level covers 2^30 granules, so that two lengths can be added in a u32. A
-// larger heap just has more than one family at that level.
-const max_levels = 8
+// That's enough for 2^48 granules.
+const max_levels = 7
 
 pub type Granule = Int where it >= 1
 pub type Level = Int where 0 <= it < max_levels
@@ -38,69 +37,120 @@ pub type Count = Int where 0 <= it <= 1 << 48
 pub type Layout {
   pub readonly granule: Granule,
   pub readonly granules: Count,
+  pub readonly occupied_offset: Count,
   pub readonly starts_offset: Count,
-  pub readonly tree_offset: Count,
+  pub readonly flags_offset: Count,
+  // These two are the numbers that node 0's flags would have, among all the bits of the front.
+  stale_bit: Size,
+  missed_bit: Size,
+  lengths_offset: Count,
   misses_offset: Count,
   pub readonly front_size: Count,
   pub readonly top_level: Level,
   // With any higher order, only granule 0 is aligned, and the front has that.
   pub readonly max_order: Order,
-  // How many nodes there are below each level, and in all.
-  nodes_below: [Count; max_levels],
-  nodes: Count,
+  // How many nodes there are below each level, with their padding.
+  padded_below: [Count; max_levels],
+  // How many upper nodes there are below each level, and in all, with no padding.
+  upper_below: [Count; max_levels],
   upper_nodes: Count,
 }
-  claim @starts_offset <= @tree_offset <= @front_size
+  claim @occupied_offset <= @starts_offset <= @flags_offset <= @front_size
 
 pub fn Layout.new(region_size: Count, granule: Granule) -> Layout {
-  granules = region_size / granule
-  starts_offset = bitmap.size_for(granules.round_up(group_granules))
-  tree_offset = starts_offset + bitmap.size_for(granules)
+  require region_size >= granule
 
-  var nodes_below = [Count(0); max_levels], nodes = 0, level: Level = 0
+  granules = region_size / granule
+  var padded_below = [Count(0); max_levels], upper_below = [Count(0); max_levels]
+  var padded = 0, upper_nodes = 0, level: Level = 0
   loop {
-    families = granules.ceil_div(span(level) * fan_out)
-    nodes_below[level] = nodes
-    nodes += families * fan_out
-    if families <= 1 or level == max_levels - 1 { break }
+    nodes = granules.ceil_div(span(level))
+    padded_below[level] = padded
+    upper_below[level] = upper_nodes
+    padded += nodes.round_up(fan_out)
+    if level > 0 { upper_nodes += nodes }
+    if nodes <= fan_out { break }
     level += 1
   }
 
-  upper_nodes = if level == 0 { 0 } else { nodes - nodes_below[1] }
   max_order = u64(granules / 2).bit_width()
-  misses_offset = tree_offset + 3 * 4 * nodes
+  bitmap_size = 8 * (granules.ceil_div(64) + 1)
+  flags_offset = padded + 2 * bitmap_size
+  padded_words = granules.ceil_div(group_granules) * fan_out
+  flags = padded - padded_words
+  lengths_offset = flags_offset + 2 * flags / 8
+  misses_offset = lengths_offset + 3 * 8 * upper_nodes
+  front_size = front_size_for(granules)
+  if misses_offset + 2 * max_order * upper_nodes > front_size { panic("the front is too small") }
+
   Layout {
     granule,
     granules,
-    starts_offset,
-    tree_offset,
+    occupied_offset: padded,
+    starts_offset: padded + bitmap_size,
+    flags_offset,
+    stale_bit: 8 * flags_offset - padded_words,
+    missed_bit: 8 * flags_offset + flags - padded_words,
+    lengths_offset,
     misses_offset,
-    front_size: misses_offset + 2 * max_order * upper_nodes,
+    front_size,
     top_level: level,
     max_order,
-    nodes_below,
-    nodes,
+    padded_below,
+    upper_below,
     upper_nodes,
   }
 }
 
-// How many granules a node of this level covers.
-pub inline fn span(level: Level) -> Int { group_granules << (3 * level) }
+// The bytes that are set aside for the front. A heap's capacity and all of its offsets depend on
+// this, so it stays what the package's first tables took, and the present ones fit inside it. Those
+// had a node for each 512 granules, in families of 8.
+fn front_size_for(granules: Count) -> Int {
+  groups = granules.ceil_div(512)
+  var nodes = groups.round_up(8), upper_nodes = 0
+  for _ in 1..8 {
+    if nodes <= 8 { break }
+    nodes = (nodes / 8).round_up(8)
+    upper_nodes += nodes
+  }
 
-pub inline fn node_over(granule: Count, level: Level) -> Count {
-  (granule / group_granules) >> (3 * level)
+  bitmaps = 64 * groups + 8 * granules.ceil_div(64)
+  bitmaps + 12 * groups.round_up(8) + (12 + 2 * u64(granules / 2).bit_width()) * upper_nodes
+}
+
+// How many granules a node of this level covers.
+pub inline fn span(level: Level) -> Int { 64 << (6 * level) }
+
+// How many nodes of this level have any granules in the family that begins with `first`.
+pub inline fn Layout.family_size(self, level: Level, first: Count) -> Int {
+  min(((@granules - 1) >> (6 * level + 6)) + 1 - first, fan_out)
+}
+
+pub inline fn Layout.reach_offset(self, level: Level, node: Count) -> Size {
+  @padded_below[level] + node
+}
+
+pub type Flag = stale | missed
+
+// The number of an upper node's flag, among all the bits of the front.
+pub inline fn Layout.flag_bit(self, flag: Flag, level: Level, node: Count) -> Size {
+  (if flag is :stale { @stale_bit } else { @missed_bit }) + @padded_below[level] + node
 }
 
 pub type Length = leading | longest | trailing
 
 pub inline fn Layout.length_offset(self, length: Length, level: Level, node: Count) -> Int {
-  @tree_offset + 4 * (Int(length) * @nodes + @nodes_below[level] + node)
+  @lengths_offset + 8 * (Int(length) * @upper_nodes + @upper_below[level] + node)
 }
 
-pub inline fn Layout.miss_offset(self, order: Order, level: Level, node: Count) -> Int {
-  require 1 <= order <= @max_order, level >= 1
+// Where an upper node's misses begin. It has one for each order from 1 to `max_order`.
+pub inline fn Layout.misses_offset_of(self, level: Level, node: Count) -> Int {
+  @misses_offset + 2 * @max_order * (@upper_below[level] + node)
+}
 
-  @misses_offset + 2 * ((order - 1) * @upper_nodes + @nodes_below[level] - @nodes_below[1] + node)
+// Reads a word of the occupied bitmap.
+pub inline fn Layout.occupied_word(self, front: [u8], index: Count) -> u64 {
+  front.load_le64(@occupied_offset + 8 * index)
 }
 
 // The number of the first granule that a block can have.

@@ -1,13 +1,15 @@
-// Remembers where aligned searches have failed. A summary can't show that a node's runs are all
+// Remembers where aligned searches have failed. The tree can't show that a node's runs are all
 // too short once they're aligned, and aligned blocks leave just such gaps between them. Without
 // this, each aligned request would read all of those gaps again.
 //
-// For each order of alignment and each node above level 0, the front has a u16: the fewest granules
-// that are known not to fit inside the node, or 0 if nothing is known.
+// For each upper node and each order of alignment, the front has a u16: the fewest granules that
+// are known not to fit there, or 0 if nothing is known. They only count while the node's `missed`
+// flag is set, so a free has just that to clear.
 
-import ./layout { Count, Layout, Level, Order, node_over }
+import ./bitmap
+import ./layout { Count, Layout, Level, Order }
 
-// Whether an earlier search shows that `count` granules, so aligned, can't fit inside a node.
+// Whether an earlier search shows that `count` granules, so aligned, don't fit in a node.
 pub inline fn rules_out(
   front: [u8],
   layout: Layout,
@@ -17,8 +19,8 @@ pub inline fn rules_out(
   count: Count,
 ) -> Bool {
   if order == 0 { return false }
-  missed = front.load_le16(layout.miss_offset(order, level, node))
-  missed != 0 and missed <= count
+  missed = front.load_le16(layout.misses_offset_of(level, node) + 2 * (order - 1))
+  bitmap.get(front, layout.flag_bit(:missed, level, node)) & (missed != 0) & (missed <= count)
 }
 
 // A longer request than a u16 can hold isn't recorded. Few runs can be long enough to mislead it.
@@ -30,30 +32,15 @@ pub inline fn record(
   order: Order,
   count: Count,
 ) {
-  if order > 0 and u16.of(count) is some(missed) {
-    front.store_le16(layout.miss_offset(order, level, node), missed)
+  if order == 0 { return }
+  missed = u16.of(count) else return
+
+  at = layout.misses_offset_of(level, node)
+  flag = layout.flag_bit(:missed, level, node)
+  if not bitmap.get(front, flag) {
+    front[at..at + 2 * layout.max_order].fill(0)
+    bitmap.put(edit front, flag, true)
   }
-}
 
-// The orders that searches have used. A heap that's never asked to align has nothing to forget.
-pub type OrdersUsed { bits: u64 }
-
-pub fn OrdersUsed.new() -> OrdersUsed { OrdersUsed { bits: 0 } }
-
-pub inline fn OrdersUsed.add(edit self, order: Order) {
-  if order > 0 { @bits |= u64(1) << order }
-}
-
-// Forgets the misses of the nodes over the granules `start..end`, which have been freed.
-pub inline fn OrdersUsed.forget(self, edit front: [u8], layout: Layout, start: Count, end: Count) {
-  var orders = @bits
-  while orders != 0 {
-    order = orders.trailing_zeros()
-    orders &= orders - 1
-    for level in 1..=layout.top_level {
-      for node in node_over(start, level)..=node_over(end - 1, level) {
-        front.store_le16(layout.miss_offset(order, level, node), 0)
-      }
-    }
-  }
+  front.store_le16(at + 2 * (order - 1), missed)
 }

@@ -1,10 +1,10 @@
 // Finds the lowest run of free granules that fits a request.
 
-import ./bitmap
-import ./layout { Count, Layout, Level, Order, fan_out, group_granules, group_words, span }
+import ./layout { Count, Layout, Level, Order, fan_out, span }
 import ./misses
-import ./summaries { family_lengths, length_of }
-import ./words { all_ones, multiples_of, run_starts }
+import ./reach
+import ./summaries { LongRuns, length_of, lengths }
+import ./words { all_ones, gap_starts, multiples_of }
 
 // A request for `count` granules, the first of which has a number that's a multiple of 2^`order`.
 pub data Request { count: Count, order: Order } where count >= 1
@@ -15,41 +15,69 @@ inline fn Request.aligned(self, start: Size) -> Int {
   (start + step - 1) & ~(step - 1)
 }
 
-// What the last search learned: no fit for `request` starts below `group`. Nor then does one for a
-// request that's at least as long and as aligned, so a fit for that in `group` is its lowest.
-pub type Bookmark { request: Request, group: Count }
-
-pub inline fn Bookmark.new(request: Request, lowest_fit: Count) -> Bookmark {
-  Bookmark { request, group: lowest_fit / group_granules }
-}
-
-// Returns the lowest fit if it's known to be in the marked group. This doesn't read the tree.
-pub simd fn Bookmark.find(self, front: [u8], layout: Layout, request: Request) -> Count? {
-  // The tree rules out a long run faster than its bits do.
-  if request.count > group_granules { return none }
-  if request.count < @request.count or request.order < @request.order { return none }
-  find_in_group(front, layout, request, @group)
-}
-
-// Granules from `start` on have been freed. Any fit that this made includes one of them.
-pub inline fn Bookmark.note_release(edit self, start: Count) {
-  @group = min(@group, max(start - @request.count + 1, 0) / group_granules)
-}
-
-// Returns the first granule of the lowest run that fits. It edits the front only to record misses.
+// Returns the first granule of the lowest run that fits. It edits the front only to record misses
+// and to bring the summaries up to date.
 pub inline fn find(edit front: [u8], layout: Layout, request: Request) -> Count? {
-  var first: Count = 0
-  while first * span(layout.top_level) < layout.granules {
-    found = find_in_family(edit front, layout, request, layout.top_level, first)
-    if found is not none { return found }
-    first += fan_out
+  if request.count > reach.long {
+    summaries.catch_up(edit front, layout)
+    return find_long(edit front, layout, request, layout.top_level, 0)
+  }
+
+  if request.order > 0 {
+    return find_aligned(edit front, layout, request, layout.top_level, 0)
+  }
+
+  // A fit begins in this word, so the lowest gap is one, even if it runs past the word's end.
+  index = try reach.first_word(front, layout, request.count)
+  index * 64 + gap_starts(layout.occupied_word(front, index), request.count).trailing_zeros()
+}
+
+// Searches the family that begins with `first`, for a short fit that starts in one of its nodes.
+simd fn find_aligned(
+  edit front: [u8],
+  layout: Layout,
+  request: Request,
+  level: Level,
+  first: Count,
+) -> Count? {
+  require request.count <= reach.long
+  decreases level
+
+  var candidates = reach.at_least(front, layout, level, first, request.count)
+  while candidates != 0 {
+    node = first + candidates.trailing_zeros()
+    candidates &= candidates - 1
+    if level == 0 {
+      if find_in_word(front, layout, request, node) is some(start) { return start }
+    } else if not misses.rules_out(front, layout, level, node, request.order, request.count) {
+      inside = find_aligned(edit front, layout, request, level - 1, node * fan_out)
+      if inside is not none { return inside }
+      misses.record(edit front, layout, level, node, request.order, request.count)
+    }
   }
 
   none
 }
 
-// Searches the family of nodes that begins with `first`, for a fit that starts in one of them.
-simd fn find_in_family(
+// Returns the lowest short fit that starts in one word, even if it ends in the next.
+inline fn find_in_word(front: [u8], layout: Layout, request: Request, index: Count) -> Count? {
+  require request.count <= reach.long
+
+  base = index * 64
+  aligned = if request.order < 6 {
+    multiples_of(request.order)
+  } else {
+    u64(request.aligned(base) == base)
+  }
+
+  beyond = layout.occupied_word(front, index + 1).trailing_zeros()
+  with_room = all_ones >> max(request.count - 1 - beyond, 0)
+  fits = gap_starts(layout.occupied_word(front, index), request.count) & aligned & with_room
+  if fits != 0 { base + fits.trailing_zeros() } else { none }
+}
+
+// Searches the family that begins with `first`, for a long fit that's all inside it.
+simd fn find_long(
   edit front: [u8],
   layout: Layout,
   request: Request,
@@ -58,62 +86,68 @@ simd fn find_in_family(
 ) -> Count? {
   decreases level
 
-  var candidates = promising_nodes(front, layout, request, level, first)
-  while candidates != 0 {
-    node = first + candidates.trailing_zeros()
-    candidates &= candidates - 1
+  if level == 0 {
+    return find_in_group(front, layout, request, first / fan_out)
+  }
+
+  end = first + layout.family_size(level, first)
+  var node = first
+  while node < end {
+    node = next_promising(front, layout, request, level, node, end)
 
     // A fit that's all inside a node is lower than one that crosses its end.
-    if length_of(front, layout, :longest, level, node) >= request.count {
-      if level == 0 {
-        if find_in_group(front, layout, request, node) is some(start) { return start }
-      } else if not misses.rules_out(front, layout, level, node, request.order, request.count) {
-        inside = find_in_family(edit front, layout, request, level - 1, node * fan_out)
-        if inside is not none { return inside }
-        misses.record(edit front, layout, level, node, request.order, request.count)
-      }
+    if length_of(front, layout, :longest, level, node) >= request.count
+        and not misses.rules_out(front, layout, level, node, request.order, request.count) {
+      inside = find_long(edit front, layout, request, level - 1, node * fan_out)
+      if inside is not none { return inside }
+      misses.record(edit front, layout, level, node, request.order, request.count)
     }
 
-    crossing = find_across_end(front, layout, request, level, node)
+    crossing = find_across_end(front, layout, request, level, node, end)
     if crossing is not none { return crossing }
+    node += 1
   }
 
   none
 }
 
-// Returns a bit for each node of a family in which a fit may start. It ignores the alignment.
-inline fn promising_nodes(
+// The first of the nodes `first..end` in which a fit may start, or else the last of them. It
+// ignores the alignment.
+inline fn next_promising(
   front: [u8],
   layout: Layout,
   request: Request,
   level: Level,
   first: Count,
-) -> u32 {
-  longest = family_lengths(front, layout, :longest, level, first)
-  joined = summaries.joined_lengths(front, layout, level, first)
+  end: Count,
+) -> Count {
+  longest = lengths(front, layout, :longest, level, first, end - 1)
+  trailing = lengths(front, layout, :trailing, level, first, end - 1)
+  next_leading = lengths(front, layout, :leading, level, first + 1, end)
 
   // A run that covers a whole node may go on through any number of others.
-  needed = u32(min(request.count, span(level)))
-  var bits: u32 = 0
-  for i in 0..fan_out {
-    bits |= if max(longest[i], joined[i]) >= needed { u32(1) << i } else { 0 }
+  needed = u64(min(request.count, span(level)))
+  for i in 0..end - 1 - first {
+    joined = trailing.load_le64(8 * i) + next_leading.load_le64(8 * i)
+    if max(longest.load_le64(8 * i), joined) >= needed { return first + i }
   }
 
-  bits
+  end - 1
 }
 
-// Tries the free run at the end of a node, with as much of the next nodes as it covers.
+// Tries the free run at the end of a node, with as much of the nodes up to `end` as it covers.
 inline fn find_across_end(
   front: [u8],
   layout: Layout,
   request: Request,
   level: Level,
   node: Count,
+  end: Count,
 ) -> Count? {
   var next = node + 1
   node_end = next * span(level)
   start = request.aligned(node_end - length_of(front, layout, :trailing, level, node))
-  if start >= node_end or start + request.count > layout.granules { return none }
+  if start >= node_end or start + request.count > end * span(level) { return none }
 
   while next * span(level) < start + request.count {
     needed = min(start + request.count - next * span(level), span(level))
@@ -124,44 +158,12 @@ inline fn find_across_end(
   start
 }
 
-// Searches the bits of one group for a fit that starts in it.
 inline fn find_in_group(front: [u8], layout: Layout, request: Request, group: Count) -> Count? {
-  occupied = bitmap.load_words<group_words>(front, group * group_words)
-  var not_full: u64 = 0
-  for i in 0..group_words {
-    not_full |= if occupied[i] != all_ones { u64(1) << i } else { 0 }
-  }
-
-  while not_full != 0 {
-    found = find_in_word(front, layout, request, group * group_words + not_full.trailing_zeros())
-    if found is not none { return found }
-    not_full &= not_full - 1
+  var runs = LongRuns(front, layout, group)
+  while runs.next(front, layout) is some((run_start, run_end)) {
+    start = request.aligned(run_start)
+    if start + request.count <= run_end { return start }
   }
 
   none
-}
-
-// Returns the lowest fit that starts in one word, even if it ends in another.
-inline fn find_in_word(front: [u8], layout: Layout, request: Request, index: Count) -> Count? {
-  word = bitmap.word(front, index)
-  base = index * 64
-  if request.count <= 64 {
-    allowed = if request.order < 6 {
-      multiples_of(request.order)
-    } else {
-      u64(request.aligned(base) == base)
-    }
-
-    fits = run_starts(~word, request.count) & allowed
-    if fits != 0 { return base + fits.trailing_zeros() }
-  }
-
-  start = request.aligned(base + 64 - word.leading_zeros())
-  if start >= base + 64 { return none }
-  end = start + request.count
-  if end <= layout.granules and bitmap.next_set(front, base + 64, end) == end {
-    start
-  } else {
-    none
-  }
 }

@@ -1,14 +1,14 @@
-// Keeps a summary of the free runs under each node of the tree, so that a search can pass over a
-// crowded stretch without reading its bits. Granules past the region's end count as occupied.
+// Keeps a summary of the longest, leading and trailing free runs under each upper node, so that a
+// long request can pass over a crowded stretch without reading its bits.
+//
+// Only long runs count, though one may have just a few of its granules in the node. So most calls
+// leave the summaries as they are. The others only mark them stale, and they're brought up to date
+// before they're read.
 
 import ./bitmap
-import ./layout { Count, Layout, Length, Level, fan_out, group_granules, group_words, span }
-import ./words { longest_run }
-
-const keep: u32 = 0xffff_ffff
-
-// A mask for each node of a family, which is 0 for the last.
-const has_next_sibling: [u32; fan_out] = [keep, keep, keep, keep, keep, keep, keep, 0]
+import ./layout { Count, Layout, Length, Level, fan_out, group_granules, span }
+import ./reach
+import ./words { bits_from }
 
 // Lengths of free runs, in granules. A node that's all free has its span for all three.
 data Summary { leading: Int = 0, longest: Int = 0, trailing: Int = 0 }
@@ -19,197 +19,161 @@ pub inline fn length_of(
   length: Length,
   level: Level,
   node: Count,
-) -> Int {
-  front.load_le32(layout.length_offset(length, level, node))
+) -> Count {
+  Count(front.load_le64(layout.length_offset(length, level, node)))
 }
 
-// One of the lengths, for each node of the family that begins with `first`.
-pub inline fn family_lengths(
+// One of the lengths, as a u64 for each of the nodes `first..end`.
+pub inline fn lengths(
   front: [u8],
   layout: Layout,
   length: Length,
   level: Level,
   first: Count,
-) -> [u32; fan_out] {
-  at = layout.length_offset(length, level, first)
-  bytes = front[at..at + 4 * fan_out]
-  var lengths = [u32(0); fan_out]
-  for i in 0..fan_out { lengths[i] = bytes.load_le32(4 * i) }
-  lengths
-}
-
-// For each node of a family, its trailing length plus the next node's leading one. What comes after
-// a level's last node is some other length, so that one may be too large.
-pub inline fn joined_lengths(
-  front: [u8],
-  layout: Layout,
-  level: Level,
-  first: Count,
-) -> [u32; fan_out] {
-  var joined = family_lengths(front, layout, :trailing, level, first)
-  next_leading = family_lengths(front, layout, :leading, level, first + 1)
-
-  // No length is over 2^30, so this never wraps. A guard would keep it from being one instruction.
-  for i in 0..fan_out { joined[i] = joined[i] +% next_leading[i] }
-  joined
-}
-
-// Calls often come one after another in the same group, so the tree may lag behind the bits of
-// one group. It has to catch up before it's read.
-pub type Lag { group: Count? }
-
-pub fn Lag.new() -> Lag { Lag { group: none } }
-
-// Records that the occupied bits `start..end` have changed.
-pub inline fn Lag.note_change(
-  edit self,
-  edit front: [u8],
-  layout: Layout,
-  start: Count,
   end: Count,
-) {
-  first = start / group_granules
-  last = (end - 1) / group_granules
-  if first < last {
-    refresh(edit front, layout, first, last)
-  } else if @group != first {
-    @catch_up(edit front, layout)
-    @group = first
+) -> [u8] {
+  at = layout.length_offset(length, level, first)
+  front[at..at + 8 * (end - first)]
+}
+
+// Records that the granules `start..end` have joined or left a long run. That can make the short
+// run on either side of them long, or leave one short.
+pub inline fn mark_stale(edit front: [u8], layout: Layout, start: Count, end: Count) {
+  var first: Count = max(start - reach.long, 0) / 64
+  var last: Count = (min(end + reach.long, layout.granules) - 1) / 64
+  for level in 1..=layout.top_level {
+    first /= fan_out
+    last /= fan_out
+    flag = layout.flag_bit(:stale, level, first)
+    bitmap.fill(edit front, flag, flag + last - first + 1, true)
   }
 }
 
-pub inline fn Lag.catch_up(edit self, edit front: [u8], layout: Layout) {
-  if @group.take() is some(group) { refresh_group(edit front, layout, group) }
+pub inline fn catch_up(edit front: [u8], layout: Layout) {
+  if layout.top_level > 0 { refresh_family(edit front, layout, layout.top_level, 0) }
 }
 
 // The longest free run in the whole heap.
-pub fn longest_free(front: [u8], layout: Layout) -> Int {
-  level = layout.top_level
-  summarize_nodes(front, layout, level, 0, layout.granules.ceil_div(span(level))).longest
+pub simd fn longest_free(edit front: [u8], layout: Layout) -> Int {
+  short = Int(reach.of_heap(front, layout))
+  if short < reach.long { return short }
+  catch_up(edit front, layout)
+  summarize(front, layout, layout.top_level, 0).longest
 }
 
-// Works out the summaries of the groups `first_group..=last_group` again, and those above them.
-simd fn refresh(edit front: [u8], layout: Layout, first_group: Count, last_group: Count) {
-  var first = first_group, last = last_group
-  var has_changed = false
-  for group in first..=last {
-    summary = summarize_group(front, group)
-    has_changed |= update(edit front, layout, 0, group, summary)
+// The long runs of one group, from the lowest up.
+pub type LongRuns { base: Count, rest: u64, all_free: u64 }
+
+pub inline fn LongRuns.new(front: [u8], layout: Layout, group: Count) -> LongRuns {
+  base = group * fan_out
+  LongRuns {
+    base,
+    rest: reach.at_least(front, layout, 0, base, reach.long),
+    all_free: reach.at_least(front, layout, 0, base, reach.all_free),
+  }
+}
+
+// Returns the start and the end of the next run that has a long stretch beginning in the group.
+// It's cut off at the group's edges.
+pub inline fn LongRuns.next(edit self, front: [u8], layout: Layout) -> (Size, Size)? {
+  if @rest == 0 { return none }
+  first = @rest.trailing_zeros()
+  start = (@base + first + 1) * 64 - layout.occupied_word(front, @base + first).leading_zeros()
+
+  stops = ~@all_free & (bits_from(first) <<% 1)
+  if stops == 0 {
+    @rest = 0
+    return (start, (@base + fan_out) * 64)
   }
 
-  for level in 1..=layout.top_level {
-    if not has_changed { return }
-    has_changed = false
-    first /= fan_out
-    last /= fan_out
-    for node in first..=last {
-      summary = summarize_family(front, layout, level - 1, node * fan_out)
-      has_changed |= update(edit front, layout, level, node, summary)
+  last = stops.trailing_zeros()
+  @rest &= bits_from(last)
+  (start, (@base + last) * 64 + layout.occupied_word(front, @base + last).trailing_zeros())
+}
+
+// Works out the stale summaries again, in and under the family that begins with `first`.
+simd fn refresh_family(edit front: [u8], layout: Layout, level: Level, first: Count) {
+  require level >= 1
+  decreases level
+
+  flags_at = layout.flag_bit(:stale, level, first) / 8
+  var stale = front.load_le64(flags_at)
+  front.store_le64(flags_at, 0)
+  while stale != 0 {
+    node = first + stale.trailing_zeros()
+    stale &= stale - 1
+    if level > 1 {
+      refresh_family(edit front, layout, level - 1, node * fan_out)
     }
+
+    summary = summarize(front, layout, level - 1, node * fan_out)
+    front.store_le64(layout.length_offset(:leading, level, node), u64(summary.leading))
+    front.store_le64(layout.length_offset(:longest, level, node), u64(summary.longest))
+    front.store_le64(layout.length_offset(:trailing, level, node), u64(summary.trailing))
   }
 }
 
-// The same for one group. While only a node's longest run has changed, its parent's new summary
-// usually follows without reading its siblings.
-simd fn refresh_group(edit front: [u8], layout: Layout, group: Count) {
-  var node = group, summary = summarize_group(front, group)
-  for level in 0..=layout.top_level {
-    before = load(front, layout, level, node)
-    if not update(edit front, layout, level, node, summary) or level == layout.top_level { return }
-    node /= fan_out
-    parent = load(front, layout, level + 1, node)
-    has_same_edges = summary.leading == before.leading and summary.trailing == before.trailing
-    if has_same_edges and summary.longest >= parent.longest {
-      summary = Summary { ..parent, longest: summary.longest }
-    } else if has_same_edges and before.longest < parent.longest {
-      return
-    } else {
-      summary = summarize_family(front, layout, level, node * fan_out)
-    }
+// The summary of the whole family that begins with `first`.
+inline fn summarize(front: [u8], layout: Layout, level: Level, first: Count) -> Summary {
+  if level == 0 {
+    summarize_words(front, layout, first)
+  } else {
+    summarize_nodes(front, layout, level, first)
   }
 }
 
-inline fn load(front: [u8], layout: Layout, level: Level, node: Count) -> Summary {
-  Summary {
-    leading: length_of(front, layout, :leading, level, node),
-    longest: length_of(front, layout, :longest, level, node),
-    trailing: length_of(front, layout, :trailing, level, node),
-  }
-}
+inline fn summarize_words(front: [u8], layout: Layout, first: Count) -> Summary {
+  var summary = Summary {}, runs = LongRuns(front, layout, first / fan_out)
 
-// Stores a node's summary, and returns whether that changed it.
-inline fn update(
-  edit front: [u8],
-  layout: Layout,
-  level: Level,
-  node: Count,
-  summary: Summary,
-) -> Bool {
-  if summary == load(front, layout, level, node) { return false }
-  front.store_le32(layout.length_offset(:leading, level, node), u32(summary.leading))
-  front.store_le32(layout.length_offset(:longest, level, node), u32(summary.longest))
-  front.store_le32(layout.length_offset(:trailing, level, node), u32(summary.trailing))
-  true
-}
-
-inline fn summarize_group(front: [u8], group: Count) -> Summary {
-  var free = bitmap.load_words<group_words>(front, group * group_words)
-  for i in 0..group_words { free[i] = ~free[i] }
-
-  var summary = Summary {}
-  for i in 0..group_words {
-    word = bitmap.word(front, group * group_words + i)
-    summary.append(
-      i * 64,
-      Summary { leading: word.trailing_zeros(), trailing: word.leading_zeros() },
-      64,
-    )
+  // This is the end of a long run that has most of its granules in the group before.
+  if first > 0 and reach.of_node(front, layout, 0, first - 1) >= reach.long {
+    summary.leading = layout.occupied_word(front, first).trailing_zeros()
+    summary.longest = summary.leading
   }
 
-  // A run that touches neither end of its word has at most 62 granules.
-  summary.longest = max(summary.longest, summary.trailing)
-  if summary.longest < 62 { summary.longest = max(summary.longest, longest_run(free)) }
+  while runs.next(front, layout) is some((start, end)) {
+    summary.longest = max(summary.longest, end - start)
+    if start == first * 64 { summary.leading = end - start }
+    if end == first * 64 + group_granules { summary.trailing = end - start }
+  }
+
   summary
 }
 
-inline fn summarize_family(front: [u8], layout: Layout, level: Level, first: Count) -> Summary {
-  var runs = family_lengths(front, layout, :longest, level, first)
-  joined = joined_lengths(front, layout, level, first)
-  for i in 0..fan_out { runs[i] = max(runs[i], joined[i] & has_next_sibling[i]) }
-  var longest: u32 = 0
-  for i in 0..fan_out { longest = max(longest, runs[i]) }
+inline fn summarize_nodes(front: [u8], layout: Layout, level: Level, first: Count) -> Summary {
+  size = layout.family_size(level, first)
+  leading = lengths(front, layout, :leading, level, first, first + size)
+  longest = lengths(front, layout, :longest, level, first, first + size)
+  trailing = lengths(front, layout, :trailing, level, first, first + size)
+
+  var best = longest.load_le64(0)
+  for i in 1..size {
+    joined = trailing.load_le64(8 * i - 8) + leading.load_le64(8 * i)
+    best = max(best, max(longest.load_le64(8 * i), joined))
+  }
 
   // That's the answer unless a node is all free, when a run can cross more than one boundary.
-  if longest >= span(level) {
-    return summarize_nodes(front, layout, level, first, first + fan_out)
+  if best < span(level) {
+    return Summary {
+      leading: Int(leading.load_le64(0)),
+      longest: Int(best),
+      trailing: if size == fan_out { Int(trailing.load_le64(8 * (size - 1))) } else { 0 },
+    }
   }
 
-  Summary {
-    leading: length_of(front, layout, :leading, level, first),
-    longest,
-    trailing: length_of(front, layout, :trailing, level, first + fan_out - 1),
-  }
-}
-
-inline fn summarize_nodes(
-  front: [u8],
-  layout: Layout,
-  level: Level,
-  first: Count,
-  end: Count,
-) -> Summary {
-  var summary = Summary {}
-  for node in first..end {
-    summary.append((node - first) * span(level), load(front, layout, level, node), span(level))
+  var summary = Summary { longest: Int(best) }
+  for i in 0..size {
+    next_leading = Int(leading.load_le64(8 * i))
+    joined = summary.trailing + next_leading
+    summary.longest = max(summary.longest, joined)
+    if summary.leading == i * span(level) { summary.leading = joined }
+    summary.trailing = if next_leading == span(level) {
+      joined
+    } else {
+      Int(trailing.load_le64(8 * i))
+    }
   }
 
+  if size < fan_out { summary.trailing = 0 }
   summary
-}
-
-// Extends the summary of `covered` granules by that of the `next_span` which follow them.
-inline fn Summary.append(edit self, covered: Int, next: Summary, next_span: Int) {
-  joined = @trailing + next.leading
-  @longest = max(@longest, max(next.longest, joined))
-  @leading = if @leading == covered { joined } else { @leading }
-  @trailing = if next.leading == next_span { joined } else { next.trailing }
 }

@@ -1,50 +1,132 @@
 import random
+import ./occupancy
 
-fn summary_by_bits(front: [u8], layout: Layout, level: Level, node: Size) -> Summary {
+// A front in which every granule is occupied.
+fn full_front(layout: Layout) -> List<u8> {
+  var front = List.filled(layout.front_size, u8(0))
+  front[layout.occupied_offset..layout.starts_offset].fill(0xff)
+  front
+}
+
+fn is_free(front: [u8], layout: Layout, granule: Size) -> Bool {
+  ((layout.occupied_word(front, granule / 64) >> (granule % 64)) & 1) == 0
+}
+
+// The start and the end of each free run.
+fn runs_by_bits(front: [u8], layout: Layout) -> List<(Int, Int)> {
+  var runs: List<(Int, Int)> = [], start = 0
+  for granule in 0..=layout.granules {
+    if is_free(front, layout, granule) { continue }
+    if start < granule { runs.push((start, granule)) }
+    start = granule + 1
+  }
+
+  runs
+}
+
+fn summary_by_runs(runs: [(Int, Int)], first: Int, last: Int) -> Summary {
   var summary = Summary {}
-  for i in 0..span(level) {
-    granule = node * span(level) + i
-    is_free = granule < layout.granules and not bitmap.get(front, granule)
-    summary.trailing = if is_free { summary.trailing + 1 } else { 0 }
-    summary.longest = max(summary.longest, summary.trailing)
-    if summary.trailing == i + 1 { summary.leading = i + 1 }
+  for (start, end) in runs {
+    inside = min(end, last) - max(start, first)
+    if end - start < 64 or inside <= 0 { continue }
+    summary.longest = max(summary.longest, inside)
+    if start <= first { summary.leading = inside }
+    if end >= last { summary.trailing = inside }
   }
 
   summary
 }
 
-test "each node's summary is what counting its bits gives" (seed: u32) {
-  var rng = random.new(seed)
-  layout = Layout([100, 512, 1000, 4096, 4608, 9000][rng.below(6)], 1)
-  var front = List.filled(layout.front_size, u8(0))
-  front[..layout.starts_offset].fill(0xff)
+fn reach_by_runs(runs: [(Int, Int)], first: Int, last: Int) -> Int {
+  var greatest = 0
+  for (start, end) in runs {
+    from = max(start, first)
+    if from >= min(end, last) { continue }
+    has_whole_word = from.round_up(64) + 64 <= min(end, last)
+    greatest = max(greatest, if has_whole_word { 65 } else { min(end - from, 64) })
+  }
 
-  var lag = Lag()
-  for _ in 0..20 {
-    for _ in 0..=rng.below(3) {
-      start = rng.below(layout.granules).round_down([1, 64, 512][rng.below(3)])
-      end = min(start + 1 + rng.below(1 << rng.below(14)), layout.granules)
-      bitmap.fill(edit front, start, end, rng.below(2) == 0)
-      lag.note_change(edit front, layout, start, end)
-    }
+  greatest
+}
 
-    lag.catch_up(edit front, layout)
-    for level in 0..=layout.top_level {
-      for node in 0..layout.granules.ceil_div(span(level)) {
-        expect load(front, layout, level, node) == summary_by_bits(front, layout, level, node)
+fn stored(front: [u8], layout: Layout, level: Level, node: Count) -> Summary {
+  Summary {
+    leading: length_of(front, layout, :leading, level, node),
+    longest: length_of(front, layout, :longest, level, node),
+    trailing: length_of(front, layout, :trailing, level, node),
+  }
+}
+
+fn check_tree(edit front: [u8], layout: Layout) {
+  catch_up(edit front, layout)
+  runs = runs_by_bits(front, layout)
+  for level in 0..=layout.top_level {
+    for node in 0..layout.granules.ceil_div(span(level)) {
+      (first, last) = (node * span(level), (node + 1) * span(level))
+      expect reach.of_node(front, layout, level, node) == reach_by_runs(runs, first, last)
+      if level > 0 {
+        expect stored(front, layout, level, node) == summary_by_runs(runs, first, last)
       }
     }
   }
 }
 
+// Frees or occupies up to `limit` granules from `start`, as far as they're all the other way.
+fn flip(edit front: [u8], layout: Layout, start: Count, limit: Int) {
+  was_free = is_free(front, layout, start)
+  var end = start + 1
+  while end < min(start + limit, layout.granules) and is_free(front, layout, end) == was_free {
+    end += 1
+  }
+
+  if was_free {
+    occupancy.occupy(edit front, layout, start, end)
+  } else {
+    occupancy.release(edit front, layout, start, end)
+  }
+}
+
+test "each node's reach and summary are what counting its bits gives" (seed: u32) {
+  var rng = random.new(seed)
+  layout = Layout([100, 512, 1000, 4096, 4608, 9000, 16_384][rng.below(7)], 1)
+  var front = full_front(layout)
+
+  // Half of the changes are close to the edge of a group.
+  for _ in 0..20 {
+    for _ in 0..=rng.below(6) {
+      near = rng.below(layout.granules).round_down([1, 64, 4096, 4096][rng.below(4)])
+      start =
+        (near + rng.between(-1, 1) * rng.below(1 << rng.below(8))).clamp(0, layout.granules - 1)
+      flip(edit front, layout, start, 1 + rng.below(1 << rng.below(15)))
+    }
+
+    check_tree(edit front, layout)
+  }
+}
+
+test "a run is summarized across the nodes of a higher level, as it turns long and then short" {
+  edge = span(2)
+  layout = Layout(edge + 9000, 1)
+  var front = full_front(layout)
+  for (start, limit) in [
+    (edge - 60, 63),
+    (edge + 3, 1),
+    (edge - 60, 1),
+    (5000, edge),
+    (edge + 4, 9000),
+  ] {
+    flip(edit front, layout, start, limit)
+    check_tree(edit front, layout)
+  }
+}
+
 test "the longest run is the longer of one inside a word and one at the group's end" {
   inside = each(60..=62)
-  at_end = each(60..=64)
-  layout = Layout(1024, 1)
-  var front = List.filled(layout.front_size, u8(0))
-  front[..layout.starts_offset].fill(0xff)
-  bitmap.fill(edit front, 65, 65 + inside, false)
-  bitmap.fill(edit front, 512 - at_end, 512, false)
-  refresh(edit front, layout, 0, 0)
-  expect load(front, layout, 0, 0) == Summary { longest: max(inside, at_end), trailing: at_end }
+  at_end = each(60..=66)
+  layout = Layout(8192, 1)
+  var front = full_front(layout)
+  occupancy.release(edit front, layout, 65, 65 + inside)
+  occupancy.release(edit front, layout, 4096 - at_end, 4096)
+  expect longest_free(edit front, layout) == max(inside, at_end)
+  check_tree(edit front, layout)
 }

@@ -37,53 +37,39 @@ pub inline fn multiples_of(order: Int) -> u64 {
   multiples[order]
 }
 
-// Whether `length` ones in a row begin at `bit`, without leaving the word.
-pub spec fn has_run(word: u64, bit: Int, length: Int) -> Bool {
-  every other in 0..64 { other < bit or other >= bit + length or has(word, other) }
-    and bit + length <= 64
+// Whether none of the `length` bits from `bit` on is set. Those past the word's end count as clear.
+pub spec fn has_gap(word: u64, bit: Int, length: Int) -> Bool {
+  every other in 0..64 { other < bit or other >= bit + length or not has(word, other) }
 }
 
-// Marks each bit at which a run of `length` ones begins.
-pub inline fn run_starts(word: u64, length: Int) -> u64 {
+// Marks each bit at which `length` clear bits begin, if those past the word's end count as clear.
+pub inline fn gap_starts(word: u64, length: Int) -> u64 {
   require 1 <= length <= 64
-  claim every bit in 0..64 { has(result, bit) == has_run(word, bit, length) } by bits
+  claim every bit in 0..64 { has(result, bit) == has_gap(word, bit, length) } by bits
 
-  // Two runs of `covered` ones that touch or overlap make a longer one, so each pass can double
-  // it. A fixed number of passes costs less than a branch that depends on the length.
-  var starts = word
+  // Each set bit is smeared over the `length - 1` below it, half of what's left at a time. A fixed
+  // number of passes costs less than a branch that depends on the length.
+  var blocked = word
   for pass in 0..6 {
-    covered = 1 << pass
-    starts &= starts >> (length - covered).clamp(0, covered)
+    blocked |= blocked >> (((length - 1) + (1 << pass)) >> (pass + 1))
   }
 
-  starts
+  ~blocked
 }
 
-// The length of the longest run of ones that lies within any one of the words.
-pub inline fn longest_run<n>(words: [u64; n]) -> Int {
-  // `starts` marks where `length` ones begin. The length doubles while it can, and then grows by
-  // halves, so a run of any length takes a few passes, and each pass does all the words at once.
-  var starts = words, length = 1
-  if not lengthen(edit starts, 0) { return 0 }
-  while length < 64 and lengthen(edit starts, length) { length *= 2 }
-
-  var more = length / 2
-  while more > 0 {
-    if lengthen(edit starts, more) { length += more }
-    more /= 2
-  }
-
-  length
+// The length of the longest run of ones.
+pub inline fn longest_run(word: u64) -> Int {
+  // Few words have more runs than this, and a loop's exit would be hard to predict.
+  var rest = word, longest = 0
+  for _ in 0..3 { longest = max(longest, remove_lowest_run(edit rest)) }
+  while rest != 0 { longest = max(longest, remove_lowest_run(edit rest)) }
+  longest
 }
 
-// Keeps only the marks that have another `distance` bits further on, unless that would leave none.
-inline fn lengthen<n>(edit starts: [u64; n], distance: Bit) -> Bool {
-  var longer = starts, any_left: u64 = 0
-  for i in 0..n {
-    longer[i] &= starts[i] >> distance
-    any_left |= longer[i]
-  }
-
-  if any_left != 0 { starts = longer }
-  any_left != 0
+// Clears the lowest run of ones, and returns its length.
+inline fn remove_lowest_run(edit word: u64) -> Int {
+  // Adding the run's lowest bit carries through the whole run.
+  before = word
+  word &= (word | (word -% 1)) +% 1
+  (before ^ word).count_ones()
 }

@@ -1,10 +1,14 @@
-test run_starts {
-  0b0111_0110, 1 => 0b0111_0110
-  0b0111_0110, 2 => 0b0011_0010
-  0b0111_0110, 3 => 0b0001_0000
-  0b0111_0110, 4 => 0
-  all_ones, 63   => 0b11
-  all_ones, 64   => 1
+fn starts_in(free: u64, length: Int) -> u64 { gap_starts(~free, length) }
+
+test starts_in {
+  0b0111_0110, 1    => 0b0111_0110
+  0b0111_0110, 2    => 0b0011_0010
+  0b0111_0110, 3    => 0b0001_0000
+  0b0111_0110, 4    => 0
+  all_ones >> 1, 62 => 0b11
+  all_ones >> 1, 63 => 1
+  all_ones >> 1, 64 => 0
+  bits_from(62), 64 => bits_from(62)
 }
 
 fn longest_run_by_bits(word: u64) -> Int {
@@ -20,11 +24,11 @@ fn longest_run_by_bits(word: u64) -> Int {
 test "longest_run measures a run of every length, wherever it is" {
   for first in 0..64 {
     for last in first..64 {
-      expect longest_run([u64(1), bits_from(first) & bits_through(last)]) == last - first + 1
+      expect longest_run(bits_from(first) & bits_through(last)) == last - first + 1
     }
   }
 }
 
-test "longest_run agrees with counting bit by bit" (a: u64, b: u64) {
-  expect longest_run([a, b]) == max(longest_run_by_bits(a), longest_run_by_bits(b))
+test "longest_run agrees with counting bit by bit" (word: u64) {
+  expect longest_run(word) == longest_run_by_bits(word)
 }
