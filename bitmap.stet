@@ -27,25 +27,6 @@ pub inline fn fill(edit map: [u8], start: Size, end: Size, value: Bool) {
   }
 }
 
-// Returns the first set bit in `start..end`, or `end` if there's none.
-pub inline fn next_set(map: [u8], start: Size, end: Size) -> Size {
-  next_set_by(start, end, index => word(map, index))
-}
-
-// The same, for a bitmap whose words are worked out as they're needed.
-pub inline fn next_set_by(start: Size, end: Size, word_at: fn(Size) -> u64) -> Size {
-  if start >= end { return end }
-  var index = start / 64
-  var bits = word_at(index) & bits_from(start % 64)
-  while bits == 0 {
-    index += 1
-    if index * 64 >= end { return end }
-    bits = word_at(index)
-  }
-
-  min(index * 64 + bits.trailing_zeros(), end)
-}
-
 inline fn put_masked(edit map: [u8], index: Size, mask: u64, value: Bool) {
   before = word(map, index)
   map.store_le64(index * 8, if value { before | mask } else { before & ~mask })

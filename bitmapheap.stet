@@ -5,7 +5,7 @@
 
 pub module
 
-import ./bitmap
+import ./granules
 import ./layout { Layout }
 import ./occupancy
 import ./search { Request }
@@ -50,7 +50,7 @@ pub fn BitmapHeap.new(take region: List<u8>, granule: Int) -> BitmapHeap fails B
 
   var heap = BitmapHeap { region, layout, free_granules: 0 }
   heap.front().fill(0)
-  heap.occupied().fill(0xff)
+  granules.occupy_all(edit heap.front(), layout)
   heap.release(first, layout.granules)
   heap
 }
@@ -69,8 +69,14 @@ pub simd fn BitmapHeap.allocate(edit self, size: Int, alignment: Int = 1) -> Siz
 
   start = search.find(edit @region[..@layout.front_size], @layout, Request { count, order })
     else fail :no_room
-  bitmap.put(edit @starts(), start, true)
-  @occupy(start, start + count)
+  granules.flip_start(edit @region[..@layout.front_size], @layout, start)
+  if order == 0 {
+    occupancy.occupy(edit @region[..@layout.front_size], @layout, start, start + count)
+  } else {
+    occupancy.occupy_within(edit @region[..@layout.front_size], @layout, start, start + count)
+  }
+
+  @free_granules -= count
   start * @layout.granule
 }
 
@@ -83,7 +89,7 @@ pub simd fn BitmapHeap.free(edit self, offset: Int) fails Refusal {
 
   start = @block_at(offset) else fail :not_a_block
   end = @block_end(start)
-  bitmap.put(edit @starts(), start, false)
+  granules.flip_start(edit @region[..@layout.front_size], @layout, start)
   @release(start, end)
 }
 
@@ -118,9 +124,10 @@ pub simd fn BitmapHeap.extend(edit self, offset: Int, size: Int) fails Refusal {
   if count < end - start { fail :bad_size }
   if count > @layout.granules - start { fail :no_room }
   new_end = start + count
-  if bitmap.next_set(@occupied(), end, new_end) < new_end { fail :no_room }
+  if new_end == end { return }
+  if not granules.are_free(@front(), @layout, end, new_end) { fail :no_room }
 
-  if end < new_end { @occupy(end, new_end) }
+  @occupy(end, new_end)
 }
 
 // The size in bytes of the block that starts at `offset`, or none if no live block does.
@@ -155,25 +162,15 @@ pub fn BitmapHeap.longest_free(edit self) -> Size {
 // All of the heap's own records. The code that keeps them is given only this part of the region.
 inline fn BitmapHeap.front(self) -> edit [u8] { @region[..@layout.front_size] }
 
-inline fn BitmapHeap.occupied(self) -> edit [u8] {
-  @region[@layout.occupied_offset..@layout.starts_offset]
-}
-
-inline fn BitmapHeap.starts(self) -> edit [u8] {
-  @region[@layout.starts_offset..@layout.flags_offset]
-}
-
 // The first granule of the live block that starts at `offset`.
 inline fn BitmapHeap.block_at(self, offset: Int) -> Size? {
   index = try @layout.granule_at(offset)
-  if bitmap.get(@starts(), index) { index } else { none }
+  if granules.is_start(@front(), @layout, index) { index } else { none }
 }
 
 // The granule after the last one of the block that begins at granule `start`.
 inline fn BitmapHeap.block_end(self, start: Size) -> Size {
-  bitmap.next_set_by(start + 1, @layout.granules, index => {
-    bitmap.word(@starts(), index) | ~bitmap.word(@occupied(), index)
-  })
+  granules.block_end(@front(), @layout, start)
 }
 
 // Marks the free granules `start..end` as occupied.
@@ -196,7 +193,7 @@ spec fn BitmapHeap.starts_a_block(self, offset: Int) -> Bool {
   offset >= 0
     and offset % @layout.granule == 0
     and index < @layout.granules
-    and (@region.le64(@layout.starts_offset + index / 64 * 8) is some(word)
+    and (@region.le64(@layout.bitmaps_offset + index / 64 * 16 + 8) is some(word)
       and words.has(word, index % 64))
 }
 

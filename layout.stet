@@ -1,8 +1,7 @@
 // Where things are in a region. Its front has, in order:
 //
 //   reach      for each node of the tree, a byte that says how long its short free runs are
-//   occupied   a bit for each granule, set if the granule can't be given out
-//   starts     a bit for each granule, set if a live block begins there
+//   bitmaps    for each 64 granules, a word of `occupied` bits and then a word of `starts` bits
 //   stale      for each upper node, a bit that's set if its summary is out of date
 //   missed     for each upper node, a bit that's set if its misses are in force
 //   leading    for each upper node, how many granules are free at its start
@@ -37,9 +36,7 @@ pub type Count = Int where 0 <= it <= 1 << 48
 pub type Layout {
   pub readonly granule: Granule,
   pub readonly granules: Count,
-  pub readonly occupied_offset: Count,
-  pub readonly starts_offset: Count,
-  pub readonly flags_offset: Count,
+  pub readonly bitmaps_offset: Count,
   // These two are the numbers that node 0's flags would have, among all the bits of the front.
   stale_bit: Size,
   missed_bit: Size,
@@ -55,7 +52,6 @@ pub type Layout {
   upper_below: [Count; max_levels],
   upper_nodes: Count,
 }
-  claim @occupied_offset <= @starts_offset <= @flags_offset <= @front_size
 
 pub fn Layout.new(region_size: Count, granule: Granule) -> Layout {
   require region_size >= granule
@@ -74,8 +70,7 @@ pub fn Layout.new(region_size: Count, granule: Granule) -> Layout {
   }
 
   max_order = u64(granules / 2).bit_width()
-  bitmap_size = 8 * (granules.ceil_div(64) + 1)
-  flags_offset = padded + 2 * bitmap_size
+  flags_offset = padded + 16 * (granules.ceil_div(64) + 1)
   padded_words = granules.ceil_div(group_granules) * fan_out
   flags = padded - padded_words
   lengths_offset = flags_offset + 2 * flags / 8
@@ -86,9 +81,7 @@ pub fn Layout.new(region_size: Count, granule: Granule) -> Layout {
   Layout {
     granule,
     granules,
-    occupied_offset: padded,
-    starts_offset: padded + bitmap_size,
-    flags_offset,
+    bitmaps_offset: padded,
     stale_bit: 8 * flags_offset - padded_words,
     missed_bit: 8 * flags_offset + flags - padded_words,
     lengths_offset,
@@ -146,11 +139,6 @@ pub inline fn Layout.length_offset(self, length: Length, level: Level, node: Cou
 // Where an upper node's misses begin. It has one for each order from 1 to `max_order`.
 pub inline fn Layout.misses_offset_of(self, level: Level, node: Count) -> Int {
   @misses_offset + 2 * @max_order * (@upper_below[level] + node)
-}
-
-// Reads a word of the occupied bitmap.
-pub inline fn Layout.occupied_word(self, front: [u8], index: Count) -> u64 {
-  front.load_le64(@occupied_offset + 8 * index)
 }
 
 // The number of the first granule that a block can have.

@@ -1,66 +1,121 @@
 // Marks granules as occupied or free, and keeps the tree in step with their bits.
+//
+// A word's reach depends on the next word too. So the order in which the words of a range are
+// changed matters, and a change at a word's start may reach back into the word before.
 
-import ./bitmap
+import ./granules { occupied_word, set_occupied_word }
 import ./layout { Count, Layout }
 import ./reach
 import ./summaries
-import ./words { bits_from, bits_through }
+import ./words { Bit, all_ones, bits_from, bits_through }
 
-// Marks the free granules `start..end` as occupied.
+// Marks the free granules `start..end` as occupied. They're the first of a free run.
 pub inline fn occupy(edit front: [u8], layout: Layout, start: Count, end: Count) {
-  if start / 64 != (end - 1) / 64 { return change_words(edit front, layout, start, end, false) }
+  require start < end
+
+  first = start / 64
+  last = (end - 1) / 64
+  was_long = reach.of_node(front, layout, 0, first) >= reach.long
+  head = bits_from(start % 64)
+  tail = bits_through((end - 1) % 64)
+  occupy_bits(edit front, layout, first, if first == last { head & tail } else { head })
+  if first < last { occupy_rest(edit front, layout, first + 1, last, tail) }
+  if was_long { summaries.mark_stale(edit front, layout, start, end) }
+}
+
+// The same, for granules that may be anywhere in a free run.
+pub inline fn occupy_within(edit front: [u8], layout: Layout, start: Count, end: Count) {
+  require start < end
 
   index = start / 64
-  before = layout.occupied_word(front, index)
-  if start % 64 != 0 and (before & bits_through(start % 64)) == 0 or start % 64 == 0 {
-    if index > 0 and layout.occupied_word(front, index - 1).leading_zeros() > 0 {
-      return change_words(edit front, layout, start, end, false)
-    }
+  is_open = (occupied_word(front, layout, index) & bits_through(start % 64)) == 0
+  occupy(edit front, layout, start, end)
+  if is_open and follows_free(front, layout, index) {
+    was_long = reach.of_node(front, layout, 0, index - 1) >= reach.long
+    if was_long { summaries.mark_stale(edit front, layout, start, end) }
+    occupy_rest(edit front, layout, index - 1, index - 1, 0)
   }
-
-  if reach.of_node(front, layout, 0, index) >= reach.long {
-    summaries.mark_stale(edit front, layout, start, end)
-  }
-
-  front.store_le64(layout.occupied_offset + 8 * index, before | mask(start, end))
-  reach.refresh_word(edit front, layout, index)
 }
 
 // Marks the occupied granules `start..end` as free.
 pub inline fn release(edit front: [u8], layout: Layout, start: Count, end: Count) {
-  if start / 64 != (end - 1) / 64 { return change_words(edit front, layout, start, end, true) }
+  require start < end
 
-  index = start / 64
-  word = layout.occupied_word(front, index) & ~mask(start, end)
-  below = word & bits_through(start % 64)
-  if below == 0 { return change_words(edit front, layout, start, end, true) }
+  first = start / 64
+  last = (end - 1) / 64
+  head = bits_from(start % 64)
+  tail = bits_through((end - 1) % 64)
+  if first < last { release_rest(edit front, layout, first + 1, last, tail) }
 
-  above = word & bits_from(start % 64)
-  beyond = layout.occupied_word(front, index + 1).trailing_zeros()
-  length = above.trailing_zeros() + (if above == 0 { beyond } else { 0 }) - below.bit_width()
-  front.store_le64(layout.occupied_offset + 8 * index, word)
-  reach.raise(edit front, layout, index, min(length, reach.long))
+  length = release_bits(
+    edit front,
+    layout,
+    first,
+    start % 64,
+    if first == last { head & tail } else { head },
+  )
   if length >= reach.long { summaries.mark_stale(edit front, layout, start, end) }
 }
 
-inline fn mask(start: Count, end: Count) -> u64 {
-  bits_from(start % 64) & bits_through((end - 1) % 64)
+inline fn occupy_bits(edit front: [u8], layout: Layout, index: Count, bits: u64) {
+  word = occupied_word(front, layout, index) | bits
+  next = occupied_word(front, layout, index + 1)
+  set_occupied_word(edit front, layout, index, word)
+  reach.set(edit front, layout, index, reach.of_word(word, next))
 }
 
-// The general case, in which more than one word's reach may change.
-simd fn change_words(edit front: [u8], layout: Layout, start: Count, end: Count, is_free: Bool) {
-  was_long = touches_long_run(front, layout, start)
-  bitmap.fill(edit front[layout.occupied_offset..], start, end, not is_free)
-  reach.refresh(edit front, layout, start, end, is_free)
-  if was_long or touches_long_run(front, layout, start) {
-    summaries.mark_stale(edit front, layout, start, end)
+// Occupies the words `first..last`, and the `tail` of the word after them.
+simd fn occupy_rest(edit front: [u8], layout: Layout, first: Count, last: Count, tail: u64) {
+  if first < last {
+    granules.fill_words(edit front, layout, first, last, all_ones)
+    reach.fill(edit front, layout, first, last, 0)
+  }
+
+  occupy_bits(edit front, layout, last, tail)
+}
+
+// Frees the `bits` of a word, which begin at `first`. Returns the length of the run that they're
+// now in, or any length that's long if it is.
+inline fn release_bits(
+  edit front: [u8],
+  layout: Layout,
+  index: Count,
+  first: Bit,
+  bits: u64,
+) -> Int {
+  word = occupied_word(front, layout, index) & ~bits
+  beyond = occupied_word(front, layout, index + 1).trailing_zeros()
+  set_occupied_word(edit front, layout, index, word)
+
+  below = word & ~bits_from(first)
+  above = word & bits_from(first)
+  length = above.trailing_zeros() + (if above == 0 { beyond } else { 0 }) - below.bit_width()
+  reach.raise(edit front, layout, index, min(length, reach.long) + Int(word == 0))
+  if below == 0 and follows_free(front, layout, index) {
+    return join_previous(edit front, layout, index - 1, length)
+  }
+
+  length
+}
+
+// The run at the end of a word now goes on for `more` granules. Returns its length, as above.
+simd fn join_previous(edit front: [u8], layout: Layout, index: Count, more: Count) -> Int {
+  word = occupied_word(front, layout, index)
+  length = word.leading_zeros() + more
+  reach.raise(edit front, layout, index, min(length, reach.long) + Int(word == 0))
+  length
+}
+
+// Frees the words `first..last`, and the `tail` of the word after them.
+simd fn release_rest(edit front: [u8], layout: Layout, first: Count, last: Count, tail: u64) {
+  _ = release_bits(edit front, layout, last, 0, tail)
+  if first < last {
+    granules.fill_words(edit front, layout, first, last, 0)
+    reach.fill(edit front, layout, first, last, reach.all_free)
   }
 }
 
-// This is true if the granule `start` is in a long run, and may be if it's only near one.
-inline fn touches_long_run(front: [u8], layout: Layout, start: Count) -> Bool {
-  max(
-    reach.of_node(front, layout, 0, max(start / 64 - 1, 0)),
-    reach.of_node(front, layout, 0, start / 64),
-  ) >= reach.long
+// Whether the granule just before a word is free.
+inline fn follows_free(front: [u8], layout: Layout, index: Count) -> Bool {
+  index > 0 and (occupied_word(front, layout, index - 1) >> 63) == 0
 }

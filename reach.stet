@@ -65,49 +65,52 @@ pub inline fn of_word(word: u64, next: u64) -> Reach {
   max(longest_run(~word), crossing) + Int(word == 0)
 }
 
-// Works out a word's reach again, and those above it.
-pub inline fn refresh_word(edit front: [u8], layout: Layout, index: Count) {
-  var node = index, value = u8(count_word(front, layout, index))
+// Gives a word a new reach, and works out those above it.
+pub inline fn set(edit front: [u8], layout: Layout, index: Count, value: Reach) {
+  var node = index, reach = u8(value)
   for level in 0..layout.top_level {
-    value = greatest(change(edit front, layout, level, node, _ => value))
+    // This doesn't wait for the new reach, so every level's can be found at once.
+    others = greatest(with_lane(load_family(front, layout, level, node), node, _ => 0))
+    change(edit front, layout, level, node, _ => reach)
+    reach = max(reach, others)
     node /= fan_out
   }
 
-  _ = change(edit front, layout, layout.top_level, node, _ => value)
+  change(edit front, layout, layout.top_level, node, _ => reach)
 }
 
 // Records that a word has a run of this reach. That may make a fit where a search has missed.
 pub inline fn raise(edit front: [u8], layout: Layout, index: Count, value: Reach) {
   var node = index
-  _ = change(edit front, layout, 0, node, before => max(before, u8(value)))
+  change(edit front, layout, 0, node, before => max(before, u8(value)))
   for level in 1..=layout.top_level {
     node /= fan_out
-    _ = change(edit front, layout, level, node, before => max(before, u8(value)))
+    change(edit front, layout, level, node, before => max(before, u8(value)))
     bitmap.put(edit front, layout.flag_bit(:missed, level, node), false)
   }
 }
 
-// Brings the tree up to date after all of the granules `start..end` have been freed or occupied.
-pub inline fn refresh(edit front: [u8], layout: Layout, start: Count, end: Count, is_free: Bool) {
-  var first: Count = max(start / 64 - 1, 0), last: Count = (end - 1) / 64
-  front[start / 64..last].fill(if is_free { all_free } else { 0 })
-  for index in [first, start / 64, last] { front[index] = u8(count_word(front, layout, index)) }
+// Gives the words `first..end` one reach, and works out those above them.
+pub inline fn fill(edit front: [u8], layout: Layout, first: Count, end: Count, value: Reach) {
+  require first < end
 
+  front[first..end].fill(u8(value))
+  var low = first, high: Count = end - 1
   for level in 1..=layout.top_level {
-    first /= fan_out
-    last /= fan_out
-    for node in first..=last {
-      value = greatest(load(front, layout, level - 1, node * fan_out))
-      front[layout.reach_offset(level, node)] = value
-      if is_free {
+    low /= fan_out
+    high /= fan_out
+    for node in low..=high {
+      reach = greatest(load(front, layout, level - 1, node * fan_out))
+      front[layout.reach_offset(level, node)] = reach
+      if value > 0 {
         bitmap.put(edit front, layout.flag_bit(:missed, level, node), false)
       }
     }
   }
 }
 
-inline fn count_word(front: [u8], layout: Layout, index: Count) -> Reach {
-  of_word(layout.occupied_word(front, index), layout.occupied_word(front, index + 1))
+inline fn load_family(front: [u8], layout: Layout, level: Level, node: Count) -> Row {
+  load(front, layout, level, node & ~(fan_out - 1))
 }
 
 inline fn load(front: [u8], layout: Layout, level: Level, first: Count) -> Row {
@@ -118,26 +121,28 @@ inline fn load(front: [u8], layout: Layout, level: Level, first: Count) -> Row {
   row
 }
 
-// Changes one node's reach, and returns its family's row. Storing just that byte would stall the
-// next read of the row.
+// Changes one node's reach. Storing just that byte would stall the next read of its row.
 inline fn change(
   edit front: [u8],
   layout: Layout,
   level: Level,
   node: Count,
   changed: fn(u8) -> u8,
-) -> Row {
-  first = node & ~(fan_out - 1)
-  var row = load(front, layout, level, first)
-  lane = u8(node % fan_out)
-  for i in 0..fan_out {
-    row[i] = if u8(i) == lane { changed(row[i]) } else { row[i] }
-  }
-
-  at = layout.reach_offset(level, first)
+) {
+  row = with_lane(load_family(front, layout, level, node), node, changed)
+  at = layout.reach_offset(level, node & ~(fan_out - 1))
   edit bytes = front[at..at + fan_out]
   for i in 0..fan_out { bytes[i] = row[i] }
-  row
+}
+
+inline fn with_lane(row: Row, node: Count, changed: fn(u8) -> u8) -> Row {
+  lane = u8(node % fan_out)
+  var result = [u8(0); fan_out]
+  for i in 0..fan_out {
+    result[i] = if u8(i) == lane { changed(row[i]) } else { row[i] }
+  }
+
+  result
 }
 
 inline fn greatest(row: Row) -> u8 {

@@ -1,5 +1,6 @@
 // Finds the lowest run of free granules that fits a request.
 
+import ./granules { occupied_word }
 import ./layout { Count, Layout, Level, Order, fan_out, span }
 import ./misses
 import ./reach
@@ -29,7 +30,7 @@ pub inline fn find(edit front: [u8], layout: Layout, request: Request) -> Count?
 
   // A fit begins in this word, so the lowest gap is one, even if it runs past the word's end.
   index = try reach.first_word(front, layout, request.count)
-  index * 64 + gap_starts(layout.occupied_word(front, index), request.count).trailing_zeros()
+  index * 64 + gap_starts(occupied_word(front, layout, index), request.count).trailing_zeros()
 }
 
 // Searches the family that begins with `first`, for a short fit that starts in one of its nodes.
@@ -70,9 +71,9 @@ inline fn find_in_word(front: [u8], layout: Layout, request: Request, index: Cou
     u64(request.aligned(base) == base)
   }
 
-  beyond = layout.occupied_word(front, index + 1).trailing_zeros()
+  beyond = occupied_word(front, layout, index + 1).trailing_zeros()
   with_room = all_ones >> max(request.count - 1 - beyond, 0)
-  fits = gap_starts(layout.occupied_word(front, index), request.count) & aligned & with_room
+  fits = gap_starts(occupied_word(front, layout, index), request.count) & aligned & with_room
   if fits != 0 { base + fits.trailing_zeros() } else { none }
 }
 

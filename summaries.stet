@@ -6,9 +6,10 @@
 // before they're read.
 
 import ./bitmap
+import ./granules { occupied_word }
 import ./layout { Count, Layout, Length, Level, fan_out, group_granules, span }
 import ./reach
-import ./words { bits_from }
+import ./words { bits_above, bits_from }
 
 // Lengths of free runs, in granules. A node that's all free has its span for all three.
 data Summary { leading: Int = 0, longest: Int = 0, trailing: Int = 0 }
@@ -78,9 +79,9 @@ pub inline fn LongRuns.new(front: [u8], layout: Layout, group: Count) -> LongRun
 pub inline fn LongRuns.next(edit self, front: [u8], layout: Layout) -> (Size, Size)? {
   if @rest == 0 { return none }
   first = @rest.trailing_zeros()
-  start = (@base + first + 1) * 64 - layout.occupied_word(front, @base + first).leading_zeros()
+  start = (@base + first + 1) * 64 - occupied_word(front, layout, @base + first).leading_zeros()
 
-  stops = ~@all_free & (bits_from(first) <<% 1)
+  stops = ~@all_free & bits_above(first)
   if stops == 0 {
     @rest = 0
     return (start, (@base + fan_out) * 64)
@@ -88,7 +89,7 @@ pub inline fn LongRuns.next(edit self, front: [u8], layout: Layout) -> (Size, Si
 
   last = stops.trailing_zeros()
   @rest &= bits_from(last)
-  (start, (@base + last) * 64 + layout.occupied_word(front, @base + last).trailing_zeros())
+  (start, (@base + last) * 64 + occupied_word(front, layout, @base + last).trailing_zeros())
 }
 
 // Works out the stale summaries again, in and under the family that begins with `first`.
@@ -127,7 +128,7 @@ inline fn summarize_words(front: [u8], layout: Layout, first: Count) -> Summary 
 
   // This is the end of a long run that has most of its granules in the group before.
   if first > 0 and reach.of_node(front, layout, 0, first - 1) >= reach.long {
-    summary.leading = layout.occupied_word(front, first).trailing_zeros()
+    summary.leading = occupied_word(front, layout, first).trailing_zeros()
     summary.longest = summary.leading
   }
 

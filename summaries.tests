@@ -4,12 +4,12 @@ import ./occupancy
 // A front in which every granule is occupied.
 fn full_front(layout: Layout) -> List<u8> {
   var front = List.filled(layout.front_size, u8(0))
-  front[layout.occupied_offset..layout.starts_offset].fill(0xff)
+  granules.occupy_all(edit front, layout)
   front
 }
 
 fn is_free(front: [u8], layout: Layout, granule: Size) -> Bool {
-  ((layout.occupied_word(front, granule / 64) >> (granule % 64)) & 1) == 0
+  ((occupied_word(front, layout, granule / 64) >> (granule % 64)) & 1) == 0
 }
 
 // The start and the end of each free run.
@@ -80,7 +80,7 @@ fn flip(edit front: [u8], layout: Layout, start: Count, limit: Int) {
   }
 
   if was_free {
-    occupancy.occupy(edit front, layout, start, end)
+    occupancy.occupy_within(edit front, layout, start, end)
   } else {
     occupancy.release(edit front, layout, start, end)
   }

@@ -13,6 +13,13 @@ pub fn bits_from(first: Bit) -> u64 {
   all_ones <<% first
 }
 
+// The bits past `first`.
+pub fn bits_above(first: Bit) -> u64 {
+  claim every bit in 0..64 { has(result, bit) == (bit > first) }
+
+  ~u64(1) <<% first
+}
+
 // The bits up to and including `last`.
 pub fn bits_through(last: Bit) -> u64 {
   claim every bit in 0..64 { has(result, bit) == (bit <= last) }
