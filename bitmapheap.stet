@@ -6,7 +6,7 @@
 pub module
 
 import ./granules
-import ./layout { Layout }
+import ./layout { Count, Layout }
 import ./occupancy
 import ./search { Request }
 import ./summaries
@@ -38,7 +38,8 @@ Refusal is Shown {
   }
 }
 
-pub type BitmapHeap { region: List<u8>, layout: Layout, free_granules: Size }
+pub type BitmapHeap { region: List<u8>, layout: Layout, free_granules: Count }
+  where layout.front_size <= region.size
 
 // Takes over a region, whatever it holds, and divides it into granules of `granule` bytes.
 pub fn BitmapHeap.new(take region: List<u8>, granule: Int) -> BitmapHeap fails BadRegion {

@@ -24,7 +24,8 @@ pub const group_granules = 64 * fan_out
 // That's enough for 2^48 granules.
 const max_levels = 7
 
-pub type Granule = Int where it >= 1
+// A larger granule wouldn't fit in any region.
+pub type Granule = Int where 1 <= it <= 1 << 48
 pub type Level = Int where 0 <= it < max_levels
 
 // An alignment of 2^order granules.
@@ -35,6 +36,9 @@ pub type Count = Int where 0 <= it <= 1 << 48
 
 pub type Layout {
   pub readonly granule: Granule,
+  // The granule is a multiple of 2^granule_order bytes, and is nearly always just that.
+  granule_order: Order,
+  is_shifted: Bool,
   pub readonly granules: Count,
   pub readonly bitmaps_offset: Count,
   // These two are the numbers that node 0's flags would have, among all the bits of the front.
@@ -52,6 +56,7 @@ pub type Layout {
   upper_below: [Count; max_levels],
   upper_nodes: Count,
 }
+  claim if @is_shifted { @granule == 1 << @granule_order }
 
 pub fn Layout.new(region_size: Count, granule: Granule) -> Layout {
   require region_size >= granule
@@ -80,6 +85,8 @@ pub fn Layout.new(region_size: Count, granule: Granule) -> Layout {
 
   Layout {
     granule,
+    granule_order: u64(granule).trailing_zeros(),
+    is_shifted: granule.is_power_of_two(),
     granules,
     bitmaps_offset: padded,
     stale_bit: 8 * flags_offset - padded_words,
@@ -144,12 +151,19 @@ pub inline fn Layout.misses_offset_of(self, level: Level, node: Count) -> Int {
 // The number of the first granule that a block can have.
 pub fn Layout.first_usable(self) -> Size { @front_size.ceil_div(@granule) }
 
+// A division takes many times as long as a shift.
+inline fn Layout.whole_granules_in(self, bytes: Int) -> Int {
+  require bytes >= 0
+
+  if @is_shifted { bytes >> @granule_order } else { bytes / @granule }
+}
+
 // How many granules it takes to hold `size` bytes.
 pub inline fn Layout.granules_for(self, size: Int) -> Int {
   require size >= 1
   claim (result - 1) * @granule < size <= result * @granule
 
-  (size - 1) / @granule + 1
+  @whole_granules_in(size - 1) + 1
 }
 
 // The number of the granule that begins at `offset`, if one does.
@@ -159,7 +173,7 @@ pub inline fn Layout.granule_at(self, offset: Int) -> Size? {
   claim if result is some(index) { index * @granule == offset }
 
   if offset < 0 { return none }
-  index = offset / @granule
+  index = @whole_granules_in(offset)
   if index < @granules and index * @granule == offset { index } else { none }
 }
 
@@ -168,5 +182,5 @@ pub inline fn Layout.granule_at(self, offset: Int) -> Size? {
 pub inline fn Layout.order_for(self, alignment: Int) -> Int {
   require alignment.is_power_of_two()
 
-  max(u64(alignment).trailing_zeros() - u64(@granule).trailing_zeros(), 0)
+  max(u64(alignment).trailing_zeros() - @granule_order, 0)
 }
