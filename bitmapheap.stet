@@ -38,8 +38,17 @@ Refusal is Shown {
   }
 }
 
-pub type BitmapHeap { region: List<u8>, layout: Layout, free_granules: Count }
-  where layout.front_size <= region.size
+// A block, in bytes. One of no size stands for none.
+data Block { offset: Size = 0, size: Size = 0 }
+
+pub type BitmapHeap {
+  region: List<u8>,
+  layout: Layout,
+  free_granules: Count,
+  // The block that was last made or resized, whose bytes a caller usually asks for next. Any free
+  // forgets it.
+  latest: Block = Block {},
+} where layout.front_size <= region.size
 
 // Takes over a region, whatever it holds, and divides it into granules of `granule` bytes.
 pub fn BitmapHeap.new(take region: List<u8>, granule: Int) -> BitmapHeap fails BadRegion {
@@ -78,13 +87,14 @@ pub simd fn BitmapHeap.allocate(edit self, size: Int, alignment: Int = 1) -> Siz
   }
 
   @free_granules -= count
-  start * @layout.granule
+  @note_latest(start, count)
+  @latest.offset
 }
 
 // Frees the block that starts at `offset`.
 pub simd fn BitmapHeap.free(edit self, offset: Int) fails Refusal {
   tested claim fails == not (old self).starts_a_block(offset)
-  tested claim if fails { identical(self, old self) }
+  tested claim if fails { identical(self, old self) } else { not @is_latest(offset) }
   tested claim @past_front() == (old self).past_front()
   claim never allocates
 
@@ -92,6 +102,7 @@ pub simd fn BitmapHeap.free(edit self, offset: Int) fails Refusal {
   end = @block_end(start)
   granules.flip_start(edit @region[..@layout.front_size], @layout, start)
   @release(start, end)
+  @latest.size = 0
 }
 
 // Cuts a block down to `size` bytes, rounded up to whole granules, and frees the rest of it.
@@ -108,6 +119,7 @@ pub simd fn BitmapHeap.shrink(edit self, offset: Int, size: Int) fails Refusal {
   if count > end - start { fail :bad_size }
 
   if start + count < end { @release(start + count, end) }
+  @note_latest(start, count)
 }
 
 // Grows a block to `size` bytes in all, rounded up to whole granules. The block never moves, so the
@@ -129,19 +141,19 @@ pub simd fn BitmapHeap.extend(edit self, offset: Int, size: Int) fails Refusal {
   if not granules.are_free(@front(), @layout, end, new_end) { fail :no_room }
 
   @occupy(end, new_end)
+  @note_latest(start, count)
 }
 
 // The size in bytes of the block that starts at `offset`, or none if no live block does.
-pub fn BitmapHeap.size_of(self, offset: Int) -> Size? {
-  tested claim (result is not none) == @starts_a_block(offset)
+pub inline fn BitmapHeap.size_of(self, offset: Int) -> Size? {
+  tested claim (result is not none) == (@starts_a_block(offset) or @is_latest(offset))
 
-  start = try @block_at(offset)
-  (@block_end(start) - start) * @layout.granule
+  if offset == @latest.offset and @latest.size > 0 { @latest.size } else { @measure(offset) }
 }
 
 // The bytes of the block that starts at `offset`, or none if no live block does. They aren't a
 // copy, so "if edit heap.bytes(offset) is some(block)" can write to them.
-pub fn BitmapHeap.bytes(self, offset: Int) -> edit [u8]? {
+pub inline fn BitmapHeap.bytes(self, offset: Int) -> edit [u8]? {
   size = try @size_of(offset)
   @region[offset..offset + size]
 }
@@ -162,6 +174,15 @@ pub fn BitmapHeap.longest_free(edit self) -> Size {
 
 // All of the heap's own records. The code that keeps them is given only this part of the region.
 inline fn BitmapHeap.front(self) -> edit [u8] { @region[..@layout.front_size] }
+
+simd fn BitmapHeap.measure(self, offset: Int) -> Size? {
+  start = try @block_at(offset)
+  (@block_end(start) - start) * @layout.granule
+}
+
+inline fn BitmapHeap.note_latest(edit self, start: Count, count: Count) {
+  @latest = Block { offset: start * @layout.granule, size: count * @layout.granule }
+}
 
 // The first granule of the live block that starts at `offset`.
 inline fn BitmapHeap.block_at(self, offset: Int) -> Size? {
@@ -196,6 +217,10 @@ spec fn BitmapHeap.starts_a_block(self, offset: Int) -> Bool {
     and index < @layout.granules
     and (@region.le64(@layout.bitmaps_offset + index / 64 * 16 + 8) is some(word)
       and words.has(word, index % 64))
+}
+
+spec fn BitmapHeap.is_latest(self, offset: Int) -> Bool {
+  @latest.size > 0 and @latest.offset == offset
 }
 
 // The part of the region that blocks are in.

@@ -195,6 +195,19 @@ test "only a live block's start can be freed or resized" {
   expect heap.region == before
 }
 
+test "the latest block has its new size after each call, and none once it's freed" {
+  var heap = heap_of(1024, 8)
+  expect heap.size_of(0) is none
+  block = heap.allocate(20)
+  expect heap.size_of(block) == 24
+  heap.extend(block, 33)
+  expect heap.size_of(block) == 40
+  heap.shrink(block, 9)
+  expect heap.size_of(block) == 16
+  heap.free(block)
+  expect heap.size_of(block) is none and heap.bytes(block) is none
+}
+
 test "what a block gives up by shrinking can be allocated" {
   var heap = heap_of(4096, 8)
   block = heap.allocate(1000)

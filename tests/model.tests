@@ -25,6 +25,7 @@ fn Pair.allocate(edit self, size: Int, alignment: Int) {
 fn Pair.free(edit self, offset: Int) {
   if @plain.free(offset) {
     expect @heap.free(offset) succeeds
+    expect @heap.size_of(offset) is none
   } else {
     expect @heap.free(offset) fails :not_a_block
   }
