@@ -5,6 +5,7 @@
 
 pub module
 
+import ./blocks
 import ./granules
 import ./layout { Count, Layout }
 import ./occupancy
@@ -67,7 +68,7 @@ pub fn BitmapHeap.new(take region: List<u8>, granule: Int) -> BitmapHeap fails B
 
 // Makes a block of at least `size` bytes, and returns its offset. That's the lowest multiple of
 // both the granule and `alignment` at which it fits. The block's bytes aren't cleared.
-pub simd fn BitmapHeap.allocate(edit self, size: Int, alignment: Int = 1) -> Size fails Refusal {
+pub inline fn BitmapHeap.allocate(edit self, size: Int, alignment: Int = 1) -> Size fails Refusal {
   tested claim @past_front() == (old self).past_front()
   claim never allocates
 
@@ -77,31 +78,25 @@ pub simd fn BitmapHeap.allocate(edit self, size: Int, alignment: Int = 1) -> Siz
   order = @layout.order_for(alignment)
   if count > @free_granules or order > @layout.max_order { fail :no_room }
 
-  start = search.find(edit @region[..@layout.front_size], @layout, Request { count, order })
+  start = blocks.allocate(edit @region[..@layout.front_size], @layout, Request { count, order })
     else fail :no_room
-  granules.flip_start(edit @region[..@layout.front_size], @layout, start)
-  if order == 0 {
-    occupancy.occupy(edit @region[..@layout.front_size], @layout, start, start + count)
-  } else {
-    occupancy.occupy_within(edit @region[..@layout.front_size], @layout, start, start + count)
-  }
-
   @free_granules -= count
   @note_latest(start, count)
   @latest.offset
 }
 
 // Frees the block that starts at `offset`.
-pub simd fn BitmapHeap.free(edit self, offset: Int) fails Refusal {
+pub inline fn BitmapHeap.free(edit self, offset: Int) fails Refusal {
   tested claim fails == not (old self).starts_a_block(offset)
   tested claim if fails { identical(self, old self) } else { not @is_latest(offset) }
   tested claim @past_front() == (old self).past_front()
   claim never allocates
 
-  start = @block_at(offset) else fail :not_a_block
-  end = @block_end(start)
-  granules.flip_start(edit @region[..@layout.front_size], @layout, start)
-  @release(start, end)
+  start = @layout.granule_at(offset) else fail :not_a_block
+  count = blocks.free(edit @region[..@layout.front_size], @layout, start)
+  if count == 0 { fail :not_a_block }
+
+  @free_granules += count
   @latest.size = 0
 }
 

@@ -6,6 +6,24 @@ import ./words { all_ones, bits_above, bits_from, bits_through }
 
 const pair_size = 16
 
+// A word of each bitmap, and the occupied word after them.
+pub data Words { occupied: u64, starts: u64, next_occupied: u64 }
+
+pub inline fn load(front: [u8], layout: Layout, index: Count) -> Words {
+  bytes = pairs(front, layout, index, 2)
+  Words {
+    occupied: bytes.load_le64(0),
+    starts: bytes.load_le64(8),
+    next_occupied: bytes.load_le64(pair_size),
+  }
+}
+
+pub inline fn store(edit front: [u8], layout: Layout, index: Count, occupied: u64, starts: u64) {
+  edit pair = pairs(edit front, layout, index, 1)
+  pair.store_le64(0, occupied)
+  pair.store_le64(8, starts)
+}
+
 pub inline fn occupied_word(front: [u8], layout: Layout, index: Count) -> u64 {
   pairs(front, layout, index, 1).load_le64(0)
 }

@@ -3,11 +3,11 @@
 //   reach      for each node of the tree, a byte that says how long its short free runs are
 //   bitmaps    for each 64 granules, a word of `occupied` bits and then a word of `starts` bits
 //   stale      for each upper node, a bit that's set if its summary is out of date
-//   missed     for each upper node, a bit that's set if its misses are in force
 //   leading    for each upper node, how many granules are free at its start
 //   longest    the same, for its longest free run
 //   trailing   the same, for those that are free at its end
 //   misses     for each upper node and each alignment, a request that didn't fit there
+//   missed     for each upper node, a byte that's 1 if its misses are in force
 //
 // Granules are counted from the region's first byte, so that aligning a granule's number aligns
 // its offset. Those under the front are occupied and belong to no block. So are the spare bits in
@@ -41,9 +41,9 @@ pub type Layout {
   is_shifted: Bool,
   pub readonly granules: Count,
   pub readonly bitmaps_offset: Count,
-  // These two are the numbers that node 0's flags would have, among all the bits of the front.
-  stale_bit: Size,
-  missed_bit: Size,
+  // The number that word 0's stale flag would have, among all the bits of the front.
+  stale_origin: Size,
+  missed_offset: Count,
   lengths_offset: Count,
   misses_offset: Count,
   pub readonly front_size: Count,
@@ -77,11 +77,11 @@ pub fn Layout.new(region_size: Count, granule: Granule) -> Layout {
   max_order = u64(granules / 2).bit_width()
   flags_offset = padded + 16 * (granules.ceil_div(64) + 1)
   padded_words = granules.ceil_div(group_granules) * fan_out
-  flags = padded - padded_words
-  lengths_offset = flags_offset + 2 * flags / 8
+  lengths_offset = flags_offset + (padded - padded_words) / 8
   misses_offset = lengths_offset + 3 * 8 * upper_nodes
+  missed_offset = misses_offset + 2 * max_order * upper_nodes
   front_size = front_size_for(granules)
-  if misses_offset + 2 * max_order * upper_nodes > front_size { panic("the front is too small") }
+  if missed_offset + upper_nodes > front_size { panic("the front is too small") }
 
   Layout {
     granule,
@@ -89,8 +89,8 @@ pub fn Layout.new(region_size: Count, granule: Granule) -> Layout {
     is_shifted: granule.is_power_of_two(),
     granules,
     bitmaps_offset: padded,
-    stale_bit: 8 * flags_offset - padded_words,
-    missed_bit: 8 * flags_offset + flags - padded_words,
+    stale_origin: 8 * flags_offset - padded_words,
+    missed_offset,
     lengths_offset,
     misses_offset,
     front_size,
@@ -130,11 +130,13 @@ pub inline fn Layout.reach_offset(self, level: Level, node: Count) -> Size {
   @padded_below[level] + node
 }
 
-pub type Flag = stale | missed
+// The number of an upper node's stale flag, among all the bits of the front.
+pub inline fn Layout.stale_bit(self, level: Level, node: Count) -> Size {
+  @stale_origin + @padded_below[level] + node
+}
 
-// The number of an upper node's flag, among all the bits of the front.
-pub inline fn Layout.flag_bit(self, flag: Flag, level: Level, node: Count) -> Size {
-  (if flag is :stale { @stale_bit } else { @missed_bit }) + @padded_below[level] + node
+pub inline fn Layout.missed_offset_of(self, level: Level, node: Count) -> Size {
+  @missed_offset + @upper_below[level] + node
 }
 
 pub type Length = leading | longest | trailing

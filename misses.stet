@@ -6,7 +6,6 @@
 // are known not to fit there, or 0 if nothing is known. They only count while the node's `missed`
 // flag is set, so a free has just that to clear.
 
-import ./bitmap
 import ./layout { Count, Layout, Level, Order }
 
 // Whether an earlier search shows that `count` granules, so aligned, don't fit in a node.
@@ -20,7 +19,7 @@ pub inline fn rules_out(
 ) -> Bool {
   if order == 0 { return false }
   missed = front.load_le16(layout.misses_offset_of(level, node) + 2 * (order - 1))
-  bitmap.get(front, layout.flag_bit(:missed, level, node)) & (missed != 0) & (missed <= count)
+  (front[layout.missed_offset_of(level, node)] != 0) & (missed != 0) & (missed <= count)
 }
 
 // A longer request than a u16 can hold isn't recorded. Few runs can be long enough to mislead it.
@@ -36,11 +35,16 @@ pub inline fn record(
   missed = u16.of(count) else return
 
   at = layout.misses_offset_of(level, node)
-  flag = layout.flag_bit(:missed, level, node)
-  if not bitmap.get(front, flag) {
+  flag = layout.missed_offset_of(level, node)
+  if front[flag] == 0 {
     front[at..at + 2 * layout.max_order].fill(0)
-    bitmap.put(edit front, flag, true)
+    front[flag] = 1
   }
 
   front.store_le16(at + 2 * (order - 1), missed)
+}
+
+// Granules under an upper node have been freed, so what didn't fit there may now.
+pub inline fn forget(edit front: [u8], layout: Layout, level: Level, node: Count) {
+  front[layout.missed_offset_of(level, node)] = 0
 }

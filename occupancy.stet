@@ -90,7 +90,7 @@ inline fn release_bits(
   below = word & ~bits_from(first)
   above = word & bits_from(first)
   length = above.trailing_zeros() + (if above == 0 { beyond } else { 0 }) - below.bit_width()
-  reach.raise(edit front, layout, index, min(length, reach.long) + Int(word == 0))
+  reach.raise(edit front, layout, layout.top_level, index, min(length, reach.long) + Int(word == 0))
   if below == 0 and follows_free(front, layout, index) {
     return join_previous(edit front, layout, index - 1, length)
   }
@@ -102,7 +102,7 @@ inline fn release_bits(
 simd fn join_previous(edit front: [u8], layout: Layout, index: Count, more: Count) -> Int {
   word = occupied_word(front, layout, index)
   length = word.leading_zeros() + more
-  reach.raise(edit front, layout, index, min(length, reach.long) + Int(word == 0))
+  reach.raise(edit front, layout, layout.top_level, index, min(length, reach.long) + Int(word == 0))
   length
 }
 

@@ -4,8 +4,8 @@
 //
 // A family's 64 bytes are a row, which is read and written whole, as one or two vectors.
 
-import ./bitmap
 import ./layout { Count, Layout, Level, fan_out }
+import ./misses
 import ./words { longest_run }
 
 // Runs of this many granules or more are long, and only the summaries tell them apart.
@@ -35,7 +35,10 @@ pub inline fn at_least(
   first: Count,
   needed: Reach,
 ) -> u64 {
-  row = load(front, layout, level, first)
+  lanes_at_least(load(front, layout, level, first), needed)
+}
+
+inline fn lanes_at_least(row: Row, needed: Reach) -> u64 {
   var bits: u64 = 0
   for i in 0..fan_out {
     bits |= if row[i] >= u8(needed) { u64(1) << i } else { 0 }
@@ -44,18 +47,31 @@ pub inline fn at_least(
   bits
 }
 
-// The lowest word in which a free run of `count` granules begins.
-pub inline fn first_word(front: [u8], layout: Layout, count: Reach) -> Count? {
-  top = at_least(front, layout, layout.top_level, 0, count)
-  if top == 0 { return none }
+// The way down a tree of this many levels to one word, with the rows that it went through.
+pub type Path<levels> { pub readonly word: Count, rows: [Row; levels], nodes: [Count; levels] }
 
-  var node: Count = top.trailing_zeros()
-  for level in reverse 0..layout.top_level {
-    first = node * fan_out
-    node = first + at_least(front, layout, level, first, count).trailing_zeros()
+// Leads to the lowest word in which a free run of `count` granules begins.
+pub inline fn first_path<levels>(front: [u8], layout: Layout, count: Reach) -> Path<levels>? {
+  var rows = [[u8(0); fan_out]; levels], nodes = [Count(0); levels], node: Count = 0
+  for level in reverse 0..levels {
+    rows[level] = load(front, layout, level, node * fan_out)
+    enough = lanes_at_least(rows[level], count)
+    if enough == 0 { return none }
+    node = node * fan_out + enough.trailing_zeros()
+    nodes[level] = node
   }
 
-  node
+  Path { word: node, rows, nodes }
+}
+
+// Does what `set` does, for the path's word, with no row read again.
+pub inline fn Path.set(self, edit front: [u8], layout: Layout, value: Reach) {
+  var reach = u8(value)
+  for level in 0..levels {
+    node = @nodes[level]
+    store_family(edit front, layout, level, node, with_lane(@rows[level], node, _ => reach))
+    reach = max(reach, greatest(with_lane(@rows[level], node, _ => 0)))
+  }
 }
 
 // The reach of an occupied word, given the one after it.
@@ -80,13 +96,13 @@ pub inline fn set(edit front: [u8], layout: Layout, index: Count, value: Reach) 
 }
 
 // Records that a word has a run of this reach. That may make a fit where a search has missed.
-pub inline fn raise(edit front: [u8], layout: Layout, index: Count, value: Reach) {
+pub inline fn raise(edit front: [u8], layout: Layout, top: Level, index: Count, value: Reach) {
   var node = index
   change(edit front, layout, 0, node, before => max(before, u8(value)))
-  for level in 1..=layout.top_level {
+  for level in 1..=top {
     node /= fan_out
     change(edit front, layout, level, node, before => max(before, u8(value)))
-    bitmap.put(edit front, layout.flag_bit(:missed, level, node), false)
+    misses.forget(edit front, layout, level, node)
   }
 }
 
@@ -102,9 +118,7 @@ pub inline fn fill(edit front: [u8], layout: Layout, first: Count, end: Count, v
     for node in low..=high {
       reach = greatest(load(front, layout, level - 1, node * fan_out))
       front[layout.reach_offset(level, node)] = reach
-      if value > 0 {
-        bitmap.put(edit front, layout.flag_bit(:missed, level, node), false)
-      }
+      if value > 0 { misses.forget(edit front, layout, level, node) }
     }
   }
 }
@@ -130,6 +144,10 @@ inline fn change(
   changed: fn(u8) -> u8,
 ) {
   row = with_lane(load_family(front, layout, level, node), node, changed)
+  store_family(edit front, layout, level, node, row)
+}
+
+inline fn store_family(edit front: [u8], layout: Layout, level: Level, node: Count, row: Row) {
   at = layout.reach_offset(level, node & ~(fan_out - 1))
   edit bytes = front[at..at + fan_out]
   for i in 0..fan_out { bytes[i] = row[i] }

@@ -24,13 +24,7 @@ pub inline fn find(edit front: [u8], layout: Layout, request: Request) -> Count?
     return find_long(edit front, layout, request, layout.top_level, 0)
   }
 
-  if request.order > 0 {
-    return find_aligned(edit front, layout, request, layout.top_level, 0)
-  }
-
-  // A fit begins in this word, so the lowest gap is one, even if it runs past the word's end.
-  index = try reach.first_word(front, layout, request.count)
-  index * 64 + gap_starts(occupied_word(front, layout, index), request.count).trailing_zeros()
+  find_aligned(edit front, layout, request, layout.top_level, 0)
 }
 
 // Searches the family that begins with `first`, for a short fit that starts in one of its nodes.

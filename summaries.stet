@@ -45,7 +45,7 @@ pub inline fn mark_stale(edit front: [u8], layout: Layout, start: Count, end: Co
   for level in 1..=layout.top_level {
     first /= fan_out
     last /= fan_out
-    flag = layout.flag_bit(:stale, level, first)
+    flag = layout.stale_bit(level, first)
     bitmap.fill(edit front, flag, flag + last - first + 1, true)
   }
 }
@@ -97,7 +97,7 @@ simd fn refresh_family(edit front: [u8], layout: Layout, level: Level, first: Co
   require level >= 1
   decreases level
 
-  flags_at = layout.flag_bit(:stale, level, first) / 8
+  flags_at = layout.stale_bit(level, first) / 8
   var stale = front.load_le64(flags_at)
   front.store_le64(flags_at, 0)
   while stale != 0 {

@@ -1,0 +1,106 @@
+// Makes and frees blocks, counting in granules.
+//
+// Most blocks lie within one word, and need no alignment. Those have a short way through, which is
+// compiled for each common height of the tree, so that it has no loops.
+
+import ./granules
+import ./layout { Count, Layout }
+import ./occupancy
+import ./reach { Reach }
+import ./search { Request }
+import ./summaries
+import ./words { bits_above, gap_starts }
+
+// Makes a block at the lowest place that fits, and returns its first granule.
+pub inline fn allocate(edit front: [u8], layout: Layout, request: Request) -> Count? {
+  if request.count > reach.long or request.order > 0 {
+    return allocate_any(edit front, layout, request)
+  }
+
+  match layout.top_level {
+    2 => allocate_short<3>(edit front, layout, request.count)
+    1 => allocate_short<2>(edit front, layout, request.count)
+    3 => allocate_short<4>(edit front, layout, request.count)
+    0 => allocate_short<1>(edit front, layout, request.count)
+    else => allocate_any(edit front, layout, request)
+  }
+}
+
+// Frees the block that begins at `start`, and returns how many granules it had. That's 0 if no
+// block begins there.
+pub inline fn free(edit front: [u8], layout: Layout, start: Count) -> Count {
+  match layout.top_level {
+    2 => free_short<3>(edit front, layout, start)
+    1 => free_short<2>(edit front, layout, start)
+    3 => free_short<4>(edit front, layout, start)
+    0 => free_short<1>(edit front, layout, start)
+    else => free_any(edit front, layout, start)
+  }
+}
+
+simd fn allocate_any(edit front: [u8], layout: Layout, request: Request) -> Count? {
+  start = try search.find(edit front, layout, request)
+  granules.flip_start(edit front, layout, start)
+  occupancy.occupy_within(edit front, layout, start, start + request.count)
+  start
+}
+
+simd fn allocate_short<levels>(edit front: [u8], layout: Layout, count: Reach) -> Count? {
+  require 1 <= count <= reach.long
+
+  path = try reach.first_path<levels>(front, layout, count)
+  before = granules.load(front, layout, path.word)
+
+  // A fit begins in this word, so the lowest gap is one, even if it runs past the word's end.
+  gaps = gap_starts(before.occupied, count)
+  first_bit = gaps & (0 -% gaps)
+  start = path.word * 64 + gaps.trailing_zeros()
+  if gaps.trailing_zeros() + count > 64 { return allocate_across(edit front, layout, start, count) }
+
+  was_long = reach.of_node(front, layout, 0, path.word) >= reach.long
+  occupied = before.occupied | (((first_bit <<% (count - 1)) <<% 1) -% first_bit)
+  granules.store(edit front, layout, path.word, occupied, before.starts | first_bit)
+  path.set(edit front, layout, reach.of_word(occupied, before.next_occupied))
+  if was_long { return cut_from_long(edit front, layout, start, count) }
+  start
+}
+
+simd fn allocate_across(edit front: [u8], layout: Layout, start: Count, count: Count) -> Count? {
+  granules.flip_start(edit front, layout, start)
+  occupancy.occupy(edit front, layout, start, start + count)
+  start
+}
+
+simd fn cut_from_long(edit front: [u8], layout: Layout, start: Count, count: Count) -> Count? {
+  summaries.mark_stale(edit front, layout, start, start + count)
+  start
+}
+
+simd fn free_any(edit front: [u8], layout: Layout, start: Count) -> Count {
+  if not granules.is_start(front, layout, start) { return 0 }
+  end = granules.block_end(front, layout, start)
+  granules.flip_start(edit front, layout, start)
+  occupancy.release(edit front, layout, start, end)
+  end - start
+}
+
+simd fn free_short<levels>(edit front: [u8], layout: Layout, start: Count) -> Count {
+  (index, bit) = (start / 64, start % 64)
+  before = granules.load(front, layout, index)
+  first_bit = u64(1) << bit
+  if (before.starts & first_bit) == 0 { return 0 }
+
+  // The short way is for a free run that begins after the word's first granule, and is short.
+  ends = (~before.occupied | before.starts) & bits_above(bit)
+  below = before.occupied & (first_bit - 1)
+  above = before.occupied & (ends | (0 -% ends))
+  beyond = if above == 0 { before.next_occupied.trailing_zeros() } else { 0 }
+  length = above.trailing_zeros() + beyond - below.bit_width()
+  if (ends == 0) | (below == 0) | (length >= reach.long) {
+    return free_any(edit front, layout, start)
+  }
+
+  granules.store(edit front, layout, index, below | above, before.starts ^ first_bit)
+  reach.raise(edit front, layout, levels - 1, index, length)
+  ends.trailing_zeros() - bit
+}
