@@ -13,6 +13,8 @@ import ./search { Request }
 import ./summaries
 import ./words
 
+const cache_line = 64
+
 // Why a heap couldn't be made.
 pub type BadRegion = bad_granule | too_small
 
@@ -93,6 +95,12 @@ pub inline fn BitmapHeap.free(edit self, offset: Int) fails Refusal {
   claim never allocates
 
   start = @layout.granule_at(offset) else fail :not_a_block
+
+  // The lowest fit is usually a hole that was just made, so the next block is likely to be written
+  // here. Fetching it now overlaps that wait with the one for the bitmaps.
+  @region.prefetch(offset)
+  @region.prefetch(offset + cache_line - 1)
+
   count = blocks.free(edit @region[..@layout.front_size], @layout, start)
   if count == 0 { fail :not_a_block }
 
