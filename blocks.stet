@@ -13,6 +13,8 @@ import ./words { bits_above, gap_starts }
 
 // Makes a block at the lowest place that fits, and returns its first granule.
 pub inline fn allocate(edit front: [u8], layout: Layout, request: Request) -> Count? {
+  require front.size == layout.front_size
+
   if request.count > reach.long or request.order > 0 {
     return allocate_any(edit front, layout, request)
   }
@@ -29,6 +31,8 @@ pub inline fn allocate(edit front: [u8], layout: Layout, request: Request) -> Co
 // Frees the block that begins at `start`, and returns how many granules it had. That's 0 if no
 // block begins there.
 pub inline fn free(edit front: [u8], layout: Layout, start: Count) -> Count {
+  require start < layout.granules, front.size == layout.front_size
+
   match layout.top_level {
     2 => free_short<3>(edit front, layout, start)
     1 => free_short<2>(edit front, layout, start)
@@ -46,7 +50,7 @@ simd fn allocate_any(edit front: [u8], layout: Layout, request: Request) -> Coun
 }
 
 simd fn allocate_short<levels>(edit front: [u8], layout: Layout, count: Reach) -> Count? {
-  require 1 <= count <= reach.long
+  require 1 <= count <= reach.long, front.size == layout.front_size
 
   path = try reach.first_path<levels>(front, layout, count)
   before = granules.load(front, layout, path.word)
@@ -85,6 +89,8 @@ simd fn free_any(edit front: [u8], layout: Layout, start: Count) -> Count {
 }
 
 simd fn free_short<levels>(edit front: [u8], layout: Layout, start: Count) -> Count {
+  require start < layout.granules, front.size == layout.front_size
+
   (index, bit) = (start / 64, start % 64)
   before = granules.load(front, layout, index)
   first_bit = u64(1) << bit
@@ -96,9 +102,7 @@ simd fn free_short<levels>(edit front: [u8], layout: Layout, start: Count) -> Co
   above = before.occupied & (ends | (0 -% ends))
   beyond = if above == 0 { before.next_occupied.trailing_zeros() } else { 0 }
   length = above.trailing_zeros() + beyond - below.bit_width()
-  if (ends == 0) | (below == 0) | (length >= reach.long) {
-    return free_any(edit front, layout, start)
-  }
+  if ends == 0 or below == 0 or length >= reach.long { return free_any(edit front, layout, start) }
 
   granules.store(edit front, layout, index, below | above, before.starts ^ first_bit)
   reach.raise(edit front, layout, levels - 1, index, length)

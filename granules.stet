@@ -10,6 +10,8 @@ const pair_size = 16
 pub data Words { occupied: u64, starts: u64, next_occupied: u64 }
 
 pub inline fn load(front: [u8], layout: Layout, index: Count) -> Words {
+  require index < layout.words, front.size == layout.front_size
+
   bytes = pairs(front, layout, index, 2)
   Words {
     occupied: bytes.load_le64(0),
@@ -19,6 +21,8 @@ pub inline fn load(front: [u8], layout: Layout, index: Count) -> Words {
 }
 
 pub inline fn store(edit front: [u8], layout: Layout, index: Count, occupied: u64, starts: u64) {
+  require index < layout.words, front.size == layout.front_size
+
   edit pair = pairs(edit front, layout, index, 1)
   pair.store_le64(0, occupied)
   pair.store_le64(8, starts)

@@ -1,13 +1,13 @@
 // Where things are in a region. Its front has, in order:
 //
 //   reach      for each node of the tree, a byte that says how long its short free runs are
+//   missed     for each upper node, a byte that's 1 if its misses are in force
 //   bitmaps    for each 64 granules, a word of `occupied` bits and then a word of `starts` bits
 //   stale      for each upper node, a bit that's set if its summary is out of date
 //   leading    for each upper node, how many granules are free at its start
 //   longest    the same, for its longest free run
 //   trailing   the same, for those that are free at its end
 //   misses     for each upper node and each alignment, a request that didn't fit there
-//   missed     for each upper node, a byte that's 1 if its misses are in force
 //
 // Granules are counted from the region's first byte, so that aligning a granule's number aligns
 // its offset. Those under the front are occupied and belong to no block. So are the spare bits in
@@ -17,6 +17,8 @@
 // node" for each family of 64 below. The nodes of level 1 are called groups. The top level has one
 // family. In the tables of bytes and bits, a level is padded to whole families with nodes that have
 // nothing free.
+
+import arrays
 
 pub const fan_out = 64
 pub const group_granules = 64 * fan_out
@@ -40,10 +42,10 @@ pub type Layout {
   granule_order: Order,
   is_shifted: Bool,
   pub readonly granules: Count,
+  pub readonly words: Count,
   pub readonly bitmaps_offset: Count,
   // The number that word 0's stale flag would have, among all the bits of the front.
   stale_origin: Size,
-  missed_offset: Count,
   lengths_offset: Count,
   misses_offset: Count,
   pub readonly front_size: Count,
@@ -55,7 +57,14 @@ pub type Layout {
   // How many upper nodes there are below each level, and in all, with no padding.
   upper_below: [Count; max_levels],
   upper_nodes: Count,
+  missed_offsets: [Count; max_levels],
 }
+  // With these, one test of a word's number shows that all that's kept for it is inside the front.
+  where granules <= 64 * words,
+    bitmaps_offset + 16 * (words + 1) <= front_size,
+    bitmaps_offset + words + fan_out <= front_size,
+    every level in 0..max_levels { padded_below[level] <= bitmaps_offset },
+    every level in 0..max_levels { missed_offsets[level] <= bitmaps_offset }
   claim if @is_shifted { @granule == 1 << @granule_order }
 
 pub fn Layout.new(region_size: Count, granule: Granule) -> Layout {
@@ -75,22 +84,23 @@ pub fn Layout.new(region_size: Count, granule: Granule) -> Layout {
   }
 
   max_order = u64(granules / 2).bit_width()
-  flags_offset = padded + 16 * (granules.ceil_div(64) + 1)
+  words = granules.ceil_div(64)
+  bitmaps_offset = padded + upper_nodes.round_up(16)
+  flags_offset = bitmaps_offset + 16 * (words + 1)
   padded_words = granules.ceil_div(group_granules) * fan_out
   lengths_offset = flags_offset + (padded - padded_words) / 8
   misses_offset = lengths_offset + 3 * 8 * upper_nodes
-  missed_offset = misses_offset + 2 * max_order * upper_nodes
   front_size = front_size_for(granules)
-  if missed_offset + upper_nodes > front_size { panic("the front is too small") }
+  if misses_offset + 2 * max_order * upper_nodes > front_size { panic("the front is too small") }
 
   Layout {
     granule,
     granule_order: u64(granule).trailing_zeros(),
     is_shifted: granule.is_power_of_two(),
     granules,
-    bitmaps_offset: padded,
+    words,
+    bitmaps_offset,
     stale_origin: 8 * flags_offset - padded_words,
-    missed_offset,
     lengths_offset,
     misses_offset,
     front_size,
@@ -99,6 +109,7 @@ pub fn Layout.new(region_size: Count, granule: Granule) -> Layout {
     padded_below,
     upper_below,
     upper_nodes,
+    missed_offsets: arrays.map(upper_below, below => Count(padded + below)),
   }
 }
 
@@ -127,7 +138,7 @@ pub inline fn Layout.family_size(self, level: Level, first: Count) -> Int {
 }
 
 pub inline fn Layout.reach_offset(self, level: Level, node: Count) -> Size {
-  @padded_below[level] + node
+  if level == 0 { node } else { @padded_below[level] + node }
 }
 
 // The number of an upper node's stale flag, among all the bits of the front.
@@ -136,7 +147,7 @@ pub inline fn Layout.stale_bit(self, level: Level, node: Count) -> Size {
 }
 
 pub inline fn Layout.missed_offset_of(self, level: Level, node: Count) -> Size {
-  @missed_offset + @upper_below[level] + node
+  @missed_offsets[level] + node
 }
 
 pub type Length = leading | longest | trailing

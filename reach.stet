@@ -47,28 +47,30 @@ inline fn lanes_at_least(row: Row, needed: Reach) -> u64 {
   bits
 }
 
-// The way down a tree of this many levels to one word, with the rows that it went through.
-pub type Path<levels> { pub readonly word: Count, rows: [Row; levels], nodes: [Count; levels] }
+// The way down a tree of this many levels to one word, with the rows that it goes through.
+pub type Path<levels> { pub readonly word: Count, rows: [Row; levels] }
 
 // Leads to the lowest word in which a free run of `count` granules begins.
 pub inline fn first_path<levels>(front: [u8], layout: Layout, count: Reach) -> Path<levels>? {
-  var rows = [[u8(0); fan_out]; levels], nodes = [Count(0); levels], node: Count = 0
+  var rows = [[u8(0); fan_out]; levels], node: Count = 0
   for level in reverse 0..levels {
+    if node * fan_out >= layout.words { panic("the tree leads past the last word") }
     rows[level] = load(front, layout, level, node * fan_out)
     enough = lanes_at_least(rows[level], count)
-    if enough == 0 { return none }
+    if level == levels - 1 and enough == 0 { return none }
     node = node * fan_out + enough.trailing_zeros()
-    nodes[level] = node
   }
 
-  Path { word: node, rows, nodes }
+  Path { word: node, rows }
 }
 
 // Does what `set` does, for the path's word, with no row read again.
 pub inline fn Path.set(self, edit front: [u8], layout: Layout, value: Reach) {
+  require @word < layout.words, front.size == layout.front_size
+
   var reach = u8(value)
   for level in 0..levels {
-    node = @nodes[level]
+    node = @word >> (6 * level)
     store_family(edit front, layout, level, node, with_lane(@rows[level], node, _ => reach))
     reach = max(reach, greatest(with_lane(@rows[level], node, _ => 0)))
   }
