@@ -4,12 +4,12 @@
 // compiled for each common height of the tree, so that it has no loops.
 
 import ./granules
-import ./layout { Count, Layout }
+import ./layout { Count, Layout, fan_out }
 import ./occupancy
-import ./reach { Reach }
+import ./reach { TreePath, Reach }
 import ./search { Request }
 import ./summaries
-import ./words { bits_above, gap_starts }
+import ./words { Bit, bits_above, bits_from, bits_through, gap_starts }
 
 // Makes a block at the lowest place that fits, and returns its first granule.
 pub inline fn allocate(edit front: [u8], layout: Layout, request: Request) -> Count? {
@@ -44,38 +44,63 @@ pub inline fn free(edit front: [u8], layout: Layout, start: Count) -> Count {
 
 simd fn allocate_any(edit front: [u8], layout: Layout, request: Request) -> Count? {
   start = try search.find(edit front, layout, request)
-  granules.flip_start(edit front, layout, start)
-  occupancy.occupy_within(edit front, layout, start, start + request.count)
-  start
+  occupy_any(edit front, layout, start, request.count, is_new: true)
 }
 
 simd fn allocate_short<levels>(edit front: [u8], layout: Layout, count: Reach) -> Count? {
   require 1 <= count <= reach.long, front.size == layout.front_size
 
-  path = try reach.first_path<levels>(front, layout, count)
-  before = granules.load(front, layout, path.word)
+  var path = try reach.first_path<levels>(front, layout, count)
 
   // A fit begins in this word, so the lowest gap is one, even if it runs past the word's end.
-  gaps = gap_starts(before.occupied, count)
-  first_bit = gaps & (0 -% gaps)
-  start = path.word * 64 + gaps.trailing_zeros()
-  if gaps.trailing_zeros() + count > 64 { return allocate_across(edit front, layout, start, count) }
+  bit = gap_starts(granules.load(front, layout, path.word).occupied, count).trailing_zeros()
+  occupy_short(edit front, layout, edit path, bit, count, is_new: true)
+}
 
-  was_long = reach.of_node(front, layout, 0, path.word) >= reach.long
-  occupied = before.occupied | (((first_bit <<% (count - 1)) <<% 1) -% first_bit)
-  granules.store(edit front, layout, path.word, occupied, before.starts | first_bit)
-  path.set(edit front, layout, reach.of_word(occupied, before.next_occupied))
+// Occupies `count` granules from a bit of the path's word, and returns the first. They have to be
+// free, and in a run that begins in that word.
+inline fn occupy_short<levels>(
+  edit front: [u8],
+  layout: Layout,
+  edit path: TreePath<levels>,
+  bit: Bit,
+  count: Reach,
+  is_new: Bool,
+) -> Count {
+  index = path.word
+  start = index * 64 + bit
+  before = granules.load(front, layout, index)
+  was_long = reach.of_node(front, layout, 0, index) >= reach.long
+  bits = bits_through(count - 1)
+
+  var next_occupied = before.next_occupied
+  if bit + count > 64 {
+    if (index + 1) % fan_out == 0 { return occupy_any(edit front, layout, start, count, is_new) }
+    next_occupied |= bits >> (64 - bit)
+    granules.set_occupied_word(edit front, layout, index + 1, next_occupied)
+    path.set_next(reach.of_word(next_occupied, granules.occupied_word(front, layout, index + 2)))
+  }
+
+  occupied = before.occupied | (bits <<% bit)
+  granules.store(edit front, layout, index, occupied, before.starts | (u64(is_new) << bit))
+  path.set(edit front, layout, reach.of_word(occupied, next_occupied))
   if was_long { return cut_from_long(edit front, layout, start, count) }
   start
 }
 
-simd fn allocate_across(edit front: [u8], layout: Layout, start: Count, count: Count) -> Count? {
-  granules.flip_start(edit front, layout, start)
-  occupancy.occupy(edit front, layout, start, start + count)
+simd fn occupy_any(
+  edit front: [u8],
+  layout: Layout,
+  start: Count,
+  count: Count,
+  is_new: Bool,
+) -> Count {
+  if is_new { granules.flip_start(edit front, layout, start) }
+  occupancy.occupy_within(edit front, layout, start, start + count)
   start
 }
 
-simd fn cut_from_long(edit front: [u8], layout: Layout, start: Count, count: Count) -> Count? {
+simd fn cut_from_long(edit front: [u8], layout: Layout, start: Count, count: Count) -> Count {
   summaries.mark_stale(edit front, layout, start, start + count)
   start
 }
@@ -102,9 +127,35 @@ simd fn free_short<levels>(edit front: [u8], layout: Layout, start: Count) -> Co
   above = before.occupied & (ends | (0 -% ends))
   beyond = if above == 0 { before.next_occupied.trailing_zeros() } else { 0 }
   length = above.trailing_zeros() + beyond - below.bit_width()
-  if ends == 0 or below == 0 or length >= reach.long { return free_any(edit front, layout, start) }
+  if ends == 0 { return free_across<levels>(edit front, layout, start) }
+  if below == 0 or length >= reach.long { return free_any(edit front, layout, start) }
 
   granules.store(edit front, layout, index, below | above, before.starts ^ first_bit)
   reach.raise(edit front, layout, levels - 1, index, length)
   ends.trailing_zeros() - bit
+}
+
+// Frees a block that reaches the end of its first word.
+simd fn free_across<levels>(edit front: [u8], layout: Layout, start: Count) -> Count {
+  require start < layout.granules, front.size == layout.front_size
+
+  (index, bit) = (start / 64, start % 64)
+  if index + 1 == layout.words or (index + 1) % fan_out == 0 {
+    return free_any(edit front, layout, start)
+  }
+
+  first = granules.load(front, layout, index)
+  second = granules.load(front, layout, index + 1)
+
+  ends = ~second.occupied | second.starts
+  below = first.occupied & ~bits_from(bit)
+  above = second.occupied & (ends | (0 -% ends))
+  length = below.leading_zeros() + above.trailing_zeros()
+  if length >= reach.long { return free_any(edit front, layout, start) }
+
+  granules.store(edit front, layout, index, below, first.starts ^ (u64(1) << bit))
+  granules.store(edit front, layout, index + 1, above, second.starts)
+  reach.raise_word(edit front, layout, index + 1, above.trailing_zeros())
+  reach.raise(edit front, layout, levels - 1, index, length)
+  64 - bit + ends.trailing_zeros()
 }

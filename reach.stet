@@ -48,10 +48,10 @@ inline fn lanes_at_least(row: Row, needed: Reach) -> u64 {
 }
 
 // The way down a tree of this many levels to one word, with the rows that it goes through.
-pub type Path<levels> { pub readonly word: Count, rows: [Row; levels] }
+pub type TreePath<levels> { pub readonly word: Count, rows: [Row; levels] }
 
 // Leads to the lowest word in which a free run of `count` granules begins.
-pub inline fn first_path<levels>(front: [u8], layout: Layout, count: Reach) -> Path<levels>? {
+pub inline fn first_path<levels>(front: [u8], layout: Layout, count: Reach) -> TreePath<levels>? {
   var rows = [[u8(0); fan_out]; levels], node: Count = 0
   for level in reverse 0..levels {
     if node * fan_out >= layout.words { panic("the tree leads past the last word") }
@@ -61,11 +61,16 @@ pub inline fn first_path<levels>(front: [u8], layout: Layout, count: Reach) -> P
     node = node * fan_out + enough.trailing_zeros()
   }
 
-  Path { word: node, rows }
+  TreePath { word: node, rows }
+}
+
+// Gives the word after the path's a new reach, which `set` then stores. It's in the same family.
+pub inline fn TreePath.set_next(edit self, value: Reach) {
+  @rows[0] = with_lane(@rows[0], @word + 1, _ => u8(value))
 }
 
 // Does what `set` does, for the path's word, with no row read again.
-pub inline fn Path.set(self, edit front: [u8], layout: Layout, value: Reach) {
+pub inline fn TreePath.set(self, edit front: [u8], layout: Layout, value: Reach) {
   require @word < layout.words, front.size == layout.front_size
 
   var reach = u8(value)
@@ -99,13 +104,18 @@ pub inline fn set(edit front: [u8], layout: Layout, index: Count, value: Reach) 
 
 // Records that a word has a run of this reach. That may make a fit where a search has missed.
 pub inline fn raise(edit front: [u8], layout: Layout, top: Level, index: Count, value: Reach) {
+  raise_word(edit front, layout, index, value)
   var node = index
-  change(edit front, layout, 0, node, before => max(before, u8(value)))
   for level in 1..=top {
     node /= fan_out
     change(edit front, layout, level, node, before => max(before, u8(value)))
     misses.forget(edit front, layout, level, node)
   }
+}
+
+// The same, but it leaves the upper nodes to a `raise` of a sibling by at least as much.
+pub inline fn raise_word(edit front: [u8], layout: Layout, index: Count, value: Reach) {
+  change(edit front, layout, 0, index, before => max(before, u8(value)))
 }
 
 // Gives the words `first..end` one reach, and works out those above them.

@@ -145,3 +145,32 @@ test "a crowded heap agrees with the plain one" (seed: u32) {
 
   pair.finish()
 }
+
+// Blocks of up to a word take short ways of their own, which differ at the edge of a word, a group
+// and a higher node. So all but a few words on each side of such an edge is taken first.
+test "small blocks around an edge of the tree agree with the plain heap" (seed: u32) {
+  var rng = random.new(seed)
+  edge = [2048, 4096, 8192, 262_144][rng.below(4)]
+  var pair = Pair(edge + rng.between(1, 400), 1)
+  pair.allocate(edge - rng.between(1, 400) - pair.plain.first, 1)
+
+  largest = [4, 12, 70][rng.below(3)]
+  for step in 0..600 {
+    size = rng.between(1, largest)
+    has_small_blocks = pair.plain.blocks.size > 1
+    if not has_small_blocks or rng.below(100) < (if step / 150 % 2 == 0 { 60 } else { 30 }) {
+      pair.allocate(size, if rng.below(4) == 0 { 1 << rng.below(9) } else { 1 })
+    } else {
+      block = pair.plain.blocks[rng.between(1, pair.plain.blocks.size - 1)]
+      match rng.below(4) {
+        0 => pair.shrink(block.offset, rng.between(1, block.size))
+        1 => pair.extend(block.offset, block.size + size)
+        else => pair.free(block.offset)
+      }
+    }
+
+    expect pair.heap.longest_free() == pair.plain.longest_free()
+  }
+
+  pair.finish()
+}
