@@ -144,6 +144,18 @@ test "a stretch where an aligned request failed is searched again for a shorter 
   expect heap.allocate(16, alignment: 16) == 9002 * 8
 }
 
+test "a miss at one alignment doesn't bring back an outdated one at another" {
+  (order, other) = each((1, 2), (7, 8), (8, 7), (8, 9), (10, 9))
+  var heap = heap_with_holes(20_000, 1, index => index is 9001 | 9003)
+  expect heap.allocate(1, alignment: 1 << order) fails :no_room
+
+  // The first request fits in this new hole, and the other doesn't, though 9001..=9003 is free.
+  heap.free(9216)
+  heap.free(9002)
+  expect heap.allocate(3, alignment: 1 << other) fails :no_room
+  expect heap.allocate(1, alignment: 1 << order) == if order == 1 { 9002 } else { 9216 }
+}
+
 test "a miss that's too long to record doesn't hide a shorter fit" {
   var heap = heap_of(300_000, 1)
   block = heap.allocate(1)

@@ -1,7 +1,7 @@
 // Where things are in a region. Its front has, in order:
 //
 //   reach      for each node of the tree, a byte that says how long its short free runs are
-//   missed     for each upper node, a byte that's 1 if its misses are in force
+//   missed     for each upper node, a byte that says which of its misses are in force
 //   bitmaps    for each 64 granules, a word of `occupied` bits and then a word of `starts` bits
 //   stale      for each upper node, a bit that's set if its summary is out of date
 //   leading    for each upper node, how many granules are free at its start

@@ -3,10 +3,16 @@
 // this, each aligned request would read all of those gaps again.
 //
 // For each upper node and each order of alignment, the front has a u16: the fewest granules that
-// are known not to fit there, or 0 if nothing is known. They only count while the node's `missed`
-// flag is set, so a free has just that to clear.
+// are known not to fit there, or 0 if nothing is known. It only counts while its bit is set in the
+// node's `missed` byte, so a free has just that byte to clear.
 
 import ./layout { Count, Layout, Level, Order }
+
+// This order and all of the higher ones, which are rare, share the byte's last bit.
+const first_shared = 8
+
+// Order 0 has no bit, since the tree is exact for it.
+inline fn bit_for(order: Order) -> u8 { u8((1 << min(order, first_shared)) >> 1) }
 
 // Whether an earlier search shows that `count` granules, so aligned, don't fit in a node.
 pub inline fn rules_out(
@@ -17,9 +23,9 @@ pub inline fn rules_out(
   order: Order,
   count: Count,
 ) -> Bool {
-  if order == 0 { return false }
+  if (front[layout.missed_offset_of(level, node)] & bit_for(order)) == 0 { return false }
   missed = front.load_le16(layout.misses_offset_of(level, node) + 2 * (order - 1))
-  (front[layout.missed_offset_of(level, node)] != 0) & (missed != 0) & (missed <= count)
+  missed != 0 and missed <= count
 }
 
 // A longer request than a u16 can hold isn't recorded. Few runs can be long enough to mislead it.
@@ -35,12 +41,12 @@ pub inline fn record(
   missed = u16.of(count) else return
 
   at = layout.misses_offset_of(level, node)
-  flag = layout.missed_offset_of(level, node)
-  if front[flag] == 0 {
-    front[at..at + 2 * layout.max_order].fill(0)
-    front[flag] = 1
+  flags = layout.missed_offset_of(level, node)
+  if order >= first_shared and (front[flags] & bit_for(order)) == 0 {
+    front[at + 2 * (first_shared - 1)..at + 2 * layout.max_order].fill(0)
   }
 
+  front[flags] |= bit_for(order)
   front.store_le16(at + 2 * (order - 1), missed)
 }
 

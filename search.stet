@@ -24,11 +24,12 @@ pub inline fn find(edit front: [u8], layout: Layout, request: Request) -> Count?
     return find_long(edit front, layout, request, layout.top_level, 0)
   }
 
-  find_aligned(edit front, layout, request, layout.top_level, 0)
+  find_short(edit front, layout, request, layout.top_level, 0)
 }
 
 // Searches the family that begins with `first`, for a short fit that starts in one of its nodes.
-simd fn find_aligned(
+// The three lowest levels are written out, so that a heap of up to 2^24 granules makes no calls.
+pub inline fn find_short(
   edit front: [u8],
   layout: Layout,
   request: Request,
@@ -36,19 +37,84 @@ simd fn find_aligned(
   first: Count,
 ) -> Count? {
   require request.count <= reach.long
-  decreases level
 
+  match level {
+    0 => find_in_words(front, layout, request, first)
+    1 => find_in_groups(edit front, layout, request, first)
+    2 => find_in_nodes(
+      edit front,
+      layout,
+      request,
+      2,
+      first,
+      (edit inner, below) => find_in_groups(edit inner, layout, request, below),
+    )
+    else => find_high(edit front, layout, request, level, first)
+  }
+}
+
+simd fn find_high(
+  edit front: [u8],
+  layout: Layout,
+  request: Request,
+  level: Level,
+  first: Count,
+) -> Count? {
+  require request.count <= reach.long, level >= 1
+
+  find_in_nodes(
+    edit front,
+    layout,
+    request,
+    level,
+    first,
+    (edit inner, below) => find_short(edit inner, layout, request, level - 1, below),
+  )
+}
+
+inline fn find_in_groups(
+  edit front: [u8],
+  layout: Layout,
+  request: Request,
+  first: Count,
+) -> Count? {
+  find_in_nodes(
+    edit front,
+    layout,
+    request,
+    1,
+    first,
+    (edit inner, below) => find_in_words(inner, layout, request, below),
+  )
+}
+
+// Tries each upper node of a family that may have a fit. `find_below` is given its first child.
+inline fn find_in_nodes(
+  edit front: [u8],
+  layout: Layout,
+  request: Request,
+  level: Level,
+  first: Count,
+  find_below: fn(edit [u8], Count) -> Count?,
+) -> Count? {
   var candidates = reach.at_least(front, layout, level, first, request.count)
   while candidates != 0 {
     node = first + candidates.trailing_zeros()
     candidates &= candidates - 1
-    if level == 0 {
-      if find_in_word(front, layout, request, node) is some(start) { return start }
-    } else if not misses.rules_out(front, layout, level, node, request.order, request.count) {
-      inside = find_aligned(edit front, layout, request, level - 1, node * fan_out)
-      if inside is not none { return inside }
-      misses.record(edit front, layout, level, node, request.order, request.count)
-    }
+    if misses.rules_out(front, layout, level, node, request.order, request.count) { continue }
+    if find_below(edit front, node * fan_out) is some(start) { return start }
+    misses.record(edit front, layout, level, node, request.order, request.count)
+  }
+
+  none
+}
+
+inline fn find_in_words(front: [u8], layout: Layout, request: Request, first: Count) -> Count? {
+  var candidates = reach.at_least(front, layout, 0, first, request.count)
+  while candidates != 0 {
+    index = first + candidates.trailing_zeros()
+    candidates &= candidates - 1
+    if find_in_word(front, layout, request, index) is some(start) { return start }
   }
 
   none
