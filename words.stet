@@ -54,14 +54,21 @@ pub inline fn gap_starts(word: u64, length: Int) -> u64 {
   require 1 <= length <= 64
   claim every bit in 0..64 { has(result, bit) == has_gap(word, bit, length) } by bits
 
-  // Each set bit is smeared over the `length - 1` below it, half of what's left at a time. A fixed
-  // number of passes costs less than a branch that depends on the length.
-  var blocked = word
-  for pass in 0..6 {
-    blocked |= blocked >> (((length - 1) + (1 << pass)) >> (pass + 1))
+  // Each set bit is smeared over the `length - 1` below it. Most lengths need just two passes, and
+  // the others get all six, since a loop's exit would be hard to predict.
+  var blocked = smear(smear(word, length, 0), length, 1)
+  if length > 4 {
+    for pass in 2..6 { blocked = smear(blocked, length, pass) }
   }
 
   ~blocked
+}
+
+// Each pass covers half of the distance that's left.
+inline fn smear(word: u64, length: Int, pass: Int) -> u64 {
+  require 1 <= length <= 64, 0 <= pass < 6
+
+  word | (word >> (((length - 1) + (1 << pass)) >> (pass + 1)))
 }
 
 // The length of the longest run of ones.
