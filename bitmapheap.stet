@@ -7,6 +7,7 @@ pub module
 
 import ./blocks
 import ./granules
+import ./large_blocks { LargeBlocks }
 import ./layout { Count, Layout }
 import ./occupancy
 import ./search { Request }
@@ -51,6 +52,7 @@ pub type BitmapHeap {
   // The block that was last made or resized, whose bytes a caller usually asks for next. Any free
   // forgets it.
   latest: Block = Block {},
+  large: LargeBlocks = LargeBlocks(),
 } where layout.front_size <= region.size
 
 // Takes over a region, whatever it holds, and divides it into granules of `granule` bytes.
@@ -104,6 +106,7 @@ pub inline fn BitmapHeap.free(edit self, offset: Int) fails Refusal {
   count = blocks.free(edit @region[..@layout.front_size], @layout, start)
   if count == 0 { fail :not_a_block }
 
+  if count >= large_blocks.min_granules { @large.forget(start) }
   @free_granules += count
   @latest.size = 0
 }
@@ -122,6 +125,7 @@ pub simd fn BitmapHeap.shrink(edit self, offset: Int, size: Int) fails Refusal {
   if count > end - start { fail :bad_size }
 
   if start + count < end { @release(start + count, end) }
+  if end - start >= large_blocks.min_granules { @large.note(start, start + count) }
   @note_latest(start, count)
 }
 
@@ -140,10 +144,12 @@ pub simd fn BitmapHeap.extend(edit self, offset: Int, size: Int) fails Refusal {
   if count < end - start { fail :bad_size }
   if count > @layout.granules - start { fail :no_room }
   new_end = start + count
-  if new_end == end { return }
-  if not granules.are_free(@front(), @layout, end, new_end) { fail :no_room }
+  if end < new_end {
+    if not granules.are_free(@front(), @layout, end, new_end) { fail :no_room }
+    @occupy(end, new_end)
+  }
 
-  @occupy(end, new_end)
+  if count >= large_blocks.min_granules { @large.note(start, new_end) }
   @note_latest(start, count)
 }
 
@@ -195,7 +201,9 @@ inline fn BitmapHeap.block_at(self, offset: Int) -> Size? {
 
 // The granule after the last one of the block that begins at granule `start`.
 inline fn BitmapHeap.block_end(self, start: Size) -> Size {
-  granules.block_end(@front(), @layout, start)
+  granules.end_in_word(@front(), @layout, start)
+    else @large.end_of(start)
+    else granules.block_end(@front(), @layout, start)
 }
 
 // Marks the free granules `start..end` as occupied.

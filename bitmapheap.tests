@@ -220,6 +220,33 @@ test "the latest block has its new size after each call, and none once it's free
   expect heap.size_of(block) is none and heap.bytes(block) is none
 }
 
+test "large blocks keep their sizes, however many of them are resized in turn" {
+  var heap = heap_of(100_000, 1)
+  blocks = List.filled_by(each(1, 8, 9, 20), _ => heap.allocate(1, alignment: 2048))
+  for size in [511, 512, 2000, 513, 600, 511, 1000] {
+    for block in blocks {
+      if size > (heap.size_of(block) else 0) {
+        heap.extend(block, size)
+      } else {
+        heap.shrink(block, size)
+      }
+    }
+
+    for block in blocks { expect heap.size_of(block) == size }
+  }
+}
+
+test "a new block doesn't get the size of a large one that was freed at its offset" {
+  var heap = heap_of(10_000, 1)
+  block = heap.allocate(1)
+  heap.extend(block, 2000)
+  heap.shrink(block, each(2000, 512, 511))
+  heap.free(block)
+  expect heap.allocate(700) == block
+  _ = heap.allocate(1)
+  expect heap.size_of(block) == 700
+}
+
 test "what a block gives up by shrinking can be allocated" {
   var heap = heap_of(4096, 8)
   block = heap.allocate(1000)

@@ -74,6 +74,12 @@ pub inline fn block_end(front: [u8], layout: Layout, start: Count) -> Count {
   index * 64 + ends.trailing_zeros()
 }
 
+// The same, if that granule is in the block's first word.
+pub inline fn end_in_word(front: [u8], layout: Layout, start: Count) -> Count? {
+  ends = block_ends(front, layout, start / 64) & bits_above(start % 64)
+  if ends == 0 { none } else { start / 64 * 64 + ends.trailing_zeros() }
+}
+
 // Whether all of the granules `start..end` are free.
 pub inline fn are_free(front: [u8], layout: Layout, start: Count, end: Count) -> Bool {
   require start < end
