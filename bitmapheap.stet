@@ -154,16 +154,17 @@ pub simd fn BitmapHeap.extend(edit self, offset: Int, size: Int) fails Refusal {
 }
 
 // The size in bytes of the block that starts at `offset`, or none if no live block does.
-pub inline fn BitmapHeap.size_of(self, offset: Int) -> Size? {
-  tested claim (result is not none) == (@starts_a_block(offset) or @is_latest(offset))
+pub simd fn BitmapHeap.size_of(self, offset: Int) -> Size? {
+  tested claim (result is not none) == @starts_a_block(offset)
 
-  if offset == @latest.offset and @latest.size > 0 { @latest.size } else { @measure(offset) }
+  start = try @block_at(offset)
+  (@block_end(start) - start) * @layout.granule
 }
 
 // The bytes of the block that starts at `offset`, or none if no live block does. They aren't a
 // copy, so "if edit heap.bytes(offset) is some(block)" can write to them.
 pub inline fn BitmapHeap.bytes(self, offset: Int) -> edit [u8]? {
-  size = try @size_of(offset)
+  size = if @is_latest(offset) { @latest.size } else { try @size_of(offset) }
   @region[offset..offset + size]
 }
 
@@ -184,9 +185,8 @@ pub fn BitmapHeap.longest_free(edit self) -> Size {
 // All of the heap's own records. The code that keeps them is given only this part of the region.
 inline fn BitmapHeap.front(self) -> edit [u8] { @region[..@layout.front_size] }
 
-simd fn BitmapHeap.measure(self, offset: Int) -> Size? {
-  start = try @block_at(offset)
-  (@block_end(start) - start) * @layout.granule
+inline fn BitmapHeap.is_latest(self, offset: Int) -> Bool {
+  @latest.offset == offset and @latest.size > 0
 }
 
 inline fn BitmapHeap.note_latest(edit self, start: Count, count: Count) {
@@ -228,10 +228,6 @@ spec fn BitmapHeap.starts_a_block(self, offset: Int) -> Bool {
     and index < @layout.granules
     and (@region.le64(@layout.bitmaps_offset + index / 64 * 16 + 8) is some(word)
       and words.has(word, index % 64))
-}
-
-spec fn BitmapHeap.is_latest(self, offset: Int) -> Bool {
-  @latest.size > 0 and @latest.offset == offset
 }
 
 // The part of the region that blocks are in.

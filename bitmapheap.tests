@@ -207,17 +207,22 @@ test "only a live block's start can be freed or resized" {
   expect heap.region == before
 }
 
+fn expect_size(heap: BitmapHeap, offset: Int, size: Size?) {
+  expect heap.size_of(offset) == size
+  expect heap.bytes(offset)?.size == size
+}
+
 test "the latest block has its new size after each call, and none once it's freed" {
   var heap = heap_of(1024, 8)
-  expect heap.size_of(0) is none
+  expect_size(heap, 0, none)
   block = heap.allocate(20)
-  expect heap.size_of(block) == 24
+  expect_size(heap, block, 24)
   heap.extend(block, 33)
-  expect heap.size_of(block) == 40
+  expect_size(heap, block, 40)
   heap.shrink(block, 9)
-  expect heap.size_of(block) == 16
+  expect_size(heap, block, 16)
   heap.free(block)
-  expect heap.size_of(block) is none and heap.bytes(block) is none
+  expect_size(heap, block, none)
 }
 
 test "large blocks keep their sizes, however many of them are resized in turn" {
