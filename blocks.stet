@@ -83,7 +83,13 @@ inline fn occupy_short<levels>(
 
   occupied = before.occupied | (bits <<% bit)
   granules.store(edit front, layout, index, occupied, before.starts | (u64(is_new) << bit))
-  path.set(edit front, layout, reach.of_word(occupied, next_occupied))
+
+  // A heap that's filling up cuts block after block from one run, which stays long in this word.
+  stays_long = next_occupied == 0 and before.occupied != 0 and (occupied >> 63) == 0
+  if not stays_long {
+    path.set(edit front, layout, reach.of_word(occupied, next_occupied))
+  }
+
   if was_long { return cut_from_long(edit front, layout, start, count) }
   start
 }

@@ -46,6 +46,9 @@ pub inline fn mark_stale(edit front: [u8], layout: Layout, start: Count, end: Co
     first /= fan_out
     last /= fan_out
     flag = layout.stale_bit(level, first)
+
+    // The nodes above a stale one are stale already.
+    if first == last and bitmap.get(front, flag) { return }
     bitmap.fill(edit front, flag, flag + last - first + 1, true)
   }
 }
