@@ -182,18 +182,21 @@ inline fn next_promising(
   first: Count,
   end: Count,
 ) -> Count {
+  require first < end <= first + fan_out
+
   longest = lengths(front, layout, :longest, level, first, end - 1)
   trailing = lengths(front, layout, :trailing, level, first, end - 1)
   next_leading = lengths(front, layout, :leading, level, first + 1, end)
 
   // A run that covers a whole node may go on through any number of others.
   needed = u64(min(request.count, span(level)))
+  var promising = u64(1) << (end - 1 - first)
   for i in 0..end - 1 - first {
-    joined = trailing.load_le64(8 * i) + next_leading.load_le64(8 * i)
-    if max(longest.load_le64(8 * i), joined) >= needed { return first + i }
+    joined = trailing.load_le64(8 * i).saturating_add(next_leading.load_le64(8 * i))
+    promising |= u64(max(longest.load_le64(8 * i), joined) >= needed) << i
   }
 
-  end - 1
+  first + promising.trailing_zeros()
 }
 
 // Tries the free run at the end of a node, with as much of the nodes up to `end` as it covers.

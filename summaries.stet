@@ -9,7 +9,7 @@ import ./bitmap
 import ./granules { occupied_word }
 import ./layout { Count, Layout, Length, Level, fan_out, group_granules, span }
 import ./reach
-import ./words { bits_above, bits_from }
+import ./words { bits_above, bits_from, remove_lowest_run }
 
 // Lengths of free runs, in granules. A node that's all free has its span for all three.
 data Summary { leading: Int = 0, longest: Int = 0, trailing: Int = 0 }
@@ -150,34 +150,37 @@ inline fn summarize_nodes(front: [u8], layout: Layout, level: Level, first: Coun
   longest = lengths(front, layout, :longest, level, first, first + size)
   trailing = lengths(front, layout, :trailing, level, first, first + size)
 
+  // A sum that overflowed would be caught once, where `best` becomes an Int.
   var best = longest.load_le64(0)
   for i in 1..size {
-    joined = trailing.load_le64(8 * i - 8) + leading.load_le64(8 * i)
+    joined = trailing.load_le64(8 * i - 8).saturating_add(leading.load_le64(8 * i))
     best = max(best, max(longest.load_le64(8 * i), joined))
   }
 
-  // That's the answer unless a node is all free, when a run can cross more than one boundary.
-  if best < span(level) {
-    return Summary {
-      leading: Int(leading.load_le64(0)),
-      longest: Int(best),
-      trailing: if size == fan_out { Int(trailing.load_le64(8 * (size - 1))) } else { 0 },
-    }
+  var summary = Summary {
+    leading: Int(leading.load_le64(0)),
+    longest: Int(best),
+    trailing: if size == fan_out { Int(trailing.load_le64(8 * (size - 1))) } else { 0 },
   }
 
-  var summary = Summary { longest: Int(best) }
+  if summary.longest < span(level) { return summary }
+
+  // A run can cross more than one boundary, through nodes that are all free.
+  var all_free: u64 = 0
   for i in 0..size {
-    next_leading = Int(leading.load_le64(8 * i))
-    joined = summary.trailing + next_leading
-    summary.longest = max(summary.longest, joined)
-    if summary.leading == i * span(level) { summary.leading = joined }
-    summary.trailing = if next_leading == span(level) {
-      joined
-    } else {
-      Int(trailing.load_le64(8 * i))
-    }
+    all_free |= u64(leading.load_le64(8 * i) == u64(span(level))) << i
   }
 
-  if size < fan_out { summary.trailing = 0 }
+  while all_free != 0 {
+    low = all_free.trailing_zeros()
+    high = low + remove_lowest_run(edit all_free)
+    before = if low > 0 { Int(trailing.load_le64(8 * (low - 1))) } else { 0 }
+    after = if high < size { Int(leading.load_le64(8 * high)) } else { 0 }
+    run = before + (high - low) * span(level) + after
+    summary.longest = max(summary.longest, run)
+    if low == 0 { summary.leading = run }
+    if high == fan_out { summary.trailing = run }
+  }
+
   summary
 }

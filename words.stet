@@ -81,7 +81,7 @@ pub inline fn longest_run(word: u64) -> Int {
 }
 
 // Clears the lowest run of ones, and returns its length.
-inline fn remove_lowest_run(edit word: u64) -> Int {
+pub inline fn remove_lowest_run(edit word: u64) -> Int {
   // Adding the run's lowest bit carries through the whole run.
   before = word
   word &= (word | (word -% 1)) +% 1
