@@ -10,7 +10,7 @@ import ./granules
 import ./large_blocks { LargeBlocks }
 import ./layout { Count, Layout }
 import ./occupancy
-import ./search { Request }
+import ./search { LastFit, Request }
 import ./summaries
 import ./words
 
@@ -52,6 +52,7 @@ pub type BitmapHeap {
   // The block that was last made or resized, whose bytes a caller usually asks for next. Any free
   // forgets it.
   latest: Block = Block {},
+  last_fit: LastFit = LastFit(),
   large: LargeBlocks = LargeBlocks(),
 } where layout.front_size <= region.size
 
@@ -82,7 +83,8 @@ pub inline fn BitmapHeap.allocate(edit self, size: Int, alignment: Int = 1) -> S
   order = @layout.order_for(alignment)
   if count > @free_granules or order > @layout.max_order { fail :no_room }
 
-  start = blocks.allocate(edit @region[..@layout.front_size], @layout, Request { count, order })
+  request = Request { count, order }
+  start = blocks.allocate(edit @region[..@layout.front_size], @layout, edit @last_fit, request)
     else fail :no_room
   @free_granules -= count
   @note_latest(start, count)
@@ -109,6 +111,7 @@ pub inline fn BitmapHeap.free(edit self, offset: Int) fails Refusal {
   if count >= large_blocks.min_granules { @large.forget(start) }
   @free_granules += count
   @latest.size = 0
+  @last_fit.forget()
 }
 
 // Cuts a block down to `size` bytes, rounded up to whole granules, and frees the rest of it.
@@ -216,6 +219,7 @@ inline fn BitmapHeap.occupy(edit self, start: Size, end: Size) {
 inline fn BitmapHeap.release(edit self, start: Size, end: Size) {
   occupancy.release(edit @region[..@layout.front_size], @layout, start, end)
   @free_granules += end - start
+  @last_fit.forget()
 }
 
 // The claims above are written in terms of these definitions, which are never compiled.

@@ -144,6 +144,24 @@ test "a stretch where an aligned request failed is searched again for a shorter 
   expect heap.allocate(16, alignment: 16) == 9002 * 8
 }
 
+test "an aligned request looks below the last one's block if it's easier, or room has been made" {
+  var heap = heap_with_holes(2048, 8, index => index is 100..=101 | 104 | 600..=700)
+  expect heap.allocate(16, alignment: 64) == 600 * 8
+  expect heap.allocate(16, alignment: 32) == 100 * 8
+  expect heap.allocate(16, alignment: 32) == 604 * 8
+  expect heap.allocate(8, alignment: 32) == 104 * 8
+
+  heap.free(102 * 8)
+  heap.extend(100 * 8, 24)
+  expect heap.allocate(8, alignment: 16) == 602 * 8
+  heap.shrink(100 * 8, 16)
+  expect heap.allocate(8, alignment: 16) == 102 * 8
+
+  expect heap.allocate(8, alignment: 16) == 606 * 8
+  heap.free(102 * 8)
+  expect heap.allocate(8, alignment: 16) == 102 * 8
+}
+
 test "a miss at one alignment doesn't bring back an outdated one at another" {
   (order, other) = each((1, 2), (7, 8), (8, 7), (8, 9), (10, 9))
   var heap = heap_with_holes(20_000, 1, index => index is 9001 | 9003)

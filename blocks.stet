@@ -7,16 +7,21 @@ import ./granules
 import ./layout { Count, Layout, fan_out }
 import ./occupancy
 import ./reach { TreePath, Reach }
-import ./search { Request }
+import ./search { LastFit, Request }
 import ./summaries
 import ./words { Bit, bits_above, bits_from, bits_through, gap_starts }
 
 // Makes a block at the lowest place that fits, and returns its first granule.
-pub inline fn allocate(edit front: [u8], layout: Layout, request: Request) -> Count? {
+pub inline fn allocate(
+  edit front: [u8],
+  layout: Layout,
+  edit last: LastFit,
+  request: Request,
+) -> Count? {
   require front.size == layout.front_size
 
   if request.count > reach.long or request.order > 0 {
-    return allocate_any(edit front, layout, request)
+    return allocate_any(edit front, layout, edit last, request)
   }
 
   match layout.top_level {
@@ -24,7 +29,7 @@ pub inline fn allocate(edit front: [u8], layout: Layout, request: Request) -> Co
     1 => allocate_short<2>(edit front, layout, request.count)
     3 => allocate_short<4>(edit front, layout, request.count)
     0 => allocate_short<1>(edit front, layout, request.count)
-    else => allocate_any(edit front, layout, request)
+    else => allocate_any(edit front, layout, edit last, request)
   }
 }
 
@@ -42,8 +47,13 @@ pub inline fn free(edit front: [u8], layout: Layout, start: Count) -> Count {
   }
 }
 
-simd fn allocate_any(edit front: [u8], layout: Layout, request: Request) -> Count? {
-  start = try search.find(edit front, layout, request)
+simd fn allocate_any(
+  edit front: [u8],
+  layout: Layout,
+  edit last: LastFit,
+  request: Request,
+) -> Count? {
+  start = try last.find(edit front, layout, request)
   occupy_any(edit front, layout, start, request.count, is_new: true)
 }
 

@@ -5,7 +5,7 @@ import ./layout { Count, Layout, Level, Order, fan_out, span }
 import ./misses
 import ./reach
 import ./summaries { LongRuns, length_of, lengths }
-import ./words { all_ones, gap_starts, multiples_of }
+import ./words { all_ones, bits_from, gap_starts, multiples_of }
 
 // A request for `count` granules, the first of which has a number that's a multiple of 2^`order`.
 pub data Request { count: Count, order: Order } where count >= 1
@@ -16,9 +16,33 @@ inline fn Request.aligned(self, start: Size) -> Int {
   (start + step - 1) & ~(step - 1)
 }
 
+// The word in which a request last fitted. Until something is freed, no request that's as long and
+// as aligned can fit below it. There's no such word while `word` is 0.
+pub type LastFit { request: Request, word: Count }
+
+pub fn LastFit.new() -> LastFit { LastFit { request: Request { count: 1, order: 0 }, word: 0 } }
+
+pub inline fn LastFit.forget(edit self) { @word = 0 }
+
+// Does what `find` does. A series of aligned requests goes on from word to word, and doesn't pass
+// again over all of the gaps that it has left.
+pub inline fn LastFit.find(
+  edit self,
+  edit front: [u8],
+  layout: Layout,
+  request: Request,
+) -> Count? {
+  may_resume =
+    @word > 0 and @request.count <= request.count <= reach.long and @request.order <= request.order
+  nearby = if may_resume { find_in_words(front, layout, request, @word) } else { none }
+  start = try (nearby else find(edit front, layout, request))
+  (@request, @word) = (request, start / 64)
+  start
+}
+
 // Returns the first granule of the lowest run that fits. It edits the front only to record misses
 // and to bring the summaries up to date.
-pub inline fn find(edit front: [u8], layout: Layout, request: Request) -> Count? {
+inline fn find(edit front: [u8], layout: Layout, request: Request) -> Count? {
   if request.count > reach.long {
     summaries.catch_up(edit front, layout)
     return find_long(edit front, layout, request, layout.top_level, 0)
@@ -29,7 +53,7 @@ pub inline fn find(edit front: [u8], layout: Layout, request: Request) -> Count?
 
 // Searches the family that begins with `first`, for a short fit that starts in one of its nodes.
 // The three lowest levels are written out, so that a heap of up to 2^24 granules makes no calls.
-pub inline fn find_short(
+inline fn find_short(
   edit front: [u8],
   layout: Layout,
   request: Request,
@@ -109,8 +133,11 @@ inline fn find_in_nodes(
   none
 }
 
-inline fn find_in_words(front: [u8], layout: Layout, request: Request, first: Count) -> Count? {
-  var candidates = reach.at_least(front, layout, 0, first, request.count)
+// Tries the words from `lowest` to the end of its group.
+inline fn find_in_words(front: [u8], layout: Layout, request: Request, lowest: Count) -> Count? {
+  first = lowest & ~(fan_out - 1)
+  var candidates =
+    reach.at_least(front, layout, 0, first, request.count) & bits_from(lowest % fan_out)
   while candidates != 0 {
     index = first + candidates.trailing_zeros()
     candidates &= candidates - 1
