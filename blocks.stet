@@ -1,12 +1,13 @@
 // Makes and frees blocks, counting in granules.
 //
-// Most blocks lie within one word, and need no alignment. Those have a short way through, which is
-// compiled for each common height of the tree, so that it has no loops.
+// Most blocks have at most 64 granules, and need no alignment. Those have a short way through,
+// which is compiled for each common height of the tree, so that its loops over the levels are
+// unrolled.
 
 import ./granules
 import ./layout { Count, Layout, fan_out }
 import ./occupancy
-import ./reach { TreePath, Reach }
+import ./reach { Reach }
 import ./search { LastFit, Request }
 import ./summaries
 import ./words { Bit, bits_above, bits_from, bits_through, gap_starts }
@@ -54,7 +55,7 @@ simd fn allocate_any(
   request: Request,
 ) -> Count? {
   start = try last.find(edit front, layout, request)
-  occupy_any(edit front, layout, start, request.count, is_new: true)
+  make_block(edit front, layout, start, request.count)
 }
 
 simd fn allocate_short<levels>(edit front: [u8], layout: Layout, count: Reach) -> Count? {
@@ -63,36 +64,23 @@ simd fn allocate_short<levels>(edit front: [u8], layout: Layout, count: Reach) -
   var path = try reach.first_path<levels>(front, layout, count)
 
   // A fit begins in this word, so the lowest gap is one, even if it runs past the word's end.
-  bit = gap_starts(granules.load(front, layout, path.word).occupied, count).trailing_zeros()
-  occupy_short(edit front, layout, edit path, bit, count, is_new: true)
-}
-
-// Occupies `count` granules from a bit of the path's word, and returns the first. They have to be
-// free, and in a run that begins in that word.
-inline fn occupy_short<levels>(
-  edit front: [u8],
-  layout: Layout,
-  edit path: TreePath<levels>,
-  bit: Bit,
-  count: Reach,
-  is_new: Bool,
-) -> Count {
   index = path.word
-  start = index * 64 + bit
   before = granules.load(front, layout, index)
+  bit: Bit = gap_starts(before.occupied, count).trailing_zeros()
+  start = index * 64 + bit
   was_long = reach.of_node(front, layout, 0, index) >= reach.long
   bits = bits_through(count - 1)
 
   var next_occupied = before.next_occupied
   if bit + count > 64 {
-    if (index + 1) % fan_out == 0 { return occupy_any(edit front, layout, start, count, is_new) }
+    if (index + 1) % fan_out == 0 { return make_block(edit front, layout, start, count) }
     next_occupied |= bits >> (64 - bit)
     granules.set_occupied_word(edit front, layout, index + 1, next_occupied)
     path.set_next(reach.of_word(next_occupied, granules.occupied_word(front, layout, index + 2)))
   }
 
   occupied = before.occupied | (bits <<% bit)
-  granules.store(edit front, layout, index, occupied, before.starts | (u64(is_new) << bit))
+  granules.store(edit front, layout, index, occupied, before.starts | (u64(1) << bit))
 
   // A heap that's filling up cuts block after block from one run, which stays long in this word.
   stays_long = next_occupied == 0 and before.occupied != 0 and (occupied >> 63) == 0
@@ -104,18 +92,13 @@ inline fn occupy_short<levels>(
   start
 }
 
-simd fn occupy_any(
-  edit front: [u8],
-  layout: Layout,
-  start: Count,
-  count: Count,
-  is_new: Bool,
-) -> Count {
-  if is_new { granules.flip_start(edit front, layout, start) }
+simd fn make_block(edit front: [u8], layout: Layout, start: Count, count: Count) -> Count {
+  granules.flip_start(edit front, layout, start)
   occupancy.occupy_within(edit front, layout, start, start + count)
   start
 }
 
+// This returns `start` so that its caller has nothing to keep across the call.
 simd fn cut_from_long(edit front: [u8], layout: Layout, start: Count, count: Count) -> Count {
   summaries.mark_stale(edit front, layout, start, start + count)
   start

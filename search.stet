@@ -85,6 +85,7 @@ simd fn find_high(
   first: Count,
 ) -> Count? {
   require request.count <= reach.long, level >= 1
+  decreases level
 
   find_in_nodes(
     edit front,

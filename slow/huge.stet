@@ -1,4 +1,5 @@
-// Past 2^33 granules, the tree's top level has more than one family. This needs 10 GiB of memory.
+// Past 2^30 granules the tree is too high for the short ways, and past 2^32 a length doesn't fit a
+// u32. This needs 10 GiB of memory.
 import bitmapheap { BitmapHeap }
 
 const boundary = 1 << 33

@@ -1,4 +1,4 @@
-// Takes a heap of four million granules, with five levels of summaries, through calls whose
+// Takes a heap of four million granules, with a tree of three levels, through calls whose
 // answers are known. A search that read the crowded stretches would take minutes over them.
 import bitmapheap { BitmapHeap }
 
