@@ -74,7 +74,7 @@ pub fn BitmapHeap.new(take region: List<u8>, granule: Int) -> BitmapHeap fails B
 // Makes a block of at least `size` bytes, and returns its offset. That's the lowest multiple of
 // both the granule and `alignment` at which it fits. The block's bytes aren't cleared.
 pub inline fn BitmapHeap.allocate(edit self, size: Int, alignment: Int = 1) -> Size fails Refusal {
-  tested claim @past_front() == (old self).past_front()
+  claim @past_front() == (old self).past_front()
   claim never allocates
 
   if size < 1 { fail :bad_size }
@@ -93,9 +93,9 @@ pub inline fn BitmapHeap.allocate(edit self, size: Int, alignment: Int = 1) -> S
 
 // Frees the block that starts at `offset`.
 pub inline fn BitmapHeap.free(edit self, offset: Int) fails Refusal {
-  tested claim fails == not (old self).starts_a_block(offset)
-  tested claim if fails { identical(self, old self) } else { not @is_latest(offset) }
-  tested claim @past_front() == (old self).past_front()
+  claim fails == not (old self).starts_a_block(offset)
+  claim if fails { identical(self, old self) } else { not @is_latest(offset) }
+  claim @past_front() == (old self).past_front()
   claim never allocates
 
   start = @layout.granule_at(offset) else fail :not_a_block
@@ -116,9 +116,9 @@ pub inline fn BitmapHeap.free(edit self, offset: Int) fails Refusal {
 
 // Cuts a block down to `size` bytes, rounded up to whole granules, and frees the rest of it.
 pub simd fn BitmapHeap.shrink(edit self, offset: Int, size: Int) fails Refusal {
-  tested claim if not (old self).starts_a_block(offset) { fails }
-  tested claim if fails { identical(self, old self) }
-  tested claim @past_front() == (old self).past_front()
+  claim if not (old self).starts_a_block(offset) { fails }
+  claim if fails { identical(self, old self) }
+  claim @past_front() == (old self).past_front()
   claim never allocates
 
   start = @block_at(offset) else fail :not_a_block
@@ -135,9 +135,9 @@ pub simd fn BitmapHeap.shrink(edit self, offset: Int, size: Int) fails Refusal {
 // Grows a block to `size` bytes in all, rounded up to whole granules. The block never moves, so the
 // granules after it have to be free.
 pub simd fn BitmapHeap.extend(edit self, offset: Int, size: Int) fails Refusal {
-  tested claim if not (old self).starts_a_block(offset) { fails }
-  tested claim if fails { identical(self, old self) }
-  tested claim @past_front() == (old self).past_front()
+  claim if not (old self).starts_a_block(offset) { fails }
+  claim if fails { identical(self, old self) }
+  claim @past_front() == (old self).past_front()
   claim never allocates
 
   start = @block_at(offset) else fail :not_a_block
@@ -158,7 +158,7 @@ pub simd fn BitmapHeap.extend(edit self, offset: Int, size: Int) fails Refusal {
 
 // The size in bytes of the block that starts at `offset`, or none if no live block does.
 pub simd fn BitmapHeap.size_of(self, offset: Int) -> Size? {
-  tested claim (result is not none) == @starts_a_block(offset)
+  claim (result is not none) == @starts_a_block(offset)
 
   start = try @block_at(offset)
   (@block_end(start) - start) * @layout.granule
