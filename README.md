@@ -35,19 +35,19 @@ A new block isn't cleared. An offset that you've freed may be given out again, a
 demo/main.stet is a longer example. Build it with `stet build demo/main.stet -o tmp/demo`, and run `tmp/demo`.
 
 ## Space and time
-The region holds everything but one small record. Besides the two bitmaps, its front has a tree that summarizes the longest, leading and trailing free runs of each 512 granules. In all, a large heap spends about 2.3 bits on each granule, or 1.8% with granules of 16 bytes. The smallest spends 168 bytes. layout.stet has the details.
+The region holds everything but one record of under 500 bytes. Besides the two bitmaps, its front has a tree with a byte for each 64 granules, which leads a short request straight to its word, and a summary of the longest, leading and trailing free runs of each 4096 granules. In all, a large heap spends about 2.3 bits on each granule, or 1.8% with granules of 16 bytes. The smallest spends 168 bytes. layout.stet has the details.
 
-A block's size isn't stored, so each call that's given an offset reads a word of each bitmap for every 64 granules in the block. Aligned requests are slower among gaps that are long enough but badly placed, since a summary can't rule those out.
+A block's size isn't stored, so a call that's given an offset reads a word of each bitmap for every 64 granules in the block, though the ends of up to eight large blocks that have been resized are remembered. Aligned requests are slower among gaps that are long enough but badly placed, since a summary can't rule those out.
 
-These are nanoseconds for each call, with granules of 16 bytes, on one core of a 2.1 GHz Xeon (the best of a few runs). The heap is filled halfway, and then blocks are freed and replaced at random.
+These are nanoseconds for each call, with granules of 16 bytes, on one core of a busy 2 GHz Xeon (the best of three runs), and they include the benchmark's own work. bench/load.stet keeps a heap 85% full of small objects. Its calls take 55 on 1 MiB, 127 on 64 MiB and 177 on 512 MiB. In bench/main.stet the heap is filled halfway, and then blocks are freed and replaced at random:
 
 | Blocks | Fill 16 MiB | Replace | Fill 1 GiB | Replace |
 |-|-:|-:|-:|-:|
-| 16 bytes | 25 | 65 | 29 | 170 |
-| 1 to 128 bytes | 31 | 120 | 33 | 230 |
-| 1 to 4096 bytes | 100 | 160 | 230 | 440 |
-| 16 bytes, aligned to 64 | 34 | 270 | 56 | 900 |
-| 1 to 128 bytes, aligned to 1 to 128 | 170 | 440 | 350 | 1600 |
+| 16 bytes | 28 | 110 | 41 | 200 |
+| 1 to 128 bytes | 39 | 67 | 48 | 200 |
+| 1 to 4096 bytes | 180 | 160 | 270 | 550 |
+| 16 bytes, aligned to 64 | 49 | 270 | 55 | 600 |
+| 1 to 128 bytes, aligned to 1 to 128 | 115 | 250 | 160 | 810 |
 
 To time your machine, build with `stet build bench/main.stet -o tmp/bench`, and run `tmp/bench 16384`. The number is the region's size in KiB.
 
@@ -56,7 +56,7 @@ To time your machine, build with `stet build bench/main.stet -o tmp/bench`, and 
 - A `free`, `shrink` or `extend` that's refused changes nothing at all.
 - `allocate`, `free`, `shrink` and `extend` change no byte past the region's front, and allocate no other memory. That every block lies past the front is only tested.
 - A size is converted to the fewest granules that hold it. That the block then has that many is only tested.
-- The word arithmetic marks exactly the bits of a word at which a long enough run begins, and exactly those that are aligned.
+- The word arithmetic marks exactly the bits of a word at which a long enough gap begins, counting those past its end as free, and exactly those that are aligned.
 
 ## What's only tested
 That each request gets the lowest aligned run that fits, that blocks never overlap, that they keep their sizes, that a refused `allocate` leaves them alone, and that all that's freed can be used again. These are tested by making generated calls on both the heap and a plain list of blocks (tests/), and with known answers on heaps of 64 MiB (test/) and 9 GiB (slow/). The summaries are compared with a count of their bits.
