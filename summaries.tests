@@ -58,6 +58,8 @@ fn stored(front: [u8], layout: Layout, level: Level, node: Count) -> Summary {
 }
 
 fn check_tree(edit front: [u8], layout: Layout) {
+  require front.size == layout.front_size
+
   catch_up(edit front, layout)
   runs = runs_by_bits(front, layout)
   for level in 0..=layout.top_level {
@@ -73,6 +75,8 @@ fn check_tree(edit front: [u8], layout: Layout) {
 
 // Frees or occupies up to `limit` granules from `start`, as far as they're all the other way.
 fn flip(edit front: [u8], layout: Layout, start: Count, limit: Int) {
+  require front.size == layout.front_size
+
   was_free = is_free(front, layout, start)
   var end = start + 1
   while end < min(start + limit, layout.granules) and is_free(front, layout, end) == was_free {
