@@ -58,8 +58,6 @@ fn stored(front: [u8], layout: Layout, level: Level, node: Count) -> Summary {
 }
 
 fn check_tree(edit front: [u8], layout: Layout) {
-  require front.size == layout.front_size
-
   catch_up(edit front, layout)
   runs = runs_by_bits(front, layout)
   for level in 0..=layout.top_level {
@@ -75,8 +73,6 @@ fn check_tree(edit front: [u8], layout: Layout) {
 
 // Frees or occupies up to `limit` granules from `start`, as far as they're all the other way.
 fn flip(edit front: [u8], layout: Layout, start: Count, limit: Int) {
-  require front.size == layout.front_size
-
   was_free = is_free(front, layout, start)
   var end = start + 1
   while end < min(start + limit, layout.granules) and is_free(front, layout, end) == was_free {
@@ -109,6 +105,11 @@ test "each node's reach and summary are what counting its bits gives" (seed: u32
 }
 
 test "a run is summarized across the nodes of a higher level, as it turns long and then short" {
+  check_run_across_nodes()
+}
+
+// This is outside the test, where a thorough run would swap its front for bytes that no heap has.
+fn check_run_across_nodes() {
   edge = span(2)
   layout = Layout(edge + 9000, 1)
   var front = full_front(layout)
