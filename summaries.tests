@@ -9,11 +9,15 @@ fn full_front(layout: Layout) -> List<u8> {
 }
 
 fn is_free(front: [u8], layout: Layout, granule: Size) -> Bool {
+  require front.size == layout.front_size
+
   ((occupied_word(front, layout, granule / 64) >> (granule % 64)) & 1) == 0
 }
 
 // The start and the end of each free run.
 fn runs_by_bits(front: [u8], layout: Layout) -> List<(Int, Int)> {
+  require front.size == layout.front_size
+
   var runs: List<(Int, Int)> = [], start = 0
   for granule in 0..=layout.granules {
     if is_free(front, layout, granule) { continue }
@@ -50,6 +54,8 @@ fn reach_by_runs(runs: [(Int, Int)], first: Int, last: Int) -> Int {
 }
 
 fn stored(front: [u8], layout: Layout, level: Level, node: Count) -> Summary {
+  require front.size == layout.front_size
+
   Summary {
     leading: length_of(front, layout, :leading, level, node),
     longest: length_of(front, layout, :longest, level, node),
@@ -58,6 +64,8 @@ fn stored(front: [u8], layout: Layout, level: Level, node: Count) -> Summary {
 }
 
 fn check_tree(edit front: [u8], layout: Layout) {
+  require front.size == layout.front_size
+
   catch_up(edit front, layout)
   runs = runs_by_bits(front, layout)
   for level in 0..=layout.top_level {
@@ -73,6 +81,8 @@ fn check_tree(edit front: [u8], layout: Layout) {
 
 // Frees or occupies up to `limit` granules from `start`, as far as they're all the other way.
 fn flip(edit front: [u8], layout: Layout, start: Count, limit: Int) {
+  require front.size == layout.front_size
+
   was_free = is_free(front, layout, start)
   var end = start + 1
   while end < min(start + limit, layout.granules) and is_free(front, layout, end) == was_free {
@@ -105,11 +115,6 @@ test "each node's reach and summary are what counting its bits gives" (seed: u32
 }
 
 test "a run is summarized across the nodes of a higher level, as it turns long and then short" {
-  check_run_across_nodes()
-}
-
-// This is outside the test, where a thorough run would swap its front for bytes that no heap has.
-fn check_run_across_nodes() {
   edge = span(2)
   layout = Layout(edge + 9000, 1)
   var front = full_front(layout)
