@@ -1,3 +1,5 @@
+import random { Rng }
+import ./audit { Run }
 import ./misses
 
 // The region starts out dirty, since a heap mustn't rely on what it held.
@@ -174,6 +176,16 @@ test "a miss at one alignment doesn't bring back an outdated one at another" {
   expect heap.allocate(1, alignment: 1 << order) == if order == 1 { 9002 } else { 9216 }
 }
 
+test "freeing a block forgets the misses of a group that it covered whole" {
+  var heap = heap_of(40_000, 1)
+  block = heap.allocate(6000)
+  expect block == 12_024
+  expect heap.allocate(1, alignment: 16_384) == 32_768
+  heap.extend(block, 18_000)
+  if each(true, false) { heap.free(block) } else { heap.shrink(block, 1) }
+  expect heap.allocate(1, alignment: 16_384) == 16_384
+}
+
 test "a miss that's too long to record doesn't hide a shorter fit" {
   var heap = heap_of(300_000, 1)
   block = heap.allocate(1)
@@ -303,4 +315,76 @@ test "resizing the wrong way is refused, unless the granules stay the same" {
   heap.shrink(block, 24)
   heap.extend(block, 17)
   expect heap.size_of(block) == 24
+}
+
+// Compares all that a heap remembers with its live blocks. Its granules have to be of one byte.
+fn check_records(heap: BitmapHeap, live: [Block]) {
+  var gaps: List<Run> = [], start = heap.layout.first_usable()
+  for block in live.sorted_by(block => block.offset) + [Block { offset: heap.layout.granules }] {
+    if start < block.offset { gaps.push(Run { start, end: block.offset }) }
+    start = block.offset + block.size
+  }
+
+  expect audit.free_runs(heap.front(), heap.layout) == gaps
+  expect heap.free_granules == gaps.sum(gap => gap.end - gap.start)
+  audit.check_tree(heap.front(), heap.layout)
+
+  expect heap.latest.size == 0 or live.has(heap.latest)
+  for block in live {
+    end = block.offset + block.size
+    expect granules.block_end(heap.front(), heap.layout, block.offset) == end
+    expect (heap.large.end_of(block.offset) else end) == end
+  }
+
+  last = heap.last_fit
+  below = Run { start: 0, end: last.word * 64 }
+  expect audit.longest_fit(gaps, below, last.request.order) < last.request.count
+}
+
+// Makes one call, for fewer than 2^`size_bits` more bytes, and records in `live` what it did.
+fn call_at_random(edit heap: BitmapHeap, edit live: List<Block>, edit rng: Rng, size_bits: Int) {
+  size = 1 + rng.below(1 << rng.below(size_bits + 1))
+  if live.is_empty() or rng.below(2) == 0 {
+    alignment = if rng.below(3) == 0 { 1 } else { 1 << rng.below(size_bits + 2) }
+    offset = heap.allocate(size, alignment) catch :no_room { return }
+    live.push(Block { offset, size })
+    return
+  }
+
+  place = rng.below(live.size)
+  block = live[place]
+  match rng.below(4) {
+    0 => {
+      live[place].size = rng.between(1, block.size)
+      heap.shrink(block.offset, live[place].size)
+    }
+    1 => {
+      heap.extend(block.offset, block.size + size) catch :no_room { return }
+      live[place].size += size
+    }
+    else => {
+      heap.free(live.swap_remove(place).offset)
+      expect heap.large.end_of(block.offset) is none
+    }
+  }
+}
+
+// One block takes all but the last `room` granules, so that the calls are made around a high edge.
+test "after each call, all that a heap remembers agrees with its blocks" (seed: u32) {
+  set_time_limit(120s)
+  var rng = random.new(seed)
+  (size, room, calls) = each(
+    (4000, 2000, 200),
+    (40_000, 27_000, 200),
+    ((1 << 18) + 9000, 20_000, 100),
+    ((1 << 24) + 9000, 20_000, 12),
+  )
+  var heap = heap_of(size, 1)
+  taken = Block { offset: heap.allocate(heap.capacity() - room), size: heap.capacity() - room }
+  var live: List<Block> = []
+  size_bits = [4, 7, 10, 14, 14][rng.below(5)]
+  for _ in 0..calls {
+    call_at_random(edit heap, edit live, edit rng, size_bits)
+    check_records(heap, live + [taken])
+  }
 }

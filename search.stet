@@ -18,7 +18,7 @@ inline fn Request.aligned(self, start: Size) -> Int {
 
 // The word in which a request last fitted. Until something is freed, no request that's as long and
 // as aligned can fit below it. There's no such word while `word` is 0.
-pub type LastFit { request: Request, word: Count }
+pub type LastFit { pub readonly request: Request, pub readonly word: Count }
 
 pub fn LastFit.new() -> LastFit { LastFit { request: Request { count: 1, order: 0 }, word: 0 } }
 

@@ -1,4 +1,5 @@
 import random
+import ./audit { is_free }
 import ./occupancy
 
 // A front in which every granule is occupied.
@@ -8,74 +9,15 @@ fn full_front(layout: Layout) -> List<u8> {
   front
 }
 
-fn is_free(front: [u8], layout: Layout, granule: Size) -> Bool {
-  require front.size == layout.front_size
-
-  ((occupied_word(front, layout, granule / 64) >> (granule % 64)) & 1) == 0
-}
-
-// The start and the end of each free run.
-fn runs_by_bits(front: [u8], layout: Layout) -> List<(Int, Int)> {
-  require front.size == layout.front_size
-
-  var runs: List<(Int, Int)> = [], start = 0
-  for granule in 0..=layout.granules {
-    if is_free(front, layout, granule) { continue }
-    if start < granule { runs.push((start, granule)) }
-    start = granule + 1
-  }
-
-  runs
-}
-
-fn summary_by_runs(runs: [(Int, Int)], first: Int, last: Int) -> Summary {
-  var summary = Summary {}
-  for (start, end) in runs {
-    inside = min(end, last) - max(start, first)
-    if end - start < 64 or inside <= 0 { continue }
-    summary.longest = max(summary.longest, inside)
-    if start <= first { summary.leading = inside }
-    if end >= last { summary.trailing = inside }
-  }
-
-  summary
-}
-
-fn reach_by_runs(runs: [(Int, Int)], first: Int, last: Int) -> Int {
-  var greatest = 0
-  for (start, end) in runs {
-    from = max(start, first)
-    if from >= min(end, last) { continue }
-    has_whole_word = from.round_up(64) + 64 <= min(end, last)
-    greatest = max(greatest, if has_whole_word { 65 } else { min(end - from, 64) })
-  }
-
-  greatest
-}
-
-fn stored(front: [u8], layout: Layout, level: Level, node: Count) -> Summary {
-  require front.size == layout.front_size
-
-  Summary {
-    leading: length_of(front, layout, :leading, level, node),
-    longest: length_of(front, layout, :longest, level, node),
-    trailing: length_of(front, layout, :trailing, level, node),
-  }
-}
-
+// Checks the tree as it is, and again once no summary is stale.
 fn check_tree(edit front: [u8], layout: Layout) {
   require front.size == layout.front_size
 
+  audit.check_tree(front, layout)
   catch_up(edit front, layout)
-  runs = runs_by_bits(front, layout)
-  for level in 0..=layout.top_level {
-    for node in 0..layout.granules.ceil_div(span(level)) {
-      (first, last) = (node * span(level), (node + 1) * span(level))
-      expect reach.of_node(front, layout, level, node) == reach_by_runs(runs, first, last)
-      if level > 0 {
-        expect stored(front, layout, level, node) == summary_by_runs(runs, first, last)
-      }
-    }
+  audit.check_tree(front, layout)
+  if layout.top_level > 0 {
+    expect front.load_le64(layout.stale_bit(layout.top_level, 0) / 8) == 0
   }
 }
 
