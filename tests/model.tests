@@ -149,8 +149,9 @@ test "a crowded heap agrees with the plain one" (seed: u32) {
 // Blocks of up to a word take short ways of their own, which differ at the edge of a word, a group
 // and a higher node. So all but a few words on each side of such an edge is taken first.
 test "small blocks around an edge of the tree agree with the plain heap" (seed: u32) {
+  set_time_limit(120s)
   var rng = random.new(seed)
-  edge = [2048, 4096, 8192, 262_144][rng.below(4)]
+  edge = [2048, 4096, 8192, 1 << 18, 1 << 24][rng.below(5)]
   var pair = Pair(edge + rng.between(1, 400), 1)
   pair.allocate(edge - rng.between(1, 400) - pair.plain.first, 1)
 
