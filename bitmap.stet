@@ -13,6 +13,7 @@ pub inline fn put(edit map: [u8], bit: Size, value: Bool) {
 // Gives the bits `start..end` one value.
 pub inline fn fill(edit map: [u8], start: Size, end: Size, value: Bool) {
   require start < end
+  claim every at in 0..map.size { at >= start / 64 * 8 or map[at] == (old map)[at] }
 
   first = start / 64
   last = (end - 1) / 64

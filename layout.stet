@@ -66,6 +66,17 @@ pub type Layout {
     every level in 0..max_levels { padded_below[level] <= bitmaps_offset },
     every level in 0..max_levels { missed_offsets[level] <= bitmaps_offset }
   claim if @is_shifted { @granule == 1 << @granule_order }
+  claim @words == (@granules + 63) / 64 and @words == nodes_in(@granules, 0)
+  // No other table overlaps the bitmaps.
+  claim rows_end_by(@granules, @top_level + 1, @padded_below, @bitmaps_offset)
+  claim bytes_end_by(@granules, @top_level + 1, @missed_offsets, @bitmaps_offset)
+  claim rows_begin_at(
+    @top_level + 1,
+    @padded_below,
+    8 * (@bitmaps_offset + 16 * (@words + 1)) - @stale_origin,
+  )
+  claim @bitmaps_offset % 8 == 0
+  claim @bitmaps_offset + 16 * (@words + 1) <= @lengths_offset <= @misses_offset
 
 pub fn Layout.new(region_size: Count, granule: Granule) -> Layout {
   require region_size >= granule
@@ -74,7 +85,14 @@ pub fn Layout.new(region_size: Count, granule: Granule) -> Layout {
   var padded_below = [Count(0); max_levels], upper_below = [Count(0); max_levels]
   var padded = 0, upper_nodes = 0, level: Level = 0
   loop {
+    invariant padded >= 0 and upper_nodes >= 0
+    invariant rows_end_by(granules, level, padded_below, padded)
+    invariant bytes_end_by(granules, level, upper_below, upper_nodes)
+    invariant rows_begin_at(level, padded_below, (granules + 4095) / 4096 * 64)
+    invariant level == 0 or padded >= (granules + 4095) / 4096 * 64
+
     nodes = granules.ceil_div(span(level))
+    prove nodes == nodes_in(granules, level) by { cases level }
     padded_below[level] = padded
     upper_below[level] = upper_nodes
     padded += nodes.round_up(fan_out)
@@ -196,4 +214,77 @@ pub inline fn Layout.order_for(self, alignment: Int) -> Int {
   require alignment.is_power_of_two()
 
   max(u64(alignment).trailing_zeros() - @granule_order, 0)
+}
+
+// The part of a front, or of a whole region, that the two bitmaps are in.
+pub spec fn Layout.bitmaps(self, front: [u8]) -> [u8] {
+  end = @bitmaps_offset + 16 * (@words + 1)
+  if end <= front.size { front[@bitmaps_offset..end] } else { [] }
+}
+
+// How many nodes a level has, with no padding.
+pub spec fn nodes_in(granules: Int, level: Int) -> Int {
+  opaque
+  if 0 <= level < max_levels {
+    (granules + (64 << (6 * level)) - 1) / (64 << (6 * level))
+  } else {
+    0
+  }
+}
+
+pub spec fn Layout.has_node(self, level: Int, node: Int) -> Bool {
+  0 <= level <= @top_level and 0 <= node < nodes_in(@granules, level)
+}
+
+spec fn rows_end_by(granules: Int, levels: Int, offsets: [Count; max_levels], end: Int) -> Bool {
+  opaque
+  every level in 0..max_levels {
+    level >= levels or offsets[level] + (nodes_in(granules, level) + 63) / 64 * 64 <= end
+  }
+}
+
+spec fn bytes_end_by(granules: Int, levels: Int, offsets: [Count; max_levels], end: Int) -> Bool {
+  opaque
+  every level in 1..max_levels {
+    level >= levels or offsets[level] + nodes_in(granules, level) <= end
+  }
+}
+
+spec fn rows_begin_at(levels: Int, offsets: [Count; max_levels], start: Int) -> Bool {
+  opaque
+  every level in 1..max_levels { level >= levels or offsets[level] >= start }
+}
+
+pub proof fn Layout.has_parent(self, level: Level, node: Count) {
+  require @has_node(level, node), level < @top_level
+  claim @has_node(level + 1, node / fan_out) by {
+    unfold nodes_in(@granules, level)
+    unfold nodes_in(@granules, level + 1)
+    cases level
+  }
+}
+
+pub proof fn Layout.has_ancestor(self, level: Level, word: Count) {
+  require word < @words, level <= @top_level
+  claim @has_node(level, word >> (6 * level)) by {
+    unfold nodes_in(@granules, level)
+    cases level
+  }
+}
+
+// A node's row and its `missed` byte are before the bitmaps.
+pub proof fn Layout.precedes_bitmaps(self, level: Level, node: Count) {
+  require @has_node(level, node)
+  claim @reach_offset(level, node & ~(fan_out - 1)) + fan_out <= @bitmaps_offset
+  claim @reach_offset(level, node) < @bitmaps_offset
+  claim level == 0 or @missed_offset_of(level, node) < @bitmaps_offset
+
+  unfold rows_end_by(@granules, @top_level + 1, @padded_below, @bitmaps_offset)
+  unfold bytes_end_by(@granules, @top_level + 1, @missed_offsets, @bitmaps_offset)
+}
+
+// An upper node's stale flag is after them.
+pub proof fn Layout.follows_bitmaps(self, level: Level, node: Count) {
+  require 1 <= level <= @top_level
+  claim @stale_bit(level, node) >= 8 * (@bitmaps_offset + 16 * (@words + 1))
 }

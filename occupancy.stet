@@ -5,19 +5,26 @@
 
 import ./granules { occupied_word, set_occupied_word }
 import ./layout { Count, Layout }
+import ./meaning { has_no_start, has_start, is_occupied, kept_starts, marked, occupied_bits }
 import ./reach
 import ./summaries
-import ./words { Bit, all_ones, bits_from, bits_through }
+import ./words { Bit, all_ones, bits_from, bits_through, has }
 
 // Marks the free granules `start..end` as occupied. They're the first of a free run.
 pub inline fn occupy(edit front: [u8], layout: Layout, start: Count, end: Count) {
   require start < end
+  spec before = layout.bitmaps(old front)
+  proved require front.size == layout.front_size, end <= layout.granules
+  proved require has_no_start(before, start + 1, end)
+  claim marked(before, layout.bitmaps(front), start, end, occupied: true)
+  claim kept_starts(before, layout.bitmaps(front))
 
   first = start / 64
   last = (end - 1) / 64
   was_long = reach.of_node(front, layout, 0, first) >= reach.long
   head = bits_from(start % 64)
   tail = bits_through((end - 1) % 64)
+  proof words.bitwise(head, tail)
   occupy_bits(edit front, layout, first, if first == last { head & tail } else { head })
   if first < last { occupy_rest(edit front, layout, first + 1, last, tail) }
   if was_long { summaries.mark_stale(edit front, layout, start, end) }
@@ -26,6 +33,11 @@ pub inline fn occupy(edit front: [u8], layout: Layout, start: Count, end: Count)
 // The same, for granules that may be anywhere in a free run.
 pub inline fn occupy_within(edit front: [u8], layout: Layout, start: Count, end: Count) {
   require start < end
+  spec before = layout.bitmaps(old front)
+  proved require front.size == layout.front_size, end <= layout.granules
+  proved require has_no_start(before, start + 1, end)
+  claim marked(before, layout.bitmaps(front), start, end, occupied: true)
+  claim kept_starts(before, layout.bitmaps(front))
 
   index = start / 64
   is_open = (occupied_word(front, layout, index) & bits_through(start % 64)) == 0
@@ -33,6 +45,7 @@ pub inline fn occupy_within(edit front: [u8], layout: Layout, start: Count, end:
   if is_open and follows_free(front, layout, index) {
     was_long = reach.of_node(front, layout, 0, index - 1) >= reach.long
     if was_long { summaries.mark_stale(edit front, layout, start, end) }
+    proof words.uniform()
     occupy_rest(edit front, layout, index - 1, index - 1, 0)
   }
 }
@@ -40,11 +53,17 @@ pub inline fn occupy_within(edit front: [u8], layout: Layout, start: Count, end:
 // Marks the occupied granules `start..end` as free.
 pub inline fn release(edit front: [u8], layout: Layout, start: Count, end: Count) {
   require start < end
+  spec before = layout.bitmaps(old front)
+  proved require front.size == layout.front_size, end <= layout.granules
+  proved require has_no_start(before, start + 1, end)
+  claim marked(before, layout.bitmaps(front), start, end, occupied: false)
+  claim kept_starts(before, layout.bitmaps(front))
 
   first = start / 64
   last = (end - 1) / 64
   head = bits_from(start % 64)
   tail = bits_through((end - 1) % 64)
+  proof words.bitwise(head, tail)
   if first < last { release_rest(edit front, layout, first + 1, last, tail) }
 
   length = release_bits(
@@ -58,7 +77,17 @@ pub inline fn release(edit front: [u8], layout: Layout, start: Count, end: Count
 }
 
 inline fn occupy_bits(edit front: [u8], layout: Layout, index: Count, bits: u64) {
+  spec before = layout.bitmaps(old front)
+  proved require front.size == layout.front_size, index < layout.words
+  claim every granule: Size {
+    is_occupied(layout.bitmaps(front), granule)
+      == (is_occupied(before, granule) or (granule / 64 == index and has(bits, granule % 64)))
+  }
+
+  claim kept_starts(before, layout.bitmaps(front))
+
   word = occupied_word(front, layout, index) | bits
+  proof words.bitwise(occupied_bits(before, index), bits)
   next = occupied_word(front, layout, index + 1)
   set_occupied_word(edit front, layout, index, word)
   reach.set(edit front, layout, index, reach.of_word(word, next))
@@ -66,7 +95,19 @@ inline fn occupy_bits(edit front: [u8], layout: Layout, index: Count, bits: u64)
 
 // Occupies the words `first..last`, and the `tail` of the word after them.
 simd fn occupy_rest(edit front: [u8], layout: Layout, first: Count, last: Count, tail: u64) {
+  spec before = layout.bitmaps(old front)
+  proved require front.size == layout.front_size, last < layout.words
+  proved require has_no_start(before, 64 * first, 64 * last)
+  claim every granule: Size {
+    is_occupied(layout.bitmaps(front), granule)
+      == (is_occupied(before, granule)
+        or (first <= granule / 64 < last or (granule / 64 == last and has(tail, granule % 64))))
+  }
+
+  claim kept_starts(before, layout.bitmaps(front))
+
   if first < last {
+    proof words.uniform()
     granules.fill_words(edit front, layout, first, last, all_ones)
     reach.fill(edit front, layout, first, last, 0)
   }
@@ -83,7 +124,21 @@ inline fn release_bits(
   first: Bit,
   bits: u64,
 ) -> Int {
+  spec before = layout.bitmaps(old front)
+  proved require front.size == layout.front_size, index < layout.words
+  claim every granule: Size {
+    is_occupied(layout.bitmaps(front), granule)
+      == (is_occupied(before, granule) and not (granule / 64 == index and has(bits, granule % 64)))
+  }
+
+  claim kept_starts(before, layout.bitmaps(front))
+
   word = occupied_word(front, layout, index) & ~bits
+  proof {
+    words.inverted(bits)
+    words.bitwise(occupied_bits(before, index), ~bits)
+  }
+
   beyond = occupied_word(front, layout, index + 1).trailing_zeros()
   set_occupied_word(edit front, layout, index, word)
 
@@ -100,6 +155,9 @@ inline fn release_bits(
 
 // The run at the end of a word now goes on for `more` granules. Returns its length, as above.
 simd fn join_previous(edit front: [u8], layout: Layout, index: Count, more: Count) -> Int {
+  proved require index < layout.words
+  claim layout.bitmaps(front) == layout.bitmaps(old front)
+
   word = occupied_word(front, layout, index)
   length = word.leading_zeros() + more
   reach.raise(edit front, layout, layout.top_level, index, min(length, reach.long) + Int(word == 0))
@@ -108,8 +166,21 @@ simd fn join_previous(edit front: [u8], layout: Layout, index: Count, more: Coun
 
 // Frees the words `first..last`, and the `tail` of the word after them.
 simd fn release_rest(edit front: [u8], layout: Layout, first: Count, last: Count, tail: u64) {
+  spec before = layout.bitmaps(old front)
+  proved require front.size == layout.front_size, last < layout.words
+  proved require has_no_start(before, 64 * first, 64 * last)
+  claim every granule: Size {
+    is_occupied(layout.bitmaps(front), granule)
+      == (is_occupied(before, granule)
+        and not (first <= granule / 64 < last
+          or (granule / 64 == last and has(tail, granule % 64))))
+  }
+
+  claim kept_starts(before, layout.bitmaps(front))
+
   _ = release_bits(edit front, layout, last, 0, tail)
   if first < last {
+    proof words.uniform()
     granules.fill_words(edit front, layout, first, last, 0)
     reach.fill(edit front, layout, first, last, reach.all_free)
   }

@@ -72,10 +72,15 @@ pub inline fn TreePath.set_next(edit self, value: Reach) {
 // Does what `set` does, for the path's word, with no row read again.
 pub inline fn TreePath.set(self, edit front: [u8], layout: Layout, value: Reach) {
   require @word < layout.words, front.size == layout.front_size
+  proved require levels == layout.top_level + 1
+  claim layout.bitmaps(front) == layout.bitmaps(old front)
 
   var reach = u8(value)
   for level in 0..levels {
+    invariant layout.bitmaps(front) == layout.bitmaps(old front)
+
     node = @word >> (6 * level)
+    proof layout.has_ancestor(level, @word)
     store_family(edit front, layout, level, node, with_lane(@rows[level], node, _ => reach))
     reach = max(reach, greatest(with_lane(@rows[level], node, _ => 0)))
   }
@@ -90,8 +95,16 @@ pub inline fn of_word(word: u64, next: u64) -> Reach {
 
 // Gives a word a new reach, and works out those above it.
 pub inline fn set(edit front: [u8], layout: Layout, index: Count, value: Reach) {
+  proved require index < layout.words
+  claim layout.bitmaps(front) == layout.bitmaps(old front)
+
   var node = index, reach = u8(value)
   for level in 0..layout.top_level {
+    invariant layout.has_node(level, node)
+    invariant layout.bitmaps(front) == layout.bitmaps(old front)
+
+    proof layout.has_parent(level, node)
+
     // This doesn't wait for the new reach, so every level's can be found at once.
     others = greatest(with_lane(load_family(front, layout, level, node), node, _ => 0))
     change(edit front, layout, level, node, _ => reach)
@@ -104,9 +117,16 @@ pub inline fn set(edit front: [u8], layout: Layout, index: Count, value: Reach) 
 
 // Records that a word has a run of this reach. That may make a fit where a search has missed.
 pub inline fn raise(edit front: [u8], layout: Layout, top: Level, index: Count, value: Reach) {
+  proved require index < layout.words, top == layout.top_level
+  claim layout.bitmaps(front) == layout.bitmaps(old front)
+
   raise_word(edit front, layout, index, value)
   var node = index
   for level in 1..=top {
+    invariant layout.has_node(level - 1, node)
+    invariant layout.bitmaps(front) == layout.bitmaps(old front)
+
+    proof layout.has_parent(level - 1, node)
     node /= fan_out
     change(edit front, layout, level, node, before => max(before, u8(value)))
     misses.forget(edit front, layout, level, node)
@@ -115,19 +135,32 @@ pub inline fn raise(edit front: [u8], layout: Layout, top: Level, index: Count, 
 
 // The same, but it leaves the upper nodes to a `raise` of a sibling by at least as much.
 pub inline fn raise_word(edit front: [u8], layout: Layout, index: Count, value: Reach) {
+  proved require index < layout.words
+  claim layout.bitmaps(front) == layout.bitmaps(old front)
+
   change(edit front, layout, 0, index, before => max(before, u8(value)))
 }
 
 // Gives the words `first..end` one reach, and works out those above them.
 pub inline fn fill(edit front: [u8], layout: Layout, first: Count, end: Count, value: Reach) {
   require first < end
+  proved require end <= layout.words
+  claim layout.bitmaps(front) == layout.bitmaps(old front)
 
+  proof layout.precedes_bitmaps(0, end - 1)
   front[first..end].fill(u8(value))
   var low = first, high: Count = end - 1
   for level in 1..=layout.top_level {
+    invariant layout.has_node(level - 1, high)
+    invariant layout.bitmaps(front) == layout.bitmaps(old front)
+
+    proof layout.has_parent(level - 1, high)
     low /= fan_out
     high /= fan_out
     for node in low..=high {
+      invariant layout.bitmaps(front) == layout.bitmaps(old front)
+
+      proof layout.precedes_bitmaps(level, node)
       reach = greatest(load(front, layout, level - 1, node * fan_out))
       front[layout.reach_offset(level, node)] = reach
       if value > 0 { misses.forget(edit front, layout, level, node) }
@@ -160,6 +193,10 @@ inline fn change(
 }
 
 inline fn store_family(edit front: [u8], layout: Layout, level: Level, node: Count, row: Row) {
+  proved require layout.has_node(level, node)
+  claim layout.bitmaps(front) == layout.bitmaps(old front)
+
+  proof layout.precedes_bitmaps(level, node)
   at = layout.reach_offset(level, node & ~(fan_out - 1))
   edit bytes = front[at..at + fan_out]
   for i in 0..fan_out { bytes[i] = row[i] }

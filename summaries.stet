@@ -40,12 +40,17 @@ pub inline fn lengths(
 // Records that the granules `start..end` have joined or left a long run. That can make the short
 // run on either side of them long, or leave one short.
 pub inline fn mark_stale(edit front: [u8], layout: Layout, start: Count, end: Count) {
+  claim layout.bitmaps(front) == layout.bitmaps(old front)
+
   var first: Count = max(start - reach.long, 0) / 64
   var last: Count = (min(end + reach.long, layout.granules) - 1) / 64
   for level in 1..=layout.top_level {
+    invariant layout.bitmaps(front) == layout.bitmaps(old front)
+
     first /= fan_out
     last /= fan_out
     flag = layout.stale_bit(level, first)
+    proof layout.follows_bitmaps(level, first)
 
     // The nodes above a stale one are stale already.
     if first == last and bitmap.get(front, flag) { return }
@@ -54,11 +59,15 @@ pub inline fn mark_stale(edit front: [u8], layout: Layout, start: Count, end: Co
 }
 
 pub inline fn catch_up(edit front: [u8], layout: Layout) {
+  claim layout.bitmaps(front) == layout.bitmaps(old front)
+
   if layout.top_level > 0 { refresh_family(edit front, layout, layout.top_level, 0) }
 }
 
 // The longest free run in the whole heap.
 pub simd fn longest_free(edit front: [u8], layout: Layout) -> Int {
+  claim layout.bitmaps(front) == layout.bitmaps(old front)
+
   short = Int(reach.of_heap(front, layout))
   if short < reach.long { return short }
   catch_up(edit front, layout)
@@ -98,12 +107,17 @@ pub inline fn LongRuns.next(edit self, front: [u8], layout: Layout) -> (Size, Si
 // Works out the stale summaries again, in and under the family that begins with `first`.
 simd fn refresh_family(edit front: [u8], layout: Layout, level: Level, first: Count) {
   require level >= 1
+  proved require level <= layout.top_level
   decreases level
+  claim layout.bitmaps(front) == layout.bitmaps(old front)
 
+  proof layout.follows_bitmaps(level, first)
   flags_at = layout.stale_bit(level, first) / 8
   var stale = front.load_le64(flags_at)
   front.store_le64(flags_at, 0)
   while stale != 0 {
+    invariant layout.bitmaps(front) == layout.bitmaps(old front)
+
     node = first + stale.trailing_zeros()
     stale &= stale - 1
     if level > 1 {

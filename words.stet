@@ -4,7 +4,10 @@ pub const all_ones: u64 = 0xffff_ffff_ffff_ffff
 
 pub type Bit = Int where 0 <= it < 64
 
-pub spec fn has(word: u64, bit: Int) -> Bool { 0 <= bit < 64 and ((word >> bit) & 1) == 1 }
+pub spec fn has(word: u64, bit: Int) -> Bool {
+  opaque
+  0 <= bit < 64 and ((word >> bit) & 1) == 1
+}
 
 // The bits from `first` upward.
 pub fn bits_from(first: Bit) -> u64 {
@@ -86,4 +89,31 @@ pub inline fn remove_lowest_run(edit word: u64) -> Int {
   before = word
   word &= (word | (word -% 1)) +% 1
   (before ^ word).count_ones()
+}
+
+// What the operators do to each bit.
+pub proof fn bitwise(a: u64, b: u64) {
+  claim every bit in 0..64 { has(a | b, bit) == (has(a, bit) or has(b, bit)) } by bits
+  claim every bit in 0..64 { has(a & b, bit) == (has(a, bit) and has(b, bit)) } by bits
+}
+
+pub proof fn inverted(word: u64) {
+  claim every bit in 0..64 { has(~word, bit) == not has(word, bit) } by bits
+}
+
+pub proof fn flipped(word: u64, at: Bit) {
+  claim every bit in 0..64 {
+    has(word ^ (u64(1) << at), bit) == (has(word, bit) != (bit == at))
+  } by bits
+}
+
+pub proof fn uniform() {
+  claim every bit in 0..64 { has(all_ones, bit) } by bits
+  claim every bit in 0..64 { not has(0, bit) } by bits
+}
+
+pub proof fn lowest_bit(word: u64) {
+  claim (word == 0) == (word.trailing_zeros() == 64) by bits
+  claim word == 0 or has(word, word.trailing_zeros()) by bits
+  claim every bit in 0..64 { bit >= word.trailing_zeros() or not has(word, bit) } by bits
 }
