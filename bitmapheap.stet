@@ -6,13 +6,14 @@
 pub module
 
 import ./blocks
+import ./contents { free_below, is_valid, length_at }
 import ./granules
 import ./large_blocks { LargeBlocks }
 import ./layout { Count, Layout }
+import ./meaning { is_sound }
 import ./occupancy
 import ./search { LastFit, Request }
 import ./summaries
-import ./words
 
 const cache_line = 64
 
@@ -55,25 +56,57 @@ pub type BitmapHeap {
   last_fit: LastFit = LastFit(),
   large: LargeBlocks = LargeBlocks(),
 } where layout.front_size <= region.size
+  claim @layout.granules == @region.size / @layout.granule
+  claim every method except [bytes] { @layout == old @layout }
+  // These hold whatever a caller writes through `bytes`, so that can't upset the heap.
+  claim is_sound(bitmaps_in(@layout, @region), @layout.granules)
+  claim is_valid(@layout, bitmaps_in(@layout, @region))
+  claim @free_granules == free_below(bitmaps_in(@layout, @region), @layout.granules)
+  claim @latest.size == 0
+    or @latest.size == contents.size_at(@layout, bitmaps_in(@layout, @region), @latest.offset)
+  claim every start: Count, end: Count {
+    if @large.has(start, end) {
+      end - start == length_at(@layout, bitmaps_in(@layout, @region), start)
+        and end - start >= large_blocks.min_granules
+    }
+  }
 
 // Takes over a region, whatever it holds, and divides it into granules of `granule` bytes.
 pub fn BitmapHeap.new(take region: List<u8>, granule: Int) -> BitmapHeap fails BadRegion {
+  claim if succeeds {
+    every offset: Int { result.size_at(offset) == 0 }
+  }
+
   if granule < 1 { fail :bad_granule }
   if region.size < granule { fail :too_small }
   layout = Layout(region.size, granule)
   first = layout.first_usable()
   if first >= layout.granules { fail :too_small }
 
-  var heap = BitmapHeap { region, layout, free_granules: 0 }
-  heap.front().fill(0)
-  granules.occupy_all(edit heap.front(), layout)
-  heap.release(first, layout.granules)
-  heap
+  edit front = region[..layout.front_size]
+  front.fill(0)
+  granules.occupy_all(edit front, layout)
+  spec full = layout.bitmaps(front)
+  occupancy.release(edit front, layout, first, layout.granules)
+  proof contents.emptied(layout, full, layout.bitmaps(front))
+  BitmapHeap { region, layout, free_granules: layout.granules - first }
 }
 
 // Makes a block of at least `size` bytes, and returns its offset. That's the lowest multiple of
 // both the granule and `alignment` at which it fits. The block's bytes aren't cleared.
 pub inline fn BitmapHeap.allocate(edit self, size: Int, alignment: Int = 1) -> Size fails Refusal {
+  spec rounded = (old self).rounded(size)
+  claim (fails :bad_size) == (size < 1)
+  claim (fails :bad_alignment) == (size >= 1 and not alignment.is_power_of_two())
+  claim if succeeds {
+    result % alignment == 0
+      and (old self).has_room(result, rounded)
+      and (old self).size_at(result) == 0
+      and @has_resized(old self, result, rounded)
+  } else {
+    @has_blocks_of(old self)
+  }
+
   claim @past_front() == (old self).past_front()
   claim never allocates
 
@@ -83,21 +116,33 @@ pub inline fn BitmapHeap.allocate(edit self, size: Int, alignment: Int = 1) -> S
   order = @layout.order_for(alignment)
   if count > @free_granules or order > @layout.max_order { fail :no_room }
 
+  spec before = @maps()
   request = Request { count, order }
   start = blocks.allocate(edit @region[..@layout.front_size], @layout, edit @last_fit, request)
     else fail :no_room
   @free_granules -= count
-  @note_latest(start, count)
+  @latest = in_bytes(@layout, start, count)
+  proof {
+    contents.measured(@layout, before, start)
+    contents.after_rewrite(@layout, before, @maps(), start, count)
+    contents.room_in_bytes(@layout, before, start, count)
+    contents.sized(@layout, before, @latest.offset)
+    unfold request.allows(start)
+    @layout.aligns(alignment, start)
+  }
+
   @latest.offset
 }
 
 // Frees the block that starts at `offset`.
 pub inline fn BitmapHeap.free(edit self, offset: Int) fails Refusal {
-  claim fails == not (old self).starts_a_block(offset)
-  claim if fails { identical(self, old self) } else { not @is_latest(offset) }
+  claim if (old self).size_at(offset) == 0 { fails :not_a_block } else { succeeds }
+  claim if fails { identical(self, old self) } else { @has_resized(old self, offset, 0) }
   claim @past_front() == (old self).past_front()
   claim never allocates
 
+  spec before = @maps()
+  proof contents.sized(@layout, before, offset)
   start = @layout.granule_at(offset) else fail :not_a_block
 
   // The lowest fit is usually a hole that was just made, so the next block is likely to be written
@@ -108,6 +153,11 @@ pub inline fn BitmapHeap.free(edit self, offset: Int) fails Refusal {
   count = blocks.free(edit @region[..@layout.front_size], @layout, start)
   if count == 0 { fail :not_a_block }
 
+  proof {
+    contents.ends_at(@layout, before, start, start + count)
+    contents.after_rewrite(@layout, before, @maps(), start, 0)
+  }
+
   if count >= large_blocks.min_granules { @large.forget(start) }
   @free_granules += count
   @latest.size = 0
@@ -116,8 +166,12 @@ pub inline fn BitmapHeap.free(edit self, offset: Int) fails Refusal {
 
 // Cuts a block down to `size` bytes, rounded up to whole granules, and frees the rest of it.
 pub simd fn BitmapHeap.shrink(edit self, offset: Int, size: Int) fails Refusal {
-  claim if not (old self).starts_a_block(offset) { fails }
-  claim if fails { identical(self, old self) }
+  spec held = (old self).size_at(offset)
+  spec rounded = (old self).rounded(size)
+  claim (fails :not_a_block) == (held == 0)
+  claim (fails :bad_size) == (held > 0 and (size < 1 or rounded > held))
+  claim succeeds == (size >= 1 and rounded <= held)
+  claim if fails { identical(self, old self) } else { @has_resized(old self, offset, rounded) }
   claim @past_front() == (old self).past_front()
   claim never allocates
 
@@ -127,16 +181,32 @@ pub simd fn BitmapHeap.shrink(edit self, offset: Int, size: Int) fails Refusal {
   end = @block_end(start)
   if count > end - start { fail :bad_size }
 
-  if start + count < end { @release(start + count, end) }
-  if end - start >= large_blocks.min_granules { @large.note(start, start + count) }
-  @note_latest(start, count)
+  spec before = @maps()
+  proof contents.measured(@layout, before, start)
+  new_end = start + count
+  if new_end < end {
+    occupancy.release(edit @region[..@layout.front_size], @layout, new_end, end)
+    @free_granules += end - new_end
+    @last_fit.forget()
+  }
+
+  proof contents.after_rewrite(@layout, before, @maps(), start, count)
+  if end - start >= large_blocks.min_granules { @large.note(start, new_end) }
+  @latest = in_bytes(@layout, start, count)
 }
 
 // Grows a block to `size` bytes in all, rounded up to whole granules. The block never moves, so the
 // granules after it have to be free.
 pub simd fn BitmapHeap.extend(edit self, offset: Int, size: Int) fails Refusal {
-  claim if not (old self).starts_a_block(offset) { fails }
-  claim if fails { identical(self, old self) }
+  spec held = (old self).size_at(offset)
+  spec rounded = (old self).rounded(size)
+  claim (fails :not_a_block) == (held == 0)
+  claim (fails :bad_size) == (held > 0 and (size < 1 or rounded < held))
+  claim if held > 0 and size >= 1 and rounded >= held {
+    if (old self).has_room(offset + held, rounded - held) { succeeds } else { fails :no_room }
+  }
+
+  claim if fails { identical(self, old self) } else { @has_resized(old self, offset, rounded) }
   claim @past_front() == (old self).past_front()
   claim never allocates
 
@@ -145,20 +215,34 @@ pub simd fn BitmapHeap.extend(edit self, offset: Int, size: Int) fails Refusal {
   count = @layout.granules_for(size)
   end = @block_end(start)
   if count < end - start { fail :bad_size }
+
+  spec before = @maps()
+  proof {
+    contents.measured(@layout, before, start)
+    contents.room_in_bytes(@layout, before, end, start + count - end)
+    prove start + count <= @layout.granules or meaning.is_occupied(before, @layout.granules)
+  }
+
   if count > @layout.granules - start { fail :no_room }
   new_end = start + count
   if end < new_end {
     if not granules.are_free(@front(), @layout, end, new_end) { fail :no_room }
-    @occupy(end, new_end)
+    occupancy.occupy(edit @region[..@layout.front_size], @layout, end, new_end)
+    @free_granules -= new_end - end
   }
 
+  proof contents.after_rewrite(@layout, before, @maps(), start, count)
   if count >= large_blocks.min_granules { @large.note(start, new_end) }
-  @note_latest(start, count)
+  @latest = in_bytes(@layout, start, count)
 }
 
 // The size in bytes of the block that starts at `offset`, or none if no live block does.
 pub simd fn BitmapHeap.size_of(self, offset: Int) -> Size? {
-  claim (result is not none) == @starts_a_block(offset)
+  claim if result is some(size) {
+    size > 0 and size == @size_at(offset)
+  } else {
+    @size_at(offset) == 0
+  }
 
   start = try @block_at(offset)
   (@block_end(start) - start) * @layout.granule
@@ -167,7 +251,7 @@ pub simd fn BitmapHeap.size_of(self, offset: Int) -> Size? {
 // The bytes of the block that starts at `offset`, or none if no live block does. They aren't a
 // copy, so "if edit heap.bytes(offset) is some(block)" can write to them.
 pub inline fn BitmapHeap.bytes(self, offset: Int) -> edit [u8]? {
-  size = if @is_latest(offset) { @latest.size } else { try @size_of(offset) }
+  size = try @size_to_lend(offset)
   @region[offset..offset + size]
 }
 
@@ -186,52 +270,86 @@ pub fn BitmapHeap.longest_free(edit self) -> Size {
 }
 
 // All of the heap's own records. The code that keeps them is given only this part of the region.
-inline fn BitmapHeap.front(self) -> edit [u8] { @region[..@layout.front_size] }
+inline fn BitmapHeap.front(self) -> [u8] { @region[..@layout.front_size] }
 
-inline fn BitmapHeap.is_latest(self, offset: Int) -> Bool {
-  @latest.offset == offset and @latest.size > 0
+// Does what `size_of` does, but reads no bitmap for the latest block.
+inline fn BitmapHeap.size_to_lend(self, offset: Int) -> Size? {
+  claim if result is some(size) {
+    size > 0 and size == @size_at(offset) and offset >= @layout.front_size
+  } else {
+    @size_at(offset) == 0
+  }
+
+  proof contents.is_inside(@layout, @maps(), offset)
+  if @latest.offset == offset and @latest.size > 0 { @latest.size } else { @size_of(offset) }
 }
 
-inline fn BitmapHeap.note_latest(edit self, start: Count, count: Count) {
-  @latest = Block { offset: start * @layout.granule, size: count * @layout.granule }
+inline fn in_bytes(layout: Layout, start: Count, count: Count) -> Block {
+  Block { offset: start * layout.granule, size: count * layout.granule }
 }
 
 // The first granule of the live block that starts at `offset`.
 inline fn BitmapHeap.block_at(self, offset: Int) -> Size? {
+  claim if result is some(start) {
+    start * @layout.granule == offset
+      and length_at(@layout, @maps(), start) > 0
+      and @size_at(offset) == length_at(@layout, @maps(), start) * @layout.granule
+  } else {
+    @size_at(offset) == 0
+  }
+
+  proof contents.sized(@layout, @maps(), offset)
   index = try @layout.granule_at(offset)
+  proof contents.measured(@layout, @maps(), index)
   if granules.is_start(@front(), @layout, index) { index } else { none }
 }
 
 // The granule after the last one of the block that begins at granule `start`.
 inline fn BitmapHeap.block_end(self, start: Size) -> Size {
+  proved require length_at(@layout, @maps(), start) > 0
+  claim result == start + length_at(@layout, @maps(), start)
+
+  proof {
+    contents.measured(@layout, @maps(), start)
+    contents.is_past_front(@layout, @maps(), start)
+  }
+
   granules.end_in_word(@front(), @layout, start)
     else @large.end_of(start)
     else granules.block_end(@front(), @layout, start)
 }
 
-// Marks the free granules `start..end` as occupied.
-inline fn BitmapHeap.occupy(edit self, start: Size, end: Size) {
-  occupancy.occupy(edit @region[..@layout.front_size], @layout, start, end)
-  @free_granules -= end - start
-}
-
-// Marks the occupied granules `start..end` as free.
-inline fn BitmapHeap.release(edit self, start: Size, end: Size) {
-  occupancy.release(edit @region[..@layout.front_size], @layout, start, end)
-  @free_granules += end - start
-  @last_fit.forget()
-}
-
 // The claims above are written in terms of these definitions, which are never compiled.
 
-// Whether `offset` is the first byte of a granule whose start bit is set.
-spec fn BitmapHeap.starts_a_block(self, offset: Int) -> Bool {
-  index = offset / @layout.granule
-  offset >= 0
-    and offset % @layout.granule == 0
-    and index < @layout.granules
-    and (@region.le64(@layout.bitmaps_offset + index / 64 * 16 + 8) is some(word)
-      and words.has(word, index % 64))
+spec fn bitmaps_in(layout: Layout, region: [u8]) -> [u8] {
+  layout.bitmaps(region[..min(layout.front_size, region.size)])
+}
+
+spec fn BitmapHeap.maps(self) -> [u8] { bitmaps_in(@layout, @region) }
+
+// The size of the live block that starts at `offset`, or 0 if none does.
+pub spec fn BitmapHeap.size_at(self, offset: Int) -> Int {
+  contents.size_at(@layout, @maps(), offset)
+}
+
+// Whether the `size` bytes at `offset` are whole granules, all of which are free.
+pub spec fn BitmapHeap.has_room(self, offset: Int, size: Int) -> Bool {
+  contents.has_room(@layout, @maps(), offset, size)
+}
+
+// A size, rounded up to whole granules.
+pub spec fn BitmapHeap.rounded(self, size: Int) -> Int { @layout.rounded(size) }
+
+pub spec fn BitmapHeap.has_blocks_of(self, before: BitmapHeap) -> Bool {
+  every offset: Int { @size_at(offset) == before.size_at(offset) }
+}
+
+// Whether the block at `offset` now has `size` bytes, or is gone if that's 0, and every other is as
+// it was.
+pub spec fn BitmapHeap.has_resized(self, before: BitmapHeap, offset: Int, size: Int) -> Bool {
+  every other: Int {
+    @size_at(other) == if other == offset { size } else { before.size_at(other) }
+  }
 }
 
 // The part of the region that blocks are in.

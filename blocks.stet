@@ -4,13 +4,19 @@
 // which is compiled for each common height of the tree, so that its loops over the levels are
 // unrolled.
 
+part proofs/blocks
+
 import ./granules
 import ./layout { Count, Layout, fan_out }
+import ./meaning {
+  continues, occupied_bits, start_bits, freed_block, has_start, is_free_run, is_occupied, is_sound,
+  made_block, rewrote, runs_to,
+}
 import ./occupancy
 import ./reach { Reach }
 import ./search { LastFit, Request }
 import ./summaries
-import ./words { Bit, bits_above, bits_from, bits_through, gap_starts }
+import ./words { Bit, bits_above, bits_from, bits_through, gap_starts, has }
 
 // Makes a block at the lowest place that fits, and returns its first granule.
 pub inline fn allocate(
@@ -20,6 +26,13 @@ pub inline fn allocate(
   request: Request,
 ) -> Count? {
   require front.size == layout.front_size
+  spec before = layout.bitmaps(old front)
+  proved require is_sound(before, layout.granules)
+  claim if result is some(start) {
+    request.allows(start) and made_block(before, layout.bitmaps(front), start, request.count)
+  } else {
+    layout.bitmaps(front) == before
+  }
 
   if request.count > reach.long or request.order > 0 {
     return allocate_any(edit front, layout, edit last, request)
@@ -38,6 +51,9 @@ pub inline fn allocate(
 // block begins there.
 pub inline fn free(edit front: [u8], layout: Layout, start: Count) -> Count {
   require start < layout.granules, front.size == layout.front_size
+  spec before = layout.bitmaps(old front)
+  proved require is_sound(before, layout.granules)
+  claim freed_block(before, layout.bitmaps(front), start, result)
 
   match layout.top_level {
     2 => free_short<3>(edit front, layout, start)
@@ -54,12 +70,27 @@ simd fn allocate_any(
   edit last: LastFit,
   request: Request,
 ) -> Count? {
+  spec before = layout.bitmaps(old front)
+  proved require front.size == layout.front_size, is_sound(before, layout.granules)
+  claim if result is some(start) {
+    request.allows(start) and made_block(before, layout.bitmaps(front), start, request.count)
+  } else {
+    layout.bitmaps(front) == before
+  }
+
   start = try last.find(edit front, layout, request)
   make_block(edit front, layout, start, request.count)
 }
 
 simd fn allocate_short<levels>(edit front: [u8], layout: Layout, count: Reach) -> Count? {
   require 1 <= count <= reach.long, front.size == layout.front_size
+  spec maps = layout.bitmaps(old front)
+  proved require levels == layout.top_level + 1, is_sound(maps, layout.granules)
+  claim if result is some(start) {
+    made_block(maps, layout.bitmaps(front), start, count)
+  } else {
+    layout.bitmaps(front) == maps
+  }
 
   var path = try reach.first_path<levels>(front, layout, count)
 
@@ -74,13 +105,16 @@ simd fn allocate_short<levels>(edit front: [u8], layout: Layout, count: Reach) -
   var next_occupied = before.next_occupied
   if bit + count > 64 {
     if (index + 1) % fan_out == 0 { return make_block(edit front, layout, start, count) }
-    next_occupied |= bits >> (64 - bit)
+    spilled = bits >> (64 - bit)
+    if (next_occupied & spilled) != 0 { misled() }
+    next_occupied |= spilled
     granules.set_occupied_word(edit front, layout, index + 1, next_occupied)
     path.set_next(reach.of_word(next_occupied, granules.occupied_word(front, layout, index + 2)))
   }
 
   occupied = before.occupied | (bits <<% bit)
   granules.store(edit front, layout, index, occupied, before.starts | (u64(1) << bit))
+  proof cut_short(maps, layout.bitmaps(front), index, bit, count)
 
   // A heap that's filling up cuts block after block from one run, which stays long in this word.
   stays_long = next_occupied == 0 and before.occupied != 0 and (occupied >> 63) == 0
@@ -93,18 +127,35 @@ simd fn allocate_short<levels>(edit front: [u8], layout: Layout, count: Reach) -
 }
 
 simd fn make_block(edit front: [u8], layout: Layout, start: Count, count: Count) -> Count {
+  spec before = layout.bitmaps(old front)
+  proved require front.size == layout.front_size, is_sound(before, layout.granules)
+  claim result == start and made_block(before, layout.bitmaps(front), start, count)
+
+  end = start + count
+  if end > layout.granules or not granules.are_free(front, layout, start, end) { misled() }
   granules.flip_start(edit front, layout, start)
-  occupancy.occupy_within(edit front, layout, start, start + count)
+  occupancy.occupy_within(edit front, layout, start, end)
   start
 }
 
+// No proof says that the tree never overstates a run, so a block's bits are checked before it's
+// made.
+fn misled() -> never { panic("the tree leads to granules that aren't free") }
+
 // This returns `start` so that its caller has nothing to keep across the call.
 simd fn cut_from_long(edit front: [u8], layout: Layout, start: Count, count: Count) -> Count {
+  claim result == start and layout.bitmaps(front) == layout.bitmaps(old front)
+
   summaries.mark_stale(edit front, layout, start, start + count)
   start
 }
 
 simd fn free_any(edit front: [u8], layout: Layout, start: Count) -> Count {
+  spec before = layout.bitmaps(old front)
+  proved require start < layout.granules, front.size == layout.front_size
+  proved require is_sound(before, layout.granules)
+  claim freed_block(before, layout.bitmaps(front), start, result)
+
   if not granules.is_start(front, layout, start) { return 0 }
   end = granules.block_end(front, layout, start)
   granules.flip_start(edit front, layout, start)
@@ -114,10 +165,14 @@ simd fn free_any(edit front: [u8], layout: Layout, start: Count) -> Count {
 
 simd fn free_short<levels>(edit front: [u8], layout: Layout, start: Count) -> Count {
   require start < layout.granules, front.size == layout.front_size
+  spec maps = layout.bitmaps(old front)
+  proved require levels == layout.top_level + 1, is_sound(maps, layout.granules)
+  claim freed_block(maps, layout.bitmaps(front), start, result)
 
   (index, bit) = (start / 64, start % 64)
   before = granules.load(front, layout, index)
   first_bit = u64(1) << bit
+  proof words.tested_bit(before.starts, bit)
   if (before.starts & first_bit) == 0 { return 0 }
 
   // The short way is for a free run that begins after the word's first granule, and is short.
@@ -126,10 +181,12 @@ simd fn free_short<levels>(edit front: [u8], layout: Layout, start: Count) -> Co
   above = before.occupied & (ends | (0 -% ends))
   beyond = if above == 0 { before.next_occupied.trailing_zeros() } else { 0 }
   length = above.trailing_zeros() + beyond - below.bit_width()
+  proof ends_after(maps, start)
   if ends == 0 { return free_across<levels>(edit front, layout, start) }
   if below == 0 or length >= reach.long { return free_any(edit front, layout, start) }
 
   granules.store(edit front, layout, index, below | above, before.starts ^ first_bit)
+  proof freed_in_word(maps, layout.bitmaps(front), start)
   reach.raise(edit front, layout, levels - 1, index, length)
   ends.trailing_zeros() - bit
 }
@@ -137,6 +194,11 @@ simd fn free_short<levels>(edit front: [u8], layout: Layout, start: Count) -> Co
 // Frees a block that reaches the end of its first word.
 simd fn free_across<levels>(edit front: [u8], layout: Layout, start: Count) -> Count {
   require start < layout.granules, front.size == layout.front_size
+  spec maps = layout.bitmaps(old front)
+  proved require levels == layout.top_level + 1, is_sound(maps, layout.granules)
+  proved require has_start(maps, start)
+  proved require every granule in start + 1..start / 64 * 64 + 64 { continues(maps, granule) }
+  claim freed_block(maps, layout.bitmaps(front), start, result)
 
   (index, bit) = (start / 64, start % 64)
   if index + 1 == layout.words or (index + 1) % fan_out == 0 {
@@ -154,6 +216,7 @@ simd fn free_across<levels>(edit front: [u8], layout: Layout, start: Count) -> C
 
   granules.store(edit front, layout, index, below, first.starts ^ (u64(1) << bit))
   granules.store(edit front, layout, index + 1, above, second.starts)
+  proof freed_across(maps, layout.bitmaps(front), start)
   reach.raise_word(edit front, layout, index + 1, above.trailing_zeros())
   reach.raise(edit front, layout, levels - 1, index, length)
   64 - bit + ends.trailing_zeros()

@@ -15,16 +15,43 @@ pub type LargeBlocks {
   // The slots are reused in turn.
   next: Slot = 0,
 }
+  claim every slot in 0..slots {
+    every other in 0..slot { @starts[slot] == 0 or @starts[slot] != @starts[other] }
+  }
 
 type Slot = Int where 0 <= it < slots
 
-pub fn LargeBlocks.new() -> LargeBlocks { LargeBlocks {} }
+// Whether a block is remembered as having the granules `start..end`.
+pub spec fn LargeBlocks.has(self, start: Int, end: Int) -> Bool {
+  opaque
+  start > 0 and any slot in 0..slots { @starts[slot] == start and @ends[slot] == end }
+}
+
+pub fn LargeBlocks.new() -> LargeBlocks {
+  claim every start: Count, end: Count { not result.has(start, end) }
+
+  LargeBlocks {}
+}
 
 // The granule after the last one of the block that begins at `start`, if that's remembered.
-pub inline fn LargeBlocks.end_of(self, start: Count) -> Count? { @ends[try @starts.find(start)] }
+pub inline fn LargeBlocks.end_of(self, start: Count) -> Count? {
+  claim if result is some(end) { start == 0 or @has(start, end) }
+
+  @ends[try @starts.find(start)]
+}
 
 // Records a block's new end. It has to be called whenever a large block is resized.
 pub fn LargeBlocks.note(edit self, start: Count, end: Count) {
+  claim every other: Count, other_end: Count {
+    if @has(other, other_end) {
+      if other == start {
+        other_end == end and end - start >= min_granules
+      } else {
+        (old self).has(other, other_end)
+      }
+    }
+  }
+
   if end - start < min_granules { return @forget(start) }
   if @starts.find(start) is some(slot) {
     @ends[slot] = end
@@ -36,5 +63,9 @@ pub fn LargeBlocks.note(edit self, start: Count, end: Count) {
 
 // It has to be called whenever a large block is freed.
 pub fn LargeBlocks.forget(edit self, start: Count) {
+  claim every other: Count, end: Count {
+    if @has(other, end) { other != start and (old self).has(other, end) }
+  }
+
   if @starts.find(start) is some(slot) { @starts[slot] = 0 }
 }

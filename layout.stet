@@ -66,6 +66,7 @@ pub type Layout {
     every level in 0..max_levels { padded_below[level] <= bitmaps_offset },
     every level in 0..max_levels { missed_offsets[level] <= bitmaps_offset }
   claim if @is_shifted { @granule == 1 << @granule_order }
+  claim @granule % (1 << @granule_order) == 0 and @granule / (1 << @granule_order) % 2 == 1
   claim @words == (@granules + 63) / 64 and @words == nodes_in(@granules, 0)
   // No other table overlaps the bitmaps.
   claim rows_end_by(@granules, @top_level + 1, @padded_below, @bitmaps_offset)
@@ -80,6 +81,7 @@ pub type Layout {
 
 pub fn Layout.new(region_size: Count, granule: Granule) -> Layout {
   require region_size >= granule
+  claim result.granule == granule and result.granules == region_size / granule
 
   granules = region_size / granule
   var padded_below = [Count(0); max_levels], upper_below = [Count(0); max_levels]
@@ -193,6 +195,7 @@ inline fn Layout.whole_granules_in(self, bytes: Int) -> Int {
 pub inline fn Layout.granules_for(self, size: Int) -> Int {
   require size >= 1
   claim (result - 1) * @granule < size <= result * @granule
+  claim result * @granule == @rounded(size)
 
   @whole_granules_in(size - 1) + 1
 }
@@ -212,8 +215,15 @@ pub inline fn Layout.granule_at(self, offset: Int) -> Size? {
 // The granule's own size provides some of the factors of two, and its number has to have the rest.
 pub inline fn Layout.order_for(self, alignment: Int) -> Int {
   require alignment.is_power_of_two()
+  claim 0 <= result <= 62
 
   max(u64(alignment).trailing_zeros() - @granule_order, 0)
+}
+
+// A size in bytes, rounded up to whole granules.
+pub spec fn Layout.rounded(self, size: Int) -> Int {
+  opaque
+  (size + @granule - 1) / @granule * @granule
 }
 
 // The part of a front, or of a whole region, that the two bitmaps are in.
@@ -253,6 +263,47 @@ spec fn bytes_end_by(granules: Int, levels: Int, offsets: [Count; max_levels], e
 spec fn rows_begin_at(levels: Int, offsets: [Count; max_levels], start: Int) -> Bool {
   opaque
   every level in 1..max_levels { level >= levels or offsets[level] >= start }
+}
+
+pub proof fn Layout.aligns(self, alignment: Int, start: Count) {
+  require alignment.is_power_of_two()
+  claim (start * @granule % alignment == 0) == (start % (1 << @order_for(alignment)) == 0)
+
+  twos = u64(alignment).trailing_zeros()
+  odd = @granule / (1 << @granule_order)
+  prove alignment == 1 << twos and twos <= 62 by bits
+  prove @granule == odd * (1 << @granule_order)
+  odd_factor(start, odd, @order_for(alignment))
+  if twos >= @granule_order {
+    shift_of_sum(twos - @granule_order, @granule_order)
+    scaled(start * odd, 1 << (twos - @granule_order), 1 << @granule_order)
+  } else {
+    shift_of_sum(@granule_order - twos, twos)
+    scaled(start * odd * (1 << (@granule_order - twos)), 1, alignment)
+  }
+}
+
+proof fn scaled(number: Int, divisor: Int, factor: Int) {
+  require number >= 0, divisor >= 1, factor >= 1
+  claim number * factor % (divisor * factor) == number % divisor * factor
+}
+
+proof fn odd_factor(number: Int, odd: Int, order: Int) {
+  require number >= 0, odd % 2 == 1, 0 <= order <= 62
+  decreases order
+  claim (number * odd % (1 << order) == 0) == (number % (1 << order) == 0)
+
+  if order > 0 {
+    shift_of_sum(order - 1, 1)
+    if number % 2 == 0 {
+      odd_factor(number / 2, odd, order - 1)
+      scaled(number / 2, 1 << (order - 1), 2)
+      scaled(number / 2 * odd, 1 << (order - 1), 2)
+    } else {
+      prove number * odd == 2 * (number / 2 * odd + odd / 2) + 1
+      prove number * odd % (1 << order) != 0 and number % (1 << order) != 0 by { cases order }
+    }
+  }
 }
 
 pub proof fn Layout.has_parent(self, level: Level, node: Count) {

@@ -79,3 +79,45 @@ pub spec fn flipped_start(before: [u8], after: [u8], start: Int) -> Bool {
 pub spec fn has_no_start(maps: [u8], start: Int, end: Int) -> Bool {
   every granule in start..end { not has_start(maps, granule) }
 }
+
+// Whether the bitmaps describe blocks that end by `granules`, where one more start bit is set.
+pub spec fn is_sound(maps: [u8], granules: Int) -> Bool {
+  has_start(maps, granules)
+    and (every granule: Size {
+      if has_start(maps, granule) { is_occupied(maps, granule) and granule <= granules }
+    })
+    and (every granule: Size {
+      if granule >= granules { is_occupied(maps, granule) }
+    })
+}
+
+// Whether the block at `start` has gone from `was` granules to `now`, and no other bit has changed.
+// A length of 0 stands for no block.
+pub spec fn rewrote(before: [u8], after: [u8], start: Int, was: Int, now: Int) -> Bool {
+  (every granule: Size {
+    is_occupied(after, granule)
+      == if start <= granule < start + max(was, now) {
+        granule < start + now
+      } else {
+        is_occupied(before, granule)
+      }
+  })
+    and (every granule: Size {
+      has_start(after, granule)
+        == if granule == start { now > 0 } else { has_start(before, granule) }
+    })
+}
+
+// Whether a block has been made of `count` granules that were free.
+pub spec fn made_block(before: [u8], after: [u8], start: Int, count: Int) -> Bool {
+  is_free_run(before, start, start + count) and rewrote(before, after, start, 0, count)
+}
+
+// Whether the block at `start` had `count` granules and has been freed, or else there was none.
+pub spec fn freed_block(before: [u8], after: [u8], start: Int, count: Int) -> Bool {
+  if has_start(before, start) {
+    runs_to(before, start, start + count) and rewrote(before, after, start, count, 0)
+  } else {
+    count == 0 and after == before
+  }
+}

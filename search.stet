@@ -5,13 +5,21 @@ import ./layout { Count, Layout, Level, Order, fan_out, span }
 import ./misses
 import ./reach
 import ./summaries { LongRuns, length_of, lengths }
-import ./words { all_ones, bits_from, gap_starts, multiples_of }
+import ./words { all_ones, bits_from, gap_starts, multiples_of, has }
 
 // A request for `count` granules, the first of which has a number that's a multiple of 2^`order`.
 pub data Request { count: Count, order: Order } where count >= 1
 
+// Whether the request could begin at this granule.
+pub spec fn Request.allows(self, start: Int) -> Bool {
+  opaque
+  start % (1 << @order) == 0
+}
+
 // The first granule from `start` on where the request could begin.
 inline fn Request.aligned(self, start: Size) -> Int {
+  claim @allows(result) and (result == start) == @allows(start)
+
   step = 1 << @order
   (start + step - 1) & ~(step - 1)
 }
@@ -32,6 +40,9 @@ pub inline fn LastFit.find(
   layout: Layout,
   request: Request,
 ) -> Count? {
+  claim layout.bitmaps(front) == layout.bitmaps(old front)
+  claim if result is some(start) { request.allows(start) }
+
   may_resume =
     @word > 0 and @request.count <= request.count <= reach.long and @request.order <= request.order
   nearby = if may_resume { find_in_words(front, layout, request, @word) } else { none }
@@ -43,6 +54,9 @@ pub inline fn LastFit.find(
 // Returns the first granule of the lowest run that fits. It edits the front only to record misses
 // and to bring the summaries up to date.
 inline fn find(edit front: [u8], layout: Layout, request: Request) -> Count? {
+  claim layout.bitmaps(front) == layout.bitmaps(old front)
+  claim if result is some(start) { request.allows(start) }
+
   if request.count > reach.long {
     summaries.catch_up(edit front, layout)
     return find_long(edit front, layout, request, layout.top_level, 0)
@@ -61,6 +75,8 @@ inline fn find_short(
   first: Count,
 ) -> Count? {
   require request.count <= reach.long
+  claim layout.bitmaps(front) == layout.bitmaps(old front)
+  claim if result is some(start) { request.allows(start) }
 
   match level {
     0 => find_in_words(front, layout, request, first)
@@ -71,7 +87,7 @@ inline fn find_short(
       request,
       2,
       first,
-      (edit inner, below) => find_in_groups(edit inner, layout, request, below),
+      (edit inner, shape, wanted, _, below) => find_in_groups(edit inner, shape, wanted, below),
     )
     else => find_high(edit front, layout, request, level, first)
   }
@@ -86,6 +102,8 @@ simd fn find_high(
 ) -> Count? {
   require request.count <= reach.long, level >= 1
   decreases level
+  claim layout.bitmaps(front) == layout.bitmaps(old front)
+  claim if result is some(start) { request.allows(start) }
 
   find_in_nodes(
     edit front,
@@ -93,7 +111,13 @@ simd fn find_high(
     request,
     level,
     first,
-    (edit inner, below) => find_short(edit inner, layout, request, level - 1, below),
+    (edit inner, shape, wanted, lower, below) => find_short(
+      edit inner,
+      shape,
+      wanted,
+      lower,
+      below,
+    ),
   )
 }
 
@@ -103,13 +127,16 @@ inline fn find_in_groups(
   request: Request,
   first: Count,
 ) -> Count? {
+  claim layout.bitmaps(front) == layout.bitmaps(old front)
+  claim if result is some(start) { request.allows(start) }
+
   find_in_nodes(
     edit front,
     layout,
     request,
     1,
     first,
-    (edit inner, below) => find_in_words(inner, layout, request, below),
+    (edit inner, shape, wanted, _, below) => find_in_words(inner, shape, wanted, below),
   )
 }
 
@@ -120,14 +147,21 @@ inline fn find_in_nodes(
   request: Request,
   level: Level,
   first: Count,
-  find_below: fn(edit [u8], Count) -> Count?,
+  find_below: fn(edit [u8], Layout, Request, Level, Count) -> Count?,
 ) -> Count? {
+  require level >= 1
+
   var candidates = reach.at_least(front, layout, level, first, request.count)
   while candidates != 0 {
+    invariant layout.bitmaps(front) == layout.bitmaps(old front)
+
     node = first + candidates.trailing_zeros()
     candidates &= candidates - 1
     if misses.rules_out(front, layout, level, node, request.order, request.count) { continue }
-    if find_below(edit front, node * fan_out) is some(start) { return start }
+    if find_below(edit front, layout, request, level - 1, node * fan_out) is some(start) {
+      return start
+    }
+
     misses.record(edit front, layout, level, node, request.order, request.count)
   }
 
@@ -136,6 +170,8 @@ inline fn find_in_nodes(
 
 // Tries the words from `lowest` to the end of its group.
 inline fn find_in_words(front: [u8], layout: Layout, request: Request, lowest: Count) -> Count? {
+  claim if result is some(start) { request.allows(start) }
+
   first = lowest & ~(fan_out - 1)
   var candidates =
     reach.at_least(front, layout, 0, first, request.count) & bits_from(lowest % fan_out)
@@ -151,6 +187,7 @@ inline fn find_in_words(front: [u8], layout: Layout, request: Request, lowest: C
 // Returns the lowest short fit that starts in one word, even if it ends in the next.
 inline fn find_in_word(front: [u8], layout: Layout, request: Request, index: Count) -> Count? {
   require request.count <= reach.long
+  claim if result is some(start) { request.allows(start) }
 
   base = index * 64
   aligned = if request.order < 6 {
@@ -162,6 +199,14 @@ inline fn find_in_word(front: [u8], layout: Layout, request: Request, index: Cou
   beyond = occupied_word(front, layout, index + 1).trailing_zeros()
   with_room = all_ones >> max(request.count - 1 - beyond, 0)
   fits = gap_starts(occupied_word(front, layout, index), request.count) & aligned & with_room
+  proof {
+    starts = gap_starts(occupied_word(front, layout, index), request.count)
+    words.bitwise(starts, aligned)
+    words.bitwise(starts & aligned, with_room)
+    words.lowest_bit(fits)
+    aligned_bits(request, index, aligned)
+  }
+
   if fits != 0 { base + fits.trailing_zeros() } else { none }
 }
 
@@ -174,6 +219,8 @@ simd fn find_long(
   first: Count,
 ) -> Count? {
   decreases level
+  claim layout.bitmaps(front) == layout.bitmaps(old front)
+  claim if result is some(start) { request.allows(start) }
 
   if level == 0 {
     return find_in_group(front, layout, request, first / fan_out)
@@ -182,6 +229,8 @@ simd fn find_long(
   end = first + layout.family_size(level, first)
   var node = first
   while node < end {
+    invariant layout.bitmaps(front) == layout.bitmaps(old front)
+
     node = next_promising(front, layout, request, level, node, end)
 
     // A fit that's all inside a node is lower than one that crosses its end.
@@ -236,6 +285,8 @@ inline fn find_across_end(
   node: Count,
   end: Count,
 ) -> Count? {
+  claim if result is some(start) { request.allows(start) }
+
   var next = node + 1
   node_end = next * span(level)
   start = request.aligned(node_end - length_of(front, layout, :trailing, level, node))
@@ -251,6 +302,8 @@ inline fn find_across_end(
 }
 
 inline fn find_in_group(front: [u8], layout: Layout, request: Request, group: Count) -> Count? {
+  claim if result is some(start) { request.allows(start) }
+
   var runs = LongRuns(front, layout, group)
   while runs.next(front, layout) is some((run_start, run_end)) {
     start = request.aligned(run_start)
@@ -258,4 +311,16 @@ inline fn find_in_group(front: [u8], layout: Layout, request: Request, group: Co
   }
 
   none
+}
+
+proof fn aligned_bits(request: Request, index: Count, aligned: u64) {
+  require if request.order < 6 {
+    aligned == multiples_of(request.order)
+  } else {
+    aligned == u64(request.allows(index * 64))
+  }
+
+  claim every bit in 0..64 { has(aligned, bit) == request.allows(index * 64 + bit) } by {
+    cases request.order
+  }
 }

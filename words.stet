@@ -117,3 +117,15 @@ pub proof fn lowest_bit(word: u64) {
   claim word == 0 or has(word, word.trailing_zeros()) by bits
   claim every bit in 0..64 { bit >= word.trailing_zeros() or not has(word, bit) } by bits
 }
+
+pub proof fn tested_bit(word: u64, at: Bit) {
+  claim ((word & (u64(1) << at)) != 0) == has(word, at) by bits
+}
+
+// `ends | (0 -% ends)` has the bits from the lowest of `ends` upward.
+pub proof fn kept_outside(word: u64, first: Bit, ends: u64) {
+  claim every bit in 0..64 {
+    has((word & ((u64(1) << first) - 1)) | (word & (ends | (0 -% ends))), bit)
+      == (has(word, bit) and (bit < first or bit >= ends.trailing_zeros()))
+  } by bits
+}

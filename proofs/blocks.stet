@@ -1,0 +1,109 @@
+// Why the short ways' arithmetic on whole words changes just a block's bits.
+
+part of blocks
+
+// The granules of a word that can't be the rest of an earlier block.
+spec fn ends_in(maps: [u8], index: Int) -> u64 {
+  ~occupied_bits(maps, index) | start_bits(maps, index)
+}
+
+// Whether two neighboring words of each bitmap have these values, and no others have changed.
+spec fn wrote_two(
+  before: [u8],
+  after: [u8],
+  index: Int,
+  first: u64,
+  second: u64,
+  starts: u64,
+) -> Bool {
+  occupied_bits(after, index) == first
+    and occupied_bits(after, index + 1) == second
+    and start_bits(after, index) == starts
+    and (every other: Size {
+      index <= other <= index + 1 or occupied_bits(after, other) == occupied_bits(before, other)
+    })
+    and (every other: Size {
+      other == index or start_bits(after, other) == start_bits(before, other)
+    })
+}
+
+proof fn cut_short(before: [u8], after: [u8], index: Count, bit: Bit, count: Reach) {
+  spec word = occupied_bits(before, index)
+  spec next = occupied_bits(before, index + 1)
+  spec starts = start_bits(before, index)
+  spec head = bits_through(count - 1) <<% bit
+  spec spilled = if bit + count > 64 { bits_through(count - 1) >> (64 - bit) } else { u64(0) }
+
+  require 1 <= count <= 64, words.has_gap(word, bit, count), (next & spilled) == 0
+  require wrote_two(before, after, index, word | head, next | spilled, starts | (u64(1) << bit))
+
+  claim made_block(before, after, 64 * index + bit, count)
+
+  prove every at in 0..64 { has(head, at) == (bit <= at < bit + count) } by bits
+  prove every at in 0..64 { has(spilled, at) == (64 + at < bit + count) } by bits
+  prove every at in 0..64 {
+    has(starts | (u64(1) << bit), at) == (has(starts, at) or at == bit)
+  } by bits
+
+  words.uniform()
+  words.bitwise(word, head)
+  words.bitwise(next, spilled)
+}
+
+proof fn ends_after(maps: [u8], start: Count) {
+  spec ends = ends_in(maps, start / 64) & bits_above(start % 64)
+  spec end = start / 64 * 64 + ends.trailing_zeros()
+
+  claim start < end and (every granule in start + 1..end { continues(maps, granule) })
+  claim if ends == 0 { end == start / 64 * 64 + 64 } else { not continues(maps, end) }
+
+  words.inverted(occupied_bits(maps, start / 64))
+  words.bitwise(~occupied_bits(maps, start / 64), start_bits(maps, start / 64))
+  words.bitwise(ends_in(maps, start / 64), bits_above(start % 64))
+  words.lowest_bit(ends)
+}
+
+proof fn freed_in_word(before: [u8], after: [u8], start: Count) {
+  spec index = start / 64
+  spec bit = start % 64
+  spec word = occupied_bits(before, index)
+  spec ends = ends_in(before, index) & bits_above(bit)
+  spec kept = (word & ((u64(1) << bit) - 1)) | (word & (ends | (0 -% ends)))
+  spec starts = start_bits(before, index) ^ (u64(1) << bit)
+
+  require has_start(before, start), ends != 0
+  require wrote_two(before, after, index, kept, occupied_bits(before, index + 1), starts)
+
+  claim freed_block(before, after, start, ends.trailing_zeros() - bit)
+
+  ends_after(before, start)
+  words.flipped(start_bits(before, index), bit)
+  prove ends.trailing_zeros() > bit
+  words.kept_outside(word, bit, ends)
+}
+
+proof fn freed_across(before: [u8], after: [u8], start: Count) {
+  spec index = start / 64
+  spec bit = start % 64
+  spec first = occupied_bits(before, index)
+  spec second = occupied_bits(before, index + 1)
+  spec ends = ends_in(before, index + 1)
+  spec below = first & ~bits_from(bit)
+  spec above = second & (ends | (0 -% ends))
+
+  require has_start(before, start), above != 0
+  require every granule in start + 1..64 * index + 64 { continues(before, granule) }
+  require wrote_two(before, after, index, below, above, start_bits(before, index) ^ (u64(1) << bit))
+
+  claim freed_block(before, after, start, 64 - bit + ends.trailing_zeros())
+
+  words.inverted(second)
+  words.bitwise(~second, start_bits(before, index + 1))
+  words.lowest_bit(ends)
+  words.flipped(start_bits(before, index), bit)
+  prove ends != 0 by bits
+  prove every at in 0..64 { has(below, at) == (has(first, at) and at < bit) } by bits
+  prove every at in 0..64 {
+    has(above, at) == (has(second, at) and at >= ends.trailing_zeros())
+  } by bits
+}

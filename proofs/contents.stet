@@ -1,0 +1,209 @@
+// What follows for a heap's blocks from a change to its bits, and how granules turn into bytes.
+
+part of contents
+
+pub proof fn measured(layout: Layout, maps: [u8], start: Size) {
+  spec length = length_at(layout, maps, start)
+
+  require is_sound(maps, layout.granules)
+
+  claim (length > 0) == (start < layout.granules and has_start(maps, start))
+  claim length == 0 or (runs_to(maps, start, start + length) and start + length <= layout.granules)
+
+  unfold length_at(layout, maps, start)
+}
+
+// A block ends at the first granule that doesn't continue it, however that was found.
+pub proof fn ends_at(layout: Layout, maps: [u8], start: Size, end: Int) {
+  require is_sound(maps, layout.granules), start < layout.granules
+  require has_start(maps, start), runs_to(maps, start, end)
+  claim length_at(layout, maps, start) == end - start
+
+  measured(layout, maps, start)
+}
+
+// Changing one block's bits, into granules that were free, leaves every other block as it was.
+pub proof fn after_rewrite(layout: Layout, before: [u8], after: [u8], start: Count, now: Count) {
+  spec was = length_at(layout, before, start)
+
+  require is_valid(layout, before), was > 0 or now > 0
+  require is_free_run(before, start + was, start + now), rewrote(before, after, start, was, now)
+
+  claim is_valid(layout, after) and is_sound(after, layout.granules)
+  claim every other: Size {
+    length_at(layout, after, other)
+      == if other == start { now } else { length_at(layout, before, other) }
+  }
+
+  claim every offset: Int {
+    size_at(layout, after, offset)
+      == if offset == start * layout.granule {
+        now * layout.granule
+      } else {
+        size_at(layout, before, offset)
+      }
+  }
+
+  claim free_below(after, layout.granules) == free_below(before, layout.granules) + was - now
+
+  unfold is_valid(layout, before)
+  measured(layout, before, start)
+  prove now <= was or not is_occupied(before, start + now - 1)
+  prove was > 0 or not is_occupied(before, start)
+  prove layout.first_usable() <= start and start + max(was, now) <= layout.granules
+  prove not continues(before, start + max(was, now))
+  prove is_sound(after, layout.granules)
+  prove is_valid(layout, after) by { unfold is_valid(layout, after) }
+  prove every other: Size {
+    length_at(layout, after, other)
+      == if other == start { now } else { length_at(layout, before, other) }
+  } by {
+    measured(layout, before, other)
+    measured(layout, after, other)
+    length = if other == start { now } else { length_at(layout, before, other) }
+    if length > 0 {
+      prove other == start or other + length <= start or other >= start + max(was, now)
+      ends_at(layout, after, other, other + length)
+    }
+  }
+
+  sizes_follow(layout, before, after, start, now)
+  recounted(before, after, start + min(was, now), start + max(was, now), now > was, layout.granules)
+}
+
+proof fn sizes_follow(layout: Layout, before: [u8], after: [u8], start: Count, now: Count) {
+  require every other: Size {
+    length_at(layout, after, other)
+      == if other == start { now } else { length_at(layout, before, other) }
+  }
+
+  claim every offset: Int {
+    size_at(layout, after, offset)
+      == if offset == start * layout.granule {
+        now * layout.granule
+      } else {
+        size_at(layout, before, offset)
+      }
+  } by {
+    unfold size_at(layout, after, offset)
+    unfold size_at(layout, before, offset)
+    unfold length_at(layout, after, offset / layout.granule)
+    unfold length_at(layout, before, offset / layout.granule)
+    whole(start, layout.granule)
+  }
+}
+
+// The granules `start..end` have all gone one way.
+pub proof fn recounted(
+  before: [u8],
+  after: [u8],
+  start: Size,
+  end: Size,
+  occupied: Bool,
+  limit: Count,
+) {
+  spec changed = min(end, limit) - min(start, limit)
+
+  require start <= end, marked(before, after, start, end, occupied)
+  require every granule in start..end { is_occupied(before, granule) != occupied }
+  decreases limit
+
+  claim free_below(after, limit)
+    == free_below(before, limit) + if occupied { -changed } else { changed }
+
+  unfold free_below(after, limit)
+  unfold free_below(before, limit)
+  if limit > 0 { recounted(before, after, start, end, occupied, limit - 1) }
+}
+
+// A free run is counted among the free granules.
+pub proof fn counted(maps: [u8], start: Size, end: Size, limit: Count) {
+  require is_free_run(maps, start, end)
+  decreases limit
+  claim free_below(maps, limit) >= min(end, limit) - start
+
+  unfold free_below(maps, limit)
+  if limit > 0 { counted(maps, start, end, limit - 1) }
+}
+
+// A new heap has no blocks, and all that's past its front is free.
+pub proof fn emptied(layout: Layout, full: [u8], maps: [u8]) {
+  spec first = layout.first_usable()
+
+  require first < layout.granules, every granule: Size { is_occupied(full, granule) }
+  require marked(full, maps, first, layout.granules, occupied: false)
+  require every granule: Size { has_start(maps, granule) == (granule == layout.granules) }
+
+  claim is_valid(layout, maps) by { unfold is_valid(layout, maps) }
+  claim free_below(maps, layout.granules) == layout.granules - first
+  claim every offset: Int { size_at(layout, maps, offset) == 0 } by {
+    unfold size_at(layout, maps, offset)
+    unfold length_at(layout, maps, offset / layout.granule)
+  }
+
+  none_free(full, layout.granules)
+  recounted(full, maps, first, layout.granules, false, layout.granules)
+}
+
+proof fn none_free(maps: [u8], limit: Count) {
+  require every granule: Size { is_occupied(maps, granule) }
+  decreases limit
+  claim free_below(maps, limit) == 0
+
+  unfold free_below(maps, limit)
+  if limit > 0 { none_free(maps, limit - 1) }
+}
+
+// What's at an offset, in terms of the granule that begins there.
+pub proof fn sized(layout: Layout, maps: [u8], offset: Int) {
+  require is_valid(layout, maps)
+  claim is_sound(maps, layout.granules)
+  claim match layout.granule_at(offset) {
+    some(start) => size_at(layout, maps, offset) == length_at(layout, maps, start) * layout.granule
+      and (size_at(layout, maps, offset) > 0) == has_start(maps, start)
+    none => size_at(layout, maps, offset) == 0
+  }
+
+  unfold is_valid(layout, maps)
+  unfold size_at(layout, maps, offset)
+  unfold length_at(layout, maps, offset / layout.granule)
+  if layout.granule_at(offset) is some(start) { whole(start, layout.granule) }
+}
+
+pub proof fn room_in_bytes(layout: Layout, maps: [u8], start: Size, count: Int) {
+  claim has_room(layout, maps, start * layout.granule, count * layout.granule)
+    == is_free_run(maps, start, start + count)
+
+  unfold has_room(layout, maps, start * layout.granule, count * layout.granule)
+  whole(start, layout.granule)
+  whole(count, layout.granule)
+  whole(start + count, layout.granule)
+}
+
+pub proof fn whole(count: Int, granule: Int) {
+  require granule >= 1
+  claim count * granule % granule == 0 and count * granule / granule == count
+}
+
+pub proof fn is_past_front(layout: Layout, maps: [u8], start: Size) {
+  require is_valid(layout, maps), length_at(layout, maps, start) > 0
+  claim start >= layout.first_usable() > 0
+
+  unfold is_valid(layout, maps)
+  measured(layout, maps, start)
+}
+
+pub proof fn is_inside(layout: Layout, maps: [u8], offset: Int) {
+  spec size = size_at(layout, maps, offset)
+
+  require is_valid(layout, maps)
+
+  claim size == 0
+    or (layout.front_size <= offset and offset + size <= layout.granules * layout.granule)
+
+  sized(layout, maps, offset)
+  if size > 0 and layout.granule_at(offset) is some(start) {
+    measured(layout, maps, start)
+    is_past_front(layout, maps, start)
+  }
+}
