@@ -5,6 +5,8 @@
 
 pub module
 
+part laws
+
 import ./blocks
 import ./contents { free_below, is_valid, length_at }
 import ./granules
@@ -73,8 +75,9 @@ pub type BitmapHeap {
 
 // Takes over a region, whatever it holds, and divides it into granules of `granule` bytes.
 pub fn BitmapHeap.new(take region: List<u8>, granule: Int) -> BitmapHeap fails BadRegion {
+  claim (fails :bad_granule) == (granule < 1)
   claim if succeeds {
-    every offset: Int { result.size_at(offset) == 0 }
+    result.layout.granule == granule and (every offset: Int { result.size_at(offset) == 0 })
   }
 
   if granule < 1 { fail :bad_granule }
@@ -261,7 +264,11 @@ pub fn BitmapHeap.capacity(self) -> Size {
 }
 
 // How much of the capacity is in no block.
-pub fn BitmapHeap.free_bytes(self) -> Size { @free_granules * @layout.granule }
+pub fn BitmapHeap.free_bytes(self) -> Size {
+  claim result == free_below(@maps(), @layout.granules) * @layout.granule
+
+  @free_granules * @layout.granule
+}
 
 // The size of the largest block that could be allocated now, with no alignment. It edits the
 // heap only to bring its summaries up to date.

@@ -207,3 +207,89 @@ pub proof fn is_inside(layout: Layout, maps: [u8], offset: Int) {
     is_past_front(layout, maps, start)
   }
 }
+
+pub proof fn are_apart(layout: Layout, maps: [u8], low: Int, high: Int) {
+  require is_valid(layout, maps), low < high
+  require size_at(layout, maps, low) > 0, size_at(layout, maps, high) > 0
+  claim low + size_at(layout, maps, low) <= high
+
+  sized(layout, maps, low)
+  sized(layout, maps, high)
+  if layout.granule_at(low) is some(first) and layout.granule_at(high) is some(second) {
+    measured(layout, maps, first)
+    prove first < second
+    prove first + length_at(layout, maps, first) <= second
+  }
+}
+
+pub proof fn room_between_blocks(
+  layout: Layout,
+  maps: [u8],
+  offset: Size,
+  size: Size,
+  region_size: Size,
+) {
+  spec is_clear = every other: Int {
+    size_at(layout, maps, other) == 0
+      or other + size_at(layout, maps, other) <= offset
+      or offset + size <= other
+  }
+
+  require is_valid(layout, maps), layout.granules == region_size / layout.granule
+  require size > 0, offset % layout.granule == 0, size % layout.granule == 0
+
+  claim has_room(layout, maps, offset, size)
+    == (layout.front_size <= offset and offset + size <= region_size and is_clear)
+
+  (start, end) = (offset / layout.granule, offset / layout.granule + size / layout.granule)
+  prove offset == start * layout.granule and offset + size == end * layout.granule
+  room_in_bytes(layout, maps, start, end - start)
+  prove (layout.front_size <= offset) == (layout.first_usable() <= start)
+  prove (offset + size <= region_size) == (end <= layout.granules)
+  unfold is_valid(layout, maps)
+  if is_free_run(maps, start, end) {
+    prove not is_occupied(maps, start) and not is_occupied(maps, min(end - 1, layout.granules))
+    prove every other: Int {
+      size_at(layout, maps, other) == 0
+        or other + size_at(layout, maps, other) <= offset
+        or offset + size <= other
+    } by {
+      sized(layout, maps, other)
+      if layout.granule_at(other) is some(first) and has_start(maps, first) {
+        measured(layout, maps, first)
+        prove not is_occupied(maps, max(first, start)) or first >= end
+        prove first + length_at(layout, maps, first) <= start or end <= first
+      }
+    }
+  } else if layout.first_usable() <= start and end <= layout.granules and is_clear {
+    prove every granule in start..end { not is_occupied(maps, granule) } by {
+      first = owner(maps, granule)
+      owned(layout, maps, granule)
+      sized(layout, maps, first * layout.granule)
+      whole(first, layout.granule)
+      prove first * layout.granule < offset + size
+      prove (first + length_at(layout, maps, first)) * layout.granule > offset
+    }
+  }
+}
+
+// Where the block that has this granule begins.
+spec fn owner(maps: [u8], granule: Int) -> Int {
+  decreases granule
+
+  if granule > 0 and continues(maps, granule) { owner(maps, granule - 1) } else { granule }
+}
+
+proof fn owned(layout: Layout, maps: [u8], granule: Count) {
+  spec first = owner(maps, granule)
+
+  require is_valid(layout, maps), layout.first_usable() <= granule < layout.granules
+  require is_occupied(maps, granule)
+  decreases granule
+
+  claim 0 <= first <= granule < first + length_at(layout, maps, first)
+
+  unfold is_valid(layout, maps)
+  if continues(maps, granule) { owned(layout, maps, granule - 1) }
+  measured(layout, maps, first)
+}
