@@ -144,7 +144,7 @@ fn misled() -> never { panic("the tree leads to granules that aren't free") }
 
 // This returns `start` so that its caller has nothing to keep across the call.
 simd fn cut_from_long(edit front: [u8], layout: Layout, start: Count, count: Count) -> Count {
-  claim result == start and layout.bitmaps(front) == layout.bitmaps(old front)
+  claim result == start and layout.wrote_only([:summaries, :misses], old front, front)
 
   summaries.mark_stale(edit front, layout, start, start + count)
   start

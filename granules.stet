@@ -30,6 +30,7 @@ pub inline fn load(front: [u8], layout: Layout, index: Count) -> Words {
 
 pub inline fn store(edit front: [u8], layout: Layout, index: Count, occupied: u64, starts: u64) {
   require index < layout.words, front.size == layout.front_size
+  claim layout.wrote_only([:bitmaps], old front, front)
   claim wrote_words(
     layout.bitmaps(old front),
     layout.bitmaps(front),
@@ -55,6 +56,7 @@ pub inline fn occupied_word(front: [u8], layout: Layout, index: Count) -> u64 {
 pub inline fn set_occupied_word(edit front: [u8], layout: Layout, index: Count, word: u64) {
   spec before = layout.bitmaps(old front)
   proved require front.size == layout.front_size, index <= layout.words
+  claim layout.wrote_only([:bitmaps], old front, front)
   claim wrote_words(
     before,
     layout.bitmaps(front),
@@ -79,6 +81,7 @@ pub inline fn flip_start(edit front: [u8], layout: Layout, granule: Count) {
   spec before = layout.bitmaps(old front)
 
   proved require front.size == layout.front_size, granule <= layout.granules
+  claim layout.wrote_only([:bitmaps], old front, front)
   claim flipped_start(before, layout.bitmaps(front), granule)
   claim every other: Size {
     is_occupied(layout.bitmaps(front), other) == is_occupied(before, other)
@@ -105,6 +108,7 @@ pub inline fn flip_start(edit front: [u8], layout: Layout, granule: Count) {
 // ends a block that reaches that far.
 pub fn occupy_all(edit front: [u8], layout: Layout) {
   proved require front.size == layout.front_size
+  claim layout.wrote_only([:bitmaps], old front, front)
   claim every granule: Size { is_occupied(layout.bitmaps(front), granule) }
   claim every granule: Size {
     has_start(layout.bitmaps(front), granule) == (granule == layout.granules)
@@ -126,6 +130,7 @@ pub fn occupy_all(edit front: [u8], layout: Layout) {
 // Gives one value to the occupied words `first..end`, in which no block starts.
 pub inline fn fill_words(edit front: [u8], layout: Layout, first: Count, end: Count, word: u64) {
   proved require front.size == layout.front_size, first <= end <= layout.words + 1
+  claim layout.wrote_only([:bitmaps], old front, front)
   claim wrote_words(layout.bitmaps(old front), layout.bitmaps(front), first, end, word, 0)
 
   edit bytes = pairs(edit front, layout, first, end - first)

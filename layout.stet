@@ -18,6 +18,8 @@
 // family. In the tables of bytes and bits, a level is padded to whole families with nodes that have
 // nothing free.
 
+part proofs/layout
+
 import arrays
 
 pub const fan_out = 64
@@ -68,16 +70,20 @@ pub type Layout {
   claim if @is_shifted { @granule == 1 << @granule_order }
   claim @granule % (1 << @granule_order) == 0 and @granule / (1 << @granule_order) % 2 == 1
   claim @words == (@granules + 63) / 64 and @words == nodes_in(@granules, 0)
-  // No other table overlaps the bitmaps.
-  claim rows_end_by(@granules, @top_level + 1, @padded_below, @bitmaps_offset)
-  claim bytes_end_by(@granules, @top_level + 1, @missed_offsets, @bitmaps_offset)
-  claim rows_begin_at(
-    @top_level + 1,
-    @padded_below,
-    8 * (@bitmaps_offset + 16 * (@words + 1)) - @stale_origin,
-  )
-  claim @bitmaps_offset % 8 == 0
-  claim @bitmaps_offset + 16 * (@words + 1) <= @lengths_offset <= @misses_offset
+  claim nodes_in(@granules, @top_level) <= fan_out
+  claim @max_order == u64(@granules / 2).bit_width()
+  // No table overlaps another, and no level of a table overlaps another level.
+  claim rows_are_stacked(@granules, @top_level + 1, @padded_below, @missed_offsets[0])
+  claim nodes_are_stacked(@granules, @top_level + 1, @upper_below, @upper_nodes)
+  claim every level in 0..max_levels {
+    @missed_offsets[level] == @missed_offsets[0] + @upper_below[level]
+  }
+  claim @missed_offsets[0] + @upper_nodes <= @bitmaps_offset and @bitmaps_offset % 8 == 0
+  claim @stale_origin == 8 * (@bitmaps_offset + 16 * (@words + 1)) - lanes_in(@granules, 0)
+  claim 8 * @lengths_offset == @stale_origin + @missed_offsets[0]
+  claim @bitmaps_offset + 16 * (@words + 1) <= @lengths_offset
+  claim @misses_offset == @lengths_offset + 3 * 8 * @upper_nodes
+  claim @misses_offset + 2 * @max_order * @upper_nodes <= @front_size
 
 pub fn Layout.new(region_size: Count, granule: Granule) -> Layout {
   require region_size >= granule
@@ -87,11 +93,14 @@ pub fn Layout.new(region_size: Count, granule: Granule) -> Layout {
   var padded_below = [Count(0); max_levels], upper_below = [Count(0); max_levels]
   var padded = 0, upper_nodes = 0, level: Level = 0
   loop {
-    invariant padded >= 0 and upper_nodes >= 0
-    invariant rows_end_by(granules, level, padded_below, padded)
-    invariant bytes_end_by(granules, level, upper_below, upper_nodes)
-    invariant rows_begin_at(level, padded_below, (granules + 4095) / 4096 * 64)
-    invariant level == 0 or padded >= (granules + 4095) / 4096 * 64
+    invariant padded >= 0 and padded % fan_out == 0 and upper_nodes >= 0 and upper_below[0] == 0
+    invariant rows_are_stacked(granules, level, padded_below, padded)
+    invariant nodes_are_stacked(granules, level, upper_below, upper_nodes)
+    invariant if level == 0 {
+      padded == 0 and upper_nodes == 0
+    } else {
+      padded >= lanes_in(granules, 0)
+    }
 
     nodes = granules.ceil_div(span(level))
     prove nodes == nodes_in(granules, level) by { cases level }
@@ -226,10 +235,45 @@ pub spec fn Layout.rounded(self, size: Int) -> Int {
   (size + @granule - 1) / @granule * @granule
 }
 
-// The part of a front, or of a whole region, that the two bitmaps are in.
+// The front's tables, as the list at the top of this file has them.
+
+pub spec fn Layout.reaches(self, front: [u8]) -> [u8] { cut(front, 0, @missed_start()) }
+
+pub spec fn Layout.missed(self, front: [u8]) -> [u8] {
+  cut(front, @missed_start(), @bitmaps_offset)
+}
+
 pub spec fn Layout.bitmaps(self, front: [u8]) -> [u8] {
-  end = @bitmaps_offset + 16 * (@words + 1)
-  if end <= front.size { front[@bitmaps_offset..end] } else { [] }
+  cut(front, @bitmaps_offset, @stale_start())
+}
+
+pub spec fn Layout.stale(self, front: [u8]) -> [u8] { cut(front, @stale_start(), @lengths_offset) }
+
+pub spec fn Layout.lengths(self, front: [u8]) -> [u8] {
+  cut(front, @lengths_offset, @misses_offset)
+}
+
+pub spec fn Layout.misses(self, front: [u8]) -> [u8] { cut(front, @misses_offset, @front_size) }
+
+pub spec fn Layout.missed_start(self) -> Int { @missed_offsets[0] }
+pub spec fn Layout.stale_start(self) -> Int { @bitmaps_offset + 16 * (@words + 1) }
+pub spec fn Layout.lengths_start(self) -> Int { @lengths_offset }
+pub spec fn Layout.misses_start(self) -> Int { @misses_offset }
+
+spec fn cut(front: [u8], start: Int, end: Int) -> [u8] {
+  if 0 <= start <= end <= front.size { front[start..end] } else { [] }
+}
+
+pub type Table = reaches | bitmaps | summaries | misses
+
+// Whether no tables have changed but those that are named.
+pub spec fn Layout.wrote_only(self, tables: [Table], before: [u8], after: [u8]) -> Bool {
+  (tables.has(:reaches) or @reaches(after) == @reaches(before))
+    and (tables.has(:bitmaps) or @bitmaps(after) == @bitmaps(before))
+    and (tables.has(:summaries)
+      or (@stale(after) == @stale(before) and @lengths(after) == @lengths(before)))
+    and (tables.has(:misses)
+      or (@missed(after) == @missed(before) and @misses(after) == @misses(before)))
 }
 
 // How many nodes a level has, with no padding.
@@ -242,100 +286,74 @@ pub spec fn nodes_in(granules: Int, level: Int) -> Int {
   }
 }
 
+// The same, with its padding.
+pub spec fn lanes_in(granules: Int, level: Int) -> Int {
+  (nodes_in(granules, level) + 63) / 64 * 64
+}
+
 pub spec fn Layout.has_node(self, level: Int, node: Int) -> Bool {
   0 <= level <= @top_level and 0 <= node < nodes_in(@granules, level)
 }
 
-spec fn rows_end_by(granules: Int, levels: Int, offsets: [Count; max_levels], end: Int) -> Bool {
-  opaque
-  every level in 0..max_levels {
-    level >= levels or offsets[level] + (nodes_in(granules, level) + 63) / 64 * 64 <= end
-  }
+pub spec fn Layout.has_upper_node(self, level: Int, node: Int) -> Bool {
+  level >= 1 and @has_node(level, node)
 }
 
-spec fn bytes_end_by(granules: Int, levels: Int, offsets: [Count; max_levels], end: Int) -> Bool {
+// Whether it's a node or padding.
+pub spec fn Layout.has_lane(self, level: Int, node: Int) -> Bool {
+  0 <= level <= @top_level and 0 <= node < lanes_in(@granules, level)
+}
+
+// A node's place in the tables that have padding.
+pub spec fn Layout.lane_number(self, level: Level, node: Int) -> Int { @padded_below[level] + node }
+
+// An upper node's place in the others.
+pub spec fn Layout.upper_number(self, level: Level, node: Int) -> Int { @upper_below[level] + node }
+
+// The node of this level that has a granule.
+pub spec fn node_at(level: Int, granule: Int) -> Int {
+  opaque
+  if 0 <= level < max_levels { granule / (64 << (6 * level)) } else { 0 }
+}
+
+// A node's first granule.
+pub spec fn edge(level: Int, node: Int) -> Int {
+  opaque
+  if 0 <= level < max_levels { node * (64 << (6 * level)) } else { 0 }
+}
+
+spec fn rows_are_stacked(
+  granules: Int,
+  levels: Int,
+  offsets: [Count; max_levels],
+  end: Int,
+) -> Bool {
+  opaque
+  (levels == 0 or offsets[0] == 0)
+    and (every level in 0..max_levels {
+      if level < levels {
+        offsets[level] % fan_out == 0
+          and offsets[level] + lanes_in(granules, level) <= end
+          and (every lower in 0..level {
+            offsets[lower] + lanes_in(granules, lower) <= offsets[level]
+          })
+      }
+    })
+}
+
+spec fn nodes_are_stacked(
+  granules: Int,
+  levels: Int,
+  offsets: [Count; max_levels],
+  end: Int,
+) -> Bool {
   opaque
   every level in 1..max_levels {
-    level >= levels or offsets[level] + nodes_in(granules, level) <= end
-  }
-}
-
-spec fn rows_begin_at(levels: Int, offsets: [Count; max_levels], start: Int) -> Bool {
-  opaque
-  every level in 1..max_levels { level >= levels or offsets[level] >= start }
-}
-
-pub proof fn Layout.aligns(self, alignment: Int, start: Count) {
-  require alignment.is_power_of_two()
-  claim (start * @granule % alignment == 0) == (start % (1 << @order_for(alignment)) == 0)
-
-  twos = u64(alignment).trailing_zeros()
-  odd = @granule / (1 << @granule_order)
-  prove alignment == 1 << twos and twos <= 62 by bits
-  prove @granule == odd * (1 << @granule_order)
-  odd_factor(start, odd, @order_for(alignment))
-  if twos >= @granule_order {
-    shift_of_sum(twos - @granule_order, @granule_order)
-    scaled(start * odd, 1 << (twos - @granule_order), 1 << @granule_order)
-  } else {
-    shift_of_sum(@granule_order - twos, twos)
-    scaled(start * odd * (1 << (@granule_order - twos)), 1, alignment)
-  }
-}
-
-proof fn scaled(number: Int, divisor: Int, factor: Int) {
-  require number >= 0, divisor >= 1, factor >= 1
-  claim number * factor % (divisor * factor) == number % divisor * factor
-}
-
-proof fn odd_factor(number: Int, odd: Int, order: Int) {
-  require number >= 0, odd % 2 == 1, 0 <= order <= 62
-  decreases order
-  claim (number * odd % (1 << order) == 0) == (number % (1 << order) == 0)
-
-  if order > 0 {
-    shift_of_sum(order - 1, 1)
-    if number % 2 == 0 {
-      odd_factor(number / 2, odd, order - 1)
-      scaled(number / 2, 1 << (order - 1), 2)
-      scaled(number / 2 * odd, 1 << (order - 1), 2)
-    } else {
-      prove number * odd == 2 * (number / 2 * odd + odd / 2) + 1
-      prove number * odd % (1 << order) != 0 and number % (1 << order) != 0 by { cases order }
+    if level < levels {
+      offsets[level] + nodes_in(granules, level) <= end
+        and (every lower in 1..level {
+          offsets[lower] + nodes_in(granules, lower) <= offsets[level]
+        })
     }
   }
-}
-
-pub proof fn Layout.has_parent(self, level: Level, node: Count) {
-  require @has_node(level, node), level < @top_level
-  claim @has_node(level + 1, node / fan_out) by {
-    unfold nodes_in(@granules, level)
-    unfold nodes_in(@granules, level + 1)
-    cases level
-  }
-}
-
-pub proof fn Layout.has_ancestor(self, level: Level, word: Count) {
-  require word < @words, level <= @top_level
-  claim @has_node(level, word >> (6 * level)) by {
-    unfold nodes_in(@granules, level)
-    cases level
-  }
-}
-
-// A node's row and its `missed` byte are before the bitmaps.
-pub proof fn Layout.precedes_bitmaps(self, level: Level, node: Count) {
-  require @has_node(level, node)
-  claim @reach_offset(level, node & ~(fan_out - 1)) + fan_out <= @bitmaps_offset
-  claim @reach_offset(level, node) < @bitmaps_offset
-  claim level == 0 or @missed_offset_of(level, node) < @bitmaps_offset
-
-  unfold rows_end_by(@granules, @top_level + 1, @padded_below, @bitmaps_offset)
-  unfold bytes_end_by(@granules, @top_level + 1, @missed_offsets, @bitmaps_offset)
-}
-
-// An upper node's stale flag is after them.
-pub proof fn Layout.follows_bitmaps(self, level: Level, node: Count) {
-  require 1 <= level <= @top_level
-  claim @stale_bit(level, node) >= 8 * (@bitmaps_offset + 16 * (@words + 1))
 }

@@ -37,7 +37,7 @@ pub inline fn record(
   order: Order,
   count: Count,
 ) {
-  claim layout.bitmaps(front) == layout.bitmaps(old front)
+  claim layout.wrote_only([:misses], old front, front)
 
   if order == 0 { return }
   missed = u16.of(count) else return
@@ -56,8 +56,8 @@ pub inline fn record(
 // Granules under an upper node have been freed, so what didn't fit there may now.
 pub inline fn forget(edit front: [u8], layout: Layout, level: Level, node: Count) {
   proved require level >= 1, layout.has_node(level, node)
-  claim layout.bitmaps(front) == layout.bitmaps(old front)
+  claim layout.wrote_only([:misses], old front, front)
 
-  proof layout.precedes_bitmaps(level, node)
+  proof layout.places_node(level, node)
   front[layout.missed_offset_of(level, node)] = 0
 }

@@ -4,7 +4,7 @@
 //
 // A family's 64 bytes are a row, which is read and written whole, as one or two vectors.
 
-import ./layout { Count, Layout, Level, fan_out }
+import ./layout { Count, Layout, Level, fan_out, locate }
 import ./misses
 import ./words { longest_run }
 
@@ -73,14 +73,18 @@ pub inline fn TreePath.set_next(edit self, value: Reach) {
 pub inline fn TreePath.set(self, edit front: [u8], layout: Layout, value: Reach) {
   require @word < layout.words, front.size == layout.front_size
   proved require levels == layout.top_level + 1
-  claim layout.bitmaps(front) == layout.bitmaps(old front)
+  claim layout.wrote_only([:reaches], old front, front)
 
   var reach = u8(value)
   for level in 0..levels {
-    invariant layout.bitmaps(front) == layout.bitmaps(old front)
+    invariant layout.wrote_only([:reaches], old front, front)
 
     node = @word >> (6 * level)
-    proof layout.has_ancestor(level, @word)
+    proof {
+      layout.has_ancestor(level, 64 * @word)
+      locate(level, 64 * @word)
+    }
+
     store_family(edit front, layout, level, node, with_lane(@rows[level], node, _ => reach))
     reach = max(reach, greatest(with_lane(@rows[level], node, _ => 0)))
   }
@@ -96,14 +100,14 @@ pub inline fn of_word(word: u64, next: u64) -> Reach {
 // Gives a word a new reach, and works out those above it.
 pub inline fn set(edit front: [u8], layout: Layout, index: Count, value: Reach) {
   proved require index < layout.words
-  claim layout.bitmaps(front) == layout.bitmaps(old front)
+  claim layout.wrote_only([:reaches], old front, front)
 
   var node = index, reach = u8(value)
   for level in 0..layout.top_level {
     invariant layout.has_node(level, node)
-    invariant layout.bitmaps(front) == layout.bitmaps(old front)
+    invariant layout.wrote_only([:reaches], old front, front)
 
-    proof layout.has_parent(level, node)
+    proof layout.has_parents(level)
 
     // This doesn't wait for the new reach, so every level's can be found at once.
     others = greatest(with_lane(load_family(front, layout, level, node), node, _ => 0))
@@ -118,15 +122,15 @@ pub inline fn set(edit front: [u8], layout: Layout, index: Count, value: Reach) 
 // Records that a word has a run of this reach. That may make a fit where a search has missed.
 pub inline fn raise(edit front: [u8], layout: Layout, top: Level, index: Count, value: Reach) {
   proved require index < layout.words, top == layout.top_level
-  claim layout.bitmaps(front) == layout.bitmaps(old front)
+  claim layout.wrote_only([:reaches, :misses], old front, front)
 
   raise_word(edit front, layout, index, value)
   var node = index
   for level in 1..=top {
     invariant layout.has_node(level - 1, node)
-    invariant layout.bitmaps(front) == layout.bitmaps(old front)
+    invariant layout.wrote_only([:reaches, :misses], old front, front)
 
-    proof layout.has_parent(level - 1, node)
+    proof layout.has_parents(level - 1)
     node /= fan_out
     change(edit front, layout, level, node, before => max(before, u8(value)))
     misses.forget(edit front, layout, level, node)
@@ -136,7 +140,7 @@ pub inline fn raise(edit front: [u8], layout: Layout, top: Level, index: Count, 
 // The same, but it leaves the upper nodes to a `raise` of a sibling by at least as much.
 pub inline fn raise_word(edit front: [u8], layout: Layout, index: Count, value: Reach) {
   proved require index < layout.words
-  claim layout.bitmaps(front) == layout.bitmaps(old front)
+  claim layout.wrote_only([:reaches], old front, front)
 
   change(edit front, layout, 0, index, before => max(before, u8(value)))
 }
@@ -145,22 +149,22 @@ pub inline fn raise_word(edit front: [u8], layout: Layout, index: Count, value: 
 pub inline fn fill(edit front: [u8], layout: Layout, first: Count, end: Count, value: Reach) {
   require first < end
   proved require end <= layout.words
-  claim layout.bitmaps(front) == layout.bitmaps(old front)
+  claim layout.wrote_only([:reaches, :misses], old front, front)
 
-  proof layout.precedes_bitmaps(0, end - 1)
+  proof layout.places_lane(0, end - 1)
   front[first..end].fill(u8(value))
   var low = first, high: Count = end - 1
   for level in 1..=layout.top_level {
     invariant layout.has_node(level - 1, high)
-    invariant layout.bitmaps(front) == layout.bitmaps(old front)
+    invariant layout.wrote_only([:reaches, :misses], old front, front)
 
-    proof layout.has_parent(level - 1, high)
+    proof layout.has_parents(level - 1)
     low /= fan_out
     high /= fan_out
     for node in low..=high {
-      invariant layout.bitmaps(front) == layout.bitmaps(old front)
+      invariant layout.wrote_only([:reaches, :misses], old front, front)
 
-      proof layout.precedes_bitmaps(level, node)
+      proof layout.places_lane(level, node)
       reach = greatest(load(front, layout, level - 1, node * fan_out))
       front[layout.reach_offset(level, node)] = reach
       if value > 0 { misses.forget(edit front, layout, level, node) }
@@ -194,9 +198,9 @@ inline fn change(
 
 inline fn store_family(edit front: [u8], layout: Layout, level: Level, node: Count, row: Row) {
   proved require layout.has_node(level, node)
-  claim layout.bitmaps(front) == layout.bitmaps(old front)
+  claim layout.wrote_only([:reaches], old front, front)
 
-  proof layout.precedes_bitmaps(level, node)
+  proof layout.places_lane(level, node)
   at = layout.reach_offset(level, node & ~(fan_out - 1))
   edit bytes = front[at..at + fan_out]
   for i in 0..fan_out { bytes[i] = row[i] }

@@ -40,7 +40,7 @@ pub inline fn LastFit.find(
   layout: Layout,
   request: Request,
 ) -> Count? {
-  claim layout.bitmaps(front) == layout.bitmaps(old front)
+  claim layout.wrote_only([:summaries, :misses], old front, front)
   claim if result is some(start) { request.allows(start) }
 
   may_resume =
@@ -54,7 +54,7 @@ pub inline fn LastFit.find(
 // Returns the first granule of the lowest run that fits. It edits the front only to record misses
 // and to bring the summaries up to date.
 inline fn find(edit front: [u8], layout: Layout, request: Request) -> Count? {
-  claim layout.bitmaps(front) == layout.bitmaps(old front)
+  claim layout.wrote_only([:summaries, :misses], old front, front)
   claim if result is some(start) { request.allows(start) }
 
   if request.count > reach.long {
@@ -75,7 +75,7 @@ inline fn find_short(
   first: Count,
 ) -> Count? {
   require request.count <= reach.long
-  claim layout.bitmaps(front) == layout.bitmaps(old front)
+  claim layout.wrote_only([:summaries, :misses], old front, front)
   claim if result is some(start) { request.allows(start) }
 
   match level {
@@ -102,7 +102,7 @@ simd fn find_high(
 ) -> Count? {
   require request.count <= reach.long, level >= 1
   decreases level
-  claim layout.bitmaps(front) == layout.bitmaps(old front)
+  claim layout.wrote_only([:summaries, :misses], old front, front)
   claim if result is some(start) { request.allows(start) }
 
   find_in_nodes(
@@ -127,7 +127,7 @@ inline fn find_in_groups(
   request: Request,
   first: Count,
 ) -> Count? {
-  claim layout.bitmaps(front) == layout.bitmaps(old front)
+  claim layout.wrote_only([:summaries, :misses], old front, front)
   claim if result is some(start) { request.allows(start) }
 
   find_in_nodes(
@@ -153,7 +153,7 @@ inline fn find_in_nodes(
 
   var candidates = reach.at_least(front, layout, level, first, request.count)
   while candidates != 0 {
-    invariant layout.bitmaps(front) == layout.bitmaps(old front)
+    invariant layout.wrote_only([:summaries, :misses], old front, front)
 
     node = first + candidates.trailing_zeros()
     candidates &= candidates - 1
@@ -219,7 +219,7 @@ simd fn find_long(
   first: Count,
 ) -> Count? {
   decreases level
-  claim layout.bitmaps(front) == layout.bitmaps(old front)
+  claim layout.wrote_only([:summaries, :misses], old front, front)
   claim if result is some(start) { request.allows(start) }
 
   if level == 0 {
@@ -229,7 +229,7 @@ simd fn find_long(
   end = first + layout.family_size(level, first)
   var node = first
   while node < end {
-    invariant layout.bitmaps(front) == layout.bitmaps(old front)
+    invariant layout.wrote_only([:summaries, :misses], old front, front)
 
     node = next_promising(front, layout, request, level, node, end)
 

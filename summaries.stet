@@ -40,12 +40,12 @@ pub inline fn lengths(
 // Records that the granules `start..end` have joined or left a long run. That can make the short
 // run on either side of them long, or leave one short.
 pub inline fn mark_stale(edit front: [u8], layout: Layout, start: Count, end: Count) {
-  claim layout.bitmaps(front) == layout.bitmaps(old front)
+  claim layout.wrote_only([:summaries, :misses], old front, front)
 
   var first: Count = max(start - reach.long, 0) / 64
   var last: Count = (min(end + reach.long, layout.granules) - 1) / 64
   for level in 1..=layout.top_level {
-    invariant layout.bitmaps(front) == layout.bitmaps(old front)
+    invariant layout.wrote_only([:summaries, :misses], old front, front)
 
     first /= fan_out
     last /= fan_out
@@ -59,14 +59,14 @@ pub inline fn mark_stale(edit front: [u8], layout: Layout, start: Count, end: Co
 }
 
 pub inline fn catch_up(edit front: [u8], layout: Layout) {
-  claim layout.bitmaps(front) == layout.bitmaps(old front)
+  claim layout.wrote_only([:summaries, :misses], old front, front)
 
   if layout.top_level > 0 { refresh_family(edit front, layout, layout.top_level, 0) }
 }
 
 // The longest free run in the whole heap.
 pub simd fn longest_free(edit front: [u8], layout: Layout) -> Int {
-  claim layout.bitmaps(front) == layout.bitmaps(old front)
+  claim layout.wrote_only([:summaries, :misses], old front, front)
 
   short = Int(reach.of_heap(front, layout))
   if short < reach.long { return short }
@@ -109,14 +109,14 @@ simd fn refresh_family(edit front: [u8], layout: Layout, level: Level, first: Co
   require level >= 1
   proved require level <= layout.top_level
   decreases level
-  claim layout.bitmaps(front) == layout.bitmaps(old front)
+  claim layout.wrote_only([:summaries, :misses], old front, front)
 
   proof layout.follows_bitmaps(level, first)
   flags_at = layout.stale_bit(level, first) / 8
   var stale = front.load_le64(flags_at)
   front.store_le64(flags_at, 0)
   while stale != 0 {
-    invariant layout.bitmaps(front) == layout.bitmaps(old front)
+    invariant layout.wrote_only([:summaries, :misses], old front, front)
 
     node = first + stale.trailing_zeros()
     stale &= stale - 1

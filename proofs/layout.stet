@@ -1,0 +1,122 @@
+// How the tree's levels fit together, and why no two things have the same place in the front.
+
+part of layout
+
+pub proof fn Layout.aligns(self, alignment: Int, start: Count) {
+  require alignment.is_power_of_two()
+  claim (start * @granule % alignment == 0) == (start % (1 << @order_for(alignment)) == 0)
+
+  twos = u64(alignment).trailing_zeros()
+  odd = @granule / (1 << @granule_order)
+  prove alignment == 1 << twos and twos <= 62 by bits
+  prove @granule == odd * (1 << @granule_order)
+  odd_factor(start, odd, @order_for(alignment))
+  if twos >= @granule_order {
+    shift_of_sum(twos - @granule_order, @granule_order)
+    scaled(start * odd, 1 << (twos - @granule_order), 1 << @granule_order)
+  } else {
+    shift_of_sum(@granule_order - twos, twos)
+    scaled(start * odd * (1 << (@granule_order - twos)), 1, alignment)
+  }
+}
+
+proof fn scaled(number: Int, divisor: Int, factor: Int) {
+  require number >= 0, divisor >= 1, factor >= 1
+  claim number * factor % (divisor * factor) == number % divisor * factor
+}
+
+proof fn odd_factor(number: Int, odd: Int, order: Int) {
+  require number >= 0, odd % 2 == 1, 0 <= order <= 62
+  decreases order
+  claim (number * odd % (1 << order) == 0) == (number % (1 << order) == 0)
+
+  if order > 0 {
+    shift_of_sum(order - 1, 1)
+    if number % 2 == 0 {
+      odd_factor(number / 2, odd, order - 1)
+      scaled(number / 2, 1 << (order - 1), 2)
+      scaled(number / 2 * odd, 1 << (order - 1), 2)
+    } else {
+      prove number * odd == 2 * (number / 2 * odd + odd / 2) + 1
+      prove number * odd % (1 << order) != 0 and number % (1 << order) != 0 by { cases order }
+    }
+  }
+}
+
+// A level has a node for each family of the one below.
+pub proof fn Layout.has_parents(self, level: Level) {
+  require level < @top_level
+  claim nodes_in(@granules, level + 1) == (nodes_in(@granules, level) + 63) / 64 by {
+    unfold nodes_in(@granules, level)
+    unfold nodes_in(@granules, level + 1)
+    cases level
+  }
+}
+
+pub proof fn Layout.has_ancestor(self, level: Level, granule: Size) {
+  require granule < 64 * @words, level <= @top_level
+  claim @has_node(level, node_at(level, granule)) by {
+    unfold nodes_in(@granules, level)
+    unfold node_at(level, granule)
+    cases level
+  }
+}
+
+pub proof fn locate(level: Level, granule: Size) {
+  spec node = node_at(level, granule)
+
+  claim node == (granule / 64) >> (6 * level) and 0 <= node <= granule / 64 by {
+    unfold node_at(level, granule)
+    cases level
+  }
+
+  claim level > 0 or node == granule / 64
+  claim level + 1 == max_levels or node_at(level + 1, granule) == node / fan_out by {
+    unfold node_at(level, granule)
+    unfold node_at(level + 1, granule)
+    cases level
+  }
+}
+
+// No other level has a lane in this one's row, of the reaches or of the stale flags.
+pub proof fn Layout.places_lane(self, level: Level, node: Count) {
+  spec number = @lane_number(level, node)
+
+  require @has_lane(level, node)
+
+  claim @reach_offset(level, node) == number
+  claim number % fan_out == node % fan_out
+    and number / fan_out * fan_out + fan_out <= @missed_start()
+  claim level == 0 or @stale_bit(level, node) >= 8 * @stale_start()
+  claim every other: Level {
+    if other != level and other <= @top_level {
+      @lane_number(other, lanes_in(@granules, other)) <= number - node
+        or @lane_number(level, lanes_in(@granules, level)) <= @lane_number(other, 0)
+    }
+  }
+
+  unfold rows_are_stacked(@granules, @top_level + 1, @padded_below, @missed_offsets[0])
+}
+
+// No other upper node has this one's place.
+pub proof fn Layout.places_node(self, level: Level, node: Count) {
+  require @has_upper_node(level, node)
+  claim @upper_number(level, node) < @upper_nodes
+  claim @missed_offset_of(level, node) == @missed_start() + @upper_number(level, node)
+  claim every other: Level {
+    if other != level and 1 <= other <= @top_level {
+      @upper_number(other, nodes_in(@granules, other)) <= @upper_number(level, 0)
+        or @upper_number(level, nodes_in(@granules, level)) <= @upper_number(other, 0)
+    }
+  }
+
+  unfold nodes_are_stacked(@granules, @top_level + 1, @upper_below, @upper_nodes)
+}
+
+// An upper node's stale flag is after the bitmaps.
+pub proof fn Layout.follows_bitmaps(self, level: Level, node: Count) {
+  require 1 <= level <= @top_level
+  claim @stale_bit(level, node) >= 8 * @stale_start()
+
+  unfold rows_are_stacked(@granules, @top_level + 1, @padded_below, @missed_offsets[0])
+}
