@@ -1,5 +1,7 @@
 // Arithmetic on one word of a bitmap. Bit 0 stands for the first of the word's 64 granules.
 
+part proofs/words
+
 pub const all_ones: u64 = 0xffff_ffff_ffff_ffff
 
 pub type Bit = Int where 0 <= it < 64
@@ -74,58 +76,58 @@ inline fn smear(word: u64, length: Int, pass: Int) -> u64 {
   word | (word >> (((length - 1) + (1 << pass)) >> (pass + 1)))
 }
 
+// Whether the bits `first..end` are all set.
+pub spec fn has_ones(word: u64, first: Int, end: Int) -> Bool {
+  opaque
+  every bit in first..end { has(word, bit) }
+}
+
+pub spec fn has_run_of(word: u64, length: Int) -> Bool {
+  opaque
+  any first in 0..=64 { has_ones(word, first, first + length) }
+}
+
+// Whether no run of ones is longer than `length`.
+pub spec fn has_no_run_over(word: u64, length: Int) -> Bool {
+  opaque
+  every first in 0..64 {
+    every end in first..=64 {
+      if has_ones(word, first, end) { end - first <= length }
+    }
+  }
+}
+
 // The length of the longest run of ones.
 pub inline fn longest_run(word: u64) -> Int {
+  claim 0 <= result <= 64 and has_run_of(word, result) and has_no_run_over(word, result)
+
   // Few words have more runs than this, and a loop's exit would be hard to predict.
   var rest = word, longest = 0
-  for _ in 0..3 { longest = max(longest, remove_lowest_run(edit rest)) }
-  while rest != 0 { longest = max(longest, remove_lowest_run(edit rest)) }
+  proof measured_none(word)
+  for _ in 0..3 {
+    invariant has_measured(word, rest, longest)
+
+    proof measured_next(word, rest, longest)
+    longest = max(longest, remove_lowest_run(edit rest))
+  }
+
+  while rest != 0 {
+    invariant has_measured(word, rest, longest)
+
+    proof measured_next(word, rest, longest)
+    longest = max(longest, remove_lowest_run(edit rest))
+  }
+
+  proof measured_all(word, longest)
   longest
 }
 
 // Clears the lowest run of ones, and returns its length.
 pub inline fn remove_lowest_run(edit word: u64) -> Int {
+  claim word == past_lowest_run(old word) and result == lowest_run(old word)
+
   // Adding the run's lowest bit carries through the whole run.
   before = word
   word &= (word | (word -% 1)) +% 1
   (before ^ word).count_ones()
-}
-
-// What the operators do to each bit.
-pub proof fn bitwise(a: u64, b: u64) {
-  claim every bit in 0..64 { has(a | b, bit) == (has(a, bit) or has(b, bit)) } by bits
-  claim every bit in 0..64 { has(a & b, bit) == (has(a, bit) and has(b, bit)) } by bits
-}
-
-pub proof fn inverted(word: u64) {
-  claim every bit in 0..64 { has(~word, bit) == not has(word, bit) } by bits
-}
-
-pub proof fn flipped(word: u64, at: Bit) {
-  claim every bit in 0..64 {
-    has(word ^ (u64(1) << at), bit) == (has(word, bit) != (bit == at))
-  } by bits
-}
-
-pub proof fn uniform() {
-  claim every bit in 0..64 { has(all_ones, bit) } by bits
-  claim every bit in 0..64 { not has(0, bit) } by bits
-}
-
-pub proof fn lowest_bit(word: u64) {
-  claim (word == 0) == (word.trailing_zeros() == 64) by bits
-  claim word == 0 or has(word, word.trailing_zeros()) by bits
-  claim every bit in 0..64 { bit >= word.trailing_zeros() or not has(word, bit) } by bits
-}
-
-pub proof fn tested_bit(word: u64, at: Bit) {
-  claim ((word & (u64(1) << at)) != 0) == has(word, at) by bits
-}
-
-// `ends | (0 -% ends)` has the bits from the lowest of `ends` upward.
-pub proof fn kept_outside(word: u64, first: Bit, ends: u64) {
-  claim every bit in 0..64 {
-    has((word & ((u64(1) << first) - 1)) | (word & (ends | (0 -% ends))), bit)
-      == (has(word, bit) and (bit < first or bit >= ends.trailing_zeros()))
-  } by bits
 }
