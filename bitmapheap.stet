@@ -14,6 +14,7 @@ import ./large_blocks { LargeBlocks }
 import ./layout { Count, Layout }
 import ./meaning { is_sound }
 import ./occupancy
+import ./reach
 import ./search { LastFit, Request }
 import ./summaries
 
@@ -63,6 +64,7 @@ pub type BitmapHeap {
   // These hold whatever a caller writes through `bytes`, so that can't upset the heap.
   claim is_sound(bitmaps_in(@layout, @region), @layout.granules)
   claim is_valid(@layout, bitmaps_in(@layout, @region))
+  claim occupancy.is_in_step(@layout, @region[..@layout.front_size])
   claim @free_granules == free_below(bitmaps_in(@layout, @region), @layout.granules)
   claim @latest.size == 0
     or @latest.size == contents.size_at(@layout, bitmaps_in(@layout, @region), @latest.offset)
@@ -89,6 +91,7 @@ pub fn BitmapHeap.new(take region: List<u8>, granule: Int) -> BitmapHeap fails B
   edit front = region[..layout.front_size]
   front.fill(0)
   granules.occupy_all(edit front, layout)
+  proof reach.cleared(layout, layout.reaches(front))
   spec full = layout.bitmaps(front)
   occupancy.release(edit front, layout, first, layout.granules)
   proof contents.emptied(layout, full, layout.bitmaps(front))

@@ -12,7 +12,7 @@ import ./meaning {
   continues, occupied_bits, start_bits, freed_block, has_start, is_free_run, is_occupied, is_sound,
   made_block, rewrote, runs_to,
 }
-import ./occupancy
+import ./occupancy { is_in_step }
 import ./reach { Reach }
 import ./search { LastFit, Request }
 import ./summaries
@@ -27,7 +27,8 @@ pub inline fn allocate(
 ) -> Count? {
   require front.size == layout.front_size
   spec before = layout.bitmaps(old front)
-  proved require is_sound(before, layout.granules)
+  proved require is_sound(before, layout.granules), is_in_step(layout, front)
+  claim is_in_step(layout, front)
   claim if result is some(start) {
     request.allows(start) and made_block(before, layout.bitmaps(front), start, request.count)
   } else {
@@ -52,7 +53,8 @@ pub inline fn allocate(
 pub inline fn free(edit front: [u8], layout: Layout, start: Count) -> Count {
   require start < layout.granules, front.size == layout.front_size
   spec before = layout.bitmaps(old front)
-  proved require is_sound(before, layout.granules)
+  proved require is_sound(before, layout.granules), is_in_step(layout, front)
+  claim is_in_step(layout, front)
   claim freed_block(before, layout.bitmaps(front), start, result)
 
   match layout.top_level {
@@ -71,7 +73,8 @@ simd fn allocate_any(
   request: Request,
 ) -> Count? {
   spec before = layout.bitmaps(old front)
-  proved require front.size == layout.front_size, is_sound(before, layout.granules)
+  proved require is_sound(before, layout.granules), is_in_step(layout, front)
+  claim is_in_step(layout, front)
   claim if result is some(start) {
     request.allows(start) and made_block(before, layout.bitmaps(front), start, request.count)
   } else {
@@ -85,7 +88,10 @@ simd fn allocate_any(
 simd fn allocate_short<levels>(edit front: [u8], layout: Layout, count: Reach) -> Count? {
   require 1 <= count <= reach.long, front.size == layout.front_size
   spec maps = layout.bitmaps(old front)
-  proved require levels == layout.top_level + 1, is_sound(maps, layout.granules)
+  proved require levels == layout.top_level + 1,
+    is_sound(maps, layout.granules),
+    is_in_step(layout, front)
+  claim is_in_step(layout, front)
   claim if result is some(start) {
     made_block(maps, layout.bitmaps(front), start, count)
   } else {
@@ -109,7 +115,13 @@ simd fn allocate_short<levels>(edit front: [u8], layout: Layout, count: Reach) -
     if (next_occupied & spilled) != 0 { misled() }
     next_occupied |= spilled
     granules.set_occupied_word(edit front, layout, index + 1, next_occupied)
+    proof spilled_into(maps, layout.granules, index, bit, count)
+    spec row = path.word_row()
     path.set_next(reach.of_word(next_occupied, granules.occupied_word(front, layout, index + 2)))
+    prove reach.has_clear_padding(layout, 0, index, path.word_row()) by {
+      unfold reach.has_clear_padding(layout, 0, index, row)
+      unfold reach.has_clear_padding(layout, 0, index, path.word_row())
+    }
   }
 
   occupied = before.occupied | (bits <<% bit)
@@ -128,7 +140,8 @@ simd fn allocate_short<levels>(edit front: [u8], layout: Layout, count: Reach) -
 
 simd fn make_block(edit front: [u8], layout: Layout, start: Count, count: Count) -> Count {
   spec before = layout.bitmaps(old front)
-  proved require front.size == layout.front_size, is_sound(before, layout.granules)
+  proved require is_sound(before, layout.granules), is_in_step(layout, front)
+  claim is_in_step(layout, front)
   claim result == start and made_block(before, layout.bitmaps(front), start, count)
 
   end = start + count
@@ -152,8 +165,9 @@ simd fn cut_from_long(edit front: [u8], layout: Layout, start: Count, count: Cou
 
 simd fn free_any(edit front: [u8], layout: Layout, start: Count) -> Count {
   spec before = layout.bitmaps(old front)
-  proved require start < layout.granules, front.size == layout.front_size
-  proved require is_sound(before, layout.granules)
+  proved require start < layout.granules
+  proved require is_sound(before, layout.granules), is_in_step(layout, front)
+  claim is_in_step(layout, front)
   claim freed_block(before, layout.bitmaps(front), start, result)
 
   if not granules.is_start(front, layout, start) { return 0 }
@@ -166,7 +180,10 @@ simd fn free_any(edit front: [u8], layout: Layout, start: Count) -> Count {
 simd fn free_short<levels>(edit front: [u8], layout: Layout, start: Count) -> Count {
   require start < layout.granules, front.size == layout.front_size
   spec maps = layout.bitmaps(old front)
-  proved require levels == layout.top_level + 1, is_sound(maps, layout.granules)
+  proved require levels == layout.top_level + 1,
+    is_sound(maps, layout.granules),
+    is_in_step(layout, front)
+  claim is_in_step(layout, front)
   claim freed_block(maps, layout.bitmaps(front), start, result)
 
   (index, bit) = (start / 64, start % 64)
@@ -195,9 +212,12 @@ simd fn free_short<levels>(edit front: [u8], layout: Layout, start: Count) -> Co
 simd fn free_across<levels>(edit front: [u8], layout: Layout, start: Count) -> Count {
   require start < layout.granules, front.size == layout.front_size
   spec maps = layout.bitmaps(old front)
-  proved require levels == layout.top_level + 1, is_sound(maps, layout.granules)
+  proved require levels == layout.top_level + 1,
+    is_sound(maps, layout.granules),
+    is_in_step(layout, front)
   proved require has_start(maps, start)
   proved require every granule in start + 1..start / 64 * 64 + 64 { continues(maps, granule) }
+  claim is_in_step(layout, front)
   claim freed_block(maps, layout.bitmaps(front), start, result)
 
   (index, bit) = (start / 64, start % 64)

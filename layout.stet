@@ -304,6 +304,10 @@ pub spec fn Layout.has_lane(self, level: Int, node: Int) -> Bool {
   0 <= level <= @top_level and 0 <= node < lanes_in(@granules, level)
 }
 
+pub spec fn Layout.has_family(self, level: Int, first: Int) -> Bool {
+  @has_node(level, first) and first % fan_out == 0
+}
+
 // A node's place in the tables that have padding.
 pub spec fn Layout.lane_number(self, level: Level, node: Int) -> Int { @padded_below[level] + node }
 

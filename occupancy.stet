@@ -10,12 +10,21 @@ import ./reach
 import ./summaries
 import ./words { Bit, all_ones, bits_from, bits_through, has }
 
+// Whether the tree is as the searches need it to be.
+pub spec fn is_in_step(layout: Layout, front: [u8]) -> Bool { leads_to_runs(layout, front) }
+
+// The part of that which also holds between the steps of a change.
+pub spec fn leads_to_runs(layout: Layout, front: [u8]) -> Bool {
+  front.size == layout.front_size and reach.is_ordered(layout, layout.reaches(front))
+}
+
 // Marks the free granules `start..end` as occupied. They're the first of a free run.
 pub inline fn occupy(edit front: [u8], layout: Layout, start: Count, end: Count) {
   require start < end
   spec before = layout.bitmaps(old front)
-  proved require front.size == layout.front_size, end <= layout.granules
+  proved require is_in_step(layout, front), end <= layout.granules
   proved require has_no_start(before, start + 1, end)
+  claim is_in_step(layout, front)
   claim marked(before, layout.bitmaps(front), start, end, occupied: true)
   claim kept_starts(before, layout.bitmaps(front))
 
@@ -34,8 +43,9 @@ pub inline fn occupy(edit front: [u8], layout: Layout, start: Count, end: Count)
 pub inline fn occupy_within(edit front: [u8], layout: Layout, start: Count, end: Count) {
   require start < end
   spec before = layout.bitmaps(old front)
-  proved require front.size == layout.front_size, end <= layout.granules
+  proved require is_in_step(layout, front), end <= layout.granules
   proved require has_no_start(before, start + 1, end)
+  claim is_in_step(layout, front)
   claim marked(before, layout.bitmaps(front), start, end, occupied: true)
   claim kept_starts(before, layout.bitmaps(front))
 
@@ -54,8 +64,9 @@ pub inline fn occupy_within(edit front: [u8], layout: Layout, start: Count, end:
 pub inline fn release(edit front: [u8], layout: Layout, start: Count, end: Count) {
   require start < end
   spec before = layout.bitmaps(old front)
-  proved require front.size == layout.front_size, end <= layout.granules
+  proved require is_in_step(layout, front), end <= layout.granules
   proved require has_no_start(before, start + 1, end)
+  claim is_in_step(layout, front)
   claim marked(before, layout.bitmaps(front), start, end, occupied: false)
   claim kept_starts(before, layout.bitmaps(front))
 
@@ -78,13 +89,14 @@ pub inline fn release(edit front: [u8], layout: Layout, start: Count, end: Count
 
 inline fn occupy_bits(edit front: [u8], layout: Layout, index: Count, bits: u64) {
   spec before = layout.bitmaps(old front)
-  proved require front.size == layout.front_size, index < layout.words
+  proved require leads_to_runs(layout, front), index < layout.words
   claim every granule: Size {
     is_occupied(layout.bitmaps(front), granule)
       == (is_occupied(before, granule) or (granule / 64 == index and has(bits, granule % 64)))
   }
 
   claim kept_starts(before, layout.bitmaps(front))
+  claim leads_to_runs(layout, front)
 
   word = occupied_word(front, layout, index) | bits
   proof words.bitwise(occupied_bits(before, index), bits)
@@ -96,7 +108,7 @@ inline fn occupy_bits(edit front: [u8], layout: Layout, index: Count, bits: u64)
 // Occupies the words `first..last`, and the `tail` of the word after them.
 simd fn occupy_rest(edit front: [u8], layout: Layout, first: Count, last: Count, tail: u64) {
   spec before = layout.bitmaps(old front)
-  proved require front.size == layout.front_size, last < layout.words
+  proved require leads_to_runs(layout, front), last < layout.words
   proved require has_no_start(before, 64 * first, 64 * last)
   claim every granule: Size {
     is_occupied(layout.bitmaps(front), granule)
@@ -105,6 +117,7 @@ simd fn occupy_rest(edit front: [u8], layout: Layout, first: Count, last: Count,
   }
 
   claim kept_starts(before, layout.bitmaps(front))
+  claim leads_to_runs(layout, front)
 
   if first < last {
     proof words.uniform()
@@ -125,13 +138,14 @@ inline fn release_bits(
   bits: u64,
 ) -> Int {
   spec before = layout.bitmaps(old front)
-  proved require front.size == layout.front_size, index < layout.words
+  proved require leads_to_runs(layout, front), index < layout.words
   claim every granule: Size {
     is_occupied(layout.bitmaps(front), granule)
       == (is_occupied(before, granule) and not (granule / 64 == index and has(bits, granule % 64)))
   }
 
   claim kept_starts(before, layout.bitmaps(front))
+  claim leads_to_runs(layout, front)
 
   word = occupied_word(front, layout, index) & ~bits
   proof {
@@ -155,7 +169,8 @@ inline fn release_bits(
 
 // The run at the end of a word now goes on for `more` granules. Returns its length, as above.
 simd fn join_previous(edit front: [u8], layout: Layout, index: Count, more: Count) -> Int {
-  proved require index < layout.words
+  proved require leads_to_runs(layout, front), index < layout.words
+  claim leads_to_runs(layout, front)
   claim layout.wrote_only([:reaches, :misses], old front, front)
 
   word = occupied_word(front, layout, index)
@@ -167,7 +182,7 @@ simd fn join_previous(edit front: [u8], layout: Layout, index: Count, more: Coun
 // Frees the words `first..last`, and the `tail` of the word after them.
 simd fn release_rest(edit front: [u8], layout: Layout, first: Count, last: Count, tail: u64) {
   spec before = layout.bitmaps(old front)
-  proved require front.size == layout.front_size, last < layout.words
+  proved require leads_to_runs(layout, front), last < layout.words
   proved require has_no_start(before, 64 * first, 64 * last)
   claim every granule: Size {
     is_occupied(layout.bitmaps(front), granule)
@@ -177,6 +192,7 @@ simd fn release_rest(edit front: [u8], layout: Layout, first: Count, last: Count
   }
 
   claim kept_starts(before, layout.bitmaps(front))
+  claim leads_to_runs(layout, front)
 
   _ = release_bits(edit front, layout, last, 0, tail)
   if first < last {

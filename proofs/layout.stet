@@ -120,3 +120,10 @@ pub proof fn Layout.follows_bitmaps(self, level: Level, node: Count) {
 
   unfold rows_are_stacked(@granules, @top_level + 1, @padded_below, @missed_offsets[0])
 }
+
+pub proof fn Layout.is_counted(self, level: Level) {
+  claim 0 <= nodes_in(@granules, level) <= @words <= 1 << 42 by {
+    unfold nodes_in(@granules, level)
+    cases level
+  }
+}

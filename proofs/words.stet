@@ -140,3 +140,10 @@ proof fn measured_all(word: u64, longest: Int) {
     prove not has(0, first)
   }
 }
+
+pub proof fn added_bit(word: u64, at: Bit, is_set: Bool) {
+  claim every bit in 0..64 {
+    has(word | (if is_set { u64(1) << at } else { 0 }), bit)
+      == (has(word, bit) or (is_set and bit == at))
+  } by bits
+}
