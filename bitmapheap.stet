@@ -14,7 +14,6 @@ import ./large_blocks { LargeBlocks }
 import ./layout { Count, Layout }
 import ./meaning { is_sound }
 import ./occupancy
-import ./reach
 import ./search { LastFit, Request }
 import ./summaries
 
@@ -91,7 +90,7 @@ pub fn BitmapHeap.new(take region: List<u8>, granule: Int) -> BitmapHeap fails B
   edit front = region[..layout.front_size]
   front.fill(0)
   granules.occupy_all(edit front, layout)
-  proof reach.cleared(layout, layout.reaches(front))
+  proof occupancy.began(layout, front)
   spec full = layout.bitmaps(front)
   occupancy.release(edit front, layout, first, layout.granules)
   proof contents.emptied(layout, full, layout.bitmaps(front))

@@ -13,7 +13,8 @@ import ./meaning {
   made_block, rewrote, runs_to,
 }
 import ./occupancy { is_in_step }
-import ./reach { Reach }
+import ./reach { Reach, reach_at }
+import ./runs { room }
 import ./search { LastFit, Request }
 import ./summaries
 import ./words { Bit, bits_above, bits_from, bits_through, gap_starts, has }
@@ -102,6 +103,7 @@ simd fn allocate_short<levels>(edit front: [u8], layout: Layout, count: Reach) -
 
   // A fit begins in this word, so the lowest gap is one, even if it runs past the word's end.
   index = path.word
+  spec row = path.word_row()
   before = granules.load(front, layout, index)
   bit: Bit = gap_starts(before.occupied, count).trailing_zeros()
   start = index * 64 + bit
@@ -116,7 +118,6 @@ simd fn allocate_short<levels>(edit front: [u8], layout: Layout, count: Reach) -
     next_occupied |= spilled
     granules.set_occupied_word(edit front, layout, index + 1, next_occupied)
     proof spilled_into(maps, layout.granules, index, bit, count)
-    spec row = path.word_row()
     path.set_next(reach.of_word(next_occupied, granules.occupied_word(front, layout, index + 2)))
     prove reach.has_clear_padding(layout, 0, index, path.word_row()) by {
       unfold reach.has_clear_padding(layout, 0, index, row)
@@ -134,6 +135,23 @@ simd fn allocate_short<levels>(edit front: [u8], layout: Layout, count: Reach) -
     path.set(edit front, layout, reach.of_word(occupied, next_occupied))
   }
 
+  proof {
+    runs.after_occupying(maps, layout.bitmaps(front))
+    reach.measured_word(layout.bitmaps(front), index, reach.of_word(occupied, next_occupied))
+    if bit + count > 64 {
+      reach.measured_word(layout.bitmaps(front), index + 1, path.word_row()[index % fan_out + 1])
+    }
+
+    unfold reach.is_row(layout, layout.reaches(old front), 0, index, row)
+    reach.after_occupying(
+      layout,
+      maps,
+      layout.bitmaps(front),
+      layout.reaches(old front),
+      layout.reaches(front),
+    )
+  }
+
   if was_long { return cut_from_long(edit front, layout, start, count) }
   start
 }
@@ -147,6 +165,7 @@ simd fn make_block(edit front: [u8], layout: Layout, start: Count, count: Count)
   end = start + count
   if end > layout.granules or not granules.are_free(front, layout, start, end) { misled() }
   granules.flip_start(edit front, layout, start)
+  proof occupancy.kept_occupied(layout, old front, front)
   occupancy.occupy_within(edit front, layout, start, end)
   start
 }
@@ -173,6 +192,7 @@ simd fn free_any(edit front: [u8], layout: Layout, start: Count) -> Count {
   if not granules.is_start(front, layout, start) { return 0 }
   end = granules.block_end(front, layout, start)
   granules.flip_start(edit front, layout, start)
+  proof occupancy.kept_occupied(layout, old front, front)
   occupancy.release(edit front, layout, start, end)
   end - start
 }
@@ -205,6 +225,20 @@ simd fn free_short<levels>(edit front: [u8], layout: Layout, start: Count) -> Co
   granules.store(edit front, layout, index, below | above, before.starts ^ first_bit)
   proof freed_in_word(maps, layout.bitmaps(front), start)
   reach.raise(edit front, layout, levels - 1, index, length)
+  proof {
+    split_at(before.occupied, bit, ends)
+    runs.around_bit(layout.bitmaps(front), index, bit)
+    freed_short(
+      layout,
+      old front,
+      front,
+      start,
+      start + ends.trailing_zeros() - bit,
+      64 * index + below.bit_width(),
+      length,
+    )
+  }
+
   ends.trailing_zeros() - bit
 }
 
@@ -239,5 +273,19 @@ simd fn free_across<levels>(edit front: [u8], layout: Layout, start: Count) -> C
   proof freed_across(maps, layout.bitmaps(front), start)
   reach.raise_word(edit front, layout, index + 1, above.trailing_zeros())
   reach.raise(edit front, layout, levels - 1, index, length)
+  proof {
+    runs.at_word_ends(layout.bitmaps(front), index)
+    runs.at_word_ends(layout.bitmaps(front), index + 1)
+    freed_short(
+      layout,
+      old front,
+      front,
+      start,
+      64 * index + 64 + ends.trailing_zeros(),
+      64 * index + 64 - below.leading_zeros(),
+      length,
+    )
+  }
+
   64 - bit + ends.trailing_zeros()
 }

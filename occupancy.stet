@@ -3,10 +3,13 @@
 // A word's reach depends on the next word too. So the order in which the words of a range are
 // changed matters, and a change at a word's start may reach back into the word before.
 
+part proofs/occupancy
+
 import ./granules { occupied_word, set_occupied_word }
 import ./layout { Count, Layout }
 import ./meaning { has_no_start, has_start, is_occupied, kept_starts, marked, occupied_bits }
-import ./reach
+import ./reach { needed_at, reach_at }
+import ./runs { has_new_room_in, has_no_new_room, room }
 import ./summaries
 import ./words { Bit, all_ones, bits_from, bits_through, has }
 
@@ -15,7 +18,9 @@ pub spec fn is_in_step(layout: Layout, front: [u8]) -> Bool { leads_to_runs(layo
 
 // The part of that which also holds between the steps of a change.
 pub spec fn leads_to_runs(layout: Layout, front: [u8]) -> Bool {
-  front.size == layout.front_size and reach.is_ordered(layout, layout.reaches(front))
+  front.size == layout.front_size
+    and reach.is_ordered(layout, layout.reaches(front))
+    and reach.covers(layout, layout.bitmaps(front), layout.reaches(front))
 }
 
 // Marks the free granules `start..end` as occupied. They're the first of a free run.
@@ -66,6 +71,7 @@ pub inline fn release(edit front: [u8], layout: Layout, start: Count, end: Count
   spec before = layout.bitmaps(old front)
   proved require is_in_step(layout, front), end <= layout.granules
   proved require has_no_start(before, start + 1, end)
+  proved require every granule in start..end { is_occupied(before, granule) }
   claim is_in_step(layout, front)
   claim marked(before, layout.bitmaps(front), start, end, occupied: false)
   claim kept_starts(before, layout.bitmaps(front))
@@ -74,7 +80,11 @@ pub inline fn release(edit front: [u8], layout: Layout, start: Count, end: Count
   last = (end - 1) / 64
   head = bits_from(start % 64)
   tail = bits_through((end - 1) % 64)
-  proof words.bitwise(head, tail)
+  proof {
+    words.bitwise(head, tail)
+    masks_are_runs(start % 64, (end - 1) % 64)
+  }
+
   if first < last { release_rest(edit front, layout, first + 1, last, tail) }
 
   length = release_bits(
@@ -103,6 +113,17 @@ inline fn occupy_bits(edit front: [u8], layout: Layout, index: Count, bits: u64)
   next = occupied_word(front, layout, index + 1)
   set_occupied_word(edit front, layout, index, word)
   reach.set(edit front, layout, index, reach.of_word(word, next))
+  proof {
+    runs.after_occupying(before, layout.bitmaps(front))
+    reach.measured_word(layout.bitmaps(front), index, reach.of_word(word, next))
+    reach.after_occupying(
+      layout,
+      before,
+      layout.bitmaps(front),
+      layout.reaches(old front),
+      layout.reaches(front),
+    )
+  }
 }
 
 // Occupies the words `first..last`, and the `tail` of the word after them.
@@ -123,6 +144,7 @@ simd fn occupy_rest(edit front: [u8], layout: Layout, first: Count, last: Count,
     proof words.uniform()
     granules.fill_words(edit front, layout, first, last, all_ones)
     reach.fill(edit front, layout, first, last, 0)
+    proof filled(layout, old front, front, first, last)
   }
 
   occupy_bits(edit front, layout, last, tail)
@@ -138,7 +160,7 @@ inline fn release_bits(
   bits: u64,
 ) -> Int {
   spec before = layout.bitmaps(old front)
-  proved require leads_to_runs(layout, front), index < layout.words
+  proved require leads_to_runs(layout, front), index < layout.words, is_run(bits, first)
   claim every granule: Size {
     is_occupied(layout.bitmaps(front), granule)
       == (is_occupied(before, granule) and not (granule / 64 == index and has(bits, granule % 64)))
@@ -159,18 +181,46 @@ inline fn release_bits(
   below = word & ~bits_from(first)
   above = word & bits_from(first)
   length = above.trailing_zeros() + (if above == 0 { beyond } else { 0 }) - below.bit_width()
-  reach.raise(edit front, layout, layout.top_level, index, min(length, reach.long) + Int(word == 0))
-  if below == 0 and follows_free(front, layout, index) {
-    return join_previous(edit front, layout, index - 1, length)
+  proof {
+    runs.around_bit(layout.bitmaps(front), index, first)
+    reach.slackened(
+      layout,
+      layout.reaches(front),
+      index / 64,
+      min(length, reach.long) + Int(word == 0),
+    )
   }
 
+  reach.raise(edit front, layout, layout.top_level, index, min(length, reach.long) + Int(word == 0))
+  proof if index > 0 { runs.at_word_ends(layout.bitmaps(front), index - 1) }
+  if below == 0 and follows_free(front, layout, index) {
+    joined = join_previous(edit front, layout, index - 1, length)
+    proof released(layout, old front, front, index, first, bits, is_joined: true)
+    return joined
+  }
+
+  proof released(layout, old front, front, index, first, bits, is_joined: false)
   length
 }
 
 // The run at the end of a word now goes on for `more` granules. Returns its length, as above.
 simd fn join_previous(edit front: [u8], layout: Layout, index: Count, more: Count) -> Int {
-  proved require leads_to_runs(layout, front), index < layout.words
-  claim leads_to_runs(layout, front)
+  spec bits = occupied_bits(layout.bitmaps(old front), index)
+  spec raised = max(
+    reach_at(layout, layout.reaches(old front), 0, index),
+    reach_for(bits, bits.leading_zeros() + more),
+  )
+  proved require front.size == layout.front_size, index < layout.words
+  proved require reach.is_ordered(layout, layout.reaches(front))
+  claim result == bits.leading_zeros() + more and reach.is_ordered(layout, layout.reaches(front))
+  claim reach.has_words(
+    layout,
+    layout.reaches(old front),
+    layout.reaches(front),
+    index,
+    index + 1,
+    raised,
+  )
   claim layout.wrote_only([:reaches, :misses], old front, front)
 
   word = occupied_word(front, layout, index)
@@ -183,6 +233,8 @@ simd fn join_previous(edit front: [u8], layout: Layout, index: Count, more: Coun
 simd fn release_rest(edit front: [u8], layout: Layout, first: Count, last: Count, tail: u64) {
   spec before = layout.bitmaps(old front)
   proved require leads_to_runs(layout, front), last < layout.words
+  proved require first > 0, is_run(tail, 0)
+  proved require is_occupied(before, 64 * first - 1), first <= last
   proved require has_no_start(before, 64 * first, 64 * last)
   claim every granule: Size {
     is_occupied(layout.bitmaps(front), granule)
@@ -196,9 +248,11 @@ simd fn release_rest(edit front: [u8], layout: Layout, first: Count, last: Count
 
   _ = release_bits(edit front, layout, last, 0, tail)
   if first < last {
+    spec partly = front
     proof words.uniform()
     granules.fill_words(edit front, layout, first, last, 0)
     reach.fill(edit front, layout, first, last, reach.all_free)
+    proof emptied(layout, partly, front, first, last)
   }
 }
 

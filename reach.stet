@@ -4,10 +4,12 @@
 //
 // A family's 64 bytes are a row, which is read and written whole, as one or two vectors.
 
-part proofs/reach
+part proofs/reach, proofs/covers
 
 import ./layout { Count, Layout, Level, fan_out, locate, node_at, nodes_in, lanes_in }
+import ./meaning { is_occupied, occupied_bits }
 import ./misses
+import ./runs { has_new_room_in, has_no_new_room, room }
 import ./words { has, longest_run }
 
 // Runs of this many granules or more are long, and only the summaries tell them apart.
@@ -173,6 +175,8 @@ pub inline fn TreePath.set(self, edit front: [u8], layout: Layout, value: Reach)
 
 // The reach of an occupied word, given the one after it.
 pub inline fn of_word(word: u64, next: u64) -> Reach {
+  claim is_enough(word, next, result)
+
   at_end = word.leading_zeros()
   crossing = if at_end == 0 { 0 } else { min(at_end + next.trailing_zeros(), long) }
   max(longest_run(~word), crossing) + Int(word == 0)
@@ -400,6 +404,23 @@ pub spec fn reach_at(layout: Layout, reaches: [u8], level: Int, node: Int) -> In
   claim 0 <= result <= 255
 
   if layout.has_lane(level, node) { reaches.get(layout.lane_number(level, node)) else 0 } else { 0 }
+}
+
+// The reach that a granule's word has to have, for the run that begins at that granule.
+pub spec fn needed_at(maps: [u8], granule: Int) -> Int {
+  if granule % 64 == 0 and room(maps, granule) >= long {
+    all_free
+  } else {
+    min(room(maps, granule), long)
+  }
+}
+
+// Whether no word's reach understates its runs.
+pub spec fn covers(layout: Layout, maps: [u8], reaches: [u8]) -> Bool {
+  opaque
+  every granule: Size {
+    needed_at(maps, granule) <= reach_at(layout, reaches, 0, granule / 64)
+  }
 }
 
 // Whether no node has more reach than the one above it, and the padding has none.

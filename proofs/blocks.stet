@@ -120,3 +120,44 @@ proof fn spilled_into(maps: [u8], granules: Count, index: Count, bit: Bit, count
   prove not has(next, 0) by bits
   prove not is_occupied(maps, 64 * (index + 1))
 }
+
+proof fn split_at(word: u64, bit: Bit, ends: u64) {
+  spec below = word & ((u64(1) << bit) - 1)
+  spec above = word & (ends | (0 -% ends))
+
+  require ends == ends & bits_above(bit)
+
+  claim (below | above) & ~bits_from(bit) == below by bits
+  claim (below | above) & bits_from(bit) == above by bits
+}
+
+// The freed granules `start..end` are in a short run, which has `length` granules from `low`.
+proof fn freed_short(
+  layout: Layout,
+  before: [u8],
+  after: [u8],
+  start: Count,
+  end: Count,
+  low: Count,
+  length: Reach,
+) {
+  spec (was, now) = (layout.bitmaps(before), layout.bitmaps(after))
+  spec reaches = layout.reaches(after)
+
+  require is_in_step(layout, before), rewrote(was, now, start, end - start, 0), length < reach.long
+  require 0 < low <= start < end, start <= low + length
+  require is_occupied(now, low - 1), is_occupied(now, low + length)
+  require every word: Count {
+    reach_at(layout, reaches, 0, word) >= reach_at(layout, layout.reaches(before), 0, word)
+  }
+
+  require reach_at(layout, reaches, 0, low / 64) >= length
+  require (end - 1) / 64 == low / 64
+    or reach_at(layout, reaches, 0, low / 64 + 1) >= (low + length) % 64
+
+  claim reach.covers(layout, now, reaches)
+
+  prove end <= low + length
+  runs.after_freeing_between(was, now, start, end, low, low + length)
+  reach.after_freeing(layout, was, now, layout.reaches(before), reaches, low, end)
+}

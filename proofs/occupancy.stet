@@ -1,0 +1,158 @@
+// Why each step of a change to a range leaves the tree in step with the bits.
+
+part of occupancy
+
+// Whether `bits` has one run of ones, which begins at `first`.
+spec fn is_run(bits: u64, first: Int) -> Bool {
+  opaque
+  first < bits.bit_width()
+    and (every bit in 0..64 { has(bits, bit) == (first <= bit < bits.bit_width()) })
+}
+
+// The reach that a word gets for a run of this length.
+spec fn reach_for(word: u64, length: Int) -> Int {
+  min(length, reach.long) + if word == 0 { 1 } else { 0 }
+}
+
+proof fn masks_are_runs(first: Bit, last: Bit) {
+  claim is_run(bits_from(first), first) and is_run(bits_through(last), 0)
+  claim first > last or is_run(bits_from(first) & bits_through(last), first)
+
+  words.bitwise(bits_from(first), bits_through(last))
+  prove bits_from(first).bit_width() == 64 and bits_through(last).bit_width() == last + 1 by bits
+  prove first > last or (bits_from(first) & bits_through(last)).bit_width() == last + 1 by bits
+}
+
+proof fn filled(layout: Layout, before: [u8], after: [u8], first: Count, end: Count) {
+  spec (was, now) = (layout.bitmaps(before), layout.bitmaps(after))
+
+  require leads_to_runs(layout, before), marked(was, now, 64 * first, 64 * end, occupied: true)
+  require reach.has_words(layout, layout.reaches(before), layout.reaches(after), first, end, 0)
+
+  claim reach.covers(layout, now, layout.reaches(after))
+
+  runs.after_occupying(was, now)
+  prove every granule in 64 * first..64 * end { room(now, granule) == 0 } by {
+    unfold room(now, granule)
+  }
+
+  reach.after_occupying(layout, was, now, layout.reaches(before), layout.reaches(after))
+}
+
+proof fn emptied(layout: Layout, before: [u8], after: [u8], first: Count, end: Count) {
+  spec (was, now) = (layout.bitmaps(before), layout.bitmaps(after))
+
+  require leads_to_runs(layout, before),
+    0 < first < end <= layout.words,
+    is_occupied(was, 64 * first - 1)
+  require marked(was, now, 64 * first, 64 * end, occupied: false)
+  require reach.has_words(
+    layout,
+    layout.reaches(before),
+    layout.reaches(after),
+    first,
+    end,
+    reach.all_free,
+  )
+
+  claim reach.covers(layout, now, layout.reaches(after))
+
+  layout.is_counted(0)
+  runs.after_freeing(was, now, 64 * first, 64 * end)
+  runs.stop_at(was, 64 * first - 1)
+  reach.after_freeing(
+    layout,
+    was,
+    now,
+    layout.reaches(before),
+    layout.reaches(after),
+    64 * first,
+    64 * end,
+  )
+}
+
+// The run that has the freed bits begins in their word, unless it's joined to the word before.
+proof fn released(
+  layout: Layout,
+  before: [u8],
+  after: [u8],
+  index: Count,
+  first: Bit,
+  bits: u64,
+  is_joined: Bool,
+) {
+  spec (was, now) = (layout.bitmaps(before), layout.bitmaps(after))
+  spec word = occupied_bits(now, index)
+  spec previous = occupied_bits(now, index - 1)
+  spec below = word & ~bits_from(first)
+  spec above = word & bits_from(first)
+  spec beyond = if above == 0 { occupied_bits(now, index + 1).trailing_zeros() } else { 0 }
+  spec length = above.trailing_zeros() + beyond - below.bit_width()
+  spec reaches = layout.reaches(after)
+
+  require leads_to_runs(layout, before), index < layout.words, is_run(bits, first)
+  require every granule: Size {
+    is_occupied(now, granule)
+      == (is_occupied(was, granule) and not (granule / 64 == index and has(bits, granule % 64)))
+  }
+
+  require is_joined == (below == 0 and index > 0 and not is_occupied(now, 64 * index - 1))
+  require every other: Count {
+    reach_at(layout, reaches, 0, other) >= reach_at(layout, layout.reaches(before), 0, other)
+  }
+
+  require reach_at(layout, reaches, 0, index) >= reach_for(word, length)
+  require if is_joined {
+    reach_at(layout, reaches, 0, index - 1)
+      >= reach_for(previous, previous.leading_zeros() + length)
+  }
+
+  claim reach.covers(layout, now, reaches)
+
+  (start, end) = (64 * index + first, 64 * index + bits.bit_width())
+  own = 64 * index + below.bit_width()
+  low = if is_joined { 64 * index - previous.leading_zeros() } else { own }
+  unfold is_run(bits, first)
+  layout.is_counted(0)
+  prove marked(was, now, start, end, occupied: false)
+  runs.after_freeing(was, now, start, end)
+  runs.around_bit(now, index, first)
+  runs.at_word_ends(now, index)
+  if is_joined { runs.at_word_ends(now, index - 1) }
+  if low > 0 and not (is_joined and previous == 0) { runs.stop_at(was, low - 1) }
+  if length < reach.long { runs.stop_at(now, own + length) }
+  prove length >= reach.long or end <= own + length
+  prove has_new_room_in(was, now, low, end)
+  prove every granule in low..end {
+    needed_at(now, granule) <= reach_at(layout, reaches, 0, granule / 64)
+  } by {
+    runs.measure(now, granule)
+  }
+
+  reach.after_freeing(layout, was, now, layout.reaches(before), reaches, low, end)
+}
+
+// The tree has nothing to do with the start bits.
+pub proof fn kept_occupied(layout: Layout, before: [u8], after: [u8]) {
+  spec (was, now) = (layout.bitmaps(before), layout.bitmaps(after))
+
+  require is_in_step(layout, before),
+    after.size == before.size,
+    layout.wrote_only([:bitmaps], before, after)
+  require every granule: Size { is_occupied(now, granule) == is_occupied(was, granule) }
+
+  claim is_in_step(layout, after)
+
+  runs.after_occupying(was, now)
+  reach.after_occupying(layout, was, now, layout.reaches(before), layout.reaches(after))
+}
+
+// A front of zeros is in step with bitmaps that have nothing free.
+pub proof fn began(layout: Layout, front: [u8]) {
+  require front.size == layout.front_size, every byte in layout.reaches(front) { byte == 0 }
+  require every granule: Size { is_occupied(layout.bitmaps(front), granule) }
+  claim is_in_step(layout, front)
+
+  reach.cleared(layout, layout.reaches(front))
+  reach.covers_nothing(layout, layout.bitmaps(front), layout.reaches(front))
+}

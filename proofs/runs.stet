@@ -1,0 +1,110 @@
+// How the room at each granule follows from the bits, and from a change to them.
+
+part of runs
+
+pub proof fn measure(maps: [u8], granule: Size) {
+  spec end = granule + room(maps, granule)
+
+  decreases limit - granule
+
+  claim is_free_run(maps, granule, end) and (end >= limit or is_occupied(maps, end))
+
+  unfold room(maps, granule)
+  if granule < limit and not is_occupied(maps, granule) { measure(maps, granule + 1) }
+}
+
+// No run goes through an occupied granule.
+pub proof fn stop_at(maps: [u8], stop: Size) {
+  require is_occupied(maps, stop)
+  claim every granule in 0..=stop { granule + room(maps, granule) <= stop } by {
+    measure(maps, granule)
+  }
+}
+
+pub proof fn after_occupying(before: [u8], after: [u8]) {
+  require every granule: Size {
+    if is_occupied(before, granule) { is_occupied(after, granule) }
+  }
+
+  claim has_no_new_room(before, after)
+
+  prove every granule: Size { room(after, granule) <= room(before, granule) } by {
+    measure(before, granule)
+    measure(after, granule)
+  }
+}
+
+// A run that has grown reached the freed granules, and now has some of them.
+pub proof fn after_freeing(before: [u8], after: [u8], start: Count, end: Count) {
+  require marked(before, after, start, end, occupied: false)
+  claim every granule: Size {
+    room(after, granule) <= room(before, granule)
+      or (granule < end and start <= granule + room(before, granule))
+  } by {
+    measure(before, granule)
+    measure(after, granule)
+    prove granule + room(before, granule) <= max(granule, limit)
+  }
+}
+
+// The freed granules are now in a run that's within `low..high`.
+pub proof fn after_freeing_between(
+  before: [u8],
+  after: [u8],
+  start: Count,
+  end: Count,
+  low: Count,
+  high: Size,
+) {
+  require marked(before, after, start, end, occupied: false), 0 < low <= start < end <= high
+  require is_occupied(before, low - 1), is_occupied(after, high)
+  claim every granule: Size {
+    room(after, granule)
+      <= if low <= granule < end { high - granule } else { room(before, granule) }
+  }
+
+  claim has_new_room_in(before, after, low, end)
+
+  after_freeing(before, after, start, end)
+  stop_at(before, low - 1)
+  stop_at(after, high)
+}
+
+// The ends of the run that has bit `first` of a word, as the code finds them.
+pub proof fn around_bit(maps: [u8], index: Count, first: Bit) {
+  spec word = occupied_bits(maps, index)
+  spec below = word & ~bits_from(first)
+  spec above = word & bits_from(first)
+  spec beyond = if above == 0 { occupied_bits(maps, index + 1).trailing_zeros() } else { 0 }
+  spec high = above.trailing_zeros() + beyond
+
+  claim below.bit_width() <= first <= high
+  claim if below == 0 {
+    below.bit_width() == 0
+  } else {
+    below.bit_width() > 0 and is_occupied(maps, 64 * index + below.bit_width() - 1)
+  }
+
+  claim high == 128 or is_occupied(maps, 64 * index + high)
+
+  words.inverted(bits_from(first))
+  words.bitwise(word, ~bits_from(first))
+  words.bitwise(word, bits_from(first))
+  words.highest_bit(below)
+  words.lowest_bit(above)
+  words.lowest_bit(occupied_bits(maps, index + 1))
+}
+
+// The runs at a word's two ends.
+pub proof fn at_word_ends(maps: [u8], index: Size) {
+  spec word = occupied_bits(maps, index)
+
+  claim (word == 0) == (word.leading_zeros() == 64) and (word == 0) == (word.trailing_zeros() == 64)
+  claim word == 0 or is_occupied(maps, 64 * index + word.trailing_zeros())
+  claim word == 0 or is_occupied(maps, 64 * index + 63 - word.leading_zeros())
+  claim ((word >> 63) != 0) == is_occupied(maps, 64 * index + 63)
+
+  words.lowest_bit(word)
+  words.highest_bit(word)
+  prove ((word >> 63) != 0) == has(word, 63) by bits
+}
