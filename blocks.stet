@@ -176,7 +176,10 @@ fn misled() -> never { panic("the tree leads to granules that aren't free") }
 
 // This returns `start` so that its caller has nothing to keep across the call.
 simd fn cut_from_long(edit front: [u8], layout: Layout, start: Count, count: Count) -> Count {
-  claim result == start and layout.wrote_only([:summaries, :misses], old front, front)
+  proved require is_in_step(layout, front), count >= 1, start + count <= layout.granules
+  claim result == start
+    and is_in_step(layout, front)
+    and layout.wrote_only([:summaries], old front, front)
 
   summaries.mark_stale(edit front, layout, start, start + count)
   start

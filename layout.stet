@@ -70,7 +70,7 @@ pub type Layout {
   claim if @is_shifted { @granule == 1 << @granule_order }
   claim @granule % (1 << @granule_order) == 0 and @granule / (1 << @granule_order) % 2 == 1
   claim @words == (@granules + 63) / 64 and @words == nodes_in(@granules, 0)
-  claim nodes_in(@granules, @top_level) <= fan_out
+  claim @granules >= 1 and nodes_in(@granules, @top_level) <= fan_out
   claim @max_order == u64(@granules / 2).bit_width()
   // No table overlaps another, and no level of a table overlaps another level.
   claim rows_are_stacked(@granules, @top_level + 1, @padded_below, @missed_offsets[0])
@@ -311,6 +311,10 @@ pub spec fn Layout.has_family(self, level: Int, first: Int) -> Bool {
 // A node's place in the tables that have padding.
 pub spec fn Layout.lane_number(self, level: Level, node: Int) -> Int { @padded_below[level] + node }
 
+pub spec fn Layout.flag_number(self, level: Level, node: Int) -> Int {
+  @lane_number(level, node) - lanes_in(@granules, 0)
+}
+
 // An upper node's place in the others.
 pub spec fn Layout.upper_number(self, level: Level, node: Int) -> Int { @upper_below[level] + node }
 
@@ -318,6 +322,12 @@ pub spec fn Layout.upper_number(self, level: Level, node: Int) -> Int { @upper_b
 pub spec fn node_at(level: Int, granule: Int) -> Int {
   opaque
   if 0 <= level < max_levels { granule / (64 << (6 * level)) } else { 0 }
+}
+
+// Whether the granules `start..end` are all in the nodes `first..=last` of a level.
+pub spec fn are_within(start: Int, end: Int, level: Int, first: Int, last: Int) -> Bool {
+  opaque
+  every granule in start..end { first <= node_at(level, granule) <= last }
 }
 
 // A node's first granule.

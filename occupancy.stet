@@ -14,7 +14,9 @@ import ./summaries
 import ./words { Bit, all_ones, bits_from, bits_through, has }
 
 // Whether the tree is as the searches need it to be.
-pub spec fn is_in_step(layout: Layout, front: [u8]) -> Bool { leads_to_runs(layout, front) }
+pub spec fn is_in_step(layout: Layout, front: [u8]) -> Bool {
+  leads_to_runs(layout, front) and summaries.has_sound_flags(layout, layout.stale(front))
+}
 
 // The part of that which also holds between the steps of a change.
 pub spec fn leads_to_runs(layout: Layout, front: [u8]) -> Bool {
@@ -107,6 +109,7 @@ inline fn occupy_bits(edit front: [u8], layout: Layout, index: Count, bits: u64)
 
   claim kept_starts(before, layout.bitmaps(front))
   claim leads_to_runs(layout, front)
+    and layout.wrote_only([:bitmaps, :reaches, :misses], old front, front)
 
   word = occupied_word(front, layout, index) | bits
   proof words.bitwise(occupied_bits(before, index), bits)
@@ -139,6 +142,7 @@ simd fn occupy_rest(edit front: [u8], layout: Layout, first: Count, last: Count,
 
   claim kept_starts(before, layout.bitmaps(front))
   claim leads_to_runs(layout, front)
+    and layout.wrote_only([:bitmaps, :reaches, :misses], old front, front)
 
   if first < last {
     proof words.uniform()
@@ -168,6 +172,7 @@ inline fn release_bits(
 
   claim kept_starts(before, layout.bitmaps(front))
   claim leads_to_runs(layout, front)
+    and layout.wrote_only([:bitmaps, :reaches, :misses], old front, front)
 
   word = occupied_word(front, layout, index) & ~bits
   proof {
@@ -245,6 +250,7 @@ simd fn release_rest(edit front: [u8], layout: Layout, first: Count, last: Count
 
   claim kept_starts(before, layout.bitmaps(front))
   claim leads_to_runs(layout, front)
+    and layout.wrote_only([:bitmaps, :reaches, :misses], old front, front)
 
   _ = release_bits(edit front, layout, last, 0, tail)
   if first < last {

@@ -3,6 +3,7 @@
 import ./granules { occupied_word }
 import ./layout { Count, Layout, Level, Order, fan_out, span }
 import ./misses
+import ./occupancy { is_in_step }
 import ./reach
 import ./summaries { LongRuns, length_of, lengths }
 import ./words { all_ones, bits_from, gap_starts, multiples_of, has }
@@ -40,7 +41,8 @@ pub inline fn LastFit.find(
   layout: Layout,
   request: Request,
 ) -> Count? {
-  claim layout.wrote_only([:summaries, :misses], old front, front)
+  proved require is_in_step(layout, front)
+  claim is_in_step(layout, front) and layout.wrote_only([:summaries, :misses], old front, front)
   claim if result is some(start) { request.allows(start) }
 
   may_resume =
@@ -54,7 +56,8 @@ pub inline fn LastFit.find(
 // Returns the first granule of the lowest run that fits. It edits the front only to record misses
 // and to bring the summaries up to date.
 inline fn find(edit front: [u8], layout: Layout, request: Request) -> Count? {
-  claim layout.wrote_only([:summaries, :misses], old front, front)
+  proved require is_in_step(layout, front)
+  claim is_in_step(layout, front) and layout.wrote_only([:summaries, :misses], old front, front)
   claim if result is some(start) { request.allows(start) }
 
   if request.count > reach.long {
@@ -75,7 +78,7 @@ inline fn find_short(
   first: Count,
 ) -> Count? {
   require request.count <= reach.long
-  claim layout.wrote_only([:summaries, :misses], old front, front)
+  claim layout.wrote_only([:misses], old front, front)
   claim if result is some(start) { request.allows(start) }
 
   match level {
@@ -102,7 +105,7 @@ simd fn find_high(
 ) -> Count? {
   require request.count <= reach.long, level >= 1
   decreases level
-  claim layout.wrote_only([:summaries, :misses], old front, front)
+  claim layout.wrote_only([:misses], old front, front)
   claim if result is some(start) { request.allows(start) }
 
   find_in_nodes(
@@ -127,7 +130,7 @@ inline fn find_in_groups(
   request: Request,
   first: Count,
 ) -> Count? {
-  claim layout.wrote_only([:summaries, :misses], old front, front)
+  claim layout.wrote_only([:misses], old front, front)
   claim if result is some(start) { request.allows(start) }
 
   find_in_nodes(
@@ -153,7 +156,7 @@ inline fn find_in_nodes(
 
   var candidates = reach.at_least(front, layout, level, first, request.count)
   while candidates != 0 {
-    invariant layout.wrote_only([:summaries, :misses], old front, front)
+    invariant layout.wrote_only([:misses], old front, front)
 
     node = first + candidates.trailing_zeros()
     candidates &= candidates - 1
@@ -219,7 +222,7 @@ simd fn find_long(
   first: Count,
 ) -> Count? {
   decreases level
-  claim layout.wrote_only([:summaries, :misses], old front, front)
+  claim layout.wrote_only([:misses], old front, front)
   claim if result is some(start) { request.allows(start) }
 
   if level == 0 {
@@ -229,7 +232,7 @@ simd fn find_long(
   end = first + layout.family_size(level, first)
   var node = first
   while node < end {
-    invariant layout.wrote_only([:summaries, :misses], old front, front)
+    invariant layout.wrote_only([:misses], old front, front)
 
     node = next_promising(front, layout, request, level, node, end)
 

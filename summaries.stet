@@ -5,11 +5,16 @@
 // leave the summaries as they are. The others only mark them stale, and they're brought up to date
 // before they're read.
 
+part proofs/stale
+
 import ./bitmap
 import ./granules { occupied_word }
-import ./layout { Count, Layout, Length, Level, fan_out, group_granules, span }
+import ./layout {
+  Count, Layout, Length, Level, fan_out, group_granules, span, are_within, are_in_words,
+  are_in_parents, node_at, locate,
+}
 import ./reach
-import ./words { bits_above, bits_from, remove_lowest_run }
+import ./words { bits_above, bits_from, remove_lowest_run, has }
 
 // Lengths of free runs, in granules. A node that's all free has its span for all three.
 data Summary { leading: Int = 0, longest: Int = 0, trailing: Int = 0 }
@@ -40,33 +45,98 @@ pub inline fn lengths(
 // Records that the granules `start..end` have joined or left a long run. That can make the short
 // run on either side of them long, or leave one short.
 pub inline fn mark_stale(edit front: [u8], layout: Layout, start: Count, end: Count) {
-  claim layout.wrote_only([:summaries, :misses], old front, front)
+  spec low = max(start - reach.long, 0)
+  spec high = min(end + reach.long, layout.granules)
+  proved require front.size == layout.front_size,
+    start < end <= layout.granules,
+    has_sound_flags(layout, layout.stale(front))
+  claim layout.wrote_only([:summaries], old front, front)
+    and layout.lengths(front) == layout.lengths(old front)
+  claim has_sound_flags(layout, layout.stale(front))
+  claim has_marked(
+    layout,
+    layout.stale(old front),
+    layout.stale(front),
+    low,
+    high,
+    layout.top_level,
+  )
 
   var first: Count = max(start - reach.long, 0) / 64
   var last: Count = (min(end + reach.long, layout.granules) - 1) / 64
+  proof are_in_words(low, high, first, last)
   for level in 1..=layout.top_level {
-    invariant layout.wrote_only([:summaries, :misses], old front, front)
+    invariant layout.wrote_only([:summaries], old front, front)
+      and layout.lengths(front) == layout.lengths(old front)
+    invariant first <= last
+      and layout.has_node(level - 1, last)
+      and are_within(low, high, level - 1, first, last)
+    invariant has_marked(layout, layout.stale(old front), layout.stale(front), low, high, level - 1)
+    invariant has_sound_flags_but(layout, layout.stale(front), level - 1, first, last)
 
+    spec was = front
+    proof {
+      layout.has_parents(level - 1)
+      are_in_parents(low, high, level, first, last)
+      layout.places_lane(level, last / fan_out)
+      flags_in_front(layout, front)
+    }
+
+    spec (below_first, below_last) = (first, last)
     first /= fan_out
     last /= fan_out
     flag = layout.stale_bit(level, first)
-    proof layout.follows_bitmaps(level, first)
 
     // The nodes above a stale one are stale already.
-    if first == last and bitmap.get(front, flag) { return }
+    if first == last and bitmap.get(front, flag) {
+      proof met_stale(
+        layout,
+        layout.stale(old front),
+        layout.stale(front),
+        low,
+        high,
+        level,
+        below_first,
+        below_last,
+      )
+      return
+    }
+
     bitmap.fill(edit front, flag, flag + last - first + 1, true)
+    proof {
+      set_flags(layout, was, front, level, first, last)
+      marked_level(
+        layout,
+        layout.stale(old front),
+        layout.stale(was),
+        layout.stale(front),
+        low,
+        high,
+        level,
+        below_first,
+        below_last,
+      )
+    }
   }
 }
 
 pub inline fn catch_up(edit front: [u8], layout: Layout) {
-  claim layout.wrote_only([:summaries, :misses], old front, front)
+  proved require front.size == layout.front_size, has_sound_flags(layout, layout.stale(front))
+  claim layout.wrote_only([:summaries], old front, front)
+    and has_sound_flags(layout, layout.stale(front))
+  claim every node: Count {
+    not is_stale(layout, layout.stale(front), layout.top_level, node)
+  }
 
+  proof layout.has_ancestor(layout.top_level, 0)
   if layout.top_level > 0 { refresh_family(edit front, layout, layout.top_level, 0) }
 }
 
 // The longest free run in the whole heap.
 pub simd fn longest_free(edit front: [u8], layout: Layout) -> Int {
-  claim layout.wrote_only([:summaries, :misses], old front, front)
+  proved require front.size == layout.front_size, has_sound_flags(layout, layout.stale(front))
+  claim layout.wrote_only([:summaries], old front, front)
+    and has_sound_flags(layout, layout.stale(front))
 
   short = Int(reach.of_heap(front, layout))
   if short < reach.long { return short }
@@ -107,28 +177,60 @@ pub inline fn LongRuns.next(edit self, front: [u8], layout: Layout) -> (Size, Si
 // Works out the stale summaries again, in and under the family that begins with `first`.
 simd fn refresh_family(edit front: [u8], layout: Layout, level: Level, first: Count) {
   require level >= 1
-  proved require level <= layout.top_level
+  proved require front.size == layout.front_size, layout.has_family(level, first)
+  proved require has_sound_flags_below(layout, layout.stale(front), level, first, 0)
   decreases level
-  claim layout.wrote_only([:summaries, :misses], old front, front)
+  claim layout.wrote_only([:summaries], old front, front)
+  claim has_sound_flags_below(layout, layout.stale(front), level, first, 0)
+  claim has_cleared(layout, layout.stale(old front), layout.stale(front), level, first)
 
-  proof layout.follows_bitmaps(level, first)
+  proof layout.places_lane(level, first)
   flags_at = layout.stale_bit(level, first) / 8
   var stale = front.load_le64(flags_at)
   front.store_le64(flags_at, 0)
+  proof took_flags(layout, old front, front, level, first, stale)
   while stale != 0 {
-    invariant layout.wrote_only([:summaries, :misses], old front, front)
+    invariant layout.wrote_only([:summaries], old front, front)
+    invariant has_sound_flags_below(layout, layout.stale(front), level, first, stale)
+    invariant has_cleared(layout, layout.stale(old front), layout.stale(front), level, first)
 
+    spec (was, pending) = (front, stale)
     node = first + stale.trailing_zeros()
+    proof {
+      words.next_bit(stale)
+      took_node(layout, layout.stale(front), level, first, stale)
+      layout.has_parents(level - 1)
+      layout.places_node(level, node)
+    }
+
     stale &= stale - 1
     if level > 1 {
       refresh_family(edit front, layout, level - 1, node * fan_out)
     }
 
+    proof refreshed_children(
+      layout,
+      layout.stale(old front),
+      layout.stale(was),
+      layout.stale(front),
+      level,
+      first,
+      pending,
+    )
     summary = summarize(front, layout, level - 1, node * fan_out)
-    front.store_le64(layout.length_offset(:leading, level, node), u64(summary.leading))
-    front.store_le64(layout.length_offset(:longest, level, node), u64(summary.longest))
-    front.store_le64(layout.length_offset(:trailing, level, node), u64(summary.trailing))
+    store(edit front, layout, level, node, summary)
   }
+}
+
+inline fn store(edit front: [u8], layout: Layout, level: Level, node: Count, summary: Summary) {
+  proved require front.size == layout.front_size, layout.has_upper_node(level, node)
+  claim layout.wrote_only([:summaries], old front, front)
+    and layout.stale(front) == layout.stale(old front)
+
+  proof layout.places_node(level, node)
+  front.store_le64(layout.length_offset(:leading, level, node), u64(summary.leading))
+  front.store_le64(layout.length_offset(:longest, level, node), u64(summary.longest))
+  front.store_le64(layout.length_offset(:trailing, level, node), u64(summary.trailing))
 }
 
 // The summary of the whole family that begins with `first`.
@@ -197,4 +299,38 @@ inline fn summarize_nodes(front: [u8], layout: Layout, level: Level, first: Coun
   }
 
   summary
+}
+
+// The claims on the summaries are written in terms of these definitions, which are never compiled.
+
+pub spec fn is_stale(layout: Layout, flags: [u8], level: Int, node: Int) -> Bool {
+  opaque
+  level >= 1
+    and layout.has_lane(level, node)
+    and bitmap.is_set(flags, layout.flag_number(level, node))
+}
+
+// Whether the node above each stale one is stale too, and no padding is.
+pub spec fn has_sound_flags(layout: Layout, flags: [u8]) -> Bool {
+  has_sound_flags_below(layout, flags, layout.top_level, 0, 0)
+}
+
+// Whether the nodes that have any of the granules `low..high` are stale, up to a level, and none
+// has stopped being stale.
+pub spec fn has_marked(
+  layout: Layout,
+  before: [u8],
+  after: [u8],
+  low: Int,
+  high: Int,
+  top: Int,
+) -> Bool {
+  (every level: Level, node: Count {
+    if is_stale(layout, before, level, node) { is_stale(layout, after, level, node) }
+  })
+    and (every level: Level, granule: Size {
+      if 1 <= level <= top and low <= granule < high {
+        is_stale(layout, after, level, node_at(level, granule))
+      }
+    })
 }

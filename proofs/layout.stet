@@ -87,7 +87,7 @@ pub proof fn Layout.places_lane(self, level: Level, node: Count) {
   claim @reach_offset(level, node) == number
   claim number % fan_out == node % fan_out
     and number / fan_out * fan_out + fan_out <= @missed_start()
-  claim level == 0 or @stale_bit(level, node) >= 8 * @stale_start()
+  claim level == 0 or @flag_number(level, 0) >= 0
   claim every other: Level {
     if other != level and other <= @top_level {
       @lane_number(other, lanes_in(@granules, other)) <= number - node
@@ -113,17 +113,29 @@ pub proof fn Layout.places_node(self, level: Level, node: Count) {
   unfold nodes_are_stacked(@granules, @top_level + 1, @upper_below, @upper_nodes)
 }
 
-// An upper node's stale flag is after the bitmaps.
-pub proof fn Layout.follows_bitmaps(self, level: Level, node: Count) {
-  require 1 <= level <= @top_level
-  claim @stale_bit(level, node) >= 8 * @stale_start()
-
-  unfold rows_are_stacked(@granules, @top_level + 1, @padded_below, @missed_offsets[0])
-}
-
 pub proof fn Layout.is_counted(self, level: Level) {
   claim 0 <= nodes_in(@granules, level) <= @words <= 1 << 42 by {
     unfold nodes_in(@granules, level)
     cases level
+  }
+}
+
+pub proof fn are_in_words(start: Size, end: Size, first: Count, last: Count) {
+  require 64 * first <= start, end <= 64 * last + 64
+  claim are_within(start, end, 0, first, last)
+
+  prove every granule in start..end { node_at(0, granule) == granule / 64 } by {
+    locate(0, granule)
+  }
+}
+
+pub proof fn are_in_parents(start: Size, end: Size, level: Level, first: Count, last: Count) {
+  require level >= 1, are_within(start, end, level - 1, first, last)
+  claim are_within(start, end, level, first / fan_out, last / fan_out)
+
+  prove every granule in start..end {
+    node_at(level, granule) == node_at(level - 1, granule) / fan_out
+  } by {
+    locate(level - 1, granule)
   }
 }

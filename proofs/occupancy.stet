@@ -151,8 +151,10 @@ pub proof fn kept_occupied(layout: Layout, before: [u8], after: [u8]) {
 pub proof fn began(layout: Layout, front: [u8]) {
   require front.size == layout.front_size, every byte in layout.reaches(front) { byte == 0 }
   require every granule: Size { is_occupied(layout.bitmaps(front), granule) }
+  require every byte in layout.stale(front) { byte == 0 }
   claim is_in_step(layout, front)
 
+  summaries.cleared_flags(layout, layout.stale(front))
   reach.cleared(layout, layout.reaches(front))
   reach.covers_nothing(layout, layout.bitmaps(front), layout.reaches(front))
 }

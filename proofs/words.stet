@@ -147,3 +147,13 @@ pub proof fn added_bit(word: u64, at: Bit, is_set: Bool) {
       == (has(word, bit) or (is_set and bit == at))
   } by bits
 }
+
+// The step of a loop over the bits that are set.
+pub proof fn next_bit(word: u64) {
+  require word != 0
+  claim word.trailing_zeros() < 64 and has(word, word.trailing_zeros()) by bits
+  claim every bit in 0..64 { bit >= word.trailing_zeros() or not has(word, bit) } by bits
+  claim every bit in 0..64 {
+    has(word & (word - 1), bit) == (has(word, bit) and bit != word.trailing_zeros())
+  } by bits
+}
