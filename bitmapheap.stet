@@ -14,6 +14,7 @@ import ./large_blocks { LargeBlocks }
 import ./layout { Count, Layout }
 import ./meaning { is_sound }
 import ./occupancy
+import ./runs
 import ./search { LastFit, Request }
 import ./summaries
 
@@ -64,6 +65,7 @@ pub type BitmapHeap {
   claim is_sound(bitmaps_in(@layout, @region), @layout.granules)
   claim is_valid(@layout, bitmaps_in(@layout, @region))
   claim occupancy.is_in_step(@layout, @region[..@layout.front_size])
+  claim @last_fit.word < @layout.words
   claim @free_granules == free_below(bitmaps_in(@layout, @region), @layout.granules)
   claim @latest.size == 0
     or @latest.size == contents.size_at(@layout, bitmaps_in(@layout, @region), @latest.offset)
@@ -132,7 +134,7 @@ pub inline fn BitmapHeap.allocate(edit self, size: Int, alignment: Int = 1) -> S
     contents.after_rewrite(@layout, before, @maps(), start, count)
     contents.room_in_bytes(@layout, before, start, count)
     contents.sized(@layout, before, @latest.offset)
-    unfold request.allows(start)
+    unfold runs.is_aligned(order, start)
     @layout.aligns(alignment, start)
   }
 

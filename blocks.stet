@@ -12,6 +12,7 @@ import ./meaning {
   continues, occupied_bits, start_bits, freed_block, has_start, is_free_run, is_occupied, is_sound,
   made_block, rewrote, runs_to,
 }
+import ./misses
 import ./occupancy { is_in_step }
 import ./reach { Reach, reach_at }
 import ./runs { room }
@@ -29,6 +30,8 @@ pub inline fn allocate(
   require front.size == layout.front_size
   spec before = layout.bitmaps(old front)
   proved require is_sound(before, layout.granules), is_in_step(layout, front)
+  proved require request.order <= layout.max_order, last.word < layout.words
+  claim last.word < layout.words
   claim is_in_step(layout, front)
   claim if result is some(start) {
     request.allows(start) and made_block(before, layout.bitmaps(front), start, request.count)
@@ -75,6 +78,8 @@ simd fn allocate_any(
 ) -> Count? {
   spec before = layout.bitmaps(old front)
   proved require is_sound(before, layout.granules), is_in_step(layout, front)
+  proved require request.order <= layout.max_order, last.word < layout.words
+  claim last.word < layout.words
   claim is_in_step(layout, front)
   claim if result is some(start) {
     request.allows(start) and made_block(before, layout.bitmaps(front), start, request.count)
@@ -137,6 +142,7 @@ simd fn allocate_short<levels>(edit front: [u8], layout: Layout, count: Reach) -
 
   proof {
     runs.after_occupying(maps, layout.bitmaps(front))
+    misses.after_occupying(layout, old front, front)
     reach.measured_word(layout.bitmaps(front), index, reach.of_word(occupied, next_occupied))
     if bit + count > 64 {
       reach.measured_word(layout.bitmaps(front), index + 1, path.word_row()[index % fan_out + 1])

@@ -8,6 +8,7 @@ part proofs/occupancy
 import ./granules { occupied_word, set_occupied_word }
 import ./layout { Count, Layout }
 import ./meaning { has_no_start, has_start, is_occupied, kept_starts, marked, occupied_bits }
+import ./misses
 import ./reach { needed_at, reach_at }
 import ./runs { has_new_room_in, has_no_new_room, room }
 import ./summaries
@@ -23,6 +24,7 @@ pub spec fn leads_to_runs(layout: Layout, front: [u8]) -> Bool {
   front.size == layout.front_size
     and reach.is_ordered(layout, layout.reaches(front))
     and reach.covers(layout, layout.bitmaps(front), layout.reaches(front))
+    and misses.are_true(layout, front)
 }
 
 // Marks the free granules `start..end` as occupied. They're the first of a free run.
@@ -118,6 +120,7 @@ inline fn occupy_bits(edit front: [u8], layout: Layout, index: Count, bits: u64)
   reach.set(edit front, layout, index, reach.of_word(word, next))
   proof {
     runs.after_occupying(before, layout.bitmaps(front))
+    misses.after_occupying(layout, old front, front)
     reach.measured_word(layout.bitmaps(front), index, reach.of_word(word, next))
     reach.after_occupying(
       layout,
@@ -218,6 +221,8 @@ simd fn join_previous(edit front: [u8], layout: Layout, index: Count, more: Coun
   proved require front.size == layout.front_size, index < layout.words
   proved require reach.is_ordered(layout, layout.reaches(front))
   claim result == bits.leading_zeros() + more and reach.is_ordered(layout, layout.reaches(front))
+  claim misses.has_only_forgotten(layout, old front, front)
+  claim misses.are_forgotten(layout, front, 64 * index, 64 * index + 64, layout.top_level)
   claim reach.has_words(
     layout,
     layout.reaches(old front),

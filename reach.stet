@@ -6,7 +6,10 @@
 
 part proofs/reach, proofs/covers
 
-import ./layout { Count, Layout, Level, fan_out, locate, node_at, nodes_in, lanes_in }
+import ./layout {
+  Count, Layout, Level, fan_out, group_granules, locate, node_at, are_within, are_in_parents,
+  are_in_words, nodes_in, lanes_in,
+}
 import ./meaning { is_occupied, occupied_bits }
 import ./misses
 import ./runs { has_new_room_in, has_no_new_room, room }
@@ -222,26 +225,43 @@ pub inline fn set(edit front: [u8], layout: Layout, index: Count, value: Reach) 
 pub inline fn raise(edit front: [u8], layout: Layout, top: Level, index: Count, value: Reach) {
   spec before = layout.reaches(old front)
   spec raised = max(reach_at(layout, before, 0, index), value)
+  spec start = index / fan_out * group_granules
+  spec end = start + group_granules
   proved require front.size == layout.front_size, index < layout.words, top == layout.top_level
   proved require lacks(layout, before, 1, index / fan_out, value)
   claim layout.wrote_only([:reaches, :misses], old front, front)
     and is_ordered(layout, layout.reaches(front))
   claim has_words(layout, before, layout.reaches(front), index, index + 1, raised)
+  claim misses.has_only_forgotten(layout, old front, front)
+  claim misses.are_forgotten(layout, front, start, end, top)
 
   raise_word(edit front, layout, index, value)
+  proof {
+    layout.is_counted(0)
+    misses.are_in_group(index / fan_out)
+    misses.forgot_words(layout, front, start, end)
+  }
+
   var node = index
   for level in 1..=top {
     invariant layout.has_node(level - 1, node)
     invariant layout.wrote_only([:reaches, :misses], old front, front)
     invariant lacks(layout, layout.reaches(front), level, node / fan_out, value)
     invariant has_words(layout, before, layout.reaches(front), index, index + 1, raised)
+    invariant misses.has_only_forgotten(layout, old front, front)
+    invariant misses.are_forgotten(layout, front, start, end, level - 1)
+    invariant are_within(start, end, level, node / fan_out, node / fan_out)
 
-    spec was = layout.reaches(front)
+    spec was = front
     proof layout.has_parents(level - 1)
     node /= fan_out
     change(edit front, layout, level, node, held => max(held, u8(value)))
-    proof raised_node(layout, was, layout.reaches(front), level, node, value)
+    proof raised_node(layout, layout.reaches(was), layout.reaches(front), level, node, value)
     misses.forget(edit front, layout, level, node)
+    proof {
+      misses.forgot_level(layout, was, front, start, end, level, node, node)
+      if level < top { are_in_parents(start, end, level + 1, node, node) }
+    }
   }
 
   proof is_all_ordered(layout, layout.reaches(front), node / fan_out, node / fan_out, value)
@@ -268,10 +288,19 @@ pub inline fn fill(edit front: [u8], layout: Layout, first: Count, end: Count, v
   claim layout.wrote_only([:reaches, :misses], old front, front)
     and is_ordered(layout, layout.reaches(front))
   claim has_words(layout, before, layout.reaches(front), first, end, value)
+  claim misses.has_only_forgotten(layout, old front, front)
+  claim if value > 0 {
+    misses.are_forgotten(layout, front, 64 * first, 64 * end, layout.top_level)
+  }
 
   proof layout.places_lane(0, end - 1)
   front[first..end].fill(u8(value))
   proof filled_words(layout, before, layout.reaches(front), first, end, value)
+  proof {
+    are_in_words(64 * first, 64 * end, first, end - 1)
+    misses.forgot_words(layout, front, 64 * first, 64 * end)
+  }
+
   var low = first, high: Count = end - 1
   for level in 1..=layout.top_level {
     invariant layout.has_node(level - 1, high) and low <= high
@@ -285,14 +314,30 @@ pub inline fn fill(edit front: [u8], layout: Layout, first: Count, end: Count, v
       255,
     )
     invariant has_words(layout, before, layout.reaches(front), first, end, value)
+    invariant misses.has_only_forgotten(layout, old front, front)
+    invariant are_within(64 * first, 64 * end, level - 1, low, high)
+    invariant if value > 0 {
+      misses.are_forgotten(layout, front, 64 * first, 64 * end, level - 1)
+    }
 
+    spec below = front
     spec was = layout.reaches(front)
-    proof layout.has_parents(level - 1)
+    proof {
+      layout.has_parents(level - 1)
+      are_in_parents(64 * first, 64 * end, level, low, high)
+    }
+
     low /= fan_out
     high /= fan_out
     for node in low..=high {
       invariant layout.wrote_only([:reaches, :misses], old front, front)
       invariant has_rebuilt(layout, was, layout.reaches(front), level, low, node)
+      invariant misses.has_only_forgotten(layout, below, front)
+      invariant if value > 0 {
+        every done in low..node {
+          misses.flags_of(layout, layout.missed(front), level, done) == 0
+        }
+      }
 
       spec partly = layout.reaches(front)
       proof layout.places_lane(level, node)
@@ -313,6 +358,9 @@ pub inline fn fill(edit front: [u8], layout: Layout, first: Count, end: Count, v
     }
 
     proof rebuilt_level(layout, was, layout.reaches(front), level, low, high)
+    proof if value > 0 {
+      misses.forgot_level(layout, below, front, 64 * first, 64 * end, level, low, high)
+    }
   }
 
   proof is_all_ordered(layout, layout.reaches(front), low / fan_out, high / fan_out, 255)

@@ -3,7 +3,7 @@
 
 part proofs/runs
 
-import ./layout { Count }
+import ./layout { Count, Order }
 import ./meaning { is_free_run, is_occupied, marked, occupied_bits }
 import ./words { Bit, bits_from, has }
 
@@ -35,5 +35,22 @@ pub spec fn has_new_room_in(before: [u8], after: [u8], low: Int, end: Int) -> Bo
     had = room(before, granule)
     room(after, granule) <= had
       or (granule < end and (granule >= low or (had >= 64 and granule + had >= low)))
+  }
+}
+
+pub spec fn is_aligned(order: Order, granule: Int) -> Bool {
+  opaque
+  granule % (1 << order) == 0
+}
+
+// Whether `count` granules are free from this one on, and its number is a multiple of 2^`order`.
+pub spec fn fits(maps: [u8], count: Int, order: Order, granule: Int) -> Bool {
+  is_aligned(order, granule) and room(maps, granule) >= count
+}
+
+// Whether no fit begins at any of the granules `start..end`.
+pub spec fn has_no_fit(maps: [u8], count: Int, order: Order, start: Int, end: Int) -> Bool {
+  every granule: Size {
+    if start <= granule < end { not fits(maps, count, order, granule) }
   }
 }

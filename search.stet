@@ -1,10 +1,16 @@
 // Finds the lowest run of free granules that fits a request.
 
+part proofs/search
+
 import ./granules { occupied_word }
-import ./layout { Count, Layout, Level, Order, fan_out, span }
+import ./layout {
+  Count, Layout, Level, Order, fan_out, span, edge, node_at, spanned, divides_at, nodes_in,
+}
+import ./meaning
 import ./misses
 import ./occupancy { is_in_step }
 import ./reach
+import ./runs { is_aligned, room }
 import ./summaries { LongRuns, length_of, lengths }
 import ./words { all_ones, bits_from, gap_starts, multiples_of, has }
 
@@ -12,9 +18,19 @@ import ./words { all_ones, bits_from, gap_starts, multiples_of, has }
 pub data Request { count: Count, order: Order } where count >= 1
 
 // Whether the request could begin at this granule.
-pub spec fn Request.allows(self, start: Int) -> Bool {
-  opaque
-  start % (1 << @order) == 0
+pub spec fn Request.allows(self, start: Int) -> Bool { is_aligned(@order, start) }
+
+// Whether no fit begins at any of the granules `start..end`.
+pub spec fn Request.has_no_fit(self, maps: [u8], start: Int, end: Int) -> Bool {
+  runs.has_no_fit(maps, @count, @order, start, end)
+}
+
+// Whether a search of the granules `start..end` has passed over no fit.
+pub spec fn Request.finds(self, maps: [u8], start: Int, end: Int, found: Count?) -> Bool {
+  match found {
+    some(granule) => @allows(granule) and @has_no_fit(maps, start, granule)
+    none => @has_no_fit(maps, start, end)
+  }
 }
 
 // The first granule from `start` on where the request could begin.
@@ -41,7 +57,14 @@ pub inline fn LastFit.find(
   layout: Layout,
   request: Request,
 ) -> Count? {
-  proved require is_in_step(layout, front)
+  proved require is_in_step(layout, front), request.order <= layout.max_order
+  proved require @word < layout.words
+  claim if result is some(start) {
+    @word == start / 64 and @request == request
+  } else {
+    identical(self, old self)
+  }
+
   claim is_in_step(layout, front) and layout.wrote_only([:summaries, :misses], old front, front)
   claim if result is some(start) { request.allows(start) }
 
@@ -56,10 +79,11 @@ pub inline fn LastFit.find(
 // Returns the first granule of the lowest run that fits. It edits the front only to record misses
 // and to bring the summaries up to date.
 inline fn find(edit front: [u8], layout: Layout, request: Request) -> Count? {
-  proved require is_in_step(layout, front)
+  proved require is_in_step(layout, front), request.order <= layout.max_order
   claim is_in_step(layout, front) and layout.wrote_only([:summaries, :misses], old front, front)
   claim if result is some(start) { request.allows(start) }
 
+  proof layout.is_under_top()
   if request.count > reach.long {
     summaries.catch_up(edit front, layout)
     return find_long(edit front, layout, request, layout.top_level, 0)
@@ -78,8 +102,14 @@ inline fn find_short(
   first: Count,
 ) -> Count? {
   require request.count <= reach.long
-  claim layout.wrote_only([:misses], old front, front)
-  claim if result is some(start) { request.allows(start) }
+  proved require can_search(layout, front, request), layout.has_family(level, first)
+  claim layout.wrote_only([:misses], old front, front) and misses.are_true(layout, front)
+  claim request.finds(
+    layout.bitmaps(front),
+    edge(level, first),
+    edge(level, first + fan_out),
+    result,
+  )
 
   match level {
     0 => find_in_words(front, layout, request, first)
@@ -90,7 +120,9 @@ inline fn find_short(
       request,
       2,
       first,
-      (edit inner, shape, wanted, _, below) => find_in_groups(edit inner, shape, wanted, below),
+      (edit inner, shape, wanted, lower, below) => {
+        if lower == 1 { find_in_groups(edit inner, shape, wanted, below) } else { never }
+      },
     )
     else => find_high(edit front, layout, request, level, first)
   }
@@ -105,8 +137,14 @@ simd fn find_high(
 ) -> Count? {
   require request.count <= reach.long, level >= 1
   decreases level
-  claim layout.wrote_only([:misses], old front, front)
-  claim if result is some(start) { request.allows(start) }
+  proved require can_search(layout, front, request), layout.has_family(level, first)
+  claim layout.wrote_only([:misses], old front, front) and misses.are_true(layout, front)
+  claim request.finds(
+    layout.bitmaps(front),
+    edge(level, first),
+    edge(level, first + fan_out),
+    result,
+  )
 
   find_in_nodes(
     edit front,
@@ -130,8 +168,10 @@ inline fn find_in_groups(
   request: Request,
   first: Count,
 ) -> Count? {
-  claim layout.wrote_only([:misses], old front, front)
-  claim if result is some(start) { request.allows(start) }
+  require request.count <= reach.long
+  proved require can_search(layout, front, request), layout.has_family(1, first)
+  claim layout.wrote_only([:misses], old front, front) and misses.are_true(layout, front)
+  claim request.finds(layout.bitmaps(front), edge(1, first), edge(1, first + fan_out), result)
 
   find_in_nodes(
     edit front,
@@ -139,11 +179,14 @@ inline fn find_in_groups(
     request,
     1,
     first,
-    (edit inner, shape, wanted, _, below) => find_in_words(inner, shape, wanted, below),
+    (edit inner, shape, wanted, lower, below) => {
+      if lower == 0 { find_in_words(inner, shape, wanted, below) } else { never }
+    },
   )
 }
 
-// Tries each upper node of a family that may have a fit. `find_below` is given its first child.
+// Tries each upper node of a family that may have a fit. `find_below` is given the level below
+// and the node's first child. It captures nothing, since a proof would know nothing of that.
 inline fn find_in_nodes(
   edit front: [u8],
   layout: Layout,
@@ -152,13 +195,29 @@ inline fn find_in_nodes(
   first: Count,
   find_below: fn(edit [u8], Layout, Request, Level, Count) -> Count?,
 ) -> Count? {
-  require level >= 1
+  require level >= 1, request.count <= reach.long
+  spec maps = layout.bitmaps(old front)
+  proved require can_search(layout, front, request), layout.has_family(level, first)
+  claim layout.wrote_only([:misses], old front, front) and misses.are_true(layout, front)
+  claim request.finds(
+    layout.bitmaps(front),
+    edge(level, first),
+    edge(level, first + fan_out),
+    result,
+  )
 
   var candidates = reach.at_least(front, layout, level, first, request.count)
+  proof listed(layout, front, request, level, first, first, candidates)
   while candidates != 0 {
-    invariant layout.wrote_only([:misses], old front, front)
+    invariant layout.wrote_only([:misses], old front, front) and misses.are_true(layout, front)
+    invariant are_candidates(layout, maps, request, level, first, first, candidates)
 
     node = first + candidates.trailing_zeros()
+    proof {
+      took_candidate(layout, maps, request, level, first, first, candidates)
+      misses.ruled_out(layout, front, level, node, request.order, request.count)
+    }
+
     candidates &= candidates - 1
     if misses.rules_out(front, layout, level, node, request.order, request.count) { continue }
     if find_below(edit front, layout, request, level - 1, node * fan_out) is some(start) {
@@ -168,29 +227,47 @@ inline fn find_in_nodes(
     misses.record(edit front, layout, level, node, request.order, request.count)
   }
 
+  proof ran_out(layout, maps, request, level, first, first)
   none
 }
 
 // Tries the words from `lowest` to the end of its group.
 inline fn find_in_words(front: [u8], layout: Layout, request: Request, lowest: Count) -> Count? {
-  claim if result is some(start) { request.allows(start) }
+  spec maps = layout.bitmaps(front)
+  proved require can_search(layout, front, request),
+    lowest < layout.words,
+    request.count <= reach.long
+  claim request.finds(maps, edge(0, lowest), edge(0, lowest / fan_out * fan_out + fan_out), result)
 
   first = lowest & ~(fan_out - 1)
   var candidates =
     reach.at_least(front, layout, 0, first, request.count) & bits_from(lowest % fan_out)
+  proof {
+    words.bitwise(
+      reach.at_least(front, layout, 0, first, request.count),
+      bits_from(lowest % fan_out),
+    )
+    listed(layout, front, request, 0, first, lowest, candidates)
+  }
+
   while candidates != 0 {
+    invariant are_candidates(layout, maps, request, 0, first, lowest, candidates)
+
     index = first + candidates.trailing_zeros()
+    proof took_candidate(layout, maps, request, 0, first, lowest, candidates)
     candidates &= candidates - 1
     if find_in_word(front, layout, request, index) is some(start) { return start }
   }
 
+  proof ran_out(layout, maps, request, 0, first, lowest)
   none
 }
 
 // Returns the lowest short fit that starts in one word, even if it ends in the next.
 inline fn find_in_word(front: [u8], layout: Layout, request: Request, index: Count) -> Count? {
   require request.count <= reach.long
-  claim if result is some(start) { request.allows(start) }
+  proved require front.size == layout.front_size, index < layout.words
+  claim request.finds(layout.bitmaps(front), 64 * index, 64 * index + 64, result)
 
   base = index * 64
   aligned = if request.order < 6 {
@@ -208,6 +285,7 @@ inline fn find_in_word(front: [u8], layout: Layout, request: Request, index: Cou
     words.bitwise(starts & aligned, with_room)
     words.lowest_bit(fits)
     aligned_bits(request, index, aligned)
+    fits_in_word(layout.bitmaps(front), request, index)
   }
 
   if fits != 0 { base + fits.trailing_zeros() } else { none }
@@ -222,7 +300,10 @@ simd fn find_long(
   first: Count,
 ) -> Count? {
   decreases level
-  claim layout.wrote_only([:misses], old front, front)
+  proved require can_search(layout, front, request),
+    layout.has_family(level, first),
+    request.count > reach.long
+  claim layout.wrote_only([:misses], old front, front) and misses.are_true(layout, front)
   claim if result is some(start) { request.allows(start) }
 
   if level == 0 {
@@ -230,9 +311,11 @@ simd fn find_long(
   }
 
   end = first + layout.family_size(level, first)
+  proof layout.has_parents(level - 1)
   var node = first
   while node < end {
-    invariant layout.wrote_only([:misses], old front, front)
+    invariant layout.wrote_only([:misses], old front, front) and misses.are_true(layout, front)
+    invariant first <= node
 
     node = next_promising(front, layout, request, level, node, end)
 
@@ -263,6 +346,7 @@ inline fn next_promising(
   end: Count,
 ) -> Count {
   require first < end <= first + fan_out
+  claim first <= result < end
 
   longest = lengths(front, layout, :longest, level, first, end - 1)
   trailing = lengths(front, layout, :trailing, level, first, end - 1)
@@ -271,11 +355,17 @@ inline fn next_promising(
   // A run that covers a whole node may go on through any number of others.
   needed = u64(min(request.count, span(level)))
   var promising = u64(1) << (end - 1 - first)
+  proof words.first_bit(end - 1 - first)
   for i in 0..end - 1 - first {
+    invariant has(promising, end - 1 - first)
+
     joined = trailing.load_le64(8 * i).saturating_add(next_leading.load_le64(8 * i))
-    promising |= u64(max(longest.load_le64(8 * i), joined) >= needed) << i
+    is_promising = max(longest.load_le64(8 * i), joined) >= needed
+    proof words.shifted_in(promising, i, is_promising)
+    promising |= u64(is_promising) << i
   }
 
+  proof words.lowest_bit(promising)
   first + promising.trailing_zeros()
 }
 
@@ -314,16 +404,4 @@ inline fn find_in_group(front: [u8], layout: Layout, request: Request, group: Co
   }
 
   none
-}
-
-proof fn aligned_bits(request: Request, index: Count, aligned: u64) {
-  require if request.order < 6 {
-    aligned == multiples_of(request.order)
-  } else {
-    aligned == u64(request.allows(index * 64))
-  }
-
-  claim every bit in 0..64 { has(aligned, bit) == request.allows(index * 64 + bit) } by {
-    cases request.order
-  }
 }

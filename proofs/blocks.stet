@@ -155,9 +155,13 @@ proof fn freed_short(
   require (end - 1) / 64 == low / 64
     or reach_at(layout, reaches, 0, low / 64 + 1) >= (low + length) % 64
 
-  claim reach.covers(layout, now, reaches)
+  require misses.has_only_forgotten(layout, before, after)
+  require misses.are_forgotten(layout, after, low, end, layout.top_level)
+
+  claim reach.covers(layout, now, reaches) and misses.are_true(layout, after)
 
   prove end <= low + length
   runs.after_freeing_between(was, now, start, end, low, low + length)
+  misses.after_change(layout, before, after, low, end)
   reach.after_freeing(layout, was, now, layout.reaches(before), reaches, low, end)
 }

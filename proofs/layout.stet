@@ -139,3 +139,45 @@ pub proof fn are_in_parents(start: Size, end: Size, level: Level, first: Count, 
     locate(level - 1, granule)
   }
 }
+
+// A node's granules end where the next one's begin, and are those of a family on the level below.
+pub proof fn spanned(level: Level, node: Int) {
+  claim edge(level, node) == node * span(level)
+    and edge(level, node + 1) == edge(level, node) + span(level)
+  claim level > 0 or edge(level, node) == 64 * node
+  claim level == 0
+      or (edge(level - 1, node * fan_out) == edge(level, node)
+        and edge(level - 1, node * fan_out + fan_out) == edge(level, node + 1)) by {
+    unfold edge(level, node)
+    unfold edge(level, node + 1)
+    unfold edge(level - 1, node * fan_out)
+    unfold edge(level - 1, node * fan_out + fan_out)
+    cases level
+  }
+}
+
+pub proof fn divides_at(level: Level, node: Int) {
+  claim every granule: Size {
+    (node_at(level, granule) < node) == (granule < edge(level, node))
+  } by {
+    unfold node_at(level, granule)
+    unfold edge(level, node)
+    cases level
+  }
+}
+
+// The top family has every granule.
+pub proof fn Layout.is_under_top(self) {
+  claim @has_family(@top_level, 0) and edge(@top_level, 0) == 0
+  claim @granules
+      <= 64 * @words
+      <= edge(@top_level, nodes_in(@granules, @top_level))
+      <= edge(@top_level, fan_out) by {
+    unfold nodes_in(@granules, @top_level)
+    unfold edge(@top_level, nodes_in(@granules, @top_level))
+    unfold edge(@top_level, fan_out)
+    cases @top_level
+  }
+
+  @has_ancestor(@top_level, 0)
+}

@@ -29,9 +29,12 @@ proof fn filled(layout: Layout, before: [u8], after: [u8], first: Count, end: Co
   require leads_to_runs(layout, before), marked(was, now, 64 * first, 64 * end, occupied: true)
   require reach.has_words(layout, layout.reaches(before), layout.reaches(after), first, end, 0)
 
-  claim reach.covers(layout, now, layout.reaches(after))
+  require misses.has_only_forgotten(layout, before, after)
+
+  claim reach.covers(layout, now, layout.reaches(after)) and misses.are_true(layout, after)
 
   runs.after_occupying(was, now)
+  misses.after_occupying(layout, before, after)
   prove every granule in 64 * first..64 * end { room(now, granule) == 0 } by {
     unfold room(now, granule)
   }
@@ -55,11 +58,15 @@ proof fn emptied(layout: Layout, before: [u8], after: [u8], first: Count, end: C
     reach.all_free,
   )
 
-  claim reach.covers(layout, now, layout.reaches(after))
+  require misses.has_only_forgotten(layout, before, after)
+  require misses.are_forgotten(layout, after, 64 * first, 64 * end, layout.top_level)
+
+  claim reach.covers(layout, now, layout.reaches(after)) and misses.are_true(layout, after)
 
   layout.is_counted(0)
   runs.after_freeing(was, now, 64 * first, 64 * end)
   runs.stop_at(was, 64 * first - 1)
+  misses.after_change(layout, before, after, 64 * first, 64 * end)
   reach.after_freeing(
     layout,
     was,
@@ -107,7 +114,13 @@ proof fn released(
       >= reach_for(previous, previous.leading_zeros() + length)
   }
 
-  claim reach.covers(layout, now, reaches)
+  require misses.has_only_forgotten(layout, before, after)
+  require misses.are_forgotten(layout, after, 64 * index, 64 * index + 64, layout.top_level)
+  require if is_joined {
+    misses.are_forgotten(layout, after, 64 * index - 64, 64 * index, layout.top_level)
+  }
+
+  claim reach.covers(layout, now, reaches) and misses.are_true(layout, after)
 
   (start, end) = (64 * index + first, 64 * index + bits.bit_width())
   own = 64 * index + below.bit_width()
@@ -129,6 +142,7 @@ proof fn released(
     runs.measure(now, granule)
   }
 
+  misses.after_change(layout, before, after, low, end)
   reach.after_freeing(layout, was, now, layout.reaches(before), reaches, low, end)
 }
 
@@ -144,6 +158,7 @@ pub proof fn kept_occupied(layout: Layout, before: [u8], after: [u8]) {
   claim is_in_step(layout, after)
 
   runs.after_occupying(was, now)
+  misses.after_occupying(layout, before, after)
   reach.after_occupying(layout, was, now, layout.reaches(before), layout.reaches(after))
 }
 
@@ -152,9 +167,11 @@ pub proof fn began(layout: Layout, front: [u8]) {
   require front.size == layout.front_size, every byte in layout.reaches(front) { byte == 0 }
   require every granule: Size { is_occupied(layout.bitmaps(front), granule) }
   require every byte in layout.stale(front) { byte == 0 }
+  require every byte in layout.missed(front) { byte == 0 }
   claim is_in_step(layout, front)
 
   summaries.cleared_flags(layout, layout.stale(front))
+  misses.cleared(layout, front)
   reach.cleared(layout, layout.reaches(front))
   reach.covers_nothing(layout, layout.bitmaps(front), layout.reaches(front))
 }

@@ -157,3 +157,11 @@ pub proof fn next_bit(word: u64) {
     has(word & (word - 1), bit) == (has(word, bit) and bit != word.trailing_zeros())
   } by bits
 }
+
+pub proof fn shifted_in(word: u64, at: Bit, is_set: Bool) {
+  claim every bit in 0..64 {
+    has(word | (u64(is_set) << at), bit) == (has(word, bit) or (is_set and bit == at))
+  } by bits
+}
+
+pub proof fn first_bit(at: Bit) { claim has(u64(1) << at, at) by bits }
