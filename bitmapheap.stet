@@ -65,7 +65,7 @@ pub type BitmapHeap {
   claim is_sound(bitmaps_in(@layout, @region), @layout.granules)
   claim is_valid(@layout, bitmaps_in(@layout, @region))
   claim occupancy.is_in_step(@layout, @region[..@layout.front_size])
-  claim @last_fit.word < @layout.words
+  claim @last_fit.is_true(@layout, bitmaps_in(@layout, @region))
   claim @free_granules == free_below(bitmaps_in(@layout, @region), @layout.granules)
   claim @latest.size == 0
     or @latest.size == contents.size_at(@layout, bitmaps_in(@layout, @region), @latest.offset)
@@ -114,6 +114,14 @@ pub inline fn BitmapHeap.allocate(edit self, size: Int, alignment: Int = 1) -> S
     @has_blocks_of(old self)
   }
 
+  claim if size >= 1 and alignment.is_power_of_two() and rounded <= 64 * @layout.granule {
+    every offset: Int {
+      if offset % alignment == 0 and (old self).has_room(offset, rounded) {
+        succeeds and result <= offset
+      }
+    }
+  }
+
   claim @past_front() == (old self).past_front()
   claim never allocates
 
@@ -121,21 +129,25 @@ pub inline fn BitmapHeap.allocate(edit self, size: Int, alignment: Int = 1) -> S
   if not alignment.is_power_of_two() { fail :bad_alignment }
   count = @layout.granules_for(size)
   order = @layout.order_for(alignment)
+  spec before = @maps()
+  proof contents.room_is_a_fit(@layout, before, alignment, count)
+  prove (count <= 64) == (rounded <= 64 * @layout.granule)
   if count > @free_granules or order > @layout.max_order { fail :no_room }
 
-  spec before = @maps()
   request = Request { count, order }
   start = blocks.allocate(edit @region[..@layout.front_size], @layout, edit @last_fit, request)
     else fail :no_room
   @free_granules -= count
   @latest = in_bytes(@layout, start, count)
   proof {
+    runs.after_occupying(before, @maps())
     contents.measured(@layout, before, start)
     contents.after_rewrite(@layout, before, @maps(), start, count)
     contents.room_in_bytes(@layout, before, start, count)
     contents.sized(@layout, before, @latest.offset)
     unfold runs.is_aligned(order, start)
     @layout.aligns(alignment, start)
+    contents.in_order(@layout, start)
   }
 
   @latest.offset
@@ -235,6 +247,7 @@ pub simd fn BitmapHeap.extend(edit self, offset: Int, size: Int) fails Refusal {
   if end < new_end {
     if not granules.are_free(@front(), @layout, end, new_end) { fail :no_room }
     occupancy.occupy(edit @region[..@layout.front_size], @layout, end, new_end)
+    proof runs.after_occupying(before, @maps())
     @free_granules -= new_end - end
   }
 

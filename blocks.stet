@@ -30,8 +30,9 @@ pub inline fn allocate(
   require front.size == layout.front_size
   spec before = layout.bitmaps(old front)
   proved require is_sound(before, layout.granules), is_in_step(layout, front)
-  proved require request.order <= layout.max_order, last.word < layout.words
-  claim last.word < layout.words
+  proved require request.order <= layout.max_order, last.is_true(layout, before)
+  claim last.is_true(layout, before)
+  claim request.count > reach.long or request.finds(before, 0, layout.granules, result)
   claim is_in_step(layout, front)
   claim if result is some(start) {
     request.allows(start) and made_block(before, layout.bitmaps(front), start, request.count)
@@ -78,8 +79,9 @@ simd fn allocate_any(
 ) -> Count? {
   spec before = layout.bitmaps(old front)
   proved require is_sound(before, layout.granules), is_in_step(layout, front)
-  proved require request.order <= layout.max_order, last.word < layout.words
-  claim last.word < layout.words
+  proved require request.order <= layout.max_order, last.is_true(layout, before)
+  claim last.is_true(layout, before)
+  claim request.count > reach.long or request.finds(before, 0, layout.granules, result)
   claim is_in_step(layout, front)
   claim if result is some(start) {
     request.allows(start) and made_block(before, layout.bitmaps(front), start, request.count)
@@ -97,6 +99,7 @@ simd fn allocate_short<levels>(edit front: [u8], layout: Layout, count: Reach) -
   proved require levels == layout.top_level + 1,
     is_sound(maps, layout.granules),
     is_in_step(layout, front)
+  claim runs.has_no_fit(maps, count, 0, 0, result else layout.granules)
   claim is_in_step(layout, front)
   claim if result is some(start) {
     made_block(maps, layout.bitmaps(front), start, count)
@@ -104,6 +107,7 @@ simd fn allocate_short<levels>(edit front: [u8], layout: Layout, count: Reach) -
     layout.bitmaps(front) == maps
   }
 
+  proof unfold reach.covers(layout, maps, layout.reaches(front))
   var path = try reach.first_path<levels>(front, layout, count)
 
   // A fit begins in this word, so the lowest gap is one, even if it runs past the word's end.
@@ -112,6 +116,7 @@ simd fn allocate_short<levels>(edit front: [u8], layout: Layout, count: Reach) -
   before = granules.load(front, layout, index)
   bit: Bit = gap_starts(before.occupied, count).trailing_zeros()
   start = index * 64 + bit
+  proof lowest_gap(maps, index, count)
   was_long = reach.of_node(front, layout, 0, index) >= reach.long
   bits = bits_through(count - 1)
 

@@ -3,10 +3,11 @@
 
 part proofs/contents
 
-import ./layout { Count, Layout }
+import ./layout { Count, Layout, whole }
 import ./meaning {
   continues, has_start, is_free_run, is_occupied, is_sound, marked, rewrote, runs_to,
 }
+import ./runs
 
 // The granules under the front are occupied and start no block. Past them, each occupied granule is
 // in a block.
@@ -59,7 +60,7 @@ pub spec fn size_at(layout: Layout, maps: [u8], offset: Int) -> Int {
 // Whether the `size` bytes at `offset` are whole granules, all of which are free.
 pub spec fn has_room(layout: Layout, maps: [u8], offset: Int, size: Int) -> Bool {
   opaque
-  offset >= 0
+  0 <= offset <= layout.granules * layout.granule
     and offset % layout.granule == 0
     and size % layout.granule == 0
     and is_free_run(maps, offset / layout.granule, (offset + size) / layout.granule)

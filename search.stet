@@ -47,6 +47,10 @@ pub type LastFit { pub readonly request: Request, pub readonly word: Count }
 
 pub fn LastFit.new() -> LastFit { LastFit { request: Request { count: 1, order: 0 }, word: 0 } }
 
+pub spec fn LastFit.is_true(self, layout: Layout, maps: [u8]) -> Bool {
+  @word < layout.words and (@request.count > reach.long or @request.has_no_fit(maps, 0, 64 * @word))
+}
+
 pub inline fn LastFit.forget(edit self) { @word = 0 }
 
 // Does what `find` does. A series of aligned requests goes on from word to word, and doesn't pass
@@ -58,7 +62,7 @@ pub inline fn LastFit.find(
   request: Request,
 ) -> Count? {
   proved require is_in_step(layout, front), request.order <= layout.max_order
-  proved require @word < layout.words
+  proved require @is_true(layout, layout.bitmaps(front))
   claim if result is some(start) {
     @word == start / 64 and @request == request
   } else {
@@ -67,9 +71,16 @@ pub inline fn LastFit.find(
 
   claim is_in_step(layout, front) and layout.wrote_only([:summaries, :misses], old front, front)
   claim if result is some(start) { request.allows(start) }
+  claim request.count > reach.long
+    or request.finds(layout.bitmaps(front), 0, layout.granules, result)
 
   may_resume =
     @word > 0 and @request.count <= request.count <= reach.long and @request.order <= request.order
+  proof {
+    spanned(0, @word)
+    if may_resume { runs.aligned_less(@request.order, request.order) }
+  }
+
   nearby = if may_resume { find_in_words(front, layout, request, @word) } else { none }
   start = try (nearby else find(edit front, layout, request))
   (@request, @word) = (request, start / 64)
@@ -82,6 +93,8 @@ inline fn find(edit front: [u8], layout: Layout, request: Request) -> Count? {
   proved require is_in_step(layout, front), request.order <= layout.max_order
   claim is_in_step(layout, front) and layout.wrote_only([:summaries, :misses], old front, front)
   claim if result is some(start) { request.allows(start) }
+  claim request.count > reach.long
+    or request.finds(layout.bitmaps(front), 0, layout.granules, result)
 
   proof layout.is_under_top()
   if request.count > reach.long {
@@ -285,7 +298,7 @@ inline fn find_in_word(front: [u8], layout: Layout, request: Request, index: Cou
     words.bitwise(starts & aligned, with_room)
     words.lowest_bit(fits)
     aligned_bits(request, index, aligned)
-    fits_in_word(layout.bitmaps(front), request, index)
+    fits_in_word(layout.bitmaps(front), request.count, index)
   }
 
   if fits != 0 { base + fits.trailing_zeros() } else { none }

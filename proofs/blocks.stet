@@ -165,3 +165,17 @@ proof fn freed_short(
   misses.after_change(layout, before, after, low, end)
   reach.after_freeing(layout, was, now, layout.reaches(before), reaches, low, end)
 }
+
+// No run of `count` granules begins below a word's lowest gap.
+proof fn lowest_gap(maps: [u8], index: Count, count: Reach) {
+  spec gaps = gap_starts(occupied_bits(maps, index), count)
+
+  require 1 <= count <= reach.long
+
+  claim every granule in 64 * index..64 * index + gaps.trailing_zeros() {
+    room(maps, granule) < count
+  }
+
+  words.lowest_bit(gaps)
+  search.fits_in_word(maps, count, index)
+}

@@ -171,6 +171,7 @@ pub proof fn sized(layout: Layout, maps: [u8], offset: Int) {
 }
 
 pub proof fn room_in_bytes(layout: Layout, maps: [u8], start: Size, count: Int) {
+  require start <= layout.granules
   claim has_room(layout, maps, start * layout.granule, count * layout.granule)
     == is_free_run(maps, start, start + count)
 
@@ -178,11 +179,6 @@ pub proof fn room_in_bytes(layout: Layout, maps: [u8], start: Size, count: Int) 
   whole(start, layout.granule)
   whole(count, layout.granule)
   whole(start + count, layout.granule)
-}
-
-pub proof fn whole(count: Int, granule: Int) {
-  require granule >= 1
-  claim count * granule % granule == 0 and count * granule / granule == count
 }
 
 pub proof fn is_past_front(layout: Layout, maps: [u8], start: Size) {
@@ -243,7 +239,8 @@ pub proof fn room_between_blocks(
 
   (start, end) = (offset / layout.granule, offset / layout.granule + size / layout.granule)
   prove offset == start * layout.granule and offset + size == end * layout.granule
-  room_in_bytes(layout, maps, start, end - start)
+  unfold has_room(layout, maps, offset, size)
+  whole(end, layout.granule)
   prove (layout.front_size <= offset) == (layout.first_usable() <= start)
   prove (offset + size <= region_size) == (end <= layout.granules)
   unfold is_valid(layout, maps)
@@ -292,4 +289,43 @@ proof fn owned(layout: Layout, maps: [u8], granule: Count) {
   unfold is_valid(layout, maps)
   if continues(maps, granule) { owned(layout, maps, granule - 1) }
   measured(layout, maps, first)
+}
+
+// Wherever there's room for a request in bytes, it fits in granules, and isn't refused out of hand.
+pub proof fn room_is_a_fit(layout: Layout, maps: [u8], alignment: Int, count: Int) {
+  spec order = layout.order_for(alignment)
+
+  require is_valid(layout, maps), alignment.is_power_of_two(), count >= 1
+
+  claim every offset: Int {
+    start = offset / layout.granule
+    if offset % alignment == 0 and has_room(layout, maps, offset, count * layout.granule) {
+      start * layout.granule == offset
+        and 0 <= start < layout.granules
+        and runs.fits(maps, count, order, start)
+        and count <= free_below(maps, layout.granules)
+        and order <= layout.max_order
+    }
+  } by {
+    first = offset / layout.granule
+    unfold has_room(layout, maps, offset, count * layout.granule)
+    unfold is_valid(layout, maps)
+    prove first * layout.granule == offset and first >= 0
+    whole(first + count, layout.granule)
+    prove is_free_run(maps, first, first + count)
+    prove not is_occupied(maps, first)
+    prove first <= layout.granules
+    prove first > 0 and first + count <= layout.granules
+    runs.measure(maps, first)
+    counted(maps, first, first + count, layout.granules)
+    layout.aligns(alignment, first)
+    unfold runs.is_aligned(order, first)
+    layout.is_low_order(order, first)
+  }
+}
+
+pub proof fn in_order(layout: Layout, start: Count) {
+  claim every offset: Int {
+    if offset >= 0 and start <= offset / layout.granule { start * layout.granule <= offset }
+  }
 }

@@ -181,3 +181,23 @@ pub proof fn Layout.is_under_top(self) {
 
   @has_ancestor(@top_level, 0)
 }
+
+pub proof fn whole(count: Int, granule: Int) {
+  require granule >= 1
+  claim count * granule % granule == 0 and count * granule / granule == count
+}
+
+// Past granule 0, none is aligned to more than the highest order.
+pub proof fn Layout.is_low_order(self, order: Order, granule: Count) {
+  require 0 < granule < @granules, granule % (1 << order) == 0
+  claim order <= @max_order
+
+  prove 1 << order <= granule
+
+  is_narrow(@granules, order)
+}
+
+proof fn is_narrow(granules: Count, order: Order) {
+  require 1 << order < granules
+  claim order <= u64(granules / 2).bit_width() by bits
+}

@@ -108,3 +108,16 @@ pub proof fn at_word_ends(maps: [u8], index: Size) {
   words.highest_bit(word)
   prove ((word >> 63) != 0) == has(word, 63) by bits
 }
+
+pub proof fn aligned_less(lower: Order, order: Order) {
+  require lower <= order
+  claim every granule: Size {
+    if is_aligned(order, granule) { is_aligned(lower, granule) }
+  } by {
+    unfold is_aligned(order, granule)
+    unfold is_aligned(lower, granule)
+    shift_of_sum(order - lower, lower)
+    prove granule == granule / (1 << order) * (1 << (order - lower)) * (1 << lower)
+    whole(granule / (1 << order) * (1 << (order - lower)), 1 << lower)
+  }
+}

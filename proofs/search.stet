@@ -122,22 +122,22 @@ proof fn ran_out(
 }
 
 // A free run has no occupied bit in its first word, and ends by the first in the next.
-proof fn fits_in_word(maps: [u8], request: Request, index: Count) {
+pub proof fn fits_in_word(maps: [u8], count: Count, index: Count) {
   spec beyond = meaning.occupied_bits(maps, index + 1).trailing_zeros()
-  spec lacking = max(request.count - 1 - beyond, 0)
+  spec lacking = max(count - 1 - beyond, 0)
 
-  require request.count <= reach.long
+  require 1 <= count <= reach.long
 
   claim every granule in 64 * index..64 * index + 64 {
-    if room(maps, granule) >= request.count {
-      words.has_gap(meaning.occupied_bits(maps, index), granule % 64, request.count)
+    if room(maps, granule) >= count {
+      words.has_gap(meaning.occupied_bits(maps, index), granule % 64, count)
         and has(all_ones >> lacking, granule % 64)
     }
   } by {
     runs.measure(maps, granule)
     runs.at_word_ends(maps, index + 1)
     prove granule % 64 < 64 - lacking
-    prove every bit in granule % 64..min(granule % 64 + request.count, 64) {
+    prove every bit in granule % 64..min(granule % 64 + count, 64) {
       not has(meaning.occupied_bits(maps, index), bit)
     } by {
       prove not meaning.is_occupied(maps, 64 * index + bit)
