@@ -21,10 +21,7 @@ pub spec fn is_in_step(layout: Layout, front: [u8]) -> Bool {
 
 // The part of that which also holds between the steps of a change.
 pub spec fn leads_to_runs(layout: Layout, front: [u8]) -> Bool {
-  front.size == layout.front_size
-    and reach.is_ordered(layout, layout.reaches(front))
-    and reach.covers(layout, layout.bitmaps(front), layout.reaches(front))
-    and misses.are_true(layout, front)
+  reach.is_true(layout, front) and misses.are_true(layout, front)
 }
 
 // Marks the free granules `start..end` as occupied. They're the first of a free run.

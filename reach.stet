@@ -471,6 +471,13 @@ pub spec fn covers(layout: Layout, maps: [u8], reaches: [u8]) -> Bool {
   }
 }
 
+// Whether no node's reach understates its runs.
+pub spec fn is_true(layout: Layout, front: [u8]) -> Bool {
+  front.size == layout.front_size
+    and is_ordered(layout, layout.reaches(front))
+    and covers(layout, layout.bitmaps(front), layout.reaches(front))
+}
+
 // Whether no node has more reach than the one above it, and the padding has none.
 pub spec fn is_ordered(layout: Layout, reaches: [u8]) -> Bool {
   is_ordered_but(layout, reaches, 0, 0, 0, 0)

@@ -7,8 +7,8 @@ import ./layout { Count, Order, whole }
 import ./meaning { is_free_run, is_occupied, marked, occupied_bits }
 import ./words { Bit, bits_from, has }
 
-// No heap has more granules.
-const limit = 1 << 48
+// This is well past any heap's last word.
+const limit = 1 << 49
 
 // How many granules are free, from this one up to the next that's occupied.
 pub spec fn room(maps: [u8], granule: Int) -> Int {

@@ -408,10 +408,13 @@ inline fn find_across_end(
 }
 
 inline fn find_in_group(front: [u8], layout: Layout, request: Request, group: Count) -> Count? {
+  proved require reach.is_true(layout, front), layout.has_family(0, group * fan_out)
   claim if result is some(start) { request.allows(start) }
 
   var runs = LongRuns(front, layout, group)
   while runs.next(front, layout) is some((run_start, run_end)) {
+    invariant runs.are_of(layout, layout.bitmaps(front), group)
+
     start = request.aligned(run_start)
     if start + request.count <= run_end { return start }
   }

@@ -5,15 +5,17 @@
 // leave the summaries as they are. The others only mark them stale, and they're brought up to date
 // before they're read.
 
-part proofs/stale
+part proofs/stale, proofs/long_runs
 
 import ./bitmap
 import ./granules { occupied_word }
 import ./layout {
-  Count, Layout, Length, Level, fan_out, group_granules, span, are_within, are_in_words,
-  are_in_parents, node_at, locate,
+  Count, Layout, Length, Level, fan_out, group_granules, span, are_within, edge, spanned,
+  divides_at, nodes_in, are_in_words, are_in_parents, node_at, locate,
 }
+import ./meaning { is_occupied, occupied_bits }
 import ./reach
+import ./runs as free_runs { room }
 import ./words { bits_above, bits_from, remove_lowest_run, has }
 
 // Lengths of free runs, in granules. A node that's all free has its span for all three.
@@ -121,7 +123,7 @@ pub inline fn mark_stale(edit front: [u8], layout: Layout, start: Count, end: Co
 }
 
 pub inline fn catch_up(edit front: [u8], layout: Layout) {
-  proved require front.size == layout.front_size, has_sound_flags(layout, layout.stale(front))
+  proved require reach.is_true(layout, front), has_sound_flags(layout, layout.stale(front))
   claim layout.wrote_only([:summaries], old front, front)
     and has_sound_flags(layout, layout.stale(front))
   claim every node: Count {
@@ -134,13 +136,14 @@ pub inline fn catch_up(edit front: [u8], layout: Layout) {
 
 // The longest free run in the whole heap.
 pub simd fn longest_free(edit front: [u8], layout: Layout) -> Int {
-  proved require front.size == layout.front_size, has_sound_flags(layout, layout.stale(front))
+  proved require reach.is_true(layout, front), has_sound_flags(layout, layout.stale(front))
   claim layout.wrote_only([:summaries], old front, front)
     and has_sound_flags(layout, layout.stale(front))
 
   short = Int(reach.of_heap(front, layout))
   if short < reach.long { return short }
   catch_up(edit front, layout)
+  proof layout.is_under_top()
   summarize(front, layout, layout.top_level, 0).longest
 }
 
@@ -148,36 +151,63 @@ pub simd fn longest_free(edit front: [u8], layout: Layout) -> Int {
 pub type LongRuns { base: Count, rest: u64, all_free: u64 }
 
 pub inline fn LongRuns.new(front: [u8], layout: Layout, group: Count) -> LongRuns {
+  proved require reach.is_true(layout, front), layout.has_family(0, group * fan_out)
+  claim result.are_of(layout, layout.bitmaps(front), group)
+  claim every granule in group * group_granules..(group + 1) * group_granules {
+    if room(layout.bitmaps(front), granule) >= reach.long { result.has_left(granule) }
+  }
+
   base = group * fan_out
-  LongRuns {
+  runs = LongRuns {
     base,
     rest: reach.at_least(front, layout, 0, base, reach.long),
     all_free: reach.at_least(front, layout, 0, base, reach.all_free),
   }
+
+  proof listed_runs(layout, front, group, runs)
+  runs
 }
 
 // Returns the start and the end of the next run that has a long stretch beginning in the group.
 // It's cut off at the group's edges.
 pub inline fn LongRuns.next(edit self, front: [u8], layout: Layout) -> (Size, Size)? {
+  spec maps = layout.bitmaps(front)
+  spec group = old @base / fan_out
+  proved require front.size == layout.front_size, @are_of(layout, maps, group)
+  claim @are_of(layout, maps, group) and @base == old @base
+  claim match result {
+    some((start, end)) => @have_passed(old self, maps, start, end)
+    none => every granule: Size { not (old self).has_left(granule) }
+  }
+
+  proof {
+    words.uniform()
+    unfold @are_of(layout, maps, group)
+  }
+
   if @rest == 0 { return none }
   first = @rest.trailing_zeros()
+  proof has_next_run(layout, maps, self)
   start = (@base + first + 1) * 64 - occupied_word(front, layout, @base + first).leading_zeros()
 
   stops = ~@all_free & bits_above(first)
   if stops == 0 {
     @rest = 0
+    proof passed_run(layout, maps, old self, self, start, (@base + fan_out) * 64)
     return (start, (@base + fan_out) * 64)
   }
 
   last = stops.trailing_zeros()
   @rest &= bits_from(last)
-  (start, (@base + last) * 64 + occupied_word(front, layout, @base + last).trailing_zeros())
+  end = (@base + last) * 64 + occupied_word(front, layout, @base + last).trailing_zeros()
+  proof passed_run(layout, maps, old self, self, start, end)
+  (start, end)
 }
 
 // Works out the stale summaries again, in and under the family that begins with `first`.
 simd fn refresh_family(edit front: [u8], layout: Layout, level: Level, first: Count) {
   require level >= 1
-  proved require front.size == layout.front_size, layout.has_family(level, first)
+  proved require reach.is_true(layout, front), layout.has_family(level, first)
   proved require has_sound_flags_below(layout, layout.stale(front), level, first, 0)
   decreases level
   claim layout.wrote_only([:summaries], old front, front)
@@ -243,6 +273,10 @@ inline fn summarize(front: [u8], layout: Layout, level: Level, first: Count) -> 
 }
 
 inline fn summarize_words(front: [u8], layout: Layout, first: Count) -> Summary {
+  spec maps = layout.bitmaps(front)
+  proved require reach.is_true(layout, front), layout.has_family(0, first)
+  claim result.bounds(maps, first * 64, first * 64 + group_granules)
+
   var summary = Summary {}, runs = LongRuns(front, layout, first / fan_out)
 
   // This is the end of a long run that has most of its granules in the group before.
@@ -251,12 +285,21 @@ inline fn summarize_words(front: [u8], layout: Layout, first: Count) -> Summary 
     summary.longest = summary.leading
   }
 
+  proof began_group(layout, front, runs, summary)
+  spec var seen = runs
   while runs.next(front, layout) is some((start, end)) {
+    invariant seen == runs and runs.base == first and runs.are_of(layout, maps, first / fan_out)
+    invariant bounds_passed(summary, maps, runs)
+
+    spec was = summary
     summary.longest = max(summary.longest, end - start)
     if start == first * 64 { summary.leading = end - start }
     if end == first * 64 + group_granules { summary.trailing = end - start }
+    proof added_run(maps, seen, runs, was, summary, start, end)
+    spec seen = runs
   }
 
+  proof ended_group(maps, seen, summary)
   summary
 }
 
@@ -333,4 +376,44 @@ pub spec fn has_marked(
         is_stale(layout, after, level, node_at(level, granule))
       }
     })
+}
+
+// Whether a summary of the granules `low..high` understates none of their long runs.
+spec fn Summary.bounds(self, maps: [u8], low: Int, high: Int) -> Bool {
+  are_bounds(maps, low, high, @leading, @longest, @trailing)
+}
+
+pub spec fn are_bounds(
+  maps: [u8],
+  low: Int,
+  high: Int,
+  leading: Int,
+  longest: Int,
+  trailing: Int,
+) -> Bool {
+  opaque
+  0 <= leading <= high - low
+    and 0 <= trailing <= high - low
+    and (every granule: Size {
+      bound_run(maps, granule, low, high, leading, longest, trailing)
+    })
+}
+
+// Whether they allow for the run from one granule on, if it's long and any of it is in `low..high`.
+pub spec fn bound_run(
+  maps: [u8],
+  start: Int,
+  low: Int,
+  high: Int,
+  leading: Int,
+  longest: Int,
+  trailing: Int,
+) -> Bool {
+  end = start + room(maps, start)
+  inside = min(end, high) - max(start, low)
+  end - start < reach.long
+    or inside <= 0
+    or (inside <= longest
+      and (start > low or inside <= leading)
+      and (end < high or inside <= trailing))
 }

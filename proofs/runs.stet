@@ -121,3 +121,12 @@ pub proof fn aligned_less(lower: Order, order: Order) {
     whole(granule / (1 << order) * (1 << (order - lower)), 1 << lower)
   }
 }
+
+// A run ends in the same place, from whichever of its granules it's measured.
+pub proof fn measure_inside(maps: [u8], start: Size, inside: Size) {
+  require start <= inside <= start + room(maps, start)
+  claim inside + room(maps, inside) == start + room(maps, start)
+
+  measure(maps, start)
+  measure(maps, inside)
+}
