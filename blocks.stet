@@ -147,6 +147,7 @@ simd fn allocate_short<levels>(edit front: [u8], layout: Layout, count: Reach) -
 
   proof {
     runs.after_occupying(maps, layout.bitmaps(front))
+    summaries.after_short_change(layout, old front, front)
     misses.after_occupying(layout, old front, front)
     reach.measured_word(layout.bitmaps(front), index, reach.of_word(occupied, next_occupied))
     if bit + count > 64 {

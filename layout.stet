@@ -81,7 +81,7 @@ pub type Layout {
   claim @missed_offsets[0] + @upper_nodes <= @bitmaps_offset and @bitmaps_offset % 8 == 0
   claim @stale_origin == 8 * (@bitmaps_offset + 16 * (@words + 1)) - lanes_in(@granules, 0)
   claim 8 * @lengths_offset == @stale_origin + @missed_offsets[0]
-  claim @bitmaps_offset + 16 * (@words + 1) <= @lengths_offset
+  claim @bitmaps_offset + 16 * (@words + 1) <= @lengths_offset and @lengths_offset % 8 == 0
   claim @misses_offset == @lengths_offset + 3 * 8 * @upper_nodes
   claim @misses_offset + 2 * @max_order * @upper_nodes <= @front_size
 
@@ -322,6 +322,11 @@ pub spec fn Layout.flag_number(self, level: Level, node: Int) -> Int {
 
 // An upper node's place in the others.
 pub spec fn Layout.upper_number(self, level: Level, node: Int) -> Int { @upper_below[level] + node }
+
+// Where one of an upper node's lengths is in their table.
+pub spec fn Layout.length_place(self, length: Length, level: Level, node: Int) -> Int {
+  8 * (Int(length) * @upper_nodes + @upper_number(level, node))
+}
 
 // The node of this level that has a granule.
 pub spec fn node_at(level: Int, granule: Int) -> Int {

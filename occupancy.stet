@@ -16,7 +16,7 @@ import ./words { Bit, all_ones, bits_from, bits_through, has }
 
 // Whether the tree is as the searches need it to be.
 pub spec fn is_in_step(layout: Layout, front: [u8]) -> Bool {
-  leads_to_runs(layout, front) and summaries.has_sound_flags(layout, layout.stale(front))
+  leads_to_runs(layout, front) and summaries.are_true(layout, front)
 }
 
 // The part of that which also holds between the steps of a change.
@@ -42,6 +42,7 @@ pub inline fn occupy(edit front: [u8], layout: Layout, start: Count, end: Count)
   proof words.bitwise(head, tail)
   occupy_bits(edit front, layout, first, if first == last { head & tail } else { head })
   if first < last { occupy_rest(edit front, layout, first + 1, last, tail) }
+  proof occupied(layout, old front, front)
   if was_long { summaries.mark_stale(edit front, layout, start, end) }
 }
 
@@ -61,8 +62,10 @@ pub inline fn occupy_within(edit front: [u8], layout: Layout, start: Count, end:
   if is_open and follows_free(front, layout, index) {
     was_long = reach.of_node(front, layout, 0, index - 1) >= reach.long
     if was_long { summaries.mark_stale(edit front, layout, start, end) }
+    spec partly = front
     proof words.uniform()
     occupy_rest(edit front, layout, index - 1, index - 1, 0)
+    proof occupied(layout, partly, front)
   }
 }
 
@@ -96,6 +99,7 @@ pub inline fn release(edit front: [u8], layout: Layout, start: Count, end: Count
     if first == last { head & tail } else { head },
   )
   if length >= reach.long { summaries.mark_stale(edit front, layout, start, end) }
+  proof summarized(layout, old front, front, start, end, is_long: length >= reach.long)
 }
 
 inline fn occupy_bits(edit front: [u8], layout: Layout, index: Count, bits: u64) {
@@ -170,6 +174,7 @@ inline fn release_bits(
       == (is_occupied(before, granule) and not (granule / 64 == index and has(bits, granule % 64)))
   }
 
+  claim result >= reach.long or is_in_short_run(layout.bitmaps(front), 64 * index + first)
   claim kept_starts(before, layout.bitmaps(front))
   claim leads_to_runs(layout, front)
     and layout.wrote_only([:bitmaps, :reaches, :misses], old front, front)

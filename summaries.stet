@@ -5,13 +5,13 @@
 // leave the summaries as they are. The others only mark them stale, and they're brought up to date
 // before they're read.
 
-part proofs/stale, proofs/long_runs
+part proofs/stale, proofs/long_runs, proofs/families, proofs/summaries
 
 import ./bitmap
 import ./granules { occupied_word }
 import ./layout {
-  Count, Layout, Length, Level, fan_out, group_granules, span, are_within, edge, spanned,
-  divides_at, nodes_in, are_in_words, are_in_parents, node_at, locate,
+  Count, Layout, Length, Level, fan_out, group_granules, span, are_within, are_in_order, edge,
+  spanned, divides_at, nodes_in, are_in_words, are_in_parents, node_at, locate,
 }
 import ./meaning { is_occupied, occupied_bits }
 import ./reach
@@ -28,6 +28,11 @@ pub inline fn length_of(
   level: Level,
   node: Count,
 ) -> Count {
+  claim if front.size == layout.front_size and layout.has_upper_node(level, node) {
+    result == length_at(layout, layout.lengths(front), length, level, node)
+  }
+
+  proof if layout.has_upper_node(level, node) { layout.places_node(level, node) }
   Count(front.load_le64(layout.length_offset(length, level, node)))
 }
 
@@ -40,6 +45,14 @@ pub inline fn lengths(
   first: Count,
   end: Count,
 ) -> [u8] {
+  claim if front.size == layout.front_size and layout.has_upper_node(level, end - 1) {
+    every node in first..end {
+      length_at(layout, layout.lengths(front), length, level, node)
+        == result.load_le64(8 * (node - first))
+    }
+  }
+
+  proof if layout.has_upper_node(level, end - 1) { layout.places_node(level, end - 1) }
   at = layout.length_offset(length, level, first)
   front[at..at + 8 * (end - first)]
 }
@@ -55,6 +68,7 @@ pub inline fn mark_stale(edit front: [u8], layout: Layout, start: Count, end: Co
   claim layout.wrote_only([:summaries], old front, front)
     and layout.lengths(front) == layout.lengths(old front)
   claim has_sound_flags(layout, layout.stale(front))
+  claim if are_true(layout, old front) { are_true(layout, front) }
   claim has_marked(
     layout,
     layout.stale(old front),
@@ -101,6 +115,13 @@ pub inline fn mark_stale(edit front: [u8], layout: Layout, start: Count, end: Co
         below_first,
         below_last,
       )
+      proof more_stale(
+        layout,
+        layout.bitmaps(front),
+        layout.stale(old front),
+        layout.stale(front),
+        layout.lengths(front),
+      )
       return
     }
 
@@ -120,25 +141,30 @@ pub inline fn mark_stale(edit front: [u8], layout: Layout, start: Count, end: Co
       )
     }
   }
+
+  proof more_stale(
+    layout,
+    layout.bitmaps(front),
+    layout.stale(old front),
+    layout.stale(front),
+    layout.lengths(front),
+  )
 }
 
 pub inline fn catch_up(edit front: [u8], layout: Layout) {
-  proved require reach.is_true(layout, front), has_sound_flags(layout, layout.stale(front))
-  claim layout.wrote_only([:summaries], old front, front)
-    and has_sound_flags(layout, layout.stale(front))
-  claim every node: Count {
-    not is_stale(layout, layout.stale(front), layout.top_level, node)
-  }
+  proved require reach.is_true(layout, front), are_true(layout, front)
+  claim layout.wrote_only([:summaries], old front, front) and are_true(layout, front)
+  claim are_all_right(layout, layout.bitmaps(front), layout.lengths(front))
 
   proof layout.has_ancestor(layout.top_level, 0)
   if layout.top_level > 0 { refresh_family(edit front, layout, layout.top_level, 0) }
+  proof caught_up(layout, front)
 }
 
 // The longest free run in the whole heap.
 pub simd fn longest_free(edit front: [u8], layout: Layout) -> Int {
-  proved require reach.is_true(layout, front), has_sound_flags(layout, layout.stale(front))
-  claim layout.wrote_only([:summaries], old front, front)
-    and has_sound_flags(layout, layout.stale(front))
+  proved require reach.is_true(layout, front), are_true(layout, front)
+  claim layout.wrote_only([:summaries], old front, front) and are_true(layout, front)
 
   short = Int(reach.of_heap(front, layout))
   if short < reach.long { return short }
@@ -209,26 +235,74 @@ simd fn refresh_family(edit front: [u8], layout: Layout, level: Level, first: Co
   require level >= 1
   proved require reach.is_true(layout, front), layout.has_family(level, first)
   proved require has_sound_flags_below(layout, layout.stale(front), level, first, 0)
+  proved require are_right_below(
+    layout,
+    layout.bitmaps(front),
+    layout.stale(front),
+    layout.lengths(front),
+    level,
+    first,
+    0,
+  )
   decreases level
   claim layout.wrote_only([:summaries], old front, front)
   claim has_sound_flags_below(layout, layout.stale(front), level, first, 0)
   claim has_cleared(layout, layout.stale(old front), layout.stale(front), level, first)
+  claim are_right_below(
+    layout,
+    layout.bitmaps(front),
+    layout.stale(front),
+    layout.lengths(front),
+    level,
+    first,
+    0,
+  )
+  claim are_same_above(layout, layout.lengths(old front), layout.lengths(front), level)
 
   proof layout.places_lane(level, first)
   flags_at = layout.stale_bit(level, first) / 8
   var stale = front.load_le64(flags_at)
   front.store_le64(flags_at, 0)
   proof took_flags(layout, old front, front, level, first, stale)
+  proof took_summaries(
+    layout,
+    layout.bitmaps(front),
+    layout.stale(old front),
+    layout.stale(front),
+    layout.lengths(front),
+    level,
+    first,
+    stale,
+  )
   while stale != 0 {
     invariant layout.wrote_only([:summaries], old front, front)
     invariant has_sound_flags_below(layout, layout.stale(front), level, first, stale)
     invariant has_cleared(layout, layout.stale(old front), layout.stale(front), level, first)
+    invariant are_right_below(
+      layout,
+      layout.bitmaps(front),
+      layout.stale(front),
+      layout.lengths(front),
+      level,
+      first,
+      stale,
+    )
+    invariant are_same_above(layout, layout.lengths(old front), layout.lengths(front), level)
 
     spec (was, pending) = (front, stale)
     node = first + stale.trailing_zeros()
     proof {
       words.next_bit(stale)
       took_node(layout, layout.stale(front), level, first, stale)
+      took_summary(
+        layout,
+        layout.bitmaps(front),
+        layout.stale(front),
+        layout.lengths(front),
+        level,
+        first,
+        stale,
+      )
       layout.has_parents(level - 1)
       layout.places_node(level, node)
     }
@@ -247,8 +321,11 @@ simd fn refresh_family(edit front: [u8], layout: Layout, level: Level, first: Co
       first,
       pending,
     )
+    spec refreshed = front
+    proof has_right_children(layout, front, level, node)
     summary = summarize(front, layout, level - 1, node * fan_out)
     store(edit front, layout, level, node, summary)
+    proof refreshed_node(layout, was, refreshed, front, level, first, pending, summary)
   }
 }
 
@@ -256,15 +333,26 @@ inline fn store(edit front: [u8], layout: Layout, level: Level, node: Count, sum
   proved require front.size == layout.front_size, layout.has_upper_node(level, node)
   claim layout.wrote_only([:summaries], old front, front)
     and layout.stale(front) == layout.stale(old front)
+  claim has_stored(layout, layout.lengths(old front), layout.lengths(front), level, node, summary)
 
   proof layout.places_node(level, node)
   front.store_le64(layout.length_offset(:leading, level, node), u64(summary.leading))
   front.store_le64(layout.length_offset(:longest, level, node), u64(summary.longest))
   front.store_le64(layout.length_offset(:trailing, level, node), u64(summary.trailing))
+  proof stored(layout, old front, front, level, node, summary)
 }
 
 // The summary of the whole family that begins with `first`.
 inline fn summarize(front: [u8], layout: Layout, level: Level, first: Count) -> Summary {
+  proved require reach.is_true(layout, front), layout.has_family(level, first)
+  proved require is_right_family(layout, layout.bitmaps(front), layout.lengths(front), level, first)
+  claim result.bounds(layout.bitmaps(front), edge(level, first), edge(level, first + fan_out))
+
+  proof {
+    spanned(level, first)
+    spanned(level, first + fan_out)
+  }
+
   if level == 0 {
     summarize_words(front, layout, first)
   } else {
@@ -304,6 +392,12 @@ inline fn summarize_words(front: [u8], layout: Layout, first: Count) -> Summary 
 }
 
 inline fn summarize_nodes(front: [u8], layout: Layout, level: Level, first: Count) -> Summary {
+  proved require reach.is_true(layout, front), layout.has_family(level, first), level >= 1
+  proved require is_right_family(layout, layout.bitmaps(front), layout.lengths(front), level, first)
+  claim result.bounds(layout.bitmaps(front), edge(level, first), edge(level, first + fan_out))
+
+  spec family = family_of(layout, front, level, first)
+  proof opened(layout, front, level, first)
   size = layout.family_size(level, first)
   leading = lengths(front, layout, :leading, level, first, first + size)
   longest = lengths(front, layout, :longest, level, first, first + size)
@@ -312,6 +406,10 @@ inline fn summarize_nodes(front: [u8], layout: Layout, level: Level, first: Coun
   // A sum that overflowed would be caught once, where `best` becomes an Int.
   var best = longest.load_le64(0)
   for i in 1..size {
+    invariant family.has_best(first + i, best)
+
+    proof family.is_bounded(first + i - 1)
+    proof family.is_bounded(first + i)
     joined = trailing.load_le64(8 * i - 8).saturating_add(leading.load_le64(8 * i))
     best = max(best, max(longest.load_le64(8 * i), joined))
   }
@@ -322,15 +420,25 @@ inline fn summarize_nodes(front: [u8], layout: Layout, level: Level, first: Coun
     trailing: if size == fan_out { Int(trailing.load_le64(8 * (size - 1))) } else { 0 },
   }
 
+  proof family.joined_pairs(summary)
   if summary.longest < span(level) { return summary }
 
   // A run can cross more than one boundary, through nodes that are all free.
   var all_free: u64 = 0
+  proof words.uniform()
   for i in 0..size {
+    invariant family.marks_free(all_free, i)
+
+    proof words.shifted_in(all_free, i, leading.load_le64(8 * i) == u64(span(level)))
     all_free |= u64(leading.load_le64(8 * i) == u64(span(level))) << i
   }
 
+  proof family.listed_free(summary, all_free)
   while all_free != 0 {
+    invariant family.lacks_only(summary, all_free)
+
+    spec (was, pending) = (summary, all_free)
+    proof family.has_free_run(summary, all_free)
     low = all_free.trailing_zeros()
     high = low + remove_lowest_run(edit all_free)
     before = if low > 0 { Int(trailing.load_le64(8 * (low - 1))) } else { 0 }
@@ -339,8 +447,10 @@ inline fn summarize_nodes(front: [u8], layout: Layout, level: Level, first: Coun
     summary.longest = max(summary.longest, run)
     if low == 0 { summary.leading = run }
     if high == fan_out { summary.trailing = run }
+    proof family.joined_run(was, summary, pending, run)
   }
 
+  proof family.joined_all(summary)
   summary
 }
 
@@ -378,7 +488,52 @@ pub spec fn has_marked(
     })
 }
 
-// Whether a summary of the granules `low..high` understates none of their long runs.
+pub spec fn length_at(layout: Layout, table: [u8], length: Length, level: Int, node: Int) -> Int {
+  opaque
+
+  claim result >= 0
+
+  if layout.has_upper_node(level, node) {
+    table.le64(layout.length_place(length, level, node)) else 0
+  } else {
+    0
+  }
+}
+
+// Whether each summary that isn't stale is right, and the flags lead to those that are.
+pub spec fn are_true(layout: Layout, front: [u8]) -> Bool {
+  has_sound_flags(layout, layout.stale(front))
+    and are_right_below(
+      layout,
+      layout.bitmaps(front),
+      layout.stale(front),
+      layout.lengths(front),
+      layout.top_level,
+      0,
+      0,
+    )
+}
+
+pub spec fn are_all_right(layout: Layout, maps: [u8], table: [u8]) -> Bool {
+  opaque
+  every level: Level, node: Count {
+    if layout.has_upper_node(level, node) { is_right(layout, maps, table, level, node) }
+  }
+}
+
+// Whether a node's summary understates none of its long runs.
+pub spec fn is_right(layout: Layout, maps: [u8], table: [u8], level: Int, node: Int) -> Bool {
+  are_bounds(
+    maps,
+    edge(level, node),
+    edge(level, node + 1),
+    length_at(layout, table, :leading, level, node),
+    length_at(layout, table, :longest, level, node),
+    length_at(layout, table, :trailing, level, node),
+  )
+}
+
+// The same, for a summary of the granules `low..high`.
 spec fn Summary.bounds(self, maps: [u8], low: Int, high: Int) -> Bool {
   are_bounds(maps, low, high, @leading, @longest, @trailing)
 }

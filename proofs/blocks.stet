@@ -158,10 +158,15 @@ proof fn freed_short(
   require misses.has_only_forgotten(layout, before, after)
   require misses.are_forgotten(layout, after, low, end, layout.top_level)
 
-  claim reach.covers(layout, now, reaches) and misses.are_true(layout, after)
+  require layout.wrote_only([:bitmaps, :reaches, :misses], before, after)
+
+  claim reach.covers(layout, now, reaches)
+    and misses.are_true(layout, after)
+    and summaries.are_true(layout, after)
 
   prove end <= low + length
   runs.after_freeing_between(was, now, start, end, low, low + length)
+  summaries.after_short_change(layout, before, after)
   misses.after_change(layout, before, after, low, end)
   reach.after_freeing(layout, was, now, layout.reaches(before), reaches, low, end)
 }

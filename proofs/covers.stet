@@ -86,3 +86,17 @@ pub proof fn covers_nothing(layout: Layout, maps: [u8], reaches: [u8]) {
 
   prove every granule: Size { room(maps, granule) == 0 } by { unfold room(maps, granule) }
 }
+
+// No run goes past the last word.
+pub proof fn is_inside(layout: Layout, front: [u8], granule: Size) {
+  spec maps = layout.bitmaps(front)
+
+  require is_true(layout, front), room(maps, granule) > 0
+
+  claim granule + room(maps, granule) <= 64 * layout.words
+
+  last = granule + room(maps, granule) - 1
+  runs.measure_inside(maps, granule, last)
+  is_below(layout, layout.reaches(front), 0, last)
+  unfold covers(layout, maps, layout.reaches(front))
+}

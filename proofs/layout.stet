@@ -201,3 +201,27 @@ proof fn is_narrow(granules: Count, order: Order) {
   require 1 << order < granules
   claim order <= u64(granules / 2).bit_width() by bits
 }
+
+// A level's nodes have every granule.
+pub proof fn Layout.is_under(self, level: Level) {
+  claim 64 * @words <= edge(level, nodes_in(@granules, level)) by {
+    unfold nodes_in(@granules, level)
+    unfold edge(level, nodes_in(@granules, level))
+    cases level
+  }
+
+  claim edge(level, nodes_in(@granules, level) - 1) < @granules by {
+    unfold nodes_in(@granules, level)
+    unfold edge(level, nodes_in(@granules, level) - 1)
+    cases level
+  }
+}
+
+pub proof fn are_in_order(level: Level, lower: Int, higher: Int) {
+  require lower <= higher
+  claim edge(level, lower) <= edge(level, higher)
+  claim edge(level, higher) - edge(level, lower) == (higher - lower) * span(level)
+
+  spanned(level, lower)
+  spanned(level, higher)
+}

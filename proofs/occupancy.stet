@@ -120,6 +120,8 @@ proof fn released(
     misses.are_forgotten(layout, after, 64 * index - 64, 64 * index, layout.top_level)
   }
 
+  claim length + (if is_joined { previous.leading_zeros() } else { 0 }) >= reach.long
+    or is_in_short_run(now, 64 * index + first)
   claim reach.covers(layout, now, reaches) and misses.are_true(layout, after)
 
   (start, end) = (64 * index + first, 64 * index + bits.bit_width())
@@ -132,7 +134,11 @@ proof fn released(
   runs.around_bit(now, index, first)
   runs.at_word_ends(now, index)
   if is_joined { runs.at_word_ends(now, index - 1) }
-  if low > 0 and not (is_joined and previous == 0) { runs.stop_at(was, low - 1) }
+  if low > 0 and not (is_joined and previous == 0) {
+    runs.stop_at(was, low - 1)
+    runs.stop_at(now, low - 1)
+  }
+
   if length < reach.long { runs.stop_at(now, own + length) }
   prove length >= reach.long or end <= own + length
   prove has_new_room_in(was, now, low, end)
@@ -158,6 +164,7 @@ pub proof fn kept_occupied(layout: Layout, before: [u8], after: [u8]) {
   claim is_in_step(layout, after)
 
   runs.after_occupying(was, now)
+  summaries.after_short_change(layout, before, after)
   misses.after_occupying(layout, before, after)
   reach.after_occupying(layout, was, now, layout.reaches(before), layout.reaches(after))
 }
@@ -168,10 +175,75 @@ pub proof fn began(layout: Layout, front: [u8]) {
   require every granule: Size { is_occupied(layout.bitmaps(front), granule) }
   require every byte in layout.stale(front) { byte == 0 }
   require every byte in layout.missed(front) { byte == 0 }
+  require every byte in layout.lengths(front) { byte == 0 }
   claim is_in_step(layout, front)
 
-  summaries.cleared_flags(layout, layout.stale(front))
+  summaries.cleared(layout, front)
   misses.cleared(layout, front)
   reach.cleared(layout, layout.reaches(front))
   reach.covers_nothing(layout, layout.bitmaps(front), layout.reaches(front))
+}
+
+spec fn is_in_short_run(maps: [u8], granule: Int) -> Bool {
+  opaque
+  every start in 0..=granule {
+    start + room(maps, start) <= granule or room(maps, start) < reach.long
+  }
+}
+
+pub proof fn occupied(layout: Layout, before: [u8], after: [u8]) {
+  spec (was, now) = (layout.bitmaps(before), layout.bitmaps(after))
+
+  require summaries.are_true(layout, before),
+    layout.wrote_only([:bitmaps, :reaches, :misses], before, after)
+  require every granule: Size {
+    if is_occupied(was, granule) { is_occupied(now, granule) }
+  }
+
+  claim summaries.are_true(layout, after)
+
+  runs.after_occupying(was, now)
+  summaries.after_short_change(layout, before, after)
+}
+
+// Either the freed granules are in a short run, or the summaries near them have been marked.
+proof fn summarized(
+  layout: Layout,
+  before: [u8],
+  after: [u8],
+  start: Count,
+  end: Count,
+  is_long: Bool,
+) {
+  spec (was, now) = (layout.bitmaps(before), layout.bitmaps(after))
+  spec (low, high) = (max(start - reach.long, 0), min(end + reach.long, layout.granules))
+
+  require summaries.are_true(layout, before), layout.lengths(after) == layout.lengths(before)
+  require start < end <= layout.granules, marked(was, now, start, end, occupied: false)
+  require if is_long {
+    summaries.has_sound_flags(layout, layout.stale(after))
+      and summaries.has_marked(
+        layout,
+        layout.stale(before),
+        layout.stale(after),
+        low,
+        high,
+        layout.top_level,
+      )
+  } else {
+    layout.stale(after) == layout.stale(before) and is_in_short_run(now, start)
+  }
+
+  claim summaries.are_true(layout, after)
+
+  if is_long {
+    summaries.after_long_change(layout, before, after, start, end)
+  } else {
+    runs.after_freeing(was, now, start, end)
+    runs.measure(now, start)
+    unfold is_in_short_run(now, start)
+    prove end <= start + room(now, start) < start + reach.long
+    runs.stop_at(now, start + room(now, start))
+    summaries.after_short_change(layout, before, after)
+  }
 }

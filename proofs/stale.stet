@@ -274,7 +274,7 @@ proof fn refreshed_children(
   unfold has_sound_flags_below(layout, after, level - 1, children, 0)
 }
 
-pub proof fn cleared_flags(layout: Layout, flags: [u8]) {
+proof fn cleared_flags(layout: Layout, flags: [u8]) {
   require every byte in flags { byte == 0 }
   claim has_sound_flags(layout, flags)
 
