@@ -114,7 +114,7 @@ pub inline fn BitmapHeap.allocate(edit self, size: Int, alignment: Int = 1) -> S
     @has_blocks_of(old self)
   }
 
-  claim if size >= 1 and alignment.is_power_of_two() and rounded <= 64 * @layout.granule {
+  claim if size >= 1 and alignment.is_power_of_two() {
     every offset: Int {
       if offset % alignment == 0 and (old self).has_room(offset, rounded) {
         succeeds and result <= offset
@@ -131,7 +131,6 @@ pub inline fn BitmapHeap.allocate(edit self, size: Int, alignment: Int = 1) -> S
   order = @layout.order_for(alignment)
   spec before = @maps()
   proof contents.room_is_a_fit(@layout, before, alignment, count)
-  prove (count <= 64) == (rounded <= 64 * @layout.granule)
   if count > @free_granules or order > @layout.max_order { fail :no_room }
 
   request = Request { count, order }

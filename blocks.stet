@@ -32,7 +32,7 @@ pub inline fn allocate(
   proved require is_sound(before, layout.granules), is_in_step(layout, front)
   proved require request.order <= layout.max_order, last.is_true(layout, before)
   claim last.is_true(layout, before)
-  claim request.count > reach.long or request.finds(before, 0, layout.granules, result)
+  claim request.finds(before, 0, layout.granules, result)
   claim is_in_step(layout, front)
   claim if result is some(start) {
     request.allows(start) and made_block(before, layout.bitmaps(front), start, request.count)
@@ -81,7 +81,7 @@ simd fn allocate_any(
   proved require is_sound(before, layout.granules), is_in_step(layout, front)
   proved require request.order <= layout.max_order, last.is_true(layout, before)
   claim last.is_true(layout, before)
-  claim request.count > reach.long or request.finds(before, 0, layout.granules, result)
+  claim request.finds(before, 0, layout.granules, result)
   claim is_in_step(layout, front)
   claim if result is some(start) {
     request.allows(start) and made_block(before, layout.bitmaps(front), start, request.count)

@@ -120,10 +120,12 @@ spec fn row_of(layout: Layout, level: Level, node: Int) -> Int {
   2 * layout.max_order * layout.upper_number(level, node)
 }
 
-// Whether a node has no fit for a short request.
+// Whether a node has no fit. A short one belongs to the node where it begins, and a long one to a
+// node that has all of it.
 pub spec fn is_miss(maps: [u8], level: Int, node: Int, order: Order, count: Int) -> Bool {
   opaque
-  count > 64 or has_no_fit(maps, count, order, edge(level, node), edge(level, node + 1))
+  end = edge(level, node + 1)
+  has_no_fit(maps, count, order, edge(level, node), if count > 64 { end - count + 1 } else { end })
 }
 
 // Whether each miss that's in force is still one.

@@ -1,17 +1,18 @@
 // Finds the lowest run of free granules that fits a request.
 
-part proofs/search
+part proofs/search, proofs/long_search
 
 import ./granules { occupied_word }
 import ./layout {
-  Count, Layout, Level, Order, fan_out, span, edge, node_at, spanned, divides_at, nodes_in,
+  Count, Layout, Level, Order, fan_out, group_granules, span, are_in_order, edge, node_at, spanned,
+  divides_at, nodes_in,
 }
 import ./meaning
 import ./misses
 import ./occupancy { is_in_step }
 import ./reach
-import ./runs { is_aligned, room }
-import ./summaries { LongRuns, length_of, lengths }
+import ./runs { fits, is_aligned, room }
+import ./summaries { Family, LongRuns, family_of, length_of, lengths }
 import ./words { all_ones, bits_from, gap_starts, multiples_of, has }
 
 // A request for `count` granules, the first of which has a number that's a multiple of 2^`order`.
@@ -33,11 +34,18 @@ pub spec fn Request.finds(self, maps: [u8], start: Int, end: Int, found: Count?)
   }
 }
 
+// The same, for a search that leaves out any fit that goes past `end`.
+spec fn Request.finds_inside(self, maps: [u8], start: Int, end: Int, found: Count?) -> Bool {
+  @finds(maps, start, end - @count + 1, found) and (found is none or (found else 0) + @count <= end)
+}
+
 // The first granule from `start` on where the request could begin.
 inline fn Request.aligned(self, start: Size) -> Int {
   claim @allows(result) and (result == start) == @allows(start)
+  claim result >= start and (every granule in start..result { not @allows(granule) })
 
   step = 1 << @order
+  proof runs.rounded_up(@order, start)
   (start + step - 1) & ~(step - 1)
 }
 
@@ -48,7 +56,7 @@ pub type LastFit { pub readonly request: Request, pub readonly word: Count }
 pub fn LastFit.new() -> LastFit { LastFit { request: Request { count: 1, order: 0 }, word: 0 } }
 
 pub spec fn LastFit.is_true(self, layout: Layout, maps: [u8]) -> Bool {
-  @word < layout.words and (@request.count > reach.long or @request.has_no_fit(maps, 0, 64 * @word))
+  @word < layout.words and @request.has_no_fit(maps, 0, 64 * @word)
 }
 
 pub inline fn LastFit.forget(edit self) { @word = 0 }
@@ -70,9 +78,7 @@ pub inline fn LastFit.find(
   }
 
   claim is_in_step(layout, front) and layout.wrote_only([:summaries, :misses], old front, front)
-  claim if result is some(start) { request.allows(start) }
-  claim request.count > reach.long
-    or request.finds(layout.bitmaps(front), 0, layout.granules, result)
+  claim request.finds(layout.bitmaps(front), 0, layout.granules, result)
 
   may_resume =
     @word > 0 and @request.count <= request.count <= reach.long and @request.order <= request.order
@@ -92,13 +98,12 @@ pub inline fn LastFit.find(
 inline fn find(edit front: [u8], layout: Layout, request: Request) -> Count? {
   proved require is_in_step(layout, front), request.order <= layout.max_order
   claim is_in_step(layout, front) and layout.wrote_only([:summaries, :misses], old front, front)
-  claim if result is some(start) { request.allows(start) }
-  claim request.count > reach.long
-    or request.finds(layout.bitmaps(front), 0, layout.granules, result)
+  claim request.finds(layout.bitmaps(front), 0, layout.granules, result)
 
   proof layout.is_under_top()
   if request.count > reach.long {
     summaries.catch_up(edit front, layout)
+    proof is_inside_top(layout, front, request)
     return find_long(edit front, layout, request, layout.top_level, 0)
   }
 
@@ -312,39 +317,56 @@ simd fn find_long(
   level: Level,
   first: Count,
 ) -> Count? {
+  spec maps = layout.bitmaps(old front)
   decreases level
-  proved require can_search(layout, front, request),
-    layout.has_family(level, first),
-    request.count > reach.long
+  proved require can_search(layout, front, request), layout.has_family(level, first)
+  proved require request.count > reach.long,
+    summaries.are_all_right(layout, maps, layout.lengths(front))
   claim layout.wrote_only([:misses], old front, front) and misses.are_true(layout, front)
-  claim if result is some(start) { request.allows(start) }
+  claim request.finds_inside(maps, edge(level, first), edge(level, first + fan_out), result)
 
   if level == 0 {
+    proof {
+      spanned(0, first)
+      spanned(0, first + fan_out)
+    }
+
     return find_in_group(front, layout, request, first / fan_out)
   }
 
+  spec family = family_of(layout, front, level, first)
+  proof entered(layout, front, request, level, first)
   end = first + layout.family_size(level, first)
-  proof layout.has_parents(level - 1)
   var node = first
   while node < end {
     invariant layout.wrote_only([:misses], old front, front) and misses.are_true(layout, front)
-    invariant first <= node
+    invariant first <= node <= end and has_passed(family, request, node)
 
+    spec from = node
     node = next_promising(front, layout, request, level, node, end)
+    proof {
+      skipped(family, request, from, node)
+      reached(family, request, node)
+      misses.ruled_out(layout, front, level, node, request.order, request.count)
+    }
 
     // A fit that's all inside a node is lower than one that crosses its end.
     if length_of(front, layout, :longest, level, node) >= request.count
         and not misses.rules_out(front, layout, level, node, request.order, request.count) {
       inside = find_long(edit front, layout, request, level - 1, node * fan_out)
+      proof if inside is some(start) { found_inside(family, request, node, start) }
       if inside is not none { return inside }
       misses.record(edit front, layout, level, node, request.order, request.count)
     }
 
+    prove misses.is_miss(maps, level, node, request.order, request.count)
     crossing = find_across_end(front, layout, request, level, node, end)
+    proof crossed(family, request, node, crossing)
     if crossing is not none { return crossing }
     node += 1
   }
 
+  proof passed_all(family, request)
   none
 }
 
@@ -359,7 +381,10 @@ inline fn next_promising(
   end: Count,
 ) -> Count {
   require first < end <= first + fan_out
+  spec table = layout.lengths(front)
+  proved require front.size == layout.front_size, layout.has_upper_node(level, end - 1)
   claim first <= result < end
+  claim every node in first..result { is_barren(layout, table, request, level, node) }
 
   longest = lengths(front, layout, :longest, level, first, end - 1)
   trailing = lengths(front, layout, :trailing, level, first, end - 1)
@@ -371,9 +396,13 @@ inline fn next_promising(
   proof words.first_bit(end - 1 - first)
   for i in 0..end - 1 - first {
     invariant has(promising, end - 1 - first)
+    invariant every node in first..first + i {
+      has(promising, node - first) or is_barren(layout, table, request, level, node)
+    }
 
     joined = trailing.load_le64(8 * i).saturating_add(next_leading.load_le64(8 * i))
     is_promising = max(longest.load_le64(8 * i), joined) >= needed
+    prove is_promising or is_barren(layout, table, request, level, first + i)
     proof words.shifted_in(promising, i, is_promising)
     promising |= u64(is_promising) << i
   }
@@ -391,15 +420,31 @@ inline fn find_across_end(
   node: Count,
   end: Count,
 ) -> Count? {
-  claim if result is some(start) { request.allows(start) }
+  spec family = family_of(layout, front, level, node / fan_out * fan_out)
+  proved require front.size == layout.front_size,
+    family.is_ready(),
+    level >= 1,
+    node < end,
+    end == family.end()
+  proved require request.count > reach.long
+  claim finds_across(family, request, node, result)
 
   var next = node + 1
   node_end = next * span(level)
+  proof {
+    spanned(level, next)
+    spanned(level, end)
+    crosses_from(family, request, node)
+  }
+
   start = request.aligned(node_end - length_of(front, layout, :trailing, level, node))
   if start >= node_end or start + request.count > end * span(level) { return none }
 
   while next * span(level) < start + request.count {
+    invariant next > node
+
     needed = min(start + request.count - next * span(level), span(level))
+    proof crosses_into(family, request, node, next, start)
     if length_of(front, layout, :leading, level, next) < needed { return none }
     next += 1
   }
@@ -408,12 +453,18 @@ inline fn find_across_end(
 }
 
 inline fn find_in_group(front: [u8], layout: Layout, request: Request, group: Count) -> Count? {
+  spec maps = layout.bitmaps(front)
+  spec low = group * group_granules
   proved require reach.is_true(layout, front), layout.has_family(0, group * fan_out)
-  claim if result is some(start) { request.allows(start) }
+  proved require request.count > reach.long
+  claim request.finds_inside(maps, low, low + group_granules, result)
 
   var runs = LongRuns(front, layout, group)
   while runs.next(front, layout) is some((run_start, run_end)) {
-    invariant runs.are_of(layout, layout.bitmaps(front), group)
+    invariant runs.are_of(layout, maps, group) and runs.low() == low
+    invariant every granule in low..low + group_granules - request.count + 1 {
+      if fits(maps, request.count, request.order, granule) { runs.has_left(granule) }
+    }
 
     start = request.aligned(run_start)
     if start + request.count <= run_end { return start }

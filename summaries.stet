@@ -179,6 +179,7 @@ pub type LongRuns { base: Count, rest: u64, all_free: u64 }
 pub inline fn LongRuns.new(front: [u8], layout: Layout, group: Count) -> LongRuns {
   proved require reach.is_true(layout, front), layout.has_family(0, group * fan_out)
   claim result.are_of(layout, layout.bitmaps(front), group)
+    and result.low() == group * group_granules
   claim every granule in group * group_granules..(group + 1) * group_granules {
     if room(layout.bitmaps(front), granule) >= reach.long { result.has_left(granule) }
   }

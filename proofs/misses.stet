@@ -124,6 +124,8 @@ pub proof fn after_change(layout: Layout, before: [u8], after: [u8], low: Size, 
   require has_new_room_in(was, now, low, end),
     are_forgotten(layout, after, low, end, layout.top_level)
 
+  require low < end or end == 0
+
   claim are_true(layout, after)
 
   prove every level: Level, node: Count, order: Order {
@@ -157,6 +159,7 @@ proof fn stays_a_miss(
 ) {
   require is_miss(before, level, node, order, count), has_new_room_in(before, after, low, end)
   require max(low, edge(level, node)) >= min(end, edge(level, node + 1))
+  require low < end or end == 0
   claim is_miss(after, level, node, order, count)
 
   unfold is_miss(before, level, node, order, count)

@@ -130,3 +130,16 @@ pub proof fn measure_inside(maps: [u8], start: Size, inside: Size) {
   measure(maps, start)
   measure(maps, inside)
 }
+
+pub proof fn rounded_up(order: Order, start: Size) {
+  spec step = 1 << order
+  spec end = (start + step - 1) & ~(step - 1)
+
+  claim end >= start and (every granule in start..end { not is_aligned(order, granule) })
+
+  prove start <= end < start + step and end % step == 0 by { cases order }
+  prove every granule in start..end { not is_aligned(order, granule) } by {
+    unfold is_aligned(order, granule)
+    cases order
+  }
+}
