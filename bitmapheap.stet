@@ -61,7 +61,8 @@ pub type BitmapHeap {
 } where layout.front_size <= region.size
   claim @layout.granules == @region.size / @layout.granule
   claim every method except [bytes] { @layout == old @layout }
-  // These hold whatever a caller writes through `bytes`, so that can't upset the heap.
+  // The bitmaps describe blocks, and all else that a heap remembers is true of them. That holds
+  // whatever a caller writes through `bytes`.
   claim is_sound(bitmaps_in(@layout, @region), @layout.granules)
   claim is_valid(@layout, bitmaps_in(@layout, @region))
   claim occupancy.is_in_step(@layout, @region[..@layout.front_size])
@@ -80,7 +81,10 @@ pub type BitmapHeap {
 pub fn BitmapHeap.new(take region: List<u8>, granule: Int) -> BitmapHeap fails BadRegion {
   claim (fails :bad_granule) == (granule < 1)
   claim if succeeds {
-    result.layout.granule == granule and (every offset: Int { result.size_at(offset) == 0 })
+    result.layout.granule == granule
+      and result.region.size == (old region).size
+      and result.free_bytes() == result.capacity()
+      and (every offset: Int { result.size_at(offset) == 0 })
   }
 
   if granule < 1 { fail :bad_granule }
@@ -105,6 +109,9 @@ pub inline fn BitmapHeap.allocate(edit self, size: Int, alignment: Int = 1) -> S
   spec rounded = (old self).rounded(size)
   claim (fails :bad_size) == (size < 1)
   claim (fails :bad_alignment) == (size >= 1 and not alignment.is_power_of_two())
+  claim never (fails :not_a_block)
+
+  // The block is aligned, is made of bytes that were free, and disturbs no other.
   claim if succeeds {
     result % alignment == 0
       and (old self).has_room(result, rounded)
@@ -114,6 +121,7 @@ pub inline fn BitmapHeap.allocate(edit self, size: Int, alignment: Int = 1) -> S
     @has_blocks_of(old self)
   }
 
+  // A request that fits anywhere is granted, and no higher than that.
   claim if size >= 1 and alignment.is_power_of_two() {
     every offset: Int {
       if offset % alignment == 0 and (old self).has_room(offset, rounded) {
@@ -289,6 +297,8 @@ pub fn BitmapHeap.free_bytes(self) -> Size {
 // The size of the largest block that could be allocated now, with no alignment. It edits the
 // heap only to bring its summaries up to date.
 pub fn BitmapHeap.longest_free(edit self) -> Size {
+  claim @has_blocks_of(old self) and @past_front() == (old self).past_front()
+
   summaries.longest_free(edit @region[..@layout.front_size], @layout) * @layout.granule
 }
 
