@@ -55,19 +55,6 @@ inline fn fill_words(edit map: [u8], first: Size, end: Size, value: Bool) {
 
   map[first * 8..end * 8].fill(if value { 0xff } else { 0 })
   proof words.uniform()
-  prove every index: Size {
-    word_at(map, index)
-      == if not (first <= index < end) {
-        word_at(old map, index)
-      } else if value {
-        words.all_ones
-      } else {
-        0
-      }
-  } by {
-    unfold word_at(map, index)
-    unfold word_at(old map, index)
-  }
 }
 
 inline fn put_masked(edit map: [u8], index: Size, mask: u64, value: Bool) {
@@ -83,11 +70,5 @@ inline fn put_masked(edit map: [u8], index: Size, mask: u64, value: Bool) {
   proof {
     words.inverted(mask)
     words.bitwise(before, mask)
-    words.bitwise(before, ~mask)
-    prove word_at(old map, index) == before
-    prove word_at(map, index) == if value { before | mask } else { before & ~mask }
-    prove every other: Size {
-      other == index or word_at(map, other) == word_at(old map, other)
-    }
   }
 }

@@ -246,7 +246,6 @@ pub simd fn BitmapHeap.extend(edit self, offset: Int, size: Int) fails Refusal {
   proof {
     contents.measured(@layout, before, start)
     contents.room_in_bytes(@layout, before, end, start + count - end)
-    prove start + count <= @layout.granules or meaning.is_occupied(before, @layout.granules)
   }
 
   if count > @layout.granules - start { fail :no_room }
@@ -333,7 +332,6 @@ inline fn BitmapHeap.block_at(self, offset: Int) -> Size? {
 
   proof contents.sized(@layout, @maps(), offset)
   index = try @layout.granule_at(offset)
-  proof contents.measured(@layout, @maps(), index)
   if granules.is_start(@front(), @layout, index) { index } else { none }
 }
 
@@ -341,11 +339,6 @@ inline fn BitmapHeap.block_at(self, offset: Int) -> Size? {
 inline fn BitmapHeap.block_end(self, start: Size) -> Size {
   proved require length_at(@layout, @maps(), start) > 0
   claim result == start + length_at(@layout, @maps(), start)
-
-  proof {
-    contents.measured(@layout, @maps(), start)
-    contents.is_past_front(@layout, @maps(), start)
-  }
 
   granules.end_in_word(@front(), @layout, start)
     else @large.end_of(start)

@@ -9,8 +9,8 @@ part proofs/blocks
 import ./granules
 import ./layout { Count, Layout, fan_out }
 import ./meaning {
-  continues, occupied_bits, start_bits, freed_block, has_start, is_free_run, is_occupied, is_sound,
-  made_block, rewrote, runs_to,
+  continues, freed_block, has_start, is_occupied, is_sound, made_block, occupied_bits, rewrote,
+  start_bits,
 }
 import ./misses
 import ./occupancy { is_in_step }
@@ -112,7 +112,6 @@ simd fn allocate_short<levels>(edit front: [u8], layout: Layout, count: Reach) -
 
   // A fit begins in this word, so the lowest gap is one, even if it runs past the word's end.
   index = path.word
-  spec row = path.word_row()
   before = granules.load(front, layout, index)
   bit: Bit = gap_starts(before.occupied, count).trailing_zeros()
   start = index * 64 + bit
@@ -129,10 +128,6 @@ simd fn allocate_short<levels>(edit front: [u8], layout: Layout, count: Reach) -
     granules.set_occupied_word(edit front, layout, index + 1, next_occupied)
     proof spilled_into(maps, layout.granules, index, bit, count)
     path.set_next(reach.of_word(next_occupied, granules.occupied_word(front, layout, index + 2)))
-    prove reach.has_clear_padding(layout, 0, index, path.word_row()) by {
-      unfold reach.has_clear_padding(layout, 0, index, row)
-      unfold reach.has_clear_padding(layout, 0, index, path.word_row())
-    }
   }
 
   occupied = before.occupied | (bits <<% bit)
@@ -150,11 +145,7 @@ simd fn allocate_short<levels>(edit front: [u8], layout: Layout, count: Reach) -
     summaries.after_short_change(layout, old front, front)
     misses.after_occupying(layout, old front, front)
     reach.measured_word(layout.bitmaps(front), index, reach.of_word(occupied, next_occupied))
-    if bit + count > 64 {
-      reach.measured_word(layout.bitmaps(front), index + 1, path.word_row()[index % fan_out + 1])
-    }
 
-    unfold reach.is_row(layout, layout.reaches(old front), 0, index, row)
     reach.after_occupying(
       layout,
       maps,
@@ -224,7 +215,6 @@ simd fn free_short<levels>(edit front: [u8], layout: Layout, start: Count) -> Co
   (index, bit) = (start / 64, start % 64)
   before = granules.load(front, layout, index)
   first_bit = u64(1) << bit
-  proof words.tested_bit(before.starts, bit)
   if (before.starts & first_bit) == 0 { return 0 }
 
   // The short way is for a free run that begins after the word's first granule, and is short.

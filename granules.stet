@@ -6,7 +6,7 @@ import ./meaning {
   continues, flipped_start, has_start, is_free_run, is_occupied, occupied_bits, runs_to, start_bits,
   wrote_words,
 }
-import ./words { Bit, has, all_ones, bits_above, bits_from, bits_through }
+import ./words { Bit, all_ones, bits_above, bits_from, bits_through, has }
 
 const pair_size = 16
 
@@ -115,13 +115,6 @@ pub fn occupy_all(edit front: [u8], layout: Layout) {
   }
 
   fill_words(edit front, layout, 0, layout.words + 1, all_ones)
-  prove every index: Size { occupied_bits(layout.bitmaps(front), index) == all_ones } by {
-    unfold occupied_bits(layout.bitmaps(front), index)
-  }
-
-  prove every index: Size { start_bits(layout.bitmaps(front), index) == 0 } by {
-    unfold start_bits(layout.bitmaps(front), index)
-  }
 
   proof words.uniform()
   flip_start(edit front, layout, layout.granules)
@@ -151,12 +144,9 @@ pub inline fn block_end(front: [u8], layout: Layout, start: Count) -> Count {
   spec maps = layout.bitmaps(front)
   proof words.bitwise(block_ends(front, layout, index), bits_above(start % 64))
   while ends == 0 {
-    invariant start / 64 <= index <= layout.granules / 64
     invariant every granule in start + 1..64 * index { continues(maps, granule) }
-    invariant marks_ends(maps, index, ends, start)
 
     proof first_end(maps, index, ends, start)
-    prove not continues(maps, layout.granules)
     index += 1
     ends = block_ends(front, layout, index)
   }
@@ -243,8 +233,5 @@ proof fn masked_run(maps: [u8], index: Count, first: Bit, last: Bit) {
 
   claim (masked == 0) == is_free_run(maps, 64 * index + first, 64 * index + last + 1)
 
-  words.bitwise(word, bits_from(first))
-  words.bitwise(word & bits_from(first), bits_through(last))
-  words.lowest_bit(masked)
   prove masked == 0 or is_occupied(maps, 64 * index + masked.trailing_zeros())
 }

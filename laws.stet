@@ -6,8 +6,6 @@ part of bitmapheap
 pub proof fn blocks_never_overlap(heap: BitmapHeap, low: Int, high: Int) {
   require low < high, heap.size_at(low) > 0, heap.size_at(high) > 0
   claim low + heap.size_at(low) <= high
-
-  contents.are_apart(heap.layout, heap.maps(), low, high)
 }
 
 pub proof fn blocks_lie_past_the_front(heap: BitmapHeap, offset: Int) {

@@ -163,10 +163,7 @@ pub inline fn span(level: Level) -> Int { 64 << (6 * level) }
 
 // How many nodes of this level have any granules in the family that begins with `first`.
 pub inline fn Layout.family_size(self, level: Level, first: Count) -> Int {
-  claim result == min(nodes_in(@granules, level) - first, fan_out) by {
-    unfold nodes_in(@granules, level)
-    cases level
-  }
+  claim result == min(nodes_in(@granules, level) - first, fan_out)
 
   min(((@granules - 1) >> (6 * level + 6)) + 1 - first, fan_out)
 }

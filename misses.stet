@@ -8,10 +8,8 @@
 
 part proofs/misses
 
-import ./layout {
-  Count, Layout, Level, Order, are_in_parents, are_in_words, are_within, divides_at, edge, node_at,
-}
-import ./runs { has_new_room_in, has_no_fit, has_no_new_room, room }
+import ./layout { Count, Layout, Level, Order, are_within, edge, node_at }
+import ./runs { has_new_room_in, has_no_fit, has_no_new_room }
 
 // This order and all of the higher ones, which are rare, share the byte's last bit.
 const first_shared = 8

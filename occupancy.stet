@@ -7,10 +7,10 @@ part proofs/occupancy
 
 import ./granules { occupied_word, set_occupied_word }
 import ./layout { Count, Layout }
-import ./meaning { has_no_start, has_start, is_occupied, kept_starts, marked, occupied_bits }
+import ./meaning { has_no_start, is_occupied, kept_starts, marked, occupied_bits }
 import ./misses
 import ./reach { needed_at, reach_at }
-import ./runs { has_new_room_in, has_no_new_room, room }
+import ./runs { room }
 import ./summaries
 import ./words { Bit, all_ones, bits_from, bits_through, has }
 

@@ -7,8 +7,8 @@
 part proofs/reach, proofs/covers
 
 import ./layout {
-  Count, Layout, Level, fan_out, group_granules, locate, node_at, are_within, are_in_parents,
-  are_in_words, nodes_in, lanes_in,
+  Count, Layout, Level, are_in_parents, are_in_words, are_within, fan_out, group_granules, locate,
+  node_at,
 }
 import ./meaning { is_occupied, occupied_bits }
 import ./misses
@@ -30,7 +30,6 @@ pub inline fn of_node(front: [u8], layout: Layout, level: Level, node: Count) ->
     result == reach_at(layout, layout.reaches(front), level, node)
   }
 
-  proof if layout.has_lane(level, node) { layout.places_lane(level, node) }
   front[layout.reach_offset(level, node)]
 }
 
@@ -60,11 +59,7 @@ inline fn lanes_at_least(row: Row, needed: Reach) -> u64 {
   claim every i in 0..fan_out { has(result, i) == (row[i] >= needed) }
 
   var bits: u64 = 0
-  proof words.uniform()
   for i in 0..fan_out {
-    invariant every lane in 0..fan_out { has(bits, lane) == (lane < i and row[lane] >= needed) }
-
-    proof words.added_bit(bits, i, row[i] >= needed)
     bits |= if row[i] >= u8(needed) { u64(1) << i } else { 0 }
   }
 
@@ -92,15 +87,13 @@ pub inline fn first_path<levels>(front: [u8], layout: Layout, count: Reach) -> T
   var rows = [[u8(0); fan_out]; levels], node: Count = 0
   for level in reverse 0..levels {
     invariant if level == levels { node == 0 } else { layout.has_node(level, node) }
+
+    // No node to the left of the path has enough reach.
     invariant every lower in 0..node { reach_at(layout, reaches, level, lower) < count }
     invariant are_rows_above(rows, layout, reaches, level, node)
 
     if node * fan_out >= layout.words { panic("the tree leads past the last word") }
-    proof if level < layout.top_level {
-      layout.has_parents(level)
-    } else {
-      layout.has_ancestor(level, 0)
-    }
+    proof if level < layout.top_level { layout.has_parents(level) }
 
     rows[level] = load(front, layout, level, node * fan_out)
     enough = lanes_at_least(rows[level], count)
@@ -143,7 +136,6 @@ pub inline fn TreePath.set(self, edit front: [u8], layout: Layout, value: Reach)
 
   var reach = u8(value)
   for level in 0..levels {
-    invariant layout.wrote_only([:reaches], old front, front)
     invariant awaits(layout, layout.reaches(front), level, @word >> (6 * level), reach)
     invariant are_same_from(layout, before, layout.reaches(front), level)
     invariant if level == 0 {
@@ -157,9 +149,7 @@ pub inline fn TreePath.set(self, edit front: [u8], layout: Layout, value: Reach)
     proof {
       layout.has_ancestor(level, 64 * @word)
       locate(level, 64 * @word)
-      prove @word >> (6 * (level + 1)) == node / fan_out by { cases level }
-      prove level == 0 or is_row(layout, before, level, node, @rows[level]) by { cases level }
-      prove level == 0 or is_row(layout, was, level, node, @rows[level])
+      prove level == 0 or is_row(layout, before, level, node, @rows[level])
     }
 
     store_family(edit front, layout, level, node, with_lane(@rows[level], node, _ => reach))
@@ -195,7 +185,6 @@ pub inline fn set(edit front: [u8], layout: Layout, index: Count, value: Reach) 
 
   var node = index, reach = u8(value)
   for level in 0..layout.top_level {
-    invariant layout.has_node(level, node)
     invariant layout.wrote_only([:reaches], old front, front)
     invariant awaits(layout, layout.reaches(front), level, node, reach)
     invariant if level == 0 {
@@ -236,19 +225,11 @@ pub inline fn raise(edit front: [u8], layout: Layout, top: Level, index: Count, 
   claim misses.are_forgotten(layout, front, start, end, top)
 
   raise_word(edit front, layout, index, value)
-  proof {
-    layout.is_counted(0)
-    misses.are_in_group(index / fan_out)
-    misses.forgot_words(layout, front, start, end)
-  }
 
   var node = index
   for level in 1..=top {
-    invariant layout.has_node(level - 1, node)
-    invariant layout.wrote_only([:reaches, :misses], old front, front)
     invariant lacks(layout, layout.reaches(front), level, node / fan_out, value)
     invariant has_words(layout, before, layout.reaches(front), index, index + 1, raised)
-    invariant misses.has_only_forgotten(layout, old front, front)
     invariant misses.are_forgotten(layout, front, start, end, level - 1)
     invariant are_within(start, end, level, node / fan_out, node / fan_out)
 

@@ -4,8 +4,8 @@ part proofs/search, proofs/long_search
 
 import ./granules { occupied_word }
 import ./layout {
-  Count, Layout, Level, Order, fan_out, group_granules, span, are_in_order, edge, node_at, spanned,
-  divides_at, nodes_in,
+  Count, Layout, Level, Order, are_in_order, divides_at, edge, fan_out, group_granules, node_at,
+  span, spanned,
 }
 import ./meaning
 import ./misses
@@ -13,7 +13,7 @@ import ./occupancy { is_in_step }
 import ./reach
 import ./runs { fits, is_aligned, room }
 import ./summaries { Family, LongRuns, family_of, length_of, lengths }
-import ./words { all_ones, bits_from, gap_starts, multiples_of, has }
+import ./words { all_ones, bits_from, gap_starts, has, multiples_of }
 
 // A request for `count` granules, the first of which has a number that's a multiple of 2^`order`.
 pub data Request { count: Count, order: Order } where count >= 1
@@ -82,11 +82,7 @@ pub inline fn LastFit.find(
 
   may_resume =
     @word > 0 and @request.count <= request.count <= reach.long and @request.order <= request.order
-  proof {
-    spanned(0, @word)
-    if may_resume { runs.aligned_less(@request.order, request.order) }
-  }
-
+  proof if may_resume { runs.aligned_less(@request.order, request.order) }
   nearby = if may_resume { find_in_words(front, layout, request, @word) } else { none }
   start = try (nearby else find(edit front, layout, request))
   (@request, @word) = (request, start / 64)
@@ -228,6 +224,8 @@ inline fn find_in_nodes(
   proof listed(layout, front, request, level, first, first, candidates)
   while candidates != 0 {
     invariant layout.wrote_only([:misses], old front, front) and misses.are_true(layout, front)
+
+    // Every fit in the family begins in a node that's still to be tried.
     invariant are_candidates(layout, maps, request, level, first, first, candidates)
 
     node = first + candidates.trailing_zeros()
@@ -269,6 +267,7 @@ inline fn find_in_words(front: [u8], layout: Layout, request: Request, lowest: C
   }
 
   while candidates != 0 {
+    // Every fit from `lowest` on begins in a word that's still to be tried.
     invariant are_candidates(layout, maps, request, 0, first, lowest, candidates)
 
     index = first + candidates.trailing_zeros()
@@ -326,11 +325,6 @@ simd fn find_long(
   claim request.finds_inside(maps, edge(level, first), edge(level, first + fan_out), result)
 
   if level == 0 {
-    proof {
-      spanned(0, first)
-      spanned(0, first + fan_out)
-    }
-
     return find_in_group(front, layout, request, first / fan_out)
   }
 
@@ -359,14 +353,12 @@ simd fn find_long(
       misses.record(edit front, layout, level, node, request.order, request.count)
     }
 
-    prove misses.is_miss(maps, level, node, request.order, request.count)
     crossing = find_across_end(front, layout, request, level, node, end)
     proof crossed(family, request, node, crossing)
     if crossing is not none { return crossing }
     node += 1
   }
 
-  proof passed_all(family, request)
   none
 }
 
@@ -393,7 +385,6 @@ inline fn next_promising(
   // A run that covers a whole node may go on through any number of others.
   needed = u64(min(request.count, span(level)))
   var promising = u64(1) << (end - 1 - first)
-  proof words.first_bit(end - 1 - first)
   for i in 0..end - 1 - first {
     invariant has(promising, end - 1 - first)
     invariant every node in first..first + i {
@@ -402,7 +393,6 @@ inline fn next_promising(
 
     joined = trailing.load_le64(8 * i).saturating_add(next_leading.load_le64(8 * i))
     is_promising = max(longest.load_le64(8 * i), joined) >= needed
-    prove is_promising or is_barren(layout, table, request, level, first + i)
     proof words.shifted_in(promising, i, is_promising)
     promising |= u64(is_promising) << i
   }
@@ -441,8 +431,6 @@ inline fn find_across_end(
   if start >= node_end or start + request.count > end * span(level) { return none }
 
   while next * span(level) < start + request.count {
-    invariant next > node
-
     needed = min(start + request.count - next * span(level), span(level))
     proof crosses_into(family, request, node, next, start)
     if length_of(front, layout, :leading, level, next) < needed { return none }

@@ -10,13 +10,13 @@ part proofs/stale, proofs/long_runs, proofs/families, proofs/summaries
 import ./bitmap
 import ./granules { occupied_word }
 import ./layout {
-  Count, Layout, Length, Level, fan_out, group_granules, span, are_within, are_in_order, edge,
-  spanned, divides_at, nodes_in, are_in_words, are_in_parents, node_at, locate,
+  Count, Layout, Length, Level, are_in_order, are_in_parents, are_in_words, are_within, divides_at,
+  edge, fan_out, group_granules, locate, node_at, nodes_in, span, spanned,
 }
 import ./meaning { is_occupied, occupied_bits }
 import ./reach
 import ./runs as free_runs { room }
-import ./words { bits_above, bits_from, remove_lowest_run, has }
+import ./words { bits_above, bits_from, has, remove_lowest_run }
 
 // Lengths of free runs, in granules. A node that's all free has its span for all three.
 data Summary { leading: Int = 0, longest: Int = 0, trailing: Int = 0 }
@@ -32,7 +32,6 @@ pub inline fn length_of(
     result == length_at(layout, layout.lengths(front), length, level, node)
   }
 
-  proof if layout.has_upper_node(level, node) { layout.places_node(level, node) }
   Count(front.load_le64(layout.length_offset(length, level, node)))
 }
 
@@ -156,7 +155,6 @@ pub inline fn catch_up(edit front: [u8], layout: Layout) {
   claim layout.wrote_only([:summaries], old front, front) and are_true(layout, front)
   claim are_all_right(layout, layout.bitmaps(front), layout.lengths(front))
 
-  proof layout.has_ancestor(layout.top_level, 0)
   if layout.top_level > 0 { refresh_family(edit front, layout, layout.top_level, 0) }
   proof caught_up(layout, front)
 }
@@ -169,7 +167,6 @@ pub simd fn longest_free(edit front: [u8], layout: Layout) -> Int {
   short = Int(reach.of_heap(front, layout))
   if short < reach.long { return short }
   catch_up(edit front, layout)
-  proof layout.is_under_top()
   summarize(front, layout, layout.top_level, 0).longest
 }
 
@@ -205,11 +202,6 @@ pub inline fn LongRuns.next(edit self, front: [u8], layout: Layout) -> (Size, Si
   claim match result {
     some((start, end)) => @have_passed(old self, maps, start, end)
     none => every granule: Size { not (old self).has_left(granule) }
-  }
-
-  proof {
-    words.uniform()
-    unfold @are_of(layout, maps, group)
   }
 
   if @rest == 0 { return none }
@@ -277,23 +269,15 @@ simd fn refresh_family(edit front: [u8], layout: Layout, level: Level, first: Co
   )
   while stale != 0 {
     invariant layout.wrote_only([:summaries], old front, front)
+
+    // The nodes that are left in `stale` still count as stale, though their flags are clear.
     invariant has_sound_flags_below(layout, layout.stale(front), level, first, stale)
     invariant has_cleared(layout, layout.stale(old front), layout.stale(front), level, first)
-    invariant are_right_below(
-      layout,
-      layout.bitmaps(front),
-      layout.stale(front),
-      layout.lengths(front),
-      level,
-      first,
-      stale,
-    )
     invariant are_same_above(layout, layout.lengths(old front), layout.lengths(front), level)
 
     spec (was, pending) = (front, stale)
     node = first + stale.trailing_zeros()
     proof {
-      words.next_bit(stale)
       took_node(layout, layout.stale(front), level, first, stale)
       took_summary(
         layout,
@@ -305,7 +289,6 @@ simd fn refresh_family(edit front: [u8], layout: Layout, level: Level, first: Co
         stale,
       )
       layout.has_parents(level - 1)
-      layout.places_node(level, node)
     }
 
     stale &= stale - 1
@@ -349,11 +332,6 @@ inline fn summarize(front: [u8], layout: Layout, level: Level, first: Count) -> 
   proved require is_right_family(layout, layout.bitmaps(front), layout.lengths(front), level, first)
   claim result.bounds(layout.bitmaps(front), edge(level, first), edge(level, first + fan_out))
 
-  proof {
-    spanned(level, first)
-    spanned(level, first + fan_out)
-  }
-
   if level == 0 {
     summarize_words(front, layout, first)
   } else {
@@ -378,13 +356,13 @@ inline fn summarize_words(front: [u8], layout: Layout, first: Count) -> Summary 
   spec var seen = runs
   while runs.next(front, layout) is some((start, end)) {
     invariant seen == runs and runs.base == first and runs.are_of(layout, maps, first / fan_out)
+
+    // The summary allows for each run that has been passed.
     invariant bounds_passed(summary, maps, runs)
 
-    spec was = summary
     summary.longest = max(summary.longest, end - start)
     if start == first * 64 { summary.leading = end - start }
     if end == first * 64 + group_granules { summary.trailing = end - start }
-    proof added_run(maps, seen, runs, was, summary, start, end)
     spec seen = runs
   }
 
@@ -409,7 +387,6 @@ inline fn summarize_nodes(front: [u8], layout: Layout, level: Level, first: Coun
   for i in 1..size {
     invariant family.has_best(first + i, best)
 
-    proof family.is_bounded(first + i - 1)
     proof family.is_bounded(first + i)
     joined = trailing.load_le64(8 * i - 8).saturating_add(leading.load_le64(8 * i))
     best = max(best, max(longest.load_le64(8 * i), joined))
@@ -426,7 +403,6 @@ inline fn summarize_nodes(front: [u8], layout: Layout, level: Level, first: Coun
 
   // A run can cross more than one boundary, through nodes that are all free.
   var all_free: u64 = 0
-  proof words.uniform()
   for i in 0..size {
     invariant family.marks_free(all_free, i)
 
@@ -434,7 +410,6 @@ inline fn summarize_nodes(front: [u8], layout: Layout, level: Level, first: Coun
     all_free |= u64(leading.load_le64(8 * i) == u64(span(level))) << i
   }
 
-  proof family.listed_free(summary, all_free)
   while all_free != 0 {
     invariant family.lacks_only(summary, all_free)
 

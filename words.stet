@@ -103,10 +103,7 @@ pub inline fn longest_run(word: u64) -> Int {
 
   // Few words have more runs than this, and a loop's exit would be hard to predict.
   var rest = word, longest = 0
-  proof measured_none(word)
   for _ in 0..3 {
-    invariant has_measured(word, rest, longest)
-
     proof measured_next(word, rest, longest)
     longest = max(longest, remove_lowest_run(edit rest))
   }
@@ -114,7 +111,6 @@ pub inline fn longest_run(word: u64) -> Int {
   while rest != 0 {
     invariant has_measured(word, rest, longest)
 
-    proof measured_next(word, rest, longest)
     longest = max(longest, remove_lowest_run(edit rest))
   }
 

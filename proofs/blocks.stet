@@ -38,16 +38,6 @@ proof fn cut_short(before: [u8], after: [u8], index: Count, bit: Bit, count: Rea
   require wrote_two(before, after, index, word | head, next | spilled, starts | (u64(1) << bit))
 
   claim made_block(before, after, 64 * index + bit, count)
-
-  prove every at in 0..64 { has(head, at) == (bit <= at < bit + count) } by bits
-  prove every at in 0..64 { has(spilled, at) == (64 + at < bit + count) } by bits
-  prove every at in 0..64 {
-    has(starts | (u64(1) << bit), at) == (has(starts, at) or at == bit)
-  } by bits
-
-  words.uniform()
-  words.bitwise(word, head)
-  words.bitwise(next, spilled)
 }
 
 proof fn ends_after(maps: [u8], start: Count) {
@@ -77,8 +67,6 @@ proof fn freed_in_word(before: [u8], after: [u8], start: Count) {
   claim freed_block(before, after, start, ends.trailing_zeros() - bit)
 
   ends_after(before, start)
-  words.flipped(start_bits(before, index), bit)
-  prove ends.trailing_zeros() > bit
   words.kept_outside(word, bit, ends)
 }
 
@@ -117,7 +105,6 @@ proof fn spilled_into(maps: [u8], granules: Count, index: Count, bit: Bit, count
 
   claim 64 * (index + 1) < granules
 
-  prove not has(next, 0) by bits
   prove not is_occupied(maps, 64 * (index + 1))
 }
 
@@ -164,7 +151,6 @@ proof fn freed_short(
     and misses.are_true(layout, after)
     and summaries.are_true(layout, after)
 
-  prove end <= low + length
   runs.after_freeing_between(was, now, start, end, low, low + length)
   summaries.after_short_change(layout, before, after)
   misses.after_change(layout, before, after, low, end)
@@ -181,6 +167,5 @@ proof fn lowest_gap(maps: [u8], index: Count, count: Reach) {
     room(maps, granule) < count
   }
 
-  words.lowest_bit(gaps)
   search.fits_in_word(maps, count, index)
 }

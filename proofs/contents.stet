@@ -9,8 +9,6 @@ pub proof fn measured(layout: Layout, maps: [u8], start: Size) {
 
   claim (length > 0) == (start < layout.granules and has_start(maps, start))
   claim length == 0 or (runs_to(maps, start, start + length) and start + length <= layout.granules)
-
-  unfold length_at(layout, maps, start)
 }
 
 // A block ends at the first granule that doesn't continue it, however that was found.
@@ -18,8 +16,6 @@ pub proof fn ends_at(layout: Layout, maps: [u8], start: Size, end: Int) {
   require is_sound(maps, layout.granules), start < layout.granules
   require has_start(maps, start), runs_to(maps, start, end)
   claim length_at(layout, maps, start) == end - start
-
-  measured(layout, maps, start)
 }
 
 // Changing one block's bits, into granules that were free, leaves every other block as it was.
@@ -46,14 +42,8 @@ pub proof fn after_rewrite(layout: Layout, before: [u8], after: [u8], start: Cou
 
   claim free_below(after, layout.granules) == free_below(before, layout.granules) + was - now
 
-  unfold is_valid(layout, before)
-  measured(layout, before, start)
-  prove now <= was or not is_occupied(before, start + now - 1)
-  prove was > 0 or not is_occupied(before, start)
   prove layout.first_usable() <= start and start + max(was, now) <= layout.granules
   prove not continues(before, start + max(was, now))
-  prove is_sound(after, layout.granules)
-  prove is_valid(layout, after) by { unfold is_valid(layout, after) }
   prove every other: Size {
     length_at(layout, after, other)
       == if other == start { now } else { length_at(layout, before, other) }
@@ -61,10 +51,7 @@ pub proof fn after_rewrite(layout: Layout, before: [u8], after: [u8], start: Cou
     measured(layout, before, other)
     measured(layout, after, other)
     length = if other == start { now } else { length_at(layout, before, other) }
-    if length > 0 {
-      prove other == start or other + length <= start or other >= start + max(was, now)
-      ends_at(layout, after, other, other + length)
-    }
+    if length > 0 { ends_at(layout, after, other, other + length) }
   }
 
   sizes_follow(layout, before, after, start, now)
@@ -86,10 +73,6 @@ proof fn sizes_follow(layout: Layout, before: [u8], after: [u8], start: Count, n
       }
   } by {
     unfold size_at(layout, after, offset)
-    unfold size_at(layout, before, offset)
-    unfold length_at(layout, after, offset / layout.granule)
-    unfold length_at(layout, before, offset / layout.granule)
-    whole(start, layout.granule)
   }
 }
 
@@ -111,8 +94,6 @@ pub proof fn recounted(
   claim free_below(after, limit)
     == free_below(before, limit) + if occupied { -changed } else { changed }
 
-  unfold free_below(after, limit)
-  unfold free_below(before, limit)
   if limit > 0 { recounted(before, after, start, end, occupied, limit - 1) }
 }
 
@@ -122,7 +103,6 @@ pub proof fn counted(maps: [u8], start: Size, end: Size, limit: Count) {
   decreases limit
   claim free_below(maps, limit) >= min(end, limit) - start
 
-  unfold free_below(maps, limit)
   if limit > 0 { counted(maps, start, end, limit - 1) }
 }
 
@@ -136,10 +116,7 @@ pub proof fn emptied(layout: Layout, full: [u8], maps: [u8]) {
 
   claim is_valid(layout, maps) by { unfold is_valid(layout, maps) }
   claim free_below(maps, layout.granules) == layout.granules - first
-  claim every offset: Int { size_at(layout, maps, offset) == 0 } by {
-    unfold size_at(layout, maps, offset)
-    unfold length_at(layout, maps, offset / layout.granule)
-  }
+  claim every offset: Int { size_at(layout, maps, offset) == 0 }
 
   none_free(full, layout.granules)
   recounted(full, maps, first, layout.granules, false, layout.granules)
@@ -150,7 +127,6 @@ proof fn none_free(maps: [u8], limit: Count) {
   decreases limit
   claim free_below(maps, limit) == 0
 
-  unfold free_below(maps, limit)
   if limit > 0 { none_free(maps, limit - 1) }
 }
 
@@ -163,30 +139,17 @@ pub proof fn sized(layout: Layout, maps: [u8], offset: Int) {
       and (size_at(layout, maps, offset) > 0) == has_start(maps, start)
     none => size_at(layout, maps, offset) == 0
   }
-
-  unfold is_valid(layout, maps)
-  unfold size_at(layout, maps, offset)
-  unfold length_at(layout, maps, offset / layout.granule)
-  if layout.granule_at(offset) is some(start) { whole(start, layout.granule) }
 }
 
 pub proof fn room_in_bytes(layout: Layout, maps: [u8], start: Size, count: Int) {
   require start <= layout.granules
   claim has_room(layout, maps, start * layout.granule, count * layout.granule)
     == is_free_run(maps, start, start + count)
-
-  unfold has_room(layout, maps, start * layout.granule, count * layout.granule)
-  whole(start, layout.granule)
-  whole(count, layout.granule)
-  whole(start + count, layout.granule)
 }
 
 pub proof fn is_past_front(layout: Layout, maps: [u8], start: Size) {
   require is_valid(layout, maps), length_at(layout, maps, start) > 0
   claim start >= layout.first_usable() > 0
-
-  unfold is_valid(layout, maps)
-  measured(layout, maps, start)
 }
 
 pub proof fn is_inside(layout: Layout, maps: [u8], offset: Int) {
@@ -198,10 +161,7 @@ pub proof fn is_inside(layout: Layout, maps: [u8], offset: Int) {
     or (layout.front_size <= offset and offset + size <= layout.granules * layout.granule)
 
   sized(layout, maps, offset)
-  if size > 0 and layout.granule_at(offset) is some(start) {
-    measured(layout, maps, start)
-    is_past_front(layout, maps, start)
-  }
+  if size > 0 and layout.granule_at(offset) is some(start) { is_past_front(layout, maps, start) }
 }
 
 pub proof fn are_apart(layout: Layout, maps: [u8], low: Int, high: Int) {
@@ -213,8 +173,6 @@ pub proof fn are_apart(layout: Layout, maps: [u8], low: Int, high: Int) {
   sized(layout, maps, high)
   if layout.granule_at(low) is some(first) and layout.granule_at(high) is some(second) {
     measured(layout, maps, first)
-    prove first < second
-    prove first + length_at(layout, maps, first) <= second
   }
 }
 
@@ -239,11 +197,7 @@ pub proof fn room_between_blocks(
 
   (start, end) = (offset / layout.granule, offset / layout.granule + size / layout.granule)
   prove offset == start * layout.granule and offset + size == end * layout.granule
-  unfold has_room(layout, maps, offset, size)
   whole(end, layout.granule)
-  prove (layout.front_size <= offset) == (layout.first_usable() <= start)
-  prove (offset + size <= region_size) == (end <= layout.granules)
-  unfold is_valid(layout, maps)
   if is_free_run(maps, start, end) {
     prove not is_occupied(maps, start) and not is_occupied(maps, min(end - 1, layout.granules))
     prove every other: Int {
@@ -253,8 +207,6 @@ pub proof fn room_between_blocks(
     } by {
       sized(layout, maps, other)
       if layout.granule_at(other) is some(first) and has_start(maps, first) {
-        measured(layout, maps, first)
-        prove not is_occupied(maps, max(first, start)) or first >= end
         prove first + length_at(layout, maps, first) <= start or end <= first
       }
     }
@@ -263,8 +215,6 @@ pub proof fn room_between_blocks(
       first = owner(maps, granule)
       owned(layout, maps, granule)
       sized(layout, maps, first * layout.granule)
-      whole(first, layout.granule)
-      prove first * layout.granule < offset + size
       prove (first + length_at(layout, maps, first)) * layout.granule > offset
     }
   }
@@ -286,9 +236,7 @@ proof fn owned(layout: Layout, maps: [u8], granule: Count) {
 
   claim 0 <= first <= granule < first + length_at(layout, maps, first)
 
-  unfold is_valid(layout, maps)
   if continues(maps, granule) { owned(layout, maps, granule - 1) }
-  measured(layout, maps, first)
 }
 
 // Wherever there's room for a request in bytes, it fits in granules, and isn't refused out of hand.
@@ -308,13 +256,10 @@ pub proof fn room_is_a_fit(layout: Layout, maps: [u8], alignment: Int, count: In
     }
   } by {
     first = offset / layout.granule
-    unfold has_room(layout, maps, offset, count * layout.granule)
-    unfold is_valid(layout, maps)
     prove first * layout.granule == offset and first >= 0
     whole(first + count, layout.granule)
     prove is_free_run(maps, first, first + count)
     prove not is_occupied(maps, first)
-    prove first <= layout.granules
     prove first > 0 and first + count <= layout.granules
     runs.measure(maps, first)
     counted(maps, first, first + count, layout.granules)

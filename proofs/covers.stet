@@ -24,7 +24,6 @@ pub proof fn measured_word(maps: [u8], index: Count, value: Reach) {
   unfold is_enough(word, occupied_bits(maps, index + 1), value)
   runs.at_word_ends(maps, index)
   runs.at_word_ends(maps, index + 1)
-  words.inverted(word)
   prove every granule in 64 * index..64 * index + 64 { needed_at(maps, granule) <= value } by {
     runs.measure(maps, granule)
     end = min(granule % 64 + room(maps, granule), 64)
@@ -33,8 +32,6 @@ pub proof fn measured_word(maps: [u8], index: Count, value: Reach) {
     }
 
     prove words.has_ones(~word, granule % 64, end)
-    unfold words.has_no_run_over(~word, value)
-    prove end - granule % 64 <= value
   }
 }
 
@@ -47,11 +44,6 @@ pub proof fn after_occupying(layout: Layout, before: [u8], after: [u8], was: [u8
   }
 
   claim covers(layout, after, now)
-
-  unfold covers(layout, before, was)
-  prove every granule: Size {
-    needed_at(after, granule) <= reach_at(layout, now, 0, granule / 64)
-  }
 }
 
 pub proof fn after_freeing(
@@ -73,18 +65,11 @@ pub proof fn after_freeing(
   }
 
   claim covers(layout, after, now)
-
-  unfold covers(layout, before, was)
-  prove every granule: Size {
-    needed_at(after, granule) <= reach_at(layout, now, 0, granule / 64)
-  }
 }
 
 pub proof fn covers_nothing(layout: Layout, maps: [u8], reaches: [u8]) {
   require every granule: Size { is_occupied(maps, granule) }
   claim covers(layout, maps, reaches)
-
-  prove every granule: Size { room(maps, granule) == 0 } by { unfold room(maps, granule) }
 }
 
 // No run goes past the last word.
@@ -96,7 +81,5 @@ pub proof fn is_inside(layout: Layout, front: [u8], granule: Size) {
   claim granule + room(maps, granule) <= 64 * layout.words
 
   last = granule + room(maps, granule) - 1
-  runs.measure_inside(maps, granule, last)
   is_below(layout, layout.reaches(front), 0, last)
-  unfold covers(layout, maps, layout.reaches(front))
 }

@@ -57,7 +57,6 @@ pub proof fn opened(layout: Layout, front: [u8], level: Level, first: Count) {
 
   claim family_of(layout, front, level, first).is_ready()
 
-  layout.is_under(level)
   prove every granule: Size {
     room(maps, granule) == 0 or granule + room(maps, granule) <= 64 * layout.words
   } by {
@@ -68,10 +67,6 @@ pub proof fn opened(layout: Layout, front: [u8], level: Level, first: Count) {
 pub proof fn Family.is_bounded(self, node: Int) {
   require @is_ready(), @first <= node < @end()
   claim @leading(node) <= span(@level) and @trailing(node) <= span(@level)
-
-  unfold @is_ready()
-  spanned(@level, node)
-  prove is_right(@layout, @maps, @table, @level, node)
 }
 
 // What a node's summary says of a long run that has some of its granules.
@@ -90,11 +85,8 @@ pub proof fn Family.meets(self, node: Int, start: Size) {
     and (end < high or inside <= @trailing(node))
   claim @leading(node) <= span(@level) and @trailing(node) <= span(@level)
 
-  unfold @is_ready()
-  spanned(@level, node)
   if node >= @end() { are_in_order(@level, @end(), node) }
   prove is_right(@layout, @maps, @table, @level, node)
-  unfold are_bounds(@maps, low, high, @leading(node), @longest(node), @trailing(node))
 }
 
 // Whether `best` allows for each run that's in one or two of the nodes below `end`.
@@ -123,16 +115,6 @@ proof fn Family.found_node(self, granule: Size) {
 
   claim @first <= node <= @first + fan_out and granule <= edge(@level, node)
   claim if node == @first { granule <= @low() } else { @low() <= edge(@level, node - 1) < granule }
-
-  unfold @node_from(granule)
-  if granule > @low() {
-    divides_at(@level, @first)
-    divides_at(@level, @first + fan_out)
-    divides_at(@level, node)
-    divides_at(@level, node - 1)
-    prove node_at(@level, granule - 1) == node - 1
-    are_in_order(@level, @first, node - 1)
-  }
 }
 
 spec fn Family.allows_for(self, summary: Summary, granule: Int) -> Bool {
@@ -170,7 +152,6 @@ proof fn Family.joined_pairs(self, summary: Summary) {
 
   @is_bounded(@first)
   @is_bounded(@end() - 1)
-  are_in_order(@level, @first, @first + fan_out)
   prove every granule: Size {
     @allows_for(summary, granule)
       or (@covers_a_node(granule)
@@ -197,10 +178,7 @@ proof fn Family.joined_pair(self, summary: Summary, start: Size) {
 
   if end - start >= reach.long and start < @high() and end > @low() {
     @found_node(start)
-    spanned(@level, node)
-    are_in_order(@level, node, @first + fan_out)
     if node > @first and start < edge(@level, node) { @meets(node - 1, start) }
-    if node < @first + fan_out { are_in_order(@level, node + 1, @first + fan_out) }
     if node < @first + fan_out and end > edge(@level, node) { @meets(node, start) }
   }
 }
@@ -227,14 +205,6 @@ spec fn Family.lacks_only(self, summary: Summary, all_free: u64) -> Bool {
     })
 }
 
-proof fn Family.listed_free(self, summary: Summary, all_free: u64) {
-  require @lacks_only_whole(summary), @marks_free(all_free, @end() - @first)
-  claim @lacks_only(summary, all_free)
-
-  are_in_order(@level, @first, @first + fan_out)
-  unfold @lacks_only_whole(summary)
-}
-
 proof fn Family.has_free_run(self, summary: Summary, all_free: u64) {
   spec low = all_free.trailing_zeros()
   spec high = low + words.lowest_run(all_free)
@@ -245,7 +215,6 @@ proof fn Family.has_free_run(self, summary: Summary, all_free: u64) {
   claim @first + high == @end() or @leading(@first + high) != span(@level)
 
   words.removed_run(all_free)
-  unfold @lacks_only(summary, all_free)
   prove has(all_free, high - 1)
 }
 
@@ -276,31 +245,21 @@ proof fn Family.joined_run(self, was: Summary, now: Summary, all_free: u64, run:
   words.removed_run(all_free)
   unfold @lacks_only(was, all_free)
   are_in_order(@level, low, high)
-  prove run == @run_around(low, high) and run >= span(@level)
   if low > @first {
     @is_bounded(low - 1)
     are_in_order(@level, @first, low - 1)
-    spanned(@level, low - 1)
   }
 
-  if high < @end() {
-    @is_bounded(high)
-    are_in_order(@level, high + 1, @first + fan_out)
-    spanned(@level, high)
-  }
+  if high < @end() { @is_bounded(high) }
 
   are_in_order(@level, high, @first + fan_out)
-  prove run <= @high() - @low()
   prove has(all_free, high - 1 - @first) and has(all_free, low - @first)
-  prove now.leading >= was.leading and now.trailing >= was.trailing
   prove every granule: Size {
     @allows_for(now, granule)
       or (@covers_a_node(granule) and has(rest, @node_from(granule) - @first))
   } by {
     prove not @allows_for(was, granule)
     prove has(all_free, @node_from(granule) - @first)
-    prove @first <= @node_from(granule)
-    prove low <= @node_from(granule) < high
     @is_in_run(low, high, granule)
   }
 }
@@ -327,7 +286,6 @@ proof fn Family.is_in_run(self, low: Int, high: Int, start: Size) {
   }
 
   if high < @first + fan_out {
-    are_in_order(@level, high + 1, @first + fan_out)
     if end > edge(@level, high) { @meets(high, start) }
   }
 }
@@ -335,8 +293,4 @@ proof fn Family.is_in_run(self, low: Int, high: Int, start: Size) {
 proof fn Family.joined_all(self, summary: Summary) {
   require @lacks_only(summary, 0)
   claim summary.bounds(@maps, @low(), @high())
-
-  prove every bit: Int { not has(0, bit) } by { words.uniform() }
-
-  unfold @lacks_only(summary, 0)
 }

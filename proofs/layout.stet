@@ -31,14 +31,9 @@ proof fn odd_factor(number: Int, odd: Int, order: Int) {
   claim (number * odd % (1 << order) == 0) == (number % (1 << order) == 0)
 
   if order > 0 {
-    shift_of_sum(order - 1, 1)
     if number % 2 == 0 {
       odd_factor(number / 2, odd, order - 1)
       scaled(number / 2, 1 << (order - 1), 2)
-      scaled(number / 2 * odd, 1 << (order - 1), 2)
-    } else {
-      prove number * odd == 2 * (number / 2 * odd + odd / 2) + 1
-      prove number * odd % (1 << order) != 0 and number % (1 << order) != 0 by { cases order }
     }
   }
 }
@@ -49,33 +44,21 @@ pub proof fn Layout.has_parents(self, level: Level) {
   claim nodes_in(@granules, level + 1) == (nodes_in(@granules, level) + 63) / 64 by {
     unfold nodes_in(@granules, level)
     unfold nodes_in(@granules, level + 1)
-    cases level
   }
 }
 
 pub proof fn Layout.has_ancestor(self, level: Level, granule: Size) {
   require granule < 64 * @words, level <= @top_level
-  claim @has_node(level, node_at(level, granule)) by {
-    unfold nodes_in(@granules, level)
-    unfold node_at(level, granule)
-    cases level
-  }
+  claim @has_node(level, node_at(level, granule))
 }
 
 pub proof fn locate(level: Level, granule: Size) {
   spec node = node_at(level, granule)
 
-  claim node == (granule / 64) >> (6 * level) and 0 <= node <= granule / 64 by {
-    unfold node_at(level, granule)
-    cases level
-  }
+  claim node == (granule / 64) >> (6 * level) and 0 <= node <= granule / 64
 
   claim level > 0 or node == granule / 64
-  claim level + 1 == max_levels or node_at(level + 1, granule) == node / fan_out by {
-    unfold node_at(level, granule)
-    unfold node_at(level + 1, granule)
-    cases level
-  }
+  claim level + 1 == max_levels or node_at(level + 1, granule) == node / fan_out
 }
 
 // No other level has a lane in this one's row, of the reaches or of the stale flags.
@@ -94,8 +77,6 @@ pub proof fn Layout.places_lane(self, level: Level, node: Count) {
         or @lane_number(level, lanes_in(@granules, level)) <= @lane_number(other, 0)
     }
   }
-
-  unfold rows_are_stacked(@granules, @top_level + 1, @padded_below, @missed_offsets[0])
 }
 
 // No other upper node has this one's place.
@@ -109,35 +90,20 @@ pub proof fn Layout.places_node(self, level: Level, node: Count) {
         or @upper_number(level, nodes_in(@granules, level)) <= @upper_number(other, 0)
     }
   }
-
-  unfold nodes_are_stacked(@granules, @top_level + 1, @upper_below, @upper_nodes)
 }
 
 pub proof fn Layout.is_counted(self, level: Level) {
-  claim 0 <= nodes_in(@granules, level) <= @words <= 1 << 42 by {
-    unfold nodes_in(@granules, level)
-    cases level
-  }
+  claim 0 <= nodes_in(@granules, level) <= @words <= 1 << 42
 }
 
 pub proof fn are_in_words(start: Size, end: Size, first: Count, last: Count) {
   require 64 * first <= start, end <= 64 * last + 64
   claim are_within(start, end, 0, first, last)
-
-  prove every granule in start..end { node_at(0, granule) == granule / 64 } by {
-    locate(0, granule)
-  }
 }
 
 pub proof fn are_in_parents(start: Size, end: Size, level: Level, first: Count, last: Count) {
   require level >= 1, are_within(start, end, level - 1, first, last)
   claim are_within(start, end, level, first / fan_out, last / fan_out)
-
-  prove every granule in start..end {
-    node_at(level, granule) == node_at(level - 1, granule) / fan_out
-  } by {
-    locate(level - 1, granule)
-  }
 }
 
 // A node's granules end where the next one's begin, and are those of a family on the level below.
@@ -146,23 +112,13 @@ pub proof fn spanned(level: Level, node: Int) {
     and edge(level, node + 1) == edge(level, node) + span(level)
   claim level > 0 or edge(level, node) == 64 * node
   claim level == 0
-      or (edge(level - 1, node * fan_out) == edge(level, node)
-        and edge(level - 1, node * fan_out + fan_out) == edge(level, node + 1)) by {
-    unfold edge(level, node)
-    unfold edge(level, node + 1)
-    unfold edge(level - 1, node * fan_out)
-    unfold edge(level - 1, node * fan_out + fan_out)
-    cases level
-  }
+    or (edge(level - 1, node * fan_out) == edge(level, node)
+      and edge(level - 1, node * fan_out + fan_out) == edge(level, node + 1))
 }
 
 pub proof fn divides_at(level: Level, node: Int) {
   claim every granule: Size {
     (node_at(level, granule) < node) == (granule < edge(level, node))
-  } by {
-    unfold node_at(level, granule)
-    unfold edge(level, node)
-    cases level
   }
 }
 
@@ -170,16 +126,9 @@ pub proof fn divides_at(level: Level, node: Int) {
 pub proof fn Layout.is_under_top(self) {
   claim @has_family(@top_level, 0) and edge(@top_level, 0) == 0
   claim @granules
-      <= 64 * @words
-      <= edge(@top_level, nodes_in(@granules, @top_level))
-      <= edge(@top_level, fan_out) by {
-    unfold nodes_in(@granules, @top_level)
-    unfold edge(@top_level, nodes_in(@granules, @top_level))
-    unfold edge(@top_level, fan_out)
-    cases @top_level
-  }
-
-  @has_ancestor(@top_level, 0)
+    <= 64 * @words
+    <= edge(@top_level, nodes_in(@granules, @top_level))
+    <= edge(@top_level, fan_out)
 }
 
 pub proof fn whole(count: Int, granule: Int) {
@@ -191,37 +140,10 @@ pub proof fn whole(count: Int, granule: Int) {
 pub proof fn Layout.is_low_order(self, order: Order, granule: Count) {
   require 0 < granule < @granules, granule % (1 << order) == 0
   claim order <= @max_order
-
-  prove 1 << order <= granule
-
-  is_narrow(@granules, order)
-}
-
-proof fn is_narrow(granules: Count, order: Order) {
-  require 1 << order < granules
-  claim order <= u64(granules / 2).bit_width() by bits
-}
-
-// A level's nodes have every granule.
-pub proof fn Layout.is_under(self, level: Level) {
-  claim 64 * @words <= edge(level, nodes_in(@granules, level)) by {
-    unfold nodes_in(@granules, level)
-    unfold edge(level, nodes_in(@granules, level))
-    cases level
-  }
-
-  claim edge(level, nodes_in(@granules, level) - 1) < @granules by {
-    unfold nodes_in(@granules, level)
-    unfold edge(level, nodes_in(@granules, level) - 1)
-    cases level
-  }
 }
 
 pub proof fn are_in_order(level: Level, lower: Int, higher: Int) {
   require lower <= higher
   claim edge(level, lower) <= edge(level, higher)
   claim edge(level, higher) - edge(level, lower) == (higher - lower) * span(level)
-
-  spanned(level, lower)
-  spanned(level, higher)
 }

@@ -57,15 +57,11 @@ proof fn listed_runs(layout: Layout, front: [u8], group: Count, runs: LongRuns) 
   unfold reach.covers(layout, maps, reaches)
   prove every bit in 0..64 {
     if has(runs.rest, bit) or has(runs.all_free, bit) { runs.base + bit < layout.words }
-  } by {
-    prove reach.reach_at(layout, reaches, 0, runs.base + bit) > 0
   }
 
   prove every bit in 0..64 {
     has(runs.all_free, bit) or occupied_bits(maps, runs.base + bit) != 0
   } by {
-    prove reach.reach_at(layout, reaches, 0, runs.base + bit) < reach.all_free
-    prove room(maps, 64 * (runs.base + bit)) < 64
     free_runs.measure(maps, 64 * (runs.base + bit))
     words.uniform()
   }
@@ -85,8 +81,6 @@ proof fn has_next_run(layout: Layout, maps: [u8], runs: LongRuns) {
       and runs.base + last <= layout.words
       and occupied_bits(maps, runs.base + last) != 0)
 
-  unfold runs.are_of(layout, maps, runs.base / fan_out)
-  words.next_bit(runs.rest)
   words.inverted(runs.all_free)
   words.bitwise(~runs.all_free, bits_above(first))
   words.lowest_bit(stops)
@@ -119,26 +113,17 @@ proof fn passed_run(
   claim after.are_of(layout, maps, base / fan_out) and after.have_passed(before, maps, start, end)
 
   has_next_run(layout, maps, before)
-  unfold before.are_of(layout, maps, base / fan_out)
   words.next_bit(before.rest)
-  words.uniform()
   free_runs.at_word_ends(maps, base + first)
   if occupied_bits(maps, base + first) != 0 { free_runs.stop_at(maps, start - 1) }
   if stops != 0 {
     words.bitwise(before.rest, bits_from(last))
     free_runs.at_word_ends(maps, base + last)
-    free_runs.stop_at(maps, end)
   }
 
   prove every bit in 0..64 {
     has(after.rest, bit) == (has(before.rest, bit) and stops != 0 and bit >= last)
   }
-
-  prove every bit: Int {
-    if has(before.rest, bit) or has(after.rest, bit) { 0 <= bit < 64 }
-  }
-
-  prove after.are_of(layout, maps, base / fan_out)
 }
 
 // Whether a group's summary allows for the long runs that have been passed, and for one that only
@@ -187,31 +172,6 @@ proof fn began_group(layout: Layout, front: [u8], runs: LongRuns, summary: Summa
   }
 }
 
-proof fn added_run(
-  maps: [u8],
-  before: LongRuns,
-  after: LongRuns,
-  was: Summary,
-  now: Summary,
-  start: Size,
-  end: Size,
-) {
-  require bounds_passed(was, maps, before),
-    after.base == before.base,
-    after.have_passed(before, maps, start, end)
-  require now.longest == max(was.longest, end - start)
-  require now.leading == if start == after.low() { end - start } else { was.leading }
-  require now.trailing
-    == if end == after.low() + group_granules { end - start } else { was.trailing }
-  claim bounds_passed(now, maps, after)
-
-  unfold bounds_passed(was, maps, before)
-  prove now.leading >= was.leading and now.trailing >= was.trailing
-  prove every granule: Size {
-    if before.has_left(granule) { granule >= before.low() }
-  }
-}
-
 proof fn ended_group(maps: [u8], runs: LongRuns, summary: Summary) {
   spec (low, high) = (runs.low(), runs.low() + group_granules)
 
@@ -219,7 +179,6 @@ proof fn ended_group(maps: [u8], runs: LongRuns, summary: Summary) {
 
   claim summary.bounds(maps, low, high)
 
-  unfold bounds_passed(summary, maps, runs)
   prove every granule: Size {
     bound_run(maps, granule, low, high, summary.leading, summary.longest, summary.trailing)
   } by {

@@ -61,8 +61,6 @@ proof fn entered(layout: Layout, front: [u8], request: Request, level: Level, fi
 
   claim family.is_ready() and has_passed(family, request, first)
 
-  layout.is_counted(level)
-  unfold summaries.are_all_right(layout, family.maps, family.table)
   summaries.opened(layout, front, level, first)
 }
 
@@ -83,12 +81,9 @@ proof fn skipped(family: Family, request: Request, from: Count, to: Count) {
       if low <= granule < high { room(family.maps, granule) < request.count }
     } by {
       family.meets(from, granule)
-      spanned(family.level, from + 1)
       if granule + room(family.maps, granule) > high { family.meets(from + 1, granule) }
     }
 
-    unfold has_passed(family, request, from)
-    prove has_passed(family, request, from + 1)
     skipped(family, request, from + 1, to)
   }
 }
@@ -111,7 +106,6 @@ proof fn reached(family: Family, request: Request, node: Count) {
   claim is_miss or family.longest(node) >= request.count
 
   family.layout.has_parents(level - 1)
-  spanned(level, node)
   prove every granule: Size {
     if low <= granule <= high - request.count and room(family.maps, granule) >= request.count {
       family.longest(node) >= request.count
@@ -130,10 +124,6 @@ proof fn found_inside(family: Family, request: Request, node: Count, start: Coun
     start,
   )
   claim request.finds_inside(family.maps, family.low(), family.high(), start)
-
-  unfold has_passed(family, request, node)
-  are_in_order(family.level, node + 1, family.end())
-  are_in_order(family.level, family.end(), family.first + fan_out)
 }
 
 // A fit that crosses a node's end begins in its trailing run.
@@ -163,8 +153,6 @@ proof fn crosses_into(family: Family, request: Request, node: Count, next: Int, 
   claim family.leading(next) >= needed
     or request.has_no_fit(family.maps, start, edge(family.level, node + 1))
 
-  spanned(family.level, next)
-  if next >= family.end() { are_in_order(family.level, family.end(), next) }
   are_in_order(family.level, node + 1, next)
   prove every granule: Size {
     if start <= granule < edge(family.level, node + 1)
@@ -189,14 +177,4 @@ proof fn crossed(family: Family, request: Request, node: Count, found: Count?) {
   }
 
   unfold has_passed(family, request, node)
-  unfold misses.is_miss(family.maps, family.level, node, request.order, request.count)
-  are_in_order(family.level, family.end(), family.first + fan_out)
-}
-
-proof fn passed_all(family: Family, request: Request) {
-  require family.is_ready(), has_passed(family, request, family.end())
-  claim request.finds_inside(family.maps, family.low(), family.high(), none)
-
-  unfold family.is_ready()
-  unfold has_passed(family, request, family.end())
 }

@@ -14,9 +14,6 @@ proof fn has_place(layout: Layout, level: Level, node: Count) {
   claim layout.missed_start() + layout.upper_number(level, node)
     == layout.missed_offset_of(level, node)
   claim layout.missed_offset_of(level, node) < layout.bitmaps_offset
-
-  layout.places_node(level, node)
-  unfold row_of(layout, level, node)
 }
 
 proof fn are_apart(layout: Layout, level: Level, node: Count, other_level: Level, other: Count) {
@@ -28,11 +25,6 @@ proof fn are_apart(layout: Layout, level: Level, node: Count, other_level: Level
 
   claim layout.upper_number(level, node) != layout.upper_number(other_level, other)
   claim row + 2 * layout.max_order <= other_row or other_row + 2 * layout.max_order <= row
-
-  layout.places_node(level, node)
-  prove layout.upper_number(level, node) != layout.upper_number(other_level, other)
-  unfold row_of(layout, level, node)
-  unfold row_of(layout, other_level, other)
 }
 
 proof fn added_flag(flags: u8, order: Order, other: Order) {
@@ -112,8 +104,6 @@ pub proof fn ruled_out(
   claim if 0 < missed <= count { is_miss(layout.bitmaps(front), level, node, order, count) }
 
   prove missed == 0 or is_miss(layout.bitmaps(front), level, node, order, missed)
-  unfold is_miss(layout.bitmaps(front), level, node, order, missed)
-  unfold is_miss(layout.bitmaps(front), level, node, order, count)
 }
 
 // Each node in which a change can make a fit has forgotten its misses.
@@ -133,14 +123,8 @@ pub proof fn after_change(layout: Layout, before: [u8], after: [u8], low: Size, 
     count == 0 or is_miss(now, level, node, order, count)
   } by {
     missed = in_force(layout, layout.missed(after), layout.misses(after), level, node, order)
-    unfold in_force(layout, layout.missed(after), layout.misses(after), level, node, order)
     unfold in_force(layout, layout.missed(before), layout.misses(before), level, node, order)
     prove flags_of(layout, layout.missed(after), level, node) != 0
-    prove missed
-      == in_force(layout, layout.missed(before), layout.misses(before), level, node, order)
-    prove is_miss(was, level, node, order, missed)
-    divides_at(level, node)
-    divides_at(level, node + 1)
     first = max(low, edge(level, node))
     prove first >= min(end, edge(level, node + 1)) or node_at(level, first) == node
     stays_a_miss(was, now, level, node, order, missed, low, end)
@@ -161,9 +145,6 @@ proof fn stays_a_miss(
   require max(low, edge(level, node)) >= min(end, edge(level, node + 1))
   require low < end or end == 0
   claim is_miss(after, level, node, order, count)
-
-  unfold is_miss(before, level, node, order, count)
-  unfold is_miss(after, level, node, order, count)
 }
 
 pub proof fn after_occupying(layout: Layout, before: [u8], after: [u8]) {
@@ -177,11 +158,6 @@ pub proof fn after_occupying(layout: Layout, before: [u8], after: [u8]) {
 pub proof fn cleared(layout: Layout, front: [u8]) {
   require every byte in layout.missed(front) { byte == 0 }
   claim are_true(layout, front)
-
-  prove every level: Level, node: Count { flags_of(layout, layout.missed(front), level, node) == 0 }
-  prove every level: Level, node: Count, order: Order {
-    in_force(layout, layout.missed(front), layout.misses(front), level, node, order) == 0
-  }
 }
 
 // Forgetting the misses of a level's nodes covers each granule in them.
@@ -207,13 +183,4 @@ pub proof fn forgot_level(
 // Words have no misses.
 pub proof fn forgot_words(layout: Layout, front: [u8], start: Size, end: Size) {
   claim are_forgotten(layout, front, start, end, 0)
-}
-
-// A group's granules are in one node of each upper level.
-pub proof fn are_in_group(group: Count) {
-  require group < 1 << 42
-  claim are_within(4096 * group, 4096 * group + 4096, 1, group, group)
-
-  are_in_words(4096 * group, 4096 * group + 4096, 64 * group, 64 * group + 63)
-  are_in_parents(4096 * group, 4096 * group + 4096, 1, 64 * group, 64 * group + 63)
 }

@@ -20,7 +20,6 @@ proof fn masks_are_runs(first: Bit, last: Bit) {
 
   words.bitwise(bits_from(first), bits_through(last))
   prove bits_from(first).bit_width() == 64 and bits_through(last).bit_width() == last + 1 by bits
-  prove first > last or (bits_from(first) & bits_through(last)).bit_width() == last + 1 by bits
 }
 
 proof fn filled(layout: Layout, before: [u8], after: [u8], first: Count, end: Count) {
@@ -35,11 +34,6 @@ proof fn filled(layout: Layout, before: [u8], after: [u8], first: Count, end: Co
 
   runs.after_occupying(was, now)
   misses.after_occupying(layout, before, after)
-  prove every granule in 64 * first..64 * end { room(now, granule) == 0 } by {
-    unfold room(now, granule)
-  }
-
-  reach.after_occupying(layout, was, now, layout.reaches(before), layout.reaches(after))
 }
 
 proof fn emptied(layout: Layout, before: [u8], after: [u8], first: Count, end: Count) {
@@ -127,25 +121,15 @@ proof fn released(
   (start, end) = (64 * index + first, 64 * index + bits.bit_width())
   own = 64 * index + below.bit_width()
   low = if is_joined { 64 * index - previous.leading_zeros() } else { own }
-  unfold is_run(bits, first)
-  layout.is_counted(0)
-  prove marked(was, now, start, end, occupied: false)
   runs.after_freeing(was, now, start, end)
   runs.around_bit(now, index, first)
-  runs.at_word_ends(now, index)
   if is_joined { runs.at_word_ends(now, index - 1) }
-  if low > 0 and not (is_joined and previous == 0) {
-    runs.stop_at(was, low - 1)
-    runs.stop_at(now, low - 1)
-  }
+  if low > 0 and not (is_joined and previous == 0) { runs.stop_at(now, low - 1) }
 
   if length < reach.long { runs.stop_at(now, own + length) }
   prove length >= reach.long or end <= own + length
-  prove has_new_room_in(was, now, low, end)
   prove every granule in low..end {
     needed_at(now, granule) <= reach_at(layout, reaches, 0, granule / 64)
-  } by {
-    runs.measure(now, granule)
   }
 
   misses.after_change(layout, before, after, low, end)
@@ -241,9 +225,6 @@ proof fn summarized(
   } else {
     runs.after_freeing(was, now, start, end)
     runs.measure(now, start)
-    unfold is_in_short_run(now, start)
-    prove end <= start + room(now, start) < start + reach.long
-    runs.stop_at(now, start + room(now, start))
     summaries.after_short_change(layout, before, after)
   }
 }

@@ -166,7 +166,6 @@ proof fn filled_words(
 
   layout.places_lane(0, end - 1)
   prove are_same_from(layout, before, after, 1)
-  prove has_words(layout, before, after, first, end, value)
 }
 
 proof fn went_down(
@@ -197,11 +196,9 @@ proof fn went_down(
   words.lowest_bit(enough)
   layout.is_counted(level)
   prove enough == 0 or reach_at(layout, reaches, level, node) >= count
-  prove every lower in 0..node { reach_at(layout, reaches, level, lower) < count }
   if enough == 0 and level == layout.top_level {
     prove every word: Count { reach_at(layout, reaches, 0, word) < count } by {
       is_below(layout, reaches, level, 64 * word)
-      if word < layout.words { layout.has_ancestor(level, 64 * word) }
     }
   }
 }
@@ -215,9 +212,7 @@ pub proof fn is_below(layout: Layout, reaches: [u8], level: Level, granule: Size
   claim reach_at(layout, reaches, 0, granule / 64) == 0 or granule / 64 < layout.words
 
   locate(level, granule)
-  if granule / 64 > 1 << 48 {
-    unfold reach_at(layout, reaches, 0, granule / 64)
-  } else if level > 0 {
+  if granule / 64 > 1 << 48 {} else if level > 0 {
     locate(level - 1, granule)
     is_below(layout, reaches, level - 1, granule)
   }
@@ -305,7 +300,6 @@ proof fn rebuilt_node(
 
   claim has_rebuilt(layout, was, after, level, first, node + 1)
 
-  layout.places_lane(level, node)
   prove has_changed(layout, before, after, level, node, value)
 }
 
@@ -331,8 +325,6 @@ proof fn is_all_ordered(layout: Layout, reaches: [u8], low: Int, high: Int, slac
 pub proof fn cleared(layout: Layout, reaches: [u8]) {
   require every byte in reaches { byte == 0 }
   claim is_ordered(layout, reaches)
-
-  prove every level: Level, node: Count { reach_at(layout, reaches, level, node) == 0 }
 }
 
 // An ordered tree lacks nothing.
@@ -346,7 +338,4 @@ proof fn is_padded(layout: Layout, reaches: [u8], word: Count, row: Row) {
   claim has_clear_padding(layout, 0, word, row)
 
   layout.is_counted(0)
-  prove every lane in 0..fan_out {
-    row[lane] == reach_at(layout, reaches, 0, word / fan_out * fan_out + lane)
-  }
 }

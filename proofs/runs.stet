@@ -9,7 +9,6 @@ pub proof fn measure(maps: [u8], granule: Size) {
 
   claim is_free_run(maps, granule, end) and (end >= limit or is_occupied(maps, end))
 
-  unfold room(maps, granule)
   if granule < limit and not is_occupied(maps, granule) { measure(maps, granule + 1) }
 }
 
@@ -28,10 +27,7 @@ pub proof fn after_occupying(before: [u8], after: [u8]) {
 
   claim has_no_new_room(before, after)
 
-  prove every granule: Size { room(after, granule) <= room(before, granule) } by {
-    measure(before, granule)
-    measure(after, granule)
-  }
+  prove every granule: Size { room(after, granule) <= room(before, granule) }
 }
 
 // A run that has grown reached the freed granules, and now has some of them.
@@ -40,10 +36,6 @@ pub proof fn after_freeing(before: [u8], after: [u8], start: Count, end: Count) 
   claim every granule: Size {
     room(after, granule) <= room(before, granule)
       or (granule < end and start <= granule + room(before, granule))
-  } by {
-    measure(before, granule)
-    measure(after, granule)
-    prove granule + room(before, granule) <= max(granule, limit)
   }
 }
 
@@ -87,12 +79,7 @@ pub proof fn around_bit(maps: [u8], index: Count, first: Bit) {
 
   claim high == 128 or is_occupied(maps, 64 * index + high)
 
-  words.inverted(bits_from(first))
-  words.bitwise(word, ~bits_from(first))
-  words.bitwise(word, bits_from(first))
   words.highest_bit(below)
-  words.lowest_bit(above)
-  words.lowest_bit(occupied_bits(maps, index + 1))
 }
 
 // The runs at a word's two ends.
@@ -104,7 +91,6 @@ pub proof fn at_word_ends(maps: [u8], index: Size) {
   claim word == 0 or is_occupied(maps, 64 * index + 63 - word.leading_zeros())
   claim ((word >> 63) != 0) == is_occupied(maps, 64 * index + 63)
 
-  words.lowest_bit(word)
   words.highest_bit(word)
   prove ((word >> 63) != 0) == has(word, 63) by bits
 }
@@ -113,12 +99,6 @@ pub proof fn aligned_less(lower: Order, order: Order) {
   require lower <= order
   claim every granule: Size {
     if is_aligned(order, granule) { is_aligned(lower, granule) }
-  } by {
-    unfold is_aligned(order, granule)
-    unfold is_aligned(lower, granule)
-    shift_of_sum(order - lower, lower)
-    prove granule == granule / (1 << order) * (1 << (order - lower)) * (1 << lower)
-    whole(granule / (1 << order) * (1 << (order - lower)), 1 << lower)
   }
 }
 
@@ -126,9 +106,6 @@ pub proof fn aligned_less(lower: Order, order: Order) {
 pub proof fn measure_inside(maps: [u8], start: Size, inside: Size) {
   require start <= inside <= start + room(maps, start)
   claim inside + room(maps, inside) == start + room(maps, start)
-
-  measure(maps, start)
-  measure(maps, inside)
 }
 
 pub proof fn rounded_up(order: Order, start: Size) {
@@ -137,9 +114,5 @@ pub proof fn rounded_up(order: Order, start: Size) {
 
   claim end >= start and (every granule in start..end { not is_aligned(order, granule) })
 
-  prove start <= end < start + step and end % step == 0 by { cases order }
-  prove every granule in start..end { not is_aligned(order, granule) } by {
-    unfold is_aligned(order, granule)
-    cases order
-  }
+  prove start <= end < start + step and end % step == 0
 }

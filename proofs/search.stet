@@ -49,11 +49,8 @@ proof fn listed(
 
   claim are_candidates(layout, maps, request, level, first, lowest, candidates)
 
-  layout.is_counted(level)
   prove every bit in 0..fan_out {
     if has(candidates, bit) { layout.has_node(level, first + bit) }
-  } by {
-    prove reach.reach_at(layout, reaches, level, first + bit) > 0
   }
 
   prove every granule: Size {
@@ -95,10 +92,7 @@ proof fn took_candidate(
   }
 
   words.next_bit(candidates)
-  unfold are_candidates(layout, maps, request, level, first, lowest, candidates)
-  prove layout.has_node(level, node)
   if level > 0 { layout.has_parents(level - 1) }
-  spanned(level, node)
   divides_at(level, lowest)
   divides_at(level, node)
   divides_at(level, node + 1)
@@ -115,10 +109,7 @@ proof fn ran_out(
   require are_candidates(layout, maps, request, level, first, lowest, 0), first <= lowest
   claim request.has_no_fit(maps, edge(level, lowest), edge(level, first + fan_out))
 
-  words.uniform()
-  unfold are_candidates(layout, maps, request, level, first, lowest, 0)
   divides_at(level, lowest)
-  divides_at(level, first + fan_out)
 }
 
 // A free run has no occupied bit in its first word, and ends by the first in the next.
@@ -136,14 +127,11 @@ pub proof fn fits_in_word(maps: [u8], count: Count, index: Count) {
   } by {
     runs.measure(maps, granule)
     runs.at_word_ends(maps, index + 1)
-    prove granule % 64 < 64 - lacking
     prove every bit in granule % 64..min(granule % 64 + count, 64) {
       not has(meaning.occupied_bits(maps, index), bit)
     } by {
       prove not meaning.is_occupied(maps, 64 * index + bit)
     }
-
-    prove has(words.bits_through(63 - lacking), granule % 64)
   }
 }
 
@@ -154,7 +142,5 @@ proof fn aligned_bits(request: Request, index: Count, aligned: u64) {
     aligned == u64(request.allows(index * 64))
   }
 
-  claim every bit in 0..64 { has(aligned, bit) == request.allows(index * 64 + bit) } by {
-    cases request.order
-  }
+  claim every bit in 0..64 { has(aligned, bit) == request.allows(index * 64 + bit) }
 }

@@ -71,10 +71,6 @@ proof fn flags_in_front(layout: Layout, front: [u8]) {
     unfold is_stale(layout, layout.stale(front), level, node)
     if level >= 1 and layout.has_lane(level, node) {
       layout.places_lane(level, node)
-      unfold bitmap.word_at(
-        front,
-        (8 * layout.stale_start() + layout.flag_number(level, node)) / 64,
-      )
       unfold bitmap.word_at(layout.stale(front), layout.flag_number(level, node) / 64)
     }
   }
@@ -101,13 +97,10 @@ proof fn set_flags(
 
   flags_in_front(layout, before)
   flags_in_front(layout, after)
-  layout.places_lane(level, last)
   prove every at: Level, node: Count {
     is_stale(layout, layout.stale(after), at, node)
       == (is_stale(layout, layout.stale(before), at, node)
         or (at == level and first <= node <= last))
-  } by {
-    if layout.has_lane(at, node) { layout.places_lane(at, node) }
   }
 }
 
@@ -129,8 +122,6 @@ proof fn marked_level(
   require has_set(layout, before, after, level, first / fan_out, last / fan_out)
   claim has_marked(layout, start, after, low, high, level)
   claim has_sound_flags_but(layout, after, level, first / fan_out, last / fan_out)
-
-  unfold are_within(low, high, level, first / fan_out, last / fan_out)
 }
 
 proof fn met_stale(
@@ -151,8 +142,6 @@ proof fn met_stale(
     and has_marked(layout, start, flags, low, high, layout.top_level)
 
   words.uniform()
-  unfold are_within(low, high, level, first / fan_out, last / fan_out)
-  prove has_sound_flags(layout, flags)
   prove every upper: Level, granule: Size {
     if level <= upper <= layout.top_level and low <= granule < high {
       is_stale(layout, flags, upper, node_at(upper, granule))
@@ -172,7 +161,6 @@ proof fn stale_above(layout: Layout, flags: [u8], level: Level, upper: Level, gr
     words.uniform()
     locate(level, granule)
     layout.is_counted(level)
-    unfold is_stale(layout, flags, level, node_at(level, granule))
     stale_above(layout, flags, level + 1, upper, granule)
   }
 }
@@ -221,8 +209,6 @@ proof fn took_flags(
     is_stale(layout, now, other, node)
       == (is_stale(layout, was, other, node)
         and not (other == level and first <= node < first + fan_out))
-  } by {
-    if layout.has_lane(other, node) { layout.places_lane(other, node) }
   }
 }
 
@@ -237,11 +223,7 @@ proof fn took_node(layout: Layout, flags: [u8], level: Level, first: Count, pend
   claim layout.has_node(level, node)
     and has_sound_flags_below(layout, flags, level - 1, node * fan_out, 0)
 
-  words.uniform()
-  words.next_bit(pending)
   layout.is_counted(level)
-  unfold has_sound_flags_below(layout, flags, level, first, pending)
-  prove is_pending(first, pending, node)
 }
 
 proof fn refreshed_children(
@@ -267,11 +249,8 @@ proof fn refreshed_children(
   claim has_sound_flags_below(layout, after, level, first, pending & (pending - 1))
   claim has_cleared(layout, start, after, level, first)
 
-  words.uniform()
   words.next_bit(pending)
   prove every node: Count { not is_stale(layout, after, 0, node) }
-  unfold has_sound_flags_below(layout, before, level, first, pending)
-  unfold has_sound_flags_below(layout, after, level - 1, children, 0)
 }
 
 proof fn cleared_flags(layout: Layout, flags: [u8]) {
@@ -280,5 +259,4 @@ proof fn cleared_flags(layout: Layout, flags: [u8]) {
 
   words.uniform()
   prove every index: Int { bitmap.word_at(flags, index) == 0 }
-  prove every level: Level, node: Count { not is_stale(layout, flags, level, node) }
 }

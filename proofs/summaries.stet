@@ -107,7 +107,6 @@ proof fn is_in_front(layout: Layout, front: [u8], length: Length, level: Level, 
     and length_at(layout, layout.lengths(front), length, level, node)
       == bitmap.word_at(front, at / 8)
 
-  layout.places_node(level, node)
   unfold length_at(layout, layout.lengths(front), length, level, node)
   unfold bitmap.word_at(front, at / 8)
 }
@@ -136,7 +135,6 @@ proof fn took_summaries(
   claim are_right_below(layout, maps, after, table, level, first, pending)
 
   words.uniform()
-  unfold are_right_below(layout, maps, before, table, level, first, 0)
 }
 
 proof fn took_summary(
@@ -158,8 +156,6 @@ proof fn took_summary(
     (first + pending.trailing_zeros()) * fan_out,
     0,
   )
-
-  unfold are_right_below(layout, maps, flags, table, level, first, pending)
 }
 
 proof fn has_right_children(layout: Layout, front: [u8], level: Level, node: Count) {
@@ -174,8 +170,6 @@ proof fn has_right_children(layout: Layout, front: [u8], level: Level, node: Cou
   claim is_right_family(layout, maps, table, level - 1, node * fan_out)
 
   words.uniform()
-  layout.is_counted(level - 1)
-  unfold are_right_below(layout, maps, flags, table, level - 1, node * fan_out, 0)
 }
 
 // The front was `start` before a node's children were refreshed, and `before` once they had been.
@@ -252,7 +246,6 @@ proof fn caught_up(layout: Layout, front: [u8]) {
   claim are_all_right(layout, maps, table)
 
   words.uniform()
-  unfold are_right_below(layout, maps, flags, table, layout.top_level, 0, 0)
   prove every level: Level, node: Count { not is_stale(layout, flags, level, node) } by {
     is_fresh(layout, flags, level, node)
   }
@@ -266,7 +259,6 @@ proof fn is_fresh(layout: Layout, flags: [u8], level: Level, node: Count) {
   claim not is_stale(layout, flags, level, node)
 
   words.uniform()
-  unfold is_stale(layout, flags, level, node)
   if level < layout.top_level { is_fresh(layout, flags, level + 1, node / fan_out) }
 }
 
@@ -285,7 +277,6 @@ pub proof fn after_short_change(layout: Layout, before: [u8], after: [u8]) {
 
   claim are_true(layout, after)
 
-  unfold are_right_below(layout, was, layout.stale(before), table, layout.top_level, 0, 0)
   prove every level: Level, node: Count {
     if is_right(layout, was, table, level, node) { is_right(layout, now, table, level, node) }
   } by {
@@ -313,8 +304,6 @@ proof fn still_bound(
   require are_bounds(before, low, high, leading, longest, trailing),
     has_no_new_long_run(before, after)
   claim are_bounds(after, low, high, leading, longest, trailing)
-
-  unfold are_bounds(before, low, high, leading, longest, trailing)
 }
 
 // A node that's a long way from the freed granules has the long runs that it had.
@@ -337,17 +326,13 @@ pub proof fn after_long_change(
   claim are_true(layout, after)
 
   words.uniform()
-  unfold are_right_below(layout, was, layout.stale(before), table, layout.top_level, 0, 0)
   prove every level: Level, node: Count {
     if layout.has_upper_node(level, node) {
       is_stale(layout, flags, level, node) or is_right(layout, now, table, level, node)
     }
   } by {
-    prove is_right(layout, was, table, level, node)
-    layout.is_under(level)
     are_in_order(level, node, nodes_in(layout.granules, level) - 1)
     spanned(level, node)
-    divides_at(level, node)
     divides_at(level, node + 1)
     shared = max(low, edge(level, node))
     prove shared >= min(high, edge(level, node + 1)) or node_at(level, shared) == node
@@ -413,13 +398,8 @@ pub proof fn cleared(layout: Layout, front: [u8]) {
   claim are_true(layout, front)
 
   cleared_flags(layout, layout.stale(front))
-  prove every granule: Size { room(maps, granule) == 0 } by { unfold room(maps, granule) }
+  prove every granule: Size { room(maps, granule) == 0 }
   prove every length: Length, level: Level, node: Count {
     length_at(layout, table, length, level, node) == 0
-  }
-
-  prove every level: Level, node: Count { is_right(layout, maps, table, level, node) } by {
-    spanned(level, node)
-    unfold are_bounds(maps, edge(level, node), edge(level, node + 1), 0, 0, 0)
   }
 }

@@ -29,10 +29,6 @@ pub proof fn lowest_bit(word: u64) {
   claim every bit in 0..64 { bit >= word.trailing_zeros() or not has(word, bit) } by bits
 }
 
-pub proof fn tested_bit(word: u64, at: Bit) {
-  claim ((word & (u64(1) << at)) != 0) == has(word, at) by bits
-}
-
 // `ends | (0 -% ends)` has the bits from the lowest of `ends` upward.
 pub proof fn kept_outside(word: u64, first: Bit, ends: u64) {
   claim every bit in 0..64 {
@@ -98,12 +94,6 @@ spec fn has_measured(word: u64, rest: u64, longest: Int) -> Bool {
     })
 }
 
-proof fn measured_none(word: u64) {
-  claim has_measured(word, word, 0)
-
-  prove has_ones(word, 0, 0)
-}
-
 proof fn measured_next(word: u64, rest: u64, longest: Int) {
   spec (low, length) = (rest.trailing_zeros(), lowest_run(rest))
 
@@ -112,40 +102,19 @@ proof fn measured_next(word: u64, rest: u64, longest: Int) {
   claim has_measured(word, past_lowest_run(rest), max(longest, length))
 
   removed_run(rest)
-  unfold has_measured(word, rest, longest)
   prove has_ones(word, low, low + length)
-  prove has_run_of(word, length)
   prove every first in 0..64 {
     every end in first..=64 {
       if has_ones(rest, first, end) {
         end - first <= length or has_ones(past_lowest_run(rest), first, end)
       }
     }
-  } by {
-    unfold has_ones(rest, first, end)
-    unfold has_ones(past_lowest_run(rest), first, end)
   }
 }
 
 proof fn measured_all(word: u64, longest: Int) {
   require has_measured(word, 0, longest)
   claim 0 <= longest <= 64 and has_run_of(word, longest) and has_no_run_over(word, longest)
-
-  uniform()
-  unfold has_measured(word, 0, longest)
-  prove every first in 0..64 {
-    every end in first + 1..=64 { not has_ones(0, first, end) }
-  } by {
-    unfold has_ones(0, first, end)
-    prove not has(0, first)
-  }
-}
-
-pub proof fn added_bit(word: u64, at: Bit, is_set: Bool) {
-  claim every bit in 0..64 {
-    has(word | (if is_set { u64(1) << at } else { 0 }), bit)
-      == (has(word, bit) or (is_set and bit == at))
-  } by bits
 }
 
 // The step of a loop over the bits that are set.
