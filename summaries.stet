@@ -272,6 +272,17 @@ simd fn refresh_family(edit front: [u8], layout: Layout, level: Level, first: Co
 
     // The nodes that are left in `stale` still count as stale, though their flags are clear.
     invariant has_sound_flags_below(layout, layout.stale(front), level, first, stale)
+
+    // The summaries of all the others are right. The prover is slow to guess this.
+    invariant are_right_below(
+      layout,
+      layout.bitmaps(front),
+      layout.stale(front),
+      layout.lengths(front),
+      level,
+      first,
+      stale,
+    )
     invariant has_cleared(layout, layout.stale(old front), layout.stale(front), level, first)
     invariant are_same_above(layout, layout.lengths(old front), layout.lengths(front), level)
 
