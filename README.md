@@ -52,13 +52,25 @@ These are nanoseconds for each call, with granules of 16 bytes, on one core of a
 To time your machine, build with `stet build bench/main.stet -o tmp/bench`, and run `tmp/bench 16384`. The number is the region's size in KiB.
 
 ## What's proved
-- `free` is refused exactly when the offset isn't the first byte of a granule whose start bit is set. `shrink` and `extend` refuse such an offset too, and `size_of` returns none for just those. That the start bits are those of the live blocks is only tested.
-- A `free`, `shrink` or `extend` that's refused changes nothing at all.
-- `allocate`, `free`, `shrink` and `extend` change no byte past the region's front, and allocate no other memory. That every block lies past the front is only tested.
-- A size is converted to the fewest granules that hold it. That the block then has that many is only tested.
-- The word arithmetic marks exactly the bits of a word at which a long enough gap begins, counting those past its end as free, and exactly those that are aligned.
+These hold for a heap of any size and granule, after any series of calls and writes. They're about calls that return, and not those that panic. The claims are in bitmapheap.stet and laws.stet, and the steps that prove them are mostly in proofs/.
+
+- **Lowest fit.** `allocate` returns a multiple of the granule and the alignment, and no lower such offset had room. It's refused with `no_room` only if none had.
+- **No overlap.** No two blocks share a byte, and each lies between the front and the region's end. This rests on a check that's made on every call: see below.
+- **Sizes.** A new heap has no blocks. `allocate`, `shrink` and `extend` give one block its request rounded up to whole granules, and `free` removes one. Every other block keeps its offset and its size, and `size_of` reports just those blocks.
+- **Refusals.** `free`, `shrink` and `extend` fail with `not_a_block` exactly when no live block starts at the offset. Every other refusal of those three and of `allocate` has its exact condition too, so a valid call with room for it isn't refused.
+- **A refusal does no harm.** A `free`, `shrink` or `extend` that's refused changes nothing at all. An `allocate` that's refused leaves every block alone, and so does `longest_free`.
+- **Your bytes.** Those five calls change no byte past the front. `bytes` lends exactly the block that `size_of` reports, and nothing that you write there changes any block's size or breaks any of these rules.
+- **Nothing is lost.** Past the front, there's room in whichever whole granules no block has, and `free_bytes` counts the free ones.
+- `allocate`, `free`, `shrink` and `extend` allocate no other memory.
+
+To show that, it's proved that the large blocks' ends and the latest block agree with the bitmaps, and that no reach, summary, miss or last fit ever hides a free run.
+
+## What's checked at run time
+It isn't proved that a reach or a summary never *overstates* a run. So each `allocate` checks in the bitmap that its new block's granules are free, and panics if they aren't. Such a bug would stop the call, and couldn't give you a block that overlaps another or isn't the lowest.
+
+Indexes and sums that aren't proved safe are checked at run time too. It isn't proved that any of these checks never fails, or that every call ends.
 
 ## What's only tested
-That each request gets the lowest aligned run that fits, that blocks never overlap, that they keep their sizes, that a refused `allocate` leaves them alone, and that all that's freed can be used again. These are tested by making generated calls on both the heap and a plain list of blocks (tests/), and with known answers on heaps of 64 MiB (test/) and 9 GiB (slow/). The summaries are compared with a count of their bits.
-
-Indexes and sums that aren't proved safe are checked at run time. It isn't proved that those checks never fail.
+- That the reaches and the summaries are exact, so that `allocate` doesn't panic and `longest_free` is right. After each of a series of generated calls, all that a heap remembers is compared with its blocks, on trees of up to four levels.
+- How large the front is, and so what `capacity` returns and which regions are `too_small`.
+- That the built code agrees with a plain list of blocks, on generated calls, with trees of up to five levels (tests/, test/tall.stet). Heaps of 64 MiB (test/) and 9 GiB (slow/) are checked against known answers.
