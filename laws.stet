@@ -6,6 +6,9 @@ part of bitmapheap
 pub proof fn blocks_never_overlap(heap: BitmapHeap, low: Int, high: Int) {
   require low < high, heap.size_at(low) > 0, heap.size_at(high) > 0
   claim low + heap.size_at(low) <= high
+
+  // This is the same rule, for any valid bitmaps.
+  contents.are_apart(heap.layout, heap.maps(), low, high)
 }
 
 pub proof fn blocks_lie_past_the_front(heap: BitmapHeap, offset: Int) {

@@ -132,13 +132,25 @@ proof fn none_free(maps: [u8], limit: Count) {
 
 // What's at an offset, in terms of the granule that begins there.
 pub proof fn sized(layout: Layout, maps: [u8], offset: Int) {
+  spec start = offset / layout.granule
+  spec size = size_at(layout, maps, offset)
+
   require is_valid(layout, maps)
+
   claim is_sound(maps, layout.granules)
-  claim match layout.granule_at(offset) {
-    some(start) => size_at(layout, maps, offset) == length_at(layout, maps, start) * layout.granule
-      and (size_at(layout, maps, offset) > 0) == has_start(maps, start)
-    none => size_at(layout, maps, offset) == 0
+  claim if offset >= 0 and offset % layout.granule == 0 and start < layout.granules {
+    start >= 0
+      and start * layout.granule == offset
+      and size == length_at(layout, maps, start) * layout.granule
+      and (size > 0) == has_start(maps, start)
+  } else {
+    size == 0
   }
+
+  // These keep the proof quick in a program that imports the package, where none is saved.
+  unfold is_valid(layout, maps)
+  unfold size_at(layout, maps, offset)
+  unfold length_at(layout, maps, start)
 }
 
 pub proof fn room_in_bytes(layout: Layout, maps: [u8], start: Size, count: Int) {
@@ -161,19 +173,28 @@ pub proof fn is_inside(layout: Layout, maps: [u8], offset: Int) {
     or (layout.front_size <= offset and offset + size <= layout.granules * layout.granule)
 
   sized(layout, maps, offset)
-  if size > 0 and layout.granule_at(offset) is some(start) { is_past_front(layout, maps, start) }
+
+  // A block is past the front, and ends by the last granule.
+  if size > 0 {
+    is_past_front(layout, maps, offset / layout.granule)
+    measured(layout, maps, offset / layout.granule)
+  }
 }
 
 pub proof fn are_apart(layout: Layout, maps: [u8], low: Int, high: Int) {
+  spec (first, second) = (low / layout.granule, high / layout.granule)
+
   require is_valid(layout, maps), low < high
   require size_at(layout, maps, low) > 0, size_at(layout, maps, high) > 0
+
   claim low + size_at(layout, maps, low) <= high
 
   sized(layout, maps, low)
   sized(layout, maps, high)
-  if layout.granule_at(low) is some(first) and layout.granule_at(high) is some(second) {
-    measured(layout, maps, first)
-  }
+  measured(layout, maps, first)
+
+  // A block stops at the next start bit, if not before.
+  prove first < second and first + length_at(layout, maps, first) <= second
 }
 
 pub proof fn room_between_blocks(
@@ -206,7 +227,10 @@ pub proof fn room_between_blocks(
         or offset + size <= other
     } by {
       sized(layout, maps, other)
-      if layout.granule_at(other) is some(first) and has_start(maps, first) {
+      first = other / layout.granule
+      if size_at(layout, maps, other) > 0 {
+        // A block is all occupied, so it can't have any of a free run.
+        measured(layout, maps, first)
         prove first + length_at(layout, maps, first) <= start or end <= first
       }
     }
