@@ -20,8 +20,6 @@
 
 part proofs/layout
 
-import arrays
-
 pub const fan_out = 64
 pub const group_granules = 64 * fan_out
 
@@ -122,6 +120,9 @@ pub fn Layout.new(region_size: Count, granule: Granule) -> Layout {
   front_size = front_size_for(granules)
   if misses_offset + 2 * max_order * upper_nodes > front_size { panic("the front is too small") }
 
+  var missed_offsets = [Count(0); max_levels]
+  for at, below in upper_below { missed_offsets[at] = padded + below }
+
   Layout {
     granule,
     granule_order: u64(granule).trailing_zeros(),
@@ -138,7 +139,7 @@ pub fn Layout.new(region_size: Count, granule: Granule) -> Layout {
     padded_below,
     upper_below,
     upper_nodes,
-    missed_offsets: arrays.map(upper_below, below => Count(padded + below)),
+    missed_offsets,
   }
 }
 
