@@ -63,7 +63,7 @@ These hold for a heap of any size and granule, after any series of calls and wri
 - **Nothing is lost.** Past the front, there's room in whichever whole granules no block has, and `free_bytes` counts the free ones.
 - `allocate`, `free`, `shrink` and `extend` allocate no other memory.
 
-To show that, it's proved that the large blocks' ends and the latest block agree with the bitmaps, and that no reach, summary, miss or last fit ever hides a free run.
+To show that, it's proved that the large blocks' ends and the latest block agree with the bitmaps, and that no reach, summary, miss or last fit ever hides a free run. Your own project's first `stet prove` checks about a hundred of these claims again, which takes a minute or two.
 
 ## What's checked at run time
 It isn't proved that a reach or a summary never *overstates* a run. So each `allocate` checks in the bitmap that its new block's granules are free, and panics if they aren't. Such a bug would stop the call, and couldn't give you a block that overlaps another or isn't the lowest.
