@@ -205,6 +205,13 @@ test "filling a heap with aligned blocks leaves a miss on each node that's used 
   }
 }
 
+test "aligned blocks that are too long for a u16 leave misses too" {
+  count = each(65_535, 65_536)
+  var heap = heap_of(1 << 20, 1)
+  while heap.allocate(count, alignment: 1 << 17) < 3 << 18 {}
+  expect misses.rules_out(heap.front(), heap.layout, 2, 2, 17, count)
+}
+
 test "an alignment applies to the offset, whatever the granule" {
   var heap = heap_with_holes(512, 12, index => index >= 65)
   expect heap.allocate(1, alignment: 16) == 68 * 12
