@@ -212,6 +212,29 @@ test "aligned blocks that are too long for a u16 leave misses too" {
   expect misses.rules_out(heap.front(), heap.layout, 2, 2, 17, count)
 }
 
+// The only hole is just long enough, and begins at an odd granule past an edge of each level.
+test "a request that's refused needn't read a badly placed hole again" (seed: u32) {
+  set_time_limit(120s)
+  var rng = random.new(seed)
+  var heap = heap_of(each(1 << 19, 1 << 25), 1)
+  start = heap.layout.granules / 2 + 1
+  count = 1 + rng.below(1 << rng.below(heap.layout.max_order - 1))
+  order = rng.between(1, heap.layout.max_order)
+
+  _ = heap.allocate(start - heap.layout.first_usable())
+  hole = heap.allocate(count)
+  _ = heap.allocate(heap.free_bytes())
+  heap.free(hole)
+  expect hole == start
+  expect heap.allocate(count, alignment: 1 << order) fails :no_room
+
+  for level in 1..=heap.layout.top_level {
+    if count >= layout.span(level) { continue }
+    node = start / layout.span(level)
+    expect misses.rules_out(heap.front(), heap.layout, level, node, order, count)
+  }
+}
+
 test "an alignment applies to the offset, whatever the granule" {
   var heap = heap_with_holes(512, 12, index => index >= 65)
   expect heap.allocate(1, alignment: 16) == 68 * 12

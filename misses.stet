@@ -26,11 +26,13 @@ pub inline fn rules_out(
   order: Order,
   count: Count,
 ) -> Bool {
-  claim if result
-      and front.size == layout.front_size
+  claim if front.size == layout.front_size
       and layout.has_upper_node(level, node)
       and order <= layout.max_order {
-    0 < in_force(layout, layout.missed(front), layout.misses(front), level, node, order) <= count
+    result
+      == (0
+        < in_force(layout, layout.missed(front), layout.misses(front), level, node, order)
+        <= count)
   }
 
   proof if layout.has_upper_node(level, node) and order <= layout.max_order {
@@ -56,6 +58,10 @@ pub inline fn record(
     order <= layout.max_order
   proved require are_true(layout, front), is_miss(layout.bitmaps(front), level, node, order, count)
   claim layout.wrote_only([:misses], old front, front) and are_true(layout, front)
+
+  // Every miss is kept, or the next request would repeat the search.
+  claim order == 0
+    or in_force(layout, layout.missed(front), layout.misses(front), level, node, order) == count
 
   if order == 0 { return }
   missed = u16.of(count) else return
