@@ -57,6 +57,8 @@ pub type Layout {
   // How many upper nodes there are below each level, and in all, with no padding.
   upper_below: [Count; max_levels],
   upper_nodes: Count,
+  // How many of those are groups.
+  groups: Count,
   missed_offsets: [Count; max_levels],
 }
   // With these, one test of a word's number shows that all that's kept for it is inside the front.
@@ -81,7 +83,9 @@ pub type Layout {
   claim 8 * @lengths_offset == @stale_origin + @missed_offsets[0]
   claim @bitmaps_offset + 16 * (@words + 1) <= @lengths_offset and @lengths_offset % 8 == 0
   claim @misses_offset == @lengths_offset + 3 * 8 * @upper_nodes
-  claim @misses_offset + 2 * @max_order * @upper_nodes <= @front_size
+  claim @groups == (if @top_level == 0 { 0 } else { nodes_in(@granules, 1) })
+    and @groups <= @upper_nodes
+  claim @misses_offset + @max_order * (2 * @groups + 8 * (@upper_nodes - @groups)) <= @front_size
 
 pub fn Layout.new(region_size: Count, granule: Granule) -> Layout {
   require region_size >= granule
@@ -118,7 +122,10 @@ pub fn Layout.new(region_size: Count, granule: Granule) -> Layout {
   lengths_offset = flags_offset + (padded - padded_words) / 8
   misses_offset = lengths_offset + 3 * 8 * upper_nodes
   front_size = front_size_for(granules)
-  if misses_offset + 2 * max_order * upper_nodes > front_size { panic("the front is too small") }
+  groups = if level == 0 { 0 } else { granules.ceil_div(group_granules) }
+  if misses_offset + max_order * miss_bytes(groups, upper_nodes) > front_size {
+    panic("the front is too small")
+  }
 
   var missed_offsets = [Count(0); max_levels]
   for at, below in upper_below { missed_offsets[at] = padded + below }
@@ -139,6 +146,7 @@ pub fn Layout.new(region_size: Count, granule: Granule) -> Layout {
     padded_below,
     upper_below,
     upper_nodes,
+    groups,
     missed_offsets,
   }
 }
@@ -188,9 +196,25 @@ pub inline fn Layout.length_offset(self, length: Length, level: Level, node: Cou
   @lengths_offset + 8 * (Int(length) * @upper_nodes + @upper_below[level] + node)
 }
 
+// The bytes in a miss. A request that's searched for in a group is no longer than the group, so it
+// fits in a u16.
+pub inline fn miss_size(level: Level) -> Int {
+  if level == 1 { 2 } else { 8 }
+}
+
+// The bytes that one order's misses take in this many upper nodes, of which the first are groups.
+inline fn miss_bytes(groups: Int, upper_nodes: Int) -> Int {
+  miss_size(1) * groups + miss_size(2) * (upper_nodes - groups)
+}
+
+// The same, for all the upper nodes before this one.
+pub inline fn Layout.miss_bytes_before(self, level: Level, node: Count) -> Int {
+  if level == 1 { miss_size(1) * node } else { miss_bytes(@groups, @upper_below[level] + node) }
+}
+
 // Where an upper node's misses begin. It has one for each order from 1 to `max_order`.
 pub inline fn Layout.misses_offset_of(self, level: Level, node: Count) -> Int {
-  @misses_offset + 2 * @max_order * (@upper_below[level] + node)
+  @misses_offset + @max_order * @miss_bytes_before(level, node)
 }
 
 // The number of the first granule that a block can have.

@@ -2,13 +2,13 @@
 // too short once they're aligned, and aligned blocks leave just such gaps between them. Without
 // this, each aligned request would read all of those gaps again.
 //
-// For each upper node and each order of alignment, the front has a u16: the fewest granules that
+// For each upper node and each order of alignment, the front has a number: the fewest granules that
 // are known not to fit there, or 0 if nothing is known. It only counts while its bit is set in the
 // node's `missed` byte, so a free has just that byte to clear.
 
 part proofs/misses
 
-import ./layout { Count, Layout, Level, Order, are_within, edge, node_at }
+import ./layout { Count, Layout, Level, Order, are_within, edge, miss_size, node_at }
 import ./runs { has_new_room_in, has_no_fit, has_no_new_room }
 
 // This order and all of the higher ones, which are rare, share the byte's last bit.
@@ -40,11 +40,12 @@ pub inline fn rules_out(
   }
 
   if (front[layout.missed_offset_of(level, node)] & bit_for(order)) == 0 { return false }
-  missed = front.load_le16(layout.misses_offset_of(level, node) + 2 * (order - 1))
-  missed != 0 and missed <= count
+  at = layout.misses_offset_of(level, node) + miss_size(level) * (order - 1)
+  missed = if level == 1 { u64(front.load_le16(at)) } else { front.load_le64(at) }
+  missed != 0 and missed <= u64(count)
 }
 
-// A longer request than a u16 can hold isn't recorded. Few runs can be long enough to mislead it.
+// Remembers that `count` granules, so aligned, don't fit in a node.
 pub inline fn record(
   edit front: [u8],
   layout: Layout,
@@ -64,18 +65,19 @@ pub inline fn record(
     or in_force(layout, layout.missed(front), layout.misses(front), level, node, order) == count
 
   if order == 0 { return }
-  missed = u16.of(count) else return
 
-  at = layout.misses_offset_of(level, node)
+  size = miss_size(level)
+  row = layout.misses_offset_of(level, node)
   flags = layout.missed_offset_of(level, node)
   proof has_place(layout, level, node)
   if order >= first_shared and (front[flags] & bit_for(order)) == 0 {
-    front[at + 2 * (first_shared - 1)..at + 2 * layout.max_order].fill(0)
+    front[row + size * (first_shared - 1)..row + size * layout.max_order].fill(0)
   }
 
   front[flags] |= bit_for(order)
-  front.store_le16(at + 2 * (order - 1), missed)
-  proof recorded(layout, old front, front, level, node, order, missed)
+  at = row + size * (order - 1)
+  if level == 1 { front.store_le16(at, u16(count)) } else { front.store_le64(at, u64(count)) }
+  proof recorded(layout, old front, front, level, node, order, count)
 }
 
 // Granules under an upper node have been freed, so what didn't fit there may now.
@@ -113,15 +115,19 @@ pub spec fn in_force(
   if layout.has_upper_node(level, node)
       and 1 <= order <= layout.max_order
       and (flags_of(layout, missed, level, node) & bit_for(order)) != 0 {
-    counts.le16(row_of(layout, level, node) + 2 * (order - 1)) else 0
+    miss_at(counts, level, row_of(layout, level, node) + miss_size(level) * (order - 1))
   } else {
     0
   }
 }
 
-spec fn row_of(layout: Layout, level: Level, node: Int) -> Int {
+spec fn miss_at(bytes: [u8], level: Level, at: Int) -> Int {
+  if level == 1 { Int(bytes.le16(at) else 0) } else { Int(bytes.le64(at) else 0) }
+}
+
+spec fn row_of(layout: Layout, level: Level, node: Count) -> Int {
   opaque
-  2 * layout.max_order * layout.upper_number(level, node)
+  layout.max_order * layout.miss_bytes_before(level, node)
 }
 
 // Whether a node has no fit. A short one belongs to the node where it begins, and a long one to a

@@ -8,9 +8,9 @@ proof fn has_place(layout: Layout, level: Level, node: Count) {
 
   require layout.has_upper_node(level, node)
 
-  claim row >= 0 and layout.misses_start() + row + 2 * layout.max_order <= layout.front_size
-  claim layout.misses_start() + row
-    == layout.misses_start() + 2 * layout.max_order * layout.upper_number(level, node)
+  claim row >= 0
+    and layout.misses_start() + row + miss_size(level) * layout.max_order <= layout.front_size
+  claim layout.misses_start() + row == layout.misses_offset_of(level, node)
   claim layout.missed_start() + layout.upper_number(level, node)
     == layout.missed_offset_of(level, node)
   claim layout.missed_offset_of(level, node) < layout.bitmaps_offset
@@ -24,7 +24,8 @@ proof fn are_apart(layout: Layout, level: Level, node: Count, other_level: Level
   require level != other_level or node != other
 
   claim layout.upper_number(level, node) != layout.upper_number(other_level, other)
-  claim row + 2 * layout.max_order <= other_row or other_row + 2 * layout.max_order <= row
+  claim row + miss_size(level) * layout.max_order <= other_row
+    or other_row + miss_size(other_level) * layout.max_order <= row
 }
 
 proof fn added_flag(flags: u8, order: Order, other: Order) {
@@ -42,25 +43,26 @@ proof fn recorded(
   level: Level,
   node: Count,
   order: Order,
-  count: u16,
+  count: Count,
 ) {
   spec flags = layout.missed_start() + layout.upper_number(level, node)
   spec row = layout.misses_start() + row_of(layout, level, node)
-  spec own = row + 2 * (order - 1)
+  spec size = miss_size(level)
+  spec own = row + size * (order - 1)
 
   require before.size == after.size == layout.front_size, layout.has_upper_node(level, node)
   require 1 <= order <= layout.max_order, layout.wrote_only([:misses], before, after)
   require are_true(layout, before), is_miss(layout.bitmaps(before), level, node, order, count)
   require 0 <= flags < after.size,
     after[flags] == before[flags] | bit_for(order),
-    after.le16(own) == count
+    miss_at(after, level, own) == count
   require every at in 0..after.size {
     if order >= first_shared
         and (before[flags] & bit_for(order)) == 0
-        and row + 2 * (first_shared - 1) <= at < row + 2 * layout.max_order {
-      own <= at < own + 2 or after[at] == 0
+        and row + size * (first_shared - 1) <= at < row + size * layout.max_order {
+      own <= at < own + size or after[at] == 0
     } else {
-      at == flags or own <= at < own + 2 or after[at] == before[at]
+      at == flags or own <= at < own + size or after[at] == before[at]
     }
   }
 
