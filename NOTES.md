@@ -4,6 +4,7 @@
 - **What does a request for no bytes get?** It would round up to no granules, which the bitmaps can't record, and one granule would break the rule on sizes. So it's refused, and so is shrinking a block to nothing.
 - **Aligned to what?** Callers only see offsets, so it's the offset from the region's first byte that is aligned, and not the machine address.
 - **May `extend` move a block?** The spec doesn't say. It never does, so an offset stays good until it's freed, and `extend` is refused if the granules after the block aren't free.
+- **How fast does a call on a large block have to be?** The spec is about tiny blocks and allows nothing per block, so a large one is measured from the bitmaps, in time that grows with its size. README.md has the times. Avoiding that would take another table in the front, of which groups have a block's start or end.
 
 ## Rules that must always hold
 1. No byte is in two of my blocks at once, and no block reaches into the bitmaps or past the region's end.

@@ -37,7 +37,9 @@ demo/main.stet is a longer example. Build it with `stet build demo/main.stet -o 
 ## Space and time
 The region holds everything but one record of under 500 bytes. Besides the two bitmaps, its front has a tree with a byte for each 64 granules, which leads a short request straight to its word, and a summary of the longest, leading and trailing free runs of each 4096 granules. In all, a large heap spends about 2.3 bits on each granule, or 1.8% with granules of 16 bytes. The smallest spends 168 bytes. layout.stet has the details.
 
-A block's size isn't stored, so a call that's given an offset reads a word of each bitmap for every 64 granules in the block, though the ends of up to eight large blocks that have been resized are remembered. Aligned requests are slower among gaps that are long enough but badly placed, since a summary can't rule those out.
+Two kinds of use are slow. The times are for granules of 16 bytes.
+- **Many calls on large blocks.** A block's size isn't stored, so a call that's given an offset reads a word of each bitmap for every 64 granules in the block. `bytes` takes 1 µs on a block of 1 MiB and 60 µs on one of 64 MiB, so call it outside your loop. The ends of up to eight large blocks that have been resized are remembered. Growing eight buffers in turn to 16 MiB, 64 bytes at a time, takes 0.07 s, but growing nine takes 18 s.
+- **Aligned requests that keep getting shorter.** A summary can't rule out a gap that's long enough but badly placed. A search remembers where it failed, but a shorter request has to read those gaps again. Filling 1 GiB with blocks of up to 32 KiB, aligned to 64 KiB, takes 0.04 s smallest first and 1 s largest first.
 
 These are nanoseconds for each call, with granules of 16 bytes, on one core of a busy 2 GHz Xeon (the best of three runs), and they include the benchmark's own work. bench/load.stet keeps a heap 85% full of small objects. Its calls take 55 on 1 MiB, 127 on 64 MiB and 177 on 512 MiB. In bench/main.stet the heap is filled halfway, and then blocks are freed and replaced at random:
 
@@ -72,5 +74,7 @@ Indexes and sums that aren't proved safe are checked at run time too. It isn't p
 
 ## What's only tested
 - That the reaches and the summaries are exact, so that `allocate` doesn't panic and `longest_free` is right. After each of a series of generated calls, all that a heap remembers is compared with its blocks, on trees of up to four levels.
-- How large the front is, and so what `capacity` returns and which regions are `too_small`.
+- That a search remembers each stretch where it failed. No claim limits how long a call takes.
+- How large the front is, and so what `capacity` returns and which regions are `too_small`, and that the tables fit in it.
 - That the built code agrees with a plain list of blocks, on generated calls, with trees of up to five levels (tests/, test/tall.stet). Heaps of 64 MiB (test/) and 9 GiB (slow/) are checked against known answers.
+- That a project which imports the package can build and prove the example above. The gate doesn't run slow/importer.sh, so run it after changing a proof.
