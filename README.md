@@ -28,6 +28,7 @@ fn main() {
 | `extend(offset, size)` | Grows a block to `size` bytes in all, without moving it. | `not_a_block`, `bad_size`, `no_room` |
 | `size_of(offset)` | Returns a block's size, which is its request rounded up to whole granules, or none. | |
 | `bytes(offset)` | Returns a block's bytes, to read or write in place, or none. | |
+| `next_block(offset)` | Returns the lowest live block's start at or after any offset, or none. A walk may free each block as it goes. | |
 | `capacity()`, `free_bytes()`, `longest_free()` | Return the bytes that blocks can have, those that are free, and the longest free run. | |
 
 A new block isn't cleared. An offset that you've freed may be given out again, and then it's that block's offset.

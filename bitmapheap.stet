@@ -281,6 +281,14 @@ pub inline fn BitmapHeap.bytes(self, offset: Int) -> edit [u8]? {
   @region[offset..offset + size]
 }
 
+// The offset of the lowest live block that starts at or after `offset`, or none if there isn't one.
+pub simd fn BitmapHeap.next_block(self, offset: Int) -> Size? {
+  from = if offset < 1 { 0 } else { @layout.granules_for(offset) }
+  if from >= @layout.granules { return none }
+  start = granules.next_start(@front(), @layout, from)
+  if start < @layout.granules { start * @layout.granule } else { none }
+}
+
 // The bytes that blocks can have in all: the region's whole granules, less those at its front.
 pub fn BitmapHeap.capacity(self) -> Size {
   (@layout.granules - @layout.first_usable()) * @layout.granule

@@ -53,6 +53,10 @@ pub inline fn occupied_word(front: [u8], layout: Layout, index: Count) -> u64 {
   pairs(front, layout, index, 1).load_le64(0)
 }
 
+pub inline fn start_word(front: [u8], layout: Layout, index: Count) -> u64 {
+  pairs(front, layout, index, 1).load_le64(8)
+}
+
 pub inline fn set_occupied_word(edit front: [u8], layout: Layout, index: Count, word: u64) {
   spec before = layout.bitmaps(old front)
   proved require front.size == layout.front_size, index <= layout.words
@@ -164,6 +168,18 @@ pub inline fn end_in_word(front: [u8], layout: Layout, start: Count) -> Count? {
   proof words.bitwise(block_ends(front, layout, start / 64), bits_above(start % 64))
   proof first_end(layout.bitmaps(front), start / 64, ends, start)
   if ends == 0 { none } else { start / 64 * 64 + ends.trailing_zeros() }
+}
+
+// The first granule from `from` on that starts a block, or `layout.granules` if none does.
+pub inline fn next_start(front: [u8], layout: Layout, from: Count) -> Count {
+  var index = from / 64
+  var starts = start_word(front, layout, index) & bits_from(from % 64)
+  while starts == 0 {
+    index += 1
+    starts = start_word(front, layout, index)
+  }
+
+  index * 64 + starts.trailing_zeros()
 }
 
 // Whether all of the granules `start..end` are free.

@@ -78,6 +78,14 @@ fn Pair.compare(edit self) {
     expect @heap.size_of(block.offset) == block.size
     expect @heap.bytes(block.offset) == List.filled(block.size, color(block.offset))[..]
   }
+
+  var from = 0
+  for block in @plain.blocks {
+    expect @heap.next_block(from) == block.offset
+    from = block.offset + 1
+  }
+
+  expect @heap.next_block(from) is none
 }
 
 // Frees everything, and expects the heap to be in one piece again.
@@ -97,6 +105,7 @@ type Step =
   | free_near(u8, i8)
   | shrink(u8, Bytes)
   | extend(u8, Bytes)
+  | next_block_near(u8, i8)
 
 test "a small heap agrees with the plain one" (granule: Granule, extra: u16, steps: List<Step>) {
   var pair = Pair(256 + Int(extra), granule)
@@ -107,6 +116,10 @@ test "a small heap agrees with the plain one" (granule: Granule, extra: u16, ste
       :free_near(number, distance) => pair.free(pair.pick(number) + distance)
       :shrink(number, size) => pair.shrink(pair.pick(number), size)
       :extend(number, size) => pair.extend(pair.pick(number), size)
+      :next_block_near(number, distance) => {
+        offset = pair.pick(number) + distance
+        expect pair.heap.next_block(offset) == pair.plain.next_block(offset)
+      }
     }
 
     pair.compare()

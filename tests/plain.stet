@@ -38,6 +38,10 @@ pub fn PlainHeap.resize(edit self, offset: Int, size: Int) -> Bool {
 
 pub fn PlainHeap.size_of(self, offset: Int) -> Int? { @blocks[try @place_of(offset)].size }
 
+pub fn PlainHeap.next_block(self, offset: Int) -> Int? {
+  @blocks.first_where(block => block.offset >= offset)?.offset
+}
+
 pub fn PlainHeap.free_bytes(self) -> Int { @end - @first - @blocks.sum(block => block.size) }
 
 pub fn PlainHeap.longest_free(self) -> Int {
