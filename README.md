@@ -29,11 +29,24 @@ fn main() {
 | `size_of(offset)` | Returns a block's size, which is its request rounded up to whole granules, or none. | |
 | `bytes(offset)` | Returns a block's bytes, to read or write in place, or none. | |
 | `next_block(offset)` | Returns the lowest live block's start at or after any offset, or none. A walk may free each block as it goes. | |
+| `save()` | Returns the heap's saved form, as a `List<u8>`. | |
 | `capacity()`, `free_bytes()`, `longest_free()` | Return the bytes that blocks can have, those that are free, and the longest free run. | |
 
 A new block isn't cleared. An offset that you've freed may be given out again, and then it's that block's offset.
 
 demo/main.stet is a longer example. Build it with `stet build demo/main.stet -o tmp/demo`, and run `tmp/demo`.
+
+## The saved form
+It has these parts, with no padding between them. Numbers are unsigned, lowest byte first.
+
+1. The four ASCII bytes `HBH1`.
+2. The region's size in bytes and then the granule's, in 8 bytes each.
+3. A bitmap with a bit for each whole granule of the region, counted from offset 0, lowest bit first, and filled out to a whole byte with zeros. A bit is set only if its granule is in a live block, so the front's are clear.
+4. A bitmap of the same shape, set where a live block starts.
+5. All the bytes of each live block, in order of offset.
+6. The CRC-32, as in gzip, of all that comes before, in 4 bytes.
+
+Free space is never written out. But a block is saved whole, with any bytes that you haven't written since it was allocated or extended, and those may have been a freed block's. Clear them if the form goes to someone else.
 
 ## Space and time
 The region holds everything but one record of under 500 bytes. Besides the two bitmaps, its front has a tree with a byte for each 64 granules, which leads a short request straight to its word, and a summary of the longest, leading and trailing free runs of each 4096 granules. In all, a large heap spends about 2.3 bits on each granule, or 1.8% with granules of 16 bytes. The smallest spends 168 bytes. layout.stet has the details.

@@ -5,7 +5,7 @@
 
 pub module
 
-part laws
+part saving, laws
 
 import ./blocks
 import ./contents { free_below, is_valid, length_at }
@@ -15,6 +15,7 @@ import ./layout { Count, Layout }
 import ./meaning { is_sound }
 import ./occupancy
 import ./runs
+import ./saved_form
 import ./search { LastFit, Request }
 import ./summaries
 

@@ -1,6 +1,8 @@
 // A slow and obvious heap, written from the spec's words. It keeps a list of its blocks, counts in
 // bytes, and shares no code with the package.
 
+import crc
+
 pub data Block { offset: Int, size: Int }
 
 // It gives out the bytes `first..end`. Its blocks are in order of their offsets.
@@ -49,6 +51,27 @@ pub fn PlainHeap.longest_free(self) -> Int {
   for place in 0..=@blocks.size { longest = max(longest, @gap_before(place).size) }
   longest
 }
+
+// Its saved form, if its region has `region_size` bytes and `bytes_of` gives what a block holds.
+pub fn PlainHeap.save(self, region_size: Int, bytes_of: fn(Block) -> List<u8>) -> List<u8> {
+  var occupied = List.filled((region_size / @granule).ceil_div(8), u8(0))
+  var starts = copy occupied, contents = List<u8>()
+  for block in @blocks {
+    set_bit(edit starts, block.offset / @granule)
+    for offset in block.offset..block.offset + block.size by @granule {
+      set_bit(edit occupied, offset / @granule)
+    }
+
+    contents.append(bytes_of(block))
+  }
+
+  sizes = concat([u64(region_size).le_bytes(), u64(@granule).le_bytes()])
+  with_checksum(concat(["HBH1", sizes, occupied, starts, contents]))
+}
+
+pub fn with_checksum(bytes: [u8]) -> List<u8> { concat([bytes, crc.crc32(0, bytes).le_bytes()]) }
+
+fn set_bit(edit map: [u8], bit: Int) { map[bit / 8] |= u8(1) << (bit % 8) }
 
 fn PlainHeap.place_of(self, offset: Int) -> Int? {
   @blocks.find_where(block => block.offset == offset)

@@ -1,6 +1,11 @@
 // Saves, opens and walks heaps whose bytes are known.
 
 import bitmapheap { BitmapHeap }
+import codec
+
+fn from_hex(text: Str) -> List<u8> {
+  codec.from_hex(text.words().list().join("")) else panic("that isn't hex")
+}
 
 fn region_of(size: Size) -> List<u8> { List.filled(size, u8(0xff)) }
 
@@ -15,6 +20,26 @@ fn sample_heap() -> BitmapHeap {
 
   heap.free(180)
   heap
+}
+
+fn sample_form() -> List<u8> {
+  from_hex("""
+    48 42 48 31  f3 00 00 00 00 00 00 00  04 00 00 00 00 00 00 00
+    00 00 00 00 00 9c 00 00  00 00 00 00 00 94 00 00
+    41 42 43 44 45 46 47 48  49 4a 4b 4c  57 58 59 5a  2d 3d 17 7b
+    """)
+}
+
+test "a heap saves its blocks and their bytes, and not its free space" {
+  expect sample_heap().save() == sample_form()
+}
+
+test "a heap whose blocks have been freed saves as a new one does" {
+  var heap = sample_heap()
+  for offset in [168, 176, 188] { heap.free(offset) }
+  empty = concat([sample_form()[..20], List.filled(16, u8(0)), from_hex("9b 2a 1d 7f")])
+  expect heap.save() == empty
+  expect BitmapHeap(List.filled(243, u8(0)), granule: 4).save() == empty
 }
 
 test "the next block is the lowest that starts at or after any offset" {
