@@ -30,6 +30,7 @@ fn main() {
 | `bytes(offset)` | Returns a block's bytes, to read or write in place, or none. | |
 | `next_block(offset)` | Returns the lowest live block's start at or after any offset, or none. A walk may free each block as it goes. | |
 | `save()` | Returns the heap's saved form, as a `List<u8>`. | |
+| `BitmapHeap.open(saved, region)` | Takes over a region of the saved size, and returns a heap with the saved granule, blocks and contents. | `damaged`, `wrong_size` |
 | `capacity()`, `free_bytes()`, `longest_free()` | Return the bytes that blocks can have, those that are free, and the longest free run. | |
 
 A new block isn't cleared. An offset that you've freed may be given out again, and then it's that block's offset.
@@ -47,6 +48,12 @@ It has these parts, with no padding between them. Numbers are unsigned, lowest b
 6. The CRC-32, as in gzip, of all that comes before, in 4 bytes.
 
 Free space is never written out. But a block is saved whole, with any bytes that you haven't written since it was allocated or extended, and those may have been a freed block's. Clear them if the form goes to someone else.
+
+`open` takes bytes from anyone, and refuses with the first of these that applies:
+
+1. `damaged`, if there are fewer than 24 bytes, or the first four or the checksum are wrong.
+2. `wrong_size`, if the region's size isn't exactly the saved one.
+3. `damaged`, if saving no heap could have written these bytes.
 
 ## Space and time
 The region holds everything but one record of under 500 bytes. Besides the two bitmaps, its front has a tree with a byte for each 64 granules, which leads a short request straight to its word, and a summary of the longest, leading and trailing free runs of each 4096 granules. In all, a large heap spends about 2.3 bits on each granule, or 1.8% with granules of 16 bytes. The smallest spends 168 bytes. layout.stet has the details.

@@ -15,7 +15,7 @@ import ./layout { Count, Layout }
 import ./meaning { is_sound }
 import ./occupancy
 import ./runs
-import ./saved_form
+import ./saved_form { Parts }
 import ./search { LastFit, Request }
 import ./summaries
 

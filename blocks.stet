@@ -159,7 +159,8 @@ simd fn allocate_short<levels>(edit front: [u8], layout: Layout, count: Reach) -
   start
 }
 
-simd fn make_block(edit front: [u8], layout: Layout, start: Count, count: Count) -> Count {
+// Makes a block of granules that are free.
+pub simd fn make_block(edit front: [u8], layout: Layout, start: Count, count: Count) -> Count {
   spec before = layout.bitmaps(old front)
   proved require is_sound(before, layout.granules), is_in_step(layout, front)
   claim is_in_step(layout, front)
