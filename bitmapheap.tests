@@ -418,3 +418,21 @@ test "after each call, all that a heap remembers agrees with its blocks" (seed: 
     check_records(heap, live + [taken])
   }
 }
+
+// Opening makes blocks in the middle of free runs, at places that no allocation would choose.
+test "all that an opened heap remembers agrees with its blocks" (seed: u32) {
+  set_time_limit(120s)
+  var rng = random.new(seed)
+  size = each(4000, 40_000, (1 << 18) + 9000)
+  var heap = heap_of(size, 1), live: List<Block> = []
+  filler = heap.allocate(heap.capacity() - min(size / 2, 20_000))
+  size_bits = [4, 7, 10, 14][rng.below(4)]
+  for _ in 0..200 { call_at_random(edit heap, edit live, edit rng, size_bits) }
+  heap.free(filler)
+
+  heap = BitmapHeap.open(heap.save(), List.filled(size, u8(0x5a)))
+  for _ in 0..5 {
+    check_records(heap, live)
+    call_at_random(edit heap, edit live, edit rng, size_bits)
+  }
+}

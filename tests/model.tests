@@ -4,12 +4,12 @@ import bitmapheap { BitmapHeap }
 import random
 import ./plain { PlainHeap }
 
-type Pair { heap: BitmapHeap, plain: PlainHeap }
+type Pair { heap: BitmapHeap, plain: PlainHeap, region_size: Size }
 
 fn Pair.new(region_size: Size, granule: Int) -> Pair {
   heap = BitmapHeap(List.filled(region_size, u8(0xa5)), granule)
   end = region_size / granule * granule
-  Pair { plain: PlainHeap { granule, first: end - heap.capacity(), end }, heap }
+  Pair { plain: PlainHeap { granule, first: end - heap.capacity(), end }, heap, region_size }
 }
 
 fn Pair.allocate(edit self, size: Int, alignment: Int) {
@@ -56,6 +56,11 @@ fn Pair.extend(edit self, offset: Int, size: Int) {
   } else {
     expect @heap.extend(offset, size) fails :no_room
   }
+}
+
+// The plain heap carries on as it was, so every later call has to be answered as before.
+fn Pair.reopen(edit self) {
+  @heap = BitmapHeap.open(@heap.save(), List.filled(@region_size, u8(0x5a)))
 }
 
 // Each block is filled with a byte of its own, which shows if anything else writes in it.
@@ -106,6 +111,7 @@ type Step =
   | shrink(u8, Bytes)
   | extend(u8, Bytes)
   | next_block_near(u8, i8)
+  | reopen
 
 test "a small heap agrees with the plain one" (granule: Granule, extra: u16, steps: List<Step>) {
   var pair = Pair(256 + Int(extra), granule)
@@ -120,6 +126,7 @@ test "a small heap agrees with the plain one" (granule: Granule, extra: u16, ste
         offset = pair.pick(number) + distance
         expect pair.heap.next_block(offset) == pair.plain.next_block(offset)
       }
+      :reopen => pair.reopen()
     }
 
     pair.compare()
@@ -138,6 +145,7 @@ test "a crowded heap agrees with the plain one" (seed: u32) {
   // Each run has its own limits, so that some have only tiny blocks or only slight alignments.
   size_bits = 1 + rng.below(u64(granules).bit_width() - 2)
   orders = 1 + rng.below(17)
+  reopened_at = rng.below(1500)
   for step in 0..1500 {
     percent_allocating = if step / 300 % 2 == 0 { 75 } else { 35 }
     size = 1 + rng.below(granule << rng.below(size_bits + 1))
@@ -153,6 +161,7 @@ test "a crowded heap agrees with the plain one" (seed: u32) {
       pair.free(offset)
     }
 
+    if step == reopened_at { pair.reopen() }
     if step % 100 == 0 { pair.compare() }
   }
 

@@ -1,8 +1,8 @@
-// Compares the saved forms of generated heaps with a PlainHeap's.
+// Saves and opens generated heaps and forms, and compares them with a PlainHeap's.
 
 import bitmapheap { BitmapHeap }
 import random { Rng }
-import ./plain { Block, PlainHeap }
+import ./plain { Block, PlainHeap, with_checksum }
 
 // A heap whose blocks have the bytes that `image` has at their offsets.
 type Sample { heap: BitmapHeap, plain: PlainHeap, image: List<u8> }
@@ -54,4 +54,80 @@ test "a heap saves as the plain one does, which knows nothing of its history" (s
   var rng = random.new(seed)
   sample = Sample(edit rng)
   expect sample.heap.save() == sample.plain.save(sample.image.size, block => sample.bytes_of(block))
+}
+
+// The blocks that a form's bitmaps have, read a bit at a time and with no checks.
+fn marked_blocks(saved: [u8], granules: Int, granule: Int) -> List<Block> {
+  var blocks: List<Block> = []
+  for index in 0..granules {
+    if is_set(saved, 8 * (20 + granules.ceil_div(8)) + index) {
+      blocks.push(Block { offset: index * granule, size: granule })
+    } else if is_set(saved, 8 * 20 + index) and edit blocks.last() is some(last) {
+      last.size = (index + 1) * granule - last.offset
+    }
+  }
+
+  blocks
+}
+
+fn is_set(bytes: [u8], bit: Int) -> Bool { ((bytes[bit / 8] >> (bit % 8)) & 1) == 1 }
+
+// Flips up to three granules' bits, in either bitmap or both, and mostly near the ends of the part
+// that blocks can have. The contents and the checksum are made to match, so only the bits are
+// wrong.
+fn Sample.forge(self, edit rng: Rng) -> List<u8> {
+  granule = @plain.granule
+  size = (@plain.end / granule).ceil_div(8)
+  var form = copy @heap.save()[..20 + 2 * size]
+  for _ in 0..rng.below(4) {
+    near = [@plain.first / granule, @plain.end / granule, rng.below(8 * size)][rng.below(3)]
+    index = (near + rng.between(-2, 2)).floor_mod(8 * size)
+    maps = rng.between(1, 3)
+    if maps != 1 { form[20 + index / 8] ^= u8(1) << (index % 8) }
+    if maps != 2 { form[20 + size + index / 8] ^= u8(1) << (index % 8) }
+  }
+
+  form.append(noise(edit rng, form[20..20 + size].sum(byte => byte.count_ones()) * granule))
+  with_checksum(form)
+}
+
+test "a forged form opens just if a plain heap saves as it, and has that heap's blocks" (
+  seed: u32,
+) {
+  var rng = random.new(seed)
+  sample = Sample(edit rng)
+  (region_size, granule) = (sample.image.size, sample.plain.granule)
+  forged = sample.forge(edit rng)
+  blocks = marked_blocks(forged, region_size / granule, granule)
+  plain = PlainHeap { ..sample.plain, blocks: blocks.filter(it => it.offset >= sample.plain.first) }
+
+  var at = 20 + 2 * (region_size / granule).ceil_div(8)
+  resaved = plain.save(region_size, block => {
+    at += block.size
+    copy (forged.slice(at - block.size, at) else [])
+  })
+
+  if resaved != forged {
+    expect BitmapHeap.open(forged, noise(edit rng, region_size)) fails :damaged
+    return
+  }
+
+  heap = BitmapHeap.open(forged, noise(edit rng, region_size))
+  expect heap.save() == forged and heap.free_bytes() == plain.free_bytes()
+  for offset in 0..region_size by granule { expect heap.size_of(offset) == plain.size_of(offset) }
+  expect plain.save(region_size, block => copy (heap.bytes(block.offset) else [])) == forged
+}
+
+test "a form with any byte replaced is refused, or opens as a heap that saves as it" (
+  seed: u32,
+  byte: u8,
+) {
+  var rng = random.new(seed)
+  sample = Sample(edit rng)
+  var form = sample.heap.save()
+  form.truncate(form.size - 4)
+  form[rng.below(min(form.size, 1 << rng.between(4, 12)))] = byte
+  form = with_checksum(form)
+  heap = BitmapHeap.open(form, noise(edit rng, sample.image.size)) catch _ { return }
+  expect heap.save() == form
 }
