@@ -35,6 +35,30 @@ fn main() {
 
 A new block isn't cleared. An offset that you've freed may be given out again, and then it's that block's offset.
 
+This saves a heap, opens it in another region and walks its blocks. The saved form is plain bytes, to store or send as you like.
+
+```stet
+import local/bitmapheap { BitmapHeap }
+
+fn main() {
+  var heap = BitmapHeap(List.filled(4096, u8(0)), granule: 4)
+  for word in ["tern", "shearwaters!", "skua"] {
+    if edit heap.bytes(heap.allocate(word.size)) is some(bytes) { bytes.copy_from(word.bytes) }
+  }
+
+  saved = heap.save()
+  opened = BitmapHeap.open(saved, List.filled(4096, u8(0)))
+
+  var from = 0
+  while opened.next_block(from) is some(block) {
+    if opened.bytes(block) is some(bytes) { Console.print("{block}: {bytes.utf8_lossy()}") }
+    from = block + 1
+  }
+}
+```
+
+It prints `352: tern`, `356: shearwaters!` and `368: skua`.
+
 demo/main.stet is a longer example. Build it with `stet build demo/main.stet -o tmp/demo`, and run `tmp/demo`.
 
 ## The saved form
@@ -61,6 +85,8 @@ The region holds everything but one record of under 500 bytes. Besides the two b
 Two kinds of use are slow. The times are for granules of 16 bytes.
 - **Many calls on large blocks.** A block's size isn't stored, so a call that's given an offset reads a word of each bitmap for every 64 granules in the block. `bytes` takes 1 µs on a block of 1 MiB and 60 µs on one of 64 MiB, so call it outside your loop. The ends of up to eight large blocks that have been resized are remembered. Growing eight buffers in turn to 16 MiB, 64 bytes at a time, takes 0.07 s, but growing nine takes 18 s.
 - **Aligned requests that keep getting shorter.** A summary can't rule out a gap that's long enough but badly placed. A search remembers where it failed, but a shorter request has to read those gaps again. Filling 1 GiB with blocks of up to 32 KiB, aligned to 64 KiB, takes 0.04 s smallest first and 1 s largest first.
+
+`save` and `open` take time in proportion to the saved form's length, and a whole walk in proportion to the bitmaps'. With 2 million blocks of 16 bytes in 64 MiB, saving takes 0.04 s, opening 0.2 s and a walk 0.03 s.
 
 These are nanoseconds for each call, with granules of 16 bytes, on one core of a busy 2 GHz Xeon (the best of three runs), and they include the benchmark's own work. bench/load.stet keeps a heap 85% full of small objects. Its calls take 55 on 1 MiB, 127 on 64 MiB and 177 on 512 MiB. In bench/main.stet the heap is filled halfway, and then blocks are freed and replaced at random:
 

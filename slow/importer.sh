@@ -1,5 +1,5 @@
 #!/bin/sh
-# Builds, runs and proves the README's example in a project of its own, as a user would. That proves
+# Builds, runs and proves the README's examples in a project of its own, as a user would. That proves
 # some of the package's claims again with no saved proofs, which can fail while the gate passes.
 set -eu
 package=$(cd "$(dirname "$0")/.." && pwd)
@@ -9,12 +9,20 @@ trap 'rm -rf "$folder"' EXIT
 stet new "$folder/user" tool empty > /dev/null
 cd "$folder/user"
 stet add "$package" local/bitmapheap
-sed -n '/^```stet$/,/^```$/p' "$package/README.md" | grep -v '^```' > src/main.stet
 
-stet build
-actual=$(tmp/main)
-expected="24
+# Takes an example's number and what it should print.
+try_example() {
+  awk -v wanted="$1" '/^```/ { inside = $0 == "```stet" && ++seen == wanted; next } inside' \
+    "$package/README.md" > src/main.stet
+  stet build
+  actual=$(tmp/main)
+  [ "$actual" = "$2" ] || { echo "example $1 printed '$actual'"; exit 1; }
+  stet prove
+}
+
+try_example 1 "24
 no live block starts at that offset"
-[ "$actual" = "$expected" ] || { echo "the example printed '$actual'"; exit 1; }
 
-stet prove
+try_example 2 "352: tern
+356: shearwaters!
+368: skua"
