@@ -284,9 +284,23 @@ pub inline fn BitmapHeap.bytes(self, offset: Int) -> edit [u8]? {
 
 // The offset of the lowest live block that starts at or after `offset`, or none if there isn't one.
 pub simd fn BitmapHeap.next_block(self, offset: Int) -> Size? {
+  claim if result is some(block) { block >= offset and @size_at(block) > 0 }
+  claim every other: Int {
+    if other >= offset and @size_at(other) > 0 { result is some(block) and block <= other }
+  } by {
+    contents.sized(@layout, @maps(), other)
+  }
+
+  claim never panics
+
   from = if offset < 1 { 0 } else { @layout.granules_for(offset) }
   if from >= @layout.granules { return none }
   start = granules.next_start(@front(), @layout, from)
+  proof {
+    layout.whole(start, @layout.granule)
+    contents.sized(@layout, @maps(), start * @layout.granule)
+  }
+
   if start < @layout.granules { start * @layout.granule } else { none }
 }
 

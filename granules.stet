@@ -3,8 +3,8 @@
 
 import ./layout { Count, Layout }
 import ./meaning {
-  continues, flipped_start, has_start, is_free_run, is_occupied, occupied_bits, runs_to, start_bits,
-  wrote_words,
+  continues, flipped_start, has_no_start, has_start, is_free_run, is_occupied, occupied_bits,
+  runs_to, start_bits, wrote_words,
 }
 import ./words { Bit, all_ones, bits_above, bits_from, bits_through, has }
 
@@ -54,6 +54,9 @@ pub inline fn occupied_word(front: [u8], layout: Layout, index: Count) -> u64 {
 }
 
 pub inline fn start_word(front: [u8], layout: Layout, index: Count) -> u64 {
+  proved require front.size == layout.front_size, index <= layout.words
+  claim result == start_bits(layout.bitmaps(front), index)
+
   pairs(front, layout, index, 1).load_le64(8)
 }
 
@@ -172,13 +175,27 @@ pub inline fn end_in_word(front: [u8], layout: Layout, start: Count) -> Count? {
 
 // The first granule from `from` on that starts a block, or `layout.granules` if none does.
 pub inline fn next_start(front: [u8], layout: Layout, from: Count) -> Count {
+  spec maps = layout.bitmaps(front)
+  proved require front.size == layout.front_size, from <= layout.granules
+  proved require has_start(maps, layout.granules)
+  claim from <= result <= layout.granules
+  claim has_start(maps, result) and has_no_start(maps, from, result)
+
   var index = from / 64
   var starts = start_word(front, layout, index) & bits_from(from % 64)
+  proof words.bitwise(start_bits(maps, index), bits_from(from % 64))
   while starts == 0 {
+    invariant from / 64 <= index <= layout.granules / 64 and has_no_start(maps, from, 64 * index)
+    invariant every granule in 64 * index..64 * index + 64 {
+      has(starts, granule % 64) == (granule >= from and has_start(maps, granule))
+    }
+
+    proof words.lowest_bit(starts)
     index += 1
     starts = start_word(front, layout, index)
   }
 
+  proof words.lowest_bit(starts)
   index * 64 + starts.trailing_zeros()
 }
 
