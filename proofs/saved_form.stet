@@ -1,0 +1,104 @@
+// Why copying a run of granules at a time packs the same bytes as taking them one by one.
+
+part of saved_form
+
+proof fn lowest_from(byte: u8, first: Int) {
+  spec found = byte & (u8(0xff) <<% first)
+
+  require 0 <= first < 8
+
+  claim (found == 0) == (found.trailing_zeros() == 8) by bits
+  claim found == 0
+    or (found.trailing_zeros() >= first and has(byte, found.trailing_zeros())) by bits
+  claim every bit in 0..8 {
+    bit < first or bit >= found.trailing_zeros() or not has(byte, bit)
+  } by bits
+}
+
+// The bytes `start..end` are all kept, or none of them is.
+proof fn packs_stretch(
+  region: [u8],
+  granule: Granule,
+  occupied: [u8],
+  start: Size,
+  end: Size,
+  kept: Bool,
+) {
+  require start <= end <= region.size
+  require every offset in start..end { is_kept(granule, occupied, offset) == kept }
+  decreases end
+  claim packed(region, granule, occupied, end)
+    == packed(region, granule, occupied, start) + if kept { region[start..end] } else { [] }
+
+  if start < end {
+    packs_stretch(region, granule, occupied, start, end - 1, kept)
+  }
+}
+
+proof fn found_run(
+  region: [u8],
+  granule: Granule,
+  occupied: [u8],
+  from: Size,
+  start: Size,
+  end: Size,
+) {
+  require is_clear_from(occupied, region.size / granule), is_next_run(occupied, from, start, end)
+  claim end <= region.size / granule
+  claim from * granule <= start * granule < end * granule <= region.size
+  claim every offset in start * granule..end * granule { is_kept(granule, occupied, offset) }
+  claim packed(region, granule, occupied, end * granule)
+    == packed(region, granule, occupied, from * granule) + region[start * granule..end * granule]
+
+  prove is_set(occupied, end - 1)
+  prove end * granule <= region.size
+  prove every offset in from * granule..end * granule {
+    is_kept(granule, occupied, offset) == (offset >= start * granule)
+  } by {
+    prove from <= offset / granule < end
+    prove (offset / granule >= start) == (offset >= start * granule)
+  }
+
+  packs_stretch(region, granule, occupied, from * granule, start * granule, false)
+  packs_stretch(region, granule, occupied, start * granule, end * granule, true)
+}
+
+proof fn found_no_run(region: [u8], granule: Granule, occupied: [u8], from: Size) {
+  require from <= region.size / granule, is_clear_from(occupied, from)
+  claim from * granule <= region.size
+  claim packed(region, granule, occupied, region.size)
+    == packed(region, granule, occupied, from * granule)
+
+  prove every offset in from * granule..region.size { not is_kept(granule, occupied, offset) } by {
+    prove from <= offset / granule
+  }
+
+  packs_stretch(region, granule, occupied, from * granule, region.size, false)
+}
+
+proof fn packed_size_grows(granule: Granule, occupied: [u8], low: Int, high: Int) {
+  require 0 <= low <= high
+  decreases high
+  claim packed_size(granule, occupied, low) <= packed_size(granule, occupied, high)
+
+  if low < high { packed_size_grows(granule, occupied, low, high - 1) }
+}
+
+// Two regions pack alike just when they agree on each byte that's kept.
+pub proof fn packs_alike(a: [u8], b: [u8], granule: Granule, occupied: [u8], end: Size) {
+  require end <= a.size, end <= b.size
+  decreases end
+  claim (packed(a, granule, occupied, end) == packed(b, granule, occupied, end))
+    == (every offset in 0..end {
+      not is_kept(granule, occupied, offset) or a[offset] == b[offset]
+    })
+
+  if end > 0 {
+    packs_alike(a, b, granule, occupied, end - 1)
+    unfold packed(a, granule, occupied, end)
+    unfold packed(b, granule, occupied, end)
+    size = packed_size(granule, occupied, end - 1)
+    prove packed(a, granule, occupied, end)[..size] == packed(a, granule, occupied, end - 1)
+    prove packed(b, granule, occupied, end)[..size] == packed(b, granule, occupied, end - 1)
+  }
+}
