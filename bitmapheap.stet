@@ -8,16 +8,17 @@ pub module
 part saving, laws
 
 import ./blocks
-import ./contents { free_below, is_valid, length_at }
+import ./contents { free_below, is_live, is_valid, length_at }
 import ./granules
 import ./large_blocks { LargeBlocks }
 import ./layout { Count, Layout }
-import ./meaning { is_sound }
+import ./meaning { has_start, is_free_run, is_sound, made_block }
 import ./occupancy
 import ./runs
-import ./saved_form { Parts }
+import ./saved_form { Parts, contents_in, is_set, occupied_in, packed, starts_in }
 import ./search { LastFit, Request }
 import ./summaries
+import ./words
 
 const cache_line = 64
 

@@ -66,6 +66,11 @@ pub spec fn has_room(layout: Layout, maps: [u8], offset: Int, size: Int) -> Bool
     and is_free_run(maps, offset / layout.granule, (offset + size) / layout.granule)
 }
 
+// Whether a granule is in a live block.
+pub spec fn is_live(layout: Layout, maps: [u8], granule: Int) -> Bool {
+  layout.first_usable() <= granule < layout.granules and is_occupied(maps, granule)
+}
+
 // How many of the granules below `end` are free.
 pub spec fn free_below(maps: [u8], end: Int) -> Int {
   opaque

@@ -16,8 +16,9 @@ BadSavedForm is Shown {
 
 // The heap's saved form, which has its blocks and their bytes, and none of its free space.
 pub fn BitmapHeap.save(self) -> List<u8> {
-  occupied = saved_bitmap(@layout, index => granules.occupied_word(@front(), @layout, index))
-  starts = saved_bitmap(@layout, index => granules.start_word(@front(), @layout, index))
+  claim @saves_as(result)
+
+  (occupied, starts) = @saved_bitmaps()
   saved_form.write(@region, @layout.granule, occupied, starts)
 }
 
@@ -54,14 +55,60 @@ fn BitmapHeap.make_block(edit self, start: Count, end: Count) {
   @free_granules -= end - start
 }
 
-// One of the bitmaps, without the bits that it has for the front and past the last granule.
-fn saved_bitmap(layout: Layout, word_at: fn(Count) -> u64) -> List<u8> {
-  first = layout.first_usable()
-  List.filled_by(saved_form.bitmap_size(layout.granules), at => {
-    usable = bits_below(layout.granules - 8 * at) & ~bits_below(first - 8 * at)
-    u8.wrap(word_at(at / 8) >> (8 * (at % 8))) & usable
-  })
+// The two bitmaps, without the bits that they have for the front and past the last granule.
+fn BitmapHeap.saved_bitmaps(self) -> (List<u8>, List<u8>) {
+  claim result.0.size == (@layout.granules + 7) / 8 and result.1.size == result.0.size
+  claim @has_bits(result.0, result.1)
+
+  first = @layout.first_usable()
+  size = saved_form.bitmap_size(@layout.granules)
+  var occupied = List.filled(size, u8(0)), starts = List.filled(size, u8(0))
+  for at in 0..size {
+    invariant every granule in 0..8 * at {
+      is_set(occupied, granule) == is_live(@layout, @maps(), granule)
+    }
+
+    invariant every granule in 0..8 * at {
+      is_set(starts, granule) == (granule < @layout.granules and has_start(@maps(), granule))
+    }
+
+    pair = granules.load(@front(), @layout, at / 8)
+    low = (first - 8 * at).clamp(0, 8)
+    high = (@layout.granules - 8 * at).clamp(0, 8)
+    occupied[at] = masked_byte(pair.occupied, at % 8, low, high)
+    starts[at] = masked_byte(pair.starts, at % 8, 0, high)
+  }
+
+  (occupied, starts)
 }
 
-// The bits of a byte whose numbers are less than `end`.
-inline fn bits_below(end: Int) -> u8 { u8((1 << end.clamp(0, 8)) - 1) }
+// The bits `low..high` of one of a word's bytes.
+inline fn masked_byte(word: u64, at: Int, low: Int, high: Int) -> u8 {
+  require 0 <= at < 8, 0 <= low <= 8, 0 <= high <= 8
+  claim every bit in 0..8 {
+    saved_form.has(result, bit) == (low <= bit < high and words.has(word, 8 * at + bit))
+  } by bits
+
+  u8.wrap(word >> (8 * at)) & u8((1 << high) - 1) & ~u8((1 << low) - 1)
+}
+
+// The claims above are written in terms of these definitions, which are never compiled.
+
+// Whether these bytes are the heap's saved form, as README.md gives it.
+pub spec fn BitmapHeap.saves_as(self, saved: [u8]) -> Bool {
+  occupied = occupied_in(saved, @layout.granules)
+  saved_form.is_framed(saved, @region.size, @layout.granule)
+    and @has_bits(occupied, starts_in(saved, @layout.granules))
+    and contents_in(saved, @layout.granules)
+      == packed(@region, @layout.granule, occupied, @region.size)
+}
+
+// Whether two bitmaps mark just the granules that are in live blocks, and those that start them.
+spec fn BitmapHeap.has_bits(self, occupied: [u8], starts: [u8]) -> Bool {
+  (every granule: Size {
+    is_set(occupied, granule) == is_live(@layout, @maps(), granule)
+  })
+    and (every granule: Size {
+      is_set(starts, granule) == (granule < @layout.granules and has_start(@maps(), granule))
+    })
+}
