@@ -11,7 +11,7 @@ import ./blocks
 import ./contents { free_below, is_live, is_valid, length_at }
 import ./granules
 import ./large_blocks { LargeBlocks }
-import ./layout { Count, Layout }
+import ./layout { Count, Layout, first_usable_in }
 import ./meaning { has_start, is_free_run, is_sound, made_block }
 import ./occupancy
 import ./runs
@@ -82,11 +82,16 @@ pub type BitmapHeap {
 // Takes over a region, whatever it holds, and divides it into granules of `granule` bytes.
 pub fn BitmapHeap.new(take region: List<u8>, granule: Int) -> BitmapHeap fails BadRegion {
   claim (fails :bad_granule) == (granule < 1)
+  claim if granule >= 1 and (old region).size >= granule {
+    succeeds == (first_usable_in((old region).size, granule) < (old region).size / granule)
+  }
+
   claim if succeeds {
     result.layout.granule == granule
       and result.region.size == (old region).size
       and result.free_bytes() == result.capacity()
       and (every offset: Int { result.size_at(offset) == 0 })
+      and result.has_bits([], [])
   }
 
   if granule < 1 { fail :bad_granule }

@@ -72,6 +72,7 @@ pub type Layout {
   claim @words == (@granules + 63) / 64 and @words == nodes_in(@granules, 0)
   claim @granules >= 1 and nodes_in(@granules, @top_level) <= fan_out
   claim @max_order == u64(@granules / 2).bit_width()
+  claim @front_size == front_for(@granules)
   // No table overlaps another, and no level of a table overlaps another level.
   claim rows_are_stacked(@granules, @top_level + 1, @padded_below, @missed_offsets[0])
   claim nodes_are_stacked(@granules, @top_level + 1, @upper_below, @upper_nodes)
@@ -155,6 +156,8 @@ pub fn Layout.new(region_size: Count, granule: Granule) -> Layout {
 // this, so it stays what the package's first tables took, and the present ones fit inside it. Those
 // had a node for each 512 granules, in families of 8.
 fn front_size_for(granules: Count) -> Int {
+  claim never panics
+
   groups = granules.ceil_div(512)
   var nodes = groups.round_up(8), upper_nodes = 0
   for _ in 1..8 {
@@ -260,6 +263,17 @@ pub inline fn Layout.order_for(self, alignment: Int) -> Int {
 pub spec fn Layout.rounded(self, size: Int) -> Int {
   opaque
   (size + @granule - 1) / @granule * @granule
+}
+
+// The front's size depends on nothing but the number of granules.
+pub spec fn front_for(granules: Int) -> Int {
+  opaque
+  if 0 <= granules <= 1 << 48 { front_size_for(granules) } else { 0 }
+}
+
+// The first granule that a block can have, in a region of this size.
+pub spec fn first_usable_in(region_size: Int, granule: Granule) -> Int {
+  front_for(region_size / granule).ceil_div(granule)
 }
 
 // The front's tables, as the list at the top of this file has them.

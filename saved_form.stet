@@ -6,7 +6,7 @@
 part proofs/saved_form
 
 import crc
-import ./layout { Count, Granule }
+import ./layout { Count, Granule, first_usable_in }
 
 const magic = "HBH1"
 const header_size = 20
@@ -256,6 +256,29 @@ pub spec fn is_framed(saved: [u8], region_size: Int, granule: Int) -> Bool {
     and saved.load_le64(12) == granule
     and 1 <= granule <= region_size
     and saved.size >= 24 + 2 * ((region_size / granule + 7) / 8)
+}
+
+// Whether two bitmaps describe blocks that are all in the granules `first..end`.
+pub spec fn marks_blocks(occupied: [u8], starts: [u8], first: Int, end: Int) -> Bool {
+  every granule: Size {
+    if is_set(occupied, granule) {
+      first <= granule < end and (is_set(starts, granule) or is_set(occupied, granule - 1))
+    } else {
+      not is_set(starts, granule)
+    }
+  }
+}
+
+// Whether nothing is wrong with a form, for a region of this size.
+pub spec fn is_well_formed(saved: [u8], region_size: Int) -> Bool {
+  granule = Granule.of(saved.le64(12) else 0) else return false
+  granules = region_size / granule
+  first = first_usable_in(region_size, granule)
+  occupied = occupied_in(saved, granules)
+  is_framed(saved, region_size, granule)
+    and first < granules
+    and marks_blocks(occupied, starts_in(saved, granules), first, granules)
+    and contents_in(saved, granules).size == packed_size(granule, occupied, region_size)
 }
 
 pub spec fn occupied_in(saved: [u8], granules: Int) -> [u8] {

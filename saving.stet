@@ -25,22 +25,59 @@ pub fn BitmapHeap.save(self) -> List<u8> {
 // Takes over a region, whatever it holds, and gives it the blocks of a saved form. The region has
 // to be the size of the one that was saved.
 pub fn BitmapHeap.open(saved: [u8], take region: List<u8>) -> BitmapHeap fails BadSavedForm {
+  spec size = (old region).size
+  claim (fails :wrong_size) == (saved_form.is_sealed(saved) and saved.load_le64(4) != size)
+  claim if saved_form.is_well_formed(saved, size) { succeeds }
+  claim if succeeds { result.region.size == size and result.saves_as(saved) }
+
   if not saved_form.is_intact(saved) { fail :damaged }
   if not saved_form.has_region_size(saved, region.size) { fail :wrong_size }
 
   // The bitmaps are found before the heap is made, so that a short form can't cost a large front.
   parts = saved_form.parts(saved, region.size) else fail :damaged
   var heap = BitmapHeap(region, parts.granule) catch _ { fail :damaged }
-  if not heap.make_blocks(parts) or not parts.unpack(edit heap.region) { fail :damaged }
+  prove heap.layout.granules == size / parts.granule
+  prove heap.layout.first_usable() == first_usable_in(size, parts.granule)
+  prove if saved_form.is_well_formed(saved, size) {
+    saved_form.marks_blocks(
+      parts.occupied,
+      parts.starts,
+      heap.layout.first_usable(),
+      heap.layout.granules,
+    )
+  }
+
+  if not heap.make_blocks(parts) or not heap.fill_blocks(parts) { fail :damaged }
   heap
 }
 
 // Gives a new heap the blocks in a form's bitmaps. Returns false if no heap could have those bits.
 fn BitmapHeap.make_blocks(edit self, parts: Parts) -> Bool {
+  spec occupied = parts.occupied
+  spec starts = parts.starts
+  proved require starts.size == occupied.size, @has_bits([], [])
+  claim if saved_form.marks_blocks(occupied, starts, @layout.first_usable(), @layout.granules) {
+    result
+  }
+
+  claim @region.size == old @region.size and (if result { @has_bits(occupied, starts) })
+
   first = @layout.first_usable()
   var from = 0
   while parts.next_marked(from) is some(start) {
+    invariant @layout == old @layout and @region.size == old @region.size
+    invariant 0 <= from <= @layout.granules
+    invariant from == 0 or not is_set(occupied, from) or is_set(starts, from)
+    invariant every granule: Size {
+      is_live(@layout, @maps(), granule) == (granule < from and is_set(occupied, granule))
+    }
+
+    invariant every granule in 0..@layout.granules {
+      has_start(@maps(), granule) == (granule < from and is_set(starts, granule))
+    }
+
     end = parts.block_end(start) else return false
+    prove is_set(occupied, end - 1)
     if start < first or end > @layout.granules { return false }
     @make_block(start, end)
     from = end
@@ -51,8 +88,41 @@ fn BitmapHeap.make_blocks(edit self, parts: Parts) -> Bool {
 
 // Makes a block of the free granules `start..end`.
 fn BitmapHeap.make_block(edit self, start: Count, end: Count) {
+  spec before = (old self).maps()
+  proved require start < end <= @layout.granules, is_free_run(before, start, end)
+  claim @region.size == old @region.size and made_block(before, @maps(), start, end - start)
+
   _ = blocks.make_block(edit @region[..@layout.front_size], @layout, start, end - start)
+  proof {
+    runs.after_occupying(before, @maps())
+    contents.measured(@layout, before, start)
+    contents.after_rewrite(@layout, before, @maps(), start, end - start)
+    contents.sized(@layout, before, @latest.offset)
+  }
+
   @free_granules -= end - start
+}
+
+// Copies a form's contents into its blocks. Returns false if there are too few bytes or too many.
+fn BitmapHeap.fill_blocks(edit self, parts: Parts) -> Bool {
+  proved require parts.granule == @layout.granule, @has_bits(parts.occupied, parts.starts)
+  claim @region.size == old @region.size and @maps() == (old self).maps()
+  claim result
+    == (parts.contents.size == saved_form.packed_size(parts.granule, parts.occupied, @region.size))
+  claim if result {
+    parts.contents == packed(@region, parts.granule, parts.occupied, @region.size)
+  }
+
+  prove every offset in 0..@layout.front_size {
+    not saved_form.is_kept(parts.granule, parts.occupied, offset)
+  } by {
+    prove offset / parts.granule < @layout.first_usable()
+  }
+
+  spec front = @region[..@layout.front_size]
+  is_filled = parts.unpack(edit @region)
+  prove @region[..@layout.front_size] == front
+  is_filled
 }
 
 // The two bitmaps, without the bits that they have for the front and past the last granule.
