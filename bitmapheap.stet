@@ -5,14 +5,14 @@
 
 pub module
 
-part saving, laws
+part saving, laws, proofs/saving
 
 import ./blocks
 import ./contents { free_below, is_live, is_valid, length_at }
 import ./granules
 import ./large_blocks { LargeBlocks }
 import ./layout { Count, Layout, first_usable_in }
-import ./meaning { has_start, is_free_run, is_sound, made_block }
+import ./meaning { has_start, is_free_run, is_occupied, is_sound, made_block }
 import ./occupancy
 import ./runs
 import ./saved_form { Parts, contents_in, is_set, occupied_in, packed, starts_in }
@@ -397,6 +397,13 @@ pub spec fn BitmapHeap.rounded(self, size: Int) -> Int { @layout.rounded(size) }
 
 pub spec fn BitmapHeap.has_blocks_of(self, before: BitmapHeap) -> Bool {
   every offset: Int { @size_at(offset) == before.size_at(offset) }
+}
+
+// Whether each of its blocks has the bytes that another heap has there.
+pub spec fn BitmapHeap.has_bytes_of(self, other: BitmapHeap) -> Bool {
+  every offset: Int, at: Int {
+    if offset <= at < offset + @size_at(offset) { @region.get(at) == other.region.get(at) }
+  }
 }
 
 // Whether the block at `offset` now has `size` bytes, or is gone if that's 0, and every other is as

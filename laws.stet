@@ -44,3 +44,29 @@ fn write_in_block(edit heap: BitmapHeap, offset: Int, at: Size, value: u8) -> Bo
   block[at] = value
   true
 }
+
+// Saving and then opening gives back every block, with its offset, size and bytes, and no other.
+fn save_and_open(heap: BitmapHeap, take region: List<u8>) -> BitmapHeap fails BadSavedForm {
+  require region.size == heap.region.size
+  claim succeeds and result.has_blocks_of(heap) and result.has_bytes_of(heap)
+  claim succeeds
+    and result.layout.granule == heap.layout.granule
+    and result.region.size == heap.region.size
+    and result.layout.front_size == heap.layout.front_size
+
+  saved = heap.save()
+  proof saves_well_formed(heap, saved)
+  opened = BitmapHeap.open(saved, region)
+  proof saved_alike(opened, heap, saved)
+  opened
+}
+
+// Whatever bytes are opened, they're refused or the heap saves as just those bytes.
+fn open_and_save(saved: [u8], take region: List<u8>) -> List<u8> fails BadSavedForm {
+  claim if succeeds { result == saved }
+
+  heap = BitmapHeap.open(saved, region)
+  again = heap.save()
+  proof has_one_form(heap, again, saved)
+  again
+}

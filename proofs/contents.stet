@@ -298,3 +298,48 @@ pub proof fn in_order(layout: Layout, start: Count) {
     if offset >= 0 and start <= offset / layout.granule { start * layout.granule <= offset }
   }
 }
+
+// Each byte of a block is in a live granule.
+pub proof fn block_is_live(layout: Layout, maps: [u8], offset: Int, at: Int) {
+  require is_valid(layout, maps), offset <= at < offset + size_at(layout, maps, offset)
+  claim is_live(layout, maps, at / layout.granule)
+
+  start = offset / layout.granule
+  sized(layout, maps, offset)
+  measured(layout, maps, start)
+  is_past_front(layout, maps, start)
+  prove start <= at / layout.granule < start + length_at(layout, maps, start)
+}
+
+// The bits that are saved decide every block.
+pub proof fn same_bits(layout: Layout, maps: [u8], other: Layout, others: [u8]) {
+  require is_valid(layout, maps), is_valid(other, others)
+  require layout.granule == other.granule, layout.granules == other.granules
+  require every granule: Size {
+    is_live(layout, maps, granule) == is_live(other, others, granule)
+  }
+
+  require every granule in 0..layout.granules {
+    has_start(maps, granule) == has_start(others, granule)
+  }
+
+  claim every offset: Int {
+    size_at(layout, maps, offset) == size_at(other, others, offset)
+  }
+
+  unfold is_valid(layout, maps)
+  unfold is_valid(other, others)
+  prove layout.first_usable() == other.first_usable()
+  prove every granule: Size { continues(maps, granule) == continues(others, granule) }
+  prove every offset: Int {
+    size_at(layout, maps, offset) == size_at(other, others, offset)
+  } by {
+    sized(layout, maps, offset)
+    sized(other, others, offset)
+    start = offset / layout.granule
+    if size_at(layout, maps, offset) > 0 {
+      measured(layout, maps, start)
+      ends_at(other, others, start, start + length_at(layout, maps, start))
+    }
+  }
+}

@@ -102,3 +102,45 @@ pub proof fn packs_alike(a: [u8], b: [u8], granule: Granule, occupied: [u8], end
     prove packed(b, granule, occupied, end)[..size] == packed(b, granule, occupied, end - 1)
   }
 }
+
+pub proof fn same_bits(a: [u8], b: [u8]) {
+  require a.size == b.size, every bit: Size { is_set(a, bit) == is_set(b, bit) }
+  require a.size <= 1 << 48
+  claim a == b
+
+  prove every at in 0..a.size { a[at] == b[at] } by {
+    prove every bit in 0..8 { has(a[at], bit) == has(b[at], bit) } by {
+      prove is_set(a, 8 * at + bit) == is_set(b, 8 * at + bit)
+    }
+
+    same_byte(a[at], b[at])
+  }
+}
+
+proof fn same_byte(a: u8, b: u8) {
+  claim a == b or any bit in 0..8 { has(a, bit) != has(b, bit) } by bits
+}
+
+// A form has nothing but its parts.
+pub proof fn same_parts(a: [u8], b: [u8], region_size: Count, granule: Granule) {
+  spec granules = region_size / granule
+
+  require is_framed(a, region_size, granule), is_framed(b, region_size, granule)
+  require occupied_in(a, granules) == occupied_in(b, granules)
+  require starts_in(a, granules) == starts_in(b, granules)
+  require contents_in(a, granules) == contents_in(b, granules)
+
+  claim a == b
+
+  end = a.size - 4
+  prove a.size == b.size
+  prove a[4..12] == b[4..12]
+  prove a[12..20] == b[12..20]
+  prove a[..20] == b[..20]
+  prove a[..end]
+    == a[..20] + occupied_in(a, granules) + starts_in(a, granules) + contents_in(a, granules)
+  prove b[..end]
+    == b[..20] + occupied_in(b, granules) + starts_in(b, granules) + contents_in(b, granules)
+  prove a[..end] == b[..end]
+  prove a[end..] == b[end..]
+}
