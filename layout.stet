@@ -91,6 +91,7 @@ pub type Layout {
 pub fn Layout.new(region_size: Count, granule: Granule) -> Layout {
   require region_size >= granule
   claim result.granule == granule and result.granules == region_size / granule
+  claim never panics
 
   granules = region_size / granule
   var padded_below = [Count(0); max_levels], upper_below = [Count(0); max_levels]
@@ -105,8 +106,22 @@ pub fn Layout.new(region_size: Count, granule: Granule) -> Layout {
       padded >= lanes_in(granules, 0)
     }
 
+    invariant if level > 0 {
+      padded == fan_out * (upper_nodes + nodes_in(granules, level))
+        and has_few_upper_nodes(
+          granules,
+          upper_nodes + nodes_in(granules, level),
+          nodes_in(granules, level),
+        )
+    }
+
+    invariant every at in 0..max_levels {
+      padded_below[at] <= padded and upper_below[at] <= upper_nodes
+    }
+
     nodes = granules.ceil_div(span(level))
     prove nodes == nodes_in(granules, level) by { cases level }
+    proof narrows(granules, level)
     padded_below[level] = padded
     upper_below[level] = upper_nodes
     padded += nodes.round_up(fan_out)
@@ -124,12 +139,18 @@ pub fn Layout.new(region_size: Count, granule: Granule) -> Layout {
   misses_offset = lengths_offset + 3 * 8 * upper_nodes
   front_size = front_size_for(granules)
   groups = if level == 0 { 0 } else { granules.ceil_div(group_granules) }
+  prove padded == fan_out * (upper_nodes + 1)
+  proof misses_fit(granules, max_order, groups, upper_nodes, nodes_in(granules, level))
   if misses_offset + max_order * miss_bytes(groups, upper_nodes) > front_size {
     panic("the front is too small")
   }
 
   var missed_offsets = [Count(0); max_levels]
   for at, below in upper_below { missed_offsets[at] = padded + below }
+  prove bitmaps_offset + 16 * (words + 1) <= front_size
+  prove bitmaps_offset + words + fan_out <= front_size
+  prove every at in 0..max_levels { padded_below[at] <= bitmaps_offset }
+  prove every at in 0..max_levels { missed_offsets[at] <= bitmaps_offset }
 
   Layout {
     granule,
@@ -157,15 +178,20 @@ pub fn Layout.new(region_size: Count, granule: Granule) -> Layout {
 // had a node for each 512 granules, in families of 8.
 fn front_size_for(granules: Count) -> Int {
   claim never panics
+  claim least_front(granules, u64(granules / 2).bit_width()) <= result <= 1 << 48
+  claim granules == 0 or result >= 168
 
   groups = granules.ceil_div(512)
   var nodes = groups.round_up(8), upper_nodes = 0
-  for _ in 1..8 {
+  for pass in 1..8 {
+    invariant has_counted(granules.ceil_div(group_granules), pass, nodes, upper_nodes)
+
     if nodes <= 8 { break }
     nodes = (nodes / 8).round_up(8)
     upper_nodes += nodes
   }
 
+  prove least_upper_nodes(granules.ceil_div(group_granules)) <= upper_nodes <= 1 << 38
   bitmaps = 64 * groups + 8 * granules.ceil_div(64)
   bitmaps + 12 * groups.round_up(8) + (12 + 2 * u64(granules / 2).bit_width()) * upper_nodes
 }

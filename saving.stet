@@ -29,6 +29,8 @@ pub fn BitmapHeap.open(saved: [u8], take region: List<u8>) -> BitmapHeap fails B
   claim (fails :wrong_size) == (saved_form.is_sealed(saved) and saved.load_le64(4) != size)
   claim if saved_form.is_well_formed(saved, size) { succeeds }
   claim if succeeds { result.region.size == size and result.saves_as(saved) }
+  claim never panics
+  claim terminates
 
   if not saved_form.is_intact(saved) { fail :damaged }
   if not saved_form.has_region_size(saved, region.size) { fail :wrong_size }

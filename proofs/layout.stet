@@ -147,3 +147,69 @@ pub proof fn are_in_order(level: Level, lower: Int, higher: Int) {
   claim edge(level, lower) <= edge(level, higher)
   claim edge(level, higher) - edge(level, lower) == (higher - lower) * span(level)
 }
+
+// The rest of this file shows that the tables fit in the front, whatever the heap's size.
+
+// Each level has a node for each family of the one below, and the highest has just one family.
+proof fn narrows(granules: Count, level: Level) {
+  claim if level + 1 < max_levels {
+    nodes_in(granules, level + 1) == (nodes_in(granules, level) + 63) / 64
+  } else {
+    nodes_in(granules, level) <= fan_out
+  } by {
+    cases level
+  }
+}
+
+// Whether the levels above the groups have few nodes, if the highest so far has `top` of them. Each
+// has at most a 32nd of the one below.
+spec fn has_few_upper_nodes(granules: Int, upper_nodes: Int, top: Int) -> Bool {
+  groups = nodes_in(granules, 1)
+  2 <= groups <= upper_nodes
+    and top >= 0
+    and 31 * (upper_nodes - groups) + top <= groups
+    and (groups > fan_out or (upper_nodes == groups and top == groups))
+}
+
+// What `front_size_for` has counted before each pass, in a heap of this many groups.
+spec fn has_counted(groups: Int, pass: Int, nodes: Int, upper_nodes: Int) -> Bool {
+  nodes >= 0
+    and nodes % 8 == 0
+    and nodes <= 8 * groups
+    and upper_nodes <= (pass - 1) * (groups + 7)
+    and match pass {
+      1 => nodes == 8 * groups and upper_nodes == 0
+      2 => groups > 1 and nodes >= max(groups, 8) and nodes <= groups + 7 and upper_nodes >= nodes
+      3 => 8 * nodes >= groups and nodes <= groups + 7 and upper_nodes >= max(groups, 8) + nodes
+      else => nodes <= groups + 7 and upper_nodes >= least_upper_nodes(groups)
+    }
+}
+
+// It counts at least this many upper nodes.
+spec fn least_upper_nodes(groups: Int) -> Int {
+  if groups <= 1 {
+    0
+  } else if groups <= fan_out {
+    max(groups, 8)
+  } else {
+    groups + groups / 8 + groups / 64
+  }
+}
+
+spec fn least_front(granules: Int, max_order: Int) -> Int {
+  groups = (granules + 4095) / 4096
+  16 * ((granules + 63) / 64) + 96 * groups + (12 + 2 * max_order) * least_upper_nodes(groups)
+}
+
+// The misses fit in the part of the front that grows with the highest order.
+proof fn misses_fit(granules: Count, max_order: Order, groups: Int, upper_nodes: Int, top: Int) {
+  spec least = least_upper_nodes((granules + 4095) / 4096)
+
+  require (groups == 0 and upper_nodes == 0)
+    or (groups == (granules + 4095) / 4096 and has_few_upper_nodes(granules, upper_nodes, top))
+
+  claim max_order * (2 * groups + 8 * (upper_nodes - groups)) <= 2 * max_order * least
+
+  prove nodes_in(granules, 1) == (granules + 4095) / 4096
+  prove 2 * groups + 8 * (upper_nodes - groups) <= 2 * least
+}
