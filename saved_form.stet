@@ -125,17 +125,10 @@ pub fn Parts.unpack(self, edit region: [u8]) -> Bool {
 
   var from = 0, used = 0
   while next_run(@occupied, from) is some((start, end)) {
-    invariant 0 <= from <= region.size / @granule and 0 <= used <= @contents.size
     invariant @contents[..used] == packed(region, @granule, @occupied, from * @granule)
-    invariant every offset in 0..region.size {
-      is_kept(@granule, @occupied, offset) or region[offset] == (old region)[offset]
-    }
 
     spec before = region
-    proof {
-      found_run(region, @granule, @occupied, from, start, end)
-      packed_size_grows(@granule, @occupied, end * @granule, region.size)
-    }
+    proof found_run(region, @granule, @occupied, from, start, end)
 
     size = (end - start) * @granule
     bytes = @contents.slice(used, used + size) else return false
@@ -160,7 +153,6 @@ fn pack(edit saved: List<u8>, region: [u8], granule: Granule, occupied: [u8]) {
 
   var from = 0
   while next_run(occupied, from) is some((start, end)) {
-    invariant 0 <= from <= region.size / granule
     invariant saved == old saved + packed(region, granule, occupied, from * granule)
 
     proof found_run(region, granule, occupied, from, start, end)
@@ -198,7 +190,6 @@ inline fn first_set(size: Count, from: Size, byte_at: fn(Int) -> u8) -> Size {
   var wanted = u8(0xff) <<% (from % 8)
   for at in from / 8..size {
     invariant wanted == u8(0xff) <<% max(from - 8 * at, 0)
-    invariant every bit in from..8 * at { not has(byte_at(bit / 8), bit % 8) }
 
     found = byte_at(at) & wanted
     proof lowest_from(byte_at(at), max(from - 8 * at, 0))

@@ -67,7 +67,6 @@ fn BitmapHeap.make_blocks(edit self, parts: Parts) -> Bool {
   first = @layout.first_usable()
   var from = 0
   while parts.next_marked(from) is some(start) {
-    invariant @layout == old @layout and @region.size == old @region.size
     invariant 0 <= from <= @layout.granules
     invariant from == 0 or not is_set(occupied, from) or is_set(starts, from)
     invariant every granule: Size {
@@ -117,8 +116,6 @@ fn BitmapHeap.fill_blocks(edit self, parts: Parts) -> Bool {
 
   prove every offset in 0..@layout.front_size {
     not saved_form.is_kept(parts.granule, parts.occupied, offset)
-  } by {
-    prove offset / parts.granule < @layout.first_usable()
   }
 
   spec front = @region[..@layout.front_size]
@@ -136,12 +133,10 @@ fn BitmapHeap.saved_bitmaps(self) -> (List<u8>, List<u8>) {
   size = saved_form.bitmap_size(@layout.granules)
   var occupied = List.filled(size, u8(0)), starts = List.filled(size, u8(0))
   for at in 0..size {
+    // Both bitmaps are right up to this byte.
     invariant every granule in 0..8 * at {
       is_set(occupied, granule) == is_live(@layout, @maps(), granule)
-    }
-
-    invariant every granule in 0..8 * at {
-      is_set(starts, granule) == (granule < @layout.granules and has_start(@maps(), granule))
+        and is_set(starts, granule) == (granule < @layout.granules and has_start(@maps(), granule))
     }
 
     pair = granules.load(@front(), @layout, at / 8)

@@ -306,8 +306,6 @@ pub proof fn block_is_live(layout: Layout, maps: [u8], offset: Int, at: Int) {
 
   start = offset / layout.granule
   sized(layout, maps, offset)
-  measured(layout, maps, start)
-  is_past_front(layout, maps, start)
   prove start <= at / layout.granule < start + length_at(layout, maps, start)
 }
 
@@ -327,9 +325,6 @@ pub proof fn same_bits(layout: Layout, maps: [u8], other: Layout, others: [u8]) 
     size_at(layout, maps, offset) == size_at(other, others, offset)
   }
 
-  unfold is_valid(layout, maps)
-  unfold is_valid(other, others)
-  prove layout.first_usable() == other.first_usable()
   prove every granule: Size { continues(maps, granule) == continues(others, granule) }
   prove every offset: Int {
     size_at(layout, maps, offset) == size_at(other, others, offset)
@@ -338,7 +333,6 @@ pub proof fn same_bits(layout: Layout, maps: [u8], other: Layout, others: [u8]) 
     sized(other, others, offset)
     start = offset / layout.granule
     if size_at(layout, maps, offset) > 0 {
-      measured(layout, maps, start)
       ends_at(other, others, start, start + length_at(layout, maps, start))
     }
   }

@@ -156,8 +156,6 @@ proof fn narrows(granules: Count, level: Level) {
     nodes_in(granules, level + 1) == (nodes_in(granules, level) + 63) / 64
   } else {
     nodes_in(granules, level) <= fan_out
-  } by {
-    cases level
   }
 }
 
@@ -209,7 +207,4 @@ proof fn misses_fit(granules: Count, max_order: Order, groups: Int, upper_nodes:
     or (groups == (granules + 4095) / 4096 and has_few_upper_nodes(granules, upper_nodes, top))
 
   claim max_order * (2 * groups + 8 * (upper_nodes - groups)) <= 2 * max_order * least
-
-  prove nodes_in(granules, 1) == (granules + 4095) / 4096
-  prove 2 * groups + 8 * (upper_nodes - groups) <= 2 * least
 }

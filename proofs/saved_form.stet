@@ -51,13 +51,6 @@ proof fn found_run(
     == packed(region, granule, occupied, from * granule) + region[start * granule..end * granule]
 
   prove is_set(occupied, end - 1)
-  prove end * granule <= region.size
-  prove every offset in from * granule..end * granule {
-    is_kept(granule, occupied, offset) == (offset >= start * granule)
-  } by {
-    prove from <= offset / granule < end
-    prove (offset / granule >= start) == (offset >= start * granule)
-  }
 
   packs_stretch(region, granule, occupied, from * granule, start * granule, false)
   packs_stretch(region, granule, occupied, start * granule, end * granule, true)
@@ -69,19 +62,7 @@ proof fn found_no_run(region: [u8], granule: Granule, occupied: [u8], from: Size
   claim packed(region, granule, occupied, region.size)
     == packed(region, granule, occupied, from * granule)
 
-  prove every offset in from * granule..region.size { not is_kept(granule, occupied, offset) } by {
-    prove from <= offset / granule
-  }
-
   packs_stretch(region, granule, occupied, from * granule, region.size, false)
-}
-
-proof fn packed_size_grows(granule: Granule, occupied: [u8], low: Int, high: Int) {
-  require 0 <= low <= high
-  decreases high
-  claim packed_size(granule, occupied, low) <= packed_size(granule, occupied, high)
-
-  if low < high { packed_size_grows(granule, occupied, low, high - 1) }
 }
 
 // Two regions pack alike just when they agree on each byte that's kept.
@@ -93,14 +74,7 @@ pub proof fn packs_alike(a: [u8], b: [u8], granule: Granule, occupied: [u8], end
       not is_kept(granule, occupied, offset) or a[offset] == b[offset]
     })
 
-  if end > 0 {
-    packs_alike(a, b, granule, occupied, end - 1)
-    unfold packed(a, granule, occupied, end)
-    unfold packed(b, granule, occupied, end)
-    size = packed_size(granule, occupied, end - 1)
-    prove packed(a, granule, occupied, end)[..size] == packed(a, granule, occupied, end - 1)
-    prove packed(b, granule, occupied, end)[..size] == packed(b, granule, occupied, end - 1)
-  }
+  if end > 0 { packs_alike(a, b, granule, occupied, end - 1) }
 }
 
 pub proof fn same_bits(a: [u8], b: [u8]) {
@@ -112,13 +86,7 @@ pub proof fn same_bits(a: [u8], b: [u8]) {
     prove every bit in 0..8 { has(a[at], bit) == has(b[at], bit) } by {
       prove is_set(a, 8 * at + bit) == is_set(b, 8 * at + bit)
     }
-
-    same_byte(a[at], b[at])
   }
-}
-
-proof fn same_byte(a: u8, b: u8) {
-  claim a == b or any bit in 0..8 { has(a, bit) != has(b, bit) } by bits
 }
 
 // A form has nothing but its parts.
@@ -131,16 +99,4 @@ pub proof fn same_parts(a: [u8], b: [u8], region_size: Count, granule: Granule) 
   require contents_in(a, granules) == contents_in(b, granules)
 
   claim a == b
-
-  end = a.size - 4
-  prove a.size == b.size
-  prove a[4..12] == b[4..12]
-  prove a[12..20] == b[12..20]
-  prove a[..20] == b[..20]
-  prove a[..end]
-    == a[..20] + occupied_in(a, granules) + starts_in(a, granules) + contents_in(a, granules)
-  prove b[..end]
-    == b[..20] + occupied_in(b, granules) + starts_in(b, granules) + contents_in(b, granules)
-  prove a[..end] == b[..end]
-  prove a[end..] == b[end..]
 }

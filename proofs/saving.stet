@@ -7,7 +7,6 @@ proof fn saves_well_formed(heap: BitmapHeap, saved: [u8]) {
   claim saved_form.is_well_formed(saved, heap.region.size)
 
   unfold is_valid(heap.layout, heap.maps())
-  prove heap.layout.first_usable() == first_usable_in(heap.region.size, heap.layout.granule)
   prove saved_form.marks_blocks(
     occupied_in(saved, heap.layout.granules),
     starts_in(saved, heap.layout.granules),
@@ -24,7 +23,6 @@ proof fn saved_alike(a: BitmapHeap, b: BitmapHeap, saved: [u8]) {
 
   granule = a.layout.granule
   occupied = occupied_in(saved, a.layout.granules)
-  prove a.layout.granules == b.layout.granules and a.layout.front_size == b.layout.front_size
   prove b.has_bits(occupied, starts_in(saved, a.layout.granules))
   contents.same_bits(a.layout, a.maps(), b.layout, b.maps())
 
