@@ -20,11 +20,11 @@ proof fn packs_stretch(
   region: [u8],
   granule: Granule,
   occupied: [u8],
-  start: Size,
-  end: Size,
+  start: Int,
+  end: Int,
   kept: Bool,
 ) {
-  require start <= end <= region.size
+  require 0 <= start <= end <= region.size
   require every offset in start..end { is_kept(granule, occupied, offset) == kept }
   decreases end
   claim packed(region, granule, occupied, end)
@@ -43,6 +43,7 @@ proof fn found_run(
   start: Size,
   end: Size,
 ) {
+  require region.size <= 1 << 48, occupied.size <= 1 << 48
   require is_clear_from(occupied, region.size / granule), is_next_run(occupied, from, start, end)
   claim end <= region.size / granule
   claim from * granule <= start * granule < end * granule <= region.size
@@ -52,22 +53,35 @@ proof fn found_run(
 
   prove is_set(occupied, end - 1)
 
+  // The gap's bytes are skipped, and the run's are kept.
+  prove every offset in from * granule..end * granule {
+    is_kept(granule, occupied, offset) == (offset >= start * granule)
+  } by {
+    prove from <= offset / granule < end
+    prove (offset / granule >= start) == (offset >= start * granule)
+  }
+
   packs_stretch(region, granule, occupied, from * granule, start * granule, false)
   packs_stretch(region, granule, occupied, start * granule, end * granule, true)
 }
 
 proof fn found_no_run(region: [u8], granule: Granule, occupied: [u8], from: Size) {
-  require from <= region.size / granule, is_clear_from(occupied, from)
+  require region.size <= 1 << 48, from <= region.size / granule, is_clear_from(occupied, from)
   claim from * granule <= region.size
   claim packed(region, granule, occupied, region.size)
     == packed(region, granule, occupied, from * granule)
+
+  // The bytes that are left are in clear granules.
+  prove every offset in from * granule..region.size { not is_kept(granule, occupied, offset) } by {
+    prove from <= offset / granule
+  }
 
   packs_stretch(region, granule, occupied, from * granule, region.size, false)
 }
 
 // Two regions pack alike just when they agree on each byte that's kept.
-pub proof fn packs_alike(a: [u8], b: [u8], granule: Granule, occupied: [u8], end: Size) {
-  require end <= a.size, end <= b.size
+pub proof fn packs_alike(a: [u8], b: [u8], granule: Granule, occupied: [u8], end: Int) {
+  require 0 <= end <= a.size, end <= b.size
   decreases end
   claim (packed(a, granule, occupied, end) == packed(b, granule, occupied, end))
     == (every offset in 0..end {
