@@ -101,7 +101,7 @@ These are nanoseconds for each call, with granules of 16 bytes, on one core of a
 To time your machine, build with `stet build bench/main.stet -o tmp/bench`, and run `tmp/bench 16384`. The number is the region's size in KiB.
 
 ## What's proved
-These hold for a heap of any size and granule, after any series of calls and writes. They're about calls that return, and not those that panic. The claims are in bitmapheap.stet and laws.stet, and the steps that prove them are mostly in proofs/.
+These hold for a heap of any size and granule, after any series of calls and writes. Unless one says otherwise, they're about calls that return, and not those that panic. The claims are in bitmapheap.stet, saving.stet and laws.stet, and the steps that prove them are mostly in proofs/.
 
 - **Lowest fit.** `allocate` returns a multiple of the granule and the alignment, and no lower such offset had room. It's refused with `no_room` only if none had.
 - **No overlap.** No two blocks share a byte, and each lies between the front and the region's end. This rests on a check that's made on every call: see below.
@@ -111,17 +111,22 @@ These hold for a heap of any size and granule, after any series of calls and wri
 - **Your bytes.** Those five calls change no byte past the front. `bytes` lends exactly the block that `size_of` reports, and nothing that you write there changes any block's size or breaks any of these rules.
 - **Nothing is lost.** Past the front, there's room in whichever whole granules no block has, and `free_bytes` counts the free ones.
 - `allocate`, `free`, `shrink` and `extend` allocate no other memory.
+- **Saving.** `save` writes just the form that's given above.
+- **The round trip.** What `save` wrote always opens with a region of the same size, whatever that holds. The new heap has the same granule and front, and every block at its offset with its size and its bytes, and no other block.
+- **Any bytes are safe to open.** `open` always ends, and never panics unless memory runs out. It refuses, or returns a heap that keeps all of these rules and saves as just those bytes. The refusal is `wrong_size` exactly when there are 24 bytes or more, the first four and the checksum are right, and the size differs.
+- **Walking.** `next_block` returns the lowest live block at or after the offset, and none only if there isn't one. It never panics.
 
 To show that, it's proved that the large blocks' ends and the latest block agree with the bitmaps, and that no reach, summary, miss or last fit ever hides a free run. Your own project's first `stet prove` checks about a hundred of these claims again, which takes a minute or two.
 
 ## What's checked at run time
 It isn't proved that a reach or a summary never *overstates* a run. So each `allocate` checks in the bitmap that its new block's granules are free, and panics if they aren't. Such a bug would stop the call, and couldn't give you a block that overlaps another or isn't the lowest.
 
-Indexes and sums that aren't proved safe are checked at run time too. It isn't proved that any of these checks never fails, or that every call ends.
+Indexes and sums that aren't proved safe are checked at run time too. Except in `open` and `next_block`, it isn't proved that these checks never fail. Only `open` is proved to end.
 
 ## What's only tested
 - That the reaches and the summaries are exact, so that `allocate` doesn't panic and `longest_free` is right. After each of a series of generated calls, all that a heap remembers is compared with its blocks, on trees of up to four levels.
 - That a search remembers each stretch where it failed. No claim limits how long a call takes.
-- How large the front is, and so what `capacity` returns and which regions are `too_small`, and that the tables fit in it.
+- How large the front is, and so what `capacity` returns and which regions are `too_small`.
+- That an opened heap's summaries are exact too, so that it answers every later call as the saved one would have, and that two heaps with the same blocks and contents save alike.
 - That the built code agrees with a plain list of blocks, on generated calls, with trees of up to five levels (tests/, test/tall.stet). Heaps of 64 MiB (test/) and 9 GiB (slow/) are checked against known answers.
-- That a project which imports the package can build and prove the example above. The gate doesn't run slow/importer.sh, so run it after changing a proof.
+- That a project which imports the package can build and prove the examples above. The gate doesn't run slow/importer.sh, so run it after changing a proof.

@@ -173,9 +173,9 @@ pub fn Layout.new(region_size: Count, granule: Granule) -> Layout {
   }
 }
 
-// The bytes that are set aside for the front. A heap's capacity and all of its offsets depend on
-// this, so it stays what the package's first tables took, and the present ones fit inside it. Those
-// had a node for each 512 granules, in families of 8.
+// The bytes that are set aside for the front. A heap's capacity, all of its offsets and which
+// saved forms open depend on this, so it stays what the package's first tables took, and the
+// present ones fit inside it. Those had a node for each 512 granules, in families of 8.
 fn front_size_for(granules: Count) -> Int {
   claim never panics
   claim least_front(granules, u64(granules / 2).bit_width()) <= result <= 1 << 48
