@@ -213,19 +213,7 @@ pub simd fn BitmapHeap.shrink(edit self, offset: Int, size: Int) fails Refusal {
   count = @layout.granules_for(size)
   end = @block_end(start)
   if count > end - start { fail :bad_size }
-
-  spec before = @maps()
-  proof contents.measured(@layout, before, start)
-  new_end = start + count
-  if new_end < end {
-    occupancy.release(edit @region[..@layout.front_size], @layout, new_end, end)
-    @free_granules += end - new_end
-    @last_fit.forget()
-  }
-
-  proof contents.after_rewrite(@layout, before, @maps(), start, count)
-  if end - start >= large_blocks.min_granules { @large.note(start, new_end) }
-  @latest = in_bytes(@layout, start, count)
+  @cut_to(start, end, count)
 }
 
 // Grows a block to `size` bytes in all, rounded up to whole granules. The block never moves, so the
@@ -248,25 +236,7 @@ pub simd fn BitmapHeap.extend(edit self, offset: Int, size: Int) fails Refusal {
   count = @layout.granules_for(size)
   end = @block_end(start)
   if count < end - start { fail :bad_size }
-
-  spec before = @maps()
-  proof {
-    contents.measured(@layout, before, start)
-    contents.room_in_bytes(@layout, before, end, start + count - end)
-  }
-
-  if count > @layout.granules - start { fail :no_room }
-  new_end = start + count
-  if end < new_end {
-    if not granules.are_free(@front(), @layout, end, new_end) { fail :no_room }
-    occupancy.occupy(edit @region[..@layout.front_size], @layout, end, new_end)
-    proof runs.after_occupying(before, @maps())
-    @free_granules -= new_end - end
-  }
-
-  proof contents.after_rewrite(@layout, before, @maps(), start, count)
-  if count >= large_blocks.min_granules { @large.note(start, new_end) }
-  @latest = in_bytes(@layout, start, count)
+  if not @grow_to(start, end, count) { fail :no_room }
 }
 
 // The size in bytes of the block that starts at `offset`, or none if no live block does.
@@ -328,6 +298,61 @@ pub fn BitmapHeap.longest_free(edit self) -> Size {
 
 // All of the heap's own records. The code that keeps them is given only this part of the region.
 inline fn BitmapHeap.front(self) -> [u8] { @region[..@layout.front_size] }
+
+// Leaves the block of the granules `start..end` with just `count` of them.
+inline fn BitmapHeap.cut_to(edit self, start: Count, end: Count, count: Count) {
+  spec granule = old @layout.granule
+  proved require end - start == length_at(@layout, @maps(), start), 1 <= count <= end - start
+  claim @has_resized(old self, start * granule, count * granule)
+  claim @past_front() == (old self).past_front()
+
+  spec before = @maps()
+  proof contents.measured(@layout, before, start)
+  new_end = start + count
+  if new_end < end {
+    occupancy.release(edit @region[..@layout.front_size], @layout, new_end, end)
+    @free_granules += end - new_end
+    @last_fit.forget()
+  }
+
+  proof contents.after_rewrite(@layout, before, @maps(), start, count)
+  if end - start >= large_blocks.min_granules { @large.note(start, new_end) }
+  @latest = in_bytes(@layout, start, count)
+}
+
+// Gives the block of the granules `start..end` `count` in all. Returns false if there's no room.
+inline fn BitmapHeap.grow_to(edit self, start: Count, end: Count, count: Int) -> Bool {
+  spec granule = old @layout.granule
+  proved require end - start == length_at(@layout, @maps(), start), 1 <= end - start <= count
+  claim result == (old self).has_room(end * granule, (start + count - end) * granule)
+  claim if result {
+    @has_resized(old self, start * granule, count * granule)
+  } else {
+    identical(self, old self)
+  }
+
+  claim @past_front() == (old self).past_front()
+
+  spec before = @maps()
+  proof {
+    contents.measured(@layout, before, start)
+    contents.room_in_bytes(@layout, before, end, start + count - end)
+  }
+
+  if count > @layout.granules - start { return false }
+  new_end = start + count
+  if end < new_end {
+    if not granules.are_free(@front(), @layout, end, new_end) { return false }
+    occupancy.occupy(edit @region[..@layout.front_size], @layout, end, new_end)
+    proof runs.after_occupying(before, @maps())
+    @free_granules -= new_end - end
+  }
+
+  proof contents.after_rewrite(@layout, before, @maps(), start, count)
+  if count >= large_blocks.min_granules { @large.note(start, new_end) }
+  @latest = in_bytes(@layout, start, count)
+  true
+}
 
 // Does what `size_of` does, but reads no bitmap for the latest block.
 inline fn BitmapHeap.size_to_lend(self, offset: Int) -> Size? {
