@@ -5,7 +5,7 @@
 
 pub module
 
-part saving, laws, proofs/saving
+part resizing, saving, laws, proofs/saving
 
 import ./blocks
 import ./contents { free_below, is_live, is_valid, length_at }
@@ -298,6 +298,23 @@ pub fn BitmapHeap.longest_free(edit self) -> Size {
 
 // All of the heap's own records. The code that keeps them is given only this part of the region.
 inline fn BitmapHeap.front(self) -> [u8] { @region[..@layout.front_size] }
+
+// Makes a block of the free granules `start..end`.
+fn BitmapHeap.make_block(edit self, start: Count, end: Count) {
+  spec before = (old self).maps()
+  proved require start < end <= @layout.granules, is_free_run(before, start, end)
+  claim @region.size == old @region.size and made_block(before, @maps(), start, end - start)
+
+  _ = blocks.make_block(edit @region[..@layout.front_size], @layout, start, end - start)
+  proof {
+    runs.after_occupying(before, @maps())
+    contents.measured(@layout, before, start)
+    contents.after_rewrite(@layout, before, @maps(), start, end - start)
+    contents.sized(@layout, before, @latest.offset)
+  }
+
+  @free_granules -= end - start
+}
 
 // Leaves the block of the granules `start..end` with just `count` of them.
 inline fn BitmapHeap.cut_to(edit self, start: Count, end: Count, count: Count) {

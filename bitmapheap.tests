@@ -261,6 +261,7 @@ test "only a live block's start can be freed or resized" {
     expect heap.free(offset) fails :not_a_block
     expect heap.shrink(offset, 8) fails :not_a_block
     expect heap.extend(offset, 32) fails :not_a_block
+    expect heap.resize(offset, 32) fails :not_a_block
     expect heap.size_of(offset) is none and heap.bytes(offset) is none
   }
 

@@ -87,23 +87,6 @@ fn BitmapHeap.make_blocks(edit self, parts: Parts) -> Bool {
   true
 }
 
-// Makes a block of the free granules `start..end`.
-fn BitmapHeap.make_block(edit self, start: Count, end: Count) {
-  spec before = (old self).maps()
-  proved require start < end <= @layout.granules, is_free_run(before, start, end)
-  claim @region.size == old @region.size and made_block(before, @maps(), start, end - start)
-
-  _ = blocks.make_block(edit @region[..@layout.front_size], @layout, start, end - start)
-  proof {
-    runs.after_occupying(before, @maps())
-    contents.measured(@layout, before, start)
-    contents.after_rewrite(@layout, before, @maps(), start, end - start)
-    contents.sized(@layout, before, @latest.offset)
-  }
-
-  @free_granules -= end - start
-}
-
 // Copies a form's contents into its blocks. Returns false if there are too few bytes or too many.
 fn BitmapHeap.fill_blocks(edit self, parts: Parts) -> Bool {
   proved require parts.granule == @layout.granule, @has_bits(parts.occupied, parts.starts)
