@@ -375,8 +375,8 @@ fn check_records(heap: BitmapHeap, live: [Block]) {
 // Makes one call, for fewer than 2^`size_bits` more bytes, and records in `live` what it did.
 fn call_at_random(edit heap: BitmapHeap, edit live: List<Block>, edit rng: Rng, size_bits: Int) {
   size = 1 + rng.below(1 << rng.below(size_bits + 1))
+  alignment = if rng.below(3) == 0 { 1 } else { 1 << rng.below(size_bits + 2) }
   if live.is_empty() or rng.below(2) == 0 {
-    alignment = if rng.below(3) == 0 { 1 } else { 1 << rng.below(size_bits + 2) }
     offset = heap.allocate(size, alignment) catch :no_room { return }
     live.push(Block { offset, size })
     return
@@ -384,7 +384,7 @@ fn call_at_random(edit heap: BitmapHeap, edit live: List<Block>, edit rng: Rng, 
 
   place = rng.below(live.size)
   block = live[place]
-  match rng.below(4) {
+  match rng.below(5) {
     0 => {
       live[place].size = rng.between(1, block.size)
       heap.shrink(block.offset, live[place].size)
@@ -392,6 +392,11 @@ fn call_at_random(edit heap: BitmapHeap, edit live: List<Block>, edit rng: Rng, 
     1 => {
       heap.extend(block.offset, block.size + size) catch :no_room { return }
       live[place].size += size
+    }
+    2 => {
+      wanted = rng.between(1, block.size + size)
+      offset = heap.resize(block.offset, wanted, alignment) catch :no_room { return }
+      live[place] = Block { offset, size: wanted }
     }
     else => {
       heap.free(live.swap_remove(place).offset)
@@ -417,6 +422,21 @@ test "after each call, all that a heap remembers agrees with its blocks" (seed: 
   for _ in 0..calls {
     call_at_random(edit heap, edit live, edit rng, size_bits)
     check_records(heap, live + [taken])
+  }
+}
+
+// A move that's refused makes its block again, which may be anywhere in a free run.
+test "all that a heap remembers agrees with its blocks after a move is refused" (seed: u32) {
+  var rng = random.new(seed)
+  var heap = heap_of(40_000, 1), live: List<Block> = []
+  size_bits = [4, 7, 10, 14][rng.below(4)]
+  for _ in 0..60 { call_at_random(edit heap, edit live, edit rng, size_bits) }
+
+  for block in live.first_items(4) {
+    // It's longer than any run that freeing the block can make.
+    size = 2 * heap.longest_free() + block.size + 1
+    expect heap.resize(block.offset, size, 1 << rng.below(8)) fails :no_room
+    check_records(heap, live)
   }
 }
 

@@ -33,9 +33,9 @@ fn Trial.free(edit self, offset: Int) {
   check("a freed block's size", @heap.size_of(offset), none)
 }
 
-fn Trial.resize(edit self, offset: Int, size: Int) {
+fn Trial.resize_in_place(edit self, offset: Int, size: Int) {
   held = @plain.size_of(offset) else panic("the block isn't live")
-  _ = @plain.resize(offset, size)
+  _ = @plain.resize_in_place(offset, size)
   if size <= held {
     @heap.shrink(offset, size)
   } else {
@@ -43,6 +43,14 @@ fn Trial.resize(edit self, offset: Int, size: Int) {
   }
 
   check("a resized block's size", @heap.size_of(offset), @plain.size_of(offset))
+}
+
+// Returns the block's offset afterwards.
+fn Trial.resize(edit self, offset: Int, size: Int, alignment: Int) -> Int {
+  placed = some(@heap.resize(offset, size, alignment)) catch :no_room { none }
+  check("a block resized to {size}", placed, @plain.resize(offset, size, alignment))
+  check("the size at its old offset", @heap.size_of(offset), @plain.size_of(offset))
+  placed else offset
 }
 
 // Fills an empty heap, apart from a hole of up to `reach` granules on each side of each edge.
@@ -61,14 +69,18 @@ fn Trial.leave_holes(edit self, edges: [Int], reach: Int) {
 
 fn Trial.call_at_random(edit self, size_bits: Int, percent_allocating: Int) {
   size = 1 + @rng.below(1 << @rng.below(size_bits + 1))
+  order = [0, 0, @rng.below(8), @rng.below(32)][@rng.below(4)]
   if @loose.is_empty() or @rng.below(100) < percent_allocating {
-    order = [0, 0, @rng.below(8), @rng.below(32)][@rng.below(4)]
     if @allocate(size, 1 << order) is some(offset) { @loose.push(offset) }
     return
   }
 
   place = @rng.below(@loose.size)
-  if @rng.below(3) == 0 { @resize(@loose[place], size) } else { @free(@loose.swap_remove(place)) }
+  match @rng.below(4) {
+    0 => @resize_in_place(@loose[place], size)
+    1 => @loose[place] = @resize(@loose[place], size, 1 << order)
+    else => @free(@loose.swap_remove(place))
+  }
 }
 
 fn run(region_size: Size, edges: [Int]) {

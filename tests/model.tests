@@ -36,7 +36,7 @@ fn Pair.shrink(edit self, offset: Int, size: Int) {
     none => expect @heap.shrink(offset, size) fails :not_a_block
     some(held) if size > held => expect @heap.shrink(offset, size) fails :bad_size
     some(_) => {
-      expect @plain.resize(offset, size)
+      expect @plain.resize_in_place(offset, size)
       expect @heap.shrink(offset, size) succeeds
     }
   }
@@ -50,13 +50,42 @@ fn Pair.extend(edit self, offset: Int, size: Int) {
 
   if size.round_up(@plain.granule) < held {
     expect @heap.extend(offset, size) fails :bad_size
-  } else if @plain.resize(offset, size) {
+  } else if @plain.resize_in_place(offset, size) {
     expect @heap.extend(offset, size) succeeds
     @paint(offset, held)
   } else {
     expect @heap.extend(offset, size) fails :no_room
   }
 }
+
+// The block holds a ramp during the call, which shows if a byte is copied to the wrong position.
+fn Pair.resize(edit self, offset: Int, size: Int, alignment: Int) {
+  edit block = @heap.bytes(offset) else {
+    expect @plain.size_of(offset) is none
+    expect @heap.resize(offset, size, alignment) fails :not_a_block
+    return
+  }
+
+  held = block.size
+  block.copy_from(ramp(held))
+  match @plain.resize(offset, size, alignment) {
+    some(placed) => {
+      expect @heap.resize(offset, size, alignment) == placed
+      kept = ramp(min(held, size.round_up(@plain.granule)))
+      expect @heap.bytes(placed) is some(bytes) and bytes.starts_with(kept)
+      @paint(placed, 0)
+    }
+    none => {
+      expect @heap.resize(offset, size, alignment) fails :no_room
+      expect @heap.bytes(offset) == ramp(held)[..]
+      @paint(offset, 0)
+    }
+  }
+}
+
+const one_ramp: List<u8> = List.filled_by(251, i => u8(i))
+
+fn ramp(size: Size) -> List<u8> { copy one_ramp.repeat(size.ceil_div(one_ramp.size))[..size] }
 
 // The plain heap carries on as it was, so every later call has to be answered as before.
 fn Pair.reopen(edit self) {
@@ -110,6 +139,7 @@ type Step =
   | free_near(u8, i8)
   | shrink(u8, Bytes)
   | extend(u8, Bytes)
+  | resize(u8, Bytes, Order)
   | next_block_near(u8, i8)
   | reopen
 
@@ -122,6 +152,7 @@ test "a small heap agrees with the plain one" (granule: Granule, extra: u16, ste
       :free_near(number, distance) => pair.free(pair.pick(number) + distance)
       :shrink(number, size) => pair.shrink(pair.pick(number), size)
       :extend(number, size) => pair.extend(pair.pick(number), size)
+      :resize(number, size, order) => pair.resize(pair.pick(number), size, 1 << order)
       :next_block_near(number, distance) => {
         offset = pair.pick(number) + distance
         expect pair.heap.next_block(offset) == pair.plain.next_block(offset)
@@ -161,6 +192,11 @@ test "a crowded heap agrees with the plain one" (seed: u32) {
       pair.free(offset)
     }
 
+    if step % 5 == 0 {
+      alignment = if rng.below(2) == 0 { 1 } else { 1 << rng.below(orders) }
+      pair.resize(pair.pick(rng.below(1 << 20)), size, alignment)
+    }
+
     if step == reopened_at { pair.reopen() }
     if step % 100 == 0 { pair.compare() }
   }
@@ -185,9 +221,10 @@ test "small blocks around an edge of the tree agree with the plain heap" (seed: 
       pair.allocate(size, if rng.below(4) == 0 { 1 << rng.below(9) } else { 1 })
     } else {
       block = pair.plain.blocks[rng.between(1, pair.plain.blocks.size - 1)]
-      match rng.below(4) {
+      match rng.below(5) {
         0 => pair.shrink(block.offset, rng.between(1, block.size))
         1 => pair.extend(block.offset, block.size + size)
+        2 => pair.resize(block.offset, rng.between(1, block.size + size), 1 << rng.below(4))
         else => pair.free(block.offset)
       }
     }

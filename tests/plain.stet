@@ -30,12 +30,23 @@ pub fn PlainHeap.free(edit self, offset: Int) -> Bool {
 }
 
 // Gives a live block a new size, if there's room for that where it is.
-pub fn PlainHeap.resize(edit self, offset: Int, size: Int) -> Bool {
+pub fn PlainHeap.resize_in_place(edit self, offset: Int, size: Int) -> Bool {
   place = @place_of(offset) else panic("the block isn't live")
   rounded = size.round_up(@granule)
   if rounded > @blocks[place].size + @gap_before(place + 1).size { return false }
   @blocks[place].size = rounded
   true
+}
+
+// Returns a live block's offset afterwards, or none if there's no room, which changes nothing.
+pub fn PlainHeap.resize(edit self, offset: Int, size: Int, alignment: Int) -> Int? {
+  if offset % alignment == 0 and @resize_in_place(offset, size) { return offset }
+
+  var trial = copy self
+  if not trial.free(offset) { panic("the block isn't live") }
+  moved = try trial.allocate(size, alignment)
+  self = trial
+  moved
 }
 
 pub fn PlainHeap.size_of(self, offset: Int) -> Int? { @blocks[try @place_of(offset)].size }
