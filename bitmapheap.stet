@@ -5,7 +5,7 @@
 
 pub module
 
-part resizing, saving, laws, proofs/saving
+part resizing, saving, laws, proofs/resizing, proofs/saving
 
 import ./blocks
 import ./contents { free_below, is_live, is_valid, length_at }
@@ -304,6 +304,8 @@ fn BitmapHeap.make_block(edit self, start: Count, end: Count) {
   spec before = (old self).maps()
   proved require start < end <= @layout.granules, is_free_run(before, start, end)
   claim @region.size == old @region.size and made_block(before, @maps(), start, end - start)
+  claim @has_resized(old self, start * @layout.granule, (end - start) * @layout.granule)
+  claim @past_front() == (old self).past_front()
 
   _ = blocks.make_block(edit @region[..@layout.front_size], @layout, start, end - start)
   proof {
