@@ -62,6 +62,7 @@ pub simd fn BitmapHeap.resize(edit self, offset: Int, size: Int, alignment: Int 
     }
 
     if @grow_to(start, end, count) {
+      // As with a cut, only the front has changed.
       proof kept_bytes(old self, self)
       return offset
     }
@@ -101,7 +102,6 @@ fn BitmapHeap.move_block(edit self, start: Count, end: Count, size: Int, alignme
   }
 
   block = in_bytes(@layout, start, end - start)
-  proof contents.sized(@layout, @maps(), offset)
   proof blocks_lie_past_the_front(self, offset)
   @free(block.offset)
   proof room_once_freed(old self, self, offset, rounded)
@@ -117,9 +117,7 @@ fn BitmapHeap.move_block(edit self, start: Count, end: Count, size: Int, alignme
   spec placed = self
   prove @has_moved(old self, offset, moved, rounded)
   prove (old self).has_room_without(offset, moved, rounded)
-  prove @differs_in_front(old self)
   @region.copy_items(from: block.offset, to: moved, n: kept)
-  prove @front() == placed.front()
   prove @maps() == placed.maps()
   proof copied(old self, self, offset, moved, kept, rounded)
   moved

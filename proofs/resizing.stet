@@ -17,7 +17,6 @@ proof fn room_once_freed(before: BitmapHeap, freed: BitmapHeap, block: Int, size
   claim every place: Int {
     freed.has_room(place, size) == before.has_room_without(block, place, size)
   } by {
-    unfold contents.has_room(freed.layout, freed.maps(), place, size)
     if 0 <= place <= before.region.size
         and size <= before.region.size
         and place % before.layout.granule == 0 {
