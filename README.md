@@ -26,6 +26,7 @@ fn main() {
 | `free(offset)` | Frees a block. | `not_a_block` |
 | `shrink(offset, size)` | Cuts a block down to `size` bytes. | `not_a_block`, `bad_size` |
 | `extend(offset, size)` | Grows a block to `size` bytes in all, without moving it. | `not_a_block`, `bad_size`, `no_room` |
+| `resize(offset, size, alignment = 1)` | Gives a block any size and alignment, moves it if need be, and returns its offset afterwards. | `not_a_block`, `bad_size`, `bad_alignment`, `no_room` |
 | `size_of(offset)` | Returns a block's size, which is its request rounded up to whole granules, or none. | |
 | `bytes(offset)` | Returns a block's bytes, to read or write in place, or none. | |
 | `next_block(offset)` | Returns the lowest live block's start at or after any offset, or none. A walk may free each block as it goes. | |
@@ -61,6 +62,30 @@ It prints `352: tern`, `356: shearwaters!` and `368: skua`.
 
 demo/main.stet is a longer example. Build it with `stet build demo/main.stet -o tmp/demo`, and run `tmp/demo`.
 
+## Resizing
+`resize` leaves a block where it is if its offset is a multiple of `alignment`, and shrinking or extending can give it that size, even if there's room lower down. Otherwise the block moves to the lowest aligned run that fits, counting its own granules as room, so the new place may overlap the old one. **After a move, the old offset is no longer the block's,** so use the one that's returned.
+
+```stet
+import local/bitmapheap { BitmapHeap }
+
+fn main() {
+  var heap = BitmapHeap(List.filled(4096, u8(0)), granule: 4)
+  var name = heap.allocate(4)  // It's at 352.
+  if edit heap.bytes(name) is some(bytes) { bytes.copy_from("tern".bytes) }
+  _ = heap.allocate(4)  // Now it has a neighbor, so it can't be extended.
+
+  name = heap.resize(name, 8)
+  if edit heap.bytes(name) is some(bytes) { bytes[4..].copy_from("lets".bytes) }
+  if heap.bytes(name) is some(bytes) { Console.print("{name}: {bytes.utf8_lossy()}") }
+}
+```
+
+It prints `360: ternlets`.
+
+- The block begins with the bytes that it had, as many as the smaller of its two rounded sizes. Any further bytes aren't cleared.
+- A block doesn't remember its alignment, so pass that each time.
+- A refusal is the first in the table's list that applies. After any of them, even `no_room`, the block is still at its old offset, with its size and its bytes.
+
 ## The saved form
 It has these parts, with no padding between them. Numbers are unsigned, lowest byte first.
 
@@ -71,7 +96,7 @@ It has these parts, with no padding between them. Numbers are unsigned, lowest b
 5. All the bytes of each live block, in order of offset.
 6. The CRC-32, as in gzip, of all that comes before, in 4 bytes.
 
-Free space is never written out. But a block is saved whole, with any bytes that you haven't written since it was allocated or extended, and those may have been a freed block's. Clear them if the form goes to someone else.
+Free space is never written out. But a block is saved whole, with any bytes that you haven't written since it was allocated or grew, and those may have been a freed block's. Clear them if the form goes to someone else.
 
 `open` takes bytes from anyone, and refuses with the first of these that applies:
 
@@ -83,8 +108,10 @@ Free space is never written out. But a block is saved whole, with any bytes that
 The region holds everything but one record of under 500 bytes. Besides the two bitmaps, its front has a tree with a byte for each 64 granules, which leads a short request straight to its word, and a summary of the longest, leading and trailing free runs of each 4096 granules. In all, a large heap spends about 2.3 bits on each granule, or 1.8% with granules of 16 bytes. The smallest spends 168 bytes. layout.stet has the details.
 
 Two kinds of use are slow. The times are for granules of 16 bytes.
-- **Many calls on large blocks.** A block's size isn't stored, so a call that's given an offset reads a word of each bitmap for every 64 granules in the block. `bytes` takes 1 µs on a block of 1 MiB and 60 µs on one of 64 MiB, so call it outside your loop. The ends of up to eight large blocks that have been resized are remembered. Growing eight buffers in turn to 16 MiB, 64 bytes at a time, takes 0.07 s, but growing nine takes 18 s.
+- **Many calls on large blocks.** A block's size isn't stored, so a call that's given an offset reads a word of each bitmap for every 64 granules in the block. `bytes` takes 1 µs on a block of 1 MiB and 60 µs on one of 64 MiB, so call it outside your loop. The ends of up to eight large blocks that have been resized in place are remembered. Growing eight buffers in turn to 16 MiB, 64 bytes at a time, takes 0.07 s, but growing nine takes 18 s.
 - **Aligned requests that keep getting shorter.** A summary can't rule out a gap that's long enough but badly placed. A search remembers where it failed, but a shorter request has to read those gaps again. Filling 1 GiB with blocks of up to 32 KiB, aligned to 64 KiB, takes 0.04 s smallest first and 1 s largest first.
+
+A `resize` that stays takes as long as `shrink` or `extend`. One that moves frees, allocates and copies the bytes once, which takes about 55 ns for a block of 16 bytes and 7 ms for one of 63 MiB.
 
 `save` and `open` take time in proportion to the saved form's length, and a whole walk in proportion to the bitmaps'. With 2 million blocks of 16 bytes in 64 MiB, saving takes 0.04 s, opening 0.2 s and a walk 0.03 s.
 
@@ -101,7 +128,7 @@ These are nanoseconds for each call, with granules of 16 bytes, on one core of a
 To time your machine, build with `stet build bench/main.stet -o tmp/bench`, and run `tmp/bench 16384`. The number is the region's size in KiB.
 
 ## What's proved
-These hold for a heap of any size and granule, after any series of calls and writes. Unless one says otherwise, they're about calls that return, and not those that panic. The claims are in bitmapheap.stet, saving.stet and laws.stet, and the steps that prove them are mostly in proofs/.
+These hold for a heap of any size and granule, after any series of calls and writes. Unless one says otherwise, they're about calls that return, and not those that panic. The claims are in bitmapheap.stet, resizing.stet, saving.stet and laws.stet, and the steps that prove them are mostly in proofs/.
 
 - **Lowest fit.** `allocate` returns a multiple of the granule and the alignment, and no lower such offset had room. It's refused with `no_room` only if none had.
 - **No overlap.** No two blocks share a byte, and each lies between the front and the region's end. This rests on a check that's made on every call: see below.
@@ -110,7 +137,9 @@ These hold for a heap of any size and granule, after any series of calls and wri
 - **A refusal does no harm.** A `free`, `shrink` or `extend` that's refused changes nothing at all. An `allocate` that's refused leaves every block alone, and so does `longest_free`.
 - **Your bytes.** Those five calls change no byte past the front. `bytes` lends exactly the block that `size_of` reports, and nothing that you write there changes any block's size or breaks any of these rules.
 - **Nothing is lost.** Past the front, there's room in whichever whole granules no block has, and `free_bytes` counts the free ones.
-- `allocate`, `free`, `shrink` and `extend` allocate no other memory.
+- **Where a resize puts a block.** `resize` gives it its request rounded up, at a multiple of the alignment. It stays if it's aligned and can be shrunk or extended. Otherwise it goes to the lowest aligned place that no other block is in, and its old offset has no block. Each refusal has its exact condition, and leaves every block with its offset, size and bytes.
+- **A resize keeps your bytes.** Wherever the block ends up, it begins with the bytes that it had, up to the smaller of its two sizes. No other block's offset, size or bytes change.
+- `allocate`, `free`, `shrink`, `extend` and `resize` allocate no other memory.
 - **Saving.** `save` writes just the form that's given above.
 - **The round trip.** What `save` wrote always opens with a region of the same size, whatever that holds. The new heap has the same granule and front, and every block at its offset with its size and its bytes, and no other block.
 - **Any bytes are safe to open.** `open` always ends, and never panics unless memory runs out. It refuses, or returns a heap that keeps all of these rules and saves as just those bytes. The refusal is `wrong_size` exactly when there are 24 bytes or more, the first four and the checksum are right, and the size differs.
@@ -119,13 +148,14 @@ These hold for a heap of any size and granule, after any series of calls and wri
 To show that, it's proved that the large blocks' ends and the latest block agree with the bitmaps, and that no reach, summary, miss or last fit ever hides a free run. Your own project's first `stet prove` checks about a hundred of these claims again, which takes a minute or two.
 
 ## What's checked at run time
-It isn't proved that a reach or a summary never *overstates* a run. So each `allocate` checks in the bitmap that its new block's granules are free, and panics if they aren't. Such a bug would stop the call, and couldn't give you a block that overlaps another or isn't the lowest.
+It isn't proved that a reach or a summary never *overstates* a run. So each `allocate`, and each `resize` that moves, checks in the bitmap that its new block's granules are free, and panics if they aren't. Such a bug would stop the call, and couldn't give you a block that overlaps another or isn't the lowest.
 
 Indexes and sums that aren't proved safe are checked at run time too. Except in `open` and `next_block`, it isn't proved that these checks never fail. Only `open` is proved to end.
 
 ## What's only tested
-- That the reaches and the summaries are exact, so that `allocate` doesn't panic and `longest_free` is right. After each of a series of generated calls, all that a heap remembers is compared with its blocks, on trees of up to four levels.
+- That the reaches and the summaries are exact, so that `allocate` and `resize` don't panic and `longest_free` is right. After each of a series of generated calls, all that a heap remembers is compared with its blocks, on trees of up to four levels.
 - That a search remembers each stretch where it failed. No claim limits how long a call takes.
+- That a `resize` that moves doesn't clear the rest of the block.
 - How large the front is, and so what `capacity` returns and which regions are `too_small`.
 - That an opened heap's summaries are exact too, so that it answers every later call as the saved one would have, and that two heaps with the same blocks and contents save alike.
 - That the built code agrees with a plain list of blocks, on generated calls, with trees of up to five levels (tests/, test/tall.stet). Heaps of 64 MiB (test/) and 9 GiB (slow/) are checked against known answers.

@@ -11,7 +11,7 @@ import ./blocks
 import ./contents { free_below, is_live, is_valid, length_at }
 import ./granules
 import ./large_blocks { LargeBlocks }
-import ./layout { Count, Layout, first_usable_in }
+import ./layout { Count, Layout, first_usable_in, whole }
 import ./meaning { has_start, is_free_run, is_occupied, is_sound, made_block }
 import ./occupancy
 import ./runs
@@ -125,7 +125,7 @@ pub inline fn BitmapHeap.allocate(edit self, size: Int, alignment: Int = 1) -> S
       and (old self).size_at(result) == 0
       and @has_resized(old self, result, rounded)
   } else {
-    @has_blocks_of(old self)
+    @has_blocks_of(old self) and @maps() == (old self).maps()
   }
 
   // A request that fits anywhere is granted, and no higher than that.
@@ -171,6 +171,7 @@ pub inline fn BitmapHeap.allocate(edit self, size: Int, alignment: Int = 1) -> S
 pub inline fn BitmapHeap.free(edit self, offset: Int) fails Refusal {
   claim if (old self).size_at(offset) == 0 { fails :not_a_block } else { succeeds }
   claim if fails { identical(self, old self) } else { @has_resized(old self, offset, 0) }
+  claim if succeeds { @has_room(offset, (old self).size_at(offset)) }
   claim @past_front() == (old self).past_front()
   claim never allocates
 
@@ -189,6 +190,7 @@ pub inline fn BitmapHeap.free(edit self, offset: Int) fails Refusal {
   proof {
     contents.ends_at(@layout, before, start, start + count)
     contents.after_rewrite(@layout, before, @maps(), start, 0)
+    contents.room_in_bytes(@layout, @maps(), start, count)
   }
 
   if count >= large_blocks.min_granules { @large.forget(start) }

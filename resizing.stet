@@ -104,7 +104,13 @@ fn BitmapHeap.move_block(edit self, start: Count, end: Count, size: Int, alignme
   block = in_bytes(@layout, start, end - start)
   proof blocks_lie_past_the_front(self, offset)
   @free(block.offset)
-  proof room_once_freed(old self, self, offset, rounded)
+  proof {
+    // The first three keep the proof quick in a program that imports the package.
+    contents.sized(@layout, (old self).maps(), offset)
+    contents.measured(@layout, (old self).maps(), start)
+    contents.room_in_bytes(@layout, @maps(), start, end - start)
+    room_once_freed(old self, self, offset, size)
+  }
 
   // Neither call writes past the front, so the bytes are still there to be kept or copied.
   moved = @allocate(size, alignment) catch refusal {

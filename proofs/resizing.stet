@@ -10,13 +10,16 @@ spec fn BitmapHeap.differs_in_front(self, other: BitmapHeap) -> Bool {
 }
 
 // Once a block is freed, there's room wherever none of the others is.
-proof fn room_once_freed(before: BitmapHeap, freed: BitmapHeap, block: Int, size: Int) {
-  require freed.differs_in_front(before), freed.has_resized(before, block, 0)
-  require size > 0, size % before.layout.granule == 0
+proof fn room_once_freed(before: BitmapHeap, freed: BitmapHeap, block: Int, asked: Int) {
+  spec size = before.rounded(asked)
+
+  require freed.differs_in_front(before), freed.has_resized(before, block, 0), asked >= 1
 
   claim every place: Int {
     freed.has_room(place, size) == before.has_room_without(block, place, size)
   } by {
+    // This keeps the proof quick in a program that imports the package, where none is saved.
+    whole(before.layout.granules_for(asked), before.layout.granule)
     if 0 <= place <= before.region.size
         and size <= before.region.size
         and place % before.layout.granule == 0 {

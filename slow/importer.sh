@@ -26,3 +26,5 @@ no live block starts at that offset"
 try_example 2 "352: tern
 356: shearwaters!
 368: skua"
+
+try_example 3 "360: ternlets"

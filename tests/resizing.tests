@@ -41,6 +41,16 @@ test "a block with a neighbor in its way moves, and its old place is free" {
   expect heap.allocate(8) == 168
 }
 
+test "a block that grows isn't cleared, whether it stays or moves" {
+  var heap = sample_heap()
+  expect heap.resize(176, 8) == 176
+  expect text_at(heap, 176) == "IJKLmnop"
+
+  heap.free(168)
+  expect heap.resize(176, 20) == 168
+  expect text_at(heap, 168) == "IJKLmnopIJKLmnopqrst"
+}
+
 test "a block slides down into the gap before it, over its own bytes" {
   var heap = sample_heap()
   expect heap.resize(188, 52) == 188
