@@ -128,32 +128,32 @@ These are nanoseconds for each call, with granules of 16 bytes, on one core of a
 To time your machine, build with `stet build bench/main.stet -o tmp/bench`, and run `tmp/bench 16384`. The number is the region's size in KiB.
 
 ## What's proved
-These hold for a heap of any size and granule, after any series of calls and writes. Unless one says otherwise, they're about calls that return, and not those that panic. The claims are in bitmapheap.stet, resizing.stet, saving.stet and laws.stet, and the steps that prove them are mostly in proofs/.
+These hold for a heap of any size and granule, after any series of calls and writes. Unless one says otherwise, they're about calls that return, and not those that panic. The *front* is the start of the region, where the heap keeps its bitmaps and summaries. The claims are in bitmapheap.stet, resizing.stet, saving.stet and laws.stet, and the steps that prove them are mostly in proofs/.
 
 - **Lowest fit.** `allocate` returns a multiple of the granule and the alignment, and no lower such offset had room. It's refused with `no_room` only if none had.
 - **No overlap.** No two blocks share a byte, and each lies between the front and the region's end. This rests on a check that's made on every call: see below.
 - **Sizes.** A new heap has no blocks. `allocate`, `shrink` and `extend` give one block its request rounded up to whole granules, and `free` removes one. Every other block keeps its offset and its size, and `size_of` reports just those blocks.
 - **Refusals.** `free`, `shrink` and `extend` fail with `not_a_block` exactly when no live block starts at the offset. Every other refusal of those three and of `allocate` has its exact condition too, so a valid call with room for it isn't refused.
-- **A refusal does no harm.** A `free`, `shrink` or `extend` that's refused changes nothing at all. An `allocate` that's refused leaves every block alone, and so does `longest_free`.
-- **Your bytes.** Those five calls change no byte past the front. `bytes` lends exactly the block that `size_of` reports, and nothing that you write there changes any block's size or breaks any of these rules.
-- **Nothing is lost.** Past the front, there's room in whichever whole granules no block has, and `free_bytes` counts the free ones.
-- **Where a resize puts a block.** `resize` gives it its request rounded up, at a multiple of the alignment. It stays if it's aligned and can be shrunk or extended. Otherwise it goes to the lowest aligned place that no other block is in, and its old offset has no block. Each refusal has its exact condition, and leaves every block with its offset, size and bytes.
+- **A refusal does no harm.** A `free`, `shrink` or `extend` that's refused changes nothing at all. A refused `allocate` or `resize` leaves every block with its offset, size and bytes.
+- **Your bytes.** `allocate`, `free`, `shrink`, `extend` and `longest_free` write only in the front, and `longest_free` moves or resizes no block. `bytes` lends exactly the block that `size_of` reports, and nothing that you write there changes any block's size or breaks any of these rules.
+- **Nothing is lost.** Past the front, there's room in whichever whole granules no block has, and `free_bytes` is their total size.
+- **Where a resize puts a block.** The block gets the size that you asked for, rounded up, at a multiple of the alignment. It stays if it's aligned and can be shrunk or extended. Otherwise it goes to the lowest aligned place that no other block is in, and its old offset has no block. Each refusal has its exact condition, so it's `no_room` only if there's no such place.
 - **A resize keeps your bytes.** Wherever the block ends up, it begins with the bytes that it had, up to the smaller of its two sizes. No other block's offset, size or bytes change.
-- `allocate`, `free`, `shrink`, `extend` and `resize` allocate no other memory.
+- **No other memory.** `allocate`, `free`, `shrink`, `extend` and `resize` allocate none. The compiler checks that in this package's own build, but not again in your program, or for JavaScript.
 - **Saving.** `save` writes just the form that's given above.
 - **The round trip.** What `save` wrote always opens with a region of the same size, whatever that holds. The new heap has the same granule and front, and every block at its offset with its size and its bytes, and no other block.
 - **Any bytes are safe to open.** `open` always ends, and never panics unless memory runs out. It refuses, or returns a heap that keeps all of these rules and saves as just those bytes. The refusal is `wrong_size` exactly when there are 24 bytes or more, the first four and the checksum are right, and the size differs.
 - **Walking.** `next_block` returns the lowest live block at or after the offset, and none only if there isn't one. It never panics.
 
-To show that, it's proved that the large blocks' ends and the latest block agree with the bitmaps, and that no reach, summary, miss or last fit ever hides a free run. Your own project's first `stet prove` checks about a hundred of these claims again, which takes a minute or two.
+The proofs cover all that the heap remembers for speed: a remembered size always agrees with the bitmaps, and no shortcut in a search hides a free run. Your own project's first `stet prove` checks about a hundred of these claims again, which takes a minute or two.
 
 ## What's checked at run time
-It isn't proved that a reach or a summary never *overstates* a run. So each `allocate`, and each `resize` that moves, checks in the bitmap that its new block's granules are free, and panics if they aren't. Such a bug would stop the call, and couldn't give you a block that overlaps another or isn't the lowest.
+It isn't proved that the tree or a summary never *overstates* a free run. So each `allocate`, and each `resize` that moves, checks in the bitmap that its new block's granules are free, and panics if they aren't. Such a bug would stop the call, and couldn't give you a block that overlaps another or isn't the lowest.
 
 Indexes and sums that aren't proved safe are checked at run time too. Except in `open` and `next_block`, it isn't proved that these checks never fail. Only `open` is proved to end.
 
 ## What's only tested
-- That the reaches and the summaries are exact, so that `allocate` and `resize` don't panic and `longest_free` is right. After each of a series of generated calls, all that a heap remembers is compared with its blocks, on trees of up to four levels.
+- That the tree and the summaries are exact, so that `allocate` and `resize` don't panic and `longest_free` is right. After each of a series of generated calls, all that a heap remembers is compared with its blocks, on trees of up to four levels.
 - That a search remembers each stretch where it failed. No claim limits how long a call takes.
 - That a `resize` that moves doesn't clear the rest of the block.
 - How large the front is, and so what `capacity` returns and which regions are `too_small`.
