@@ -36,3 +36,32 @@ All of it ran in a built project that imports the package.
 - A block of over 4 GiB, slid down over itself, saved and opened. Its bytes were kept, and the checksum agrees with zlib's.
 - Times for filling 1 GiB at several sizes and alignments, with and without frees in between, and for buffers that leapfrog each other by `resize`. None grew badly. Ever shorter aligned requests took about the 1 s that README.md gives.
 - slow/importer.sh, which passes.
+
+## 2027-01-07, at 761f078
+This second review looked where the first didn't. I found no wrong answer, lost byte or panic, and one more bug in speed. The code hasn't changed since the first, so its bug is still open.
+
+### Bug: emptying a heap by freeing its lowest block takes minutes
+```stet
+var heap = BitmapHeap(List.filled(64 << 20, u8(0)), granule: 16)
+while heap.free_bytes() > 0 { _ = heap.allocate(16) }
+while heap.next_block(0) is some(block) { heap.free(block) }
+```
+No call clears a heap or gives its region back, and this is the shortest way to free every block.
+
+- **The right answer** is under a second. Freeing the same 4.1 million blocks in the same order, with `next_block(block + 1)`, takes 0.14 s. README.md says that a walk may free each block as it goes, and that two kinds of use are slow. This is neither, and nothing warns that one `next_block` can be slow. The time that it gives is only for a whole walk.
+- **The built program** takes about 130 s, and the time is quadratic: 0.45 s for 4 MiB, 7.6 s for 16 MiB and 30 s for 32 MiB. The answers are right.
+- Asking whether a block is the last is slow too. In a new heap of 1 GiB, allocating 16 bytes and calling `next_block(block + 1)`, 10,000 times, takes 11 s.
+
+### For the owner to decide
+- **A walk that resizes can meet a block twice.** In 4,096 bytes with granules of 4, allocate three blocks of 4, and walk them as README.md does, doubling each with `resize`. The walk makes six visits, and leaves sizes of 32, 8 and 16. Each call keeps its rules, since a block that moves up is ahead of the walk again. README.md says that a walk may free, and nothing about resizing.
+- **A larger region can hold less.** With granules of 16, a region of 65,552 bytes has 448 fewer bytes of capacity than one of 65,551. README.md says that the front's size is only tested, and has no formula, so a user who sizes a region can't count on one that's a little larger. The saved form fixes that size.
+
+### What I tried
+Unless a line says otherwise, it ran in a built project that imports the package.
+- **Other builds.** The same 720,000 random calls, checked against a list of blocks, in a plain build, a release, `--dev`, `--min`, `--no-avx512`, JavaScript and Wasm. All gave the same offsets and saved forms' checksums.
+- **The edges of JavaScript's and Wasm's numbers.** Heaps of up to 2047 MiB in both, and 3000 MiB in Wasm, with offsets, sizes and alignments such as 2^31, 2^32, 2^53 + 1 and 2^62. They agree with the native build. JavaScript runs out of memory at 3000 MiB, as Stet's manual says. One Wasm run crashed node 22, but is right with node's `--no-turbo-fast-api-calls`, so I put that down to node.
+- **Every hole** with both ends within 135 granules of the edge of a node, at each of three levels, and with the region's end there too. I asked each for just what fits and for one granule more, at alignments of 1 to 512. That made 10 million calls.
+- **44 million more random calls,** with granules of up to a million bytes, in a region that began as all ones. A third of the heaps went thousands of calls with no `longest_free` to refresh their summaries. Some went on as a copy, while the original was overwritten and emptied.
+- **Saved forms** inside another heap's block, twice over, and cut at every length. A form of 1 MiB opens in a region of 4 GiB in 0.5 ms.
+- **Overlapping moves** of 360 MiB, up and down by as little as one byte. They keep their bytes, and take about 0.1 s either way.
+- `stet release` of the importer, and in a clone, `stet release` of the package, the demo and bench/main.stet. All pass.
