@@ -302,6 +302,18 @@ test "large blocks keep their sizes, however many of them are resized in turn" {
   }
 }
 
+test "a large buffer's end stays remembered while scratch blocks come and go" {
+  var heap = heap_of(10_000, 1)
+  buffer = heap.allocate(1)
+  heap.extend(buffer, 2000)
+  for _ in 0..20 {
+    scratch = heap.allocate(1024)
+    heap.shrink(scratch, 625)
+    heap.free(scratch)
+    expect heap.large.end_of(buffer) == buffer + 2000
+  }
+}
+
 test "a new block doesn't get the size of a large one that was freed at its offset" {
   var heap = heap_of(10_000, 1)
   block = heap.allocate(1)
