@@ -437,6 +437,47 @@ test "after each call, all that a heap remembers agrees with its blocks" (seed: 
   }
 }
 
+// Whatever came before, a block that's resized in place needn't be measured again until it changes,
+// or nine large blocks are live.
+test "no large block's end is forgotten while at most eight are live" (seed: u32) {
+  var rng = random.new(seed)
+  var heap = heap_of(100_000, 1), live: List<Block> = [], measured: List<Block> = []
+  most_live = rng.between(2, 14)
+  for _ in 0..200 {
+    size = [1, 511, 512, 513, 700, 1500, 3000][rng.below(7)]
+    if live.size < most_live and (live.is_empty() or rng.below(2) == 0) {
+      live.push(Block { offset: heap.allocate(size), size })
+    } else {
+      block = live.swap_remove(rng.below(live.size))
+      measured.retain(other => other != block)
+      if rng.below(3) == 0 {
+        heap.free(block.offset)
+      } else {
+        resized = Block { offset: resize_somehow(edit heap, block, size, edit rng), size }
+        live.push(resized)
+        if resized.offset == block.offset and size >= 512 { measured.push(resized) }
+      }
+    }
+
+    if live.count(block => block.size >= 512) > 8 { measured.clear() }
+    for block in measured {
+      expect heap.large.end_of(block.offset) == block.offset + block.size
+    }
+  }
+}
+
+// Gives a block a new size by any call that can, and returns its offset afterwards.
+fn resize_somehow(edit heap: BitmapHeap, block: Block, size: Int, edit rng: Rng) -> Size {
+  if rng.below(2) == 0 { return heap.resize(block.offset, size) }
+  if size <= block.size {
+    heap.shrink(block.offset, size)
+  } else {
+    heap.extend(block.offset, size) catch :no_room { return heap.resize(block.offset, size) }
+  }
+
+  block.offset
+}
+
 // A move that's refused makes its block again, which may be anywhere in a free run.
 test "all that a heap remembers agrees with its blocks after a move is refused" (seed: u32) {
   var rng = random.new(seed)

@@ -27,6 +27,11 @@ pub spec fn LargeBlocks.has(self, start: Int, end: Int) -> Bool {
   start > 0 and any slot in 0..slots { @starts[slot] == start and @ends[slot] == end }
 }
 
+// Whether every slot is taken by a block other than the one at `start`.
+spec fn LargeBlocks.has_no_slot_for(self, start: Int) -> Bool {
+  every slot in 0..slots { @starts[slot] != 0 and @starts[slot] != start }
+}
+
 pub fn LargeBlocks.new() -> LargeBlocks {
   claim every start: Count, end: Count { not result.has(start, end) }
 
@@ -36,6 +41,9 @@ pub fn LargeBlocks.new() -> LargeBlocks {
 // The granule after the last one of the block that begins at `start`, if that's remembered.
 pub inline fn LargeBlocks.end_of(self, start: Count) -> Count? {
   claim if result is some(end) { start == 0 or @has(start, end) }
+  claim every end: Count {
+    if @has(start, end) { result == end }
+  }
 
   @ends[try @starts.find(start)]
 }
@@ -52,6 +60,14 @@ pub fn LargeBlocks.note(edit self, start: Count, end: Count) {
     }
   }
 
+  // A large block is remembered, and no other is forgotten unless this one is the ninth.
+  claim if start > 0 and end - start >= min_granules { @has(start, end) }
+  claim every other: Count, other_end: Count {
+    if other != start and (old self).has(other, other_end) {
+      @has(other, other_end) or (end - start >= min_granules and (old self).has_no_slot_for(start))
+    }
+  }
+
   if end - start < min_granules { return @forget(start) }
   if @starts.find(start) is some(slot) {
     @ends[slot] = end
@@ -64,7 +80,7 @@ pub fn LargeBlocks.note(edit self, start: Count, end: Count) {
 // It has to be called whenever a large block is freed.
 pub fn LargeBlocks.forget(edit self, start: Count) {
   claim every other: Count, end: Count {
-    if @has(other, end) { other != start and (old self).has(other, end) }
+    @has(other, end) == (other != start and (old self).has(other, end))
   }
 
   if @starts.find(start) is some(slot) { @starts[slot] = 0 }
