@@ -15,6 +15,7 @@ None.
 9. Whatever bytes I open, I get a refusal or a heap that keeps every rule and saves as just those bytes. It never panics.
 10. Wherever a resize puts my block, it begins with the bytes that it had, up to the smaller of its two sizes.
 11. Resizing one block never changes another's offset, size or bytes.
+12. With no more than eight large blocks live, growing one in small steps takes time in proportion to the steps.
 
 ## Other rules
 - A request for no bytes is `bad_size`, and so is shrinking or resizing a block to nothing.

@@ -108,7 +108,7 @@ Free space is never written out. But a block is saved whole, with any bytes that
 The region holds everything but one record of under 500 bytes. Besides the two bitmaps, its front has a tree with a byte for each 64 granules, which leads a short request straight to its word, and a summary of the longest, leading and trailing free runs of each 4096 granules. In all, a large heap spends about 2.3 bits on each granule, or 1.8% with granules of 16 bytes. The smallest spends 168 bytes. layout.stet has the details.
 
 Two kinds of use are slow. The times are for granules of 16 bytes.
-- **Many calls on large blocks.** A block's size isn't stored, so a call that's given an offset reads a word of each bitmap for every 64 granules in the block. `bytes` takes 1 µs on a block of 1 MiB and 60 µs on one of 64 MiB, so call it outside your loop. The ends of up to eight large blocks that have been resized in place are remembered. Growing eight buffers in turn to 16 MiB, 64 bytes at a time, takes 0.07 s, but growing nine takes 18 s.
+- **Many calls on large blocks.** A block's size isn't stored, so a call that's given an offset reads a word of each bitmap for every 64 granules in the block. `bytes` takes 1 µs on a block of 1 MiB and 60 µs on one of 64 MiB, so call it outside your loop. A block is *large* if it has 512 granules or more, which is 8 KiB here. Once a large block has been resized in place, its end is remembered, so long as no more than eight large blocks are live. A step of its growth then takes the same time however long it is, and whatever other blocks come and go. Growing eight buffers in turn to 16 MiB, 64 bytes at a time, takes 0.07 s, but growing nine takes 18 s.
 - **Aligned requests that keep getting shorter.** A summary can't rule out a gap that's long enough but badly placed. A search remembers where it failed, but a shorter request has to read those gaps again. Filling 1 GiB with blocks of up to 32 KiB, aligned to 64 KiB, takes 0.04 s smallest first and 1 s largest first.
 
 A `resize` that stays takes as long as `shrink` or `extend`. One that moves frees, allocates and copies the bytes once, which takes about 55 ns for a block of 16 bytes and 7 ms for one of 63 MiB.

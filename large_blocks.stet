@@ -12,7 +12,7 @@ const slots = 8
 pub type LargeBlocks {
   starts: [Count; slots] = [0; slots],
   ends: [Count; slots] = [0; slots],
-  // The slots are reused in turn.
+  // While every slot is in use, they're taken over in turn.
   next: Slot = 0,
 }
   claim every slot in 0..slots {
@@ -69,8 +69,8 @@ pub fn LargeBlocks.note(edit self, start: Count, end: Count) {
   }
 
   if end - start < min_granules { return @forget(start) }
-  if @starts.find(start) is some(slot) {
-    @ends[slot] = end
+  if (@starts.find(start) else @starts.find(0)) is some(slot) {
+    (@starts[slot], @ends[slot]) = (start, end)
   } else {
     (@starts[@next], @ends[@next]) = (start, end)
     @next = (@next + 1) % slots
