@@ -14,4 +14,9 @@ run() {
 run extend_one_buffer
 run resize_one_buffer
 run extend_seven_buffers
+run empty_full_heap
+run empty_opened_heap
+run ask_in_new_heap
+run ask_in_used_heap
+run ask_across_free_space
 exit $status

@@ -1,5 +1,6 @@
 // Loops of millions of quick calls on large heaps. Each would take far longer if a call read all of
-// a block's bits. The argument names the one to run, and test/long_loops.sh limits its time.
+// a block's bits, or a free stretch's. The argument names the one to run, and test/long_loops.sh
+// limits its time.
 import bitmapheap { BitmapHeap }
 
 fn check(what: Str, actual: Int?, expected: Int?) {
@@ -56,12 +57,84 @@ fn seven_buffers() {
   check("what's free", heap.free_bytes(), 28_686_112)
 }
 
+const first_in_32_mib = 604_976
+
+fn full_heap() -> BitmapHeap {
+  var heap = new_heap(32 << 20)
+  for number in 0..2_059_341 {
+    check("a block", heap.allocate(16), first_in_32_mib + 16 * number)
+  }
+
+  check("what's free in a full heap", heap.free_bytes(), 0)
+  heap
+}
+
+// Frees the next block from one offset until there's none, and returns how many it freed. They
+// have to be `step` bytes apart, from `lowest` up.
+fn free_all_from(edit heap: BitmapHeap, from: Int, lowest: Int, step: Int) -> Int {
+  var count = 0
+  while heap.next_block(from) is some(block) {
+    check("the next block", block, lowest + step * count)
+    heap.free(block)
+    count += 1
+  }
+
+  count
+}
+
+fn empty_full_heap() {
+  var heap = full_heap()
+  check("the blocks freed", free_all_from(edit heap, 0, first_in_32_mib, step: 16), 2_059_341)
+  check("what's free", heap.free_bytes(), 32_949_456)
+}
+
+fn empty_opened_heap() {
+  var heap = full_heap()
+  for offset in first_in_32_mib + 16..(32 << 20) by 32 { heap.free(offset) }
+  heap = BitmapHeap.open(heap.save(), List.filled(32 << 20, u8(0xa5)))
+
+  freed = free_all_from(edit heap, 604_977, first_in_32_mib + 32, step: 32)
+  check("the blocks freed", freed, 1_029_670)
+  check("the block that's left", heap.next_block(0), first_in_32_mib)
+  check("what's in blocks", heap.capacity() - heap.free_bytes(), 16)
+}
+
+const first_in_1_gib = 19_548_672
+
+fn ask_past_last_block(was_used: Bool) {
+  var heap = new_heap(1 << 30)
+  if was_used { heap.free(heap.allocate(heap.capacity())) }
+  for block in first_in_1_gib..=35_548_656 by 16 {
+    check("a block", heap.allocate(16), block)
+    check("the block after the last", heap.next_block(block + 1), none)
+  }
+}
+
+fn ask_across_free_space() {
+  var heap = new_heap(1 << 30)
+  last = 1_073_741_808
+  check("the first block", heap.allocate(1_054_193_136), first_in_1_gib)
+  check("the last block", heap.allocate(16), last)
+  heap.free(first_in_1_gib)
+
+  for _ in 0..1_000_000 {
+    check("a block", heap.allocate(16), first_in_1_gib)
+    heap.free(first_in_1_gib)
+    check("the lowest block", heap.next_block(0), last)
+  }
+}
+
 fn main() {
   [name] = Env.args() else panic("name one loop")
   match name {
     "extend_one_buffer" => one_buffer(by_resizing: false)
     "resize_one_buffer" => one_buffer(by_resizing: true)
     "extend_seven_buffers" => seven_buffers()
+    "empty_full_heap" => empty_full_heap()
+    "empty_opened_heap" => empty_opened_heap()
+    "ask_in_new_heap" => ask_past_last_block(was_used: false)
+    "ask_in_used_heap" => ask_past_last_block(was_used: true)
+    "ask_across_free_space" => ask_across_free_space()
     else => panic("there's no such loop")
   }
 }
