@@ -2,6 +2,7 @@
 // reach, summary or miss may only change an answer many calls later, or for one rare request.
 
 import ./bitmap
+import ./directory
 import ./granules { occupied_word }
 import ./layout { Layout, Level, fan_out, span }
 import ./misses
@@ -110,6 +111,20 @@ fn check_upper_node(front: [u8], layout: Layout, all_runs: [Run], level: Level, 
   expect length_of(front, layout, :leading, level, node) == leading
   expect length_of(front, layout, :longest, level, node) == longest
   expect length_of(front, layout, :trailing, level, node) == trailing
+}
+
+// Checks that the directory marks just the nodes that have one of these granules.
+pub fn check_directory(front: [u8], layout: Layout, starts: [Int]) {
+  require front.size == layout.front_size
+
+  for level in 1..=layout.top_level {
+    var expected = List.filled(layout.granules.ceil_div(span(level)), u64(0))
+    for start in starts {
+      expected[start / span(level)] |= u64(1) << (start % span(level) / span(level - 1))
+    }
+
+    for node, bits in expected { expect directory.entry(front, layout, level, node) == bits }
+  }
 }
 
 fn cut_to(runs: [Run], whole: Run) -> List<Run> {

@@ -10,6 +10,7 @@ part resizing, saving, laws, proofs/resizing, proofs/saving
 import cost
 import ./blocks
 import ./contents { free_below, is_live, is_valid, length_at }
+import ./directory
 import ./granules
 import ./large_blocks { LargeBlocks }
 import ./layout { Count, Layout, first_usable_in, whole }
@@ -108,6 +109,9 @@ pub fn BitmapHeap.new(take region: List<u8>, granule: Int) -> BitmapHeap fails B
   spec full = layout.bitmaps(front)
   occupancy.release(edit front, layout, first, layout.granules)
   proof contents.emptied(layout, full, layout.bitmaps(front))
+
+  // The start bit that's just past the last granule may be in the last word.
+  directory.note_word(edit front, layout, layout.words - 1)
   BitmapHeap { region, layout, free_granules: layout.granules - first }
 }
 
@@ -152,6 +156,7 @@ pub inline fn BitmapHeap.allocate(edit self, size: Int, alignment: Int = 1) -> S
   request = Request { count, order }
   start = blocks.allocate(edit @region[..@layout.front_size], @layout, edit @last_fit, request)
     else fail :no_room
+  directory.note_flip(edit @region[..@layout.front_size], @layout, start)
   @free_granules -= count
   @latest = in_bytes(@layout, start, count)
   proof {
@@ -187,6 +192,7 @@ pub inline fn BitmapHeap.free(edit self, offset: Int) fails Refusal {
 
   count = blocks.free(edit @region[..@layout.front_size], @layout, start)
   if count == 0 { fail :not_a_block }
+  directory.note_flip(edit @region[..@layout.front_size], @layout, start)
 
   proof {
     contents.ends_at(@layout, before, start, start + count)
@@ -313,6 +319,7 @@ fn BitmapHeap.make_block(edit self, start: Count, end: Count) {
   claim @past_front() == (old self).past_front()
 
   _ = blocks.make_block(edit @region[..@layout.front_size], @layout, start, end - start)
+  directory.note_flip(edit @region[..@layout.front_size], @layout, start)
   proof {
     runs.after_occupying(before, @maps())
     contents.measured(@layout, before, start)

@@ -372,6 +372,11 @@ fn check_records(heap: BitmapHeap, live: [Block]) {
   expect heap.free_granules == gaps.sum(gap => gap.end - gap.start)
   audit.check_tree(heap.front(), heap.layout)
 
+  // The start bit past the last granule counts too, unless it's in a word of its own.
+  var starts: List<Int> = live.map(block => block.offset)
+  if heap.layout.granules % 64 != 0 { starts.push(heap.layout.granules) }
+  audit.check_directory(heap.front(), heap.layout, starts)
+
   expect heap.latest.size == 0 or live.has(heap.latest)
   for block in live {
     end = block.offset + block.size

@@ -53,7 +53,7 @@ pub inline fn occupied_word(front: [u8], layout: Layout, index: Count) -> u64 {
   pairs(front, layout, index, 1).load_le64(0)
 }
 
-inline fn start_word(front: [u8], layout: Layout, index: Count) -> u64 {
+pub inline fn start_word(front: [u8], layout: Layout, index: Count) -> u64 {
   proved require front.size == layout.front_size, index <= layout.words
   claim result == start_bits(layout.bitmaps(front), index)
 

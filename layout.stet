@@ -7,6 +7,7 @@
 //   leading    for each upper node, how many granules are free at its start
 //   longest    the same, for its longest free run
 //   trailing   the same, for those that are free at its end
+//   directory  for each upper node, a word with a bit for each child in which a block starts
 //   misses     for each upper node and each alignment, a request that didn't fit there
 //
 // Granules are counted from the region's first byte, so that aligning a granule's number aligns
@@ -47,6 +48,7 @@ pub type Layout {
   // The number that word 0's stale flag would have, among all the bits of the front.
   stale_origin: Size,
   lengths_offset: Count,
+  directory_offset: Count,
   misses_offset: Count,
   pub readonly front_size: Count,
   pub readonly top_level: Level,
@@ -83,7 +85,8 @@ pub type Layout {
   claim @stale_origin == 8 * (@bitmaps_offset + 16 * (@words + 1)) - lanes_in(@granules, 0)
   claim 8 * @lengths_offset == @stale_origin + @missed_offsets[0]
   claim @bitmaps_offset + 16 * (@words + 1) <= @lengths_offset and @lengths_offset % 8 == 0
-  claim @misses_offset == @lengths_offset + 3 * 8 * @upper_nodes
+  claim @directory_offset == @lengths_offset + 3 * 8 * @upper_nodes
+  claim @misses_offset == @directory_offset + 8 * @upper_nodes
   claim @groups == (if @top_level == 0 { 0 } else { nodes_in(@granules, 1) })
     and @groups <= @upper_nodes
   claim @misses_offset + @max_order * (2 * @groups + 8 * (@upper_nodes - @groups)) <= @front_size
@@ -132,11 +135,14 @@ pub fn Layout.new(region_size: Count, granule: Granule) -> Layout {
 
   max_order = u64(granules / 2).bit_width()
   words = granules.ceil_div(64)
-  bitmaps_offset = padded + upper_nodes.round_up(16)
+
+  // With just 8 upper nodes, the front has no bytes to spare for aligning each pair of words.
+  bitmaps_offset = padded + if upper_nodes == 8 { 8 } else { upper_nodes.round_up(16) }
   flags_offset = bitmaps_offset + 16 * (words + 1)
   padded_words = granules.ceil_div(group_granules) * fan_out
   lengths_offset = flags_offset + (padded - padded_words) / 8
-  misses_offset = lengths_offset + 3 * 8 * upper_nodes
+  directory_offset = lengths_offset + 3 * 8 * upper_nodes
+  misses_offset = directory_offset + 8 * upper_nodes
   front_size = front_size_for(granules)
   groups = if level == 0 { 0 } else { granules.ceil_div(group_granules) }
   prove padded == fan_out * (upper_nodes + 1)
@@ -161,6 +167,7 @@ pub fn Layout.new(region_size: Count, granule: Granule) -> Layout {
     bitmaps_offset,
     stale_origin: 8 * flags_offset - padded_words,
     lengths_offset,
+    directory_offset,
     misses_offset,
     front_size,
     top_level: level,
@@ -223,6 +230,10 @@ pub type Length = leading | longest | trailing
 
 pub inline fn Layout.length_offset(self, length: Length, level: Level, node: Count) -> Int {
   @lengths_offset + 8 * (Int(length) * @upper_nodes + @upper_below[level] + node)
+}
+
+pub inline fn Layout.entry_offset(self, level: Level, node: Count) -> Int {
+  @directory_offset + 8 * (@upper_below[level] + node)
 }
 
 // The bytes in a miss. A request that's searched for in a group is no longer than the group, so it
@@ -317,7 +328,11 @@ pub spec fn Layout.bitmaps(self, front: [u8]) -> [u8] {
 pub spec fn Layout.stale(self, front: [u8]) -> [u8] { cut(front, @stale_start(), @lengths_offset) }
 
 pub spec fn Layout.lengths(self, front: [u8]) -> [u8] {
-  cut(front, @lengths_offset, @misses_offset)
+  cut(front, @lengths_offset, @directory_offset)
+}
+
+pub spec fn Layout.directory(self, front: [u8]) -> [u8] {
+  cut(front, @directory_offset, @misses_offset)
 }
 
 pub spec fn Layout.misses(self, front: [u8]) -> [u8] { cut(front, @misses_offset, @front_size) }
@@ -331,7 +346,7 @@ spec fn cut(front: [u8], start: Int, end: Int) -> [u8] {
   if 0 <= start <= end <= front.size { front[start..end] } else { [] }
 }
 
-pub type Table = reaches | bitmaps | summaries | misses
+pub type Table = reaches | bitmaps | summaries | directory | misses
 
 // Whether no tables have changed but those that are named.
 pub spec fn Layout.wrote_only(self, tables: [Table], before: [u8], after: [u8]) -> Bool {
@@ -339,6 +354,7 @@ pub spec fn Layout.wrote_only(self, tables: [Table], before: [u8], after: [u8]) 
     and (tables.has(:bitmaps) or @bitmaps(after) == @bitmaps(before))
     and (tables.has(:summaries)
       or (@stale(after) == @stale(before) and @lengths(after) == @lengths(before)))
+    and (tables.has(:directory) or @directory(after) == @directory(before))
     and (tables.has(:misses)
       or (@missed(after) == @missed(before) and @misses(after) == @misses(before)))
 }
