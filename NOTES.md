@@ -16,6 +16,7 @@ None.
 10. Wherever a resize puts my block, it begins with the bytes that it had, up to the smaller of its two sizes.
 11. Resizing one block never changes another's offset, size or bytes.
 12. With no more than eight large blocks live, growing one in small steps takes time in proportion to the steps.
+13. The next block is always the lowest live one at or after my offset, and finding it doesn't take time in proportion to the free space that it passes.
 
 ## Other rules
 - A request for no bytes is `bad_size`, and so is shrinking or resizing a block to nothing.
@@ -29,4 +30,4 @@ None.
 - Two heaps of one size and granule, with the same blocks and contents, save alike whatever their history.
 - An opened heap answers every later call as the saved one would have, except for the uncleared bytes that `allocate`, `extend` or `resize` gives a block.
 - A saved form with a block in the front is `damaged`. So the front's size is part of the format, and can't grow without refusing forms that were saved earlier.
-- Saving and opening take time in proportion to the saved form's length, even if the form is refused, and a whole walk in proportion to the bitmaps'.
+- Saving and opening take time in proportion to the saved form's length, even if the form is refused.

@@ -282,7 +282,7 @@ pub simd fn BitmapHeap.next_block(self, offset: Int) -> Size? {
 
   from = if offset < 1 { 0 } else { @layout.granules_for(offset) }
   if from >= @layout.granules { return none }
-  start = granules.next_start(@front(), @layout, from)
+  start = directory.next_start(@front(), @layout, from)
   proof contents.sized(@layout, @maps(), start * @layout.granule)
   if start < @layout.granules { start * @layout.granule } else { none }
 }

@@ -3,8 +3,8 @@
 
 import ./layout { Count, Layout }
 import ./meaning {
-  continues, flipped_start, has_no_start, has_start, is_free_run, is_occupied, occupied_bits,
-  runs_to, start_bits, wrote_words,
+  continues, flipped_start, has_start, is_free_run, is_occupied, occupied_bits, runs_to, start_bits,
+  wrote_words,
 }
 import ./words { Bit, all_ones, bits_above, bits_from, bits_through, has }
 
@@ -171,32 +171,6 @@ pub inline fn end_in_word(front: [u8], layout: Layout, start: Count) -> Count? {
   proof words.bitwise(block_ends(front, layout, start / 64), bits_above(start % 64))
   proof first_end(layout.bitmaps(front), start / 64, ends, start)
   if ends == 0 { none } else { start / 64 * 64 + ends.trailing_zeros() }
-}
-
-// The first granule from `from` on that starts a block, or `layout.granules` if none does.
-pub inline fn next_start(front: [u8], layout: Layout, from: Count) -> Count {
-  spec maps = layout.bitmaps(front)
-  proved require front.size == layout.front_size, from <= layout.granules
-  proved require has_start(maps, layout.granules)
-  claim from <= result <= layout.granules
-  claim has_start(maps, result) and has_no_start(maps, from, result)
-
-  var index = from / 64
-  var starts = start_word(front, layout, index) & bits_from(from % 64)
-  proof words.bitwise(start_bits(maps, index), bits_from(from % 64))
-  while starts == 0 {
-    invariant from / 64 <= index <= layout.granules / 64 and has_no_start(maps, from, 64 * index)
-    invariant every granule in 64 * index..64 * index + 64 {
-      has(starts, granule % 64) == (granule >= from and has_start(maps, granule))
-    }
-
-    proof words.lowest_bit(starts)
-    index += 1
-    starts = start_word(front, layout, index)
-  }
-
-  proof words.lowest_bit(starts)
-  index * 64 + starts.trailing_zeros()
 }
 
 // Whether all of the granules `start..end` are free.

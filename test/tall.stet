@@ -83,6 +83,14 @@ fn Trial.call_at_random(edit self, size_bits: Int, percent_allocating: Int) {
   }
 }
 
+// Asks from the region's start, from around a block's, and from anywhere.
+fn Trial.check_next_blocks(edit self) {
+  near = if @loose.is_empty() { @plain.first } else { @loose[@rng.below(@loose.size)] }
+  for from in [0, near + @rng.between(-1, 1), @rng.below(@plain.end)] {
+    check("the next block from {from}", @heap.next_block(from), @plain.next_block(from))
+  }
+}
+
 fn run(region_size: Size, edges: [Int]) {
   heap = BitmapHeap(List.filled(region_size, u8(0)), 1)
   plain = PlainHeap { granule: 1, first: region_size - heap.capacity(), end: region_size }
@@ -93,12 +101,14 @@ fn run(region_size: Size, edges: [Int]) {
     for call in 0..calls_per_round {
       trial.call_at_random(size_bits, if call / 500 % 2 == 0 { 65 } else { 30 })
       check("the longest run", trial.heap.longest_free(), trial.plain.longest_free())
+      trial.check_next_blocks()
     }
 
     check("what's free", trial.heap.free_bytes(), trial.plain.free_bytes())
     for block in copy trial.plain.blocks {
       check("a block's size", trial.heap.size_of(block.offset), block.size)
       trial.free(block.offset)
+      trial.check_next_blocks()
     }
 
     trial.loose.clear()

@@ -123,6 +123,22 @@ test "a walk can free each block as it goes" {
   expect heap.free_bytes() == 72
 }
 
+// The tree has one, two or three levels, and some of the sizes leave its top family full.
+test "the next block is found across a long free stretch, until it's freed" {
+  granules = each(4095, 4096, 4097, 32_768, (1 << 18) - 1, 1 << 18, (1 << 18) + 1, 600_000)
+  var heap = BitmapHeap(region_of(granules), 1)
+  first = heap.allocate(heap.capacity() - each(1, 64, 65, 2000))
+  last = heap.allocate(1)
+  heap.shrink(first, 1)
+  expect heap.next_block(0) == first and heap.next_block(first + 1) == last
+  expect heap.next_block(last + 1) is none
+
+  heap.free(first)
+  expect heap.next_block(0) == last
+  heap.free(last)
+  expect heap.next_block(0) is none
+}
+
 test "a walk finds a block in the last granule, and none past it" {
   (granules, granule) = (each(511, 512, 513), each(1, 12))
   var heap = BitmapHeap(region_of(granules * granule), granule)
