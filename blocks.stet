@@ -33,7 +33,7 @@ pub inline fn allocate(
   proved require request.order <= layout.max_order, last.is_true(layout, before)
   claim last.is_true(layout, before)
   claim request.finds(before, 0, layout.granules, result)
-  claim is_in_step(layout, front)
+  claim is_in_step(layout, front) and layout.kept_directory(old front, front)
   claim if result is some(start) {
     request.allows(start) and made_block(before, layout.bitmaps(front), start, request.count)
   } else {
@@ -59,7 +59,7 @@ pub inline fn free(edit front: [u8], layout: Layout, start: Count) -> Count {
   require start < layout.granules, front.size == layout.front_size
   spec before = layout.bitmaps(old front)
   proved require is_sound(before, layout.granules), is_in_step(layout, front)
-  claim is_in_step(layout, front)
+  claim is_in_step(layout, front) and layout.kept_directory(old front, front)
   claim freed_block(before, layout.bitmaps(front), start, result)
 
   match layout.top_level {
@@ -82,7 +82,7 @@ simd fn allocate_any(
   proved require request.order <= layout.max_order, last.is_true(layout, before)
   claim last.is_true(layout, before)
   claim request.finds(before, 0, layout.granules, result)
-  claim is_in_step(layout, front)
+  claim is_in_step(layout, front) and layout.kept_directory(old front, front)
   claim if result is some(start) {
     request.allows(start) and made_block(before, layout.bitmaps(front), start, request.count)
   } else {
@@ -100,7 +100,7 @@ simd fn allocate_short<levels>(edit front: [u8], layout: Layout, count: Reach) -
     is_sound(maps, layout.granules),
     is_in_step(layout, front)
   claim runs.has_no_fit(maps, count, 0, 0, result else layout.granules)
-  claim is_in_step(layout, front)
+  claim is_in_step(layout, front) and layout.kept_directory(old front, front)
   claim if result is some(start) {
     made_block(maps, layout.bitmaps(front), start, count)
   } else {
@@ -163,7 +163,7 @@ simd fn allocate_short<levels>(edit front: [u8], layout: Layout, count: Reach) -
 pub simd fn make_block(edit front: [u8], layout: Layout, start: Count, count: Count) -> Count {
   spec before = layout.bitmaps(old front)
   proved require is_sound(before, layout.granules), is_in_step(layout, front)
-  claim is_in_step(layout, front)
+  claim is_in_step(layout, front) and layout.kept_directory(old front, front)
   claim result == start and made_block(before, layout.bitmaps(front), start, count)
 
   end = start + count
@@ -193,7 +193,7 @@ simd fn free_any(edit front: [u8], layout: Layout, start: Count) -> Count {
   spec before = layout.bitmaps(old front)
   proved require start < layout.granules
   proved require is_sound(before, layout.granules), is_in_step(layout, front)
-  claim is_in_step(layout, front)
+  claim is_in_step(layout, front) and layout.kept_directory(old front, front)
   claim freed_block(before, layout.bitmaps(front), start, result)
 
   if not granules.is_start(front, layout, start) { return 0 }
@@ -210,7 +210,7 @@ simd fn free_short<levels>(edit front: [u8], layout: Layout, start: Count) -> Co
   proved require levels == layout.top_level + 1,
     is_sound(maps, layout.granules),
     is_in_step(layout, front)
-  claim is_in_step(layout, front)
+  claim is_in_step(layout, front) and layout.kept_directory(old front, front)
   claim freed_block(maps, layout.bitmaps(front), start, result)
 
   (index, bit) = (start / 64, start % 64)
@@ -257,7 +257,7 @@ simd fn free_across<levels>(edit front: [u8], layout: Layout, start: Count) -> C
     is_in_step(layout, front)
   proved require has_start(maps, start)
   proved require every granule in start + 1..start / 64 * 64 + 64 { continues(maps, granule) }
-  claim is_in_step(layout, front)
+  claim is_in_step(layout, front) and layout.kept_directory(old front, front)
   claim freed_block(maps, layout.bitmaps(front), start, result)
 
   (index, bit) = (start / 64, start % 64)

@@ -30,7 +30,7 @@ pub inline fn occupy(edit front: [u8], layout: Layout, start: Count, end: Count)
   spec before = layout.bitmaps(old front)
   proved require is_in_step(layout, front), end <= layout.granules
   proved require has_no_start(before, start + 1, end)
-  claim is_in_step(layout, front)
+  claim is_in_step(layout, front) and layout.kept_directory(old front, front)
   claim marked(before, layout.bitmaps(front), start, end, occupied: true)
   claim kept_starts(before, layout.bitmaps(front))
 
@@ -52,7 +52,7 @@ pub inline fn occupy_within(edit front: [u8], layout: Layout, start: Count, end:
   spec before = layout.bitmaps(old front)
   proved require is_in_step(layout, front), end <= layout.granules
   proved require has_no_start(before, start + 1, end)
-  claim is_in_step(layout, front)
+  claim is_in_step(layout, front) and layout.kept_directory(old front, front)
   claim marked(before, layout.bitmaps(front), start, end, occupied: true)
   claim kept_starts(before, layout.bitmaps(front))
 
@@ -76,7 +76,7 @@ pub inline fn release(edit front: [u8], layout: Layout, start: Count, end: Count
   proved require is_in_step(layout, front), end <= layout.granules
   proved require has_no_start(before, start + 1, end)
   proved require every granule in start..end { is_occupied(before, granule) }
-  claim is_in_step(layout, front)
+  claim is_in_step(layout, front) and layout.kept_directory(old front, front)
   claim marked(before, layout.bitmaps(front), start, end, occupied: false)
   claim kept_starts(before, layout.bitmaps(front))
 

@@ -126,6 +126,7 @@ pub inline fn mark_stale(edit front: [u8], layout: Layout, start: Count, end: Co
 
     bitmap.fill(edit front, flag, flag + last - first + 1, true)
     proof {
+      wrote_flags(layout, was, front, level, first, last)
       set_flags(layout, was, front, level, first, last)
       marked_level(
         layout,

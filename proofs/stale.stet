@@ -76,6 +76,33 @@ proof fn flags_in_front(layout: Layout, front: [u8]) {
   }
 }
 
+// The bytes that hold a level's flags are in no other table.
+proof fn wrote_flags(
+  layout: Layout,
+  before: [u8],
+  after: [u8],
+  level: Level,
+  first: Count,
+  last: Count,
+) {
+  spec flag = 8 * layout.stale_start() + layout.flag_number(level, first)
+
+  require before.size == after.size == layout.front_size,
+    first <= last,
+    layout.has_upper_node(level, last)
+  require every at in 0..after.size {
+    flag / 64 <= at / 8 <= (flag + last - first) / 64 or after[at] == before[at]
+  }
+
+  claim layout.wrote_only([:summaries], before, after)
+    and layout.lengths(after) == layout.lengths(before)
+
+  layout.places_lane(level, last)
+  prove every at in 0..after.size {
+    layout.stale_start() <= at < layout.lengths_start() or after[at] == before[at]
+  }
+}
+
 proof fn set_flags(
   layout: Layout,
   before: [u8],

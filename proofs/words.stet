@@ -18,6 +18,16 @@ pub proof fn flipped(word: u64, at: Bit) {
   } by bits
 }
 
+// What clearing a bit does, and setting it again.
+pub proof fn with_bit(word: u64, at: Bit) {
+  spec others = word & ~(u64(1) << at)
+
+  claim every bit in 0..64 { has(others, bit) == (has(word, bit) and bit != at) } by bits
+  claim every bit in 0..64 {
+    has(others | (u64(1) << at), bit) == (has(word, bit) or bit == at)
+  } by bits
+}
+
 pub proof fn uniform() {
   claim every bit in 0..64 { has(all_ones, bit) } by bits
   claim every bit in 0..64 { not has(0, bit) } by bits
