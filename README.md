@@ -29,7 +29,7 @@ fn main() {
 | `resize(offset, size, alignment = 1)` | Gives a block any size and alignment, moves it if need be, and returns its offset afterwards. | `not_a_block`, `bad_size`, `bad_alignment`, `no_room` |
 | `size_of(offset)` | Returns a block's size, which is its request rounded up to whole granules, or none. | |
 | `bytes(offset)` | Returns a block's bytes, to read or write in place, or none. | |
-| `next_block(offset)` | Returns the lowest live block's start at or after any offset, or none. A walk may free each block as it goes. | |
+| `next_block(offset)` | Returns the lowest live block's start at or after any offset, or none. A walk may free each block as it goes, but may meet one that it moves again: see [Resizing](#resizing). | |
 | `save()` | Returns the heap's saved form, as a `List<u8>`. | |
 | `BitmapHeap.open(saved, region)` | Takes over a region of the saved size, and returns a heap with the saved granule, blocks and contents. | `damaged`, `wrong_size` |
 | `capacity()`, `free_bytes()`, `longest_free()` | Return the bytes that blocks can have, those that are free, and the longest free run. | |
@@ -85,6 +85,29 @@ It prints `360: ternlets`.
 - The block begins with the bytes that it had, as many as the smaller of its two rounded sizes. Any further bytes aren't cleared.
 - A block doesn't remember its alignment, so pass that each time.
 - A refusal is the first in the table's list that applies. After any of them, even `no_room`, the block is still at its old offset, with its size and its bytes.
+
+**A walk may meet a block again if `resize` moves it,** since its new place may be further on. To resize each block just once, list the offsets first. Resizing one block never moves another, so each offset in the list is right until its turn.
+
+```stet
+import local/bitmapheap { BitmapHeap }
+
+fn main() {
+  var heap = BitmapHeap(List.filled(4096, u8(0)), granule: 4)
+  for _ in 0..3 { _ = heap.allocate(4) }
+
+  var blocks = List<Int>(), from = 0
+  while heap.next_block(from) is some(block) {
+    blocks.push(block)
+    from = block + 1
+  }
+
+  for block in blocks {
+    if heap.size_of(block) is some(size) { Console.print("{heap.resize(block, 2 * size)}") }
+  }
+}
+```
+
+It prints `364`, `352` and `372`, and each block has 8 bytes. Doubling them during the walk would leave sizes of 8, 16 and 32.
 
 ## The saved form
 It has these parts, with no padding between them. Numbers are unsigned, lowest byte first.

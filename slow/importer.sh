@@ -28,3 +28,7 @@ try_example 2 "352: tern
 368: skua"
 
 try_example 3 "360: ternlets"
+
+try_example 4 "364
+352
+372"
