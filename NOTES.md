@@ -17,6 +17,7 @@ None.
 11. Resizing one block never changes another's offset, size or bytes.
 12. With no more than eight large blocks live, growing one in small steps takes time in proportion to the steps.
 13. The next block is always the lowest live one at or after my offset, and finding it doesn't take time in proportion to the free space that it passes.
+14. Any region that's at least as large as README.md's rule says has the capacity that I wanted.
 
 ## Other rules
 - A request for no bytes is `bad_size`, and so is shrinking or resizing a block to nothing.

@@ -62,6 +62,15 @@ It prints `352: tern`, `356: shearwaters!` and `368: skua`.
 
 demo/main.stet is a longer example. Build it with `stet build demo/main.stet -o tmp/demo`, and run `tmp/demo`.
 
+## Choosing a region's size
+**A larger region can hold less,** since the heap's tables grow in steps. With granules of 16, a region of 65,551 bytes has a capacity of 64,416, and one of 65,552 has 63,968.
+
+A region of this many bytes or more always has at least the `capacity` that you want. The division may round down.
+
+    capacity + capacity / (2 * granule) + 2 * granule + 512
+
+For a capacity of 64,416 and granules of 16, that's 66,973. Each block takes its size rounded up to whole granules, so count it that way.
+
 ## Resizing
 `resize` leaves a block where it is if its offset is a multiple of `alignment`, and shrinking or extending can give it that size, even if there's room lower down. Otherwise the block moves to the lowest aligned run that fits, counting its own granules as room, so the new place may overlap the old one. **After a move, the old offset is no longer the block's,** so use the one that's returned.
 
@@ -166,6 +175,7 @@ These hold for a heap of any size and granule, after any series of calls and wri
 - **Saving.** `save` writes just the form that's given above.
 - **The round trip.** What `save` wrote always opens with a region of the same size, whatever that holds. The new heap has the same granule and front, and every block at its offset with its size and its bytes, and no other block.
 - **Any bytes are safe to open.** `open` always ends, and never panics unless memory runs out. It refuses, or returns a heap that keeps all of these rules and saves as just those bytes. The refusal is `wrong_size` exactly when there are 24 bytes or more, the first four and the checksum are right, and the size differs.
+- **A region's size.** A region that's at least as large as the rule above says always makes a heap, with at least the capacity that you wanted.
 - **Walking.** `next_block` returns the lowest live block at or after the offset, and none only if there isn't one. It never panics.
 
 The proofs cover all that the heap remembers for speed: a remembered size always agrees with the bitmaps, and no shortcut in a search hides a free run. Your own project's first `stet prove` checks about a hundred of these claims again, which takes a minute or two.
@@ -179,7 +189,7 @@ Indexes and sums that aren't proved safe are checked at run time too. Except in 
 - That the tree and the summaries are exact, so that `allocate` and `resize` don't panic and `longest_free` is right. After each of a series of generated calls, all that a heap remembers is compared with its blocks, on trees of up to four levels.
 - That a search remembers each stretch where it failed. No claim limits how long a call takes.
 - That a `resize` that moves doesn't clear the rest of the block.
-- How large the front is, and so what `capacity` returns and which regions are `too_small`.
+- Just how large the front is, and so exactly what `capacity` returns and which regions are `too_small`.
 - That an opened heap's summaries are exact too, so that it answers every later call as the saved one would have, and that two heaps with the same blocks and contents save alike.
 - That the built code agrees with a plain list of blocks, on generated calls, with trees of up to five levels (tests/, test/tall.stet). Heaps of 64 MiB (test/) and 9 GiB (slow/) are checked against known answers.
 - That a project which imports the package can build and prove the examples above. The gate doesn't run slow/importer.sh, so run it after changing a proof.

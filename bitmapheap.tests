@@ -47,6 +47,25 @@ test capacity_of {
   1 << 20, 16 => 1_029_600
 }
 
+test "a larger region can hold less" {
+  expect capacity_of(65_551, 16) == 64_416 and capacity_of(65_552, 16) == 63_968
+}
+
+// This is README.md's rule.
+fn safe_size(capacity: Int, granule: Int) -> Size {
+  capacity + capacity / (2 * granule) + 2 * granule + 512
+}
+
+test "each region from the rule's size up has the capacity that was wanted" {
+  expect safe_size(64_416, 16) == 66_973
+  for size in 66_973..75_000 { expect capacity_of(size, 16) >= 64_416 }
+}
+
+test "the rule's size is enough for any capacity and granule" (wanted: u16, extra: u8) {
+  granule = each(1, 2, 3, 16, 1000, 100_000)
+  expect capacity_of(safe_size(wanted, granule) + extra, granule) >= wanted
+}
+
 test "blocks follow each other with nothing between them" {
   var heap = heap_of(1024, 8)
   first = heap.allocate(1)

@@ -31,6 +31,23 @@ pub proof fn room_is_where_no_block_is(heap: BitmapHeap, offset: Size, size: Siz
   contents.room_between_blocks(heap.layout, heap.maps(), offset, size, heap.region.size)
 }
 
+// README.md's rule for a region's size is enough for any capacity and granule.
+fn make_for_capacity(take region: List<u8>, granule: Int, wanted: Size) -> BitmapHeap
+    fails BadRegion {
+  claim if granule >= 1
+      and (old region).size >= wanted + wanted / (2 * granule) + 2 * granule + 512 {
+    succeeds and result.capacity() >= wanted
+  }
+
+  claim never panics
+
+  proof if granule >= 1 and region.size >= wanted + wanted / (2 * granule) + 2 * granule + 512 {
+    layout.leaves_room(region.size, granule, wanted)
+  }
+
+  BitmapHeap(region, granule)
+}
+
 // `bytes` can't have claims of its own, since it lends a place. This writes `value` at one position
 // of what it lends, and says whether there was such a position.
 fn write_in_block(edit heap: BitmapHeap, offset: Int, at: Size, value: u8) -> Bool {

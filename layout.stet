@@ -187,11 +187,13 @@ fn front_size_for(granules: Count) -> Int {
   claim never panics
   claim least_front(granules, u64(granules / 2).bit_width()) <= result <= 1 << 48
   claim granules == 0 or result >= 168
+  claim result <= granules / 3 + 340
 
   groups = granules.ceil_div(512)
   var nodes = groups.round_up(8), upper_nodes = 0
   for pass in 1..8 {
     invariant has_counted(granules.ceil_div(group_granules), pass, nodes, upper_nodes)
+    invariant has_counted_few(granules.ceil_div(group_granules), pass, nodes, upper_nodes)
 
     if nodes <= 8 { break }
     nodes = (nodes / 8).round_up(8)
@@ -199,6 +201,7 @@ fn front_size_for(granules: Count) -> Int {
   }
 
   prove least_upper_nodes(granules.ceil_div(group_granules)) <= upper_nodes <= 1 << 38
+  proof upper_nodes_are_small(granules, u64(granules / 2).bit_width(), upper_nodes)
   bitmaps = 64 * groups + 8 * granules.ceil_div(64)
   bitmaps + 12 * groups.round_up(8) + (12 + 2 * u64(granules / 2).bit_width()) * upper_nodes
 }

@@ -148,7 +148,7 @@ pub proof fn are_in_order(level: Level, lower: Int, higher: Int) {
   claim edge(level, higher) - edge(level, lower) == (higher - lower) * span(level)
 }
 
-// The rest of this file shows that the tables fit in the front, whatever the heap's size.
+// What follows shows that the tables fit in the front, whatever the heap's size.
 
 // Each level has a node for each family of the one below, and the highest has just one family.
 proof fn narrows(granules: Count, level: Level) {
@@ -207,4 +207,59 @@ proof fn misses_fit(granules: Count, max_order: Order, groups: Int, upper_nodes:
     or (groups == (granules + 4095) / 4096 and has_few_upper_nodes(granules, upper_nodes, top))
 
   claim max_order * (2 * groups + 8 * (upper_nodes - groups)) <= 2 * max_order * least
+}
+
+// The rest of this file shows that the front takes about a third of a byte for each granule at
+// most.
+
+// It counts at most this many upper nodes.
+spec fn most_upper_nodes(groups: Int) -> Int {
+  if groups <= 1 {
+    0
+  } else if groups <= 8 {
+    8
+  } else if groups <= fan_out {
+    groups + 15
+  } else {
+    8 * groups / 7 + 56
+  }
+}
+
+// Each pass counts an eighth of the nodes that the last did, and some padding.
+spec fn has_counted_few(groups: Int, pass: Int, nodes: Int, upper_nodes: Int) -> Bool {
+  7 * upper_nodes + nodes <= 8 * groups + 56 * (pass - 1)
+    and upper_nodes <= most_upper_nodes(groups)
+    and (groups > fan_out or pass <= 2 or nodes <= 8)
+    and (pass != 2 or upper_nodes == nodes)
+}
+
+proof fn upper_nodes_are_small(granules: Count, max_order: Order, upper_nodes: Int) {
+  spec groups = (granules + 4095) / 4096
+
+  require max_order == u64(granules / 2).bit_width(), 0 <= upper_nodes <= most_upper_nodes(groups)
+
+  claim (12 + 2 * max_order) * upper_nodes <= if groups <= 1 { 0 } else { 245 * groups - 80 }
+
+  prove max_order <= 48 and (groups > fan_out or max_order <= 18)
+  prove (12 + 2 * max_order) * upper_nodes
+    <= (if groups <= fan_out { 48 } else { 108 }) * upper_nodes
+}
+
+pub proof fn leaves_room(region_size: Count, granule: Granule, wanted: Size) {
+  spec granules = region_size / granule
+  spec usable = granules - first_usable_in(region_size, granule)
+
+  require region_size >= wanted + wanted / (2 * granule) + 2 * granule + 512
+
+  claim usable >= 1 and usable * granule >= wanted
+
+  needed = max(wanted.ceil_div(granule), 1)
+  spare = granules - needed
+  prove wanted <= needed * granule <= wanted + granule
+  prove needed <= 2 * (wanted / (2 * granule)) + 2
+  prove spare * granule >= wanted / (2 * granule) + 513
+  prove 0 < spare <= spare * granule
+  prove front_for(granules) <= granules / 3 + 340
+  prove front_for(granules) <= spare * granule
+  prove usable >= needed
 }
