@@ -115,11 +115,13 @@ pub fn BitmapHeap.new(take region: List<u8>, granule: Int) -> BitmapHeap fails B
   proof directory.cleared(layout, layout.bitmaps(front), layout.directory(front))
   directory.note_word(edit front, layout, layout.words - 1)
 
+  heap = BitmapHeap { region, layout, free_granules: layout.granules - first }
+
   // These keep the proof quick in a program that imports the package, where none is saved.
-  prove bitmaps_in(layout, region) == layout.bitmaps(front)
-  prove every index: Size { not is_live(layout, layout.bitmaps(front), index) }
-  prove every index: Size { not is_set([], index) }
-  BitmapHeap { region, layout, free_granules: layout.granules - first }
+  prove heap.capacity() == (layout.granules - first) * granule
+  prove heap.free_bytes() == heap.capacity()
+  prove heap.has_bits([], [])
+  heap
 }
 
 // Makes a block of at least `size` bytes, and returns its offset. That's the lowest multiple of

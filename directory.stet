@@ -30,7 +30,6 @@ pub inline fn next_start(front: [u8], layout: Layout, from: Count) -> Count {
   while ahead == 0 and level < layout.top_level {
     invariant layout.has_node(level, node)
       and is_on_way(layout, maps, entries, from, level, node, ahead)
-    invariant cost.steps() <= level
     decreases layout.top_level - level
 
     proof went_up(layout, maps, entries, from, level, node)
@@ -57,7 +56,6 @@ pub inline fn next_start(front: [u8], layout: Layout, from: Count) -> Count {
     invariant ahead != 0
       and layout.has_node(level, node)
       and is_on_way(layout, maps, entries, from, level, node, ahead)
-    invariant cost.steps() <= 80 - level
     decreases level
 
     proof went_down(layout, maps, entries, from, level, node, ahead)
@@ -116,7 +114,6 @@ pub inline fn entry(front: [u8], layout: Layout, level: Level, node: Count) -> u
   claim result == entry_at(layout, layout.bitmaps(front), layout.directory(front), level, node)
 
   if level == 0 { return start_word(front, layout, node) }
-  proof layout.places_node(level, node)
   front.load_le64(layout.entry_offset(level, node))
 }
 

@@ -27,9 +27,7 @@ pub proof fn cleared(layout: Layout, maps: [u8], entries: [u8]) {
   require has_no_start(maps, 0, layout.granules)
   claim is_true_but(layout, maps, entries, 0, layout.words - 1)
 
-  words.uniform()
   prove every index in 0..layout.words - 1 { start_bits(maps, index) == 0 } by {
-    words.lowest_bit(start_bits(maps, index))
     prove start_bits(maps, index) == 0
       or has_start(maps, 64 * index + start_bits(maps, index).trailing_zeros())
   }
@@ -76,11 +74,8 @@ pub proof fn after_flipping(
 
   others = start_bits(after, index) & ~(u64(1) << (granule % 64))
   if others != 0 {
-    words.lowest_bit(others)
-    words.with_bit(start_bits(after, index), granule % 64)
     words.uniform()
     prove has_start(after, 64 * index + others.trailing_zeros())
-    prove has_start(before, 64 * index + others.trailing_zeros())
     prove entry_at(layout, after, entries, 0, index) != 0
       and entry_at(layout, before, entries, 0, index) != 0
   }
@@ -96,7 +91,6 @@ proof fn same_word(before: [u8], after: [u8], index: Count) {
   claim now == was
 
   bit = (was ^ now).trailing_zeros()
-  prove was == now or (bit < 64 and has(was, bit) != has(now, bit)) by bits
   prove bit == 64 or has_start(after, 64 * index + bit) == has_start(before, 64 * index + bit)
 }
 
@@ -180,8 +174,6 @@ proof fn is_listed(layout: Layout, maps: [u8], entries: [u8], level: Level, gran
     has(entry_at(layout, maps, entries, level, node), bit_number(level, granule) % 64)
   }
 
-  layout.has_ancestor(level, granule)
-  locate(level, granule)
   words.uniform()
   if level > 0 {
     is_listed(layout, maps, entries, level - 1, granule)
@@ -197,7 +189,6 @@ proof fn began(layout: Layout, maps: [u8], entries: [u8], from: Count) {
   claim is_on_way(layout, maps, entries, from, 0, from / 64, bits & bits_from(from % 64))
 
   words.bitwise(bits, bits_from(from % 64))
-  prove every granule: Size { node_at(0, granule) == granule / 64 }
 }
 
 proof fn went_up(
@@ -219,7 +210,6 @@ proof fn went_up(
 
   layout.has_parents(level)
   locate(level, from)
-  words.uniform()
   words.bitwise(bits, bits_above(node % fan_out))
   prove every granule in from..layout.granules {
     if has_start(maps, granule) {
@@ -251,8 +241,6 @@ proof fn went_on(
     has_no_start(maps, from, layout.granules)
   }
 
-  is_listed(layout, maps, entries, level, from)
-  words.uniform()
   prove every granule in from..layout.granules {
     if has_start(maps, granule) {
       layout.has_node(level, node_at(level, granule))

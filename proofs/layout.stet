@@ -233,16 +233,13 @@ spec fn has_counted_few(groups: Int, pass: Int, nodes: Int, upper_nodes: Int) ->
     and (pass != 2 or upper_nodes == nodes)
 }
 
+// A group's share of the front is 1365 bytes. Its bitmaps take 1024, and its other tables 96.
 proof fn upper_nodes_are_small(granules: Count, max_order: Order, upper_nodes: Int) {
   spec groups = (granules + 4095) / 4096
 
   require max_order == u64(granules / 2).bit_width(), 0 <= upper_nodes <= most_upper_nodes(groups)
 
   claim (12 + 2 * max_order) * upper_nodes <= if groups <= 1 { 0 } else { 245 * groups - 80 }
-
-  prove max_order <= 48 and (groups > fan_out or max_order <= 18)
-  prove (12 + 2 * max_order) * upper_nodes
-    <= (if groups <= fan_out { 48 } else { 108 }) * upper_nodes
 }
 
 pub proof fn leaves_room(region_size: Count, granule: Granule, wanted: Size) {
@@ -254,12 +251,11 @@ pub proof fn leaves_room(region_size: Count, granule: Granule, wanted: Size) {
   claim usable >= 1 and usable * granule >= wanted
 
   needed = max(wanted.ceil_div(granule), 1)
-  spare = granules - needed
   prove wanted <= needed * granule <= wanted + granule
-  prove needed <= 2 * (wanted / (2 * granule)) + 2
-  prove spare * granule >= wanted / (2 * granule) + 513
-  prove 0 < spare <= spare * granule
-  prove front_for(granules) <= granules / 3 + 340
-  prove front_for(granules) <= spare * granule
-  prove usable >= needed
+
+  // The other granules have half a byte for each that's needed, and 512 more.
+  prove (granules - needed) * granule >= needed / 2 + 512
+
+  // That covers a third of a byte for every granule, including themselves.
+  prove front_for(granules) <= granules / 3 + 340 <= (granules - needed) * granule
 }

@@ -97,7 +97,6 @@ proof fn wrote_flags(
   claim layout.wrote_only([:summaries], before, after)
     and layout.lengths(after) == layout.lengths(before)
 
-  layout.places_lane(level, last)
   prove every at in 0..after.size {
     layout.stale_start() <= at < layout.lengths_start() or after[at] == before[at]
   }
