@@ -137,15 +137,17 @@ Free space is never written out. But a block is saved whole, with any bytes that
 3. `damaged`, if saving no heap could have written these bytes.
 
 ## Space and time
-The region holds everything but one record of under 500 bytes. Besides the two bitmaps, its front has a tree with a byte for each 64 granules, which leads a short request straight to its word, and a summary of the longest, leading and trailing free runs of each 4096 granules. In all, a large heap spends about 2.3 bits on each granule, or 1.8% with granules of 16 bytes. The smallest spends 168 bytes. layout.stet has the details.
+The region holds everything but one record of under 500 bytes. Besides the two bitmaps, its front has a tree with a byte for each 64 granules, which leads a short request straight to its word, a summary of the longest, leading and trailing free runs of each 4096 granules, and a directory of where blocks start. In all, a large heap spends about 2.3 bits on each granule, or 1.8% with granules of 16 bytes. The smallest spends 168 bytes. layout.stet has the details.
 
 Two kinds of use are slow. The times are for granules of 16 bytes.
-- **Many calls on large blocks.** A block's size isn't stored, so a call that's given an offset reads a word of each bitmap for every 64 granules in the block. `bytes` takes 1 µs on a block of 1 MiB and 60 µs on one of 64 MiB, so call it outside your loop. A block is *large* if it has 512 granules or more, which is 8 KiB here. Once a large block has been resized in place, its end is remembered, so long as no more than eight large blocks are live. A step of its growth then takes the same time however long it is, and whatever other blocks come and go. Growing eight buffers in turn to 16 MiB, 64 bytes at a time, takes 0.07 s, but growing nine takes 18 s.
+- **Many calls on large blocks.** A block's size isn't stored, so a call that's given a block's offset reads a word of each bitmap for every 64 granules in the block. `bytes` takes 1 µs on a block of 1 MiB and 60 µs on one of 64 MiB, so call it outside your loop. A block is *large* if it has 512 granules or more, which is 8 KiB here. Once a large block has been resized in place, its end is remembered, so long as no more than eight large blocks are live. A step of its growth then takes the same time however long it is, and whatever other blocks come and go. Growing eight buffers in turn to 16 MiB, 64 bytes at a time, takes 0.07 s, but growing nine takes 18 s.
 - **Aligned requests that keep getting shorter.** A summary can't rule out a gap that's long enough but badly placed. A search remembers where it failed, but a shorter request has to read those gaps again. Filling 1 GiB with blocks of up to 32 KiB, aligned to 64 KiB, takes 0.04 s smallest first and 1 s largest first.
 
-A `resize` that stays takes as long as `shrink` or `extend`. One that moves frees, allocates and copies the bytes once, which takes about 55 ns for a block of 16 bytes and 7 ms for one of 63 MiB.
+A `resize` that stays takes as long as `shrink` or `extend`. One that moves frees, allocates and copies the bytes once, which takes about 55 ns for a block of 16 bytes and 7 ms for one of 63 MiB. One that's refused with `no_room` frees the block and makes it again, so its time grows with the block too.
 
-`save` and `open` take time in proportion to the saved form's length, and a whole walk in proportion to the bitmaps'. With 2 million blocks of 16 bytes in 64 MiB, saving takes 0.04 s, opening 0.2 s and a walk 0.03 s.
+`next_block` reads at most about 80 words, however much free space it passes, and however large the live blocks that it passes. Emptying 32 MiB of 16-byte blocks, by freeing `next_block(0)` until there's none, takes 0.2 s.
+
+`save` and `open` take time in proportion to the saved form's length, and a whole walk in proportion to the number of blocks. With 2 million blocks of 16 bytes in 64 MiB, saving takes 0.04 s, opening 0.2 s and a walk 0.03 s.
 
 These are nanoseconds for each call, with granules of 16 bytes, on one core of a busy 2 GHz Xeon (the best of three runs), and they include the benchmark's own work. bench/load.stet keeps a heap 85% full of small objects. Its calls take 55 on 1 MiB, 127 on 64 MiB and 177 on 512 MiB. In bench/main.stet the heap is filled halfway, and then blocks are freed and replaced at random:
 
@@ -176,20 +178,21 @@ These hold for a heap of any size and granule, after any series of calls and wri
 - **The round trip.** What `save` wrote always opens with a region of the same size, whatever that holds. The new heap has the same granule and front, and every block at its offset with its size and its bytes, and no other block.
 - **Any bytes are safe to open.** `open` always ends, and never panics unless memory runs out. It refuses, or returns a heap that keeps all of these rules and saves as just those bytes. The refusal is `wrong_size` exactly when there are 24 bytes or more, the first four and the checksum are right, and the size differs.
 - **A region's size.** A region that's at least as large as the rule above says always makes a heap, with at least the capacity that you wanted.
-- **Walking.** `next_block` returns the lowest live block at or after the offset, and none only if there isn't one. It never panics.
+- **Walking.** `next_block` returns the lowest live block at or after the offset, and none only if there isn't one. It never panics, and its loops make at most 80 passes in all, whatever the heap's size and history.
 
-The proofs cover all that the heap remembers for speed: a remembered size always agrees with the bitmaps, and no shortcut in a search hides a free run. Your own project's first `stet prove` checks about a hundred of these claims again, which takes a minute or two.
+The proofs cover all that the heap remembers for speed: a remembered size always agrees with the bitmaps, and no shortcut in a search hides a free run or a block. Your own project's first `stet prove` checks about a hundred of these claims again, which takes a minute or two.
 
 ## What's checked at run time
 It isn't proved that the tree or a summary never *overstates* a free run. So each `allocate`, and each `resize` that moves, checks in the bitmap that its new block's granules are free, and panics if they aren't. Such a bug would stop the call, and couldn't give you a block that overlaps another or isn't the lowest.
 
-Indexes and sums that aren't proved safe are checked at run time too. Except in `open` and `next_block`, it isn't proved that these checks never fail. Only `open` is proved to end.
+Indexes and sums that aren't proved safe are checked at run time too. Except in making a heap, `open` and `next_block`, it isn't proved that these checks never fail. Only `open` and `next_block` are proved to end.
 
 ## What's only tested
 - That the tree and the summaries are exact, so that `allocate` and `resize` don't panic and `longest_free` is right. After each of a series of generated calls, all that a heap remembers is compared with its blocks, on trees of up to four levels.
-- That a search remembers each stretch where it failed. No claim limits how long a call takes.
+- That a search remembers each stretch where it failed. No claim limits the work of any call but `next_block`.
+- That growing a large block in small steps is quick. It's proved that the heap's list of large blocks drops one only when it's told to, or to make room for a ninth. That each resize in place adds its block to the list is only tested, and so is the time (test/long_loops.sh).
 - That a `resize` that moves doesn't clear the rest of the block.
 - Just how large the front is, and so exactly what `capacity` returns and which regions are `too_small`.
 - That an opened heap's summaries are exact too, so that it answers every later call as the saved one would have, and that two heaps with the same blocks and contents save alike.
-- That the built code agrees with a plain list of blocks, on generated calls, with trees of up to five levels (tests/, test/tall.stet). Heaps of 64 MiB (test/) and 9 GiB (slow/) are checked against known answers.
+- That the built code agrees with a plain list of blocks, on generated calls, with trees of up to five levels (tests/, test/tall.stet). Heaps of 32 MiB to 1 GiB (test/) and 9 GiB (slow/) are checked against known answers.
 - That a project which imports the package can build and prove the examples above. The gate doesn't run slow/importer.sh, so run it after changing a proof.
