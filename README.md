@@ -178,7 +178,7 @@ These hold for a heap of any size and granule, after any series of calls and wri
 - **The round trip.** What `save` wrote always opens with a region of the same size, whatever that holds. The new heap has the same granule and front, and every block at its offset with its size and its bytes, and no other block.
 - **Any bytes are safe to open.** `open` always ends, and never panics unless memory runs out. It refuses, or returns a heap that keeps all of these rules and saves as just those bytes. The refusal is `wrong_size` exactly when there are 24 bytes or more, the first four and the checksum are right, and the size differs.
 - **A region's size.** A region that's at least as large as the rule above says always makes a heap, with at least the capacity that you wanted.
-- **Walking.** `next_block` returns the lowest live block at or after the offset, and none only if there isn't one. It never panics, and its loops make at most 80 passes in all, whatever the heap's size and history.
+- **Walking.** `next_block` returns the lowest live block at or after the offset, and none only if there isn't one. It always ends, and never panics.
 
 The proofs cover all that the heap remembers for speed: a remembered size always agrees with the bitmaps, and no shortcut in a search hides a free run or a block. Your own project's first `stet prove` checks about a hundred of these claims again, which takes a minute or two.
 
@@ -189,7 +189,8 @@ Indexes and sums that aren't proved safe are checked at run time too. Except in 
 
 ## What's only tested
 - That the tree and the summaries are exact, so that `allocate` and `resize` don't panic and `longest_free` is right. After each of a series of generated calls, all that a heap remembers is compared with its blocks, on trees of up to four levels.
-- That a search remembers each stretch where it failed. No claim limits the work of any call but `next_block`.
+- That a search remembers each stretch where it failed. No claim limits how long a call takes.
+- That `next_block` is quick. It's proved that the directory which leads it marks just the stretches in which a block starts, but its time is only tested (test/long_loops.sh).
 - That growing a large block in small steps is quick. It's proved that the heap's list of large blocks drops one only when it's told to, or to make room for a ninth. That each resize in place adds its block to the list is only tested, and so is the time (test/long_loops.sh).
 - That a `resize` that moves doesn't clear the rest of the block.
 - Just how large the front is, and so exactly what `capacity` returns and which regions are `too_small`.

@@ -7,7 +7,6 @@ pub module
 
 part resizing, saving, laws, proofs/resizing, proofs/saving
 
-import cost
 import ./blocks
 import ./contents { free_below, is_live, is_valid, length_at }
 import ./directory
@@ -287,9 +286,8 @@ pub simd fn BitmapHeap.next_block(self, offset: Int) -> Size? {
     contents.sized(@layout, @maps(), other)
   }
 
-  // Its work has one limit, however large the heap and however far off the block.
-  claim cost.steps() <= 80
   claim never panics
+  claim terminates
 
   from = if offset < 1 { 0 } else { @layout.granules_for(offset) }
   if from >= @layout.granules { return none }

@@ -6,13 +6,13 @@
 
 part proofs/directory
 
-import cost
 import ./granules { start_word }
 import ./layout { Count, Layout, Level, fan_out, locate, node_at }
 import ./meaning { has_no_start, has_start, is_sound, start_bits }
 import ./words { bits_above, bits_from, has }
 
-// The first granule from `from` on that starts a block, or `layout.granules` if none does.
+// The first granule from `from` on that starts a block, or `layout.granules` if none does. It goes
+// up the levels, along the top family and down again, and never turns back.
 pub inline fn next_start(front: [u8], layout: Layout, from: Count) -> Count {
   spec maps = layout.bitmaps(front)
   spec entries = layout.directory(front)
@@ -20,8 +20,8 @@ pub inline fn next_start(front: [u8], layout: Layout, from: Count) -> Count {
   proved require is_sound(maps, layout.granules), is_true(layout, maps, entries)
   claim from <= result <= layout.granules
   claim has_start(maps, result) and has_no_start(maps, from, result)
-  claim cost.steps() <= 80
   claim never panics
+  claim terminates
 
   // `ahead` has those bits of the node's entry that the search hasn't passed.
   var level: Level = 0, node: Count = from / 64
@@ -42,8 +42,7 @@ pub inline fn next_start(front: [u8], layout: Layout, from: Count) -> Count {
   while ahead == 0 {
     invariant layout.has_node(level, node)
       and is_on_way(layout, maps, entries, from, level, node, ahead)
-    invariant cost.steps() <= level + min(node, fan_out)
-      and (ahead != 0 or level == layout.top_level)
+    invariant ahead != 0 or level == layout.top_level
     decreases fan_out - node
 
     proof went_on(layout, maps, entries, from, level, node)

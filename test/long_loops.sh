@@ -19,4 +19,5 @@ run empty_opened_heap
 run ask_in_new_heap
 run ask_in_used_heap
 run ask_across_free_space
+run ask_across_drawn_stretches
 exit $status

@@ -2,6 +2,7 @@
 // a block's bits, or a free stretch's. The argument names the one to run, and test/long_loops.sh
 // limits its time.
 import bitmapheap { BitmapHeap }
+import random { Rng }
 
 fn check(what: Str, actual: Int?, expected: Int?) {
   if actual != expected {
@@ -124,6 +125,49 @@ fn ask_across_free_space() {
   }
 }
 
+type Clearing = free_upward | free_downward | free_shuffled | shrink | move
+
+// Gets the blocks out of their stretch, or leaves just 16 bytes of the first at its start.
+fn clear(edit heap: BitmapHeap, take blocks: List<Size>, how: Clearing, edit rng: Rng) {
+  match how {
+    :free_upward => {}
+    :free_downward => blocks.reverse()
+    :free_shuffled => rng.shuffle(edit blocks)
+    :shrink => {
+      for block in blocks[1..] { heap.free(block) }
+      heap.extend(blocks[0], blocks[blocks.size - 1] - blocks[0])
+      return heap.shrink(blocks[0], 16)
+    }
+    :move => {
+      // Few of them are this aligned, so nearly all of them move.
+      for block in blocks { heap.free(heap.resize(block, 16, alignment: 1 << 20)) }
+      return
+    }
+  }
+
+  for block in blocks { heap.free(block) }
+}
+
+// Each round frees a long stretch in some way, at a place of its own, and then asks from inside it.
+fn ask_across_drawn_stretches() {
+  var rng = random.new(1)
+  for round in 0..40 {
+    var heap = new_heap(rng.between(64 << 20, 128 << 20))
+    _ = heap.allocate(1 + rng.below(1 << rng.below(23)))
+    largest = 1 << rng.between(10, 22)
+    var blocks = List<Size>()
+    while heap.free_bytes() > 8 << 20 { blocks.push(heap.allocate(rng.between(1, largest))) }
+    (start, end) = (blocks[0], heap.allocate(16))
+    if rng.below(2) == 0 { heap.free(end) }
+    expected = if heap.size_of(end) is none { none } else { some(end) }
+
+    clear(edit heap, blocks, Clearing.all[round % Clearing.all.size], edit rng)
+    for _ in 0..50_000 {
+      check("the next block", heap.next_block(rng.between(start + 1, end)), expected)
+    }
+  }
+}
+
 fn main() {
   [name] = Env.args() else panic("name one loop")
   match name {
@@ -135,6 +179,7 @@ fn main() {
     "ask_in_new_heap" => ask_past_last_block(was_used: false)
     "ask_in_used_heap" => ask_past_last_block(was_used: true)
     "ask_across_free_space" => ask_across_free_space()
+    "ask_across_drawn_stretches" => ask_across_drawn_stretches()
     else => panic("there's no such loop")
   }
 }
