@@ -190,10 +190,10 @@ Indexes and sums that aren't proved safe are checked at run time too. Except in 
 ## What's only tested
 - That the tree and the summaries are exact, so that `allocate` and `resize` don't panic and `longest_free` is right. After each of a series of generated calls, all that a heap remembers is compared with its blocks, on trees of up to four levels.
 - That a search remembers each stretch where it failed. No claim limits how long a call takes.
-- That `next_block` is quick. It's proved that the directory which leads it marks just the stretches in which a block starts, but its time is only tested (test/long_loops.sh).
-- That growing a large block in small steps is quick. It's proved that the heap's list of large blocks drops one only when it's told to, or to make room for a ninth. That each resize in place adds its block to the list is only tested, and so is the time (test/long_loops.sh).
+- That `next_block` is quick. It's proved that the directory which leads it marks just the stretches in which a block starts, but its time is only tested (test/stress.sh).
+- That growing a large block in small steps is quick. It's proved that the heap's list of large blocks drops one only when it's told to, or to make room for a ninth. That each resize in place adds its block to the list is only tested, and so is the time (test/stress.sh).
 - That a `resize` that moves doesn't clear the rest of the block.
 - Just how large the front is, and so exactly what `capacity` returns and which regions are `too_small`.
 - That an opened heap's summaries are exact too, so that it answers every later call as the saved one would have, and that two heaps with the same blocks and contents save alike.
-- That the built code agrees with a plain list of blocks, on generated calls, with trees of up to five levels (tests/, test/tall.stet). Heaps of 32 MiB to 1 GiB (test/) and 9 GiB (slow/) are checked against known answers.
+- That the built code agrees with a plain list of blocks, on generated calls, with trees of up to five levels (test/). Heaps of 32 MiB to 1 GiB (stress/) and 9 GiB (slow/) are checked against known answers.
 - That a project which imports the package can build and prove the examples above. The gate doesn't run slow/importer.sh, so run it after changing a proof.

@@ -1,13 +1,10 @@
 // Past 2^30 granules the tree is too high for the short ways, and past 2^32 a length doesn't fit a
 // u32. This needs 10 GiB of memory.
 import bitmapheap { BitmapHeap }
+import /test/helpers { check }
 
 const boundary = 1 << 33
 const region_size = boundary + (1 << 30) + 77
-
-fn check(what: Str, actual: Int, expected: Int) {
-  if actual != expected { panic("{what} is {actual}, and should be {expected}") }
-}
 
 fn main() {
   var heap = BitmapHeap(List.filled(region_size, u8(0)), 1)

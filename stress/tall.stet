@@ -2,7 +2,8 @@
 // Each has code of its own, and is too large for a test that isn't optimized. This needs 1.2 GiB.
 import bitmapheap { BitmapHeap }
 import random { Rng }
-import /tests/plain { PlainHeap }
+import /test/helpers { check }
+import /test/plain { PlainHeap }
 
 const rounds = 6
 const calls_per_round = 4000
@@ -13,12 +14,6 @@ type Trial {
   rng: Rng = random.new(1),
   // The blocks that may be freed or resized.
   loose: List<Int> = [],
-}
-
-fn check(what: Str, actual: Int?, expected: Int?) {
-  if actual != expected {
-    panic("{what} is {actual else -1}, and should be {expected else -1}")
-  }
 }
 
 fn Trial.allocate(edit self, size: Int, alignment: Int) -> Int? {
@@ -117,7 +112,7 @@ fn run(region_size: Size, edges: [Int]) {
 }
 
 // The edges are between nodes of each level.
-fn main() {
+pub fn compare_trees() {
   run(4 << 24, [(2 << 24) - (1 << 18), 2 << 24, (5 << 23) + 4096, 3 << 24, (7 << 23) + 64])
   run((1 << 30) + (2 << 24) + 77, [
     (1 << 29) + 4096,

@@ -1,16 +1,12 @@
 // Takes a heap of four million granules, with a tree of three levels, through calls whose
 // answers are known. A search that read the crowded stretches would take minutes over them.
-import bitmapheap { BitmapHeap }
+import /test/helpers { check, heap_of }
 
 const region_size = 64 << 20
 const granule = 16
 
-fn check(what: Str, actual: Int, expected: Int) {
-  if actual != expected { panic("{what} is {actual}, and should be {expected}") }
-}
-
-fn main() {
-  var heap = BitmapHeap(List.filled(region_size, u8(0xa5)), granule)
+pub fn search() {
+  var heap = heap_of(region_size, granule)
   first = region_size - heap.capacity()
   aligned = first.round_up(64)
 
@@ -35,5 +31,5 @@ fn main() {
 
   for offset in first..region_size by granule { heap.free(offset) }
   check("a block of the whole capacity", heap.allocate(heap.capacity()), first)
-  check("its size", heap.size_of(first) else panic("it isn't live"), heap.capacity())
+  check("its size", heap.size_of(first), heap.capacity())
 }

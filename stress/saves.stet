@@ -1,33 +1,27 @@
 // Saves, opens and walks heaps of 64 MiB. If any of those read a stretch of the bitmaps once for
 // each block, it would take many minutes.
 import bitmapheap { BitmapHeap }
+import /test/helpers { check, dirty_region, heap_of, live_bytes }
 
 const region_size = 64 << 20
-
-fn check(what: Str, actual: Int, expected: Int) {
-  if actual != expected { panic("{what} is {actual}, and should be {expected}") }
-}
-
-fn dirty_region() -> List<u8> { List.filled(region_size, u8(0xa5)) }
 
 fn color(offset: Int) -> u8 { u8(offset % 251) }
 
 fn add_block(edit heap: BitmapHeap, size: Int, alignment: Int = 1) -> Size {
   offset = heap.allocate(size, alignment)
-  edit block = heap.bytes(offset) else panic("the block isn't live")
-  block.fill(color(offset))
+  live_bytes(edit heap, offset).fill(color(offset))
   offset
 }
 
 fn full_heap(granule: Int) -> BitmapHeap {
-  var heap = BitmapHeap(dirty_region(), granule)
+  var heap = heap_of(region_size, granule)
   while heap.free_bytes() > 0 { _ = add_block(edit heap, granule) }
   heap
 }
 
 fn reopened(heap: BitmapHeap) -> BitmapHeap {
   saved = heap.save()
-  opened = BitmapHeap.open(saved, dirty_region())
+  opened = BitmapHeap.open(saved, dirty_region(region_size))
   if opened.save() != saved { panic("an opened heap saves as other bytes") }
   opened
 }
@@ -36,7 +30,7 @@ fn reopened(heap: BitmapHeap) -> BitmapHeap {
 fn walk_and_free(edit heap: BitmapHeap, size: Int) -> Int {
   var count = 0, from = 0
   while heap.next_block(from) is some(offset) {
-    block = heap.bytes(offset) else panic("the block isn't live")
+    block = live_bytes(heap, offset)
     check("a block's bytes that are as written", block.count(byte => byte == color(offset)), size)
     heap.free(offset)
     count += 1
@@ -47,7 +41,7 @@ fn walk_and_free(edit heap: BitmapHeap, size: Int) -> Int {
   count
 }
 
-fn every_other_block() {
+pub fn every_other_block() {
   var heap = full_heap(16)
   first = heap.next_block(0) else panic("there's no block")
   check("the first block", first, 1_212_736)
@@ -63,14 +57,14 @@ fn every_other_block() {
 }
 
 // This is the most blocks that the region can have, and they're all in one occupied run.
-fn tiny_blocks() {
+pub fn tiny_blocks() {
   var heap = reopened(full_heap(1))
   check("the tiny blocks that a walk meets", walk_and_free(edit heap, 1), heap.capacity())
 }
 
 // The tree has four levels, and these blocks cross the edges of its highest nodes.
-fn far_apart_blocks() {
-  var heap = BitmapHeap(dirty_region(), 1)
+pub fn far_apart_blocks() {
+  var heap = heap_of(region_size, 1)
   offsets = List.filled_by(2, _ => add_block(edit heap, (16 << 20) + 1, alignment: 4 << 20))
 
   var opened = reopened(heap)
@@ -87,10 +81,4 @@ fn far_apart_blocks() {
     walk_and_free(edit opened, (16 << 20) + 1),
     offsets.size,
   )
-}
-
-fn main() {
-  every_other_block()
-  tiny_blocks()
-  far_apart_blocks()
 }

@@ -1,14 +1,8 @@
 // Loops of millions of quick calls on large heaps. Each would take far longer if a call read all of
-// a block's bits, or a free stretch's. The argument names the one to run, and test/long_loops.sh
-// limits its time.
+// a block's bits, or a free stretch's.
 import bitmapheap { BitmapHeap }
 import random { Rng }
-
-fn check(what: Str, actual: Int?, expected: Int?) {
-  if actual != expected {
-    panic("{what} is {actual else -1}, and should be {expected else -1}")
-  }
-}
+import /test/helpers { check }
 
 fn new_heap(region_size: Size) -> BitmapHeap {
   BitmapHeap(List.filled(region_size, u8(0)), granule: 16)
@@ -22,7 +16,7 @@ fn use_scratch(edit heap: BitmapHeap, expected: Int) {
   heap.free(scratch)
 }
 
-fn one_buffer(by_resizing: Bool) {
+pub fn one_buffer(by_resizing: Bool) {
   var heap = new_heap(192 << 20)
   (hole, buffer) = (3_644_336, 3_660_720)
   check("the first block", heap.allocate(16_384), hole)
@@ -42,7 +36,7 @@ fn one_buffer(by_resizing: Bool) {
   check("the buffer's size", heap.size_of(buffer), 134_217_728)
 }
 
-fn seven_buffers() {
+pub fn seven_buffers() {
   var heap = new_heap(256 << 20)
   hole = 4_868_320
   check("the first block", heap.allocate(16_384), hole)
@@ -83,13 +77,13 @@ fn free_all_from(edit heap: BitmapHeap, from: Int, lowest: Int, step: Int) -> In
   count
 }
 
-fn empty_full_heap() {
+pub fn empty_full_heap() {
   var heap = full_heap()
   check("the blocks freed", free_all_from(edit heap, 0, first_in_32_mib, step: 16), 2_059_341)
   check("what's free", heap.free_bytes(), 32_949_456)
 }
 
-fn empty_opened_heap() {
+pub fn empty_opened_heap() {
   var heap = full_heap()
   for offset in first_in_32_mib + 16..(32 << 20) by 32 { heap.free(offset) }
   heap = BitmapHeap.open(heap.save(), List.filled(32 << 20, u8(0xa5)))
@@ -102,7 +96,7 @@ fn empty_opened_heap() {
 
 const first_in_1_gib = 19_548_672
 
-fn ask_past_last_block(was_used: Bool) {
+pub fn ask_past_last_block(was_used: Bool) {
   var heap = new_heap(1 << 30)
   if was_used { heap.free(heap.allocate(heap.capacity())) }
   for block in first_in_1_gib..=35_548_656 by 16 {
@@ -111,7 +105,7 @@ fn ask_past_last_block(was_used: Bool) {
   }
 }
 
-fn ask_across_free_space() {
+pub fn ask_across_free_space() {
   var heap = new_heap(1 << 30)
   last = 1_073_741_808
   check("the first block", heap.allocate(1_054_193_136), first_in_1_gib)
@@ -149,7 +143,7 @@ fn clear(edit heap: BitmapHeap, take blocks: List<Size>, how: Clearing, edit rng
 }
 
 // Each round frees a long stretch in some way, at a place of its own, and then asks from inside it.
-fn ask_across_drawn_stretches() {
+pub fn ask_across_drawn_stretches() {
   var rng = random.new(1)
   for round in 0..40 {
     var heap = new_heap(rng.between(64 << 20, 128 << 20))
@@ -165,21 +159,5 @@ fn ask_across_drawn_stretches() {
     for _ in 0..50_000 {
       check("the next block", heap.next_block(rng.between(start + 1, end)), expected)
     }
-  }
-}
-
-fn main() {
-  [name] = Env.args() else panic("name one loop")
-  match name {
-    "extend_one_buffer" => one_buffer(by_resizing: false)
-    "resize_one_buffer" => one_buffer(by_resizing: true)
-    "extend_seven_buffers" => seven_buffers()
-    "empty_full_heap" => empty_full_heap()
-    "empty_opened_heap" => empty_opened_heap()
-    "ask_in_new_heap" => ask_past_last_block(was_used: false)
-    "ask_in_used_heap" => ask_past_last_block(was_used: true)
-    "ask_across_free_space" => ask_across_free_space()
-    "ask_across_drawn_stretches" => ask_across_drawn_stretches()
-    else => panic("there's no such loop")
   }
 }
