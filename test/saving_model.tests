@@ -2,58 +2,34 @@
 
 import bitmapheap { BitmapHeap }
 import random { Rng }
+import ./pair { Pair, noise }
 import ./plain { Block, PlainHeap, with_checksum }
 
-// A heap whose blocks have the bytes that `image` has at their offsets.
-type Sample { heap: BitmapHeap, plain: PlainHeap, image: List<u8> }
-
-fn noise(edit rng: Rng, size: Size) -> List<u8> { List.filled_by(size, _ => u8(rng.below(256))) }
-
 // Its bitmaps may begin and end anywhere in a byte or a word, and it may be empty or full.
-fn Sample.new(edit rng: Rng) -> Sample {
+fn random_pair(edit rng: Rng) -> Pair {
   granule = [1, 3, 8, 50, 200][rng.below(5)]
   region_size = rng.between(400, 3000)
-  heap = BitmapHeap(noise(edit rng, region_size), granule)
-  end = region_size / granule * granule
-  plain = PlainHeap { granule, first: end - heap.capacity(), end }
-  var sample = Sample { heap, plain, image: noise(edit rng, region_size) }
+  region = noise(edit rng, region_size)
+  var pair = Pair(region, granule, pattern: noise(edit rng, region_size))
 
   largest = granule << rng.below(9)
   percent_freeing = rng.below(50)
   for _ in 0..rng.below(1 << rng.below(9)) {
-    if not sample.plain.blocks.is_empty() and rng.below(100) < percent_freeing {
-      sample.free(sample.plain.blocks[rng.below(sample.plain.blocks.size)].offset)
+    if not pair.plain.blocks.is_empty() and rng.below(100) < percent_freeing {
+      pair.free(pair.pick(rng.below(pair.plain.blocks.size)))
     } else {
-      sample.allocate(
-        rng.between(1, largest),
-        if rng.below(4) == 0 { 1 << rng.below(8) } else { 1 },
-      )
+      size = rng.between(1, largest)
+      _ = pair.allocate(size, if rng.below(4) == 0 { 1 << rng.below(8) } else { 1 })
     }
   }
 
-  sample
-}
-
-fn Sample.allocate(edit self, size: Int, alignment: Int) {
-  offset = @plain.allocate(size, alignment) else return
-  expect @heap.allocate(size, alignment) == offset
-  edit block = @heap.bytes(offset) else panic("the block isn't live")
-  block.copy_from(@image[offset..offset + block.size])
-}
-
-fn Sample.free(edit self, offset: Int) {
-  expect @plain.free(offset)
-  @heap.free(offset)
-}
-
-fn Sample.bytes_of(self, block: Block) -> List<u8> {
-  copy @image[block.offset..block.offset + block.size]
+  pair
 }
 
 test "a heap saves as the plain one does, which knows nothing of its history" (seed: u32) {
   var rng = random.new(seed)
-  sample = Sample(edit rng)
-  expect sample.heap.save() == sample.plain.save(sample.image.size, block => sample.bytes_of(block))
+  pair = random_pair(edit rng)
+  expect pair.heap.save() == pair.plain.save(pair.region_size, block => pair.bytes_of(block))
 }
 
 // The blocks that a form's bitmaps have, read a bit at a time and with no checks.
@@ -75,12 +51,12 @@ fn is_set(bytes: [u8], bit: Int) -> Bool { ((bytes[bit / 8] >> (bit % 8)) & 1) =
 // Flips up to three granules' bits, in either bitmap or both, and mostly near the ends of the part
 // that blocks can have. The contents and the checksum are made to match, so only the bits are
 // wrong.
-fn Sample.forge(self, edit rng: Rng) -> List<u8> {
-  granule = @plain.granule
-  size = (@plain.end / granule).ceil_div(8)
-  var form = copy @heap.save()[..20 + 2 * size]
+fn forge(pair: Pair, edit rng: Rng) -> List<u8> {
+  granule = pair.plain.granule
+  size = (pair.plain.end / granule).ceil_div(8)
+  var form = copy pair.heap.save()[..20 + 2 * size]
   for _ in 0..rng.below(4) {
-    near = [@plain.first / granule, @plain.end / granule, rng.below(8 * size)][rng.below(3)]
+    near = [pair.plain.first / granule, pair.plain.end / granule, rng.below(8 * size)][rng.below(3)]
     index = (near + rng.between(-2, 2)).floor_mod(8 * size)
     maps = rng.between(1, 3)
     if maps != 1 { form[20 + index / 8] ^= u8(1) << (index % 8) }
@@ -95,11 +71,11 @@ test "a forged form opens just if a plain heap saves as it, and has that heap's 
   seed: u32,
 ) {
   var rng = random.new(seed)
-  sample = Sample(edit rng)
-  (region_size, granule) = (sample.image.size, sample.plain.granule)
-  forged = sample.forge(edit rng)
+  pair = random_pair(edit rng)
+  (region_size, granule) = (pair.region_size, pair.plain.granule)
+  forged = forge(pair, edit rng)
   blocks = marked_blocks(forged, region_size / granule, granule)
-  plain = PlainHeap { ..sample.plain, blocks: blocks.filter(it => it.offset >= sample.plain.first) }
+  plain = PlainHeap { ..pair.plain, blocks: blocks.filter(it => it.offset >= pair.plain.first) }
 
   var at = 20 + 2 * (region_size / granule).ceil_div(8)
   resaved = plain.save(region_size, block => {
@@ -123,11 +99,11 @@ test "a form with any byte replaced is refused, or opens as a heap that saves as
   byte: u8,
 ) {
   var rng = random.new(seed)
-  sample = Sample(edit rng)
-  var form = sample.heap.save()
+  pair = random_pair(edit rng)
+  var form = pair.heap.save()
   form.truncate(form.size - 4)
   form[rng.below(min(form.size, 1 << rng.between(4, 12)))] = byte
   form = with_checksum(form)
-  heap = BitmapHeap.open(form, noise(edit rng, sample.image.size)) catch _ { return }
+  heap = BitmapHeap.open(form, noise(edit rng, pair.region_size)) catch _ { return }
   expect heap.save() == form
 }
