@@ -2,7 +2,7 @@
 // a block's bits, or a free stretch's.
 import bitmapheap { BitmapHeap }
 import random { Rng }
-import /test/helpers { check }
+import /test/helpers { check, dirty_region }
 
 fn new_heap(region_size: Size) -> BitmapHeap {
   BitmapHeap(List.filled(region_size, u8(0)), granule: 16)
@@ -86,7 +86,7 @@ pub fn empty_full_heap() {
 pub fn empty_opened_heap() {
   var heap = full_heap()
   for offset in first_in_32_mib + 16..(32 << 20) by 32 { heap.free(offset) }
-  heap = BitmapHeap.open(heap.save(), List.filled(32 << 20, u8(0xa5)))
+  heap = BitmapHeap.open(heap.save(), dirty_region(32 << 20))
 
   freed = free_all_from(edit heap, 604_977, first_in_32_mib + 32, step: 32)
   check("the blocks freed", freed, 1_029_670)

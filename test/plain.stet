@@ -31,7 +31,7 @@ pub fn PlainHeap.free(edit self, offset: Int) -> Bool {
 
 // Gives a live block a new size, if there's room for that where it is.
 pub fn PlainHeap.resize_in_place(edit self, offset: Int, size: Int) -> Bool {
-  place = @place_of(offset) else panic("the block isn't live")
+  place = @live_place(offset)
   rounded = size.round_up(@granule)
   if rounded > @blocks[place].size + @gap_before(place + 1).size { return false }
   @blocks[place].size = rounded
@@ -43,7 +43,7 @@ pub fn PlainHeap.resize(edit self, offset: Int, size: Int, alignment: Int) -> In
   if offset % alignment == 0 and @resize_in_place(offset, size) { return offset }
 
   var trial = copy self
-  if not trial.free(offset) { panic("the block isn't live") }
+  _ = trial.blocks.remove(@live_place(offset))
   moved = try trial.allocate(size, alignment)
   self = trial
   moved
@@ -86,6 +86,10 @@ fn set_bit(edit map: [u8], bit: Int) { map[bit / 8] |= u8(1) << (bit % 8) }
 
 fn PlainHeap.place_of(self, offset: Int) -> Int? {
   @blocks.find_where(block => block.offset == offset)
+}
+
+fn PlainHeap.live_place(self, offset: Int) -> Int {
+  @place_of(offset) else panic("the plain heap has no block at {offset}")
 }
 
 // The free bytes before the block at `place` in the list, or after the last block.

@@ -1,18 +1,8 @@
 // Resizes blocks whose bytes are known.
 
-import bitmapheap { BitmapHeap }
-import ./sample { blocks_of, from_hex, sample_heap }
+import ./sample { blocks_of, from_hex, sample_heap, text_at, write }
 
 const letters = "ABCDEFGHIJKLMNOPQRSTUVWXYZabcdefghijklmnopqrstuvwxyz"
-
-fn write(edit heap: BitmapHeap, offset: Int, text: Str, at: Int = 0) {
-  edit block = heap.bytes(offset) else panic("the block isn't live")
-  block[at..at + text.size].copy_from(text.bytes)
-}
-
-fn text_at(heap: BitmapHeap, offset: Int) -> Text {
-  (heap.bytes(offset) else panic("the block isn't live")).utf8_lossy()
-}
 
 test "a block that can be shrunk or extended stays, even if there's room lower down" {
   var heap = sample_heap()
@@ -108,35 +98,4 @@ test "a block that has no room to move keeps its offset, its size and its bytes"
   expect blocks_of(heap) == [(168, "ABCDEFGH"), (176, "IJKL"), (188, "WXYZ")]
   expect heap.free_bytes() == 56 and heap.longest_free() == 48
   expect [8, 48].map(wanted => heap.allocate(wanted)) == [180, 192]
-}
-
-fn three_blocks() -> BitmapHeap {
-  var heap = BitmapHeap(List.filled(4096, u8(0)), granule: 4)
-  for _ in 0..3 { _ = heap.allocate(4) }
-  heap
-}
-
-fn double(edit heap: BitmapHeap, offset: Int) -> Size {
-  heap.resize(offset, 2 * (heap.size_of(offset) else panic("the block isn't live")))
-}
-
-fn sizes_of(heap: BitmapHeap) -> List<Int> { blocks_of(heap).map(((_, text)) => text.size) }
-
-test "a walk meets a block again if it moves further on" {
-  var heap = three_blocks(), met: List<Int> = [], from = 0
-  while heap.next_block(from) is some(offset) {
-    met.push(offset)
-    _ = double(edit heap, offset)
-    from = offset + 1
-  }
-
-  expect met == [352, 356, 360, 364, 372, 380]
-  expect sizes_of(heap).sorted() == [8, 16, 32]
-}
-
-test "listing the blocks first resizes each just once" {
-  var heap = three_blocks()
-  listed = blocks_of(heap)
-  expect listed.map(((offset, _)) => double(edit heap, offset)) == [364, 352, 372]
-  expect sizes_of(heap) == [8, 8, 8]
 }

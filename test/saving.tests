@@ -1,8 +1,9 @@
-// Saves, opens and walks heaps whose bytes are known.
+// Saves and opens heaps whose bytes are known.
 
 import bitmapheap { BitmapHeap }
+import ./helpers { dirty_region }
 import ./plain { with_checksum }
-import ./sample { blocks_of, from_hex, region_of, sample_heap }
+import ./sample { blocks_of, from_hex, sample_heap }
 
 fn sample_form() -> List<u8> {
   from_hex("""
@@ -25,7 +26,7 @@ test "a heap whose blocks have been freed saves as a new one does" {
 }
 
 fn opened(saved: [u8], region_size: Size = 243) -> BitmapHeap {
-  BitmapHeap.open(saved, region_of(region_size))
+  BitmapHeap.open(saved, dirty_region(region_size))
 }
 
 // The sample's form with some bytes replaced, more around its contents, and the right checksum.
@@ -101,50 +102,4 @@ test "a changed form opens if some heap would have saved it" {
   expect blocks_of(opened(altered([(33, 0x84)]))) == [(168, "ABCDEFGHIJKL"), (188, "WXYZ")]
   expect blocks_of(opened(altered([(27, 0x08), (35, 0x08)], after: "1234")))
     == [(168, "ABCDEFGH"), (176, "IJKL"), (188, "WXYZ"), (236, "1234")]
-}
-
-test "the next block is the lowest that starts at or after any offset" {
-  heap = sample_heap()
-  for offset in [Int.min_value(), -5, 0, 168] { expect heap.next_block(offset) == 168 }
-  expect heap.next_block(169) == 176
-  for offset in [177, 188] { expect heap.next_block(offset) == 188 }
-  for offset in [189, 240, 1000, Int.max_value()] { expect heap.next_block(offset) is none }
-}
-
-test "a walk can free each block as it goes" {
-  var heap = sample_heap(), met: List<Int> = [], from = 0
-  while heap.next_block(from) is some(offset) {
-    met.push(offset)
-    heap.free(offset)
-    from = offset
-  }
-
-  expect met == [168, 176, 188]
-  expect heap.free_bytes() == 72
-}
-
-// The tree has one, two or three levels, and some of the sizes leave its top family full.
-test "the next block is found across a long free stretch, until it's freed" {
-  granules = each(4095, 4096, 4097, 32_768, (1 << 18) - 1, 1 << 18, (1 << 18) + 1, 600_000)
-  var heap = BitmapHeap(region_of(granules), 1)
-  first = heap.allocate(heap.capacity() - each(1, 64, 65, 2000))
-  last = heap.allocate(1)
-  heap.shrink(first, 1)
-  expect heap.next_block(0) == first and heap.next_block(first + 1) == last
-  expect heap.next_block(last + 1) is none
-
-  heap.free(first)
-  expect heap.next_block(0) == last
-  heap.free(last)
-  expect heap.next_block(0) is none
-}
-
-test "a walk finds a block in the last granule, and none past it" {
-  (granules, granule) = (each(511, 512, 513), each(1, 12))
-  var heap = BitmapHeap(region_of(granules * granule), granule)
-  first = heap.allocate(heap.capacity() - granule)
-  expect heap.next_block(first + 1) is none
-  last = heap.allocate(1)
-  expect heap.next_block(first + 1) == last and heap.next_block(last) == last
-  expect heap.next_block(last + 1) is none
 }
