@@ -1,7 +1,7 @@
 // Where `allocate` puts a block.
 
 import bitmapheap { BitmapHeap }
-import ./helpers { heap_of }
+import ./helpers { heap_of, live_bytes }
 
 // Fills a heap with blocks of one granule, and then frees those that `is_free` picks by number.
 fn heap_with_holes(granules: Size, granule: Int, is_free: fn(Int) -> Bool) -> BitmapHeap {
@@ -90,11 +90,20 @@ test "a hole that one request passed over is still found by a smaller or less al
   expect heap.allocate(8) == 101 * 8
 }
 
-test "freeing a group's first granule makes a fit that starts in the group before" {
+test "freeing a word's first granule makes a fit that starts in the word before" {
   var heap = heap_with_holes(2048, 8, index => index is 510..=511 | 600..=700)
   expect heap.allocate(24) == 600 * 8
   heap.free(512 * 8)
   expect heap.allocate(24) == 510 * 8
+}
+
+// A group has 4096 granules.
+test "freeing a group's first granule makes a fit that starts in the group before" {
+  var heap = heap_with_holes(8192, 8, index => index is 4094..=4095 | 5000..=5002)
+  expect heap.allocate(24) == 40_000
+  heap.free(32_768)
+  expect heap.allocate(24) == 32_752
+  expect heap.free_bytes() == 0
 }
 
 test "a stretch where an aligned request failed is searched again for a shorter one, or after a free" {
@@ -147,7 +156,8 @@ test "freeing a block forgets the misses of a group that it covered whole" {
   expect heap.allocate(1, alignment: 16_384) == 16_384
 }
 
-test "a miss that's too long to record doesn't hide a shorter fit" {
+// Cut down to a u16, as a group's misses are, it would read as a miss of one granule.
+test "a miss of 65,537 granules doesn't hide a shorter fit" {
   var heap = heap_of(300_000, 1)
   block = heap.allocate(1)
   heap.extend(block, 200_000 - block)
@@ -162,4 +172,26 @@ test "an alignment applies to the offset, whatever the granule" {
   expect heap.allocate(1, alignment: 16) == 68 * 12
   expect heap.allocate(1, alignment: 1024) == 256 * 12
   expect heap.allocate(1, alignment: 4) == 65 * 12
+}
+
+test "a granule that isn't a power of two gives some of an alignment, and not the rest" {
+  var heap = heap_of(10_999, 1000)
+  expect heap.capacity() == 9000
+  expect heap.allocate(1, alignment: 16) == 2000
+  expect heap.allocate(1, alignment: 8) == 1000
+  expect heap.allocate(1001, alignment: 32) == 4000
+  expect heap.allocate(1, alignment: 128) fails :no_room
+  expect heap.free_bytes() == 5000 and heap.longest_free() == 4000
+}
+
+// At this size the tables fill the front exactly, and recording these misses writes its last bytes.
+test "the tables at the front's end don't reach into the first block" {
+  var heap = heap_of(32_768, 1)
+  expect heap.allocate(7088) == 9296
+  live_bytes(edit heap, 9296).fill(255)
+  expect heap.allocate(1, alignment: 16_384) == 16_384
+  expect heap.allocate(1, alignment: 16_384) fails :no_room
+  heap.free(16_384)
+  expect heap.allocate(1, alignment: 16_384) == 16_384
+  expect live_bytes(heap, 9296) == List.filled(7088, u8(255))[..]
 }

@@ -1,11 +1,18 @@
 // Which regions make a heap, and how much they hold.
 
 import ./helpers { heap_of }
+import ./sample { text_at, write }
 
 test "a region that can't hold a block is refused" {
   expect heap_of(1024, each(0, -8, Int.min_value())) fails :bad_granule
   expect heap_of(each(0, 7, 8, 16), 8) fails :too_small
   expect heap_of(1024, each(1024, Int.max_value())) fails :too_small
+}
+
+test "the smallest region that makes a heap has one granule" {
+  (size, granule) = each((185, 1), (192, 16), (2000, 1000))
+  expect heap_of(size, granule).capacity() == granule
+  expect heap_of(size - 1, granule) fails :too_small
 }
 
 test "a large heap spends two bits on each granule, and under a third of a bit on the rest" {
@@ -48,4 +55,16 @@ test "each region from the rule's size up has the capacity that was wanted" {
 test "the rule's size is enough for any capacity and granule" (wanted: u16, extra: u8) {
   granule = each(1, 2, 3, 16, 1000, 100_000)
   expect capacity_of(safe_size(wanted, granule) + extra, granule) >= wanted
+}
+
+test "a copy of a heap has a region of its own" {
+  var heap = heap_of(4096, 4)
+  expect heap.allocate(4) == 352
+  write(edit heap, 352, "tern")
+  var copied = copy heap
+  write(edit heap, 352, "skua")
+  heap.free(352)
+  expect text_at(copied, 352) == "tern"
+  expect copied.allocate(4) == 356
+  expect heap.allocate(4) == 352
 }

@@ -1,5 +1,7 @@
 // Resizes blocks whose bytes are known.
 
+import bitmapheap { BitmapHeap }
+import ./helpers { dirty_region, heap_of }
 import ./sample { blocks_of, from_hex, sample_heap, text_at, write }
 
 const letters = "ABCDEFGHIJKLMNOPQRSTUVWXYZabcdefghijklmnopqrstuvwxyz"
@@ -98,4 +100,14 @@ test "a block that has no room to move keeps its offset, its size and its bytes"
   expect blocks_of(heap) == [(168, "ABCDEFGH"), (176, "IJKL"), (188, "WXYZ")]
   expect heap.free_bytes() == 56 and heap.longest_free() == 48
   expect [8, 48].map(wanted => heap.allocate(wanted)) == [180, 192]
+}
+
+test "a block is found where it was after a refused move, and where it went after a move" {
+  var heap = heap_of(1 << 20, 16)
+  expect heap.allocate(16, alignment: 524_288) == 524_288
+  expect heap.resize(524_288, 1_029_601) fails :no_room
+  expect heap.next_block(0) == 524_288
+  expect heap.resize(524_288, 600_000) == 18_976
+  if each(false, true) { heap = BitmapHeap.open(heap.save(), dirty_region(1 << 20)) }
+  expect heap.next_block(0) == 18_976 and heap.next_block(18_977) is none
 }
