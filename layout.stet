@@ -18,8 +18,13 @@
 // node" for each family of 64 below. The nodes of level 1 are called groups. The top level has one
 // family. In the tables of bytes and bits, a level is padded to whole families with nodes that have
 // nothing free.
+//
+// All of this is free to change, since a saved form has none of these tables. But they have to fit
+// in the size that frozen_front.stet gives the front, which isn't.
 
 part proofs/layout
+
+import ./frozen_front { front_for, front_size_for }
 
 pub const fan_out = 64
 pub const group_granules = 64 * fan_out
@@ -180,32 +185,6 @@ pub fn Layout.new(region_size: Count, granule: Granule) -> Layout {
   }
 }
 
-// The bytes that are set aside for the front. A heap's capacity, all of its offsets and which
-// saved forms open depend on this, so it stays what the package's first tables took, and the
-// present ones fit inside it. Those had a node for each 512 granules, in families of 8.
-fn front_size_for(granules: Count) -> Int {
-  claim never panics
-  claim least_front(granules, u64(granules / 2).bit_width()) <= result <= 1 << 48
-  claim granules == 0 or result >= 168
-  claim result <= granules / 3 + 340
-
-  groups = granules.ceil_div(512)
-  var nodes = groups.round_up(8), upper_nodes = 0
-  for pass in 1..8 {
-    invariant has_counted(granules.ceil_div(group_granules), pass, nodes, upper_nodes)
-    invariant has_counted_few(granules.ceil_div(group_granules), pass, nodes, upper_nodes)
-
-    if nodes <= 8 { break }
-    nodes = (nodes / 8).round_up(8)
-    upper_nodes += nodes
-  }
-
-  prove least_upper_nodes(granules.ceil_div(group_granules)) <= upper_nodes <= 1 << 38
-  proof upper_nodes_are_small(granules, u64(granules / 2).bit_width(), upper_nodes)
-  bitmaps = 64 * groups + 8 * granules.ceil_div(64)
-  bitmaps + 12 * groups.round_up(8) + (12 + 2 * u64(granules / 2).bit_width()) * upper_nodes
-}
-
 // How many granules a node of this level covers.
 pub inline fn span(level: Level) -> Int { 64 << (6 * level) }
 
@@ -303,12 +282,6 @@ pub inline fn Layout.order_for(self, alignment: Int) -> Int {
 pub spec fn Layout.rounded(self, size: Int) -> Int {
   opaque
   (size + @granule - 1) / @granule * @granule
-}
-
-// The front's size depends on nothing but the number of granules.
-pub spec fn front_for(granules: Int) -> Int {
-  opaque
-  if 0 <= granules <= 1 << 48 { front_size_for(granules) } else { 0 }
 }
 
 // The first granule that a block can have, in a region of this size.

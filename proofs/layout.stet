@@ -169,39 +169,9 @@ spec fn has_few_upper_nodes(granules: Int, upper_nodes: Int, top: Int) -> Bool {
     and (groups > fan_out or (upper_nodes == groups and top == groups))
 }
 
-// What `front_size_for` has counted before each pass, in a heap of this many groups.
-spec fn has_counted(groups: Int, pass: Int, nodes: Int, upper_nodes: Int) -> Bool {
-  nodes >= 0
-    and nodes % 8 == 0
-    and nodes <= 8 * groups
-    and upper_nodes <= (pass - 1) * (groups + 7)
-    and match pass {
-      1 => nodes == 8 * groups and upper_nodes == 0
-      2 => groups > 1 and nodes >= max(groups, 8) and nodes <= groups + 7 and upper_nodes >= nodes
-      3 => 8 * nodes >= groups and nodes <= groups + 7 and upper_nodes >= max(groups, 8) + nodes
-      else => nodes <= groups + 7 and upper_nodes >= least_upper_nodes(groups)
-    }
-}
-
-// It counts at least this many upper nodes.
-spec fn least_upper_nodes(groups: Int) -> Int {
-  if groups <= 1 {
-    0
-  } else if groups <= fan_out {
-    max(groups, 8)
-  } else {
-    groups + groups / 8 + groups / 64
-  }
-}
-
-spec fn least_front(granules: Int, max_order: Int) -> Int {
-  groups = (granules + 4095) / 4096
-  16 * ((granules + 63) / 64) + 96 * groups + (12 + 2 * max_order) * least_upper_nodes(groups)
-}
-
 // The misses fit in the part of the front that grows with the highest order.
 proof fn misses_fit(granules: Count, max_order: Order, groups: Int, upper_nodes: Int, top: Int) {
-  spec least = least_upper_nodes((granules + 4095) / 4096)
+  spec least = frozen_front.least_branches((granules + 4095) / 4096)
 
   require (groups == 0 and upper_nodes == 0)
     or (groups == (granules + 4095) / 4096 and has_few_upper_nodes(granules, upper_nodes, top))
@@ -209,39 +179,7 @@ proof fn misses_fit(granules: Count, max_order: Order, groups: Int, upper_nodes:
   claim max_order * (2 * groups + 8 * (upper_nodes - groups)) <= 2 * max_order * least
 }
 
-// The rest of this file shows that the front takes about a third of a byte for each granule at
-// most.
-
-// It counts at most this many upper nodes.
-spec fn most_upper_nodes(groups: Int) -> Int {
-  if groups <= 1 {
-    0
-  } else if groups <= 8 {
-    8
-  } else if groups <= fan_out {
-    groups + 15
-  } else {
-    8 * groups / 7 + 56
-  }
-}
-
-// Each pass counts an eighth of the nodes that the last did, and some padding.
-spec fn has_counted_few(groups: Int, pass: Int, nodes: Int, upper_nodes: Int) -> Bool {
-  7 * upper_nodes + nodes <= 8 * groups + 56 * (pass - 1)
-    and upper_nodes <= most_upper_nodes(groups)
-    and (groups > fan_out or pass <= 2 or nodes <= 8)
-    and (pass != 2 or upper_nodes == nodes)
-}
-
-// A group's share of the front is 1365 bytes. Its bitmaps take 1024, and its other tables 96.
-proof fn upper_nodes_are_small(granules: Count, max_order: Order, upper_nodes: Int) {
-  spec groups = (granules + 4095) / 4096
-
-  require max_order == u64(granules / 2).bit_width(), 0 <= upper_nodes <= most_upper_nodes(groups)
-
-  claim (12 + 2 * max_order) * upper_nodes <= if groups <= 1 { 0 } else { 245 * groups - 80 }
-}
-
+// A region of README.md's rule's size has room for its front and for what's wanted.
 pub proof fn leaves_room(region_size: Count, granule: Granule, wanted: Size) {
   spec granules = region_size / granule
   spec usable = granules - first_usable_in(region_size, granule)
