@@ -1,9 +1,9 @@
 // Where things are in a region. Its front has, in order:
 //
 //   reach      for each node of the tree, a byte that says how long its short free runs are
+//   stale      for each upper node, a bit that's set if its summary is out of date
 //   missed     for each upper node, a byte that says which of its misses are in force
 //   bitmaps    for each 64 granules, a word of `occupied` bits and then a word of `starts` bits
-//   stale      for each upper node, a bit that's set if its summary is out of date
 //   leading    for each upper node, how many granules are free at its start
 //   longest    the same, for its longest free run
 //   trailing   the same, for those that are free at its end
@@ -20,7 +20,8 @@
 // nothing free.
 //
 // All of this is free to change, since a saved form has none of these tables. But they have to fit
-// in the size that frozen_front.stet gives the front, which isn't.
+// in the size that frozen_front.stet gives the front, which isn't. With 8 groups they can fill it
+// to the last byte, so there's no room for another table.
 
 part proofs/layout
 
@@ -81,15 +82,16 @@ pub type Layout {
   claim @max_order == u64(@granules / 2).bit_width()
   claim @front_size == front_for(@granules)
   // No table overlaps another, and no level of a table overlaps another level.
-  claim rows_are_stacked(@granules, @top_level + 1, @padded_below, @missed_offsets[0])
+  claim rows_are_stacked(@granules, @top_level + 1, @padded_below, @stale_start())
   claim nodes_are_stacked(@granules, @top_level + 1, @upper_below, @upper_nodes)
   claim every level in 0..max_levels {
     @missed_offsets[level] == @missed_offsets[0] + @upper_below[level]
   }
+  claim @stale_origin == 8 * @stale_start() - lanes_in(@granules, 0)
+  claim 8 * @missed_offsets[0] == @stale_origin + @stale_start()
+  claim @stale_start() <= @missed_offsets[0] and @missed_offsets[0] % 8 == 0
   claim @missed_offsets[0] + @upper_nodes <= @bitmaps_offset and @bitmaps_offset % 8 == 0
-  claim @stale_origin == 8 * (@bitmaps_offset + 16 * (@words + 1)) - lanes_in(@granules, 0)
-  claim 8 * @lengths_offset == @stale_origin + @missed_offsets[0]
-  claim @bitmaps_offset + 16 * (@words + 1) <= @lengths_offset and @lengths_offset % 8 == 0
+  claim @lengths_offset == @bitmaps_offset + 16 * (@words + 1)
   claim @directory_offset == @lengths_offset + 3 * 8 * @upper_nodes
   claim @misses_offset == @directory_offset + 8 * @upper_nodes
   claim @groups == (if @top_level == 0 { 0 } else { nodes_in(@granules, 1) })
@@ -102,27 +104,88 @@ pub fn Layout.new(region_size: Count, granule: Granule) -> Layout {
   claim never panics
 
   granules = region_size / granule
+  words = granules.ceil_div(64)
+  max_order = u64(granules / 2).bit_width()
+  levels = count_levels(granules)
+  upper_nodes = levels.upper_nodes
+
+  // Level 0 has no stale flags.
+  padded_words = words.round_up(fan_out)
+  stale_offset = levels.padded_nodes
+  missed_offset = stale_offset + (levels.padded_nodes - padded_words) / 8
+
+  // Aligning the bitmaps keeps each pair of their words in one cache line.
+  bitmaps_offset = (missed_offset + upper_nodes).round_up(16)
+  lengths_offset = bitmaps_offset + 16 * (words + 1)
+  directory_offset = lengths_offset + 3 * 8 * upper_nodes
+  misses_offset = directory_offset + 8 * upper_nodes
+
+  front_size = front_size_for(granules)
+  proof misses_fit(granules, max_order, levels.groups, upper_nodes)
+  prove misses_offset + max_order * miss_bytes(levels.groups, upper_nodes) <= front_size
+
+  var missed_offsets = [Count(0); max_levels]
+  for level, below in levels.upper_below { missed_offsets[level] = missed_offset + below }
+  prove bitmaps_offset + 16 * (words + 1) <= front_size
+  prove bitmaps_offset + words + fan_out <= front_size
+  prove every level in 0..max_levels { levels.padded_below[level] <= bitmaps_offset }
+  prove every level in 0..max_levels { missed_offsets[level] <= bitmaps_offset }
+
+  Layout {
+    granule,
+    granule_order: u64(granule).trailing_zeros(),
+    is_shifted: granule.is_power_of_two(),
+    granules,
+    words,
+    bitmaps_offset,
+    stale_origin: 8 * stale_offset - padded_words,
+    lengths_offset,
+    directory_offset,
+    misses_offset,
+    front_size,
+    top_level: levels.top,
+    max_order,
+    padded_below: levels.padded_below,
+    upper_below: levels.upper_below,
+    upper_nodes,
+    groups: levels.groups,
+    missed_offsets,
+  }
+}
+
+// The shape of the tree. Its numbers mean what a Layout's do.
+data Levels {
+  top: Level,
+  padded_below: [Count; max_levels],
+  padded_nodes: Count,
+  upper_below: [Count; max_levels],
+  upper_nodes: Count,
+  groups: Count,
+}
+
+// Adds levels until one has just one family.
+fn count_levels(granules: Count) -> Levels {
+  require granules >= 1
+  claim nodes_in(granules, result.top) <= fan_out
+  claim rows_are_stacked(granules, result.top + 1, result.padded_below, result.padded_nodes)
+  claim nodes_are_stacked(granules, result.top + 1, result.upper_below, result.upper_nodes)
+  claim result.padded_nodes == fan_out * (result.upper_nodes + 1) and result.upper_below[0] == 0
+  claim every level in 0..max_levels {
+    result.padded_below[level] <= result.padded_nodes
+      and result.upper_below[level] <= result.upper_nodes
+  }
+
+  claim result.groups == (if result.top == 0 { 0 } else { nodes_in(granules, 1) })
+  claim are_mostly_groups(granules, result.groups, result.upper_nodes)
+  claim never panics
+
   var padded_below = [Count(0); max_levels], upper_below = [Count(0); max_levels]
   var padded = 0, upper_nodes = 0, level: Level = 0
   loop {
     invariant padded >= 0 and padded % fan_out == 0 and upper_nodes >= 0 and upper_below[0] == 0
     invariant rows_are_stacked(granules, level, padded_below, padded)
     invariant nodes_are_stacked(granules, level, upper_below, upper_nodes)
-    invariant if level == 0 {
-      padded == 0 and upper_nodes == 0
-    } else {
-      padded >= lanes_in(granules, 0)
-    }
-
-    invariant if level > 0 {
-      padded == fan_out * (upper_nodes + nodes_in(granules, level))
-        and has_few_upper_nodes(
-          granules,
-          upper_nodes + nodes_in(granules, level),
-          nodes_in(granules, level),
-        )
-    }
-
+    invariant has_counted_below(granules, level, padded, upper_nodes)
     invariant every at in 0..max_levels {
       padded_below[at] <= padded and upper_below[at] <= upper_nodes
     }
@@ -138,51 +201,8 @@ pub fn Layout.new(region_size: Count, granule: Granule) -> Layout {
     level += 1
   }
 
-  max_order = u64(granules / 2).bit_width()
-  words = granules.ceil_div(64)
-
-  // With just 8 upper nodes, the front has no bytes to spare for aligning each pair of words.
-  bitmaps_offset = padded + if upper_nodes == 8 { 8 } else { upper_nodes.round_up(16) }
-  flags_offset = bitmaps_offset + 16 * (words + 1)
-  padded_words = granules.ceil_div(group_granules) * fan_out
-  lengths_offset = flags_offset + (padded - padded_words) / 8
-  directory_offset = lengths_offset + 3 * 8 * upper_nodes
-  misses_offset = directory_offset + 8 * upper_nodes
-  front_size = front_size_for(granules)
   groups = if level == 0 { 0 } else { granules.ceil_div(group_granules) }
-  prove padded == fan_out * (upper_nodes + 1)
-  proof misses_fit(granules, max_order, groups, upper_nodes, nodes_in(granules, level))
-  if misses_offset + max_order * miss_bytes(groups, upper_nodes) > front_size {
-    panic("the front is too small")
-  }
-
-  var missed_offsets = [Count(0); max_levels]
-  for at, below in upper_below { missed_offsets[at] = padded + below }
-  prove bitmaps_offset + 16 * (words + 1) <= front_size
-  prove bitmaps_offset + words + fan_out <= front_size
-  prove every at in 0..max_levels { padded_below[at] <= bitmaps_offset }
-  prove every at in 0..max_levels { missed_offsets[at] <= bitmaps_offset }
-
-  Layout {
-    granule,
-    granule_order: u64(granule).trailing_zeros(),
-    is_shifted: granule.is_power_of_two(),
-    granules,
-    words,
-    bitmaps_offset,
-    stale_origin: 8 * flags_offset - padded_words,
-    lengths_offset,
-    directory_offset,
-    misses_offset,
-    front_size,
-    top_level: level,
-    max_order,
-    padded_below,
-    upper_below,
-    upper_nodes,
-    groups,
-    missed_offsets,
-  }
+  Levels { top: level, padded_below, padded_nodes: padded, upper_below, upper_nodes, groups }
 }
 
 // How many granules a node of this level covers.
@@ -291,17 +311,16 @@ pub spec fn first_usable_in(region_size: Int, granule: Granule) -> Int {
 
 // The front's tables, as the list at the top of this file has them.
 
-pub spec fn Layout.reaches(self, front: [u8]) -> [u8] { cut(front, 0, @missed_start()) }
+pub spec fn Layout.reaches(self, front: [u8]) -> [u8] { cut(front, 0, @stale_start()) }
+pub spec fn Layout.stale(self, front: [u8]) -> [u8] { cut(front, @stale_start(), @missed_start()) }
 
 pub spec fn Layout.missed(self, front: [u8]) -> [u8] {
   cut(front, @missed_start(), @bitmaps_offset)
 }
 
 pub spec fn Layout.bitmaps(self, front: [u8]) -> [u8] {
-  cut(front, @bitmaps_offset, @stale_start())
+  cut(front, @bitmaps_offset, @lengths_offset)
 }
-
-pub spec fn Layout.stale(self, front: [u8]) -> [u8] { cut(front, @stale_start(), @lengths_offset) }
 
 pub spec fn Layout.lengths(self, front: [u8]) -> [u8] {
   cut(front, @lengths_offset, @directory_offset)
@@ -313,8 +332,9 @@ pub spec fn Layout.directory(self, front: [u8]) -> [u8] {
 
 pub spec fn Layout.misses(self, front: [u8]) -> [u8] { cut(front, @misses_offset, @front_size) }
 
+// The reaches have a row for each upper node's children, and one for the top family.
+pub spec fn Layout.stale_start(self) -> Int { fan_out * (@upper_nodes + 1) }
 pub spec fn Layout.missed_start(self) -> Int { @missed_offsets[0] }
-pub spec fn Layout.stale_start(self) -> Int { @bitmaps_offset + 16 * (@words + 1) }
 pub spec fn Layout.lengths_start(self) -> Int { @lengths_offset }
 pub spec fn Layout.misses_start(self) -> Int { @misses_offset }
 

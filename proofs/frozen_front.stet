@@ -24,8 +24,10 @@ spec fn has_counted(families: Int, pass: Int, row: Int, branches: Int) -> Bool {
 pub spec fn least_branches(families: Int) -> Int {
   if families <= 1 {
     0
+  } else if families <= 8 {
+    8
   } else if families <= 64 {
-    max(families, 8)
+    families + 8
   } else {
     families + families / 8 + families / 64
   }

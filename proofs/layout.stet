@@ -69,7 +69,7 @@ pub proof fn Layout.places_lane(self, level: Level, node: Count) {
 
   claim @reach_offset(level, node) == number
   claim number % fan_out == node % fan_out
-    and number / fan_out * fan_out + fan_out <= @missed_start()
+    and number / fan_out * fan_out + fan_out <= @stale_start()
   claim level == 0 or @flag_number(level, 0) >= 0
   claim every other: Level {
     if other != level and other <= @top_level {
@@ -169,12 +169,33 @@ spec fn has_few_upper_nodes(granules: Int, upper_nodes: Int, top: Int) -> Bool {
     and (groups > fan_out or (upper_nodes == groups and top == groups))
 }
 
-// The misses fit in the part of the front that grows with the highest order.
-proof fn misses_fit(granules: Count, max_order: Order, groups: Int, upper_nodes: Int, top: Int) {
-  spec least = frozen_front.least_branches((granules + 4095) / 4096)
+// What `count_levels` has counted when it comes to a level.
+spec fn has_counted_below(granules: Int, level: Int, padded: Int, upper_nodes: Int) -> Bool {
+  nodes = nodes_in(granules, level)
+  if level == 0 {
+    padded == 0 and upper_nodes == 0
+  } else {
+    padded >= lanes_in(granules, 0)
+      and padded == fan_out * (upper_nodes + nodes)
+      and has_few_upper_nodes(granules, upper_nodes + nodes, nodes)
+  }
+}
 
-  require (groups == 0 and upper_nodes == 0)
-    or (groups == (granules + 4095) / 4096 and has_few_upper_nodes(granules, upper_nodes, top))
+// Whether a whole tree has no upper nodes, or few besides its groups.
+spec fn are_mostly_groups(granules: Int, groups: Int, upper_nodes: Int) -> Bool {
+  if granules <= group_granules {
+    groups == 0 and upper_nodes == 0
+  } else {
+    groups == (granules + 4095) / 4096
+      and groups <= upper_nodes <= if groups <= fan_out { groups } else { groups + groups / 31 }
+  }
+}
+
+// The misses fit in the part of the front that grows with the highest order.
+proof fn misses_fit(granules: Count, max_order: Order, groups: Int, upper_nodes: Int) {
+  spec least = frozen_front.least_branches(frozen_front.leaf_families(granules))
+
+  require are_mostly_groups(granules, groups, upper_nodes)
 
   claim max_order * (2 * groups + 8 * (upper_nodes - groups)) <= 2 * max_order * least
 }

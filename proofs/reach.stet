@@ -137,7 +137,7 @@ spec fn has_rebuilt(
 proof fn stored(layout: Layout, before: [u8], after: [u8], level: Level, node: Count, row: Row) {
   spec first = layout.lane_number(level, node / fan_out * fan_out)
 
-  require layout.has_node(level, node), before.size == after.size == layout.missed_start()
+  require layout.has_node(level, node), before.size == after.size == layout.stale_start()
   require every at in 0..after.size {
     after[at] == if first <= at < first + fan_out { row[at - first] } else { before[at] }
   }
@@ -155,7 +155,7 @@ proof fn filled_words(
   end: Count,
   value: Reach,
 ) {
-  require first < end <= layout.words, before.size == after.size == layout.missed_start()
+  require first < end <= layout.words, before.size == after.size == layout.stale_start()
   require is_ordered(layout, before)
   require every at in 0..after.size {
     after[at] == if first <= at < end { value } else { before[at] }
@@ -290,7 +290,7 @@ proof fn rebuilt_node(
 ) {
   require layout.has_upper_node(level, node),
     first <= node,
-    before.size == after.size == layout.missed_start()
+    before.size == after.size == layout.stale_start()
   require has_rebuilt(layout, was, before, level, first, node)
   require is_row(layout, before, level - 1, node * fan_out, row),
     every lane in 0..fan_out { row[lane] <= value }

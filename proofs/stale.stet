@@ -98,7 +98,7 @@ proof fn wrote_flags(
     and layout.lengths(after) == layout.lengths(before)
 
   prove every at in 0..after.size {
-    layout.stale_start() <= at < layout.lengths_start() or after[at] == before[at]
+    layout.stale_start() <= at < layout.missed_start() or after[at] == before[at]
   }
 }
 
