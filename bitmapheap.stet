@@ -8,12 +8,14 @@ pub module
 part resizing, saving, laws, proofs/resizing, proofs/saving
 
 import ./blocks
-import ./contents { free_below, is_live, is_valid, length_at }
 import ./directory
 import ./granules
 import ./large_blocks { LargeBlocks }
 import ./layout { Count, Layout, first_usable_in, whole }
-import ./meaning { has_start, is_free_run, is_occupied, is_sound, made_block }
+import ./meaning {
+  free_below, has_start, is_free_run, is_live, is_occupied, is_sound, is_valid, length_at,
+  made_block,
+}
 import ./occupancy
 import ./runs
 import ./saved_form { Parts, contents_in, is_set, occupied_in, packed, starts_in }
@@ -73,7 +75,7 @@ pub type BitmapHeap {
   claim @last_fit.is_true(@layout, bitmaps_in(@layout, @region))
   claim @free_granules == free_below(bitmaps_in(@layout, @region), @layout.granules)
   claim @latest.size == 0
-    or @latest.size == contents.size_at(@layout, bitmaps_in(@layout, @region), @latest.offset)
+    or @latest.size == meaning.size_at(@layout, bitmaps_in(@layout, @region), @latest.offset)
   claim every start: Count, end: Count {
     if @large.has(start, end) {
       end - start == length_at(@layout, bitmaps_in(@layout, @region), start)
@@ -108,7 +110,7 @@ pub fn BitmapHeap.new(take region: List<u8>, granule: Int) -> BitmapHeap fails B
   proof occupancy.began(layout, front)
   spec full = layout.bitmaps(front)
   occupancy.release(edit front, layout, first, layout.granules)
-  proof contents.emptied(layout, full, layout.bitmaps(front))
+  proof meaning.emptied(layout, full, layout.bitmaps(front))
 
   // The start bit that's just past the last granule may be in the last word.
   proof directory.cleared(layout, layout.bitmaps(front), layout.directory(front))
@@ -158,7 +160,7 @@ pub inline fn BitmapHeap.allocate(edit self, size: Int, alignment: Int = 1) -> S
   count = @layout.granules_for(size)
   order = @layout.order_for(alignment)
   spec before = @maps()
-  proof contents.room_is_a_fit(@layout, before, alignment, count)
+  proof runs.room_is_a_fit(@layout, before, alignment, count)
   if count > @free_granules or order > @layout.max_order { fail :no_room }
 
   request = Request { count, order }
@@ -170,13 +172,13 @@ pub inline fn BitmapHeap.allocate(edit self, size: Int, alignment: Int = 1) -> S
   @latest = in_bytes(@layout, start, count)
   proof {
     runs.after_occupying(before, @maps())
-    contents.measured(@layout, before, start)
-    contents.after_rewrite(@layout, before, @maps(), start, count)
-    contents.room_in_bytes(@layout, before, start, count)
-    contents.sized(@layout, before, @latest.offset)
+    meaning.measured(@layout, before, start)
+    meaning.after_rewrite(@layout, before, @maps(), start, count)
+    meaning.room_in_bytes(@layout, before, start, count)
+    meaning.sized(@layout, before, @latest.offset)
     unfold runs.is_aligned(order, start)
     @layout.aligns(alignment, start)
-    contents.in_order(@layout, start)
+    meaning.in_order(@layout, start)
   }
 
   @latest.offset
@@ -191,7 +193,7 @@ pub inline fn BitmapHeap.free(edit self, offset: Int) fails Refusal {
   claim never allocates
 
   spec before = @maps()
-  proof contents.sized(@layout, before, offset)
+  proof meaning.sized(@layout, before, offset)
   start = @layout.granule_at(offset) else fail :not_a_block
 
   // The lowest fit is usually a hole that was just made, so the next block is likely to be written
@@ -205,9 +207,9 @@ pub inline fn BitmapHeap.free(edit self, offset: Int) fails Refusal {
   directory.note_flip(edit @region[..@layout.front_size], @layout, start)
 
   proof {
-    contents.ends_at(@layout, before, start, start + count)
-    contents.after_rewrite(@layout, before, @maps(), start, 0)
-    contents.room_in_bytes(@layout, @maps(), start, count)
+    meaning.ends_at(@layout, before, start, start + count)
+    meaning.after_rewrite(@layout, before, @maps(), start, 0)
+    meaning.room_in_bytes(@layout, @maps(), start, count)
   }
 
   if count >= large_blocks.min_granules { @large.forget(start) }
@@ -283,7 +285,7 @@ pub simd fn BitmapHeap.next_block(self, offset: Int) -> Size? {
   claim every other: Int {
     if other >= offset and @size_at(other) > 0 { result is some(block) and block <= other }
   } by {
-    contents.sized(@layout, @maps(), other)
+    meaning.sized(@layout, @maps(), other)
   }
 
   claim never panics
@@ -292,7 +294,7 @@ pub simd fn BitmapHeap.next_block(self, offset: Int) -> Size? {
   from = if offset < 1 { 0 } else { @layout.granules_for(offset) }
   if from >= @layout.granules { return none }
   start = directory.next_start(@front(), @layout, from)
-  proof contents.sized(@layout, @maps(), start * @layout.granule)
+  proof meaning.sized(@layout, @maps(), start * @layout.granule)
   if start < @layout.granules { start * @layout.granule } else { none }
 }
 
@@ -332,9 +334,9 @@ fn BitmapHeap.make_block(edit self, start: Count, end: Count) {
   directory.note_flip(edit @region[..@layout.front_size], @layout, start)
   proof {
     runs.after_occupying(before, @maps())
-    contents.measured(@layout, before, start)
-    contents.after_rewrite(@layout, before, @maps(), start, end - start)
-    contents.sized(@layout, before, @latest.offset)
+    meaning.measured(@layout, before, start)
+    meaning.after_rewrite(@layout, before, @maps(), start, end - start)
+    meaning.sized(@layout, before, @latest.offset)
   }
 
   @free_granules -= end - start
@@ -348,7 +350,7 @@ inline fn BitmapHeap.cut_to(edit self, start: Count, end: Count, count: Count) {
   claim @past_front() == (old self).past_front()
 
   spec before = @maps()
-  proof contents.measured(@layout, before, start)
+  proof meaning.measured(@layout, before, start)
   new_end = start + count
   if new_end < end {
     occupancy.release(edit @region[..@layout.front_size], @layout, new_end, end)
@@ -357,7 +359,7 @@ inline fn BitmapHeap.cut_to(edit self, start: Count, end: Count, count: Count) {
     @last_fit.forget()
   }
 
-  proof contents.after_rewrite(@layout, before, @maps(), start, count)
+  proof meaning.after_rewrite(@layout, before, @maps(), start, count)
   if end - start >= large_blocks.min_granules { @large.note(start, new_end) }
   @latest = in_bytes(@layout, start, count)
 }
@@ -377,8 +379,8 @@ inline fn BitmapHeap.grow_to(edit self, start: Count, end: Count, count: Int) ->
 
   spec before = @maps()
   proof {
-    contents.measured(@layout, before, start)
-    contents.room_in_bytes(@layout, before, end, start + count - end)
+    meaning.measured(@layout, before, start)
+    meaning.room_in_bytes(@layout, before, end, start + count - end)
   }
 
   if count > @layout.granules - start { return false }
@@ -394,7 +396,7 @@ inline fn BitmapHeap.grow_to(edit self, start: Count, end: Count, count: Int) ->
     @free_granules -= new_end - end
   }
 
-  proof contents.after_rewrite(@layout, before, @maps(), start, count)
+  proof meaning.after_rewrite(@layout, before, @maps(), start, count)
   if count >= large_blocks.min_granules { @large.note(start, new_end) }
   @latest = in_bytes(@layout, start, count)
   true
@@ -408,7 +410,7 @@ inline fn BitmapHeap.size_to_lend(self, offset: Int) -> Size? {
     @size_at(offset) == 0
   }
 
-  proof contents.is_inside(@layout, @maps(), offset)
+  proof meaning.is_inside(@layout, @maps(), offset)
   if @latest.offset == offset and @latest.size > 0 { @latest.size } else { @size_of(offset) }
 }
 
@@ -426,7 +428,7 @@ inline fn BitmapHeap.block_at(self, offset: Int) -> Size? {
     @size_at(offset) == 0
   }
 
-  proof contents.sized(@layout, @maps(), offset)
+  proof meaning.sized(@layout, @maps(), offset)
   index = try @layout.granule_at(offset)
   if granules.is_start(@front(), @layout, index) { index } else { none }
 }
@@ -456,12 +458,12 @@ spec fn BitmapHeap.entries(self) -> [u8] { entries_in(@layout, @region) }
 
 // The size of the live block that starts at `offset`, or 0 if none does.
 pub spec fn BitmapHeap.size_at(self, offset: Int) -> Int {
-  contents.size_at(@layout, @maps(), offset)
+  meaning.size_at(@layout, @maps(), offset)
 }
 
 // Whether the `size` bytes at `offset` are whole granules, all of which are free.
 pub spec fn BitmapHeap.has_room(self, offset: Int, size: Int) -> Bool {
-  contents.has_room(@layout, @maps(), offset, size)
+  meaning.has_room(@layout, @maps(), offset, size)
 }
 
 // A size, rounded up to whole granules.

@@ -8,14 +8,14 @@ pub proof fn blocks_never_overlap(heap: BitmapHeap, low: Int, high: Int) {
   claim low + heap.size_at(low) <= high
 
   // This is the same rule, for any valid bitmaps.
-  contents.are_apart(heap.layout, heap.maps(), low, high)
+  meaning.are_apart(heap.layout, heap.maps(), low, high)
 }
 
 pub proof fn blocks_lie_past_the_front(heap: BitmapHeap, offset: Int) {
   require heap.size_at(offset) > 0
   claim heap.layout.front_size <= offset and offset + heap.size_at(offset) <= heap.region.size
 
-  contents.is_inside(heap.layout, heap.maps(), offset)
+  meaning.is_inside(heap.layout, heap.maps(), offset)
 }
 
 // There's room wherever no block is, so nothing is spent on a block or lost once it's freed.
@@ -28,7 +28,7 @@ pub proof fn room_is_where_no_block_is(heap: BitmapHeap, offset: Size, size: Siz
         heap.size_at(other) == 0 or other + heap.size_at(other) <= offset or offset + size <= other
       }))
 
-  contents.room_between_blocks(heap.layout, heap.maps(), offset, size, heap.region.size)
+  meaning.room_between_blocks(heap.layout, heap.maps(), offset, size, heap.region.size)
 }
 
 // README.md's rule for a region's size is enough for any capacity and granule.

@@ -106,9 +106,9 @@ fn BitmapHeap.move_block(edit self, start: Count, end: Count, size: Int, alignme
   @free(block.offset)
   proof {
     // The first three keep the proof quick in a program that imports the package.
-    contents.sized(@layout, (old self).maps(), offset)
-    contents.measured(@layout, (old self).maps(), start)
-    contents.room_in_bytes(@layout, @maps(), start, end - start)
+    meaning.sized(@layout, (old self).maps(), offset)
+    meaning.measured(@layout, (old self).maps(), start)
+    meaning.room_in_bytes(@layout, @maps(), start, end - start)
     room_once_freed(old self, self, offset, size)
   }
 

@@ -3,7 +3,7 @@
 
 part proofs/runs
 
-import ./layout { Count, Order }
+import ./layout { Count, Layout, Order, whole }
 import ./meaning { is_free_run, is_occupied, marked, occupied_bits }
 import ./words { Bit, bits_from, has }
 

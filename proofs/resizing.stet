@@ -35,7 +35,7 @@ proof fn kept_bytes(before: BitmapHeap, after: BitmapHeap) {
   claim every block: Int {
     after.has_copy_of(before, block, block, before.size_at(block))
   } by {
-    contents.is_inside(before.layout, before.maps(), block)
+    meaning.is_inside(before.layout, before.maps(), block)
   }
 }
 
@@ -51,6 +51,6 @@ proof fn copied(before: BitmapHeap, after: BitmapHeap, from: Int, to: Int, kept:
   claim every other: Int {
     other == from or after.has_copy_of(before, other, other, before.size_at(other))
   } by {
-    contents.is_inside(before.layout, before.maps(), other)
+    meaning.is_inside(before.layout, before.maps(), other)
   }
 }

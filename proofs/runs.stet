@@ -116,3 +116,33 @@ pub proof fn rounded_up(order: Order, start: Size) {
 
   prove start <= end < start + step and end % step == 0
 }
+
+// Wherever there's room for a request in bytes, it fits in granules, and isn't refused out of hand.
+pub proof fn room_is_a_fit(layout: Layout, maps: [u8], alignment: Int, count: Int) {
+  spec order = layout.order_for(alignment)
+
+  require meaning.is_valid(layout, maps), alignment.is_power_of_two(), count >= 1
+
+  claim every offset: Int {
+    start = offset / layout.granule
+    if offset % alignment == 0 and meaning.has_room(layout, maps, offset, count * layout.granule) {
+      start * layout.granule == offset
+        and 0 <= start < layout.granules
+        and fits(maps, count, order, start)
+        and count <= meaning.free_below(maps, layout.granules)
+        and order <= layout.max_order
+    }
+  } by {
+    first = offset / layout.granule
+    prove first * layout.granule == offset and first >= 0
+    whole(first + count, layout.granule)
+    prove is_free_run(maps, first, first + count)
+    prove not is_occupied(maps, first)
+    prove first > 0 and first + count <= layout.granules
+    measure(maps, first)
+    meaning.counted(maps, first, first + count, layout.granules)
+    layout.aligns(alignment, first)
+    unfold is_aligned(order, first)
+    layout.is_low_order(order, first)
+  }
+}

@@ -24,14 +24,14 @@ proof fn saved_alike(a: BitmapHeap, b: BitmapHeap, saved: [u8]) {
   granule = a.layout.granule
   occupied = occupied_in(saved, a.layout.granules)
   prove b.has_bits(occupied, starts_in(saved, a.layout.granules))
-  contents.same_bits(a.layout, a.maps(), b.layout, b.maps())
+  meaning.same_bits(a.layout, a.maps(), b.layout, b.maps())
 
   saved_form.packs_alike(a.region, b.region, granule, occupied, a.region.size)
   prove every offset: Int, at: Int {
     if offset <= at < offset + a.size_at(offset) { a.region.get(at) == b.region.get(at) }
   } by {
-    contents.is_inside(a.layout, a.maps(), offset)
-    contents.block_is_live(a.layout, a.maps(), offset, at)
+    meaning.is_inside(a.layout, a.maps(), offset)
+    meaning.block_is_live(a.layout, a.maps(), offset, at)
     prove saved_form.is_kept(granule, occupied, at)
   }
 }

@@ -1,6 +1,6 @@
 // What follows for a heap's blocks from a change to its bits, and how granules turn into bytes.
 
-part of contents
+part of meaning
 
 pub proof fn measured(layout: Layout, maps: [u8], start: Size) {
   spec length = length_at(layout, maps, start)
@@ -220,6 +220,8 @@ pub proof fn room_between_blocks(
   prove offset == start * layout.granule and offset + size == end * layout.granule
   whole(end, layout.granule)
   if is_free_run(maps, start, end) {
+    // This keeps the proof quick.
+    prove start < end
     prove not is_occupied(maps, start) and not is_occupied(maps, min(end - 1, layout.granules))
     prove every other: Int {
       size_at(layout, maps, other) == 0
@@ -261,36 +263,6 @@ proof fn owned(layout: Layout, maps: [u8], granule: Count) {
   claim 0 <= first <= granule < first + length_at(layout, maps, first)
 
   if continues(maps, granule) { owned(layout, maps, granule - 1) }
-}
-
-// Wherever there's room for a request in bytes, it fits in granules, and isn't refused out of hand.
-pub proof fn room_is_a_fit(layout: Layout, maps: [u8], alignment: Int, count: Int) {
-  spec order = layout.order_for(alignment)
-
-  require is_valid(layout, maps), alignment.is_power_of_two(), count >= 1
-
-  claim every offset: Int {
-    start = offset / layout.granule
-    if offset % alignment == 0 and has_room(layout, maps, offset, count * layout.granule) {
-      start * layout.granule == offset
-        and 0 <= start < layout.granules
-        and runs.fits(maps, count, order, start)
-        and count <= free_below(maps, layout.granules)
-        and order <= layout.max_order
-    }
-  } by {
-    first = offset / layout.granule
-    prove first * layout.granule == offset and first >= 0
-    whole(first + count, layout.granule)
-    prove is_free_run(maps, first, first + count)
-    prove not is_occupied(maps, first)
-    prove first > 0 and first + count <= layout.granules
-    runs.measure(maps, first)
-    counted(maps, first, first + count, layout.granules)
-    layout.aligns(alignment, first)
-    unfold runs.is_aligned(order, first)
-    layout.is_low_order(order, first)
-  }
 }
 
 pub proof fn in_order(layout: Layout, start: Count) {
