@@ -13,8 +13,8 @@ import ./granules
 import ./large_blocks { LargeBlocks }
 import ./layout { Count, Layout, first_usable_in, whole }
 import ./meaning {
-  free_below, has_start, is_free_run, is_live, is_occupied, is_sound, is_valid, length_at,
-  made_block,
+  free_below, has_start, is_free_run, is_live, is_occupied, bitmaps_describe_blocks,
+  block_length_at, made_block,
 }
 import ./occupancy
 import ./runs
@@ -68,17 +68,16 @@ pub type BitmapHeap {
   claim every method except [bytes] { @layout == old @layout }
   // The bitmaps describe blocks, and all else that a heap remembers is true of them. That holds
   // whatever a caller writes through `bytes`.
-  claim is_sound(bitmaps_in(@layout, @region), @layout.granules)
-  claim is_valid(@layout, bitmaps_in(@layout, @region))
-  claim occupancy.is_in_step(@layout, @region[..@layout.front_size])
-  claim directory.is_true(@layout, bitmaps_in(@layout, @region), entries_in(@layout, @region))
-  claim @last_fit.is_true(@layout, bitmaps_in(@layout, @region))
+  claim bitmaps_describe_blocks(@layout, bitmaps_in(@layout, @region))
+  claim occupancy.tables_track_bitmaps(@layout, @region[..@layout.front_size])
+  claim directory.marks_starts(@layout, bitmaps_in(@layout, @region), entries_in(@layout, @region))
+  claim @last_fit.hides_no_fit(@layout, bitmaps_in(@layout, @region))
   claim @free_granules == free_below(bitmaps_in(@layout, @region), @layout.granules)
   claim @latest.size == 0
     or @latest.size == meaning.size_at(@layout, bitmaps_in(@layout, @region), @latest.offset)
   claim every start: Count, end: Count {
     if @large.has(start, end) {
-      end - start == length_at(@layout, bitmaps_in(@layout, @region), start)
+      end - start == block_length_at(@layout, bitmaps_in(@layout, @region), start)
         and end - start >= large_blocks.min_granules
     }
   }
@@ -345,7 +344,7 @@ fn BitmapHeap.make_block(edit self, start: Count, end: Count) {
 // Leaves the block of the granules `start..end` with just `count` of them.
 inline fn BitmapHeap.cut_to(edit self, start: Count, end: Count, count: Count) {
   spec granule = old @layout.granule
-  proved require end - start == length_at(@layout, @maps(), start), 1 <= count <= end - start
+  proved require end - start == block_length_at(@layout, @maps(), start), 1 <= count <= end - start
   claim @has_resized(old self, start * granule, count * granule)
   claim @past_front() == (old self).past_front()
 
@@ -367,7 +366,7 @@ inline fn BitmapHeap.cut_to(edit self, start: Count, end: Count, count: Count) {
 // Gives the block of the granules `start..end` `count` in all. Returns false if there's no room.
 inline fn BitmapHeap.grow_to(edit self, start: Count, end: Count, count: Int) -> Bool {
   spec granule = old @layout.granule
-  proved require end - start == length_at(@layout, @maps(), start), 1 <= end - start <= count
+  proved require end - start == block_length_at(@layout, @maps(), start), 1 <= end - start <= count
   claim result == (old self).has_room(end * granule, (start + count - end) * granule)
   claim if result {
     @has_resized(old self, start * granule, count * granule)
@@ -422,8 +421,8 @@ inline fn in_bytes(layout: Layout, start: Count, count: Count) -> Block {
 inline fn BitmapHeap.block_at(self, offset: Int) -> Size? {
   claim if result is some(start) {
     start * @layout.granule == offset
-      and length_at(@layout, @maps(), start) > 0
-      and @size_at(offset) == length_at(@layout, @maps(), start) * @layout.granule
+      and block_length_at(@layout, @maps(), start) > 0
+      and @size_at(offset) == block_length_at(@layout, @maps(), start) * @layout.granule
   } else {
     @size_at(offset) == 0
   }
@@ -435,8 +434,8 @@ inline fn BitmapHeap.block_at(self, offset: Int) -> Size? {
 
 // The granule after the last one of the block that begins at granule `start`.
 inline fn BitmapHeap.block_end(self, start: Size) -> Size {
-  proved require length_at(@layout, @maps(), start) > 0
-  claim result == start + length_at(@layout, @maps(), start)
+  proved require block_length_at(@layout, @maps(), start) > 0
+  claim result == start + block_length_at(@layout, @maps(), start)
 
   granules.end_in_word(@front(), @layout, start)
     else @large.end_of(start)

@@ -9,11 +9,11 @@ part proofs/blocks
 import ./granules
 import ./layout { Count, Layout, fan_out }
 import ./meaning {
-  continues, freed_block, has_start, is_occupied, is_sound, made_block, occupied_bits, rewrote,
+  continues, freed_block, has_start, is_occupied, blocks_end_by, made_block, occupied_bits, rewrote,
   start_bits,
 }
 import ./misses
-import ./occupancy { is_in_step }
+import ./occupancy { tables_track_bitmaps }
 import ./reach { Reach, reach_at }
 import ./runs { room }
 import ./search { LastFit, Request }
@@ -29,11 +29,11 @@ pub inline fn allocate(
 ) -> Count? {
   require front.size == layout.front_size
   spec before = layout.bitmaps(old front)
-  proved require is_sound(before, layout.granules), is_in_step(layout, front)
-  proved require request.order <= layout.max_order, last.is_true(layout, before)
-  claim last.is_true(layout, before)
+  proved require blocks_end_by(before, layout.granules), tables_track_bitmaps(layout, front)
+  proved require request.order <= layout.max_order, last.hides_no_fit(layout, before)
+  claim last.hides_no_fit(layout, before)
   claim request.finds(before, 0, layout.granules, result)
-  claim is_in_step(layout, front) and layout.kept_directory(old front, front)
+  claim tables_track_bitmaps(layout, front) and layout.kept_directory(old front, front)
   claim if result is some(start) {
     request.allows(start) and made_block(before, layout.bitmaps(front), start, request.count)
   } else {
@@ -58,8 +58,8 @@ pub inline fn allocate(
 pub inline fn free(edit front: [u8], layout: Layout, start: Count) -> Count {
   require start < layout.granules, front.size == layout.front_size
   spec before = layout.bitmaps(old front)
-  proved require is_sound(before, layout.granules), is_in_step(layout, front)
-  claim is_in_step(layout, front) and layout.kept_directory(old front, front)
+  proved require blocks_end_by(before, layout.granules), tables_track_bitmaps(layout, front)
+  claim tables_track_bitmaps(layout, front) and layout.kept_directory(old front, front)
   claim freed_block(before, layout.bitmaps(front), start, result)
 
   match layout.top_level {
@@ -78,11 +78,11 @@ simd fn allocate_any(
   request: Request,
 ) -> Count? {
   spec before = layout.bitmaps(old front)
-  proved require is_sound(before, layout.granules), is_in_step(layout, front)
-  proved require request.order <= layout.max_order, last.is_true(layout, before)
-  claim last.is_true(layout, before)
+  proved require blocks_end_by(before, layout.granules), tables_track_bitmaps(layout, front)
+  proved require request.order <= layout.max_order, last.hides_no_fit(layout, before)
+  claim last.hides_no_fit(layout, before)
   claim request.finds(before, 0, layout.granules, result)
-  claim is_in_step(layout, front) and layout.kept_directory(old front, front)
+  claim tables_track_bitmaps(layout, front) and layout.kept_directory(old front, front)
   claim if result is some(start) {
     request.allows(start) and made_block(before, layout.bitmaps(front), start, request.count)
   } else {
@@ -97,10 +97,10 @@ simd fn allocate_short<levels>(edit front: [u8], layout: Layout, count: Reach) -
   require 1 <= count <= reach.long, front.size == layout.front_size
   spec maps = layout.bitmaps(old front)
   proved require levels == layout.top_level + 1,
-    is_sound(maps, layout.granules),
-    is_in_step(layout, front)
+    blocks_end_by(maps, layout.granules),
+    tables_track_bitmaps(layout, front)
   claim runs.has_no_fit(maps, count, 0, 0, result else layout.granules)
-  claim is_in_step(layout, front) and layout.kept_directory(old front, front)
+  claim tables_track_bitmaps(layout, front) and layout.kept_directory(old front, front)
   claim if result is some(start) {
     made_block(maps, layout.bitmaps(front), start, count)
   } else {
@@ -162,8 +162,8 @@ simd fn allocate_short<levels>(edit front: [u8], layout: Layout, count: Reach) -
 // Makes a block of granules that are free.
 pub simd fn make_block(edit front: [u8], layout: Layout, start: Count, count: Count) -> Count {
   spec before = layout.bitmaps(old front)
-  proved require is_sound(before, layout.granules), is_in_step(layout, front)
-  claim is_in_step(layout, front) and layout.kept_directory(old front, front)
+  proved require blocks_end_by(before, layout.granules), tables_track_bitmaps(layout, front)
+  claim tables_track_bitmaps(layout, front) and layout.kept_directory(old front, front)
   claim result == start and made_block(before, layout.bitmaps(front), start, count)
 
   end = start + count
@@ -180,9 +180,9 @@ fn misled() -> never { panic("the tree leads to granules that aren't free") }
 
 // This returns `start` so that its caller has nothing to keep across the call.
 simd fn cut_from_long(edit front: [u8], layout: Layout, start: Count, count: Count) -> Count {
-  proved require is_in_step(layout, front), count >= 1, start + count <= layout.granules
+  proved require tables_track_bitmaps(layout, front), count >= 1, start + count <= layout.granules
   claim result == start
-    and is_in_step(layout, front)
+    and tables_track_bitmaps(layout, front)
     and layout.wrote_only([:summaries], old front, front)
 
   summaries.mark_stale(edit front, layout, start, start + count)
@@ -192,8 +192,8 @@ simd fn cut_from_long(edit front: [u8], layout: Layout, start: Count, count: Cou
 simd fn free_any(edit front: [u8], layout: Layout, start: Count) -> Count {
   spec before = layout.bitmaps(old front)
   proved require start < layout.granules
-  proved require is_sound(before, layout.granules), is_in_step(layout, front)
-  claim is_in_step(layout, front) and layout.kept_directory(old front, front)
+  proved require blocks_end_by(before, layout.granules), tables_track_bitmaps(layout, front)
+  claim tables_track_bitmaps(layout, front) and layout.kept_directory(old front, front)
   claim freed_block(before, layout.bitmaps(front), start, result)
 
   if not granules.is_start(front, layout, start) { return 0 }
@@ -208,9 +208,9 @@ simd fn free_short<levels>(edit front: [u8], layout: Layout, start: Count) -> Co
   require start < layout.granules, front.size == layout.front_size
   spec maps = layout.bitmaps(old front)
   proved require levels == layout.top_level + 1,
-    is_sound(maps, layout.granules),
-    is_in_step(layout, front)
-  claim is_in_step(layout, front) and layout.kept_directory(old front, front)
+    blocks_end_by(maps, layout.granules),
+    tables_track_bitmaps(layout, front)
+  claim tables_track_bitmaps(layout, front) and layout.kept_directory(old front, front)
   claim freed_block(maps, layout.bitmaps(front), start, result)
 
   (index, bit) = (start / 64, start % 64)
@@ -253,11 +253,11 @@ simd fn free_across<levels>(edit front: [u8], layout: Layout, start: Count) -> C
   require start < layout.granules, front.size == layout.front_size
   spec maps = layout.bitmaps(old front)
   proved require levels == layout.top_level + 1,
-    is_sound(maps, layout.granules),
-    is_in_step(layout, front)
+    blocks_end_by(maps, layout.granules),
+    tables_track_bitmaps(layout, front)
   proved require has_start(maps, start)
   proved require every granule in start + 1..start / 64 * 64 + 64 { continues(maps, granule) }
-  claim is_in_step(layout, front) and layout.kept_directory(old front, front)
+  claim tables_track_bitmaps(layout, front) and layout.kept_directory(old front, front)
   claim freed_block(maps, layout.bitmaps(front), start, result)
 
   (index, bit) = (start / 64, start % 64)

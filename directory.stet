@@ -8,7 +8,7 @@ part proofs/directory
 
 import ./granules { start_word }
 import ./layout { Count, Layout, Level, fan_out, locate, node_at }
-import ./meaning { has_no_start, has_start, is_sound, start_bits }
+import ./meaning { has_no_start, has_start, blocks_end_by, start_bits }
 import ./words { bits_above, bits_from, has }
 
 // The first granule from `from` on that starts a block, or `layout.granules` if none does. It goes
@@ -17,7 +17,7 @@ pub inline fn next_start(front: [u8], layout: Layout, from: Count) -> Count {
   spec maps = layout.bitmaps(front)
   spec entries = layout.directory(front)
   proved require front.size == layout.front_size, from < layout.granules
-  proved require is_sound(maps, layout.granules), is_true(layout, maps, entries)
+  proved require blocks_end_by(maps, layout.granules), marks_starts(layout, maps, entries)
   claim from <= result <= layout.granules
   claim has_start(maps, result) and has_no_start(maps, from, result)
   claim never panics
@@ -74,7 +74,7 @@ pub inline fn note_flip(edit front: [u8], layout: Layout, granule: Count) {
   proved require front.size == layout.front_size, granule < layout.granules
   proved require awaits_flip(layout, maps, entries, granule)
   claim layout.wrote_only([:directory], old front, front)
-  claim is_true(layout, maps, layout.directory(front))
+  claim marks_starts(layout, maps, layout.directory(front))
 
   others = start_word(front, layout, granule / 64) & ~(u64(1) << (granule % 64))
   if others == 0 { note_word(edit front, layout, granule / 64) }
@@ -84,16 +84,16 @@ pub inline fn note_flip(edit front: [u8], layout: Layout, granule: Count) {
 pub fn note_word(edit front: [u8], layout: Layout, index: Count) {
   spec maps = layout.bitmaps(old front)
   proved require front.size == layout.front_size, index < layout.words
-  proved require is_true_but(layout, maps, layout.directory(front), 0, index)
+  proved require marks_starts_but(layout, maps, layout.directory(front), 0, index)
   claim layout.wrote_only([:directory], old front, front)
-  claim is_true(layout, maps, layout.directory(front))
+  claim marks_starts(layout, maps, layout.directory(front))
 
   has_starts = start_word(front, layout, index) != 0
   var node = index
   for below in 0..layout.top_level {
     invariant layout.wrote_only([:directory], old front, front) and layout.has_node(below, node)
     invariant has_starts == (entry_at(layout, maps, layout.directory(front), below, node) != 0)
-    invariant is_true_but(layout, maps, layout.directory(front), below, node)
+    invariant marks_starts_but(layout, maps, layout.directory(front), below, node)
 
     spec (was, child) = (layout.directory(front), node)
     proof layout.has_parents(below)
@@ -148,12 +148,18 @@ pub spec fn entry_at(layout: Layout, maps: [u8], entries: [u8], level: Int, node
 }
 
 // Whether each upper node's entry marks just those of its children whose entries aren't 0.
-pub spec fn is_true(layout: Layout, maps: [u8], entries: [u8]) -> Bool {
-  is_true_but(layout, maps, entries, layout.top_level, 0)
+pub spec fn marks_starts(layout: Layout, maps: [u8], entries: [u8]) -> Bool {
+  marks_starts_but(layout, maps, entries, layout.top_level, 0)
 }
 
 // The same, but the bit that stands for one node may be wrong. A top node has no such bit.
-pub spec fn is_true_but(layout: Layout, maps: [u8], entries: [u8], level: Int, node: Int) -> Bool {
+pub spec fn marks_starts_but(
+  layout: Layout,
+  maps: [u8],
+  entries: [u8],
+  level: Int,
+  node: Int,
+) -> Bool {
   opaque
   every below: Level, child: Count {
     below >= layout.top_level
@@ -166,8 +172,8 @@ pub spec fn is_true_but(layout: Layout, maps: [u8], entries: [u8], level: Int, n
 // Whether the directory is true, unless a granule's word has no start but that granule's.
 pub spec fn awaits_flip(layout: Layout, maps: [u8], entries: [u8], granule: Count) -> Bool {
   if (start_bits(maps, granule / 64) & ~(u64(1) << (granule % 64))) == 0 {
-    is_true_but(layout, maps, entries, 0, granule / 64)
+    marks_starts_but(layout, maps, entries, 0, granule / 64)
   } else {
-    is_true(layout, maps, entries)
+    marks_starts(layout, maps, entries)
   }
 }

@@ -85,7 +85,7 @@ pub spec fn has_no_start(maps: [u8], start: Int, end: Int) -> Bool {
 }
 
 // Whether the bitmaps describe blocks that end by `granules`, where one more start bit is set.
-pub spec fn is_sound(maps: [u8], granules: Int) -> Bool {
+pub spec fn blocks_end_by(maps: [u8], granules: Int) -> Bool {
   has_start(maps, granules)
     and (every granule: Size {
       if has_start(maps, granule) { is_occupied(maps, granule) and granule <= granules }
@@ -128,13 +128,17 @@ pub spec fn freed_block(before: [u8], after: [u8], start: Int, count: Int) -> Bo
 
 // The rest of this file says which blocks a heap has, going by its bitmaps alone.
 
+// Whether these could be a heap's bitmaps. Most of the code needs only the first half of this.
+pub spec fn bitmaps_describe_blocks(layout: Layout, maps: [u8]) -> Bool {
+  blocks_end_by(maps, layout.granules) and occupied_granules_have_owners(layout, maps)
+}
+
 // The granules under the front are occupied and start no block. Past them, each occupied granule is
 // in a block.
-pub spec fn is_valid(layout: Layout, maps: [u8]) -> Bool {
+pub spec fn occupied_granules_have_owners(layout: Layout, maps: [u8]) -> Bool {
   opaque
   first = layout.first_usable()
-  is_sound(maps, layout.granules)
-    and first < layout.granules
+  first < layout.granules
     and (every granule in 0..first { continues(maps, granule) })
     and (every granule in first..layout.granules {
       if continues(maps, granule) { granule > first and is_occupied(maps, granule - 1) }
@@ -142,7 +146,7 @@ pub spec fn is_valid(layout: Layout, maps: [u8]) -> Bool {
 }
 
 // How many granules the block that begins at granule `start` has, or 0 if none begins there.
-pub spec fn length_at(layout: Layout, maps: [u8], start: Int) -> Int {
+pub spec fn block_length_at(layout: Layout, maps: [u8], start: Int) -> Int {
   opaque
 
   claim result >= 0
@@ -170,7 +174,7 @@ pub spec fn size_at(layout: Layout, maps: [u8], offset: Int) -> Int {
   claim result >= 0
 
   if offset % layout.granule == 0 {
-    length_at(layout, maps, offset / layout.granule) * layout.granule
+    block_length_at(layout, maps, offset / layout.granule) * layout.granule
   } else {
     0
   }

@@ -15,22 +15,22 @@ import ./summaries
 import ./words { Bit, all_ones, bits_from, bits_through, has }
 
 // Whether the tree is as the searches need it to be.
-pub spec fn is_in_step(layout: Layout, front: [u8]) -> Bool {
-  leads_to_runs(layout, front) and summaries.are_true(layout, front)
+pub spec fn tables_track_bitmaps(layout: Layout, front: [u8]) -> Bool {
+  leads_to_runs(layout, front) and summaries.hide_no_long_run(layout, front)
 }
 
 // The part of that which also holds between the steps of a change.
 pub spec fn leads_to_runs(layout: Layout, front: [u8]) -> Bool {
-  reach.is_true(layout, front) and misses.are_true(layout, front)
+  reach.hides_no_run(layout, front) and misses.hide_no_fit(layout, front)
 }
 
 // Marks the free granules `start..end` as occupied. They're the first of a free run.
 pub inline fn occupy(edit front: [u8], layout: Layout, start: Count, end: Count) {
   require start < end
   spec before = layout.bitmaps(old front)
-  proved require is_in_step(layout, front), end <= layout.granules
+  proved require tables_track_bitmaps(layout, front), end <= layout.granules
   proved require has_no_start(before, start + 1, end)
-  claim is_in_step(layout, front) and layout.kept_directory(old front, front)
+  claim tables_track_bitmaps(layout, front) and layout.kept_directory(old front, front)
   claim marked(before, layout.bitmaps(front), start, end, occupied: true)
   claim kept_starts(before, layout.bitmaps(front))
 
@@ -50,9 +50,9 @@ pub inline fn occupy(edit front: [u8], layout: Layout, start: Count, end: Count)
 pub inline fn occupy_within(edit front: [u8], layout: Layout, start: Count, end: Count) {
   require start < end
   spec before = layout.bitmaps(old front)
-  proved require is_in_step(layout, front), end <= layout.granules
+  proved require tables_track_bitmaps(layout, front), end <= layout.granules
   proved require has_no_start(before, start + 1, end)
-  claim is_in_step(layout, front) and layout.kept_directory(old front, front)
+  claim tables_track_bitmaps(layout, front) and layout.kept_directory(old front, front)
   claim marked(before, layout.bitmaps(front), start, end, occupied: true)
   claim kept_starts(before, layout.bitmaps(front))
 
@@ -73,10 +73,10 @@ pub inline fn occupy_within(edit front: [u8], layout: Layout, start: Count, end:
 pub inline fn release(edit front: [u8], layout: Layout, start: Count, end: Count) {
   require start < end
   spec before = layout.bitmaps(old front)
-  proved require is_in_step(layout, front), end <= layout.granules
+  proved require tables_track_bitmaps(layout, front), end <= layout.granules
   proved require has_no_start(before, start + 1, end)
   proved require every granule in start..end { is_occupied(before, granule) }
-  claim is_in_step(layout, front) and layout.kept_directory(old front, front)
+  claim tables_track_bitmaps(layout, front) and layout.kept_directory(old front, front)
   claim marked(before, layout.bitmaps(front), start, end, occupied: false)
   claim kept_starts(before, layout.bitmaps(front))
 

@@ -453,7 +453,7 @@ pub spec fn covers(layout: Layout, maps: [u8], reaches: [u8]) -> Bool {
 }
 
 // Whether no node's reach understates its runs.
-pub spec fn is_true(layout: Layout, front: [u8]) -> Bool {
+pub spec fn hides_no_run(layout: Layout, front: [u8]) -> Bool {
   front.size == layout.front_size
     and is_ordered(layout, layout.reaches(front))
     and covers(layout, layout.bitmaps(front), layout.reaches(front))

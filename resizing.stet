@@ -77,7 +77,7 @@ fn BitmapHeap.move_block(edit self, start: Count, end: Count, size: Int, alignme
   spec offset = start * old @layout.granule
   spec held = (old self).size_at(offset)
   spec rounded = (old self).rounded(size)
-  proved require start < end, end - start == length_at(@layout, @maps(), start)
+  proved require start < end, end - start == block_length_at(@layout, @maps(), start)
   proved require size >= 1, alignment.is_power_of_two()
   claim if succeeds {
     result % alignment == 0

@@ -9,7 +9,7 @@ import ./layout {
 }
 import ./meaning
 import ./misses
-import ./occupancy { is_in_step }
+import ./occupancy { tables_track_bitmaps }
 import ./reach
 import ./runs { fits, is_aligned, room }
 import ./summaries { Family, LongRuns, family_of, length_of, lengths }
@@ -55,7 +55,8 @@ pub type LastFit { pub readonly request: Request, pub readonly word: Count }
 
 pub fn LastFit.new() -> LastFit { LastFit { request: Request { count: 1, order: 0 }, word: 0 } }
 
-pub spec fn LastFit.is_true(self, layout: Layout, maps: [u8]) -> Bool {
+// Whether the request still has no fit below the word.
+pub spec fn LastFit.hides_no_fit(self, layout: Layout, maps: [u8]) -> Bool {
   @word < layout.words and @request.has_no_fit(maps, 0, 64 * @word)
 }
 
@@ -69,15 +70,16 @@ pub inline fn LastFit.find(
   layout: Layout,
   request: Request,
 ) -> Count? {
-  proved require is_in_step(layout, front), request.order <= layout.max_order
-  proved require @is_true(layout, layout.bitmaps(front))
+  proved require tables_track_bitmaps(layout, front), request.order <= layout.max_order
+  proved require @hides_no_fit(layout, layout.bitmaps(front))
   claim if result is some(start) {
     @word == start / 64 and @request == request
   } else {
     identical(self, old self)
   }
 
-  claim is_in_step(layout, front) and layout.wrote_only([:summaries, :misses], old front, front)
+  claim tables_track_bitmaps(layout, front)
+    and layout.wrote_only([:summaries, :misses], old front, front)
   claim request.finds(layout.bitmaps(front), 0, layout.granules, result)
 
   may_resume =
@@ -92,8 +94,9 @@ pub inline fn LastFit.find(
 // Returns the first granule of the lowest run that fits. It edits the front only to record misses
 // and to bring the summaries up to date.
 inline fn find(edit front: [u8], layout: Layout, request: Request) -> Count? {
-  proved require is_in_step(layout, front), request.order <= layout.max_order
-  claim is_in_step(layout, front) and layout.wrote_only([:summaries, :misses], old front, front)
+  proved require tables_track_bitmaps(layout, front), request.order <= layout.max_order
+  claim tables_track_bitmaps(layout, front)
+    and layout.wrote_only([:summaries, :misses], old front, front)
   claim request.finds(layout.bitmaps(front), 0, layout.granules, result)
 
   proof layout.is_under_top()
@@ -117,7 +120,7 @@ inline fn find_short(
 ) -> Count? {
   require request.count <= reach.long
   proved require can_search(layout, front, request), layout.has_family(level, first)
-  claim layout.wrote_only([:misses], old front, front) and misses.are_true(layout, front)
+  claim layout.wrote_only([:misses], old front, front) and misses.hide_no_fit(layout, front)
   claim request.finds(
     layout.bitmaps(front),
     edge(level, first),
@@ -152,7 +155,7 @@ simd fn find_high(
   require request.count <= reach.long, level >= 1
   decreases level
   proved require can_search(layout, front, request), layout.has_family(level, first)
-  claim layout.wrote_only([:misses], old front, front) and misses.are_true(layout, front)
+  claim layout.wrote_only([:misses], old front, front) and misses.hide_no_fit(layout, front)
   claim request.finds(
     layout.bitmaps(front),
     edge(level, first),
@@ -184,7 +187,7 @@ inline fn find_in_groups(
 ) -> Count? {
   require request.count <= reach.long
   proved require can_search(layout, front, request), layout.has_family(1, first)
-  claim layout.wrote_only([:misses], old front, front) and misses.are_true(layout, front)
+  claim layout.wrote_only([:misses], old front, front) and misses.hide_no_fit(layout, front)
   claim request.finds(layout.bitmaps(front), edge(1, first), edge(1, first + fan_out), result)
 
   find_in_nodes(
@@ -212,7 +215,7 @@ inline fn find_in_nodes(
   require level >= 1, request.count <= reach.long
   spec maps = layout.bitmaps(old front)
   proved require can_search(layout, front, request), layout.has_family(level, first)
-  claim layout.wrote_only([:misses], old front, front) and misses.are_true(layout, front)
+  claim layout.wrote_only([:misses], old front, front) and misses.hide_no_fit(layout, front)
   claim request.finds(
     layout.bitmaps(front),
     edge(level, first),
@@ -223,7 +226,7 @@ inline fn find_in_nodes(
   var candidates = reach.at_least(front, layout, level, first, request.count)
   proof listed(layout, front, request, level, first, first, candidates)
   while candidates != 0 {
-    invariant layout.wrote_only([:misses], old front, front) and misses.are_true(layout, front)
+    invariant layout.wrote_only([:misses], old front, front) and misses.hide_no_fit(layout, front)
 
     // Every fit in the family begins in a node that's still to be tried.
     invariant are_candidates(layout, maps, request, level, first, first, candidates)
@@ -321,7 +324,7 @@ simd fn find_long(
   proved require can_search(layout, front, request), layout.has_family(level, first)
   proved require request.count > reach.long,
     summaries.are_all_right(layout, maps, layout.lengths(front))
-  claim layout.wrote_only([:misses], old front, front) and misses.are_true(layout, front)
+  claim layout.wrote_only([:misses], old front, front) and misses.hide_no_fit(layout, front)
   claim request.finds_inside(maps, edge(level, first), edge(level, first + fan_out), result)
 
   if level == 0 {
@@ -333,7 +336,7 @@ simd fn find_long(
   end = first + layout.family_size(level, first)
   var node = first
   while node < end {
-    invariant layout.wrote_only([:misses], old front, front) and misses.are_true(layout, front)
+    invariant layout.wrote_only([:misses], old front, front) and misses.hide_no_fit(layout, front)
     invariant first <= node <= end and has_passed(family, request, node)
 
     spec from = node
@@ -443,7 +446,7 @@ inline fn find_across_end(
 inline fn find_in_group(front: [u8], layout: Layout, request: Request, group: Count) -> Count? {
   spec maps = layout.bitmaps(front)
   spec low = group * group_granules
-  proved require reach.is_true(layout, front), layout.has_family(0, group * fan_out)
+  proved require reach.hides_no_run(layout, front), layout.has_family(0, group * fan_out)
   proved require request.count > reach.long
   claim request.finds_inside(maps, low, low + group_granules, result)
 

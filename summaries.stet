@@ -29,7 +29,7 @@ pub inline fn length_of(
   node: Count,
 ) -> Count {
   claim if front.size == layout.front_size and layout.has_upper_node(level, node) {
-    result == length_at(layout, layout.lengths(front), length, level, node)
+    result == run_length_at(layout, layout.lengths(front), length, level, node)
   }
 
   Count(front.load_le64(layout.length_offset(length, level, node)))
@@ -46,7 +46,7 @@ pub inline fn lengths(
 ) -> [u8] {
   claim if front.size == layout.front_size and layout.has_upper_node(level, end - 1) {
     every node in first..end {
-      length_at(layout, layout.lengths(front), length, level, node)
+      run_length_at(layout, layout.lengths(front), length, level, node)
         == result.load_le64(8 * (node - first))
     }
   }
@@ -67,7 +67,7 @@ pub inline fn mark_stale(edit front: [u8], layout: Layout, start: Count, end: Co
   claim layout.wrote_only([:summaries], old front, front)
     and layout.lengths(front) == layout.lengths(old front)
   claim has_sound_flags(layout, layout.stale(front))
-  claim if are_true(layout, old front) { are_true(layout, front) }
+  claim if hide_no_long_run(layout, old front) { hide_no_long_run(layout, front) }
   claim has_marked(
     layout,
     layout.stale(old front),
@@ -152,8 +152,8 @@ pub inline fn mark_stale(edit front: [u8], layout: Layout, start: Count, end: Co
 }
 
 pub inline fn catch_up(edit front: [u8], layout: Layout) {
-  proved require reach.is_true(layout, front), are_true(layout, front)
-  claim layout.wrote_only([:summaries], old front, front) and are_true(layout, front)
+  proved require reach.hides_no_run(layout, front), hide_no_long_run(layout, front)
+  claim layout.wrote_only([:summaries], old front, front) and hide_no_long_run(layout, front)
   claim are_all_right(layout, layout.bitmaps(front), layout.lengths(front))
 
   if layout.top_level > 0 { refresh_family(edit front, layout, layout.top_level, 0) }
@@ -162,8 +162,8 @@ pub inline fn catch_up(edit front: [u8], layout: Layout) {
 
 // The longest free run in the whole heap.
 pub simd fn longest_free(edit front: [u8], layout: Layout) -> Int {
-  proved require reach.is_true(layout, front), are_true(layout, front)
-  claim layout.wrote_only([:summaries], old front, front) and are_true(layout, front)
+  proved require reach.hides_no_run(layout, front), hide_no_long_run(layout, front)
+  claim layout.wrote_only([:summaries], old front, front) and hide_no_long_run(layout, front)
 
   short = Int(reach.of_heap(front, layout))
   if short < reach.long { return short }
@@ -175,7 +175,7 @@ pub simd fn longest_free(edit front: [u8], layout: Layout) -> Int {
 pub type LongRuns { base: Count, rest: u64, all_free: u64 }
 
 pub inline fn LongRuns.new(front: [u8], layout: Layout, group: Count) -> LongRuns {
-  proved require reach.is_true(layout, front), layout.has_family(0, group * fan_out)
+  proved require reach.hides_no_run(layout, front), layout.has_family(0, group * fan_out)
   claim result.are_of(layout, layout.bitmaps(front), group)
     and result.low() == group * group_granules
   claim every granule in group * group_granules..(group + 1) * group_granules {
@@ -227,7 +227,7 @@ pub inline fn LongRuns.next(edit self, front: [u8], layout: Layout) -> (Size, Si
 // Works out the stale summaries again, in and under the family that begins with `first`.
 simd fn refresh_family(edit front: [u8], layout: Layout, level: Level, first: Count) {
   require level >= 1
-  proved require reach.is_true(layout, front), layout.has_family(level, first)
+  proved require reach.hides_no_run(layout, front), layout.has_family(level, first)
   proved require has_sound_flags_below(layout, layout.stale(front), level, first, 0)
   proved require are_right_below(
     layout,
@@ -340,7 +340,7 @@ inline fn store(edit front: [u8], layout: Layout, level: Level, node: Count, sum
 
 // The summary of the whole family that begins with `first`.
 inline fn summarize(front: [u8], layout: Layout, level: Level, first: Count) -> Summary {
-  proved require reach.is_true(layout, front), layout.has_family(level, first)
+  proved require reach.hides_no_run(layout, front), layout.has_family(level, first)
   proved require is_right_family(layout, layout.bitmaps(front), layout.lengths(front), level, first)
   claim result.bounds(layout.bitmaps(front), edge(level, first), edge(level, first + fan_out))
 
@@ -353,7 +353,7 @@ inline fn summarize(front: [u8], layout: Layout, level: Level, first: Count) -> 
 
 inline fn summarize_words(front: [u8], layout: Layout, first: Count) -> Summary {
   spec maps = layout.bitmaps(front)
-  proved require reach.is_true(layout, front), layout.has_family(0, first)
+  proved require reach.hides_no_run(layout, front), layout.has_family(0, first)
   claim result.bounds(maps, first * 64, first * 64 + group_granules)
 
   var summary = Summary {}, runs = LongRuns(front, layout, first / fan_out)
@@ -383,7 +383,7 @@ inline fn summarize_words(front: [u8], layout: Layout, first: Count) -> Summary 
 }
 
 inline fn summarize_nodes(front: [u8], layout: Layout, level: Level, first: Count) -> Summary {
-  proved require reach.is_true(layout, front), layout.has_family(level, first), level >= 1
+  proved require reach.hides_no_run(layout, front), layout.has_family(level, first), level >= 1
   proved require is_right_family(layout, layout.bitmaps(front), layout.lengths(front), level, first)
   claim result.bounds(layout.bitmaps(front), edge(level, first), edge(level, first + fan_out))
 
@@ -476,7 +476,14 @@ pub spec fn has_marked(
     })
 }
 
-pub spec fn length_at(layout: Layout, table: [u8], length: Length, level: Int, node: Int) -> Int {
+// The length of one of a node's free runs, as its summary has it.
+pub spec fn run_length_at(
+  layout: Layout,
+  table: [u8],
+  length: Length,
+  level: Int,
+  node: Int,
+) -> Int {
   opaque
 
   claim result >= 0
@@ -489,7 +496,7 @@ pub spec fn length_at(layout: Layout, table: [u8], length: Length, level: Int, n
 }
 
 // Whether each summary that isn't stale is right, and the flags lead to those that are.
-pub spec fn are_true(layout: Layout, front: [u8]) -> Bool {
+pub spec fn hide_no_long_run(layout: Layout, front: [u8]) -> Bool {
   has_sound_flags(layout, layout.stale(front))
     and are_right_below(
       layout,
@@ -515,9 +522,9 @@ pub spec fn is_right(layout: Layout, maps: [u8], table: [u8], level: Int, node: 
     maps,
     edge(level, node),
     edge(level, node + 1),
-    length_at(layout, table, :leading, level, node),
-    length_at(layout, table, :longest, level, node),
-    length_at(layout, table, :trailing, level, node),
+    run_length_at(layout, table, :leading, level, node),
+    run_length_at(layout, table, :longest, level, node),
+    run_length_at(layout, table, :trailing, level, node),
   )
 }
 

@@ -100,7 +100,7 @@ proof fn freed_across(before: [u8], after: [u8], start: Count) {
 proof fn spilled_into(maps: [u8], granules: Count, index: Count, bit: Bit, count: Reach) {
   spec next = occupied_bits(maps, index + 1)
 
-  require is_sound(maps, granules), 64 < bit + count, count <= 64
+  require blocks_end_by(maps, granules), 64 < bit + count, count <= 64
   require (next & (bits_through(count - 1) >> (64 - bit))) == 0
 
   claim 64 * (index + 1) < granules
@@ -131,7 +131,9 @@ proof fn freed_short(
   spec (was, now) = (layout.bitmaps(before), layout.bitmaps(after))
   spec reaches = layout.reaches(after)
 
-  require is_in_step(layout, before), rewrote(was, now, start, end - start, 0), length < reach.long
+  require tables_track_bitmaps(layout, before),
+    rewrote(was, now, start, end - start, 0),
+    length < reach.long
   require 0 < low <= start < end, start <= low + length
   require is_occupied(now, low - 1), is_occupied(now, low + length)
   require every word: Count {
@@ -148,8 +150,8 @@ proof fn freed_short(
   require layout.wrote_only([:bitmaps, :reaches, :misses], before, after)
 
   claim reach.covers(layout, now, reaches)
-    and misses.are_true(layout, after)
-    and summaries.are_true(layout, after)
+    and misses.hide_no_fit(layout, after)
+    and summaries.hide_no_long_run(layout, after)
 
   runs.after_freeing_between(was, now, start, end, low, low + length)
   summaries.after_short_change(layout, before, after)

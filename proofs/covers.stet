@@ -76,7 +76,7 @@ pub proof fn covers_nothing(layout: Layout, maps: [u8], reaches: [u8]) {
 pub proof fn is_inside(layout: Layout, front: [u8], granule: Size) {
   spec maps = layout.bitmaps(front)
 
-  require is_true(layout, front), room(maps, granule) > 0
+  require hides_no_run(layout, front), room(maps, granule) > 0
 
   claim granule + room(maps, granule) <= 64 * layout.words
 

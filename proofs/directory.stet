@@ -25,7 +25,7 @@ spec fn has_stored(
 pub proof fn cleared(layout: Layout, maps: [u8], entries: [u8]) {
   require every byte in entries { byte == 0 }
   require has_no_start(maps, 0, layout.granules)
-  claim is_true_but(layout, maps, entries, 0, layout.words - 1)
+  claim marks_starts_but(layout, maps, entries, 0, layout.words - 1)
 
   prove every index in 0..layout.words - 1 { start_bits(maps, index) == 0 } by {
     prove start_bits(maps, index) == 0
@@ -39,8 +39,8 @@ pub proof fn cleared(layout: Layout, maps: [u8], entries: [u8]) {
 
 // The directory has nothing to do with the occupied bits.
 pub proof fn after_resizing(layout: Layout, before: [u8], after: [u8], entries: [u8]) {
-  require is_true(layout, before, entries), meaning.kept_starts(before, after)
-  claim is_true(layout, after, entries)
+  require marks_starts(layout, before, entries), meaning.kept_starts(before, after)
+  claim marks_starts(layout, after, entries)
 
   prove every level: Level, node: Count {
     entry_at(layout, after, entries, level, node) == entry_at(layout, before, entries, level, node)
@@ -56,7 +56,7 @@ pub proof fn after_flipping(
   entries: [u8],
   granule: Count,
 ) {
-  require is_true(layout, before, entries), granule < layout.granules
+  require marks_starts(layout, before, entries), granule < layout.granules
   require every other: Size {
     other == granule or has_start(after, other) == has_start(before, other)
   }
@@ -108,7 +108,7 @@ proof fn noted_child(
   spec others = entry_at(layout, maps, before, level + 1, parent) & ~bit
   spec has_starts = entry_at(layout, maps, before, level, child) != 0
 
-  require level < layout.top_level, is_true_but(layout, maps, before, level, child)
+  require level < layout.top_level, marks_starts_but(layout, maps, before, level, child)
   require has_stored(
     layout,
     maps,
@@ -119,8 +119,8 @@ proof fn noted_child(
     if has_starts { others | bit } else { others },
   )
 
-  claim is_true_but(layout, maps, after, level + 1, parent)
-  claim if others != 0 or level + 1 == layout.top_level { is_true(layout, maps, after) }
+  claim marks_starts_but(layout, maps, after, level + 1, parent)
+  claim if others != 0 or level + 1 == layout.top_level { marks_starts(layout, maps, after) }
   claim others != 0 or has_starts == (entry_at(layout, maps, after, level + 1, parent) != 0)
 
   words.with_bit(entry_at(layout, maps, before, level + 1, parent), child % fan_out)
@@ -164,7 +164,7 @@ spec fn is_on_way(
 proof fn is_listed(layout: Layout, maps: [u8], entries: [u8], level: Level, granule: Count) {
   spec node = node_at(level, granule)
 
-  require is_true(layout, maps, entries), level <= layout.top_level, granule < layout.granules
+  require marks_starts(layout, maps, entries), level <= layout.top_level, granule < layout.granules
   decreases level
 
   claim layout.has_node(level, node)
@@ -202,7 +202,9 @@ proof fn went_up(
   spec bits = entry_at(layout, maps, entries, level + 1, node / fan_out)
   spec ahead = bits & bits_above(node % fan_out)
 
-  require is_true(layout, maps, entries), level < layout.top_level, layout.has_node(level, node)
+  require marks_starts(layout, maps, entries),
+    level < layout.top_level,
+    layout.has_node(level, node)
   require is_on_way(layout, maps, entries, from, level, node, 0)
 
   claim layout.has_node(level + 1, node / fan_out)
@@ -232,7 +234,7 @@ proof fn went_on(
 ) {
   spec ahead = entry_at(layout, maps, entries, level, node + 1)
 
-  require is_true(layout, maps, entries), layout.has_node(level, node), from < layout.granules
+  require marks_starts(layout, maps, entries), layout.has_node(level, node), from < layout.granules
   require is_on_way(layout, maps, entries, from, level, node, 0)
 
   claim if layout.has_node(level, node + 1) {
@@ -264,7 +266,9 @@ proof fn went_down(
   spec child = node * fan_out + ahead.trailing_zeros()
   spec bits = entry_at(layout, maps, entries, level - 1, child)
 
-  require is_true(layout, maps, entries), layout.has_upper_node(level, node), from < layout.granules
+  require marks_starts(layout, maps, entries),
+    layout.has_upper_node(level, node),
+    from < layout.granules
   require is_on_way(layout, maps, entries, from, level, node, ahead), ahead != 0
 
   claim bits != 0 and layout.has_node(level - 1, child)
@@ -288,7 +292,7 @@ proof fn went_down(
 proof fn arrived(layout: Layout, maps: [u8], entries: [u8], from: Count, index: Count, ahead: u64) {
   spec start = 64 * index + ahead.trailing_zeros()
 
-  require is_sound(maps, layout.granules), layout.has_node(0, index)
+  require blocks_end_by(maps, layout.granules), layout.has_node(0, index)
   require is_on_way(layout, maps, entries, from, 0, index, ahead), ahead != 0
 
   claim from <= start <= layout.granules

@@ -14,15 +14,15 @@ pub spec fn Family.low(self) -> Int { edge(@level, @first) }
 pub spec fn Family.high(self) -> Int { edge(@level, @first + fan_out) }
 
 pub spec fn Family.leading(self, node: Int) -> Int {
-  length_at(@layout, @table, :leading, @level, node)
+  run_length_at(@layout, @table, :leading, @level, node)
 }
 
 pub spec fn Family.longest(self, node: Int) -> Int {
-  length_at(@layout, @table, :longest, @level, node)
+  run_length_at(@layout, @table, :longest, @level, node)
 }
 
 pub spec fn Family.trailing(self, node: Int) -> Int {
-  length_at(@layout, @table, :trailing, @level, node)
+  run_length_at(@layout, @table, :trailing, @level, node)
 }
 
 pub spec fn is_right_family(
@@ -52,7 +52,7 @@ pub spec fn Family.is_ready(self) -> Bool {
 pub proof fn opened(layout: Layout, front: [u8], level: Level, first: Count) {
   spec maps = layout.bitmaps(front)
 
-  require reach.is_true(layout, front), level >= 1, layout.has_family(level, first)
+  require reach.hides_no_run(layout, front), level >= 1, layout.has_family(level, first)
   require is_right_family(layout, maps, layout.lengths(front), level, first)
 
   claim family_of(layout, front, level, first).is_ready()

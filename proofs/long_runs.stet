@@ -41,7 +41,7 @@ pub spec fn LongRuns.have_passed(self, before: LongRuns, maps: [u8], start: Int,
 proof fn listed_runs(layout: Layout, front: [u8], group: Count, runs: LongRuns) {
   spec (maps, reaches) = (layout.bitmaps(front), layout.reaches(front))
 
-  require reach.is_true(layout, front), runs.base == group * fan_out, runs.base < layout.words
+  require reach.hides_no_run(layout, front), runs.base == group * fan_out, runs.base < layout.words
   require every word in runs.base..runs.base + fan_out {
     has(runs.rest, word - runs.base) == (reach.reach_at(layout, reaches, 0, word) >= reach.long)
       and has(runs.all_free, word - runs.base)
@@ -143,7 +143,9 @@ spec fn bounds_passed(summary: Summary, maps: [u8], runs: LongRuns) -> Bool {
 proof fn began_group(layout: Layout, front: [u8], runs: LongRuns, summary: Summary) {
   spec (maps, reaches, low) = (layout.bitmaps(front), layout.reaches(front), runs.low())
 
-  require reach.is_true(layout, front), summary.trailing == 0, summary.longest == summary.leading
+  require reach.hides_no_run(layout, front),
+    summary.trailing == 0,
+    summary.longest == summary.leading
   require every granule in low..low + group_granules {
     if room(maps, granule) >= reach.long { runs.has_left(granule) }
   }

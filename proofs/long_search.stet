@@ -20,9 +20,9 @@ spec fn last_start(family: Family, request: Request) -> Int {
 spec fn is_barren(layout: Layout, table: [u8], request: Request, level: Level, node: Int) -> Bool {
   opaque
   needed = min(request.count, span(level))
-  summaries.length_at(layout, table, :longest, level, node) < needed
-    and summaries.length_at(layout, table, :trailing, level, node)
-        + summaries.length_at(layout, table, :leading, level, node + 1)
+  summaries.run_length_at(layout, table, :longest, level, node) < needed
+    and summaries.run_length_at(layout, table, :trailing, level, node)
+        + summaries.run_length_at(layout, table, :leading, level, node + 1)
       < needed
 }
 
@@ -37,7 +37,7 @@ spec fn finds_across(family: Family, request: Request, node: Int, found: Count?)
 proof fn is_inside_top(layout: Layout, front: [u8], request: Request) {
   spec maps = layout.bitmaps(front)
 
-  require reach.is_true(layout, front)
+  require reach.hides_no_run(layout, front)
 
   claim request.has_no_fit(
     maps,
@@ -56,7 +56,7 @@ proof fn is_inside_top(layout: Layout, front: [u8], request: Request) {
 proof fn entered(layout: Layout, front: [u8], request: Request, level: Level, first: Count) {
   spec family = family_of(layout, front, level, first)
 
-  require reach.is_true(layout, front), level >= 1, layout.has_family(level, first)
+  require reach.hides_no_run(layout, front), level >= 1, layout.has_family(level, first)
   require summaries.are_all_right(layout, family.maps, family.table)
 
   claim family.is_ready() and has_passed(family, request, first)

@@ -3,9 +3,9 @@
 part of meaning
 
 pub proof fn measured(layout: Layout, maps: [u8], start: Size) {
-  spec length = length_at(layout, maps, start)
+  spec length = block_length_at(layout, maps, start)
 
-  require is_sound(maps, layout.granules)
+  require blocks_end_by(maps, layout.granules)
 
   claim (length > 0) == (start < layout.granules and has_start(maps, start))
   claim length == 0 or (runs_to(maps, start, start + length) and start + length <= layout.granules)
@@ -13,22 +13,22 @@ pub proof fn measured(layout: Layout, maps: [u8], start: Size) {
 
 // A block ends at the first granule that doesn't continue it, however that was found.
 pub proof fn ends_at(layout: Layout, maps: [u8], start: Size, end: Int) {
-  require is_sound(maps, layout.granules), start < layout.granules
+  require blocks_end_by(maps, layout.granules), start < layout.granules
   require has_start(maps, start), runs_to(maps, start, end)
-  claim length_at(layout, maps, start) == end - start
+  claim block_length_at(layout, maps, start) == end - start
 }
 
 // Changing one block's bits, into granules that were free, leaves every other block as it was.
 pub proof fn after_rewrite(layout: Layout, before: [u8], after: [u8], start: Count, now: Count) {
-  spec was = length_at(layout, before, start)
+  spec was = block_length_at(layout, before, start)
 
-  require is_valid(layout, before), was > 0 or now > 0
+  require bitmaps_describe_blocks(layout, before), was > 0 or now > 0
   require is_free_run(before, start + was, start + now), rewrote(before, after, start, was, now)
 
-  claim is_valid(layout, after) and is_sound(after, layout.granules)
+  claim bitmaps_describe_blocks(layout, after)
   claim every other: Size {
-    length_at(layout, after, other)
-      == if other == start { now } else { length_at(layout, before, other) }
+    block_length_at(layout, after, other)
+      == if other == start { now } else { block_length_at(layout, before, other) }
   }
 
   claim every offset: Int {
@@ -45,12 +45,12 @@ pub proof fn after_rewrite(layout: Layout, before: [u8], after: [u8], start: Cou
   prove layout.first_usable() <= start and start + max(was, now) <= layout.granules
   prove not continues(before, start + max(was, now))
   prove every other: Size {
-    length_at(layout, after, other)
-      == if other == start { now } else { length_at(layout, before, other) }
+    block_length_at(layout, after, other)
+      == if other == start { now } else { block_length_at(layout, before, other) }
   } by {
     measured(layout, before, other)
     measured(layout, after, other)
-    length = if other == start { now } else { length_at(layout, before, other) }
+    length = if other == start { now } else { block_length_at(layout, before, other) }
     if length > 0 { ends_at(layout, after, other, other + length) }
   }
 
@@ -60,8 +60,8 @@ pub proof fn after_rewrite(layout: Layout, before: [u8], after: [u8], start: Cou
 
 proof fn sizes_follow(layout: Layout, before: [u8], after: [u8], start: Count, now: Count) {
   require every other: Size {
-    length_at(layout, after, other)
-      == if other == start { now } else { length_at(layout, before, other) }
+    block_length_at(layout, after, other)
+      == if other == start { now } else { block_length_at(layout, before, other) }
   }
 
   claim every offset: Int {
@@ -114,7 +114,10 @@ pub proof fn emptied(layout: Layout, full: [u8], maps: [u8]) {
   require marked(full, maps, first, layout.granules, occupied: false)
   require every granule: Size { has_start(maps, granule) == (granule == layout.granules) }
 
-  claim is_valid(layout, maps) by { unfold is_valid(layout, maps) }
+  claim bitmaps_describe_blocks(layout, maps) by {
+    unfold occupied_granules_have_owners(layout, maps)
+  }
+
   claim free_below(maps, layout.granules) == layout.granules - first
   claim every offset: Int { size_at(layout, maps, offset) == 0 }
 
@@ -135,22 +138,21 @@ pub proof fn sized(layout: Layout, maps: [u8], offset: Int) {
   spec start = offset / layout.granule
   spec size = size_at(layout, maps, offset)
 
-  require is_valid(layout, maps)
+  require bitmaps_describe_blocks(layout, maps)
 
-  claim is_sound(maps, layout.granules)
   claim if offset >= 0 and offset % layout.granule == 0 and start < layout.granules {
     start >= 0
       and start * layout.granule == offset
-      and size == length_at(layout, maps, start) * layout.granule
+      and size == block_length_at(layout, maps, start) * layout.granule
       and (size > 0) == has_start(maps, start)
   } else {
     size == 0
   }
 
   // These keep the proof quick in a program that imports the package, where none is saved.
-  unfold is_valid(layout, maps)
+  unfold occupied_granules_have_owners(layout, maps)
   unfold size_at(layout, maps, offset)
-  unfold length_at(layout, maps, start)
+  unfold block_length_at(layout, maps, start)
 }
 
 pub proof fn room_in_bytes(layout: Layout, maps: [u8], start: Size, count: Int) {
@@ -160,14 +162,14 @@ pub proof fn room_in_bytes(layout: Layout, maps: [u8], start: Size, count: Int) 
 }
 
 pub proof fn is_past_front(layout: Layout, maps: [u8], start: Size) {
-  require is_valid(layout, maps), length_at(layout, maps, start) > 0
+  require bitmaps_describe_blocks(layout, maps), block_length_at(layout, maps, start) > 0
   claim start >= layout.first_usable() > 0
 }
 
 pub proof fn is_inside(layout: Layout, maps: [u8], offset: Int) {
   spec size = size_at(layout, maps, offset)
 
-  require is_valid(layout, maps)
+  require bitmaps_describe_blocks(layout, maps)
 
   claim size == 0
     or (layout.front_size <= offset and offset + size <= layout.granules * layout.granule)
@@ -184,7 +186,7 @@ pub proof fn is_inside(layout: Layout, maps: [u8], offset: Int) {
 pub proof fn are_apart(layout: Layout, maps: [u8], low: Int, high: Int) {
   spec (first, second) = (low / layout.granule, high / layout.granule)
 
-  require is_valid(layout, maps), low < high
+  require bitmaps_describe_blocks(layout, maps), low < high
   require size_at(layout, maps, low) > 0, size_at(layout, maps, high) > 0
 
   claim low + size_at(layout, maps, low) <= high
@@ -194,7 +196,7 @@ pub proof fn are_apart(layout: Layout, maps: [u8], low: Int, high: Int) {
   measured(layout, maps, first)
 
   // A block stops at the next start bit, if not before.
-  prove first < second and first + length_at(layout, maps, first) <= second
+  prove first < second and first + block_length_at(layout, maps, first) <= second
 }
 
 pub proof fn room_between_blocks(
@@ -210,7 +212,7 @@ pub proof fn room_between_blocks(
       or offset + size <= other
   }
 
-  require is_valid(layout, maps), layout.granules == region_size / layout.granule
+  require bitmaps_describe_blocks(layout, maps), layout.granules == region_size / layout.granule
   require size > 0, offset % layout.granule == 0, size % layout.granule == 0
 
   claim has_room(layout, maps, offset, size)
@@ -220,9 +222,8 @@ pub proof fn room_between_blocks(
   prove offset == start * layout.granule and offset + size == end * layout.granule
   whole(end, layout.granule)
   if is_free_run(maps, start, end) {
-    // This keeps the proof quick.
-    prove start < end
-    prove not is_occupied(maps, start) and not is_occupied(maps, min(end - 1, layout.granules))
+    unfold occupied_granules_have_owners(layout, maps)
+    free_run_is_inside(maps, layout.first_usable(), layout.granules, start, end)
     prove every other: Int {
       size_at(layout, maps, other) == 0
         or other + size_at(layout, maps, other) <= offset
@@ -231,9 +232,8 @@ pub proof fn room_between_blocks(
       sized(layout, maps, other)
       first = other / layout.granule
       if size_at(layout, maps, other) > 0 {
-        // A block is all occupied, so it can't have any of a free run.
         measured(layout, maps, first)
-        prove first + length_at(layout, maps, first) <= start or end <= first
+        avoids_free_run(maps, first, first + block_length_at(layout, maps, first), start, end)
       }
     }
   } else if layout.first_usable() <= start and end <= layout.granules and is_clear {
@@ -241,9 +241,26 @@ pub proof fn room_between_blocks(
       first = owner(maps, granule)
       owned(layout, maps, granule)
       sized(layout, maps, first * layout.granule)
-      prove (first + length_at(layout, maps, first)) * layout.granule > offset
+      prove (first + block_length_at(layout, maps, first)) * layout.granule > offset
     }
   }
+}
+
+// The front's granules are occupied, and so are those past the last.
+proof fn free_run_is_inside(maps: [u8], first: Size, granules: Count, start: Size, end: Int) {
+  require blocks_end_by(maps, granules), every granule in 0..first { continues(maps, granule) }
+  require start < end, is_free_run(maps, start, end)
+  claim first <= start and end <= granules
+
+  prove not is_occupied(maps, start)
+  prove not is_occupied(maps, max(start, min(end - 1, granules)))
+}
+
+// A block is all occupied, so it can't have any of a free run.
+proof fn avoids_free_run(maps: [u8], block: Size, block_end: Int, start: Size, end: Int) {
+  require is_occupied(maps, block), runs_to(maps, block, block_end)
+  require start < end, is_free_run(maps, start, end)
+  claim block_end <= start or end <= block
 }
 
 // Where the block that has this granule begins.
@@ -256,11 +273,11 @@ spec fn owner(maps: [u8], granule: Int) -> Int {
 proof fn owned(layout: Layout, maps: [u8], granule: Count) {
   spec first = owner(maps, granule)
 
-  require is_valid(layout, maps), layout.first_usable() <= granule < layout.granules
+  require bitmaps_describe_blocks(layout, maps), layout.first_usable() <= granule < layout.granules
   require is_occupied(maps, granule)
   decreases granule
 
-  claim 0 <= first <= granule < first + length_at(layout, maps, first)
+  claim 0 <= first <= granule < first + block_length_at(layout, maps, first)
 
   if continues(maps, granule) { owned(layout, maps, granule - 1) }
 }
@@ -273,17 +290,18 @@ pub proof fn in_order(layout: Layout, start: Count) {
 
 // Each byte of a block is in a live granule.
 pub proof fn block_is_live(layout: Layout, maps: [u8], offset: Int, at: Int) {
-  require is_valid(layout, maps), offset <= at < offset + size_at(layout, maps, offset)
+  require bitmaps_describe_blocks(layout, maps),
+    offset <= at < offset + size_at(layout, maps, offset)
   claim is_live(layout, maps, at / layout.granule)
 
   start = offset / layout.granule
   sized(layout, maps, offset)
-  prove start <= at / layout.granule < start + length_at(layout, maps, start)
+  prove start <= at / layout.granule < start + block_length_at(layout, maps, start)
 }
 
 // The bits that are saved decide every block.
 pub proof fn same_bits(layout: Layout, maps: [u8], other: Layout, others: [u8]) {
-  require is_valid(layout, maps), is_valid(other, others)
+  require bitmaps_describe_blocks(layout, maps), bitmaps_describe_blocks(other, others)
   require layout.granule == other.granule, layout.granules == other.granules
   require every granule: Size {
     is_live(layout, maps, granule) == is_live(other, others, granule)
@@ -305,7 +323,7 @@ pub proof fn same_bits(layout: Layout, maps: [u8], other: Layout, others: [u8]) 
     sized(other, others, offset)
     start = offset / layout.granule
     if size_at(layout, maps, offset) > 0 {
-      ends_at(other, others, start, start + length_at(layout, maps, start))
+      ends_at(other, others, start, start + block_length_at(layout, maps, start))
     }
   }
 }

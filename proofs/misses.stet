@@ -52,7 +52,7 @@ proof fn recorded(
 
   require before.size == after.size == layout.front_size, layout.has_upper_node(level, node)
   require 1 <= order <= layout.max_order, layout.wrote_only([:misses], before, after)
-  require are_true(layout, before), is_miss(layout.bitmaps(before), level, node, order, count)
+  require hide_no_fit(layout, before), is_miss(layout.bitmaps(before), level, node, order, count)
   require 0 <= flags < after.size,
     after[flags] == before[flags] | bit_for(order),
     miss_at(after, level, own) == count
@@ -66,7 +66,7 @@ proof fn recorded(
     }
   }
 
-  claim are_true(layout, after)
+  claim hide_no_fit(layout, after)
 
   has_place(layout, level, node)
   prove every at: Level, other: Count, any_order: Order {
@@ -101,7 +101,7 @@ pub proof fn ruled_out(
 ) {
   spec missed = in_force(layout, layout.missed(front), layout.misses(front), level, node, order)
 
-  require are_true(layout, front)
+  require hide_no_fit(layout, front)
 
   claim if 0 < missed <= count { is_miss(layout.bitmaps(front), level, node, order, count) }
 
@@ -112,13 +112,13 @@ pub proof fn ruled_out(
 pub proof fn after_change(layout: Layout, before: [u8], after: [u8], low: Size, end: Size) {
   spec (was, now) = (layout.bitmaps(before), layout.bitmaps(after))
 
-  require are_true(layout, before), has_only_forgotten(layout, before, after)
+  require hide_no_fit(layout, before), has_only_forgotten(layout, before, after)
   require has_new_room_in(was, now, low, end),
     are_forgotten(layout, after, low, end, layout.top_level)
 
   require low < end or end == 0
 
-  claim are_true(layout, after)
+  claim hide_no_fit(layout, after)
 
   prove every level: Level, node: Count, order: Order {
     count = in_force(layout, layout.missed(after), layout.misses(after), level, node, order)
@@ -150,16 +150,16 @@ proof fn stays_a_miss(
 }
 
 pub proof fn after_occupying(layout: Layout, before: [u8], after: [u8]) {
-  require are_true(layout, before), has_only_forgotten(layout, before, after)
+  require hide_no_fit(layout, before), has_only_forgotten(layout, before, after)
   require has_no_new_room(layout.bitmaps(before), layout.bitmaps(after))
-  claim are_true(layout, after)
+  claim hide_no_fit(layout, after)
 
   after_change(layout, before, after, 0, 0)
 }
 
 pub proof fn cleared(layout: Layout, front: [u8]) {
   require every byte in layout.missed(front) { byte == 0 }
-  claim are_true(layout, front)
+  claim hide_no_fit(layout, front)
 }
 
 // Forgetting the misses of a level's nodes covers each granule in them.

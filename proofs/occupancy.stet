@@ -30,7 +30,7 @@ proof fn filled(layout: Layout, before: [u8], after: [u8], first: Count, end: Co
 
   require misses.has_only_forgotten(layout, before, after)
 
-  claim reach.covers(layout, now, layout.reaches(after)) and misses.are_true(layout, after)
+  claim reach.covers(layout, now, layout.reaches(after)) and misses.hide_no_fit(layout, after)
 
   runs.after_occupying(was, now)
   misses.after_occupying(layout, before, after)
@@ -55,7 +55,7 @@ proof fn emptied(layout: Layout, before: [u8], after: [u8], first: Count, end: C
   require misses.has_only_forgotten(layout, before, after)
   require misses.are_forgotten(layout, after, 64 * first, 64 * end, layout.top_level)
 
-  claim reach.covers(layout, now, layout.reaches(after)) and misses.are_true(layout, after)
+  claim reach.covers(layout, now, layout.reaches(after)) and misses.hide_no_fit(layout, after)
 
   layout.is_counted(0)
   runs.after_freeing(was, now, 64 * first, 64 * end)
@@ -116,7 +116,7 @@ proof fn released(
 
   claim length + (if is_joined { previous.leading_zeros() } else { 0 }) >= reach.long
     or is_in_short_run(now, 64 * index + first)
-  claim reach.covers(layout, now, reaches) and misses.are_true(layout, after)
+  claim reach.covers(layout, now, reaches) and misses.hide_no_fit(layout, after)
 
   (start, end) = (64 * index + first, 64 * index + bits.bit_width())
   own = 64 * index + below.bit_width()
@@ -140,12 +140,12 @@ proof fn released(
 pub proof fn kept_occupied(layout: Layout, before: [u8], after: [u8]) {
   spec (was, now) = (layout.bitmaps(before), layout.bitmaps(after))
 
-  require is_in_step(layout, before),
+  require tables_track_bitmaps(layout, before),
     after.size == before.size,
     layout.wrote_only([:bitmaps], before, after)
   require every granule: Size { is_occupied(now, granule) == is_occupied(was, granule) }
 
-  claim is_in_step(layout, after)
+  claim tables_track_bitmaps(layout, after)
 
   runs.after_occupying(was, now)
   summaries.after_short_change(layout, before, after)
@@ -160,7 +160,7 @@ pub proof fn began(layout: Layout, front: [u8]) {
   require every byte in layout.stale(front) { byte == 0 }
   require every byte in layout.missed(front) { byte == 0 }
   require every byte in layout.lengths(front) { byte == 0 }
-  claim is_in_step(layout, front)
+  claim tables_track_bitmaps(layout, front)
 
   summaries.cleared(layout, front)
   misses.cleared(layout, front)
@@ -178,13 +178,13 @@ spec fn is_in_short_run(maps: [u8], granule: Int) -> Bool {
 pub proof fn occupied(layout: Layout, before: [u8], after: [u8]) {
   spec (was, now) = (layout.bitmaps(before), layout.bitmaps(after))
 
-  require summaries.are_true(layout, before),
+  require summaries.hide_no_long_run(layout, before),
     layout.wrote_only([:bitmaps, :reaches, :misses], before, after)
   require every granule: Size {
     if is_occupied(was, granule) { is_occupied(now, granule) }
   }
 
-  claim summaries.are_true(layout, after)
+  claim summaries.hide_no_long_run(layout, after)
 
   runs.after_occupying(was, now)
   summaries.after_short_change(layout, before, after)
@@ -202,7 +202,8 @@ proof fn summarized(
   spec (was, now) = (layout.bitmaps(before), layout.bitmaps(after))
   spec (low, high) = (max(start - reach.long, 0), min(end + reach.long, layout.granules))
 
-  require summaries.are_true(layout, before), layout.lengths(after) == layout.lengths(before)
+  require summaries.hide_no_long_run(layout, before),
+    layout.lengths(after) == layout.lengths(before)
   require start < end <= layout.granules, marked(was, now, start, end, occupied: false)
   require if is_long {
     summaries.has_sound_flags(layout, layout.stale(after))
@@ -218,7 +219,7 @@ proof fn summarized(
     layout.stale(after) == layout.stale(before) and is_in_short_run(now, start)
   }
 
-  claim summaries.are_true(layout, after)
+  claim summaries.hide_no_long_run(layout, after)
 
   if is_long {
     summaries.after_long_change(layout, before, after, start, end)

@@ -121,7 +121,7 @@ pub proof fn rounded_up(order: Order, start: Size) {
 pub proof fn room_is_a_fit(layout: Layout, maps: [u8], alignment: Int, count: Int) {
   spec order = layout.order_for(alignment)
 
-  require meaning.is_valid(layout, maps), alignment.is_power_of_two(), count >= 1
+  require meaning.bitmaps_describe_blocks(layout, maps), alignment.is_power_of_two(), count >= 1
 
   claim every offset: Int {
     start = offset / layout.granule

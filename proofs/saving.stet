@@ -6,7 +6,7 @@ proof fn saves_well_formed(heap: BitmapHeap, saved: [u8]) {
   require heap.saves_as(saved)
   claim saved_form.is_well_formed(saved, heap.region.size)
 
-  unfold is_valid(heap.layout, heap.maps())
+  unfold meaning.occupied_granules_have_owners(heap.layout, heap.maps())
   prove saved_form.marks_blocks(
     occupied_in(saved, heap.layout.granules),
     starts_in(saved, heap.layout.granules),

@@ -25,8 +25,8 @@ pub spec fn are_right_below(
 spec fn are_same_above(layout: Layout, before: [u8], after: [u8], top: Int) -> Bool {
   every length: Length, level: Level, node: Count {
     level <= top
-      or length_at(layout, after, length, level, node)
-        == length_at(layout, before, length, level, node)
+      or run_length_at(layout, after, length, level, node)
+        == run_length_at(layout, before, length, level, node)
   }
 }
 
@@ -47,11 +47,11 @@ spec fn has_stored(
   summary: Summary,
 ) -> Bool {
   every length: Length, level: Level, node: Count {
-    length_at(layout, after, length, level, node)
+    run_length_at(layout, after, length, level, node)
       == if level == at and node == own {
         summary.length(length)
       } else {
-        length_at(layout, before, length, level, node)
+        run_length_at(layout, before, length, level, node)
       }
   }
 }
@@ -83,11 +83,11 @@ proof fn stored(
 
   layout.places_node(at, own)
   prove every length: Length, level: Level, node: Count {
-    length_at(layout, layout.lengths(after), length, level, node)
+    run_length_at(layout, layout.lengths(after), length, level, node)
       == if level == at and node == own {
         summary.length(length)
       } else {
-        length_at(layout, layout.lengths(before), length, level, node)
+        run_length_at(layout, layout.lengths(before), length, level, node)
       }
   } by {
     if layout.has_upper_node(level, node) {
@@ -104,10 +104,10 @@ proof fn is_in_front(layout: Layout, front: [u8], length: Length, level: Level, 
   require front.size == layout.front_size, layout.has_upper_node(level, node)
 
   claim at % 8 == 0
-    and length_at(layout, layout.lengths(front), length, level, node)
+    and run_length_at(layout, layout.lengths(front), length, level, node)
       == bitmap.word_at(front, at / 8)
 
-  unfold length_at(layout, layout.lengths(front), length, level, node)
+  unfold run_length_at(layout, layout.lengths(front), length, level, node)
   unfold bitmap.word_at(front, at / 8)
 }
 
@@ -239,7 +239,7 @@ proof fn refreshed_node(
 proof fn caught_up(layout: Layout, front: [u8]) {
   spec (maps, flags, table) = (layout.bitmaps(front), layout.stale(front), layout.lengths(front))
 
-  require are_true(layout, front)
+  require hide_no_long_run(layout, front)
   require layout.top_level == 0
     or (every node in 0..fan_out { not is_stale(layout, flags, layout.top_level, node) })
 
@@ -272,10 +272,10 @@ pub spec fn has_no_new_long_run(before: [u8], after: [u8]) -> Bool {
 pub proof fn after_short_change(layout: Layout, before: [u8], after: [u8]) {
   spec (was, now, table) = (layout.bitmaps(before), layout.bitmaps(after), layout.lengths(before))
 
-  require are_true(layout, before), has_no_new_long_run(was, now)
+  require hide_no_long_run(layout, before), has_no_new_long_run(was, now)
   require layout.stale(after) == layout.stale(before), layout.lengths(after) == table
 
-  claim are_true(layout, after)
+  claim hide_no_long_run(layout, after)
 
   prove every level: Level, node: Count {
     if is_right(layout, was, table, level, node) { is_right(layout, now, table, level, node) }
@@ -285,9 +285,9 @@ pub proof fn after_short_change(layout: Layout, before: [u8], after: [u8]) {
       now,
       edge(level, node),
       edge(level, node + 1),
-      length_at(layout, table, :leading, level, node),
-      length_at(layout, table, :longest, level, node),
-      length_at(layout, table, :trailing, level, node),
+      run_length_at(layout, table, :leading, level, node),
+      run_length_at(layout, table, :longest, level, node),
+      run_length_at(layout, table, :trailing, level, node),
     )
   }
 }
@@ -319,11 +319,13 @@ pub proof fn after_long_change(
   spec low = max(start - reach.long, 0)
   spec high = min(end + reach.long, layout.granules)
 
-  require are_true(layout, before), has_sound_flags(layout, flags), layout.lengths(after) == table
+  require hide_no_long_run(layout, before),
+    has_sound_flags(layout, flags),
+    layout.lengths(after) == table
   require start < end <= layout.granules, meaning.marked(was, now, start, end, occupied: false)
   require has_marked(layout, layout.stale(before), flags, low, high, layout.top_level)
 
-  claim are_true(layout, after)
+  claim hide_no_long_run(layout, after)
 
   words.uniform()
   prove every level: Level, node: Count {
@@ -343,9 +345,9 @@ pub proof fn after_long_change(
       end,
       edge(level, node),
       edge(level, node + 1),
-      length_at(layout, table, :leading, level, node),
-      length_at(layout, table, :longest, level, node),
-      length_at(layout, table, :trailing, level, node),
+      run_length_at(layout, table, :leading, level, node),
+      run_length_at(layout, table, :longest, level, node),
+      run_length_at(layout, table, :trailing, level, node),
     )
   }
 }
@@ -395,11 +397,11 @@ pub proof fn cleared(layout: Layout, front: [u8]) {
   require every byte in layout.stale(front) { byte == 0 }, every byte in table { byte == 0 }
   require every granule: Size { is_occupied(maps, granule) }
 
-  claim are_true(layout, front)
+  claim hide_no_long_run(layout, front)
 
   cleared_flags(layout, layout.stale(front))
   prove every granule: Size { room(maps, granule) == 0 }
   prove every length: Length, level: Level, node: Count {
-    length_at(layout, table, length, level, node) == 0
+    run_length_at(layout, table, length, level, node) == 0
   }
 }
