@@ -70,7 +70,6 @@ pub type BitmapHeap {
   // whatever a caller writes through `bytes`.
   claim bitmaps_describe_blocks(@layout, bitmaps_in(@layout, @region))
   claim occupancy.tables_track_bitmaps(@layout, @region[..@layout.front_size])
-  claim directory.marks_starts(@layout, bitmaps_in(@layout, @region), entries_in(@layout, @region))
   claim @last_fit.hides_no_fit(@layout, bitmaps_in(@layout, @region))
   claim @free_granules == free_below(bitmaps_in(@layout, @region), @layout.granules)
   claim @latest.size == 0
@@ -104,16 +103,10 @@ pub fn BitmapHeap.new(take region: List<u8>, granule: Int) -> BitmapHeap fails B
   if first >= layout.granules { fail :too_small }
 
   edit front = region[..layout.front_size]
-  front.fill(0)
-  granules.occupy_all(edit front, layout)
-  proof occupancy.began(layout, front)
+  occupancy.begin(edit front, layout)
   spec full = layout.bitmaps(front)
   occupancy.release(edit front, layout, first, layout.granules)
   proof meaning.emptied(layout, full, layout.bitmaps(front))
-
-  // The start bit that's just past the last granule may be in the last word.
-  proof directory.cleared(layout, layout.bitmaps(front), layout.directory(front))
-  directory.note_word(edit front, layout, layout.words - 1)
 
   heap = BitmapHeap { region, layout, free_granules: layout.granules - first }
 
@@ -165,8 +158,6 @@ pub inline fn BitmapHeap.allocate(edit self, size: Int, alignment: Int = 1) -> S
   request = Request { count, order }
   start = blocks.allocate(edit @region[..@layout.front_size], @layout, edit @last_fit, request)
     else fail :no_room
-  proof directory.after_flipping(@layout, before, @maps(), @entries(), start)
-  directory.note_flip(edit @region[..@layout.front_size], @layout, start)
   @free_granules -= count
   @latest = in_bytes(@layout, start, count)
   proof {
@@ -202,8 +193,6 @@ pub inline fn BitmapHeap.free(edit self, offset: Int) fails Refusal {
 
   count = blocks.free(edit @region[..@layout.front_size], @layout, start)
   if count == 0 { fail :not_a_block }
-  proof directory.after_flipping(@layout, before, @maps(), @entries(), start)
-  directory.note_flip(edit @region[..@layout.front_size], @layout, start)
 
   proof {
     meaning.ends_at(@layout, before, start, start + count)
@@ -329,8 +318,6 @@ fn BitmapHeap.make_block(edit self, start: Count, end: Count) {
   claim @past_front() == (old self).past_front()
 
   _ = blocks.make_block(edit @region[..@layout.front_size], @layout, start, end - start)
-  proof directory.after_flipping(@layout, before, @maps(), @entries(), start)
-  directory.note_flip(edit @region[..@layout.front_size], @layout, start)
   proof {
     runs.after_occupying(before, @maps())
     meaning.measured(@layout, before, start)
@@ -353,7 +340,6 @@ inline fn BitmapHeap.cut_to(edit self, start: Count, end: Count, count: Count) {
   new_end = start + count
   if new_end < end {
     occupancy.release(edit @region[..@layout.front_size], @layout, new_end, end)
-    proof directory.after_resizing(@layout, before, @maps(), @entries())
     @free_granules += end - new_end
     @last_fit.forget()
   }
@@ -387,11 +373,7 @@ inline fn BitmapHeap.grow_to(edit self, start: Count, end: Count, count: Int) ->
   if end < new_end {
     if not granules.are_free(@front(), @layout, end, new_end) { return false }
     occupancy.occupy(edit @region[..@layout.front_size], @layout, end, new_end)
-    proof {
-      runs.after_occupying(before, @maps())
-      directory.after_resizing(@layout, before, @maps(), @entries())
-    }
-
+    proof runs.after_occupying(before, @maps())
     @free_granules -= new_end - end
   }
 
@@ -448,12 +430,7 @@ spec fn bitmaps_in(layout: Layout, region: [u8]) -> [u8] {
   layout.bitmaps(region[..min(layout.front_size, region.size)])
 }
 
-spec fn entries_in(layout: Layout, region: [u8]) -> [u8] {
-  layout.directory(region[..min(layout.front_size, region.size)])
-}
-
 spec fn BitmapHeap.maps(self) -> [u8] { bitmaps_in(@layout, @region) }
-spec fn BitmapHeap.entries(self) -> [u8] { entries_in(@layout, @region) }
 
 // The size of the live block that starts at `offset`, or 0 if none does.
 pub spec fn BitmapHeap.size_at(self, offset: Int) -> Int {

@@ -2,10 +2,11 @@
 //
 // Most blocks have at most 64 granules, and need no alignment. Those have a short way through,
 // which is compiled for each common height of the tree, so that its loops over the levels are
-// unrolled.
+// unrolled. It changes the bits and the tables itself, where the others go through occupancy.stet.
 
 part proofs/blocks
 
+import ./directory
 import ./granules
 import ./layout { Count, Layout, fan_out }
 import ./meaning {
@@ -33,7 +34,7 @@ pub inline fn allocate(
   proved require request.order <= layout.max_order, last.hides_no_fit(layout, before)
   claim last.hides_no_fit(layout, before)
   claim request.finds(before, 0, layout.granules, result)
-  claim tables_track_bitmaps(layout, front) and layout.kept_directory(old front, front)
+  claim tables_track_bitmaps(layout, front)
   claim if result is some(start) {
     request.allows(start) and made_block(before, layout.bitmaps(front), start, request.count)
   } else {
@@ -59,7 +60,7 @@ pub inline fn free(edit front: [u8], layout: Layout, start: Count) -> Count {
   require start < layout.granules, front.size == layout.front_size
   spec before = layout.bitmaps(old front)
   proved require blocks_end_by(before, layout.granules), tables_track_bitmaps(layout, front)
-  claim tables_track_bitmaps(layout, front) and layout.kept_directory(old front, front)
+  claim tables_track_bitmaps(layout, front)
   claim freed_block(before, layout.bitmaps(front), start, result)
 
   match layout.top_level {
@@ -82,7 +83,7 @@ simd fn allocate_any(
   proved require request.order <= layout.max_order, last.hides_no_fit(layout, before)
   claim last.hides_no_fit(layout, before)
   claim request.finds(before, 0, layout.granules, result)
-  claim tables_track_bitmaps(layout, front) and layout.kept_directory(old front, front)
+  claim tables_track_bitmaps(layout, front)
   claim if result is some(start) {
     request.allows(start) and made_block(before, layout.bitmaps(front), start, request.count)
   } else {
@@ -100,7 +101,7 @@ simd fn allocate_short<levels>(edit front: [u8], layout: Layout, count: Reach) -
     blocks_end_by(maps, layout.granules),
     tables_track_bitmaps(layout, front)
   claim runs.has_no_fit(maps, count, 0, 0, result else layout.granules)
-  claim tables_track_bitmaps(layout, front) and layout.kept_directory(old front, front)
+  claim tables_track_bitmaps(layout, front)
   claim if result is some(start) {
     made_block(maps, layout.bitmaps(front), start, count)
   } else {
@@ -155,6 +156,8 @@ simd fn allocate_short<levels>(edit front: [u8], layout: Layout, count: Reach) -
     )
   }
 
+  proof directory.after_flipping(layout, old front, front, start)
+  directory.note_flip(edit front, layout, start)
   if was_long { return cut_from_long(edit front, layout, start, count) }
   start
 }
@@ -163,13 +166,12 @@ simd fn allocate_short<levels>(edit front: [u8], layout: Layout, count: Reach) -
 pub simd fn make_block(edit front: [u8], layout: Layout, start: Count, count: Count) -> Count {
   spec before = layout.bitmaps(old front)
   proved require blocks_end_by(before, layout.granules), tables_track_bitmaps(layout, front)
-  claim tables_track_bitmaps(layout, front) and layout.kept_directory(old front, front)
+  claim tables_track_bitmaps(layout, front)
   claim result == start and made_block(before, layout.bitmaps(front), start, count)
 
   end = start + count
   if end > layout.granules or not granules.are_free(front, layout, start, end) { misled() }
-  granules.flip_start(edit front, layout, start)
-  proof occupancy.kept_occupied(layout, old front, front)
+  occupancy.flip_start(edit front, layout, start)
   occupancy.occupy_within(edit front, layout, start, end)
   start
 }
@@ -193,13 +195,12 @@ simd fn free_any(edit front: [u8], layout: Layout, start: Count) -> Count {
   spec before = layout.bitmaps(old front)
   proved require start < layout.granules
   proved require blocks_end_by(before, layout.granules), tables_track_bitmaps(layout, front)
-  claim tables_track_bitmaps(layout, front) and layout.kept_directory(old front, front)
+  claim tables_track_bitmaps(layout, front)
   claim freed_block(before, layout.bitmaps(front), start, result)
 
   if not granules.is_start(front, layout, start) { return 0 }
   end = granules.block_end(front, layout, start)
-  granules.flip_start(edit front, layout, start)
-  proof occupancy.kept_occupied(layout, old front, front)
+  occupancy.flip_start(edit front, layout, start)
   occupancy.release(edit front, layout, start, end)
   end - start
 }
@@ -210,7 +211,7 @@ simd fn free_short<levels>(edit front: [u8], layout: Layout, start: Count) -> Co
   proved require levels == layout.top_level + 1,
     blocks_end_by(maps, layout.granules),
     tables_track_bitmaps(layout, front)
-  claim tables_track_bitmaps(layout, front) and layout.kept_directory(old front, front)
+  claim tables_track_bitmaps(layout, front)
   claim freed_block(maps, layout.bitmaps(front), start, result)
 
   (index, bit) = (start / 64, start % 64)
@@ -245,6 +246,8 @@ simd fn free_short<levels>(edit front: [u8], layout: Layout, start: Count) -> Co
     )
   }
 
+  proof directory.after_flipping(layout, old front, front, start)
+  directory.note_flip(edit front, layout, start)
   ends.trailing_zeros() - bit
 }
 
@@ -257,7 +260,7 @@ simd fn free_across<levels>(edit front: [u8], layout: Layout, start: Count) -> C
     tables_track_bitmaps(layout, front)
   proved require has_start(maps, start)
   proved require every granule in start + 1..start / 64 * 64 + 64 { continues(maps, granule) }
-  claim tables_track_bitmaps(layout, front) and layout.kept_directory(old front, front)
+  claim tables_track_bitmaps(layout, front)
   claim freed_block(maps, layout.bitmaps(front), start, result)
 
   (index, bit) = (start / 64, start % 64)
@@ -293,5 +296,7 @@ simd fn free_across<levels>(edit front: [u8], layout: Layout, start: Count) -> C
     )
   }
 
+  proof directory.after_flipping(layout, old front, front, start)
+  directory.note_flip(edit front, layout, start)
   64 - bit + ends.trailing_zeros()
 }

@@ -6,7 +6,7 @@ import tasks
 fn allocate_over(start: Count, end: Count, hidden: Count, request: Request) -> Count? {
   layout = Layout(8192, 1)
   var front = List.filled(layout.front_size, u8(0)), last = LastFit()
-  granules.occupy_all(edit front, layout)
+  occupancy.begin(edit front, layout)
   occupancy.release(edit front, layout, start, end)
   _ = summaries.longest_free(edit front, layout)
 

@@ -355,10 +355,6 @@ pub spec fn Layout.wrote_only(self, tables: [Table], before: [u8], after: [u8]) 
       or (@missed(after) == @missed(before) and @misses(after) == @misses(before)))
 }
 
-pub spec fn Layout.kept_directory(self, before: [u8], after: [u8]) -> Bool {
-  @directory(after) == @directory(before)
-}
-
 // How many nodes a level has, with no padding.
 pub spec fn nodes_in(granules: Int, level: Int) -> Int {
   opaque

@@ -1,27 +1,67 @@
-// Marks granules as occupied or free, and keeps the tree in step with their bits.
+// Marks granules as occupied, free or a block's start, and keeps every table in step with their
+// bits.
 //
 // A word's reach depends on the next word too. So the order in which the words of a range are
 // changed matters, and a change at a word's start may reach back into the word before.
 
 part proofs/occupancy
 
+import ./directory
 import ./granules { occupied_word, set_occupied_word }
 import ./layout { Count, Layout }
-import ./meaning { has_no_start, is_occupied, kept_starts, marked, occupied_bits }
+import ./meaning {
+  flipped_start, has_no_start, has_start, is_occupied, kept_starts, marked, occupied_bits,
+}
 import ./misses
 import ./reach { needed_at, reach_at }
 import ./runs { room }
 import ./summaries
 import ./words { Bit, all_ones, bits_from, bits_through, has }
 
-// Whether the tree is as the searches need it to be.
+// Whether no table hides a free run or a block from a search.
 pub spec fn tables_track_bitmaps(layout: Layout, front: [u8]) -> Bool {
-  leads_to_runs(layout, front) and summaries.hide_no_long_run(layout, front)
+  leads_to_runs(layout, front)
+    and summaries.hide_no_long_run(layout, front)
+    and directory.marks_starts(layout, layout.bitmaps(front), layout.directory(front))
 }
 
 // The part of that which also holds between the steps of a change.
 pub spec fn leads_to_runs(layout: Layout, front: [u8]) -> Bool {
   reach.hides_no_run(layout, front) and misses.hide_no_fit(layout, front)
+}
+
+// Sets up a front, whatever it holds, with every granule occupied and in no block.
+pub inline fn begin(edit front: [u8], layout: Layout) {
+  proved require front.size == layout.front_size
+  claim tables_track_bitmaps(layout, front)
+  claim every granule: Size { is_occupied(layout.bitmaps(front), granule) }
+  claim every granule: Size {
+    has_start(layout.bitmaps(front), granule) == (granule == layout.granules)
+  }
+
+  front.fill(0)
+  granules.occupy_all(edit front, layout)
+
+  // The start bit that's just past the last granule may be in the last word.
+  proof directory.cleared(layout, layout.bitmaps(front), layout.directory(front))
+  directory.note_word(edit front, layout, layout.words - 1)
+  proof began(layout, front)
+}
+
+// Makes a granule a block's start if it isn't one, and the other way around.
+pub inline fn flip_start(edit front: [u8], layout: Layout, granule: Count) {
+  spec before = layout.bitmaps(old front)
+  proved require tables_track_bitmaps(layout, front), granule < layout.granules
+  claim tables_track_bitmaps(layout, front)
+  claim flipped_start(before, layout.bitmaps(front), granule)
+  claim every other: Size {
+    is_occupied(layout.bitmaps(front), other) == is_occupied(before, other)
+  }
+
+  granules.flip_start(edit front, layout, granule)
+  proof directory.after_flipping(layout, old front, front, granule)
+  directory.note_flip(edit front, layout, granule)
+  proof kept_occupied(layout, old front, front)
 }
 
 // Marks the free granules `start..end` as occupied. They're the first of a free run.
@@ -30,7 +70,7 @@ pub inline fn occupy(edit front: [u8], layout: Layout, start: Count, end: Count)
   spec before = layout.bitmaps(old front)
   proved require tables_track_bitmaps(layout, front), end <= layout.granules
   proved require has_no_start(before, start + 1, end)
-  claim tables_track_bitmaps(layout, front) and layout.kept_directory(old front, front)
+  claim tables_track_bitmaps(layout, front)
   claim marked(before, layout.bitmaps(front), start, end, occupied: true)
   claim kept_starts(before, layout.bitmaps(front))
 
@@ -52,7 +92,7 @@ pub inline fn occupy_within(edit front: [u8], layout: Layout, start: Count, end:
   spec before = layout.bitmaps(old front)
   proved require tables_track_bitmaps(layout, front), end <= layout.granules
   proved require has_no_start(before, start + 1, end)
-  claim tables_track_bitmaps(layout, front) and layout.kept_directory(old front, front)
+  claim tables_track_bitmaps(layout, front)
   claim marked(before, layout.bitmaps(front), start, end, occupied: true)
   claim kept_starts(before, layout.bitmaps(front))
 
@@ -76,7 +116,7 @@ pub inline fn release(edit front: [u8], layout: Layout, start: Count, end: Count
   proved require tables_track_bitmaps(layout, front), end <= layout.granules
   proved require has_no_start(before, start + 1, end)
   proved require every granule in start..end { is_occupied(before, granule) }
-  claim tables_track_bitmaps(layout, front) and layout.kept_directory(old front, front)
+  claim tables_track_bitmaps(layout, front)
   claim marked(before, layout.bitmaps(front), start, end, occupied: false)
   claim kept_starts(before, layout.bitmaps(front))
 
@@ -99,7 +139,10 @@ pub inline fn release(edit front: [u8], layout: Layout, start: Count, end: Count
     if first == last { head & tail } else { head },
   )
   if length >= reach.long { summaries.mark_stale(edit front, layout, start, end) }
-  proof summarized(layout, old front, front, start, end, is_long: length >= reach.long)
+  proof {
+    summarized(layout, old front, front, start, end, is_long: length >= reach.long)
+    directory.after_resizing(layout, old front, front)
+  }
 }
 
 inline fn occupy_bits(edit front: [u8], layout: Layout, index: Count, bits: u64) {

@@ -5,7 +5,7 @@ import ./occupancy
 // A front in which every granule is occupied.
 fn full_front(layout: Layout) -> List<u8> {
   var front = List.filled(layout.front_size, u8(0))
-  granules.occupy_all(edit front, layout)
+  occupancy.begin(edit front, layout)
   front
 }
 

@@ -38,46 +38,46 @@ pub proof fn cleared(layout: Layout, maps: [u8], entries: [u8]) {
 }
 
 // The directory has nothing to do with the occupied bits.
-pub proof fn after_resizing(layout: Layout, before: [u8], after: [u8], entries: [u8]) {
-  require marks_starts(layout, before, entries), meaning.kept_starts(before, after)
-  claim marks_starts(layout, after, entries)
+pub proof fn after_resizing(layout: Layout, before: [u8], after: [u8]) {
+  spec (was, now) = (layout.bitmaps(before), layout.bitmaps(after))
+  spec entries = layout.directory(before)
+
+  require marks_starts(layout, was, entries), meaning.kept_starts(was, now)
+
+  claim marks_starts(layout, now, entries)
 
   prove every level: Level, node: Count {
-    entry_at(layout, after, entries, level, node) == entry_at(layout, before, entries, level, node)
+    entry_at(layout, now, entries, level, node) == entry_at(layout, was, entries, level, node)
   } by {
-    same_word(before, after, node)
+    same_word(was, now, node)
   }
 }
 
-pub proof fn after_flipping(
-  layout: Layout,
-  before: [u8],
-  after: [u8],
-  entries: [u8],
-  granule: Count,
-) {
-  require marks_starts(layout, before, entries), granule < layout.granules
+pub proof fn after_flipping(layout: Layout, before: [u8], after: [u8], granule: Count) {
+  spec (was, now) = (layout.bitmaps(before), layout.bitmaps(after))
+  spec entries = layout.directory(before)
+
+  require marks_starts(layout, was, entries), granule < layout.granules
   require every other: Size {
-    other == granule or has_start(after, other) == has_start(before, other)
+    other == granule or has_start(now, other) == has_start(was, other)
   }
 
-  claim awaits_flip(layout, after, entries, granule)
+  claim awaits_flip(layout, now, entries, granule)
 
   index = granule / 64
   prove every level: Level, node: Count {
     (level == 0 and node == index)
-      or entry_at(layout, after, entries, level, node)
-        == entry_at(layout, before, entries, level, node)
+      or entry_at(layout, now, entries, level, node) == entry_at(layout, was, entries, level, node)
   } by {
-    if node != index { same_word(before, after, node) }
+    if node != index { same_word(was, now, node) }
   }
 
-  others = start_bits(after, index) & ~(u64(1) << (granule % 64))
+  others = start_bits(now, index) & ~(u64(1) << (granule % 64))
   if others != 0 {
     words.uniform()
-    prove has_start(after, 64 * index + others.trailing_zeros())
-    prove entry_at(layout, after, entries, 0, index) != 0
-      and entry_at(layout, before, entries, 0, index) != 0
+    prove has_start(now, 64 * index + others.trailing_zeros())
+    prove entry_at(layout, now, entries, 0, index) != 0
+      and entry_at(layout, was, entries, 0, index) != 0
   }
 }
 

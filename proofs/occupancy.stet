@@ -137,15 +137,15 @@ proof fn released(
 }
 
 // The tree has nothing to do with the start bits.
-pub proof fn kept_occupied(layout: Layout, before: [u8], after: [u8]) {
+proof fn kept_occupied(layout: Layout, before: [u8], after: [u8]) {
   spec (was, now) = (layout.bitmaps(before), layout.bitmaps(after))
 
   require tables_track_bitmaps(layout, before),
     after.size == before.size,
-    layout.wrote_only([:bitmaps], before, after)
+    layout.wrote_only([:bitmaps, :directory], before, after)
   require every granule: Size { is_occupied(now, granule) == is_occupied(was, granule) }
 
-  claim tables_track_bitmaps(layout, after)
+  claim leads_to_runs(layout, after) and summaries.hide_no_long_run(layout, after)
 
   runs.after_occupying(was, now)
   summaries.after_short_change(layout, before, after)
@@ -153,14 +153,14 @@ pub proof fn kept_occupied(layout: Layout, before: [u8], after: [u8]) {
   reach.after_occupying(layout, was, now, layout.reaches(before), layout.reaches(after))
 }
 
-// A front of zeros is in step with bitmaps that have nothing free.
-pub proof fn began(layout: Layout, front: [u8]) {
+// A tree of zeros hides nothing in bitmaps that have nothing free.
+proof fn began(layout: Layout, front: [u8]) {
   require front.size == layout.front_size, every byte in layout.reaches(front) { byte == 0 }
   require every granule: Size { is_occupied(layout.bitmaps(front), granule) }
   require every byte in layout.stale(front) { byte == 0 }
   require every byte in layout.missed(front) { byte == 0 }
   require every byte in layout.lengths(front) { byte == 0 }
-  claim tables_track_bitmaps(layout, front)
+  claim leads_to_runs(layout, front) and summaries.hide_no_long_run(layout, front)
 
   summaries.cleared(layout, front)
   misses.cleared(layout, front)
@@ -175,19 +175,21 @@ spec fn is_in_short_run(maps: [u8], granule: Int) -> Bool {
   }
 }
 
-pub proof fn occupied(layout: Layout, before: [u8], after: [u8]) {
+proof fn occupied(layout: Layout, before: [u8], after: [u8]) {
   spec (was, now) = (layout.bitmaps(before), layout.bitmaps(after))
 
-  require summaries.hide_no_long_run(layout, before),
-    layout.wrote_only([:bitmaps, :reaches, :misses], before, after)
+  require tables_track_bitmaps(layout, before), kept_starts(was, now)
+  require layout.wrote_only([:bitmaps, :reaches, :misses], before, after)
   require every granule: Size {
     if is_occupied(was, granule) { is_occupied(now, granule) }
   }
 
   claim summaries.hide_no_long_run(layout, after)
+    and directory.marks_starts(layout, now, layout.directory(after))
 
   runs.after_occupying(was, now)
   summaries.after_short_change(layout, before, after)
+  directory.after_resizing(layout, before, after)
 }
 
 // Either the freed granules are in a short run, or the summaries near them have been marked.
