@@ -7,12 +7,13 @@ import ./layout {
   Count, Layout, Level, Order, are_in_order, divides_at, edge, fan_out, group_granules, node_at,
   span, spanned,
 }
+import ./long_runs { LongRuns }
 import ./meaning
 import ./misses
 import ./occupancy { tables_track_bitmaps }
 import ./reach
 import ./runs { fits, is_aligned, room }
-import ./summaries { Family, LongRuns, family_of, length_of, lengths }
+import ./summaries { Family, family_of, length_of, lengths }
 import ./words { all_ones, bits_from, gap_starts, has, multiples_of }
 
 // A request for `count` granules, the first of which has a number that's a multiple of 2^`order`.

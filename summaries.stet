@@ -5,7 +5,7 @@
 // leave the summaries as they are. The others only mark them stale, and they're brought up to date
 // before they're read.
 
-part proofs/stale, proofs/long_runs, proofs/families, proofs/summaries
+part proofs/stale, proofs/groups, proofs/families, proofs/summaries
 
 import ./bitmap
 import ./granules { occupied_word }
@@ -13,10 +13,11 @@ import ./layout {
   Count, Layout, Length, Level, are_in_order, are_in_parents, are_in_words, are_within, divides_at,
   edge, fan_out, group_granules, locate, node_at, nodes_in, span, spanned,
 }
+import ./long_runs { LongRuns }
 import ./meaning { is_occupied, occupied_bits }
 import ./reach
 import ./runs as free_runs { room }
-import ./words { bits_above, bits_from, has, remove_lowest_run }
+import ./words { has, remove_lowest_run }
 
 // Lengths of free runs, in granules. A node that's all free has its span for all three.
 data Summary { leading: Int = 0, longest: Int = 0, trailing: Int = 0 }
@@ -169,59 +170,6 @@ pub simd fn longest_free(edit front: [u8], layout: Layout) -> Int {
   if short < reach.long { return short }
   catch_up(edit front, layout)
   summarize(front, layout, layout.top_level, 0).longest
-}
-
-// The long runs of one group, from the lowest up.
-pub type LongRuns { base: Count, rest: u64, all_free: u64 }
-
-pub inline fn LongRuns.new(front: [u8], layout: Layout, group: Count) -> LongRuns {
-  proved require reach.hides_no_run(layout, front), layout.has_family(0, group * fan_out)
-  claim result.are_of(layout, layout.bitmaps(front), group)
-    and result.low() == group * group_granules
-  claim every granule in group * group_granules..(group + 1) * group_granules {
-    if room(layout.bitmaps(front), granule) >= reach.long { result.has_left(granule) }
-  }
-
-  base = group * fan_out
-  runs = LongRuns {
-    base,
-    rest: reach.at_least(front, layout, 0, base, reach.long),
-    all_free: reach.at_least(front, layout, 0, base, reach.all_free),
-  }
-
-  proof listed_runs(layout, front, group, runs)
-  runs
-}
-
-// Returns the start and the end of the next run that has a long stretch beginning in the group.
-// It's cut off at the group's edges.
-pub inline fn LongRuns.next(edit self, front: [u8], layout: Layout) -> (Size, Size)? {
-  spec maps = layout.bitmaps(front)
-  spec group = old @base / fan_out
-  proved require front.size == layout.front_size, @are_of(layout, maps, group)
-  claim @are_of(layout, maps, group) and @base == old @base
-  claim match result {
-    some((start, end)) => @have_passed(old self, maps, start, end)
-    none => every granule: Size { not (old self).has_left(granule) }
-  }
-
-  if @rest == 0 { return none }
-  first = @rest.trailing_zeros()
-  proof has_next_run(layout, maps, self)
-  start = (@base + first + 1) * 64 - occupied_word(front, layout, @base + first).leading_zeros()
-
-  stops = ~@all_free & bits_above(first)
-  if stops == 0 {
-    @rest = 0
-    proof passed_run(layout, maps, old self, self, start, (@base + fan_out) * 64)
-    return (start, (@base + fan_out) * 64)
-  }
-
-  last = stops.trailing_zeros()
-  @rest &= bits_from(last)
-  end = (@base + last) * 64 + occupied_word(front, layout, @base + last).trailing_zeros()
-  proof passed_run(layout, maps, old self, self, start, end)
-  (start, end)
 }
 
 // Works out the stale summaries again, in and under the family that begins with `first`.
