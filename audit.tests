@@ -1,12 +1,12 @@
 // Helpers for tests, which compare all that a front says about its free runs with its bits. A wrong
 // reach, summary or miss may only change an answer many calls later, or for one rare request.
 
-import ./bitmap
 import ./directory
 import ./granules { occupied_word }
 import ./layout { Layout, Level, fan_out, span }
 import ./misses
 import ./reach
+import ./stale_flags { get_bit }
 import ./summaries { length_of }
 import ./words { all_ones }
 
@@ -95,9 +95,8 @@ fn check_upper_node(front: [u8], layout: Layout, all_runs: [Run], level: Level, 
     expect not misses.rules_out(front, layout, level, node, order, count)
   }
 
-  if bitmap.get(front, layout.stale_bit(level, node)) {
-    expect level == layout.top_level
-      or bitmap.get(front, layout.stale_bit(level + 1, node / fan_out))
+  if get_bit(front, layout.stale_bit(level, node)) {
+    expect level == layout.top_level or get_bit(front, layout.stale_bit(level + 1, node / fan_out))
     return
   }
 

@@ -185,9 +185,9 @@ simd fn cut_from_long(edit front: [u8], layout: Layout, start: Count, count: Cou
   proved require tables_track_bitmaps(layout, front), count >= 1, start + count <= layout.granules
   claim result == start
     and tables_track_bitmaps(layout, front)
-    and layout.wrote_only([:summaries], old front, front)
+    and layout.wrote_only([:stale_flags], old front, front)
 
-  summaries.mark_stale(edit front, layout, start, start + count)
+  occupancy.mark_stale(edit front, layout, start, start + count)
   start
 }
 

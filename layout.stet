@@ -342,14 +342,14 @@ spec fn cut(front: [u8], start: Int, end: Int) -> [u8] {
   if 0 <= start <= end <= front.size { front[start..end] } else { [] }
 }
 
-pub type Table = reaches | bitmaps | summaries | directory | misses
+pub type Table = reaches | stale_flags | bitmaps | summaries | directory | misses
 
 // Whether no tables have changed but those that are named.
 pub spec fn Layout.wrote_only(self, tables: [Table], before: [u8], after: [u8]) -> Bool {
   (tables.has(:reaches) or @reaches(after) == @reaches(before))
+    and (tables.has(:stale_flags) or @stale(after) == @stale(before))
     and (tables.has(:bitmaps) or @bitmaps(after) == @bitmaps(before))
-    and (tables.has(:summaries)
-      or (@stale(after) == @stale(before) and @lengths(after) == @lengths(before)))
+    and (tables.has(:summaries) or @lengths(after) == @lengths(before))
     and (tables.has(:directory) or @directory(after) == @directory(before))
     and (tables.has(:misses)
       or (@missed(after) == @missed(before) and @misses(after) == @misses(before)))

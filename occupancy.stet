@@ -15,6 +15,7 @@ import ./meaning {
 import ./misses
 import ./reach { needed_at, reach_at }
 import ./runs { room }
+import ./stale_flags
 import ./summaries
 import ./words { Bit, all_ones, bits_from, bits_through, has }
 
@@ -83,7 +84,7 @@ pub inline fn occupy(edit front: [u8], layout: Layout, start: Count, end: Count)
   occupy_bits(edit front, layout, first, if first == last { head & tail } else { head })
   if first < last { occupy_rest(edit front, layout, first + 1, last, tail) }
   proof occupied(layout, old front, front)
-  if was_long { summaries.mark_stale(edit front, layout, start, end) }
+  if was_long { mark_stale(edit front, layout, start, end) }
 }
 
 // The same, for granules that may be anywhere in a free run.
@@ -101,7 +102,7 @@ pub inline fn occupy_within(edit front: [u8], layout: Layout, start: Count, end:
   occupy(edit front, layout, start, end)
   if is_open and follows_free(front, layout, index) {
     was_long = reach.of_node(front, layout, 0, index - 1) >= reach.long
-    if was_long { summaries.mark_stale(edit front, layout, start, end) }
+    if was_long { mark_stale(edit front, layout, start, end) }
     spec partly = front
     proof words.uniform()
     occupy_rest(edit front, layout, index - 1, index - 1, 0)
@@ -138,11 +139,20 @@ pub inline fn release(edit front: [u8], layout: Layout, start: Count, end: Count
     start % 64,
     if first == last { head & tail } else { head },
   )
-  if length >= reach.long { summaries.mark_stale(edit front, layout, start, end) }
+  if length >= reach.long { stale_flags.mark(edit front, layout, start, end) }
   proof {
     summarized(layout, old front, front, start, end, is_long: length >= reach.long)
     directory.after_resizing(layout, old front, front)
   }
+}
+
+// Records that the granules `start..end` have left a long run.
+pub inline fn mark_stale(edit front: [u8], layout: Layout, start: Count, end: Count) {
+  proved require tables_track_bitmaps(layout, front), start < end <= layout.granules
+  claim tables_track_bitmaps(layout, front) and layout.wrote_only([:stale_flags], old front, front)
+
+  stale_flags.mark(edit front, layout, start, end)
+  proof summaries.after_marking(layout, old front, front)
 }
 
 inline fn occupy_bits(edit front: [u8], layout: Layout, index: Count, bits: u64) {

@@ -80,7 +80,7 @@ pub inline fn LastFit.find(
   }
 
   claim tables_track_bitmaps(layout, front)
-    and layout.wrote_only([:summaries, :misses], old front, front)
+    and layout.wrote_only([:stale_flags, :summaries, :misses], old front, front)
   claim request.finds(layout.bitmaps(front), 0, layout.granules, result)
 
   may_resume =
@@ -97,7 +97,7 @@ pub inline fn LastFit.find(
 inline fn find(edit front: [u8], layout: Layout, request: Request) -> Count? {
   proved require tables_track_bitmaps(layout, front), request.order <= layout.max_order
   claim tables_track_bitmaps(layout, front)
-    and layout.wrote_only([:summaries, :misses], old front, front)
+    and layout.wrote_only([:stale_flags, :summaries, :misses], old front, front)
   claim request.finds(layout.bitmaps(front), 0, layout.granules, result)
 
   proof layout.is_under_top()

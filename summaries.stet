@@ -2,22 +2,24 @@
 // long request can pass over a crowded stretch without reading its bits.
 //
 // Only long runs count, though one may have just a few of its granules in the node. So most calls
-// leave the summaries as they are. The others only mark them stale, and they're brought up to date
-// before they're read.
+// leave the summaries as they are. The others only set their stale flags, and they're brought up to
+// date before they're read.
 
-part proofs/stale, proofs/groups, proofs/families, proofs/summaries
+part proofs/groups, proofs/families, proofs/summaries
 
-import ./bitmap
 import ./granules { occupied_word }
 import ./layout {
-  Count, Layout, Length, Level, are_in_order, are_in_parents, are_in_words, are_within, divides_at,
-  edge, fan_out, group_granules, locate, node_at, nodes_in, span, spanned,
+  Count, Layout, Length, Level, are_in_order, divides_at, edge, fan_out, group_granules, node_at,
+  nodes_in, span, spanned,
 }
 import ./long_runs { LongRuns }
 import ./meaning { is_occupied, occupied_bits }
 import ./reach
 import ./runs as free_runs { room }
-import ./words { has, remove_lowest_run }
+import ./stale_flags {
+  has_cleared, has_marked, has_sound_flags, has_sound_flags_below, has_taken, is_pending, is_stale,
+}
+import ./words { has, remove_lowest_run, word_at }
 
 // Lengths of free runs, in granules. A node that's all free has its span for all three.
 data Summary { leading: Int = 0, longest: Int = 0, trailing: Int = 0 }
@@ -57,104 +59,10 @@ pub inline fn lengths(
   front[at..at + 8 * (end - first)]
 }
 
-// Records that the granules `start..end` have joined or left a long run. That can make the short
-// run on either side of them long, or leave one short.
-pub inline fn mark_stale(edit front: [u8], layout: Layout, start: Count, end: Count) {
-  spec low = max(start - reach.long, 0)
-  spec high = min(end + reach.long, layout.granules)
-  proved require front.size == layout.front_size,
-    start < end <= layout.granules,
-    has_sound_flags(layout, layout.stale(front))
-  claim layout.wrote_only([:summaries], old front, front)
-    and layout.lengths(front) == layout.lengths(old front)
-  claim has_sound_flags(layout, layout.stale(front))
-  claim if hide_no_long_run(layout, old front) { hide_no_long_run(layout, front) }
-  claim has_marked(
-    layout,
-    layout.stale(old front),
-    layout.stale(front),
-    low,
-    high,
-    layout.top_level,
-  )
-
-  var first: Count = max(start - reach.long, 0) / 64
-  var last: Count = (min(end + reach.long, layout.granules) - 1) / 64
-  proof are_in_words(low, high, first, last)
-  for level in 1..=layout.top_level {
-    invariant layout.wrote_only([:summaries], old front, front)
-      and layout.lengths(front) == layout.lengths(old front)
-    invariant first <= last
-      and layout.has_node(level - 1, last)
-      and are_within(low, high, level - 1, first, last)
-    invariant has_marked(layout, layout.stale(old front), layout.stale(front), low, high, level - 1)
-    invariant has_sound_flags_but(layout, layout.stale(front), level - 1, first, last)
-
-    spec was = front
-    proof {
-      layout.has_parents(level - 1)
-      are_in_parents(low, high, level, first, last)
-      layout.places_lane(level, last / fan_out)
-      flags_in_front(layout, front)
-    }
-
-    spec (below_first, below_last) = (first, last)
-    first /= fan_out
-    last /= fan_out
-    flag = layout.stale_bit(level, first)
-
-    // The nodes above a stale one are stale already.
-    if first == last and bitmap.get(front, flag) {
-      proof met_stale(
-        layout,
-        layout.stale(old front),
-        layout.stale(front),
-        low,
-        high,
-        level,
-        below_first,
-        below_last,
-      )
-      proof more_stale(
-        layout,
-        layout.bitmaps(front),
-        layout.stale(old front),
-        layout.stale(front),
-        layout.lengths(front),
-      )
-      return
-    }
-
-    bitmap.fill(edit front, flag, flag + last - first + 1, true)
-    proof {
-      wrote_flags(layout, was, front, level, first, last)
-      set_flags(layout, was, front, level, first, last)
-      marked_level(
-        layout,
-        layout.stale(old front),
-        layout.stale(was),
-        layout.stale(front),
-        low,
-        high,
-        level,
-        below_first,
-        below_last,
-      )
-    }
-  }
-
-  proof more_stale(
-    layout,
-    layout.bitmaps(front),
-    layout.stale(old front),
-    layout.stale(front),
-    layout.lengths(front),
-  )
-}
-
 pub inline fn catch_up(edit front: [u8], layout: Layout) {
   proved require reach.hides_no_run(layout, front), hide_no_long_run(layout, front)
-  claim layout.wrote_only([:summaries], old front, front) and hide_no_long_run(layout, front)
+  claim layout.wrote_only([:stale_flags, :summaries], old front, front)
+    and hide_no_long_run(layout, front)
   claim are_all_right(layout, layout.bitmaps(front), layout.lengths(front))
 
   if layout.top_level > 0 { refresh_family(edit front, layout, layout.top_level, 0) }
@@ -164,7 +72,8 @@ pub inline fn catch_up(edit front: [u8], layout: Layout) {
 // The longest free run in the whole heap.
 pub simd fn longest_free(edit front: [u8], layout: Layout) -> Int {
   proved require reach.hides_no_run(layout, front), hide_no_long_run(layout, front)
-  claim layout.wrote_only([:summaries], old front, front) and hide_no_long_run(layout, front)
+  claim layout.wrote_only([:stale_flags, :summaries], old front, front)
+    and hide_no_long_run(layout, front)
 
   short = Int(reach.of_heap(front, layout))
   if short < reach.long { return short }
@@ -187,7 +96,7 @@ simd fn refresh_family(edit front: [u8], layout: Layout, level: Level, first: Co
     0,
   )
   decreases level
-  claim layout.wrote_only([:summaries], old front, front)
+  claim layout.wrote_only([:stale_flags, :summaries], old front, front)
   claim has_sound_flags_below(layout, layout.stale(front), level, first, 0)
   claim has_cleared(layout, layout.stale(old front), layout.stale(front), level, first)
   claim are_right_below(
@@ -201,11 +110,7 @@ simd fn refresh_family(edit front: [u8], layout: Layout, level: Level, first: Co
   )
   claim are_same_above(layout, layout.lengths(old front), layout.lengths(front), level)
 
-  proof layout.places_lane(level, first)
-  flags_at = layout.stale_bit(level, first) / 8
-  var stale = front.load_le64(flags_at)
-  front.store_le64(flags_at, 0)
-  proof took_flags(layout, old front, front, level, first, stale)
+  var stale = stale_flags.take_family(edit front, layout, level, first)
   proof took_summaries(
     layout,
     layout.bitmaps(front),
@@ -217,7 +122,7 @@ simd fn refresh_family(edit front: [u8], layout: Layout, level: Level, first: Co
     stale,
   )
   while stale != 0 {
-    invariant layout.wrote_only([:summaries], old front, front)
+    invariant layout.wrote_only([:stale_flags, :summaries], old front, front)
 
     // The nodes that are left in `stale` still count as stale, though their flags are clear.
     invariant has_sound_flags_below(layout, layout.stale(front), level, first, stale)
@@ -238,7 +143,7 @@ simd fn refresh_family(edit front: [u8], layout: Layout, level: Level, first: Co
     spec (was, pending) = (front, stale)
     node = first + stale.trailing_zeros()
     proof {
-      took_node(layout, layout.stale(front), level, first, stale)
+      stale_flags.took_node(layout, layout.stale(front), level, first, stale)
       took_summary(
         layout,
         layout.bitmaps(front),
@@ -256,7 +161,7 @@ simd fn refresh_family(edit front: [u8], layout: Layout, level: Level, first: Co
       refresh_family(edit front, layout, level - 1, node * fan_out)
     }
 
-    proof refreshed_children(
+    proof stale_flags.refreshed_children(
       layout,
       layout.stale(old front),
       layout.stale(was),
@@ -276,7 +181,6 @@ simd fn refresh_family(edit front: [u8], layout: Layout, level: Level, first: Co
 inline fn store(edit front: [u8], layout: Layout, level: Level, node: Count, summary: Summary) {
   proved require front.size == layout.front_size, layout.has_upper_node(level, node)
   claim layout.wrote_only([:summaries], old front, front)
-    and layout.stale(front) == layout.stale(old front)
   claim has_stored(layout, layout.lengths(old front), layout.lengths(front), level, node, summary)
 
   proof layout.places_node(level, node)
@@ -391,38 +295,6 @@ inline fn summarize_nodes(front: [u8], layout: Layout, level: Level, first: Coun
 }
 
 // The claims on the summaries are written in terms of these definitions, which are never compiled.
-
-pub spec fn is_stale(layout: Layout, flags: [u8], level: Int, node: Int) -> Bool {
-  opaque
-  level >= 1
-    and layout.has_lane(level, node)
-    and bitmap.is_set(flags, layout.flag_number(level, node))
-}
-
-// Whether the node above each stale one is stale too, and no padding is.
-pub spec fn has_sound_flags(layout: Layout, flags: [u8]) -> Bool {
-  has_sound_flags_below(layout, flags, layout.top_level, 0, 0)
-}
-
-// Whether the nodes that have any of the granules `low..high` are stale, up to a level, and none
-// has stopped being stale.
-pub spec fn has_marked(
-  layout: Layout,
-  before: [u8],
-  after: [u8],
-  low: Int,
-  high: Int,
-  top: Int,
-) -> Bool {
-  (every level: Level, node: Count {
-    if is_stale(layout, before, level, node) { is_stale(layout, after, level, node) }
-  })
-    and (every level: Level, granule: Size {
-      if 1 <= level <= top and low <= granule < high {
-        is_stale(layout, after, level, node_at(level, granule))
-      }
-    })
-}
 
 // The length of one of a node's free runs, as its summary has it.
 pub spec fn run_length_at(

@@ -11,6 +11,12 @@ pub spec fn has(word: u64, bit: Int) -> Bool {
   0 <= bit < 64 and ((word >> bit) & 1) == 1
 }
 
+// One of the little-endian words in some bytes, or 0 if they have no such word.
+pub spec fn word_at(bytes: [u8], index: Int) -> u64 {
+  opaque
+  if 0 <= index and 8 * index + 8 <= bytes.size { bytes.load_le64(8 * index) } else { 0 }
+}
+
 // The bits from `first` upward.
 pub fn bits_from(first: Bit) -> u64 {
   claim every bit in 0..64 { has(result, bit) == (bit >= first) }

@@ -208,8 +208,8 @@ proof fn summarized(
     layout.lengths(after) == layout.lengths(before)
   require start < end <= layout.granules, marked(was, now, start, end, occupied: false)
   require if is_long {
-    summaries.has_sound_flags(layout, layout.stale(after))
-      and summaries.has_marked(
+    stale_flags.has_sound_flags(layout, layout.stale(after))
+      and stale_flags.has_marked(
         layout,
         layout.stale(before),
         layout.stale(after),

@@ -69,14 +69,14 @@ proof fn stored(
   spec trailing = layout.lengths_start() + layout.length_place(:trailing, at, own)
 
   require before.size == after.size == layout.front_size, layout.has_upper_node(at, own)
-  require bitmap.word_at(after, leading / 8) == summary.leading
-  require bitmap.word_at(after, longest / 8) == summary.longest
-  require bitmap.word_at(after, trailing / 8) == summary.trailing
+  require word_at(after, leading / 8) == summary.leading
+  require word_at(after, longest / 8) == summary.longest
+  require word_at(after, trailing / 8) == summary.trailing
   require every index: Size {
     8 * index == leading
       or 8 * index == longest
       or 8 * index == trailing
-      or bitmap.word_at(after, index) == bitmap.word_at(before, index)
+      or word_at(after, index) == word_at(before, index)
   }
 
   claim has_stored(layout, layout.lengths(before), layout.lengths(after), at, own, summary)
@@ -104,11 +104,10 @@ proof fn is_in_front(layout: Layout, front: [u8], length: Length, level: Level, 
   require front.size == layout.front_size, layout.has_upper_node(level, node)
 
   claim at % 8 == 0
-    and run_length_at(layout, layout.lengths(front), length, level, node)
-      == bitmap.word_at(front, at / 8)
+    and run_length_at(layout, layout.lengths(front), length, level, node) == word_at(front, at / 8)
 
   unfold run_length_at(layout, layout.lengths(front), length, level, node)
-  unfold bitmap.word_at(front, at / 8)
+  unfold word_at(front, at / 8)
 }
 
 proof fn took_summaries(
@@ -121,17 +120,8 @@ proof fn took_summaries(
   first: Count,
   pending: u64,
 ) {
-  require are_right_below(layout, maps, before, table, level, first, 0),
-    has_cleared(layout, before, after, level, first)
-  require every node: Count {
-    is_pending(first, pending, node)
-      == (first <= node < first + fan_out and is_stale(layout, before, level, node))
-  }
-
-  require every other: Level, node: Count {
-    other == level or is_stale(layout, after, other, node) == is_stale(layout, before, other, node)
-  }
-
+  require are_right_below(layout, maps, before, table, level, first, 0)
+  require has_taken(layout, before, after, level, first, pending)
   claim are_right_below(layout, maps, after, table, level, first, pending)
 
   words.uniform()
@@ -380,14 +370,17 @@ proof fn far_from(
   }
 }
 
-proof fn more_stale(layout: Layout, maps: [u8], before: [u8], after: [u8], table: [u8]) {
+// Setting more stale flags makes no summary wrong.
+pub proof fn after_marking(layout: Layout, before: [u8], after: [u8]) {
+  spec (was, now) = (layout.stale(before), layout.stale(after))
+
+  require hide_no_long_run(layout, before), layout.wrote_only([:stale_flags], before, after)
+  require has_sound_flags(layout, now)
   require every level: Level, node: Count {
-    if is_stale(layout, before, level, node) { is_stale(layout, after, level, node) }
+    if is_stale(layout, was, level, node) { is_stale(layout, now, level, node) }
   }
 
-  claim if are_right_below(layout, maps, before, table, layout.top_level, 0, 0) {
-    are_right_below(layout, maps, after, table, layout.top_level, 0, 0)
-  }
+  claim hide_no_long_run(layout, after)
 }
 
 // Summaries of zeros are right for bitmaps that have nothing free.
@@ -399,7 +392,7 @@ pub proof fn cleared(layout: Layout, front: [u8]) {
 
   claim hide_no_long_run(layout, front)
 
-  cleared_flags(layout, layout.stale(front))
+  stale_flags.cleared(layout, layout.stale(front))
   prove every granule: Size { room(maps, granule) == 0 }
   prove every length: Length, level: Level, node: Count {
     run_length_at(layout, table, length, level, node) == 0

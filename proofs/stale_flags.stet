@@ -1,33 +1,6 @@
 // Why the stale flags lead down from the top to every summary that's out of date.
 
-part of summaries
-
-// Whether a node is among those that `pending` picks from the family that begins with `first`.
-spec fn is_pending(first: Int, pending: u64, node: Int) -> Bool {
-  first <= node < first + fan_out and has(pending, node - first)
-}
-
-// Whether the flags are sound up to the level `top`, if its pending nodes are counted as stale.
-pub spec fn has_sound_flags_below(
-  layout: Layout,
-  flags: [u8],
-  top: Int,
-  first: Int,
-  pending: u64,
-) -> Bool {
-  opaque
-  (every node: Count {
-    if is_pending(first, pending, node) { layout.has_node(top, node) }
-  })
-    and (every level: Level, node: Count {
-      if is_stale(layout, flags, level, node) {
-        layout.has_node(level, node)
-          and (level >= top
-            or is_stale(layout, flags, level + 1, node / fan_out)
-            or (level + 1 == top and is_pending(first, pending, node / fan_out)))
-      }
-    })
-}
+part of stale_flags
 
 // Whether they're sound, apart from the parents of the nodes `first..=last` of one level.
 spec fn has_sound_flags_but(layout: Layout, flags: [u8], at: Int, first: Int, last: Int) -> Bool {
@@ -37,17 +10,6 @@ spec fn has_sound_flags_but(layout: Layout, flags: [u8], at: Int, first: Int, la
         and (level >= layout.top_level
           or is_stale(layout, flags, level + 1, node / fan_out)
           or (level == at and first <= node <= last))
-    }
-  }
-}
-
-// Whether one family's flags have been cleared, and no others changed at its level or above.
-spec fn has_cleared(layout: Layout, before: [u8], after: [u8], at: Int, first: Int) -> Bool {
-  every level: Level, node: Count {
-    if level >= at {
-      is_stale(layout, after, level, node)
-        == (is_stale(layout, before, level, node)
-          and not (level == at and first <= node < first + fan_out))
     }
   }
 }
@@ -66,12 +28,12 @@ proof fn flags_in_front(layout: Layout, front: [u8]) {
     is_stale(layout, layout.stale(front), level, node)
       == (level >= 1
         and layout.has_lane(level, node)
-        and bitmap.is_set(front, 8 * layout.stale_start() + layout.flag_number(level, node)))
+        and is_set(front, 8 * layout.stale_start() + layout.flag_number(level, node)))
   } by {
     unfold is_stale(layout, layout.stale(front), level, node)
     if level >= 1 and layout.has_lane(level, node) {
       layout.places_lane(level, node)
-      unfold bitmap.word_at(layout.stale(front), layout.flag_number(level, node) / 64)
+      unfold word_at(layout.stale(front), layout.flag_number(level, node) / 64)
     }
   }
 }
@@ -94,8 +56,7 @@ proof fn wrote_flags(
     flag / 64 <= at / 8 <= (flag + last - first) / 64 or after[at] == before[at]
   }
 
-  claim layout.wrote_only([:summaries], before, after)
-    and layout.lengths(after) == layout.lengths(before)
+  claim layout.wrote_only([:stale_flags], before, after)
 
   prove every at in 0..after.size {
     layout.stale_start() <= at < layout.missed_start() or after[at] == before[at]
@@ -116,7 +77,7 @@ proof fn set_flags(
     first <= last,
     layout.has_upper_node(level, last)
   require every bit: Size {
-    bitmap.is_set(after, bit) == (flag <= bit <= flag + last - first or bitmap.is_set(before, bit))
+    is_set(after, bit) == (flag <= bit <= flag + last - first or is_set(before, bit))
   }
 
   claim has_set(layout, layout.stale(before), layout.stale(after), level, first, last)
@@ -206,21 +167,13 @@ proof fn took_flags(
     level >= 1,
     layout.has_family(level, first)
   require has_sound_flags_below(layout, was, level, first, 0)
-  require pending == bitmap.word_at(before, at / 8), bitmap.word_at(after, at / 8) == 0
+  require pending == word_at(before, at / 8), word_at(after, at / 8) == 0
   require every index: Size {
-    index == at / 8 or bitmap.word_at(after, index) == bitmap.word_at(before, index)
+    index == at / 8 or word_at(after, index) == word_at(before, index)
   }
 
   claim has_sound_flags_below(layout, now, level, first, pending)
-    and has_cleared(layout, was, now, level, first)
-  claim every node: Count {
-    is_pending(first, pending, node)
-      == (first <= node < first + fan_out and is_stale(layout, was, level, node))
-  }
-
-  claim every other: Level, node: Count {
-    other == level or is_stale(layout, now, other, node) == is_stale(layout, was, other, node)
-  }
+  claim has_taken(layout, was, now, level, first, pending)
 
   words.uniform()
   flags_in_front(layout, before)
@@ -238,7 +191,7 @@ proof fn took_flags(
   }
 }
 
-proof fn took_node(layout: Layout, flags: [u8], level: Level, first: Count, pending: u64) {
+pub proof fn took_node(layout: Layout, flags: [u8], level: Level, first: Count, pending: u64) {
   spec node = first + pending.trailing_zeros()
 
   require level >= 1,
@@ -252,7 +205,7 @@ proof fn took_node(layout: Layout, flags: [u8], level: Level, first: Count, pend
   layout.is_counted(level)
 }
 
-proof fn refreshed_children(
+pub proof fn refreshed_children(
   layout: Layout,
   start: [u8],
   before: [u8],
@@ -279,10 +232,10 @@ proof fn refreshed_children(
   prove every node: Count { not is_stale(layout, after, 0, node) }
 }
 
-proof fn cleared_flags(layout: Layout, flags: [u8]) {
+pub proof fn cleared(layout: Layout, flags: [u8]) {
   require every byte in flags { byte == 0 }
   claim has_sound_flags(layout, flags)
 
   words.uniform()
-  prove every index: Int { bitmap.word_at(flags, index) == 0 }
+  prove every index: Int { word_at(flags, index) == 0 }
 }
