@@ -132,7 +132,8 @@ simd fn allocate_short<levels>(edit front: [u8], layout: Layout, count: Reach) -
   }
 
   occupied = before.occupied | (bits <<% bit)
-  granules.store(edit front, layout, index, occupied, before.starts | (u64(1) << bit))
+  starts = before.starts | (u64(1) << bit)
+  granules.store(edit front, layout, index, occupied, starts)
   proof cut_short(maps, layout.bitmaps(front), index, bit, count)
 
   // A heap that's filling up cuts block after block from one run, which stays long in this word.
@@ -157,7 +158,7 @@ simd fn allocate_short<levels>(edit front: [u8], layout: Layout, count: Reach) -
   }
 
   proof directory.after_flipping(layout, old front, front, start)
-  directory.note_flip(edit front, layout, start)
+  directory.note_starts(edit front, layout, index, before.starts, starts)
   if was_long { return cut_from_long(edit front, layout, start, count) }
   start
 }
@@ -229,7 +230,8 @@ simd fn free_short<levels>(edit front: [u8], layout: Layout, start: Count) -> Co
   if ends == 0 { return free_across<levels>(edit front, layout, start) }
   if below == 0 or length >= reach.long { return free_any(edit front, layout, start) }
 
-  granules.store(edit front, layout, index, below | above, before.starts ^ first_bit)
+  starts = before.starts ^ first_bit
+  granules.store(edit front, layout, index, below | above, starts)
   proof freed_in_word(maps, layout.bitmaps(front), start)
   reach.raise(edit front, layout, levels - 1, index, length)
   proof {
@@ -247,7 +249,7 @@ simd fn free_short<levels>(edit front: [u8], layout: Layout, start: Count) -> Co
   }
 
   proof directory.after_flipping(layout, old front, front, start)
-  directory.note_flip(edit front, layout, start)
+  directory.note_starts(edit front, layout, index, before.starts, starts)
   ends.trailing_zeros() - bit
 }
 
@@ -277,7 +279,8 @@ simd fn free_across<levels>(edit front: [u8], layout: Layout, start: Count) -> C
   length = below.leading_zeros() + above.trailing_zeros()
   if length >= reach.long { return free_any(edit front, layout, start) }
 
-  granules.store(edit front, layout, index, below, first.starts ^ (u64(1) << bit))
+  starts = first.starts ^ (u64(1) << bit)
+  granules.store(edit front, layout, index, below, starts)
   granules.store(edit front, layout, index + 1, above, second.starts)
   proof freed_across(maps, layout.bitmaps(front), start)
   reach.raise_word(edit front, layout, index + 1, above.trailing_zeros())
@@ -297,6 +300,6 @@ simd fn free_across<levels>(edit front: [u8], layout: Layout, start: Count) -> C
   }
 
   proof directory.after_flipping(layout, old front, front, start)
-  directory.note_flip(edit front, layout, start)
+  directory.note_starts(edit front, layout, index, first.starts, starts)
   64 - bit + ends.trailing_zeros()
 }

@@ -67,17 +67,18 @@ pub inline fn next_start(front: [u8], layout: Layout, from: Count) -> Count {
   node * 64 + ahead.trailing_zeros()
 }
 
-// It has to be called whenever a granule has become a block's start, or has stopped being one.
-pub inline fn note_flip(edit front: [u8], layout: Layout, granule: Count) {
+// Records that a word's start bits have gone from `was` to `now`. An entry only changes when the
+// word gets its first start or loses its last, so most calls read and write nothing.
+pub inline fn note_starts(edit front: [u8], layout: Layout, index: Count, was: u64, now: u64) {
   spec maps = layout.bitmaps(old front)
   spec entries = layout.directory(old front)
-  proved require front.size == layout.front_size, granule < layout.granules
-  proved require awaits_flip(layout, maps, entries, granule)
+  proved require front.size == layout.front_size, index < layout.words
+  proved require marks_starts_but(layout, maps, entries, 0, index)
+  proved require was == 0 or now == 0 or marks_starts(layout, maps, entries)
   claim layout.wrote_only([:directory], old front, front)
   claim marks_starts(layout, maps, layout.directory(front))
 
-  others = start_word(front, layout, granule / 64) & ~(u64(1) << (granule % 64))
-  if others == 0 { note_word(edit front, layout, granule / 64) }
+  if was == 0 or now == 0 { note_word(edit front, layout, index) }
 }
 
 // Brings the entries above one word into line with its start bits.
@@ -166,14 +167,5 @@ pub spec fn marks_starts_but(
       or (below == level and child == node)
       or has(entry_at(layout, maps, entries, below + 1, child / fan_out), child % fan_out)
         == (entry_at(layout, maps, entries, below, child) != 0)
-  }
-}
-
-// Whether the directory is true, unless a granule's word has no start but that granule's.
-pub spec fn awaits_flip(layout: Layout, maps: [u8], entries: [u8], granule: Count) -> Bool {
-  if (start_bits(maps, granule / 64) & ~(u64(1) << (granule % 64))) == 0 {
-    marks_starts_but(layout, maps, entries, 0, granule / 64)
-  } else {
-    marks_starts(layout, maps, entries)
   }
 }

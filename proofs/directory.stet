@@ -53,18 +53,21 @@ pub proof fn after_resizing(layout: Layout, before: [u8], after: [u8]) {
   }
 }
 
+// Only one word's bit can be wrong, and only if that word had no start or now has none.
 pub proof fn after_flipping(layout: Layout, before: [u8], after: [u8], granule: Count) {
   spec (was, now) = (layout.bitmaps(before), layout.bitmaps(after))
-  spec entries = layout.directory(before)
+  spec (entries, index) = (layout.directory(before), granule / 64)
 
   require marks_starts(layout, was, entries), granule < layout.granules
   require every other: Size {
     other == granule or has_start(now, other) == has_start(was, other)
   }
 
-  claim awaits_flip(layout, now, entries, granule)
+  claim marks_starts_but(layout, now, entries, 0, index)
+  claim start_bits(was, index) == 0
+    or start_bits(now, index) == 0
+    or marks_starts(layout, now, entries)
 
-  index = granule / 64
   prove every level: Level, node: Count {
     (level == 0 and node == index)
       or entry_at(layout, now, entries, level, node) == entry_at(layout, was, entries, level, node)
@@ -72,13 +75,8 @@ pub proof fn after_flipping(layout: Layout, before: [u8], after: [u8], granule: 
     if node != index { same_word(was, now, node) }
   }
 
-  others = start_bits(now, index) & ~(u64(1) << (granule % 64))
-  if others != 0 {
-    words.uniform()
-    prove has_start(now, 64 * index + others.trailing_zeros())
-    prove entry_at(layout, now, entries, 0, index) != 0
-      and entry_at(layout, was, entries, 0, index) != 0
-  }
+  prove entry_at(layout, was, entries, 0, index) == start_bits(was, index)
+    and entry_at(layout, now, entries, 0, index) == start_bits(now, index)
 }
 
 proof fn same_word(before: [u8], after: [u8], index: Count) {
