@@ -83,13 +83,16 @@ pub inline fn is_start(front: [u8], layout: Layout, granule: Count) -> Bool {
   ((pairs(front, layout, granule / 64, 1).load_le64(8) >> (granule % 64)) & 1) == 1
 }
 
-// Makes a granule a block's start if it isn't one, and the other way around.
-pub inline fn flip_start(edit front: [u8], layout: Layout, granule: Count) {
+// Makes a granule a block's start if it isn't one, and the other way around. Returns its word's
+// start bits, before and after.
+pub inline fn flip_start(edit front: [u8], layout: Layout, granule: Count) -> (u64, u64) {
   spec before = layout.bitmaps(old front)
 
   proved require front.size == layout.front_size, granule <= layout.granules
   claim layout.wrote_only([:bitmaps], old front, front)
   claim flipped_start(before, layout.bitmaps(front), granule)
+  claim result.0 == start_bits(before, granule / 64)
+  claim result.1 == start_bits(layout.bitmaps(front), granule / 64)
   claim every other: Size {
     is_occupied(layout.bitmaps(front), other) == is_occupied(before, other)
   }
@@ -109,6 +112,7 @@ pub inline fn flip_start(edit front: [u8], layout: Layout, granule: Count) {
     flipped,
   )
   proof words.flipped(starts, granule % 64)
+  (starts, flipped)
 }
 
 // Occupies every granule, in a front that's all zeros. The start bit just past the last granule
@@ -124,7 +128,7 @@ pub fn occupy_all(edit front: [u8], layout: Layout) {
   fill_words(edit front, layout, 0, layout.words + 1, all_ones)
 
   proof words.uniform()
-  flip_start(edit front, layout, layout.granules)
+  _ = flip_start(edit front, layout, layout.granules)
 }
 
 // Gives one value to the occupied words `first..end`, in which no block starts.

@@ -6,7 +6,7 @@ test "are_free and block_end agree with looking at each bit" (set: List<u8>, sta
   for bit in set { marked[bit] = true }
 
   for bit in 0..256 {
-    if marked[bit] { flip_start(edit front, layout, bit) }
+    if marked[bit] { _ = flip_start(edit front, layout, bit) }
   }
 
   next_start = set.map(bit => Int(bit)).filter(bit => bit > start).min() else 256

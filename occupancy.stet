@@ -7,7 +7,7 @@
 part proofs/occupancy
 
 import ./directory
-import ./granules { occupied_word, set_occupied_word, start_word }
+import ./granules { occupied_word, set_occupied_word }
 import ./layout { Count, Layout }
 import ./meaning {
   flipped_start, has_no_start, has_start, is_occupied, kept_starts, marked, occupied_bits,
@@ -59,11 +59,9 @@ pub inline fn flip_start(edit front: [u8], layout: Layout, granule: Count) {
     is_occupied(layout.bitmaps(front), other) == is_occupied(before, other)
   }
 
-  index = granule / 64
-  was = start_word(front, layout, index)
-  granules.flip_start(edit front, layout, granule)
+  (was, now) = granules.flip_start(edit front, layout, granule)
   proof directory.after_flipping(layout, old front, front, granule)
-  directory.note_starts(edit front, layout, index, was, start_word(front, layout, index))
+  directory.note_starts(edit front, layout, granule / 64, was, now)
   proof kept_occupied(layout, old front, front)
 }
 
