@@ -19,7 +19,6 @@ None.
 ## Other rules
 - Bytes at the region's end that don't make a whole granule are never used, and nor is the rest of the granule in which the front ends.
 - A size under one byte is `bad_size`. So is asking `shrink` for more granules than a block has, or `extend` for fewer. Asking either for the granules that it already has succeeds.
-- If several arguments are wrong, the refusal is the first that applies of `not_a_block`, `bad_size` and `bad_alignment`.
 - A size or an alignment that's too large for the region is `no_room`.
 - A saved form with a block in the front is `damaged`. So the front's size is part of the format, and can't grow without refusing forms that were saved earlier.
 - Refusing a saved form takes no longer than in proportion to its length, however large the region.

@@ -21,14 +21,11 @@ try_example() {
 }
 
 try_example 1 "24
+hello
 no live block starts at that offset"
 
-try_example 2 "352: tern
-356: shearwaters!
-368: skua"
+try_example 2 "352 is now at 364
+356 is now at 352
+360 is now at 372"
 
-try_example 3 "360: ternlets"
-
-try_example 4 "364
-352
-372"
+try_example 3 "352: tern"
