@@ -13,8 +13,7 @@ import ./granules
 import ./large_blocks { LargeBlocks }
 import ./layout { Count, Layout, first_usable_in, whole }
 import ./meaning {
-  free_below, has_start, is_free_run, is_live, is_occupied, bitmaps_describe_blocks,
-  block_length_at, made_block,
+  bitmaps_describe_blocks, block_length_at, free_below, has_start, is_free_run, is_live, made_block,
 }
 import ./occupancy
 import ./runs

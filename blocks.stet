@@ -10,7 +10,7 @@ import ./directory
 import ./granules
 import ./layout { Count, Layout, fan_out }
 import ./meaning {
-  continues, freed_block, has_start, is_occupied, blocks_end_by, made_block, occupied_bits, rewrote,
+  blocks_end_by, continues, freed_block, has_start, is_occupied, made_block, occupied_bits, rewrote,
   start_bits,
 }
 import ./misses

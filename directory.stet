@@ -8,7 +8,7 @@ part proofs/directory
 
 import ./granules { start_word }
 import ./layout { Count, Layout, Level, fan_out, locate, node_at }
-import ./meaning { has_no_start, has_start, blocks_end_by, start_bits }
+import ./meaning { blocks_end_by, has_no_start, has_start, start_bits }
 import ./words { bits_above, bits_from, has }
 
 // The first granule from `from` on that starts a block, or `layout.granules` if none does. It goes

@@ -12,7 +12,7 @@ part proofs/frozen_front
 const leaf_granules = 512
 const branching = 8
 
-// That's enough rows of branches for 2^48 granules.
+// No more rows of branches than this are counted, however large the heap.
 const max_rows = 7
 
 // Each leaf and branch had a summary, and each branch had a miss for each order of alignment.
