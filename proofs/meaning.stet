@@ -222,7 +222,6 @@ pub proof fn room_between_blocks(
   prove offset == start * layout.granule and offset + size == end * layout.granule
   whole(end, layout.granule)
   if is_free_run(maps, start, end) {
-    unfold occupied_granules_have_owners(layout, maps)
     free_run_is_inside(maps, layout.first_usable(), layout.granules, start, end)
     prove every other: Int {
       size_at(layout, maps, other) == 0
@@ -251,9 +250,6 @@ proof fn free_run_is_inside(maps: [u8], first: Size, granules: Count, start: Siz
   require blocks_end_by(maps, granules), every granule in 0..first { continues(maps, granule) }
   require start < end, is_free_run(maps, start, end)
   claim first <= start and end <= granules
-
-  prove not is_occupied(maps, start)
-  prove not is_occupied(maps, max(start, min(end - 1, granules)))
 }
 
 // A block is all occupied, so it can't have any of a free run.
