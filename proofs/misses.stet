@@ -67,8 +67,18 @@ proof fn recorded(
   }
 
   claim hide_no_fit(layout, after)
+  claim in_force(layout, layout.missed(after), layout.misses(after), level, node, order) == count
 
   has_place(layout, level, node)
+
+  // This keeps the proof quick in a program that imports the package, where none is saved.
+  prove in_force(layout, layout.missed(after), layout.misses(after), level, node, order)
+      == count by {
+    unfold in_force(layout, layout.missed(after), layout.misses(after), level, node, order)
+    unfold flags_of(layout, layout.missed(after), level, node)
+    added_flag(before[flags], order, order)
+  }
+
   prove every at: Level, other: Count, any_order: Order {
     now = in_force(layout, layout.missed(after), layout.misses(after), at, other, any_order)
     now == 0
